@@ -1,0 +1,22 @@
+# Notes
+
+## Open questions about the spec
+- **Does "passable at every level forecast during the trip" mean the whole route, or each canal
+  while the boat is in it?** It's taken to mean the whole route, for the whole trip, which is the
+  safer reading. A boat that runs early or late within the trip's time is still safe, but one that
+  could just slip under a bridge before the water rises isn't offered that route.
+- **What is forecast between two readings of a tide table?** The spec doesn't say. The water is
+  taken to be anywhere between the two heights, and never beyond them. So a table has to include
+  each high and low water, and closer readings give wider windows.
+
+## Rules that must always hold
+1. Rounding to a level never makes a passage look safer than it is.
+2. An offered route is passable at every level forecast during the trip.
+3. Closing a canal never makes another landing reachable.
+4. A landing is reachable at a level exactly when open canals that are passable at that level lead
+   to it, whatever has been closed and reopened before.
+5. I can leave at any moment of a departure window and get a route, and at no other moment.
+
+## Other rules
+- A boat that would exactly touch the bed, a bridge or the banks doesn't pass.
+- A boat never waits on the way for the tide to change.
