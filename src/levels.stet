@@ -1,0 +1,98 @@
+// Water levels as the bits of a word, and the scale that rounds real heights to them.
+
+pub const level_count = 64
+
+// Millimeters above the datum, which is the zero of the tide gauge. Below it, they're negative.
+pub type Height = i32
+
+pub type Level = Int where 0 <= it < level_count
+
+// A set of levels. Level k is bit k, so the lowest water is the lowest bit.
+pub type Levels = u64
+
+pub const all_levels: Levels = u64.max_value()
+
+// Divides the water's range into 64 levels of `step` millimeters each. A level stands for a whole
+// band of heights, and level 0 is the band that starts at `lowest`.
+pub type Scale { pub readonly lowest: Height, pub readonly step: Int } where 1 <= step <= 1 << 26
+
+// The heights from `low` to `high`, including both.
+pub data Band { low: Int, high: Int }
+
+pub fn has_level(levels: Levels, level: Level) -> Bool { (levels >> level) & 1 == 1 }
+
+pub fn has_all(levels: Levels, wanted: Levels) -> Bool { wanted & ~levels == 0 }
+
+// Returns the finest scale that starts at `lowest` and reaches at least to `highest`.
+pub fn Scale.new(lowest: Height, highest: Height) -> Scale {
+  require lowest <= highest
+
+  claim result.lowest == lowest and result.highest() >= highest
+
+  Scale { lowest, step: (Int(highest) - lowest) / level_count + 1 }
+}
+
+pub fn Scale.highest(self) -> Int { @lowest + level_count * @step - 1 }
+
+pub fn Scale.band(self, level: Level) -> Band {
+  low = @lowest + level * @step
+  Band { low, high: low + @step - 1 }
+}
+
+// Returns none for a height that's off the scale, since the nearest level would say nothing of it.
+pub fn Scale.level_of(self, height: Height) -> Level? {
+  claim (result is not none) == (@lowest <= height <= @highest())
+  claim if result is some(level) { @band(level).low <= height <= @band(level).high }
+
+  if not @lowest <= height <= @highest() { return none }
+  (Int(height) - @lowest) / @step
+}
+
+// Rounds inward: returns the levels that have no height outside `band`.
+pub fn Scale.levels_inside(self, band: Band) -> Levels {
+  claim every level: Level {
+    has_level(result, level) == (band.low <= @band(level).low and @band(level).high <= band.high)
+  }
+
+  low = max(band.low, @lowest)
+  high = min(band.high, @highest())
+  if low > high { return 0 }
+  levels_from((low - @lowest).ceil_div(@step), (high + 1 - @lowest) / @step)
+}
+
+// Rounds outward: returns the levels that have some height from `low` to `high`.
+pub fn Scale.levels_touching(self, low: Height, high: Height) -> Levels {
+  require @lowest <= low <= high <= @highest()
+
+  claim every level: Level {
+    has_level(result, level) == (low <= @band(level).high and @band(level).low <= high)
+  }
+
+  levels_from((Int(low) - @lowest) / @step, (Int(high) - @lowest) / @step + 1)
+}
+
+// Returns the heights that a set of levels stands for, lowest first, with neighbors joined.
+pub fn Scale.bands(self, levels: Levels) -> List<Band> {
+  var bands = List<Band>()
+  for level in 0..level_count {
+    if not has_level(levels, level) { continue }
+    band = @band(level)
+    if edit bands.last() is some(last) and last.high == band.low - 1 {
+      last.high = band.high
+    } else {
+      bands.push(band)
+    }
+  }
+
+  bands
+}
+
+// Returns the levels from `start` up to `end`, which is left out.
+fn levels_from(start: Int, end: Int) -> Levels {
+  require 0 <= start, end <= level_count
+
+  claim every level in 0..64 { has_level(result, level) == (start <= level < end) } by bits
+
+  if start >= end { return 0 }
+  (all_levels <<% start) & (all_levels >> (level_count - end))
+}
