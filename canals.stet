@@ -2,10 +2,21 @@
 
 pub module
 
+import ./src/boat
 import ./src/levels
+import ./src/network
 
 pub type Height = levels.Height
 pub type Level = levels.Level
 pub type Levels = levels.Levels
 pub type Band = levels.Band
 pub type Scale = levels.Scale
+
+pub type JunctionId = network.JunctionId
+pub type CanalId = network.CanalId
+pub type Canal = network.Canal
+pub type Landing = network.Landing
+pub type Network = network.Network
+pub type NetworkError = network.NetworkError
+
+pub type Boat = boat.Boat
