@@ -5,6 +5,7 @@ pub module
 import ./src/boat
 import ./src/levels
 import ./src/network
+import ./src/planner
 
 pub type Height = levels.Height
 pub type Level = levels.Level
@@ -20,3 +21,6 @@ pub type Network = network.Network
 pub type NetworkError = network.NetworkError
 
 pub type Boat = boat.Boat
+
+pub type Planner = planner.Planner
+pub type PlanError = planner.PlanError

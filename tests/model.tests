@@ -1,0 +1,71 @@
+// A slow, plain version of the package, and small networks to compare the two on. It works in
+// millimeters, one level at a time, and uses no masks and none of the package's rules.
+
+import canals { Boat, Canal, JunctionId, Network, Planner, Scale }
+import random
+
+pub const taxi = Boat { draft: 80, height: 140, beam: 230 }
+
+// Level k is the heights from 10k to 10k + 9.
+pub const scale = Scale.new(0, 639)
+
+// A few junctions, all of them landings, that are joined at random. There are one-way canals,
+// loops, canals side by side and some that take no time.
+pub fn tangle(seed: u64, junction_count: Int) -> Network {
+  var rng = random.new(seed), network = Network.new()
+  for index in 0..junction_count {
+    _ = network.add_landing("{index}") catch _ { panic("new") }
+  }
+
+  for _ in 0..rng.between(junction_count, 4 * junction_count) {
+    canal = Canal {
+      from: JunctionId(rng.below(junction_count)),
+      to: JunctionId(rng.below(junction_count)),
+      is_one_way: rng.chance(0.25),
+      seconds: u32(rng.below(40)),
+      width: u32(rng.between(220, 400)),
+      depth: i32(rng.between(-300, 200)),
+      bridge: if rng.chance(0.8) { i32(rng.between(400, 850)) } else { none },
+    }
+
+    _ = network.add_canal(canal) catch _ { panic("its ends exist") }
+  }
+
+  network
+}
+
+pub data Model { canals: List<Canal>, junction_count: Size, origin: JunctionId }
+
+pub fn Model.new(network: Network) -> Model {
+  Model { canals: network.canals, junction_count: network.junction_count, origin: JunctionId(0) }
+}
+
+// Whether the taxi clears a canal with the water anywhere from `low` to `high`.
+pub fn clears(canal: Canal, low: Int, high: Int) -> Bool {
+  under_keel = canal.depth + low - taxi.draft
+  overhead = if canal.bridge is some(bridge) { bridge - high - taxi.height } else { 1 }
+  under_keel > 0 and overhead > 0 and canal.width > taxi.beam
+}
+
+pub fn Model.reached(self, level: Int) -> Set<JunctionId> {
+  var reached = Set.of([@origin])
+  loop {
+    before = reached.size
+    for canal in @canals {
+      if not clears(canal, 10 * level, 10 * level + 9) { continue }
+      if reached.has(canal.from) { reached.add(canal.to) }
+      if reached.has(canal.to) and not canal.is_one_way { reached.add(canal.from) }
+    }
+
+    if reached.size == before { return reached }
+  }
+}
+
+pub fn Model.expect_same_reach(self, planner: Planner) {
+  var expected = List.filled(@junction_count, u64(0))
+  for level in 0..64 {
+    for junction in @reached(level) { expected[Int(junction)] += u64(1) << level }
+  }
+
+  expect List.filled_by(@junction_count, index => planner.levels_at(JunctionId(index))) == expected
+}
