@@ -1,0 +1,23 @@
+import ./canals { Boat, Planner, Scale }
+
+test "a seed always gives the same city" {
+  expect city(7, 6, 9).canals == city(7, 6, 9).canals
+  expect city(7, 6, 9).canals != city(8, 6, 9).canals
+}
+
+test "a city can have any shape" {
+  rows = each(0, 1, 5)
+  columns = each(0, 1, 17)
+  network = city(1, rows, columns)
+  expect network.junction_count == rows * columns
+  expect (network.find_landing("0/0") is not none) == (rows * columns > 0)
+}
+
+test "both low and high tides cut landings off" {
+  taxi = Boat { draft: 800, height: 1400, beam: 2300 }
+  planner = Planner.new(city(1, 24, 24), taxi, Scale.new(-800, 1600), JunctionId(0))
+  at_half_tide = planner.reachable_landings(300).size
+  expect at_half_tide > planner.network.landings.size * 9 / 10
+  expect 1 < planner.reachable_landings(-700).size < at_half_tide / 2
+  expect 1 < planner.reachable_landings(1500).size < at_half_tide / 2
+}
