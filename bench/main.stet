@@ -19,7 +19,9 @@ fn time_city(side: Size, rounds: Int) {
   Console.print("{network.junction_count} junctions, {network.canals.size} canals")
 
   var planner = Planner.new(network, taxi, scale, JunctionId(0))
-  time("spread all 64 levels", rounds, _ => planner.move_to(JunctionId(0)))
+
+  // The origin moves along the first main canal, or the processor would learn every branch.
+  time("spread all 64 levels", rounds, round => planner.move_to(JunctionId(round % side)))
 }
 
 fn main() {
