@@ -1,6 +1,7 @@
 // Times the package on made-up cities, from one the size of Venice to one with a million junctions.
 
-import canals { Boat, JunctionId, Planner, Scale }
+import canals { Boat, CanalId, JunctionId, Planner, Scale }
+import random
 import ../made_up
 
 const taxi = Boat { draft: 800, height: 1400, beam: 2300 }
@@ -11,7 +12,12 @@ fn time(label: Str, rounds: Int, work: fn(Int)) {
   start = Clock.monotonic()
   for round in 0..rounds { work(round) }
   micros = F64((Clock.monotonic() - start).micros()) / F64(rounds)
-  Console.print("  {label.pad_end(24)}{micros.to_fixed(1).pad_start(12)} us")
+  Console.print("  {label.pad_end(28)}{micros.to_fixed(1).pad_start(12)} us")
+}
+
+fn close_and_reopen(edit planner: Planner, ids: [CanalId]) {
+  for id in ids { planner.close(id) }
+  for id in ids { planner.reopen(id) }
 }
 
 fn time_city(side: Size, rounds: Int) {
@@ -22,6 +28,17 @@ fn time_city(side: Size, rounds: Int) {
 
   // The origin moves along the first main canal, or the processor would learn every branch.
   time("spread all 64 levels", rounds, round => planner.move_to(JunctionId(round % side)))
+
+  planner.move_to(JunctionId(0))
+  var rng = random.new(1)
+  time("close and reopen a canal", 1000, _ => {
+    close_and_reopen(edit planner, [CanalId(rng.below(network.canals.size))])
+  })
+
+  // The worst case: these are the origin's only two canals, so the whole city is lost and regained.
+  time("the same, cutting all off", rounds, _ => {
+    close_and_reopen(edit planner, [CanalId(0), CanalId(side - 1)])
+  })
 }
 
 fn main() {

@@ -4,17 +4,17 @@ import ./boat { Boat }
 import ./levels { Levels, Scale }
 import ./network { Canal, CanalId, Network }
 
-// One direction of a canal. Its twin is the other direction, which is how a junction finds the arcs
-// that lead into it. So a one-way canal has both too, and the wrong way has no levels.
-pub data Arc { levels: Levels, to: u32, twin: u32 }
+// One direction of a canal. A one-way canal has both too, so that each end knows the other for a
+// neighbor, but the wrong way has no levels.
+pub data Arc { levels: Levels, to: u32 }
 
 // The arcs out of junction j are those from starts[j] up to starts[j + 1].
 pub type Graph {
   pub readonly starts: List<u32>,
   pub readonly arcs: List<Arc>,
 
-  // For each canal, its arc from `from` to `to`.
-  forward_arcs: List<u32>,
+  // For each canal, where its arcs are: first the one from `from` to `to`, and then the one back.
+  arcs_of_canal: List<(u32, u32)>,
 }
 
 pub fn Graph.new(network: Network, boat: Boat, scale: Scale) -> Graph {
@@ -30,24 +30,33 @@ pub fn Graph.new(network: Network, boat: Boat, scale: Scale) -> Graph {
 
   var graph = Graph {
     starts,
-    arcs: List.filled(2 * network.canals.size, Arc { levels: 0, to: 0, twin: 0 }),
-    forward_arcs: [],
+    arcs: List.filled(2 * network.canals.size, Arc { levels: 0, to: 0 }),
+    arcs_of_canal: [],
   }
 
-  for canal in network.canals { graph.place(canal, boat.passable_levels(canal, scale)) }
+  for index, canal in network.canals {
+    graph.place(canal)
+    graph.set_levels(CanalId(index), canal, boat.passable_levels(canal, scale))
+  }
+
   graph
 }
 
-fn Graph.place(edit self, canal: Canal, levels: Levels) {
+fn Graph.place(edit self, canal: Canal) {
   @starts[Int(canal.from)] -= 1
   forward = @starts[Int(canal.from)]
   @starts[Int(canal.to)] -= 1
   backward = @starts[Int(canal.to)]
 
-  backward_levels = if canal.is_one_way { 0 } else { levels }
-  @arcs[forward] = Arc { levels, to: u32(canal.to), twin: backward }
-  @arcs[backward] = Arc { levels: backward_levels, to: u32(canal.from), twin: forward }
-  @forward_arcs.push(forward)
+  @arcs[forward].to = u32(canal.to)
+  @arcs[backward].to = u32(canal.from)
+  @arcs_of_canal.push((forward, backward))
+}
+
+pub fn Graph.set_levels(edit self, id: CanalId, canal: Canal, levels: Levels) {
+  (forward, backward) = @arcs_of_canal[Int(id)]
+  @arcs[forward].levels = levels
+  @arcs[backward].levels = if canal.is_one_way { 0 } else { levels }
 }
 
 pub fn Graph.junction_count(self) -> Size { @starts.size - 1 }

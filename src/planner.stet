@@ -2,8 +2,8 @@
 
 import ./boat { Boat }
 import ./graph { Graph }
-import ./levels { Height, Levels, Scale, has_level }
-import ./network { JunctionId, Landing, Network }
+import ./levels { Height, Levels, Scale, has_all, has_level }
+import ./network { CanalId, JunctionId, Landing, Network }
 import ./reach { Reach }
 
 pub type Planner {
@@ -11,6 +11,7 @@ pub type Planner {
   pub readonly boat: Boat,
   pub readonly scale: Scale,
   pub readonly origin: JunctionId,
+  closed: List<Bool>,
   graph: Graph,
   reach: Reach,
 }
@@ -32,15 +33,54 @@ pub fn Planner.new(take network: Network, boat: Boat, scale: Scale, origin: Junc
 
   graph = Graph.new(network, boat, scale)
   reach = Reach.new(graph, u32(origin))
-  Planner { network, boat, scale, origin, graph, reach }
+  closed = List.filled(network.canals.size, false)
+  Planner { network, boat, scale, origin, closed, graph, reach }
 }
 
-// Moves the boat, so that later answers start from `origin`.
+// Moves the boat, so that later answers start from `origin`. Closed canals stay closed.
 pub fn Planner.move_to(edit self, origin: JunctionId) {
   require @network.has_junction(origin)
 
   @origin = origin
   @reach = Reach.new(@graph, u32(origin))
+}
+
+// Closes a canal in both directions. Closing it again does nothing.
+pub fn Planner.close(edit self, id: CanalId) {
+  require @network.has_canal(id)
+
+  // Closing a canal never makes another landing reachable.
+  tested claim every junction, levels in @reach.levels {
+    has_all((old @reach.levels)[junction], levels)
+  }
+
+  @set_closed(id, true)
+}
+
+pub fn Planner.reopen(edit self, id: CanalId) {
+  require @network.has_canal(id)
+
+  @set_closed(id, false)
+}
+
+fn Planner.set_closed(edit self, id: CanalId, is_closed: Bool) {
+  @closed[Int(id)] = is_closed
+  canal = @network.canal(id)
+  @graph.set_levels(id, canal, @canal_levels(id))
+  @reach.repair(@graph, u32(canal.from), u32(canal.to))
+}
+
+pub fn Planner.is_closed(self, id: CanalId) -> Bool {
+  require @network.has_canal(id)
+
+  @closed[Int(id)]
+}
+
+// Returns the levels at which the boat can use a canal. A closed one has none.
+pub fn Planner.canal_levels(self, id: CanalId) -> Levels {
+  require @network.has_canal(id)
+
+  if @is_closed(id) { 0 } else { @boat.passable_levels(@network.canal(id), @scale) }
 }
 
 // Returns the levels at which the boat can reach a junction, if the water stays at that level. Two

@@ -1,7 +1,7 @@
 // A slow, plain version of the package, and small networks to compare the two on. It works in
 // millimeters, one level at a time, and uses no masks and none of the package's rules.
 
-import canals { Boat, Canal, JunctionId, Network, Planner, Scale }
+import canals { Boat, Canal, CanalId, JunctionId, Network, Planner, Scale }
 import random
 
 pub const taxi = Boat { draft: 80, height: 140, beam: 230 }
@@ -34,10 +34,38 @@ pub fn tangle(seed: u64, junction_count: Int) -> Network {
   network
 }
 
-pub data Model { canals: List<Canal>, junction_count: Size, origin: JunctionId }
+pub data Model {
+  canals: List<Canal>,
+  junction_count: Size,
+  origin: JunctionId = JunctionId(0),
+  closed: Set<CanalId> = Set(),
+}
+
+// Each number picks one of the network's canals or junctions.
+pub type Change = close(u8) | reopen(u8) | move_to(u8)
 
 pub fn Model.new(network: Network) -> Model {
-  Model { canals: network.canals, junction_count: network.junction_count, origin: JunctionId(0) }
+  Model { canals: network.canals, junction_count: network.junction_count }
+}
+
+// Makes the same change to the model and to the planner.
+pub fn Model.apply(edit self, edit planner: Planner, change: Change) {
+  match change {
+    :close(pick) => {
+      id = CanalId(Int(pick) % @canals.size)
+      @closed.add(id)
+      planner.close(id)
+    }
+    :reopen(pick) => {
+      id = CanalId(Int(pick) % @canals.size)
+      _ = @closed.swap_remove(id)
+      planner.reopen(id)
+    }
+    :move_to(pick) => {
+      @origin = JunctionId(Int(pick) % @junction_count)
+      planner.move_to(@origin)
+    }
+  }
 }
 
 // Whether the taxi clears a canal with the water anywhere from `low` to `high`.
@@ -51,8 +79,8 @@ pub fn Model.reached(self, level: Int) -> Set<JunctionId> {
   var reached = Set.of([@origin])
   loop {
     before = reached.size
-    for canal in @canals {
-      if not clears(canal, 10 * level, 10 * level + 9) { continue }
+    for index, canal in @canals {
+      if @closed.has(CanalId(index)) or not clears(canal, 10 * level, 10 * level + 9) { continue }
       if reached.has(canal.from) { reached.add(canal.to) }
       if reached.has(canal.to) and not canal.is_one_way { reached.add(canal.from) }
     }
@@ -68,4 +96,9 @@ pub fn Model.expect_same_reach(self, planner: Planner) {
   }
 
   expect List.filled_by(@junction_count, index => planner.levels_at(JunctionId(index))) == expected
+}
+
+// A canal that the taxi can use with the water from `low` to `high`.
+pub fn canal(from: JunctionId, to: JunctionId, low: i32, high: i32) -> Canal {
+  Canal { from, to, seconds: 60, width: 400, depth: 81 - low, bridge: high + 141 }
 }

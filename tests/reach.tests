@@ -1,10 +1,5 @@
 import canals { Band, Canal, JunctionId, Network, Planner }
-import ./model { Model, scale, tangle, taxi }
-
-// A canal that the taxi can use with the water from `low` to `high`.
-fn canal(from: JunctionId, to: JunctionId, low: i32, high: i32) -> Canal {
-  Canal { from, to, seconds: 60, width: 400, depth: 81 - low, bridge: high + 141 }
-}
+import ./model { Model, canal, scale, tangle, taxi }
 
 test "canals in a row narrow the levels, and canals side by side widen them" {
   var network = Network.new()

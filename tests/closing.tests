@@ -1,0 +1,78 @@
+import canals { Band, Boat, CanalId, JunctionId, Network, Planner, Scale }
+import random
+import ../made_up
+import ./model { Change, Model, canal, scale, tangle, taxi }
+
+test "closing a canal leaves the levels that have another way" {
+  var network = Network.new()
+  rialto = network.add_landing("Rialto")
+  frari = network.add_landing("Frari")
+  wide = network.add_canal(canal(rialto, frari, 0, 639))
+  _ = network.add_canal(canal(rialto, frari, 200, 299))
+
+  var planner = Planner.new(network, taxi, scale, rialto)
+  planner.close(wide)
+  planner.close(wide)
+  expect planner.is_closed(wide) and planner.canal_levels(wide) == 0
+  expect scale.bands(planner.levels_at(frari)) == [Band { low: 200, high: 299 }]
+
+  planner.reopen(wide)
+  expect not planner.is_closed(wide) and planner.levels_at(frari) == u64.max_value()
+}
+
+test "a ring of canals that's cut off doesn't keep itself reachable" {
+  var network = Network.new()
+  rialto = network.add_landing("Rialto")
+  ring = ["Frari", "Carmini", "Tolentini"].map(name => network.add_landing(name))
+  way_in = network.add_canal(canal(rialto, ring[0], 0, 639))
+  for i in 0..3 {
+    _ = network.add_canal(canal(ring[i], ring[(i + 1) % 3], 0, 639))
+  }
+
+  var planner = Planner.new(network, taxi, scale, rialto)
+  planner.close(way_in)
+  expect ring.all(junction => planner.levels_at(junction) == 0)
+  expect planner.reachable_landings(300).map(landing => landing.name) == ["Rialto"]
+}
+
+test "after any changes, it agrees with plain searches" (seed: u64, size: u8, changes: [Change]) {
+  network = tangle(seed, 1 + size % 10)
+  var model = Model.new(network), planner = Planner.new(network, taxi, scale, JunctionId(0))
+  for change in changes {
+    model.apply(edit planner, change)
+    model.expect_same_reach(planner)
+  }
+}
+
+test "closing every canal in turn never makes a landing reachable" (seed: u64) {
+  network = tangle(seed, 16)
+  var planner = Planner.new(network, taxi, scale, JunctionId(0)), rng = random.new(seed)
+  var order = List.filled_by(network.canals.size, index => CanalId(index))
+  rng.shuffle(edit order)
+  for id in order {
+    before = network.landings.map(landing => planner.levels_at(landing.junction))
+    planner.close(id)
+    for i, landing in network.landings {
+      expect planner.levels_at(landing.junction) & ~before[i] == 0
+    }
+  }
+
+  expect planner.reachable_landings(300).size == 1
+}
+
+test "a long run of repairs in a city ends up where a fresh spread does" {
+  network = made_up.city(each(1, 2, 3), 12, 12)
+  boat = Boat { draft: 800, height: 1400, beam: 2300 }
+  var planner = Planner.new(network, boat, Scale.new(-800, 1600), JunctionId(0))
+  var rng = random.new(1)
+  for _ in 0..300 {
+    id = CanalId(rng.below(network.canals.size))
+    if rng.chance(0.4) { planner.close(id) } else { planner.reopen(id) }
+
+    var fresh = copy planner
+    fresh.move_to(JunctionId(0))
+    for index in 0..network.junction_count {
+      expect planner.levels_at(JunctionId(index)) == fresh.levels_at(JunctionId(index))
+    }
+  }
+}
