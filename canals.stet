@@ -6,6 +6,7 @@ import ./src/boat
 import ./src/levels
 import ./src/network
 import ./src/planner
+import ./src/tides
 
 pub type Height = levels.Height
 pub type Level = levels.Level
@@ -21,6 +22,10 @@ pub type Network = network.Network
 pub type NetworkError = network.NetworkError
 
 pub type Boat = boat.Boat
+
+pub type Reading = tides.Reading
+pub type TideTable = tides.TideTable
+pub type TableError = tides.TableError
 
 pub type Planner = planner.Planner
 pub type PlanError = planner.PlanError

@@ -1,0 +1,91 @@
+// A tide table, and the heights of water that it forecasts for a stretch of time.
+
+import ./levels { Height, Scale }
+
+pub data Reading { time: Moment, height: Height }
+
+// Between two readings, the water may be at any height from one to the other. Before the first and
+// after the last, nothing is forecast.
+pub type TideTable { pub readonly readings: List<Reading>, lowest: Height, highest: Height }
+  where readings.size > 0 and lowest <= highest
+  claim every i in 0..@readings.size {
+    every j in 0..i { @readings[j].time < @readings[i].time }
+  }
+  claim every reading in @readings { @lowest <= reading.height <= @highest }
+
+// `out_of_order` has the time of a reading that isn't later than the one before it.
+pub type TableError = empty | out_of_order(Moment)
+
+TableError is Shown {
+  fn text(self) -> Text {
+    match self {
+      :empty => "the tide table has no readings"
+      :out_of_order(time) => "the reading for {time} isn't later than the one before it"
+    }
+  }
+}
+
+// The readings have to be in order of time, and to include each high and low water.
+pub fn TideTable.new(take readings: List<Reading>) -> TideTable fails TableError {
+  if readings.is_empty() { fail :empty }
+  var lowest = readings[0].height, highest = readings[0].height
+  for i, reading in readings {
+    if i > 0 and reading.time <= readings[i - 1].time { fail :out_of_order(reading.time) }
+    lowest = min(lowest, reading.height)
+    highest = max(highest, reading.height)
+  }
+
+  TideTable { readings, lowest, highest }
+}
+
+pub fn TideTable.start(self) -> Moment { @readings[0].time }
+
+pub fn TideTable.end(self) -> Moment { @readings[@readings.size - 1].time }
+
+// Returns the lowest and the highest water in the whole table.
+pub fn TideTable.extremes(self) -> (Height, Height) { (@lowest, @highest) }
+
+// Returns the finest scale that has a level for every height in the table.
+pub fn TideTable.scale(self) -> Scale { Scale.new(@lowest, @highest) }
+
+// Whether the table allows for the water being at this height at some moment from `from` to `to`:
+// either a reading in that time says so, or it's between two readings whose gap overlaps that time.
+pub spec fn TideTable.forecasts(self, from: Moment, to: Moment, water: Int) -> Bool {
+  (any reading in @readings { from <= reading.time <= to and water == reading.height })
+    or any i in 1..@readings.size {
+      @readings[i - 1].time < to
+        and from < @readings[i].time
+        and min(@readings[i - 1].height, @readings[i].height) <= water
+        and water <= max(@readings[i - 1].height, @readings[i].height)
+    }
+}
+
+// Returns the lowest and the highest water that's forecast from `from` to `to`.
+pub fn TideTable.extremes_during(self, from: Moment, to: Moment) -> (Height, Height) {
+  require @start() <= from <= to <= @end()
+
+  claim @extremes().0 <= result.0 <= result.1 <= @extremes().1
+  claim every water: Int {
+    if @forecasts(from, to, water) { result.0 <= water <= result.1 }
+  }
+
+  first = @index_at(from)
+  var index = first
+  var low = @readings[index].height, high = low
+  while @readings[index].time < to {
+    invariant every i in first..=index { low <= @readings[i].height <= high }
+
+    index += 1
+    low = min(low, @readings[index].height)
+    high = max(high, @readings[index].height)
+  }
+
+  (low, high)
+}
+
+// Returns the position of the last reading that isn't after `time`.
+pub fn TideTable.index_at(self, time: Moment) -> Size {
+  require @start() <= time
+
+  @readings.partition_point(reading => reading.time <= time) - 1
+}
