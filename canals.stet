@@ -6,6 +6,7 @@ import ./src/boat
 import ./src/levels
 import ./src/network
 import ./src/planner
+import ./src/search
 import ./src/tides
 
 pub type Height = levels.Height
@@ -29,3 +30,5 @@ pub type TableError = tides.TableError
 
 pub type Planner = planner.Planner
 pub type PlanError = planner.PlanError
+pub type Route = planner.Route
+pub type Leg = search.Leg

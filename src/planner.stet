@@ -1,10 +1,14 @@
 // Answers a dispatcher's questions about one boat that's lying at one junction.
 
+part routes
+
 import ./boat { Boat }
 import ./graph { Graph }
-import ./levels { Height, Levels, Scale, has_all, has_level }
+import ./levels { Height, Levels, Scale, all_levels, has_all, has_level }
 import ./network { CanalId, JunctionId, Landing, Network }
 import ./reach { Reach }
+import ./search { Leg, Search }
+import ./tides { TideTable }
 
 pub type Planner {
   pub readonly network: Network,
@@ -17,12 +21,14 @@ pub type Planner {
 }
 
 // A question that can't be answered. It's a failure so that nobody takes it for "there's no way".
-pub type PlanError = off_scale(Height)
+pub type PlanError = off_scale(Height) | departure_not_forecast | arrival_not_forecast
 
 PlanError is Shown {
   fn text(self) -> Text {
     match self {
       :off_scale(height) => "a water height of {height} mm is off the scale"
+      :departure_not_forecast => "the tide table doesn't cover the time of departure"
+      :arrival_not_forecast => "the tide table ends before the boat could arrive"
     }
   }
 }

@@ -1,7 +1,9 @@
 // A slow, plain version of the package, and small networks to compare the two on. It works in
 // millimeters, one level at a time, and uses no masks and none of the package's rules.
 
-import canals { Boat, Canal, CanalId, JunctionId, Network, Planner, Scale }
+import canals {
+  Boat, Canal, CanalId, JunctionId, Network, Planner, Reading, Route, Scale, TideTable,
+}
 import random
 
 pub const taxi = Boat { draft: 80, height: 140, beam: 230 }
@@ -101,4 +103,84 @@ pub fn Model.expect_same_reach(self, planner: Planner) {
 // A canal that the taxi can use with the water from `low` to `high`.
 pub fn canal(from: JunctionId, to: JunctionId, low: i32, high: i32) -> Canal {
   Canal { from, to, seconds: 60, width: 400, depth: 81 - low, bridge: high + 141 }
+}
+
+pub fn second(count: Int) -> Moment { Moment.epoch() + 1s * count }
+
+// Each pair is a second and a height.
+pub fn tide_table(readings: [(Int, i32)]) -> TideTable {
+  TideTable.new(readings.map(((at, height)) => Reading { time: second(at), height }))
+}
+
+// A tide that wanders over the whole scale, so fast that most trips meet several levels.
+pub fn rough_tide(seed: u64) -> TideTable {
+  var rng = random.new(~seed), readings = List<(Int, i32)>(), at = 0, height = rng.below(640)
+  for _ in 0..rng.between(1, 14) {
+    readings.push((at, i32(height)))
+    at += rng.between(1, 30)
+    height = (height + rng.between(-120, 120)).clamp(0, 639)
+  }
+
+  tide_table(readings)
+}
+
+// The heights that the table allows during a trip, or none if it doesn't cover the trip.
+fn water_during(tides: TideTable, from: Moment, to: Moment) -> List<Int>? {
+  first = try tides.readings.find_last_where(reading => reading.time <= from)
+  last = try tides.readings.find_where(reading => reading.time >= to)
+  tides.readings[first..=last].map(reading => Int(reading.height))
+}
+
+// Tries every route that doesn't cross itself, and returns the time of the quickest safe one to
+// each junction that has one.
+pub fn Model.quickest_times(
+  self,
+  tides: TideTable,
+  departure: Moment,
+) -> Map<JunctionId, Duration> {
+  var best = Map<JunctionId, Duration>()
+  var trips: List<(List<JunctionId>, List<Canal>)> = [([@origin], [])]
+  while trips.pop() is some((visited, used)) {
+    time = 1s * used.sum(each_canal => Int(each_canal.seconds))
+    water = water_during(tides, departure, departure + time) else continue
+    is_safe = water.all(height => {
+      used.all(each_canal => clears(each_canal, height - height % 10, height - height % 10 + 9))
+    })
+
+    if not is_safe { continue }
+    here = visited[visited.size - 1]
+    best[here] = min(time, best.get(here) else time)
+    for index, next in @canals {
+      there = other_end(next, here) else continue
+      if @closed.has(CanalId(index)) or visited.has(there) { continue }
+      trips.push((visited + [there], used + [next]))
+    }
+  }
+
+  best
+}
+
+fn other_end(way: Canal, here: JunctionId) -> JunctionId? {
+  if way.from == here {
+    way.to
+  } else if way.to == here and not way.is_one_way {
+    way.from
+  } else {
+    none
+  }
+}
+
+// Follows a route as a skipper would, with the table's own heights and no levels.
+pub fn Model.expect_safe(self, route: Route, destination: JunctionId, tides: TideTable) {
+  water = water_during(tides, route.departure, route.arrival) else panic("it isn't forecast")
+  var here = @origin, now = route.departure
+  for leg in route.legs {
+    used = @canals[Int(leg.canal)]
+    expect not @closed.has(leg.canal) and other_end(used, here) == leg.to
+    expect water.all(height => clears(used, height, height))
+    here = leg.to
+    now += 1s * used.seconds
+  }
+
+  expect here == destination and now == route.arrival
 }

@@ -1,0 +1,86 @@
+import canals { Canal, CanalId, JunctionId, Leg, Network, Planner, Reading, TideTable }
+import ./model { Change, Model, canal, rough_tide, scale, second, tangle, taxi, tide_table }
+
+const rialto = JunctionId(0)
+const frari = JunctionId(1)
+
+// Each canal joins Rialto to Frari, and is given as its seconds and its lowest and highest water.
+fn side_by_side(ways: [(u32, i32, i32)]) -> Planner {
+  var network = Network.new()
+  for name in ["Rialto", "Frari"] { _ = network.add_landing(name) }
+  for (seconds, low, high) in ways {
+    _ = network.add_canal(Canal { ..canal(rialto, frari, low, high), seconds })
+  }
+
+  Planner.new(network, taxi, scale, rialto)
+}
+
+test "a rising tide sends the boat the long way, and a closed canal the longer way" {
+  var planner = side_by_side([(60, 0, 299), (100, 0, 639), (150, 0, 639)])
+  tides = tide_table([(0, 200), (100, 290), (200, 380), (300, 470)])
+  expect planner.route(frari, tides, second(40))?.arrival == second(100)
+  expect planner.route(frari, tides, second(41))?.legs == [Leg { canal: CanalId(1), to: frari }]
+
+  planner.close(CanalId(1))
+  expect planner.route(frari, tides, second(41))?.arrival == second(191)
+}
+
+test "a way for each level isn't a way for the whole trip" {
+  planner = side_by_side([(60, 0, 299), (60, 300, 639)])
+  expect planner.levels_at(frari) == u64.max_value()
+  expect planner.route(frari, tide_table([(0, 295), (60, 305)]), second(0)) is none
+}
+
+test "a high water in the middle of the trip counts" {
+  planner = side_by_side([(60, 0, 299)])
+  expect planner.route(frari, tide_table([(0, 290), (30, 299), (60, 290)]), second(0)) is not none
+  expect planner.route(frari, tide_table([(0, 290), (30, 300), (60, 290)]), second(0)) is none
+}
+
+test "a detour is held to the levels of its own longer trip" {
+  planner = side_by_side([(60, 0, 299), (120, 0, 399)])
+  expect planner.route(frari, tide_table([(0, 290), (60, 350), (120, 400)]), second(0)) is none
+}
+
+test "the route to where the boat already is has no legs" {
+  route = side_by_side([]).route(rialto, tide_table([(5, 0)]), second(5))
+  expect route is some(found) and found.legs.is_empty() and found.arrival == second(5)
+}
+
+test "a trip that the table or the scale doesn't cover is refused, and others aren't" {
+  planner = side_by_side([(60, 0, 639)])
+  tides = tide_table([(0, 100), (100, 100)])
+  expect planner.route(frari, tides, second(each(-1, 101))) fails :departure_not_forecast
+  expect planner.route(frari, tides, second(40) + 1us) fails :arrival_not_forecast
+
+  surge = each(i32(-1), 640)
+  stormy = tide_table([(0, 100), (100, 100), (200, surge)])
+  expect planner.route(frari, stormy, second(40)) is not none
+  expect planner.route(frari, stormy, second(41)) fails :off_scale(surge)
+}
+
+test "a trip can't be squeezed in at the end of time" {
+  end = Moment.epoch() + Duration.from_seconds(Int.max_value())
+  tides = TideTable.new([Reading { time: end - 1m, height: 0 }, Reading { time: end, height: 0 }])
+  expect side_by_side([(60, 0, 639)]).route(frari, tides, end - 1m)?.arrival == end
+  expect side_by_side([(61, 0, 639)]).route(frari, tides, end - 1m) fails :arrival_not_forecast
+}
+
+test "a route is safe, and as quick as the best of all routes" (seed: u64, changes: [Change]) {
+  network = tangle(seed, 6)
+  tides = rough_tide(seed)
+  var model = Model.new(network), planner = Planner.new(network, taxi, scale, rialto)
+  for change in changes { model.apply(edit planner, change) }
+
+  for at in 0..=tides.end().seconds() by 17 {
+    expected = model.quickest_times(tides, second(at))
+    for landing in network.landings {
+      route = planner.route(landing.junction, tides, second(at)) catch :arrival_not_forecast {
+        none
+      }
+
+      expect route.map(found => found.arrival - second(at)) == expected.get(landing.junction)
+      if route is some(found) { model.expect_safe(found, landing.junction, tides) }
+    }
+  }
+}
