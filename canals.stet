@@ -32,3 +32,4 @@ pub type Planner = planner.Planner
 pub type PlanError = planner.PlanError
 pub type Route = planner.Route
 pub type Leg = search.Leg
+pub type Window = planner.Window

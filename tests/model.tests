@@ -184,3 +184,17 @@ pub fn Model.expect_safe(self, route: Route, destination: JunctionId, tides: Tid
 
   expect here == destination and now == route.arrival
 }
+
+pub const rialto = JunctionId(0)
+pub const frari = JunctionId(1)
+
+// Each canal joins Rialto to Frari, and is given as its seconds and its lowest and highest water.
+pub fn side_by_side(ways: [(u32, i32, i32)]) -> Planner {
+  var network = Network.new()
+  for name in ["Rialto", "Frari"] { _ = network.add_landing(name) }
+  for (seconds, low, high) in ways {
+    _ = network.add_canal(Canal { ..canal(rialto, frari, low, high), seconds })
+  }
+
+  Planner.new(network, taxi, scale, rialto)
+}

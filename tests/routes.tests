@@ -1,18 +1,6 @@
-import canals { Canal, CanalId, JunctionId, Leg, Network, Planner, Reading, TideTable }
-import ./model { Change, Model, canal, rough_tide, scale, second, tangle, taxi, tide_table }
-
-const rialto = JunctionId(0)
-const frari = JunctionId(1)
-
-// Each canal joins Rialto to Frari, and is given as its seconds and its lowest and highest water.
-fn side_by_side(ways: [(u32, i32, i32)]) -> Planner {
-  var network = Network.new()
-  for name in ["Rialto", "Frari"] { _ = network.add_landing(name) }
-  for (seconds, low, high) in ways {
-    _ = network.add_canal(Canal { ..canal(rialto, frari, low, high), seconds })
-  }
-
-  Planner.new(network, taxi, scale, rialto)
+import canals { CanalId, Leg, Planner, Reading, TideTable }
+import ./model {
+  Change, Model, frari, rialto, rough_tide, scale, second, side_by_side, tangle, taxi, tide_table,
 }
 
 test "a rising tide sends the boat the long way, and a closed canal the longer way" {
