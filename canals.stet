@@ -33,3 +33,4 @@ pub type PlanError = planner.PlanError
 pub type Route = planner.Route
 pub type Leg = search.Leg
 pub type Window = planner.Window
+pub type Arrival = planner.Arrival

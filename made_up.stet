@@ -1,9 +1,10 @@
-// Invents cities to try the package on. The same seed always gives the same one.
+// Invents cities and tides to try the package on. The same arguments always give the same ones.
 
 pub module
 
+import math { tau }
 import random
-import ./canals { Canal, JunctionId, Network }
+import ./canals { Canal, JunctionId, Network, Reading, TideTable }
 
 // Every so many rows and columns are main canals, which any taxi can use at an ordinary tide.
 const main_canal_spacing = 16
@@ -61,4 +62,16 @@ fn side_canal(edit rng: random.Rng, a: JunctionId, b: JunctionId) -> Canal {
     depth: i32(rng.between(500, 1900)),
     bridge: if rng.chance(0.8) { i32(rng.between(1800, 3200)) } else { none },
   }
+}
+
+// Returns a reading every ten minutes for some days. As in the lagoon, a tide that comes twice a
+// day rides on one that comes once, and together they run from about -400 to 1000 mm.
+pub fn tides(start: Moment, days: Size) -> TideTable {
+  readings = List.filled_by(days * 24 * 6 + 1, index => {
+    hours = F64(index) / 6.0
+    height = 300.0 + 480.0 * (tau * hours / 12.42).sin() + 220.0 * (tau * hours / 23.93).sin()
+    Reading { time: start + 10m * index, height: i32(height.to_int() else panic("it's small")) }
+  })
+
+  TideTable.new(readings) catch _ { panic("the days run past the last Moment") }
 }

@@ -21,3 +21,11 @@ test "both low and high tides cut landings off" {
   expect 1 < planner.reachable_landings(-700).size < at_half_tide / 2
   expect 1 < planner.reachable_landings(1500).size < at_half_tide / 2
 }
+
+test "the tide covers its days, and keeps to its range" {
+  month = tides(Moment.epoch(), 30)
+  (lowest, highest) = month.extremes()
+  expect month.end() - month.start() == 24h * 30
+  expect -400 <= lowest < -350 and 950 < highest <= 1000
+  expect tides(Moment.epoch(), 0).readings.size == 1
+}

@@ -1,6 +1,6 @@
 // Times the package on made-up cities, from one the size of Venice to one with a million junctions.
 
-import canals { Boat, CanalId, JunctionId, Planner, Scale }
+import canals { Arrival, Boat, CanalId, JunctionId, Planner, Scale }
 import random
 import ../made_up
 
@@ -8,7 +8,7 @@ const taxi = Boat { draft: 800, height: 1400, beam: 2300 }
 const scale = Scale.new(-800, 1600)
 
 // Prints how long `work` takes on average. It's given the number of the round.
-fn time(label: Str, rounds: Int, work: fn(Int)) {
+fn time<E>(label: Str, rounds: Int, work: fn(Int) fails E) fails E {
   start = Clock.monotonic()
   for round in 0..rounds { work(round) }
   micros = F64((Clock.monotonic() - start).micros()) / F64(rounds)
@@ -39,6 +39,24 @@ fn time_city(side: Size, rounds: Int) {
   time("the same, cutting all off", rounds, _ => {
     close_and_reopen(edit planner, [CanalId(0), CanalId(side - 1)])
   })
+
+  // The trip is to the farthest landing there is at this tide, so it searches the whole city.
+  week = made_up.tides(Moment.epoch(), 7)
+  start = week.start()
+  var arrivals = List<Arrival>()
+  time("arrivals at all landings", rounds, _ => { arrivals = planner.arrivals(week, start) })
+
+  farthest = arrivals[arrivals.size - 1].landing.junction
+  var legs = 0, windows = 0
+  time("route to the farthest", rounds, _ => {
+    legs = planner.route(farthest, week, start)?.legs.size else panic("it was reachable")
+  })
+
+  time("its windows for a week", rounds.ceil_div(10), _ => {
+    windows = planner.departure_windows(farthest, week).size
+  })
+
+  Console.print("  ({arrivals.size} landings, {legs} legs, {windows} windows)")
 }
 
 fn main() {

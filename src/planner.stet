@@ -1,6 +1,6 @@
 // Answers a dispatcher's questions about one boat that's lying at one junction.
 
-part routes, windows
+part arrivals, routes, windows
 
 import ./boat { Boat }
 import ./graph { Graph }

@@ -1,0 +1,53 @@
+import canals { Arrival, Boat, Planner }
+import ../made_up
+import ./model {
+  Change, Model, rialto, rough_tide, scale, second, side_by_side, tangle, taxi, tide_table,
+}
+
+fn names(arrivals: [Arrival]) -> List<Text> { arrivals.map(arrival => arrival.landing.name) }
+
+test "a landing drops out when the tide would turn on the way, or the table would end" {
+  planner = side_by_side([(60, 0, 299)])
+  tides = tide_table([(0, 200), (100, 290), (200, 380), (300, 290), (400, 200)])
+  expect names(planner.arrivals(tides, second(each(40, 340)))) == ["Rialto", "Frari"]
+  expect names(planner.arrivals(tides, second(each(41, 341)))) == ["Rialto"]
+}
+
+test "water that the table or the scale doesn't cover is refused" {
+  planner = side_by_side([(60, 0, 639)])
+  stormy = tide_table([(0, 100), (100, 100), (200, 640)])
+  expect planner.arrivals(stormy, second(-1)) fails :departure_not_forecast
+  expect planner.arrivals(stormy, second(40)).size == 2
+  expect planner.arrivals(stormy, second(41)) fails :off_scale(640)
+}
+
+test "the arrivals are those of the best of all routes" (seed: u64, changes: [Change]) {
+  network = tangle(seed, 6)
+  tides = rough_tide(seed)
+  var model = Model.new(network), planner = Planner.new(network, taxi, scale, rialto)
+  for change in changes { model.apply(edit planner, change) }
+
+  for at in 0..=tides.end().seconds() by 17 {
+    arrivals = planner.arrivals(tides, second(at))
+    times = Map.of(arrivals, arrival => (arrival.landing.junction, arrival.time - second(at)))
+    expect times == model.quickest_times(tides, second(at)) and times.size == arrivals.size
+    expect arrivals.map(arrival => arrival.time).is_sorted()
+  }
+}
+
+test "in a city, arrivals, routes and windows all agree" {
+  network = made_up.city(each(1, 2), 10, 10)
+  tides = made_up.tides(second(0), 1)
+  planner =
+    Planner.new(network, Boat { draft: 800, height: 1400, beam: 2300 }, tides.scale(), rialto)
+  windows = network.landings.map(landing => planner.departure_windows(landing.junction, tides))
+  for at in 0..20 * 3600 by 2500 {
+    arrivals = planner.arrivals(tides, second(at))
+    for i, landing in network.landings {
+      time = arrivals.first_where(arrival => arrival.landing == landing)?.time
+      expect planner.route(landing.junction, tides, second(at))?.arrival == time
+      expect windows[i].any(window => window.first <= second(at) <= window.last)
+        == (time is not none)
+    }
+  }
+}
