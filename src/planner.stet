@@ -18,7 +18,7 @@ pub type Planner {
   closed: List<Bool>,
   graph: Graph,
   reach: Reach,
-}
+} where closed.size == network.canals.size
 
 // A question that can't be answered. It's a failure so that nobody takes it for "there's no way".
 pub type PlanError = off_scale(Height) | departure_not_forecast | arrival_not_forecast

@@ -14,6 +14,29 @@ pub fn Planner.route(self, destination: JunctionId, tides: TideTable, departure:
     fails PlanError {
   require @network.has_junction(destination)
 
+  // The boat fits every canal on the route, at every height that's forecast during the trip.
+  claim if succeeds and result is some(route) {
+    every leg in route.legs {
+      every water: Height {
+        if tides.forecasts(departure, route.arrival, water) {
+          @boat.fits(@network.canal(leg.canal), water)
+        }
+      }
+    }
+  }
+
+  // It isn't sent down a closed canal, or past the end of the forecast.
+  claim if succeeds and result is some(route) {
+    (every leg in route.legs { not @is_closed(leg.canal) })
+      and tides.start() <= departure <= route.arrival <= tides.end()
+  }
+
+  // And the trip that was checked is as long as the real one.
+  claim if succeeds and result is some(route) {
+    route.departure == departure
+      and route.arrival.micros() - departure.micros() == 1_000_000 * @seconds_along(route.legs)
+  }
+
   way = try @way_for_tide(tides, departure, needed => @quickest_way(destination, needed))
   arrival = departure + Duration.from_seconds(way.seconds)
   Route { legs: way.legs, departure, arrival, levels: way.levels }
@@ -23,7 +46,9 @@ pub fn Planner.route(self, destination: JunctionId, tides: TideTable, departure:
 // at. So this starts from the levels at departure, and widens them to those that the quickest way
 // would meet. No slower way could meet fewer, so none is missed. Each round adds at least one
 // level.
-fn Planner.way_for_tide(
+//
+// It's inline so that the proof of `route` can see what its closure returns.
+inline fn Planner.way_for_tide(
   self,
   tides: TideTable,
   departure: Moment,
@@ -42,6 +67,21 @@ fn Planner.levels_during(self, tides: TideTable, departure: Moment, seconds: Int
     fails PlanError {
   require seconds >= 0
 
+  spec arrival = departure + Duration.from_seconds(seconds)
+  claim if succeeds {
+    tides.start() <= departure <= arrival <= tides.end()
+      and arrival.micros() - departure.micros() == 1_000_000 * seconds
+  }
+
+  // Every height that's forecast has a level, and that level is included.
+  claim if succeeds {
+    result != 0 and every water: Height {
+      if tides.forecasts(departure, arrival, water) {
+        @scale.level_of(water) is some(level) and has_level(result, level)
+      }
+    }
+  }
+
   if not tides.start() <= departure <= tides.end() { fail :departure_not_forecast }
   if seconds > (tides.end() - departure).seconds() { fail :arrival_not_forecast }
   (low, high) = tides.extremes_during(departure, departure + Duration.from_seconds(seconds))
@@ -58,6 +98,8 @@ fn Planner.levels_between(self, low: Height, high: Height) -> Levels fails PlanE
 
 // Returns the quickest way that's passable at all the needed levels.
 fn Planner.quickest_way(self, destination: JunctionId, needed: Levels) -> Way? {
+  claim if result is some(way) { @is_measured(way) }
+
   // The spread rules out most hopeless trips with no search. It can't rule one in, since it may
   // have come by a different way at each level.
   if not has_all(@levels_at(destination), needed) { return none }
@@ -68,11 +110,32 @@ fn Planner.quickest_way(self, destination: JunctionId, needed: Levels) -> Way? {
 
 // This goes back to the canals' own dimensions, so a route's safety doesn't rest on the search.
 fn Planner.measure(self, take legs: List<Leg>) -> Way {
+  claim @is_measured(result)
+
   var seconds = 0, levels = all_levels
-  for leg in legs {
+  for done, leg in legs {
+    invariant seconds >= 0 and seconds == @seconds_along(legs[..done])
+    invariant @all_pass_at(legs[..done], levels)
+
     seconds += @network.canal(leg.canal).seconds
     levels &= @canal_levels(leg.canal)
   }
 
   Way { legs, seconds, levels }
+}
+
+spec fn Planner.is_measured(self, way: Way) -> Bool {
+  way.seconds >= 0
+    and way.seconds == @seconds_along(way.legs)
+    and @all_pass_at(way.legs, way.levels)
+}
+
+spec fn Planner.all_pass_at(self, legs: [Leg], levels: Levels) -> Bool {
+  every leg in legs {
+    @network.has_canal(leg.canal) and has_all(@canal_levels(leg.canal), levels)
+  }
+}
+
+spec fn Planner.seconds_along(self, legs: [Leg]) -> Int {
+  legs.sum(leg => @network.canals.get(Int(leg.canal))?.seconds else 0)
 }

@@ -84,7 +84,7 @@ pub fn TideTable.extremes_during(self, from: Moment, to: Moment) -> (Height, Hei
 }
 
 // Returns the position of the last reading that isn't after `time`.
-pub fn TideTable.index_at(self, time: Moment) -> Size {
+internal fn TideTable.index_at(self, time: Moment) -> Size {
   require @start() <= time
 
   @readings.partition_point(reading => reading.time <= time) - 1
