@@ -1,7 +1,7 @@
-import canals { Band, Boat, CanalId, JunctionId, Network, Planner, Scale }
+import canals { Band, Boat, Canal, CanalId, JunctionId, Network, Planner, Scale }
 import random
 import ../made_up
-import ./model { Change, Model, canal, scale, tangle, taxi }
+import ./model { Change, Model, canal, rough_tide, scale, tangle, taxi, tide_table }
 
 test "closing a canal leaves the levels that have another way" {
   var network = Network.new()
@@ -75,4 +75,39 @@ test "a long run of repairs in a city ends up where a fresh spread does" {
       expect planner.levels_at(JunctionId(index)) == fresh.levels_at(JunctionId(index))
     }
   }
+}
+
+test "on a moving tide, a closure never adds a landing or brings one nearer" (seed: u64) {
+  network = tangle(seed, 8)
+  tides = rough_tide(seed)
+  var planner = Planner.new(network, taxi, scale, JunctionId(0))
+  for index in 0..network.canals.size {
+    before = planner.arrivals(tides, tides.start())
+    planner.close(CanalId(index))
+    for now in planner.arrivals(tides, tides.start()) {
+      expect before.any(earlier => earlier.landing == now.landing and earlier.time <= now.time)
+    }
+  }
+}
+
+test "a very long chain of the slowest canals can be cut, mended and routed along" {
+  var network = Network.new()
+  start = network.add_junction()
+  var end = start
+  for _ in 0..20_000 {
+    next = network.add_junction()
+    _ = network.add_canal(Canal { ..canal(end, next, 0, 639), seconds: u32.max_value() })
+    end = next
+  }
+
+  var planner = Planner.new(network, taxi, scale, start)
+  planner.close(CanalId(0))
+  expect planner.levels_at(end) == 0
+  planner.reopen(CanalId(0))
+  expect planner.levels_at(end) == u64.max_value()
+
+  // The trip would take longer than a Duration can hold.
+  ages = tide_table([(-500_000_000_000, 100), (500_000_000_000, 100)])
+  expect planner.route(end, ages, ages.start()) fails :arrival_not_forecast
+  expect planner.departure_windows(end, ages).is_empty()
 }
