@@ -20,3 +20,9 @@
 ## Other rules
 - A boat that would exactly touch the bed, a bridge or the banks doesn't pass.
 - A boat never waits on the way for the tide to change.
+- A canal takes the same time for every boat, in either direction and at any tide.
+- A canal may be one-way. Closing a canal closes it both ways.
+- The boat can always reach the junction that it's at, by a route with no legs.
+- If two routes are equally quick, either may be offered.
+- Two landings can't have the same name. Canals can.
+- A tide table is refused if it's empty, or if a reading isn't later than the one before it.
