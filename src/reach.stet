@@ -36,10 +36,9 @@ pub fn Reach.new(graph: Graph, origin: u32) -> Reach {
 
 // Catches up with a change to the levels of a canal between two junctions.
 pub fn Reach.repair(edit self, graph: Graph, a: u32, b: u32) {
-  for end in [a, b] {
-    @losing.push(end)
-    @gaining.push(end)
-  }
+  // The ends are each other's neighbors, so this also has `spread` try a canal that's reopened.
+  @losing.push(a)
+  @losing.push(b)
 
   // All that was lost has to be gone first, or a cut-off branch could be fed from its own leaves.
   @withdraw(graph)
