@@ -8,13 +8,13 @@ pub data Arrival { landing: Landing, time: Moment }
 // out any that the boat couldn't get to before the table ends.
 pub fn Planner.arrivals(self, tides: TideTable, departure: Moment) -> List<Arrival>
     fails PlanError {
-  // For each junction that's a landing and hasn't been reached, its position among the landings.
-  var unreached = List<Size?>.filled(@network.junction_count, none)
+  // For each node that's a landing and hasn't been reached, its position among the landings.
+  var unreached = List<Size?>.filled(@graph.nodes.size, none)
   for position, landing in @network.landings { unreached[Int(landing.junction)] = position }
 
   var arrivals = List<Arrival>(), needed = @levels_during(tides, departure, 0)
   var search = Search.new(@graph, u32(@origin), needed)
-  while search.next(@graph) is some((junction, seconds)) {
+  while search.next(@graph, @network) is some((junction, seconds)) {
     position = unreached[junction] else continue
     met = @levels_during(tides, departure, seconds) catch :arrival_not_forecast { break }
     if has_all(needed, met) {

@@ -72,8 +72,9 @@ pub fn Planner.reopen(edit self, id: CanalId) {
 fn Planner.set_closed(edit self, id: CanalId, is_closed: Bool) {
   @closed[Int(id)] = is_closed
   canal = @network.canal(id)
-  @graph.set_levels(id, canal, @canal_levels(id))
-  @reach.repair(@graph, u32(canal.from), u32(canal.to))
+  if canal.from == canal.to { return }
+  (a, b) = @graph.set_levels(id, canal, @canal_levels(id))
+  @reach.repair(@graph, a, b)
 }
 
 pub fn Planner.is_closed(self, id: CanalId) -> Bool {

@@ -3,7 +3,8 @@
 // It remembers which arc brought each level to each junction, so those arcs make a tree for each
 // level. When a canal closes, only the branches beyond it are taken back and searched again.
 
-import ./graph { Graph }
+import ./gate { levels_unless, no_exit }
+import ./graph { Graph, slot_count }
 import ./levels { Levels, all_levels }
 import ./worklist { Worklist }
 
@@ -22,10 +23,10 @@ pub type Reach {
 
 pub fn Reach.new(graph: Graph, origin: u32) -> Reach {
   var reach = Reach {
-    levels: List.filled(graph.junction_count(), Levels(0)),
-    carried: List.filled(graph.arcs.size, Levels(0)),
-    gaining: Worklist.new(graph.junction_count()),
-    losing: Worklist.new(graph.junction_count()),
+    levels: List.filled(graph.nodes.size, Levels(0)),
+    carried: List.filled(slot_count * graph.nodes.size, Levels(0)),
+    gaining: Worklist.new(graph.nodes.size),
+    losing: Worklist.new(graph.nodes.size),
   }
 
   reach.levels[origin] = all_levels
@@ -50,13 +51,14 @@ pub fn Reach.repair(edit self, graph: Graph, a: u32, b: u32) {
 fn Reach.withdraw(edit self, graph: Graph) {
   while @losing.pop() is some(junction) {
     here = @levels[junction]
-    for index in graph.starts[junction]..graph.starts[junction + 1] {
-      arc = graph.arcs[index]
-      lost = @carried[index] & ~(here & arc.levels)
+    node = graph.nodes[junction]
+    for slot in 0..slot_count {
+      (index, to) = (slot_count * Int(junction) + slot, node.to[slot])
+      lost = @carried[index] & ~(here & levels_unless(node.gates[slot], no_exit))
       @carried[index] &= ~lost
-      @levels[arc.to] &= ~lost
-      @losing.push_if(lost != 0, arc.to)
-      @gaining.push(arc.to)
+      @levels[to] &= ~lost
+      @losing.push_if(lost != 0, to)
+      @gaining.push(to)
     }
   }
 }
@@ -65,12 +67,13 @@ fn Reach.withdraw(edit self, graph: Graph) {
 fn Reach.spread(edit self, graph: Graph) {
   while @gaining.pop() is some(junction) {
     here = @levels[junction]
-    for index in graph.starts[junction]..graph.starts[junction + 1] {
-      arc = graph.arcs[index]
-      gained = here & arc.levels & ~@levels[arc.to]
+    node = graph.nodes[junction]
+    for slot in 0..slot_count {
+      (index, to) = (slot_count * Int(junction) + slot, node.to[slot])
+      gained = here & levels_unless(node.gates[slot], no_exit) & ~@levels[to]
       @carried[index] |= gained
-      @levels[arc.to] |= gained
-      @gaining.push_if(gained != 0, arc.to)
+      @levels[to] |= gained
+      @gaining.push_if(gained != 0, to)
     }
   }
 }

@@ -105,7 +105,7 @@ fn Planner.quickest_way(self, destination: JunctionId, needed: Levels) -> Way? {
   if not has_all(@levels_at(destination), needed) { return none }
 
   var search = Search.new(@graph, u32(@origin), needed)
-  @measure(try search.legs_to(@graph, u32(destination)))
+  @measure(try search.legs_to(@graph, @network, u32(destination)))
 }
 
 // This goes back to the canals' own dimensions, so a route's safety doesn't rest on the search.

@@ -1,62 +1,75 @@
 // Dijkstra's search, over the canals that are passable at all of some levels.
 
-import ./graph { Graph }
+import ./gate { levels_unless, no_exit }
+import ./graph { Graph, slot_count, too_long }
 import ./levels { Levels, has_all }
-import ./network { CanalId, JunctionId }
+import ./network { Canal, CanalId, JunctionId, Network }
 
 const unreached = Int.max_value()
 
 // One step of a route: a canal, and the end of it that the boat comes out at.
 pub data Leg { canal: CanalId, to: JunctionId }
 
-// The quickest way to a junction that's been found so far, and its last step.
-data Label { seconds: Int, previous: u32, arc: u32 }
+// The quickest way to a node that's been found so far, and its last step.
+data Label { seconds: Int, previous: u32, slot: u32 }
 
-data Visit { seconds: Int, junction: u32 }
+data Visit { seconds: Int, node: u32 }
 
 pub type Search { origin: u32, needed: Levels, labels: List<Label>, visits: Heap<Visit> }
 
 pub fn Search.new(graph: Graph, origin: u32, needed: Levels) -> Search {
-  labels = List.filled(graph.junction_count(), Label { seconds: unreached, previous: 0, arc: 0 })
+  labels = List.filled(graph.nodes.size, Label { seconds: unreached, previous: 0, slot: 0 })
   var search = Search { origin, needed, labels, visits: Heap() }
   search.labels[origin].seconds = 0
-  search.visits.push(Visit { seconds: 0, junction: origin }, is_sooner)
+  search.visits.push(Visit { seconds: 0, node: origin }, is_sooner)
   search
 }
 
-// Returns the next nearest junction and the time it takes to get there, or none if no more can be
+// Returns the next nearest node and the time it takes to get there, or none if no more can be
 // reached.
-pub fn Search.next(edit self, graph: Graph) -> (u32, Int)? {
+pub fn Search.next(edit self, graph: Graph, network: Network) -> (u32, Int)? {
   loop {
-    Visit { seconds, junction } = try @visits.pop(is_sooner)
-    if seconds > @labels[junction].seconds { continue }  // A quicker way was found since.
+    Visit { seconds, node } = try @visits.pop(is_sooner)
+    if seconds > @labels[node].seconds { continue }  // A quicker way was found since.
 
-    for index in graph.starts[junction]..graph.starts[junction + 1] {
-      arc = graph.arcs[index]
-      total = seconds + arc.seconds
-      if has_all(arc.levels, @needed) & (total < @labels[arc.to].seconds) {
-        @labels[arc.to] = Label { seconds: total, previous: junction, arc: index }
-        @visits.push(Visit { seconds: total, junction: arc.to }, is_sooner)
+    here = graph.nodes[node]
+    for slot in 0..slot_count {
+      var total = seconds + here.seconds[slot]
+      if here.seconds[slot] == too_long and graph.canal_in(node, slot) is some(id) {
+        total = seconds + network.canal(id).seconds
+      }
+
+      to = here.to[slot]
+      if has_all(levels_unless(here.gates[slot], no_exit), @needed)
+          & (total < @labels[to].seconds) {
+        @labels[to] = Label { seconds: total, previous: node, slot: u32(slot) }
+        @visits.push(Visit { seconds: total, node: to }, is_sooner)
       }
     }
 
-    return (junction, seconds)
+    return (node, seconds)
   }
 }
 
 // Searches until it gets to `destination`, and returns the quickest way there.
-pub fn Search.legs_to(edit self, graph: Graph, destination: u32) -> List<Leg>? {
-  while (try @next(graph)).0 != destination {}
+pub fn Search.legs_to(edit self, graph: Graph, network: Network, destination: u32) -> List<Leg>? {
+  while (try @next(graph, network)).0 != destination {}
 
-  var legs = List<Leg>(), junction = destination
-  while junction != @origin {
-    label = @labels[junction]
-    legs.push(Leg { canal: graph.canal_of_arc[label.arc], to: JunctionId(junction) })
-    junction = label.previous
+  var legs = List<Leg>(), node = destination, to = JunctionId(destination)
+  while node != @origin {
+    label = @labels[node]
+    node = label.previous
+    canal = graph.canal_in(node, label.slot) else continue
+    legs.push(Leg { canal, to })
+    to = other_end(network.canal(canal), to)
   }
 
   legs.reverse()
   legs
+}
+
+fn other_end(canal: Canal, end: JunctionId) -> JunctionId {
+  if canal.to == end { canal.from } else { canal.to }
 }
 
 fn is_sooner(a: Visit, b: Visit) -> Bool { a.seconds < b.seconds }

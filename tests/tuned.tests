@@ -5,7 +5,7 @@ import canals {
 }
 import random
 import ../made_up
-import ./model { scale, second, tangle, taxi }
+import ./model { canal, scale, second, tangle, taxi }
 import ./plain { PlainPlanner }
 
 type Outcome<T: Owned> = answered(T) | failed(PlanError)
@@ -31,9 +31,9 @@ fn arrival(planner: Planner, to: JunctionId, tides: TideTable, departure: Moment
   route = try planner.route(to, tides, departure)
   var here = planner.origin
   for leg in route.legs {
-    canal = planner.network.canal(leg.canal)
-    expect (canal.from, canal.to) == (here, leg.to)
-      or ((canal.to, canal.from) == (here, leg.to) and not canal.is_one_way)
+    used = planner.network.canal(leg.canal)
+    expect (used.from, used.to) == (here, leg.to)
+      or ((used.to, used.from) == (here, leg.to) and not used.is_one_way)
     here = leg.to
   }
 
@@ -89,9 +89,9 @@ fn odd_network(edit rng: random.Rng, pace: Int) -> Network {
     _ = if rng.chance(0.6) { network.add_landing("{index}") } else { network.add_junction() }
   }
 
-  for index, canal in whole.canals {
+  for index, rio in whole.canals {
     if index > 0 and rng.chance(0.1) { continue }
-    _ = network.add_canal(Canal { ..canal, seconds: u32(canal.seconds * pace) })
+    _ = network.add_canal(Canal { ..rio, seconds: u32(rio.seconds * pace) })
   }
 
   network
@@ -140,4 +140,15 @@ test "after each of many changes, the words are those of a fresh spread" (seed: 
     change_at_random(edit planner, edit rng)
     expect_same_reach(planner)
   }
+}
+
+test "a junction can have any number of canals" {
+  var network = Network.new(), rng = random.new(1)
+  basin = network.add_landing("Basin")
+  for index in 0..each(4, 5, 6, 7, 60) {
+    quay = network.add_landing("{index}")
+    _ = network.add_canal(canal(basin, quay, i32(rng.below(300)), i32(rng.between(300, 639))))
+  }
+
+  compare_bookings(Planner.new(network, taxi, scale, basin), odd_tide(edit rng, 5), 12, edit rng)
 }

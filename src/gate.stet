@@ -1,0 +1,32 @@
+// A canal's word of levels, packed into sixteen bits along with the ways that it may be used.
+//
+// A canal is passable from one level up to another, so those two say it all. The layout lets one
+// subtraction test both of them and the direction, which is what a vector of searches needs.
+
+import ./levels { Level, Levels, all_levels }
+
+// The levels from one to another. Bits 0 to 5 count the levels below them, and bits 7 to 12 count
+// those above. Bits 6 and 13 are clear, to catch a borrow.
+pub type Span = u16
+
+// One end of a canal: its span, and a flag for each way that it can't be used.
+pub type Gate = u16
+
+pub const no_exit: Gate = 1 << 14
+pub const no_entry: Gate = 1 << 15
+pub const shut: Gate = no_exit | no_entry
+
+pub fn span(low: Level, high: Level) -> Span { u16(low + 128 * (63 - high)) }
+
+// Returns the span from the lowest of some levels to the highest.
+pub fn span_of(levels: Levels) -> Span {
+  require levels != 0
+
+  span(levels.trailing_zeros(), 63 - levels.leading_zeros())
+}
+
+// Returns the gate's levels, or none of them if it has any of the flags.
+pub inline fn levels_unless(gate: Gate, flags: Gate) -> Levels {
+  allowed = u64(0) -% u64(gate & flags == 0)
+  (allowed <<% Int(gate & 63)) & (all_levels >> Int((gate >> 7) & 63))
+}
