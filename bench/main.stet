@@ -26,16 +26,19 @@ fn time_city(side: Size, rounds: Int) {
 
   var planner = Planner.new(network, taxi, scale, JunctionId(0))
 
-  // The origin moves along the first main canal, or the processor would learn every branch.
-  time("spread all 64 levels", rounds, round => planner.move_to(JunctionId(round % side)))
+  time("make a planner", rounds.ceil_div(10), _ => {
+    planner = Planner.new(network, taxi, scale, JunctionId(0))
+  })
+
+  var rng = random.new(1)
+  time("move the boat", rounds, _ => planner.move_to(JunctionId(rng.below(side * side))))
 
   planner.move_to(JunctionId(0))
-  var rng = random.new(1)
   time("close and reopen a canal", 1000, _ => {
     close_and_reopen(edit planner, [CanalId(rng.below(network.canals.size))])
   })
 
-  // The worst case: these are the origin's only two canals, so the whole city is lost and regained.
+  // These are the origin's only two canals, so the whole city is lost and regained.
   time("the same, cutting all off", rounds, _ => {
     close_and_reopen(edit planner, [CanalId(0), CanalId(side - 1)])
   })

@@ -38,7 +38,7 @@ pub fn Planner.new(take network: Network, boat: Boat, scale: Scale, origin: Junc
   require network.has_junction(origin)
 
   graph = Graph.new(network, boat, scale)
-  reach = Reach.new(graph, u32(origin))
+  reach = Reach.new(graph.nodes, u32(origin))
   closed = List.filled(network.canals.size, false)
   Planner { network, boat, scale, origin, closed, graph, reach }
 }
@@ -48,17 +48,16 @@ pub fn Planner.move_to(edit self, origin: JunctionId) {
   require @network.has_junction(origin)
 
   @origin = origin
-  @reach = Reach.new(@graph, u32(origin))
+  @reach.move_to(@graph.nodes, u32(origin))
 }
 
 // Closes a canal in both directions. Closing it again does nothing.
 pub fn Planner.close(edit self, id: CanalId) {
   require @network.has_canal(id)
 
-  // Closing a canal never makes another landing reachable.
-  tested claim every junction, levels in @reach.levels {
-    has_all((old @reach.levels)[junction], levels)
-  }
+  // Closing a canal never makes another landing reachable. Every real planner is settled, but one
+  // whose private fields were generated by a test may not be.
+  tested claim if (old @reach).is_settled(old @graph.nodes) { @reach.is_within(old @reach) }
 
   @set_closed(id, true)
 }
@@ -70,11 +69,17 @@ pub fn Planner.reopen(edit self, id: CanalId) {
 }
 
 fn Planner.set_closed(edit self, id: CanalId, is_closed: Bool) {
-  @closed[Int(id)] = is_closed
+  was_closed = replace(edit @closed[Int(id)], is_closed)
   canal = @network.canal(id)
-  if canal.from == canal.to { return }
-  (a, b) = @graph.set_levels(id, canal, @canal_levels(id))
-  @reach.repair(@graph, a, b)
+  if was_closed == is_closed or canal.from == canal.to { return }
+
+  levels = @boat.passable_levels(canal, @scale)
+  (a, b) = @graph.set_levels(id, canal, if is_closed { 0 } else { levels })
+  if is_closed {
+    @reach.lose_canal(@graph.nodes, a, b, levels)
+  } else {
+    @reach.gain_canal(@graph.nodes, a, b)
+  }
 }
 
 pub fn Planner.is_closed(self, id: CanalId) -> Bool {
@@ -96,7 +101,7 @@ pub fn Planner.canal_levels(self, id: CanalId) -> Levels {
 pub fn Planner.levels_at(self, junction: JunctionId) -> Levels {
   require @network.has_junction(junction)
 
-  @reach.levels[Int(junction)]
+  @reach.levels_at(u32(junction))
 }
 
 // Returns the landings that the boat can reach if the water stays at one height.

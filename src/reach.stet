@@ -1,79 +1,258 @@
-// Spreads words of levels outward from one junction, which runs sixty-four searches as one.
+// Spreads words of levels outward from the boat, which runs sixty-four searches as one.
 //
-// It remembers which arc brought each level to each junction, so those arcs make a tree for each
-// level. When a canal closes, only the branches beyond it are taken back and searched again.
+// At each level, most of a city is one body of water, and a boat that can get into it can go to the
+// same places wherever it starts. So that part is spread once, and kept up to date. When the boat
+// moves, its levels are only spread through what lies outside.
 
-import ./gate { levels_unless, no_exit }
-import ./graph { Graph, slot_count }
-import ./levels { Levels, all_levels }
-import ./worklist { Worklist }
+import ./gate { Gate, levels_unless, no_entry, no_exit, shut }
+import ./graph { Node, slot_count }
+import ./levels { Levels, all_levels, has_all }
+import ./trail { Trail }
 
-pub type Reach {
-  // For each junction, the levels at which it can be reached.
-  pub readonly levels: List<Levels>,
+// The levels at which a node is in each part of the city. Between calls, `core` has no level in
+// common with the other two.
+data Words {
+  // For each level, one whole group of nodes that two-way canals join. Any group would give the
+  // right answers, but a large one saves the most work.
+  core: Levels = 0,
 
-  // For each arc, the levels at which it's part of the tree.
-  carried: List<Levels>,
+  // What else can be reached from the core, by way of a one-way canal.
+  fringe: Levels = 0,
 
-  // The junctions that may have levels to pass on, and those that may have passed on levels which
-  // they no longer have. Both are empty between calls.
-  gaining: Worklist,
-  losing: Worklist,
+  // What the boat can reach without going into the core.
+  pocket: Levels = 0,
 }
 
-pub fn Reach.new(graph: Graph, origin: u32) -> Reach {
-  var reach = Reach {
-    levels: List.filled(graph.nodes.size, Levels(0)),
-    carried: List.filled(slot_count * graph.nodes.size, Levels(0)),
-    gaining: Worklist.new(graph.nodes.size),
-    losing: Worklist.new(graph.nodes.size),
-  }
+pub type Reach {
+  words: List<Words>,
+  origin: u32,
 
-  reach.levels[origin] = all_levels
-  reach.gaining.push(origin)
-  reach.spread(graph)
+  // Has every node that's in the pocket.
+  pocket: Trail,
+
+  // The levels at which the boat gets to the core.
+  joined: Levels = 0,
+}
+
+// Whether the parts are apart, and each has been spread as far as it goes.
+pub spec fn Reach.is_settled(self, nodes: [Node]) -> Bool {
+  @origin < nodes.size
+    and @words.size == nodes.size
+    and @levels_at(@origin) == all_levels
+    and every from, node in nodes {
+      @words[from].core & (@words[from].fringe | @words[from].pocket) == 0
+        and every slot, to in node.to {
+          to < nodes.size and @has_crossed(node.gates[slot], u32(from), to)
+        }
+    }
+}
+
+spec fn Reach.has_crossed(self, gate: Gate, from: u32, to: u32) -> Bool {
+  has_all(@words[to].core, @words[from].core & levels_unless(gate, shut))
+    and has_all(@levels_at(to), @levels_at(from) & levels_unless(gate, no_exit))
+    and has_all(@levels_at(from), @levels_at(to) & levels_unless(gate, no_entry))
+}
+
+// Whether every node that this reaches at a level, `other` does too.
+pub spec fn Reach.is_within(self, other: Reach) -> Bool {
+  every node in 0..@words.size { has_all(other.levels_at(u32(node)), @levels_at(u32(node))) }
+}
+
+pub fn Reach.new(nodes: [Node], origin: u32) -> Reach {
+  var reach = Reach { words: List.filled(nodes.size, Words {}), origin, pocket: Trail.new([]) }
+  hub = u32(nodes.find_max_by(openness) else panic("the origin is a node"))
+  reach.words[hub].core = all_levels
+  reach.gain_canal(nodes, hub, hub)
+  reach.move_to(nodes, origin)
   reach
 }
 
-// Catches up with a change to the levels of a canal between two junctions.
-pub fn Reach.repair(edit self, graph: Graph, a: u32, b: u32) {
-  // The ends are each other's neighbors, so this also has `spread` try a canal that's reopened.
-  @losing.push(a)
-  @losing.push(b)
-
-  // All that was lost has to be gone first, or a cut-off branch could be fed from its own leaves.
-  @withdraw(graph)
-  @spread(graph)
+fn openness(node: Node) -> Int {
+  node.gates.sum(gate => levels_unless(gate, shut).count_ones())
 }
 
-// Takes back the levels that each arc can no longer carry. Any neighbor of a junction that lost
-// some may have another way to it, so they're all left for `spread` to try.
-fn Reach.withdraw(edit self, graph: Graph) {
-  while @losing.pop() is some(junction) {
-    here = @levels[junction]
-    node = graph.nodes[junction]
+pub inline fn Reach.levels_at(self, node: u32) -> Levels {
+  words = @words[node]
+  ((words.core | words.fringe) & @joined) | words.pocket
+}
+
+pub simd fn Reach.move_to(edit self, nodes: [Node], origin: u32) {
+  edit words = @words[..nodes.size]
+  for node in @pocket.all() { words[node].pocket = 0 }
+
+  var trail = Trail.new([origin]), joined = words[origin].core
+  words[origin].pocket = ~joined
+  while trail.pop() is some(from) {
+    here = words[from].pocket
+    node = nodes[from]
     for slot in 0..slot_count {
-      (index, to) = (slot_count * Int(junction) + slot, node.to[slot])
-      lost = @carried[index] & ~(here & levels_unless(node.gates[slot], no_exit))
-      @carried[index] &= ~lost
-      @levels[to] &= ~lost
-      @losing.push_if(lost != 0, to)
-      @gaining.push(to)
+      edit there = words[node.to[slot]]
+      passed = here & levels_unless(node.gates[slot], no_exit)
+      gained = passed & ~(there.core | there.pocket)
+      joined |= passed & there.core
+      there.pocket |= gained
+      trail.push_if(gained != 0, node.to[slot])
+    }
+  }
+
+  @origin = origin
+  @pocket = trail
+  @joined = joined
+}
+
+// Catches up with the opening of a canal between two nodes.
+pub fn Reach.gain_canal(edit self, nodes: [Node], a: u32, b: u32) {
+  grown = spread_core(edit @words, nodes, [a, b])
+  spread_fringe(edit @words, nodes, grown.all())
+  @mend_pocket(nodes, grown.all())
+}
+
+// Catches up with the closing of a canal between two nodes, which was passable at these levels.
+pub fn Reach.lose_canal(edit self, nodes: [Node], a: u32, b: u32, levels: Levels) {
+  split_core(edit @words, nodes, a, b, levels & @words[a].core & @words[b].core)
+
+  // All that's in doubt has to be gone first, or a cut-off ring could be fed from itself.
+  doubted = withdraw_fringe(edit @words, nodes, a, b, levels)
+  for node in doubted.all() { refill_fringe(edit @words, nodes[node], node) }
+  spread_fringe(edit @words, nodes, doubted.all())
+  @mend_pocket(nodes, doubted.all())
+}
+
+// Spreads from the boat again, if any of the changed nodes is in its pocket or next to it.
+fn Reach.mend_pocket(edit self, nodes: [Node], changed: [u32]) {
+  is_touched = changed.any(node => {
+    node == @origin or @words[node].pocket != 0 or nodes[node].to.any(to => @words[to].pocket != 0)
+  })
+
+  if is_touched { @move_to(nodes, @origin) }
+}
+
+simd fn spread_core(edit words: [Words], nodes: [Node], starts: [u32]) -> Trail {
+  var trail = Trail.new(starts)
+  while trail.pop() is some(from) {
+    here = words[from].core
+    node = nodes[from]
+    for slot in 0..slot_count {
+      edit there = words[node.to[slot]]
+      gained = here & levels_unless(node.gates[slot], shut) & ~there.core
+      there.core |= gained
+      there.fringe &= ~gained
+      trail.push_if(gained != 0, node.to[slot])
+    }
+  }
+
+  trail
+}
+
+simd fn spread_fringe(edit words: [Words], nodes: [Node], starts: [u32]) {
+  var trail = Trail.new(starts)
+  while trail.pop() is some(from) {
+    here = words[from].core | words[from].fringe
+    node = nodes[from]
+    for slot in 0..slot_count {
+      edit there = words[node.to[slot]]
+      gained = here & levels_unless(node.gates[slot], no_exit) & ~(there.core | there.fringe)
+      there.fringe |= gained
+      trail.push_if(gained != 0, node.to[slot])
     }
   }
 }
 
-// A junction is only queued again when it gains a level, which can happen at most 64 times.
-fn Reach.spread(edit self, graph: Graph) {
-  while @gaining.pop() is some(junction) {
-    here = @levels[junction]
-    node = graph.nodes[junction]
+// Takes back the fringe's levels from the ends of a closed canal, and from all that's beyond them.
+simd fn withdraw_fringe(
+  edit words: [Words],
+  nodes: [Node],
+  a: u32,
+  b: u32,
+  levels: Levels,
+) -> Trail {
+  doubtful = levels & (words[a].fringe | words[b].fringe)
+  for end in [a, b] { words[end].fringe &= ~doubtful }
+
+  var trail = Trail.new([a, b])
+  while trail.pop() is some(from) {
+    node = nodes[from]
     for slot in 0..slot_count {
-      (index, to) = (slot_count * Int(junction) + slot, node.to[slot])
-      gained = here & levels_unless(node.gates[slot], no_exit) & ~@levels[to]
-      @carried[index] |= gained
-      @levels[to] |= gained
-      @gaining.push_if(gained != 0, to)
+      edit there = words[node.to[slot]]
+      lost = doubtful & levels_unless(node.gates[slot], no_exit) & there.fringe
+      there.fringe &= ~lost
+      trail.push_if(lost != 0, node.to[slot])
     }
   }
+
+  trail
+}
+
+fn refill_fringe(edit words: [Words], node: Node, at: u32) {
+  var offered: Levels = 0
+  for slot in 0..slot_count {
+    there = words[node.to[slot]]
+    offered |= (there.core | there.fringe) & levels_unless(node.gates[slot], no_entry)
+  }
+
+  words[at].fringe |= offered & ~words[at].core
+}
+
+// Spreads from the two ends of a closed canal in turn. At each level, either they meet, or one side
+// runs out. That's the smaller side, and it's moved from the core to the fringe.
+//
+// The sides mark where they've been in `fringe` and `pocket`, whose bits are free in the core.
+simd fn split_core(edit words: [Words], nodes: [Node], a: u32, b: u32, levels: Levels) {
+  var from_a = Trail.new([a]), from_b = Trail.new([b])
+  words[a].fringe |= levels
+  words[b].pocket |= levels
+
+  var undecided = levels, lost_a: Levels = 0, lost_b: Levels = 0
+  while undecided != 0 {
+    lost_a |= advance_side(edit words, nodes, edit from_a, true, edit undecided)
+    lost_b |= advance_side(edit words, nodes, edit from_b, false, edit undecided)
+  }
+
+  for side in [from_a.all(), from_b.all()] {
+    for node in side {
+      Words { core, fringe, pocket } = words[node]
+      lost = core & ((fringe & lost_a) | (pocket & lost_b))
+      words[node] = Words {
+        core: core & ~lost,
+        fringe: (fringe & ~core) | lost,
+        pocket: pocket & ~core,
+      }
+    }
+  }
+}
+
+// Spreads one side by one canal, and returns the levels at which it has run out.
+inline fn advance_side(
+  edit words: [Words],
+  nodes: [Node],
+  edit trail: Trail,
+  is_first: Bool,
+  edit undecided: Levels,
+) -> Levels {
+  var growing: Levels = 0
+  for _ in 0..trail.waiting().size {
+    from = trail.pop() else panic("it's waiting")
+    here = undecided
+      & words[from].core
+      & (if is_first { words[from].fringe } else { words[from].pocket })
+    node = nodes[from]
+    for slot in 0..slot_count {
+      edit there = words[node.to[slot]]
+      (own, other) = if is_first {
+        (there.fringe, there.pocket)
+      } else {
+        (there.pocket, there.fringe)
+      }
+
+      gained = here & levels_unless(node.gates[slot], shut) & ~own
+      if is_first { there.fringe |= gained } else { there.pocket |= gained }
+      undecided &= ~(gained & other)
+      growing |= gained
+      trail.push_if(gained != 0, node.to[slot])
+    }
+  }
+
+  spent = undecided & ~growing
+  undecided &= growing
+  spent
 }

@@ -2,6 +2,7 @@ import canals { Band, Boat, Canal, CanalId, JunctionId, Network, Planner, Scale 
 import random
 import ../made_up
 import ./model { Change, Model, canal, rough_tide, scale, tangle, taxi, tide_table }
+import ./plain { PlainPlanner }
 
 test "closing a canal leaves the levels that have another way" {
   var network = Network.new()
@@ -69,10 +70,8 @@ test "a long run of repairs in a city ends up where a fresh spread does" {
     id = CanalId(rng.below(network.canals.size))
     if rng.chance(0.4) { planner.close(id) } else { planner.reopen(id) }
 
-    var fresh = copy planner
-    fresh.move_to(JunctionId(0))
-    for index in 0..network.junction_count {
-      expect planner.levels_at(JunctionId(index)) == fresh.levels_at(JunctionId(index))
+    for index, fresh in PlainPlanner.new(planner).spread() {
+      expect planner.levels_at(JunctionId(index)) == fresh
     }
   }
 }
