@@ -8,6 +8,50 @@ pub data Arrival { landing: Landing, time: Moment }
 // out any that the boat couldn't get to before the table ends.
 pub fn Planner.arrivals(self, tides: TideTable, departure: Moment) -> List<Arrival>
     fails PlanError {
+  @raced_arrivals(tides, departure) else @searched_arrivals(tides, departure)
+}
+
+// Returns none if it has to be left to a search, which also knows how to fail.
+simd fn Planner.raced_arrivals(self, tides: TideTable, departure: Moment) -> List<Arrival>? {
+  if not @can_race(tides, departure) { return none }
+
+  // `left` has positions in the network's list of landings, and `found` has seconds above those.
+  var left = List.filled_by(@network.landings.size, position => u32(position)), found = List<u64>()
+  found.reserve(left.size)
+
+  var shortest = 0, longest = @network.junction_count.isqrt() * 170
+  while not left.is_empty() {
+    var lanes = stages(tides, @scale, departure, shortest, longest)
+    if lanes.count == 0 { break }
+
+    // The last lane runs on, to show which landings may yet be reached in a later stage.
+    (limits, last) = (lanes.limits, lanes.count - 1)
+    lanes.limits[last] = no_limit
+    times = try lanes.race_everywhere(@graph, u32(@origin))
+
+    (shortest, longest) = (no_limit, 0)
+    left.retain(position => {
+      row = times[Int(@network.landings[position].junction)]
+      in_time = bitmask_x16(lane => row[lane] < limits[lane])
+      if in_time != 0 {
+        found.push((u64(row[in_time.trailing_zeros()]) << 32) | position)
+      }
+
+      if in_time != 0 or row[last] == no_limit { return false }
+      (shortest, longest) = (min(shortest, row[last]), max(longest, 2 * Int(row[last])))
+      true
+    })
+  }
+
+  sort_u64s(edit found)
+  found.map(key => Arrival {
+    landing: @network.landings[u32.wrap(key)],
+    time: departure + Duration.from_seconds(Int(key >> 32)),
+  })
+}
+
+fn Planner.searched_arrivals(self, tides: TideTable, departure: Moment) -> List<Arrival>
+    fails PlanError {
   // For each node that's a landing and hasn't been reached, its position among the landings.
   var unreached = List<Size?>.filled(@graph.nodes.size, none)
   for position, landing in @network.landings { unreached[Int(landing.junction)] = position }

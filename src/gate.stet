@@ -16,6 +16,8 @@ pub const no_exit: Gate = 1 << 14
 pub const no_entry: Gate = 1 << 15
 pub const shut: Gate = no_exit | no_entry
 
+const borrows: u16 = (1 << 6) | (1 << 13)
+
 pub fn span(low: Level, high: Level) -> Span { u16(low + 128 * (63 - high)) }
 
 // Returns the span from the lowest of some levels to the highest.
@@ -29,4 +31,10 @@ pub fn span_of(levels: Levels) -> Span {
 pub inline fn levels_unless(gate: Gate, flags: Gate) -> Levels {
   allowed = u64(0) -% u64(gate & flags == 0)
   (allowed <<% Int(gate & 63)) & (all_levels >> Int((gate >> 7) & 63))
+}
+
+// Whether a gate has all the needed levels, and doesn't have the flag.
+pub inline fn admits(gate: Gate, needed: Span, flag: Gate) -> Bool {
+  // The other flag is set here, so that it can't borrow from this one.
+  ((needed | (shut ^ flag)) -% gate) & (borrows | flag) == 0
 }

@@ -7,3 +7,9 @@ test "a gate gives back the word that it was made from, in the direction that it
     }
   }
 }
+
+test "a gate admits just the spans inside it" (a: Level, b: Level, c: Level, d: Level) {
+  gate = span(min(a, b), max(a, b)) | each(0, no_exit, no_entry, shut)
+  (needed, flag) = (span(min(c, d), max(c, d)), each(no_exit, no_entry))
+  expect admits(gate, needed, flag) == (levels_unless(needed, 0) & ~levels_unless(gate, flag) == 0)
+}

@@ -20,7 +20,13 @@ const no_canal = CanalId(u32.max_value())
 // its own node.
 pub data Node { to: [u32; slot_count], seconds: [u16; slot_count], gates: [Gate; slot_count] }
 
-pub type Graph { pub readonly nodes: List<Node>, canals: List<[CanalId; slot_count]> }
+pub type Graph {
+  pub readonly nodes: List<Node>,
+  canals: List<[CanalId; slot_count]>,
+
+  // The most seconds in any slot.
+  pub readonly longest_canal: u16 = 0,
+}
 
 data Slot { node: u32, index: Int }
 
@@ -82,6 +88,7 @@ fn Tree.next_slot(edit self, junction: u32) -> Slot {
 }
 
 fn Graph.join(edit self, a: Slot, b: Slot, id: CanalId, seconds: u16) {
+  @longest_canal = max(@longest_canal, seconds)
   for (here, there) in [(a, b), (b, a)] {
     edit node = @nodes[here.node]
     node.to[here.index] = there.node

@@ -2,10 +2,14 @@
 
 part arrivals, routes, windows
 
+import masks { bitmask_x16 }
+import sorted/numbers { sort_u64s }
 import ./boat { Boat }
 import ./graph { Graph }
 import ./levels { Height, Levels, Scale, all_levels, has_all, has_level }
 import ./network { CanalId, JunctionId, Landing, Network }
+import ./race { Lanes, lane_count, no_limit }
+import ./stages { stages }
 import ./reach { Reach }
 import ./search { Leg, Search }
 import ./tides { TideTable }
@@ -108,4 +112,12 @@ pub fn Planner.levels_at(self, junction: JunctionId) -> Levels {
 pub fn Planner.reachable_landings(self, water: Height) -> List<Landing> fails PlanError {
   level = @scale.level_of(water) else fail :off_scale(water)
   @network.landings.filter(landing => has_level(@levels_at(landing.junction), level))
+}
+
+// Whether every reading has a level and the departure is forecast, as `stages` needs.
+fn Planner.can_race(self, tides: TideTable, departure: Moment) -> Bool {
+  (lowest, highest) = tides.extremes()
+  @scale.lowest <= lowest
+    and highest <= @scale.highest()
+    and tides.start() <= departure <= tides.end()
 }

@@ -1,7 +1,7 @@
 import canals { Arrival, Boat, Planner }
 import ../made_up
 import ./model {
-  Change, Model, rialto, rough_tide, scale, second, side_by_side, tangle, taxi, tide_table,
+  Change, Model, frari, rialto, rough_tide, scale, second, side_by_side, tangle, taxi, tide_table,
 }
 
 fn names(arrivals: [Arrival]) -> List<Text> { arrivals.map(arrival => arrival.landing.name) }
@@ -50,4 +50,19 @@ test "in a city, arrivals, routes and windows all agree" {
         == (time is not none)
     }
   }
+}
+
+test "a trip may meet more spans of levels than a race has lanes" {
+  planner = side_by_side([(400, 0, 399), (500, 0, 639)])
+  flood = tide_table(List.filled_by(64, i => (10 * i, i32(10 * i))))
+  expect planner.arrivals(flood, second(0)).map(arrival => arrival.time) == [second(0), second(500)]
+}
+
+test "a trip's time is exact on either side of the most that a lane can hold" {
+  seconds = each(u32(65_534), 65_535, 65_536)
+  planner = side_by_side([(seconds, 0, 639)])
+  still = tide_table([(0, 100), (100_000, 100)])
+  expect planner.arrivals(still, second(0)).last()?.time == second(seconds)
+  expect planner.route(frari, still, second(0))?.arrival == second(seconds)
+  expect planner.departure_windows(frari, still).last()?.last == second(100_000 - seconds)
 }
