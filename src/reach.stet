@@ -4,16 +4,21 @@
 // same places wherever it starts. So that part is spread once, and kept up to date. When the boat
 // moves, its levels are only spread through what lies outside.
 
+import masks { bitmask_x64 }
 import ./gate { Gate, levels_unless, no_entry, no_exit, shut }
 import ./graph { Node, slot_count }
-import ./levels { Levels, all_levels, has_all }
+import ./levels { Levels, all_levels, has_all, has_level, level_count }
 import ./trail { Trail }
+
+// How hard a new planner looks for a large core.
+const hub_count = 8
+const sample_size = 61
 
 // The levels at which a node is in each part of the city. Between calls, `core` has no level in
 // common with the other two.
 data Words {
-  // For each level, one whole group of nodes that two-way canals join. Any group would give the
-  // right answers, but a large one saves the most work.
+  // For each level, one whole group of nodes that two-way canals join. Any group, or none, would
+  // give the right answers, but a large one saves the most work.
   core: Levels = 0,
 
   // What else can be reached from the core, by way of a one-way canal.
@@ -60,11 +65,31 @@ pub spec fn Reach.is_within(self, other: Reach) -> Bool {
 
 pub fn Reach.new(nodes: [Node], origin: u32) -> Reach {
   var reach = Reach { words: List.filled(nodes.size, Words {}), origin, pocket: Trail.new([]) }
-  hub = u32(nodes.find_max_by(openness) else panic("the origin is a node"))
-  reach.words[hub].core = all_levels
-  reach.gain_canal(nodes, hub, hub)
+  district = nodes.size.ceil_div(hub_count)
+  for first in 0..nodes.size by district {
+    best = nodes[first..].first_items(district).find_max_by(openness) else panic("it has a node")
+    try_hub(edit reach.words, nodes, u32(first + best))
+  }
+
+  spread_fringe(edit reach.words, nodes, List.filled_by(nodes.size, node => u32(node)))
   reach.move_to(nodes, origin)
   reach
+}
+
+// Makes the hub's group the core, at each level where a sample of the nodes says that it's larger.
+fn try_hub(edit words: [Words], nodes: [Node], hub: u32) {
+  var rival = List.filled(nodes.size, Words {}), lead = [0; level_count]
+  rival[hub].core = ~words[hub].core
+  _ = spread_core(edit rival, nodes, [hub])
+  for node in 0..nodes.size by nodes.size.ceil_div(sample_size) {
+    for level in 0..level_count {
+      lead[level] += Int(has_level(rival[node].core, level))
+        - Int(has_level(words[node].core, level))
+    }
+  }
+
+  won = bitmask_x64(level => lead[level] > 0)
+  for node, edit own in words { own.core = (own.core & ~won) | (rival[node].core & won) }
 }
 
 fn openness(node: Node) -> Int {
