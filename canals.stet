@@ -6,6 +6,7 @@ import ./src/boat
 import ./src/levels
 import ./src/network
 import ./src/planner
+import ./src/schedule
 import ./src/search
 import ./src/tides
 
@@ -32,5 +33,5 @@ pub type Planner = planner.Planner
 pub type PlanError = planner.PlanError
 pub type Route = planner.Route
 pub type Leg = search.Leg
-pub type Window = planner.Window
+pub type Window = schedule.Window
 pub type Arrival = planner.Arrival

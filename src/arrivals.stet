@@ -27,7 +27,7 @@ simd fn Planner.raced_arrivals(self, tides: TideTable, departure: Moment) -> Lis
     // The last lane runs on, to show which landings may yet be reached in a later stage.
     (limits, last) = (lanes.limits, lanes.count - 1)
     lanes.limits[last] = no_limit
-    times = try lanes.race_everywhere(@graph, u32(@origin))
+    times = (try Race.run(@graph, lanes, u32(@origin), :everywhere)).times
 
     (shortest, longest) = (no_limit, 0)
     left.retain(position => {

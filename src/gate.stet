@@ -16,9 +16,18 @@ pub const no_exit: Gate = 1 << 14
 pub const no_entry: Gate = 1 << 15
 pub const shut: Gate = no_exit | no_entry
 
+// A span that's inside every other, since it runs from the top level to the bottom one.
+pub const any_level: Span = span(63, 0)
+
 const borrows: u16 = (1 << 6) | (1 << 13)
 
 pub fn span(low: Level, high: Level) -> Span { u16(low + 128 * (63 - high)) }
+
+pub fn low_of(gate: Gate) -> Level { gate & 63 }
+
+pub fn high_of(gate: Gate) -> Level { 63 - ((gate >> 7) & 63) }
+
+pub fn contains(outer: Span, inner: Span) -> Bool { (inner -% outer) & borrows == 0 }
 
 // Returns the span from the lowest of some levels to the highest.
 pub fn span_of(levels: Levels) -> Span {

@@ -48,6 +48,14 @@ pub fn Scale.level_of(self, height: Height) -> Level? {
   (Int(height) - @lowest) / @step
 }
 
+// 2^58 / step, rounded up. That's precise enough for the longest step, and a product still fits.
+internal fn Scale.reciprocal(self) -> u64 { u64((1 << 58).ceil_div(@step)) }
+
+// Does what `level_of` does for a height that's on the scale, without dividing.
+internal inline fn Scale.quick_level_of(self, height: Height, reciprocal: u64) -> u8 {
+  u8((u64(Int(height) - @lowest) * reciprocal) >> 58)
+}
+
 // Rounds inward: returns the levels that have no height outside `band`.
 pub fn Scale.levels_inside(self, band: Band) -> Levels {
   claim every level: Level {

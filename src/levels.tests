@@ -40,3 +40,13 @@ test "the bands of a set of levels give the same set back" (any_scale: Scale, le
   for band in any_scale.bands(levels) { found |= any_scale.levels_inside(band) }
   expect found == levels
 }
+
+test "multiplying finds the level of both ends of a band" (top: i32) {
+  wide =
+    Scale.new(i32.min_value(), each(top, i32.min_value(), i32.max_value() - 64, i32.max_value()))
+  for level in 0..level_count {
+    for height in [wide.band(level).low, wide.band(level).high] {
+      expect wide.quick_level_of(i32(height), wide.reciprocal()) == level
+    }
+  }
+}

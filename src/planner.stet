@@ -8,7 +8,10 @@ import ./boat { Boat }
 import ./graph { Graph }
 import ./levels { Height, Levels, Scale, all_levels, has_all, has_level }
 import ./network { CanalId, JunctionId, Landing, Network }
-import ./race { Lanes, lane_count, no_limit }
+import ./gate { Span, any_level, levels_unless, span_of }
+import ./schedule { Schedule, Window }
+import ./survey { Survey, forever }
+import ./race { Lanes, Race, lane_count, no_limit }
 import ./stages { stages }
 import ./reach { Reach }
 import ./search { Leg, Search }

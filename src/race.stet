@@ -2,15 +2,18 @@
 // levels, and finds the quickest times over the canals that have them.
 //
 // No order of visits suits every lane, so a node is visited again whenever any lane improves on it.
-// In a city that comes to two or three visits, each far cheaper than a step of Dijkstra's search.
+// In a city that comes to one or two visits, each far cheaper than a step of Dijkstra's search.
 
+import hint
 import masks { bitmask_x16 }
 import cpu/simd512
-import ./gate { admits, no_exit }
-import ./graph { Graph, slot_count }
+import ./gate { Gate, Span, admits, contains, no_entry, no_exit, shut }
+import ./graph { Graph, Node, slot_count }
+import ./rounds { Rounds }
 
 pub const lane_count = 16
 
+pub type Lane = Int where 0 <= it < lane_count
 pub type Row = [u16; lane_count]
 
 pub const no_limit = u16.max_value()
@@ -21,7 +24,7 @@ const max_visits_per_node = 24
 // A lane only looks for times that are under its limit.
 pub data Lanes { count: Size = 0, needs: Row = [0; lane_count], limits: Row = [0; lane_count] }
 
-pub fn Lanes.add(edit self, needed: u16, limit: u16) {
+pub fn Lanes.add(edit self, needed: Span, limit: u16) {
   @needs[@count] = needed
   @limits[@count] = limit
   @count += 1
@@ -29,51 +32,140 @@ pub fn Lanes.add(edit self, needed: u16, limit: u16) {
 
 pub fn Lanes.is_full(self) -> Bool { @count == lane_count }
 
-// Returns each node's times. A lane that didn't get there has its limit. Returns none if the race
-// was given up, because its times wouldn't fit in a lane or it was taking too long.
-pub simd fn Lanes.race_everywhere(self, graph: Graph, start: u32) -> List<Row>? {
+// Which times have to be exact: every node's, or each lane's at one node.
+pub type Goal = everywhere | each_lane(u32)
+
+pub type Race {
+  start: u32,
+
+  // `no_exit` if it runs the way that boats go, and `no_entry` if it runs back from a destination.
+  barred: Gate,
+  pub readonly lanes: Lanes,
+
+  // Each node's times. Where a lane didn't get there, it has the time that it had to beat.
+  pub readonly times: List<Row>,
+}
+
+// A slot of a node, by which a lane came to that node.
+pub data Step { node: u32, slot: u32 }
+
+inline fn row(lane_value: fn(Lane) -> u16) -> Row {
+  var values = [u16(0); lane_count]
+  for lane in 0..lane_count { values[lane] = lane_value(lane) }
+  values
+}
+
+// Returns none if the race was given up, because its times wouldn't fit in a lane or it was taking
+// too long.
+pub simd fn Race.run(graph: Graph, lanes: Lanes, start: u32, goal: Goal) -> Race? {
+  times = List.filled(graph.nodes.size, lanes.limits)
+  var race = Race { start, barred: no_exit, lanes, times }
+  if race.settle(graph, goal) { race } else { none }
+}
+
+// Races other lanes back from this race's goal. One that has a limit is guided by a lane of this
+// race that needed no more than it does, and only visits nodes from which it could finish in time.
+pub simd fn Race.run_back(self, graph: Graph, lanes: Lanes, goal: u32) -> Race? {
+  simd512.enable()
+
+  // A guide's times are only known to be exact up to its own time at the goal.
+  var guides = [u16(0); lane_count], trusted = [u16(0); lane_count]
+  for guide in 0..@lanes.count {
+    (needed, time) = (@lanes.needs[guide], @times[goal][guide])
+    for lane in 0..lane_count {
+      can_follow = contains(lanes.needs[lane], needed) & (lanes.limits[lane] < no_limit)
+      is_better = can_follow & (time > trusted[lane])
+      guides[lane] = if is_better { u16(guide) } else { guides[lane] }
+      trusted[lane] = if is_better { time } else { trusted[lane] }
+    }
+  }
+
+  limits = row(lane => lanes.limits[lane])
+  times = @times.map(known => {
+    left = row(lane => known[lane])
+    row(lane => limits[lane].saturating_sub(min(left[guides[lane] % lane_count], trusted[lane])))
+  })
+
+  var race = Race { start: goal, barred: no_entry, lanes, times }
+  if race.settle(graph, :each_lane(@start)) { race } else { none }
+}
+
+simd fn Race.settle(edit self, graph: Graph, goal: Goal) -> Bool {
   simd512.enable()
   nodes = graph.nodes[..]
-  var times = List.filled(nodes.size, @limits), is_queued = List.filled(nodes.size, false)
-  var round = List.filled(nodes.size + 1, start), next_round = List.filled(nodes.size + 1, start)
-  var count = 1, visits = 0, latest = [u16(0); lane_count]
-  times[start] = [0; lane_count]
-  while count > 0 {
-    visits += count
-    if visits > max_visits_per_node * nodes.size { return none }
+  edit times = @times[..nodes.size]
+  times[@start] = [0; lane_count]
 
-    var next_count = 0
-    for from in round[..count] {
-      is_queued[from] = false
-      here = times[from]
-      node = nodes[from]
+  // `latest` is one more than each lane's latest time so far, with `no_limit` wrapping round to 0.
+  var rounds = Rounds.new(nodes.size, @start), visits = 0, latest = [u16(0); lane_count]
+  needs = row(lane => @lanes.needs[lane])
+  barred = @barred
+  while rounds.size > 0 {
+    visits += rounds.size
+    if visits > max_visits_per_node * nodes.size { return false }
+
+    to_beat = match goal {
+      :everywhere => @lanes.limits
+      :each_lane(node) => times[node]
+    }
+
+    rounds.visit(nodes, (from, node) => {
+      here =
+        row(lane => if times[from][lane] < to_beat[lane] { times[from][lane] } else { no_limit })
       for lane in 0..lane_count { latest[lane] = max(latest[lane], here[lane] +% 1) }
-      for slot in 0..slot_count {
-        to = node.to[slot]
-        there = times[to]
-        var best = [u16(0); lane_count]
-        for lane in 0..lane_count {
-          time = min(here[lane].saturating_add(node.seconds[slot]), there[lane])
-          best[lane] = if admits(node.gates[slot], @needs[lane], no_exit) {
-            time
-          } else {
-            there[lane]
-          }
-        }
 
-        is_better = bitmask_x16(lane => best[lane] != there[lane]) != 0
-        times[to] = best
-        was_queued = is_queued[to]
-        is_queued[to] = was_queued | is_better
-        next_round[next_count] = to
-        next_count += Int(is_better & (not was_queued))
+      var is_improved = [false; slot_count]
+      for slot in 0..slot_count {
+        there = times[node.to[slot]]
+        best = row(lane => {
+          time = min(here[lane].saturating_add(node.seconds[slot]), there[lane])
+          if admits(node.gates[slot], needs[lane], barred) { time } else { there[lane] }
+        })
+
+        is_improved[slot] = bitmask_x16(lane => best[lane] != there[lane]) != 0
+        times[node.to[slot]] = best
+      }
+
+      is_improved
+    })
+  }
+
+  // A sum that saturated would have been taken for a shut canal.
+  latest.all(time => Int(time) + graph.longest_canal <= no_limit)
+}
+
+// Retraces a lane's quickest way, from a goal that it got to back to the start. Where two ways tie,
+// it takes the longer canal, as Dijkstra's search does.
+pub simd fn Race.retrace(self, graph: Graph, lane: Lane, goal: u32) -> List<Step> {
+  var steps = List<Step>(), at = goal, tried = Set<u32>()
+  steps.reserve(64)
+  (nodes, times) = (graph.nodes[..], @times[..graph.nodes.size])
+  (needed, barred) = (@lanes.needs[lane], shut ^ @barred)
+  while at != @start {
+    // From the top, a choice has its seconds, its slot and the node that it leads to.
+    node = nodes[at]
+    var choices = [u64(0); slot_count]
+    for slot in 0..slot_count {
+      is_tight = Int(times[node.to[slot]][lane]) == Int(times[at][lane]) - node.seconds[slot]
+      choice = (u64(node.seconds[slot]) << 40) | (u64(slot + 1) << 32) | node.to[slot]
+      open = if admits(node.gates[slot], needed, barred) { choice } else { 0 }
+      choices[slot] = if is_tight { open } else { 0 }
+    }
+
+    var best = max(max(choices[0], choices[1]), max(choices[2], choices[3]))
+    if best >> 40 == 0 {
+      // Only canals that take no time lead here. They may run in a circle, so this has to explore.
+      hint.cold_path()
+      tried.add(at)
+      best = choices.first_where(choice => choice != 0 and not tried.has(u32.wrap(choice))) else {
+        at = (steps.pop() else panic("the lane came from the start")).node
+        continue
       }
     }
 
-    swap(edit round, edit next_round)
-    count = next_count
+    steps.push(Step { node: at, slot: u8.wrap(best >> 32) - 1 })
+    at = u32.wrap(best)
   }
 
-  if latest.any(time => Int(time) + graph.longest_canal > no_limit) { return none }
-  times
+  steps
 }

@@ -33,7 +33,7 @@ pub fn Search.next(edit self, graph: Graph, network: Network) -> (u32, Int)? {
     if seconds > @labels[node].seconds { continue }  // A quicker way was found since.
 
     here = graph.nodes[node]
-    for slot in 0..slot_count {
+    for slot in reverse 0..slot_count {
       var total = seconds + here.seconds[slot]
       if here.seconds[slot] == too_long and graph.canal_in(node, slot) is some(id) {
         total = seconds + network.canal(id).seconds

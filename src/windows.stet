@@ -2,10 +2,6 @@
 
 part of planner
 
-// The boat can leave at any moment from `first` to `last`, including both. The route may change
-// during a window, so ask for the one at the time that's chosen.
-pub data Window { first: Moment, last: Moment }
-
 // Returns all the times in the table for which `route` offers one, in order and joined up.
 pub fn Planner.departure_windows(self, destination: JunctionId, tides: TideTable) -> List<Window>
     fails PlanError {
@@ -15,49 +11,58 @@ pub fn Planner.departure_windows(self, destination: JunctionId, tides: TideTable
   (lowest, highest) = tides.extremes()
   _ = @levels_between(lowest, highest)
 
-  // Every tide passes through the same levels, so the same searches keep coming up.
-  var known = Map<Levels, Way?>()
-  var windows = List<Window>(), departure = tides.start()
+  var schedule = Schedule.new(tides, @scale, @levels_at(destination)), survey = Survey.new()
+  var first_race: Race? = none
+  @investigate(schedule.first_questions(), destination, edit survey, edit first_race)
   loop {
-    found = @way_for_tide(tides, departure, needed => {
-      known.get_or_insert_by(needed, () => @quickest_way(destination, needed))
-    }) catch :arrival_not_forecast {
-      none
-    }
-
-    if found is some(way) {
-      last = @last_departure(way, tides, departure)
-      add_window(edit windows, Window { first: departure, last })
-      if last == tides.end() { return windows }
-      departure = last + 1us
-    } else {
-      // Leaving later meets all the same levels and perhaps more, until the next reading.
-      next = tides.readings.get(tides.index_at(departure) + 1) else return windows
-      departure = next.time
-    }
+    questions = schedule.review(survey)
+    if questions.is_empty() { return schedule.windows() }
+    @investigate(questions, destination, edit survey, edit first_race)
   }
 }
 
-// Given a way that's passable at `departure`, returns how much later a boat could leave and still
-// arrive before the tide shuts it.
-fn Planner.last_departure(self, way: Way, tides: TideTable, departure: Moment) -> Moment
-    fails PlanError {
-  var open_until = departure
-  for index in tides.index_at(departure) + 1..tides.readings.size {
-    (before, after) = (tides.readings[index - 1], tides.readings[index])
-    needed = @levels_between(min(before.height, after.height), max(before.height, after.height))
-    if not has_all(way.levels, needed) { break }
-    open_until = after.time
+// Has the survey learn the quickest way for each span, or for just the first if they can't be
+// raced.
+fn Planner.investigate(
+  self,
+  questions: [Span],
+  destination: JunctionId,
+  edit survey: Survey,
+  edit first_race: Race?,
+) {
+  if questions.is_empty() { return }
+
+  // A lane only has to beat the ways that are known.
+  var lanes = Lanes {}
+  for needed in questions {
+    lanes.add(needed, u16(min(survey.at_most(needed), no_limit)))
   }
 
-  open_until - Duration.from_seconds(way.seconds)
-}
-
-// A Moment counts microseconds, so there's no gap between windows that are one apart.
-fn add_window(edit windows: List<Window>, window: Window) {
-  if edit windows.last() is some(previous) and previous.last + 1us == window.first {
-    previous.last = window.last
+  (origin, goal) = (u32(@origin), u32(destination))
+  if first_race is some(guide) and guide.run_back(@graph, lanes, goal) is some(race) {
+    @learn(race, origin, edit survey)
+  } else if first_race is none and Race.run(@graph, lanes, origin, :each_lane(goal)) is some(race) {
+    @learn(race, goal, edit survey)
+    first_race = race
+  } else if @quickest_way(destination, levels_unless(questions[0], 0)) is some(way) {
+    survey.add_bound(questions[0], min(way.seconds, forever))
+    survey.add_way(span_of(way.levels), min(way.seconds, forever))
   } else {
-    windows.push(window)
+    survey.add_bound(questions[0], forever)
+  }
+}
+
+simd fn Planner.learn(self, race: Race, goal: u32, edit survey: Survey) {
+  for lane in 0..race.lanes.count {
+    (needed, seconds) = (race.lanes.needs[lane], race.times[goal][lane])
+    survey.add_bound(needed, if seconds == no_limit { forever } else { seconds })
+    if seconds == no_limit or needed == any_level or survey.at_most(needed) == seconds { continue }
+
+    var levels = all_levels
+    for step in race.retrace(@graph, lane, goal) {
+      levels &= levels_unless(@graph.nodes[step.node].gates[step.slot], 0)
+    }
+
+    survey.add_way(span_of(levels), seconds)
   }
 }

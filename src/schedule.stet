@@ -1,0 +1,186 @@
+// Sorts the times in a tide table into those at which a boat can leave and those at which it can't.
+//
+// A survey of a few spans settles most of them: a known way is open for long enough, or a bound
+// shows that none could be. The rest stay in doubt, and say which spans to look at next.
+
+import masks { bitmask_x32 }
+import ./gate { Span, any_level, high_of, low_of, span }
+import ./levels { Level, Levels, Scale, has_level, level_count }
+import ./race { lane_count }
+import ./survey { Survey }
+import ./tides { Reading, TideTable }
+
+// The boat can leave at any moment from `first` to `last`, including both. The route may change
+// during a window, so ask for the one at the time that's chosen.
+pub data Window { first: Moment, last: Moment }
+
+// Times here are microseconds since 1970, as a Moment would clamp one that's out of its range.
+const second = 1_000_000
+
+const block_size = 32
+
+// Departures from `first` to `last`. `index` is that of the last reading that isn't after `first`.
+data Stretch { first: Int, last: Int, index: Size, is_certain: Bool }
+
+pub type Schedule {
+  readings: [Reading],
+
+  // Each reading's level, and then a block of `level_count`, which is in no span.
+  levels: List<u8>,
+
+  // Those of the table's levels at which the spread reached the destination.
+  reachable: Levels,
+
+  // In order of time. Departures that have been ruled out aren't in any.
+  stretches: List<Stretch>,
+}
+
+// The table has to be all on the scale.
+pub simd fn Schedule.new(tides: TideTable, scale: Scale, reachable: Levels) -> Schedule {
+  var levels = List.filled(tides.readings.size + block_size, u8(level_count))
+  reciprocal = scale.reciprocal()
+  for index, edit level in levels[..tides.readings.size] {
+    level = scale.quick_level_of(tides.readings[index].height, reciprocal)
+  }
+
+  (low, high) = tides.extremes()
+  (first, last) = (tides.start().micros(), tides.end().micros())
+  Schedule {
+    readings: tides.readings,
+    levels,
+    reachable: reachable & scale.levels_touching(low, high),
+    stretches: [Stretch { first, last, index: 0, is_certain: false }],
+  }
+}
+
+// Windows mostly end near the lowest and the highest reachable levels, where ways change the most.
+// The ways found there usually serve the levels in between.
+pub fn Schedule.first_questions(self) -> List<Span> {
+  if @reachable == 0 { return [] }
+  (low, high) = (@reachable.trailing_zeros(), 63 - @reachable.leading_zeros())
+  var questions = List<Span>()
+  questions.reserve(lane_count)
+  for inset in [0, 1, 2, 4, 8] {
+    for level in [min(low + inset, high), max(high - inset, low)] {
+      questions.push_unique(span(level, level))
+    }
+  }
+
+  questions.push(any_level)
+  questions
+}
+
+// Settles what the survey can, and returns some spans that it has to know more about, or none if
+// nothing is left in doubt. It stops looking when there are enough to fill a race.
+pub simd fn Schedule.review(edit self, survey: Survey) -> List<Span> {
+  var questions = List<Span>()
+  stretches = @stretches.take()
+  @stretches.reserve(block_size + stretches.size)
+  for stretch in stretches {
+    var rest = copy stretch
+    while rest.first <= rest.last and not rest.is_certain and questions.size < lane_count {
+      @review_start(edit rest, survey, edit questions)
+    }
+
+    if rest.first <= rest.last { @add(rest) }
+  }
+
+  questions
+}
+
+// Deals with the stretch's earliest departures, and moves its start past them.
+inline fn Schedule.review_start(
+  edit self,
+  edit rest: Stretch,
+  survey: Survey,
+  edit questions: List<Span>,
+) {
+  if @least_needed(survey, rest.index, rest.first) is some(needed) {
+    (last, arrival_index) = @last_departure(survey, rest.index)
+    if last >= rest.first {
+      @add(Stretch { ..rest, last: min(last, rest.last), is_certain: true })
+      (rest.first, rest.index) = (last + 1, arrival_index)
+      while @time(rest.index) > rest.first { rest.index -= 1 }
+      return
+    }
+
+    questions.push_unique(needed)
+    @add(Stretch { ..rest, last: @time(rest.index + 1) - 1 })
+  }
+
+  // Leaving later meets all the same levels and perhaps more, until the next reading.
+  rest.index += 1
+  while @levels[rest.index] < level_count and not has_level(@reachable, @levels[rest.index]) {
+    rest.index += 1
+  }
+
+  rest.first = @time(rest.index)
+}
+
+// Returns the levels that the shortest trip which can't be ruled out would meet, if there is one.
+inline fn Schedule.least_needed(self, survey: Survey, index: Size, departure: Int) -> Span? {
+  end = @time(@readings.size - 1)
+  var low: Level = 63, high: Level = 0
+  for at in index..@readings.size {
+    level: Level = @levels[at]
+    (low, high) = (min(low, level), max(high, level))
+    soonest = departure + second * survey.at_least(span(low, high))
+    if (soonest > end) | (not has_level(@reachable, level)) { return none }
+    if soonest <= @time(at) { return span(low, high) }
+  }
+
+  none
+}
+
+// Of the known ways that are open at a reading, finds the one by which a boat could leave last and
+// arrive before the tide shuts it. Returns that departure, and the reading at which it would
+// arrive.
+inline fn Schedule.last_departure(self, survey: Survey, index: Size) -> (Int, Size) {
+  var best = Int.min_value(), arrival_index = index
+  for way in survey.ways {
+    shut_at = @first_outside(way.span, index)
+    last_open = max(shut_at - 1, index)
+    last = @time(last_open) - second * way.seconds
+    is_better = (shut_at > index) & (last > best)
+    best = if is_better { last } else { best }
+    arrival_index = if is_better { last_open } else { arrival_index }
+  }
+
+  (best, arrival_index)
+}
+
+inline fn Schedule.first_outside(self, open: Span, from: Size) -> Size {
+  (low, width) = (u8(low_of(open)), u8(high_of(open) - low_of(open)))
+  var at = from
+  loop {
+    block = @levels[at..at + block_size]
+    outside = bitmask_x32(k => block[k] -% low > width)
+    if outside != 0 { return at + outside.trailing_zeros() }
+    at += block_size
+  }
+}
+
+// Returns a reading's time, or for the index after the last, the first time that isn't forecast.
+inline fn Schedule.time(self, index: Size) -> Int {
+  @readings.get(index)?.time.micros() else (@readings[index - 1].time.micros() + 1)
+}
+
+inline fn Schedule.add(edit self, stretch: Stretch) {
+  if edit @stretches.last() is some(previous)
+      and previous.last + 1 == stretch.first
+      and previous.is_certain == stretch.is_certain {
+    previous.last = stretch.last
+  } else {
+    @stretches.push(stretch)
+  }
+}
+
+pub fn Schedule.windows(self) -> List<Window> {
+  @stretches.map(stretch => {
+    if not stretch.is_certain { panic("a review has to settle every departure first") }
+    Window {
+      first: Moment.epoch() + 1us * stretch.first,
+      last: Moment.epoch() + 1us * stretch.last,
+    }
+  })
+}
