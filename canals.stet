@@ -7,7 +7,6 @@ import ./src/levels
 import ./src/network
 import ./src/planner
 import ./src/schedule
-import ./src/search
 import ./src/tides
 
 pub type Height = levels.Height
@@ -32,6 +31,6 @@ pub type TableError = tides.TableError
 pub type Planner = planner.Planner
 pub type PlanError = planner.PlanError
 pub type Route = planner.Route
-pub type Leg = search.Leg
+pub type Leg = planner.Leg
 pub type Window = schedule.Window
 pub type Arrival = planner.Arrival

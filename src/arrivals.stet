@@ -19,9 +19,9 @@ simd fn Planner.raced_arrivals(self, tides: TideTable, departure: Moment) -> Lis
   var left = List.filled_by(@network.landings.size, position => u32(position)), found = List<u64>()
   found.reserve(left.size)
 
-  var shortest = 0, longest = @network.junction_count.isqrt() * 170
+  var shortest = 0, longest = @graph.crossing_time
   while not left.is_empty() {
-    var lanes = stages(tides, @scale, departure, shortest, longest)
+    var lanes = stages(tides, @scale, departure, shortest, longest, all_levels)
     if lanes.count == 0 { break }
 
     // The last lane runs on, to show which landings may yet be reached in a later stage.

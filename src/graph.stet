@@ -26,9 +26,13 @@ pub type Graph {
 
   // The most seconds in any slot.
   pub readonly longest_canal: u16 = 0,
+
+  // A guess at the seconds that a long trip takes, as if the network were square. It only affects
+  // speed.
+  pub readonly crossing_time: Int,
 }
 
-data Slot { node: u32, index: Int }
+pub data Slot { node: u32, index: u32 }
 
 // A junction's spare nodes, and how many of its slots have been given out while the graph is built.
 data Tree { first_spare: u32 = 0, used: u32 = 0 }
@@ -42,9 +46,11 @@ pub fn Graph.new(network: Network, boat: Boat, scale: Scale) -> Graph {
   }
 
   node_count = degrees.size + degrees.sum(spares_needed)
+  mean_seconds = network.canals.sum(canal => Int(canal.seconds)) / max(network.canals.size, 1)
   var graph = Graph {
     nodes: List.filled_by(node_count, node => lone_node(u32(node))),
     canals: List.filled(node_count, [no_canal; slot_count]),
+    crossing_time: network.junction_count.isqrt() * mean_seconds * 8 / 5,
   }
 
   var trees = graph.link_spares(degrees)
@@ -117,13 +123,13 @@ fn Graph.set_gates(edit self, from: Slot, to: Slot, canal: Canal, levels: Levels
 fn Graph.slot_of(self, id: CanalId, end: JunctionId) -> Slot {
   var node = u32(end)
   loop {
-    if @canals[node].find(id) is some(index) { return Slot { node, index } }
+    if @canals[node].find(id) is some(index) { return Slot { node, index: u32(index) } }
     node = if node == u32(end) { @nodes[node].to[0] } else { node + 1 }
   }
 }
 
 // Returns none for a link between a junction's own nodes.
-pub fn Graph.canal_in(self, node: u32, slot: Int) -> CanalId? {
-  id = @canals[node][slot]
+pub fn Graph.canal_in(self, slot: Slot) -> CanalId? {
+  id = @canals[slot.node][slot.index]
   if id == no_canal { none } else { id }
 }

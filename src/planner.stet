@@ -5,7 +5,7 @@ part arrivals, routes, windows
 import masks { bitmask_x16 }
 import sorted/numbers { sort_u64s }
 import ./boat { Boat }
-import ./graph { Graph }
+import ./graph { Graph, Slot }
 import ./levels { Height, Levels, Scale, all_levels, has_all, has_level }
 import ./network { CanalId, JunctionId, Landing, Network }
 import ./gate { Span, any_level, levels_unless, span_of }
@@ -14,7 +14,7 @@ import ./survey { Survey, forever }
 import ./race { Lanes, Race, lane_count, no_limit }
 import ./stages { stages }
 import ./reach { Reach }
-import ./search { Leg, Search }
+import ./search { Search }
 import ./tides { TideTable }
 
 pub type Planner {

@@ -8,7 +8,7 @@ import hint
 import masks { bitmask_x16 }
 import cpu/simd512
 import ./gate { Gate, Span, admits, contains, no_entry, no_exit, shut }
-import ./graph { Graph, Node, slot_count }
+import ./graph { Graph, Slot, slot_count }
 import ./rounds { Rounds }
 
 pub const lane_count = 16
@@ -19,7 +19,7 @@ pub type Row = [u16; lane_count]
 pub const no_limit = u16.max_value()
 
 // Some networks would need far more visits than this, and are left to Dijkstra's search.
-const max_visits_per_node = 24
+const max_visits_per_node = 12
 
 // A lane only looks for times that are under its limit.
 pub data Lanes { count: Size = 0, needs: Row = [0; lane_count], limits: Row = [0; lane_count] }
@@ -32,8 +32,18 @@ pub fn Lanes.add(edit self, needed: Span, limit: u16) {
 
 pub fn Lanes.is_full(self) -> Bool { @count == lane_count }
 
-// Which times have to be exact: every node's, or each lane's at one node.
-pub type Goal = everywhere | each_lane(u32)
+// Returns the least of the times that are under their limits, or `no_limit` if none is.
+pub inline fn Lanes.best_time(self, times: Row) -> u16 {
+  var best = no_limit
+  for lane in 0..lane_count {
+    best = min(best, if times[lane] < @limits[lane] { times[lane] } else { no_limit })
+  }
+
+  best
+}
+
+// Which times have to be exact: every node's, each lane's at one node, or just the best of those.
+pub type Goal = everywhere | each_lane(u32) | best_lane(u32)
 
 pub type Race {
   start: u32,
@@ -45,9 +55,6 @@ pub type Race {
   // Each node's times. Where a lane didn't get there, it has the time that it had to beat.
   pub readonly times: List<Row>,
 }
-
-// A slot of a node, by which a lane came to that node.
-pub data Step { node: u32, slot: u32 }
 
 inline fn row(lane_value: fn(Lane) -> u16) -> Row {
   var values = [u16(0); lane_count]
@@ -107,6 +114,7 @@ simd fn Race.settle(edit self, graph: Graph, goal: Goal) -> Bool {
     to_beat = match goal {
       :everywhere => @lanes.limits
       :each_lane(node) => times[node]
+      :best_lane(node) => [@lanes.best_time(times[node]); lane_count]
     }
 
     rounds.visit(nodes, (from, node) => {
@@ -134,10 +142,20 @@ simd fn Race.settle(edit self, graph: Graph, goal: Goal) -> Bool {
   latest.all(time => Int(time) + graph.longest_canal <= no_limit)
 }
 
+// Returns the first of the lanes that got to a node soonest, if any did.
+pub fn Race.winner_at(self, node: u32) -> Lane? {
+  best = @lanes.best_time(@times[node])
+  for lane in 0..lane_count {
+    if @times[node][lane] == best and best < @lanes.limits[lane] { return lane }
+  }
+
+  none
+}
+
 // Retraces a lane's quickest way, from a goal that it got to back to the start. Where two ways tie,
 // it takes the longer canal, as Dijkstra's search does.
-pub simd fn Race.retrace(self, graph: Graph, lane: Lane, goal: u32) -> List<Step> {
-  var steps = List<Step>(), at = goal, tried = Set<u32>()
+pub simd fn Race.retrace(self, graph: Graph, lane: Lane, goal: u32) -> List<Slot> {
+  var steps = List<Slot>(), at = goal, tried = Set<u32>()
   steps.reserve(64)
   (nodes, times) = (graph.nodes[..], @times[..graph.nodes.size])
   (needed, barred) = (@lanes.needs[lane], shut ^ @barred)
@@ -163,7 +181,7 @@ pub simd fn Race.retrace(self, graph: Graph, lane: Lane, goal: u32) -> List<Step
       }
     }
 
-    steps.push(Step { node: at, slot: u8.wrap(best >> 32) - 1 })
+    steps.push(Slot { node: at, index: u8.wrap(best >> 32) - 1 })
     at = u32.wrap(best)
   }
 

@@ -2,6 +2,9 @@
 
 part of planner
 
+// One step of a route: a canal, and the end of it that the boat comes out at.
+pub data Leg { canal: CanalId, to: JunctionId }
+
 // `levels` has all those at which the whole route is passable, so it shows the margin too.
 pub data Route { legs: List<Leg>, departure: Moment, arrival: Moment, levels: Levels }
 
@@ -37,7 +40,12 @@ pub fn Planner.route(self, destination: JunctionId, tides: TideTable, departure:
       and route.arrival.micros() - departure.micros() == 1_000_000 * @seconds_along(route.legs)
   }
 
-  way = try @way_for_tide(tides, departure, needed => @quickest_way(destination, needed))
+  // A race usually proposes the right way at once. Otherwise the search goes a span at a time.
+  var proposal = @raced_legs(destination, tides, departure)
+  way = try @way_for_tide(tides, departure, needed => {
+    @measure(try (proposal.take() else @quickest_legs(destination, needed)))
+  })
+
   arrival = departure + Duration.from_seconds(way.seconds)
   Route { legs: way.legs, departure, arrival, levels: way.levels }
 }
@@ -96,16 +104,59 @@ fn Planner.levels_between(self, low: Height, high: Height) -> Levels fails PlanE
   @scale.levels_touching(low, high)
 }
 
-// Returns the quickest way that's passable at all the needed levels.
-fn Planner.quickest_way(self, destination: JunctionId, needed: Levels) -> Way? {
-  claim if result is some(way) { @is_measured(way) }
+// Races the stages of a trip against each other, and returns the quickest way that's in time for
+// its stage. Returns none if there's no such way, or it wasn't found.
+fn Planner.raced_legs(
+  self,
+  destination: JunctionId,
+  tides: TideTable,
+  departure: Moment,
+) -> List<Leg>? {
+  if not @can_race(tides, departure) { return none }
+  lanes = stages(tides, @scale, departure, 0, @graph.crossing_time, @levels_at(destination))
+  if lanes.count == 0 { return none }
+  @winning_legs(
+    try Race.run(@graph, lanes, u32(@origin), :best_lane(u32(destination))),
+    destination,
+  )
+}
 
+// Returns the quickest way that's passable at all the needed levels.
+fn Planner.quickest_legs(self, destination: JunctionId, needed: Levels) -> List<Leg>? {
   // The spread rules out most hopeless trips with no search. It can't rule one in, since it may
   // have come by a different way at each level.
   if not has_all(@levels_at(destination), needed) { return none }
 
+  var lanes = Lanes {}
+  lanes.add(span_of(needed), no_limit)
+  race = Race.run(@graph, lanes, u32(@origin), :best_lane(u32(destination)))
+    else return @searched_legs(destination, needed)
+  @winning_legs(race, destination)
+}
+
+fn Planner.searched_legs(self, destination: JunctionId, needed: Levels) -> List<Leg>? {
   var search = Search.new(@graph, u32(@origin), needed)
-  @measure(try search.legs_to(@graph, @network, u32(destination)))
+  @legs_along(try search.steps_to(@graph, @network, u32(destination)), destination)
+}
+
+fn Planner.winning_legs(self, race: Race, destination: JunctionId) -> List<Leg>? {
+  lane = try race.winner_at(u32(destination))
+  @legs_along(race.retrace(@graph, lane, u32(destination)), destination)
+}
+
+// The steps run back from the destination.
+fn Planner.legs_along(self, steps: [Slot], destination: JunctionId) -> List<Leg> {
+  var legs = List<Leg>(), to = destination
+  legs.reserve(steps.size)
+  for step in steps {
+    id = @graph.canal_in(step) else continue
+    legs.push(Leg { canal: id, to })
+    canal = @network.canal(id)
+    to = if canal.to == to { canal.from } else { canal.to }
+  }
+
+  legs.reverse()
+  legs
 }
 
 // This goes back to the canals' own dimensions, so a route's safety doesn't rest on the search.

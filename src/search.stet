@@ -1,24 +1,22 @@
 // Dijkstra's search, over the canals that are passable at all of some levels.
 
 import ./gate { levels_unless, no_exit }
-import ./graph { Graph, slot_count, too_long }
+import ./graph { Graph, Slot, slot_count, too_long }
 import ./levels { Levels, has_all }
 import ./network { Canal, CanalId, JunctionId, Network }
 
 const unreached = Int.max_value()
 
-// One step of a route: a canal, and the end of it that the boat comes out at.
-pub data Leg { canal: CanalId, to: JunctionId }
-
 // The quickest way to a node that's been found so far, and its last step.
-data Label { seconds: Int, previous: u32, slot: u32 }
+data Label { seconds: Int, step: Slot }
 
 data Visit { seconds: Int, node: u32 }
 
 pub type Search { origin: u32, needed: Levels, labels: List<Label>, visits: Heap<Visit> }
 
 pub fn Search.new(graph: Graph, origin: u32, needed: Levels) -> Search {
-  labels = List.filled(graph.nodes.size, Label { seconds: unreached, previous: 0, slot: 0 })
+  labels =
+    List.filled(graph.nodes.size, Label { seconds: unreached, step: Slot { node: 0, index: 0 } })
   var search = Search { origin, needed, labels, visits: Heap() }
   search.labels[origin].seconds = 0
   search.visits.push(Visit { seconds: 0, node: origin }, is_sooner)
@@ -34,15 +32,16 @@ pub fn Search.next(edit self, graph: Graph, network: Network) -> (u32, Int)? {
 
     here = graph.nodes[node]
     for slot in reverse 0..slot_count {
+      step = Slot { node, index: u32(slot) }
       var total = seconds + here.seconds[slot]
-      if here.seconds[slot] == too_long and graph.canal_in(node, slot) is some(id) {
+      if here.seconds[slot] == too_long and graph.canal_in(step) is some(id) {
         total = seconds + network.canal(id).seconds
       }
 
       to = here.to[slot]
       if has_all(levels_unless(here.gates[slot], no_exit), @needed)
           & (total < @labels[to].seconds) {
-        @labels[to] = Label { seconds: total, previous: node, slot: u32(slot) }
+        @labels[to] = Label { seconds: total, step }
         @visits.push(Visit { seconds: total, node: to }, is_sooner)
       }
     }
@@ -51,25 +50,18 @@ pub fn Search.next(edit self, graph: Graph, network: Network) -> (u32, Int)? {
   }
 }
 
-// Searches until it gets to `destination`, and returns the quickest way there.
-pub fn Search.legs_to(edit self, graph: Graph, network: Network, destination: u32) -> List<Leg>? {
+// Searches until it gets to `destination`, and returns the slots of the quickest way, last first.
+pub fn Search.steps_to(edit self, graph: Graph, network: Network, destination: u32) -> List<Slot>? {
   while (try @next(graph, network)).0 != destination {}
 
-  var legs = List<Leg>(), node = destination, to = JunctionId(destination)
+  var steps = List<Slot>(), node = destination
   while node != @origin {
-    label = @labels[node]
-    node = label.previous
-    canal = graph.canal_in(node, label.slot) else continue
-    legs.push(Leg { canal, to })
-    to = other_end(network.canal(canal), to)
+    step = @labels[node].step
+    steps.push(step)
+    node = step.node
   }
 
-  legs.reverse()
-  legs
-}
-
-fn other_end(canal: Canal, end: JunctionId) -> JunctionId {
-  if canal.to == end { canal.from } else { canal.to }
+  steps
 }
 
 fn is_sooner(a: Visit, b: Visit) -> Bool { a.seconds < b.seconds }

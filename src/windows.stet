@@ -2,6 +2,9 @@
 
 part of planner
 
+// How the next questions will be answered. Once a race is given up, no more are tried.
+type Method = first_race | guided_by(Race) | search
+
 // Returns all the times in the table for which `route` offers one, in order and joined up.
 pub fn Planner.departure_windows(self, destination: JunctionId, tides: TideTable) -> List<Window>
     fails PlanError {
@@ -12,12 +15,12 @@ pub fn Planner.departure_windows(self, destination: JunctionId, tides: TideTable
   _ = @levels_between(lowest, highest)
 
   var schedule = Schedule.new(tides, @scale, @levels_at(destination)), survey = Survey.new()
-  var first_race: Race? = none
-  @investigate(schedule.first_questions(), destination, edit survey, edit first_race)
+  var method = Method.first_race
+  @investigate(schedule.first_questions(), destination, edit survey, edit method)
   loop {
     questions = schedule.review(survey)
     if questions.is_empty() { return schedule.windows() }
-    @investigate(questions, destination, edit survey, edit first_race)
+    @investigate(questions, destination, edit survey, edit method)
   }
 }
 
@@ -28,7 +31,7 @@ fn Planner.investigate(
   questions: [Span],
   destination: JunctionId,
   edit survey: Survey,
-  edit first_race: Race?,
+  edit method: Method,
 ) {
   if questions.is_empty() { return }
 
@@ -39,20 +42,26 @@ fn Planner.investigate(
   }
 
   (origin, goal) = (u32(@origin), u32(destination))
-  if first_race is some(guide) and guide.run_back(@graph, lanes, goal) is some(race) {
-    @learn(race, origin, edit survey)
-  } else if first_race is none and Race.run(@graph, lanes, origin, :each_lane(goal)) is some(race) {
-    @learn(race, goal, edit survey)
-    first_race = race
-  } else if @quickest_way(destination, levels_unless(questions[0], 0)) is some(way) {
-    survey.add_bound(questions[0], min(way.seconds, forever))
-    survey.add_way(span_of(way.levels), min(way.seconds, forever))
+  if method is :first_race and Race.run(@graph, lanes, origin, :each_lane(goal)) is some(race) {
+    @learn_from_race(race, goal, edit survey)
+    method = :guided_by(race)
+  } else if method is :guided_by(guide) and guide.run_back(@graph, lanes, goal) is some(race) {
+    @learn_from_race(race, origin, edit survey)
   } else {
-    survey.add_bound(questions[0], forever)
+    @learn_by_search(questions[0], destination, edit survey)
+    method = :search
   }
 }
 
-simd fn Planner.learn(self, race: Race, goal: u32, edit survey: Survey) {
+fn Planner.learn_by_search(self, needed: Span, destination: JunctionId, edit survey: Survey) {
+  legs = @searched_legs(destination, levels_unless(needed, 0))
+    else return survey.add_bound(needed, forever)
+  way = @measure(legs)
+  survey.add_bound(needed, min(way.seconds, forever))
+  survey.add_way(span_of(way.levels), min(way.seconds, forever))
+}
+
+simd fn Planner.learn_from_race(self, race: Race, goal: u32, edit survey: Survey) {
   for lane in 0..race.lanes.count {
     (needed, seconds) = (race.lanes.needs[lane], race.times[goal][lane])
     survey.add_bound(needed, if seconds == no_limit { forever } else { seconds })
@@ -60,7 +69,7 @@ simd fn Planner.learn(self, race: Race, goal: u32, edit survey: Survey) {
 
     var levels = all_levels
     for step in race.retrace(@graph, lane, goal) {
-      levels &= levels_unless(@graph.nodes[step.node].gates[step.slot], 0)
+      levels &= levels_unless(@graph.nodes[step.node].gates[step.index], 0)
     }
 
     survey.add_way(span_of(levels), seconds)

@@ -1,6 +1,7 @@
-import canals { CanalId, Leg, Planner, Reading, TideTable }
+import canals { Canal, CanalId, Leg, Network, Planner, Reading, TideTable }
 import ./model {
-  Change, Model, frari, rialto, rough_tide, scale, second, side_by_side, tangle, taxi, tide_table,
+  Change, Model, canal, frari, rialto, rough_tide, scale, second, side_by_side, tangle, taxi,
+  tide_table,
 }
 
 test "a rising tide sends the boat the long way, and a closed canal the longer way" {
@@ -71,4 +72,17 @@ test "a route is safe, and as quick as the best of all routes" (seed: u64, chang
       if route is some(found) { model.expect_safe(found, landing.junction, tides) }
     }
   }
+}
+
+test "a route gets out of a ring of canals that take no time" {
+  var network = Network.new()
+  ring = List.filled_by(6, _ => network.add_junction())
+  for (from, to) in [(1, 2), (2, 3), (3, 1), (1, 4), (1, 5), (5, 0)] {
+    _ = network.add_canal(Canal { ..canal(ring[from], ring[to], 0, 639), seconds: 0 })
+  }
+
+  (planner, tides) = (Planner.new(network, taxi, scale, rialto), tide_table([(0, 100)]))
+  destination = ring[each(1..6)]
+  route = planner.route(destination, tides, second(0)) else panic("they're all joined")
+  Model.new(network).expect_safe(route, destination, tides)
 }
