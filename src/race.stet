@@ -125,13 +125,13 @@ simd fn Race.settle(edit self, graph: Graph, goal: Goal) -> Bool {
       var is_improved = [false; slot_count]
       for slot in 0..slot_count {
         there = times[node.to[slot]]
-        best = row(lane => {
-          time = min(here[lane].saturating_add(node.seconds[slot]), there[lane])
-          if admits(node.gates[slot], needs[lane], barred) { time } else { there[lane] }
+        offered = row(lane => {
+          time = here[lane].saturating_add(node.seconds[slot])
+          if admits(node.gates[slot], needs[lane], barred) { time } else { no_limit }
         })
 
-        is_improved[slot] = bitmask_x16(lane => best[lane] != there[lane]) != 0
-        times[node.to[slot]] = best
+        is_improved[slot] = bitmask_x16(lane => offered[lane] < there[lane]) != 0
+        times[node.to[slot]] = row(lane => min(offered[lane], there[lane]))
       }
 
       is_improved

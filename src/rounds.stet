@@ -37,16 +37,22 @@ pub inline fn Rounds.visit(edit self, nodes: [Node], relax: fn(u32, Node) -> [Bo
   for from in @current[..@size] {
     marks[from] = visited
     is_improved = relax(from, nodes[from])
+    edit places = improved[improved_count..improved_count + slot_count]
+    var kept = 0
     for slot in 0..slot_count {
-      improved[improved_count] = nodes[from].to[slot]
-      improved_count += Int(is_improved[slot])
+      places[kept] = nodes[from].to[slot]
+      kept += Int(is_improved[slot])
     }
+
+    improved_count += kept
   }
 
   edit current = @current[..]
   edit newcomers = @newcomers[..]
   var size: Size = 0, newcomer_count = @newcomer_count
   for node in improved[..improved_count] {
+    // With several planners in use, a large graph is seldom still in the cache.
+    nodes.prefetch(node)
     mark = replace(edit marks[node], waiting)
     current[size] = node
     size += Int(mark == visited)
