@@ -8,7 +8,7 @@ import hint
 import masks { bitmask_x16 }
 import cpu/simd512
 import ./gate { Gate, Span, admits, contains, no_entry, no_exit, shut }
-import ./graph { Graph, Slot, slot_count }
+import ./graph { Graph, Node, Slot, slot_count }
 import ./rounds { Rounds }
 
 pub const lane_count = 16
@@ -154,36 +154,58 @@ pub fn Race.winner_at(self, node: u32) -> Lane? {
 
 // Retraces a lane's quickest way, from a goal that it got to back to the start. Where two ways tie,
 // it takes the longer canal, as Dijkstra's search does.
-pub simd fn Race.retrace(self, graph: Graph, lane: Lane, goal: u32) -> List<Slot> {
+pub fn Race.retrace(self, graph: Graph, lane: Lane, goal: u32) -> List<Slot> {
   var steps = List<Slot>(), at = goal, tried = Set<u32>()
   steps.reserve(64)
-  (nodes, times) = (graph.nodes[..], @times[..graph.nodes.size])
-  (needed, barred) = (@lanes.needs[lane], shut ^ @barred)
-  while at != @start {
-    // From the top, a choice has its seconds, its slot and the node that it leads to.
+  loop {
+    at = @retrace_timed_canals(graph.nodes, lane, at, edit steps)
+    if at == @start { return steps }
+
+    // Only canals that take no time lead here. They may run in a circle, so this has to explore.
+    tried.add(at)
+    node = graph.nodes[at]
+    untried = [0, 1, 2, 3].find_where(slot => {
+      @rank(node, at, slot, lane) != 0 and not tried.has(node.to[slot])
+    })
+
+    if untried is some(slot) {
+      steps.push(Slot { node: at, index: u32(slot) })
+      at = node.to[slot]
+    } else {
+      at = (steps.pop() else panic("the lane came from the start")).node
+    }
+  }
+}
+
+// Goes back for as long as the lane came by a canal that takes some time, and returns where it
+// stopped.
+fn Race.retrace_timed_canals(
+  self,
+  nodes: [Node],
+  lane: Lane,
+  from: u32,
+  edit steps: List<Slot>,
+) -> u32 {
+  hint.no_inline()
+  var at = from
+  loop {
     node = nodes[at]
-    var choices = [u64(0); slot_count]
-    for slot in 0..slot_count {
-      is_tight = Int(times[node.to[slot]][lane]) == Int(times[at][lane]) - node.seconds[slot]
-      choice = (u64(node.seconds[slot]) << 40) | (u64(slot + 1) << 32) | node.to[slot]
-      open = if admits(node.gates[slot], needed, barred) { choice } else { 0 }
-      choices[slot] = if is_tight { open } else { 0 }
-    }
+    best = max(
+      max(@rank(node, at, 0, lane), @rank(node, at, 1, lane)),
+      max(@rank(node, at, 2, lane), @rank(node, at, 3, lane)),
+    )
 
-    var best = max(max(choices[0], choices[1]), max(choices[2], choices[3]))
-    if best >> 40 == 0 {
-      // Only canals that take no time lead here. They may run in a circle, so this has to explore.
-      hint.cold_path()
-      tried.add(at)
-      best = choices.first_where(choice => choice != 0 and not tried.has(u32.wrap(choice))) else {
-        at = (steps.pop() else panic("the lane came from the start")).node
-        continue
-      }
-    }
-
+    if best >> 40 == 0 { return at }
     steps.push(Slot { node: at, index: u8.wrap(best >> 32) - 1 })
     at = u32.wrap(best)
   }
+}
 
-  steps
+// Returns 0 unless the lane could have come to a node by this slot. Otherwise it has, from the top,
+// the slot's seconds, its number counting from 1, and the node that it leads to.
+inline fn Race.rank(self, node: Node, at: u32, slot: Int, lane: Lane) -> u64 {
+  is_open = admits(node.gates[slot], @lanes.needs[lane], shut ^ @barred)
+  is_on_time = Int(@times[node.to[slot]][lane]) == Int(@times[at][lane]) - node.seconds[slot]
+  rank = (u64(node.seconds[slot]) << 40) | (u64(slot + 1) << 32) | node.to[slot]
+  rank & (u64(0) -% u64(is_open & is_on_time))
 }

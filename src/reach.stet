@@ -101,7 +101,7 @@ pub inline fn Reach.levels_at(self, node: u32) -> Levels {
   ((words.core | words.fringe) & @joined) | words.pocket
 }
 
-pub simd fn Reach.move_to(edit self, nodes: [Node], origin: u32) {
+pub fn Reach.move_to(edit self, nodes: [Node], origin: u32) {
   edit words = @words[..nodes.size]
   for node in @pocket.all() { words[node].pocket = 0 }
 
@@ -152,7 +152,7 @@ fn Reach.mend_pocket(edit self, nodes: [Node], changed: [u32]) {
   if is_touched { @move_to(nodes, @origin) }
 }
 
-simd fn spread_core(edit words: [Words], nodes: [Node], starts: [u32]) -> Trail {
+fn spread_core(edit words: [Words], nodes: [Node], starts: [u32]) -> Trail {
   var trail = Trail.new(starts)
   while trail.pop() is some(from) {
     here = words[from].core
@@ -169,7 +169,7 @@ simd fn spread_core(edit words: [Words], nodes: [Node], starts: [u32]) -> Trail 
   trail
 }
 
-simd fn spread_fringe(edit words: [Words], nodes: [Node], starts: [u32]) {
+fn spread_fringe(edit words: [Words], nodes: [Node], starts: [u32]) {
   var trail = Trail.new(starts)
   while trail.pop() is some(from) {
     here = words[from].core | words[from].fringe
@@ -184,13 +184,7 @@ simd fn spread_fringe(edit words: [Words], nodes: [Node], starts: [u32]) {
 }
 
 // Takes back the fringe's levels from the ends of a closed canal, and from all that's beyond them.
-simd fn withdraw_fringe(
-  edit words: [Words],
-  nodes: [Node],
-  a: u32,
-  b: u32,
-  levels: Levels,
-) -> Trail {
+fn withdraw_fringe(edit words: [Words], nodes: [Node], a: u32, b: u32, levels: Levels) -> Trail {
   doubtful = levels & (words[a].fringe | words[b].fringe)
   for end in [a, b] { words[end].fringe &= ~doubtful }
 
@@ -222,7 +216,7 @@ fn refill_fringe(edit words: [Words], node: Node, at: u32) {
 // runs out. That's the smaller side, and it's moved from the core to the fringe.
 //
 // The sides mark where they've been in `fringe` and `pocket`, whose bits are free in the core.
-simd fn split_core(edit words: [Words], nodes: [Node], a: u32, b: u32, levels: Levels) {
+fn split_core(edit words: [Words], nodes: [Node], a: u32, b: u32, levels: Levels) {
   var from_a = Trail.new([a]), from_b = Trail.new([b])
   words[a].fringe |= levels
   words[b].pocket |= levels

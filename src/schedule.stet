@@ -3,8 +3,8 @@
 // A survey of a few spans settles most of them: a known way is open for long enough, or a bound
 // shows that none could be. The rest stay in doubt, and say which spans to look at next.
 
-import masks { bitmask_x32 }
-import ./gate { Span, any_level, high_of, low_of, span }
+import masks { bitmask_x64 }
+import ./gate { Span, any_level, high_of, low_of, span, span_of }
 import ./levels { Level, Levels, Scale, has_level, level_count }
 import ./race { lane_count }
 import ./survey { Survey }
@@ -17,7 +17,7 @@ pub data Window { first: Moment, last: Moment }
 // Times here are microseconds since 1970, as a Moment would clamp one that's out of its range.
 const second = 1_000_000
 
-const block_size = 32
+const block_size = 64
 
 // Departures from `first` to `last`. `index` is that of the last reading that isn't after `first`.
 data Stretch { first: Int, last: Int, index: Size, is_certain: Bool }
@@ -44,12 +44,13 @@ pub simd fn Schedule.new(tides: TideTable, scale: Scale, reachable: Levels) -> S
   }
 
   (low, high) = tides.extremes()
+  met = reachable & scale.levels_touching(low, high)
   (first, last) = (tides.start().micros(), tides.end().micros())
   Schedule {
     readings: tides.readings,
     levels,
-    reachable: reachable & scale.levels_touching(low, high),
-    stretches: [Stretch { first, last, index: 0, is_certain: false }],
+    reachable: met,
+    stretches: if met == 0 { [] } else { [Stretch { first, last, index: 0, is_certain: false }] },
   }
 }
 
@@ -74,12 +75,19 @@ pub fn Schedule.first_questions(self) -> List<Span> {
 // nothing is left in doubt. It stops looking when there are enough to fill a race.
 pub simd fn Schedule.review(edit self, survey: Survey) -> List<Span> {
   var questions = List<Span>()
+  quickest = survey.at_least(any_level)
   stretches = @stretches.take()
   @stretches.reserve(block_size + stretches.size)
   for stretch in stretches {
-    var rest = copy stretch
+    var rest = copy stretch, until = rest.index
     while rest.first <= rest.last and not rest.is_certain and questions.size < lane_count {
-      @review_start(edit rest, survey, edit questions)
+      // No trip can go on to `until`, the next reading at which the destination is cut off.
+      if rest.index < until and rest.first + second * quickest <= @time(until - 1) {
+        @review_start(edit rest, until, survey, edit questions)
+      } else {
+        (rest.index, until) = @next_reachable(until)
+        rest.first = max(rest.first, @time(rest.index))
+      }
     }
 
     if rest.first <= rest.last { @add(rest) }
@@ -92,10 +100,11 @@ pub simd fn Schedule.review(edit self, survey: Survey) -> List<Span> {
 inline fn Schedule.review_start(
   edit self,
   edit rest: Stretch,
+  until: Size,
   survey: Survey,
   edit questions: List<Span>,
 ) {
-  if @least_needed(survey, rest.index, rest.first) is some(needed) {
+  if @least_needed(survey, rest.index, rest.first, until) is some(needed) {
     (last, arrival_index) = @last_departure(survey, rest.index)
     if last >= rest.first {
       @add(Stretch { ..rest, last: min(last, rest.last), is_certain: true })
@@ -110,22 +119,32 @@ inline fn Schedule.review_start(
 
   // Leaving later meets all the same levels and perhaps more, until the next reading.
   rest.index += 1
-  while @levels[rest.index] < level_count and not has_level(@reachable, @levels[rest.index]) {
-    rest.index += 1
-  }
-
   rest.first = @time(rest.index)
 }
 
+// Returns the start and the end of the next run of readings that are no lower and no higher than
+// the reachable levels.
+inline fn Schedule.next_reachable(self, from: Size) -> (Size, Size) {
+  open = span_of(@reachable)
+  first = @find_reading(from, level => is_within(open, level) | (level == level_count))
+  (first, @find_reading(first, level => not is_within(open, level)))
+}
+
 // Returns the levels that the shortest trip which can't be ruled out would meet, if there is one.
-inline fn Schedule.least_needed(self, survey: Survey, index: Size, departure: Int) -> Span? {
-  end = @time(@readings.size - 1)
+inline fn Schedule.least_needed(
+  self,
+  survey: Survey,
+  index: Size,
+  departure: Int,
+  until: Size,
+) -> Span? {
+  deadline = @time(until - 1)
   var low: Level = 63, high: Level = 0
-  for at in index..@readings.size {
+  for at in index..until {
     level: Level = @levels[at]
     (low, high) = (min(low, level), max(high, level))
     soonest = departure + second * survey.at_least(span(low, high))
-    if (soonest > end) | (not has_level(@reachable, level)) { return none }
+    if (soonest > deadline) | (not has_level(@reachable, level)) { return none }
     if soonest <= @time(at) { return span(low, high) }
   }
 
@@ -138,7 +157,7 @@ inline fn Schedule.least_needed(self, survey: Survey, index: Size, departure: In
 inline fn Schedule.last_departure(self, survey: Survey, index: Size) -> (Int, Size) {
   var best = Int.min_value(), arrival_index = index
   for way in survey.ways {
-    shut_at = @first_outside(way.span, index)
+    shut_at = @find_reading(index, level => not is_within(way.span, level))
     last_open = max(shut_at - 1, index)
     last = @time(last_open) - second * way.seconds
     is_better = (shut_at > index) & (last > best)
@@ -149,15 +168,18 @@ inline fn Schedule.last_departure(self, survey: Survey, index: Size) -> (Int, Si
   (best, arrival_index)
 }
 
-inline fn Schedule.first_outside(self, open: Span, from: Size) -> Size {
-  (low, width) = (u8(low_of(open)), u8(high_of(open) - low_of(open)))
+inline fn Schedule.find_reading(self, from: Size, is_wanted: fn(u8) -> Bool) -> Size {
   var at = from
   loop {
     block = @levels[at..at + block_size]
-    outside = bitmask_x32(k => block[k] -% low > width)
-    if outside != 0 { return at + outside.trailing_zeros() }
+    wanted = bitmask_x64(k => is_wanted(block[k]))
+    if wanted != 0 { return at + wanted.trailing_zeros() }
     at += block_size
   }
+}
+
+inline fn is_within(open: Span, level: u8) -> Bool {
+  level -% u8(low_of(open)) <= u8(high_of(open) - low_of(open))
 }
 
 // Returns a reading's time, or for the index after the last, the first time that isn't forecast.
