@@ -57,7 +57,7 @@ fn Planner.searched_arrivals(self, tides: TideTable, departure: Moment) -> List<
   for position, landing in @network.landings { unreached[Int(landing.junction)] = position }
 
   var arrivals = List<Arrival>(), needed = @levels_during(tides, departure, 0)
-  var search = Search.new(@graph, u32(@origin), needed)
+  var search = Search.new(@graph, u32(@origin), span_of(needed))
   while search.next(@graph, @network) is some((junction, seconds)) {
     position = unreached[junction] else continue
     met = @levels_during(tides, departure, seconds) catch :arrival_not_forecast { break }
@@ -68,7 +68,7 @@ fn Planner.searched_arrivals(self, tides: TideTable, departure: Moment) -> List<
     } else {
       // Every landing that's left is at least this far, so a trip to it meets these levels too.
       needed = met
-      search = Search.new(@graph, u32(@origin), needed)
+      search = Search.new(@graph, u32(@origin), span_of(needed))
     }
   }
 

@@ -130,11 +130,11 @@ fn Planner.quickest_legs(self, destination: JunctionId, needed: Levels) -> List<
   var lanes = Lanes {}
   lanes.add(span_of(needed), no_limit)
   race = Race.run(@graph, lanes, u32(@origin), :best_lane(u32(destination)))
-    else return @searched_legs(destination, needed)
+    else return @searched_legs(destination, span_of(needed))
   @winning_legs(race, destination)
 }
 
-fn Planner.searched_legs(self, destination: JunctionId, needed: Levels) -> List<Leg>? {
+fn Planner.searched_legs(self, destination: JunctionId, needed: Span) -> List<Leg>? {
   var search = Search.new(@graph, u32(@origin), needed)
   @legs_along(try search.steps_to(@graph, @network, u32(destination)), destination)
 }

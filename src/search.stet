@@ -1,8 +1,8 @@
-// Dijkstra's search, over the canals that are passable at all of some levels.
+// Dijkstra's search, over the canals that are passable throughout a span of levels. It answers
+// what a race gives up on.
 
-import ./gate { levels_unless, no_exit }
+import ./gate { Span, admits, no_exit }
 import ./graph { Graph, Slot, slot_count, too_long }
-import ./levels { Levels, has_all }
 import ./network { Canal, CanalId, JunctionId, Network }
 
 const unreached = Int.max_value()
@@ -12,9 +12,9 @@ data Label { seconds: Int, step: Slot }
 
 data Visit { seconds: Int, node: u32 }
 
-pub type Search { origin: u32, needed: Levels, labels: List<Label>, visits: Heap<Visit> }
+pub type Search { origin: u32, needed: Span, labels: List<Label>, visits: Heap<Visit> }
 
-pub fn Search.new(graph: Graph, origin: u32, needed: Levels) -> Search {
+pub fn Search.new(graph: Graph, origin: u32, needed: Span) -> Search {
   labels =
     List.filled(graph.nodes.size, Label { seconds: unreached, step: Slot { node: 0, index: 0 } })
   var search = Search { origin, needed, labels, visits: Heap() }
@@ -39,8 +39,7 @@ pub fn Search.next(edit self, graph: Graph, network: Network) -> (u32, Int)? {
       }
 
       to = here.to[slot]
-      if has_all(levels_unless(here.gates[slot], no_exit), @needed)
-          & (total < @labels[to].seconds) {
+      if admits(here.gates[slot], @needed, no_exit) & (total < @labels[to].seconds) {
         @labels[to] = Label { seconds: total, step }
         @visits.push(Visit { seconds: total, node: to }, is_sooner)
       }

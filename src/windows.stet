@@ -24,8 +24,7 @@ pub fn Planner.departure_windows(self, destination: JunctionId, tides: TideTable
   }
 }
 
-// Has the survey learn the quickest way for each span, or for just the first if they can't be
-// raced.
+// Has the survey learn the quickest way for each span.
 fn Planner.investigate(
   self,
   questions: [Span],
@@ -48,20 +47,24 @@ fn Planner.investigate(
   } else if method is :guided_by(guide) and guide.run_back(@graph, lanes, goal) is some(race) {
     @learn_from_race(race, origin, edit survey)
   } else {
-    @learn_by_search(questions[0], destination, edit survey)
+    // The first questions are only guesses, and aren't worth a search each.
+    if method is not :first_race {
+      for needed in questions { @learn_by_search(needed, destination, edit survey) }
+    }
+
     method = :search
   }
 }
 
 fn Planner.learn_by_search(self, needed: Span, destination: JunctionId, edit survey: Survey) {
-  legs = @searched_legs(destination, levels_unless(needed, 0))
-    else return survey.add_bound(needed, forever)
+  if survey.at_least(needed) == survey.at_most(needed) { return }
+  legs = @searched_legs(destination, needed) else return survey.add_bound(needed, forever)
   way = @measure(legs)
   survey.add_bound(needed, min(way.seconds, forever))
   survey.add_way(span_of(way.levels), min(way.seconds, forever))
 }
 
-simd fn Planner.learn_from_race(self, race: Race, goal: u32, edit survey: Survey) {
+fn Planner.learn_from_race(self, race: Race, goal: u32, edit survey: Survey) {
   for lane in 0..race.lanes.count {
     (needed, seconds) = (race.lanes.needs[lane], race.times[goal][lane])
     survey.add_bound(needed, if seconds == no_limit { forever } else { seconds })
