@@ -1,4 +1,5 @@
-import ../tests/model { Change, Model, rialto, scale, tangle, taxi }
+import ../tests/model { Change, Model, canal, rialto, scale, second, tangle, taxi, tide_table }
+import ./network { Canal }
 
 test "a planner's words are always settled" (seed: u64, size: u8, changes: [Change]) {
   network = tangle(seed, 1 + size % 10)
@@ -8,4 +9,32 @@ test "a planner's words are always settled" (seed: u64, size: u8, changes: [Chan
     model.apply(edit planner, change)
     claim planner.reach.is_settled(planner.graph.nodes)
   }
+}
+
+test "a race that takes too many visits is given up, and the search answers instead" {
+  // Each rung of this ladder is a quicker way onto the far side than the one before it.
+  var network = Network.new()
+  near = List.filled_by(100, _ => network.add_junction())
+  far = List.filled_by(100, index => network.add_landing("{index}"))
+  for i in 1..100 {
+    for (from, to, seconds) in [
+      (near[i - 1], near[i], 1),
+      (far[i], far[i - 1], 1),
+      (near[i], far[i], 400 - 3 * i),
+    ] {
+      _ = network.add_canal(Canal {
+        ..canal(from, to, 0, 639),
+        seconds: u32(seconds),
+        is_one_way: true,
+      })
+    }
+  }
+
+  planner = Planner.new(network, taxi, scale, near[0])
+  still = tide_table([(0, 100), (1000, 100)])
+  expect planner.raced_arrivals(still, second(0)) is none
+  expect planner.arrivals(still, second(0)).last()?.time == second(301)
+  expect planner.route(far[0], still, second(0))?.arrival == second(301)
+  expect planner.departure_windows(far[0], still)
+    == [Window { first: second(0), last: second(699) }]
 }
