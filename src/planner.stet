@@ -5,16 +5,16 @@ part arrivals, routes, windows
 import masks { bitmask_x16 }
 import sorted/numbers { sort_u64s }
 import ./boat { Boat }
+import ./gate { Span, any_level, levels_unless, span_of }
 import ./graph { Graph, Slot }
 import ./levels { Height, Levels, Scale, all_levels, has_all, has_level }
 import ./network { CanalId, JunctionId, Landing, Network }
-import ./gate { Span, any_level, levels_unless, span_of }
-import ./schedule { Schedule, Window }
-import ./survey { Survey, forever }
 import ./race { Lanes, Race, lane_count, no_limit }
-import ./stages { stages }
 import ./reach { Reach }
+import ./schedule { Schedule, Window }
 import ./search { Search }
+import ./stages { stages }
+import ./survey { Survey, forever }
 import ./tides { TideTable }
 
 pub type Planner {

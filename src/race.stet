@@ -4,7 +4,6 @@
 // No order of visits suits every lane, so a node is visited again whenever any lane improves on it.
 // In a city that comes to one or two visits, each far cheaper than a step of Dijkstra's search.
 
-import hint
 import masks { bitmask_x16 }
 import cpu/simd512
 import ./gate { Gate, Span, admits, contains, no_entry, no_exit, shut }
@@ -186,7 +185,6 @@ fn Race.retrace_timed_canals(
   from: u32,
   edit steps: List<Slot>,
 ) -> u32 {
-  hint.no_inline()
   var at = from
   loop {
     node = nodes[at]
