@@ -24,5 +24,6 @@
 - A canal may be one-way. Closing a canal closes it both ways.
 - The boat can always reach the junction that it's at, by a route with no legs.
 - If two routes are equally quick, either may be offered.
+- Landings that are reached at the same moment may be listed in either order.
 - Two landings can't have the same name. Canals can.
 - A tide table is refused if it's empty, or if a reading isn't later than the one before it.

@@ -62,7 +62,7 @@ A `Planner` is for one boat at one junction.
 | `route(junction, tides, departure)` | Returns the quickest route that's passable for the whole trip, or none. |
 | `departure_windows(junction, tides)` | Returns the times for which there's such a route. |
 | `canal_levels(canal)` | Returns one canal's word of passable levels. |
-| `close(canal)`, `reopen(canal)` | Updates the words, searching again only beyond that canal. |
+| `close(canal)`, `reopen(canal)` | Updates the words, searching again only around that canal. |
 | `move_to(junction)` | Moves the boat, and keeps the closures. |
 
 - **Scales.** A level is a band of heights, and its bit is only set if the boat fits throughout the
@@ -79,18 +79,32 @@ A `Planner` is for one boat at one junction.
 
 ## Speed
 
-Build the demo with `stet build demo/main.stet -o tmp/demo`, and the benchmark with
-`stet build bench/main.stet -o tmp/bench`. These are its times for made-up cities, on one core.
-Venice is about the size of the first.
+Build the demo with `stet build demo/main.stet -o tmp/demo`, and the benchmarks in the same way.
+
+bench/office.stet is a dispatch office's work: twelve boats, each with its own planner, take
+bookings while canals close and the forecast changes. On one core, 10,000 bookings in a city of
+Venice's size take 0.33 s, and 500 in a lagoon of 10,000 junctions take 0.21 s. Without AVX-512 they
+take a sixth longer. The peak is 24 MB, and over half of that is the planners' copies of the network.
+
+These are bench/main.stet's times for made-up cities. Venice is about the size of the first.
 
 | Junctions | 576 | 10,000 | 1,000,000 |
 |-|-:|-:|-:|
-| Spread all 64 levels | 17 µs | 0.4 ms | 93 ms |
-| Close and reopen a random canal | 7 µs | 25 µs | 0.15 ms |
-| Cut the whole city off, and reopen it | 93 µs | 2.5 ms | 460 ms |
-| Arrivals at all landings | 49 µs | 1.8 ms | 370 ms |
-| A route to the farthest landing | 22 µs | 0.9 ms | 150 ms |
-| Its departure windows for a week | 1.3 ms | 45 ms | 4 s |
+| Make a planner | 60 µs | 1 ms | 500 ms |
+| Move the boat | 0.2 µs | 0.3 µs | 6 µs |
+| Close and reopen a random canal | 2 µs | 4 µs | 25 µs |
+| Cut the whole city off, and reopen it | 9 µs | 6 µs | 25 µs |
+| Arrivals at all landings | 9 µs | 0.11 ms | 500 ms |
+| A route to the farthest landing | 9 µs | 0.11 ms | 230 ms |
+| Its departure windows for a week | 30 µs | 0.5 ms | 5 s |
+
+- The words are spread over the city's main body of water once, so a move or a closure only touches
+  what's near it (src/reach.stet). If nearly every canal is one-way, each costs a whole spread.
+- Times come from a *race* of sixteen searches in the lanes of a vector (src/race.stet). A lane holds
+  up to 18 hours. Longer trips, as in the largest city above, go to Dijkstra's search, and so do the
+  arrivals for a table that leaves the scale.
+- A week's windows usually take one or two races (src/schedule.stet).
+- It's laid out for up to four canals at a junction. More are allowed, but are slower.
 
 ## What's proved
 
@@ -106,7 +120,9 @@ These hold for every input, in calls that return:
 ## What's only tested
 
 The spread and the searches are compared with a plain version (tests/model.tests) on random
-networks, closures and tides. It searches one level at a time, and tries every route.
+networks, closures and tides. It searches one level at a time, and tries every route. They're also
+compared, failures included, with the untuned planner (tests/plain.tests) on cities and on odd
+networks and tides. test/office.sh checks a digest of the answers to the office's whole load.
 
 - Closing a canal never makes another landing reachable.
 - A landing's word has exactly the levels at which open canals lead to it, after any closures.
