@@ -1,6 +1,6 @@
 // Whether a boat fits a canal, at all sixty-four levels at once.
 
-import ./levels { Band, Level, Levels, Scale, has_level }
+import ./levels { Band, Level, Levels, Scale, has_level, is_unbroken }
 import ./network { Canal }
 
 // A boat's dimensions in millimeters, including any margin that its skipper wants. The draft is
@@ -29,6 +29,8 @@ pub fn Boat.passable_levels(self, canal: Canal, scale: Scale) -> Levels {
       has_level(result, level)
     }
   }
+
+  claim is_unbroken(result)
 
   if @beam >= canal.width { return 0 }
   low = Int(@draft) - canal.depth + 1

@@ -12,6 +12,12 @@ pub type Levels = u64
 
 pub const all_levels: Levels = u64.max_value()
 
+// Whether the levels run from one to another, with none missing in between.
+pub spec fn is_unbroken(levels: Levels) -> Bool {
+  levels == 0
+    or levels == (all_levels <<% levels.trailing_zeros()) & (all_levels >> levels.leading_zeros())
+}
+
 // Divides the water's range into 64 levels of `step` millimeters each. A level stands for a whole
 // band of heights, and level 0 is the band that starts at `lowest`.
 pub type Scale { pub readonly lowest: Height, pub readonly step: Int } where 1 <= step <= 1 << 26
@@ -53,6 +59,10 @@ internal fn Scale.reciprocal(self) -> u64 { u64((1 << 58).ceil_div(@step)) }
 
 // Does what `level_of` does for a height that's on the scale, without dividing.
 internal inline fn Scale.quick_level_of(self, height: Height, reciprocal: u64) -> u8 {
+  proved require reciprocal == @reciprocal() and @lowest <= height <= @highest()
+
+  claim result < level_count and @band(result).low <= height <= @band(result).high
+
   u8((u64(Int(height) - @lowest) * reciprocal) >> 58)
 }
 
@@ -61,6 +71,8 @@ pub fn Scale.levels_inside(self, band: Band) -> Levels {
   claim every level: Level {
     has_level(result, level) == (band.low <= @band(level).low and @band(level).high <= band.high)
   }
+
+  claim is_unbroken(result)
 
   low = max(band.low, @lowest)
   high = min(band.high, @highest())
@@ -76,13 +88,32 @@ pub fn Scale.levels_touching(self, low: Height, high: Height) -> Levels {
     has_level(result, level) == (low <= @band(level).high and @band(level).low <= high)
   }
 
+  claim is_unbroken(result)
+
   levels_from((Int(low) - @lowest) / @step, (Int(high) - @lowest) / @step + 1)
+}
+
+// Whether a height is on the scale, and its level is in the set.
+pub spec fn Scale.includes(self, levels: Levels, water: Int) -> Bool {
+  @lowest <= water <= @highest() and has_level(levels, (water - @lowest) / @step)
+}
+
+pub spec fn is_in_any(bands: [Band], water: Int) -> Bool {
+  any band in bands { band.low <= water <= band.high }
 }
 
 // Returns the heights that a set of levels stands for, lowest first, with neighbors joined.
 pub fn Scale.bands(self, levels: Levels) -> List<Band> {
+  // A height is in a band exactly when its level is in the set.
+  claim every water: Int { is_in_any(result, water) == @includes(levels, water) }
+
   var bands = List<Band>()
   for level in 0..level_count {
+    invariant every band in bands { band.low <= band.high }
+    invariant every water: Int {
+      is_in_any(bands, water) == (water < @lowest + level * @step and @includes(levels, water))
+    }
+
     if not has_level(levels, level) { continue }
     band = @band(level)
     if edit bands.last() is some(last) and last.high == band.low - 1 {
@@ -100,6 +131,7 @@ fn levels_from(start: Int, end: Int) -> Levels {
   require 0 <= start, end <= level_count
 
   claim every level in 0..64 { has_level(result, level) == (start <= level < end) } by bits
+  claim is_unbroken(result) by bits
 
   if start >= end { return 0 }
   (all_levels <<% start) & (all_levels >> (level_count - end))

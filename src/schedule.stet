@@ -35,8 +35,9 @@ pub type Schedule {
   stretches: List<Stretch>,
 }
 
-// The table has to be all on the scale.
 pub simd fn Schedule.new(tides: TideTable, scale: Scale, reachable: Levels) -> Schedule {
+  proved require tides.is_on(scale)
+
   var levels = List.filled(tides.readings.size + block_size, u8(level_count))
   reciprocal = scale.reciprocal()
   for index, edit level in levels[..tides.readings.size] {

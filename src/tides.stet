@@ -46,7 +46,16 @@ pub fn TideTable.end(self) -> Moment { @readings[@readings.size - 1].time }
 pub fn TideTable.extremes(self) -> (Height, Height) { (@lowest, @highest) }
 
 // Returns the finest scale that has a level for every height in the table.
-pub fn TideTable.scale(self) -> Scale { Scale.new(@lowest, @highest) }
+pub fn TideTable.scale(self) -> Scale {
+  claim @is_on(result)
+
+  Scale.new(@lowest, @highest)
+}
+
+// Whether every height in the table has a level.
+pub spec fn TideTable.is_on(self, scale: Scale) -> Bool {
+  scale.lowest <= @lowest and @highest <= scale.highest()
+}
 
 // Whether the table allows for the water being at this height at some moment from `from` to `to`:
 // either a reading in that time says so, or it's between two readings whose gap overlaps that time.
