@@ -3,6 +3,7 @@
 pub module
 
 import ./src/boat
+import ./src/legs
 import ./src/levels
 import ./src/network
 import ./src/planner
@@ -31,6 +32,6 @@ pub type TableError = tides.TableError
 pub type Planner = planner.Planner
 pub type PlanError = planner.PlanError
 pub type Route = planner.Route
-pub type Leg = planner.Leg
+pub type Leg = legs.Leg
 pub type Window = schedule.Window
 pub type Arrival = planner.Arrival

@@ -7,7 +7,8 @@ import sorted/numbers { sort_u64s }
 import ./boat { Boat }
 import ./gate { Span, any_level, levels_unless, span_of }
 import ./graph { Graph, Slot }
-import ./levels { Height, Levels, Scale, all_levels, has_all, has_level }
+import ./legs { Leg, joins, place_after, seconds_along }
+import ./levels { Band, Height, Level, Levels, Scale, all_levels, has_all, has_level }
 import ./network { CanalId, JunctionId, Landing, Network }
 import ./race { Lanes, Race, lane_count, no_limit }
 import ./reach { Reach }
@@ -37,6 +38,20 @@ PlanError is Shown {
       :departure_not_forecast => "the tide table doesn't cover the time of departure"
       :arrival_not_forecast => "the tide table ends before the boat could arrive"
     }
+  }
+}
+
+// Whether the legs lead from the boat to the destination, by canals that are open.
+pub spec fn Planner.is_way(self, legs: [Leg], destination: JunctionId) -> Bool {
+  joins(@network.canals, legs, @origin, destination)
+    and every leg in legs { not @closed[Int(leg.canal)] }
+}
+
+// Whether the boat fits the canal of every leg, at every height in the band.
+pub spec fn Planner.fits_along(self, legs: [Leg], band: Band) -> Bool {
+  every leg in legs {
+    @network.has_canal(leg.canal)
+      and every water in band.low..=band.high { @boat.fits(@network.canal(leg.canal), water) }
   }
 }
 
@@ -98,6 +113,13 @@ pub fn Planner.is_closed(self, id: CanalId) -> Bool {
 // Returns the levels at which the boat can use a canal. A closed one has none.
 pub fn Planner.canal_levels(self, id: CanalId) -> Levels {
   require @network.has_canal(id)
+
+  claim every level: Level {
+    has_level(result, level)
+      == (not @is_closed(id) and every water in @scale.band(level).low..=@scale.band(level).high {
+        @boat.fits(@network.canal(id), water)
+      })
+  }
 
   if @is_closed(id) { 0 } else { @boat.passable_levels(@network.canal(id), @scale) }
 }

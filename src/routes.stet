@@ -2,9 +2,6 @@
 
 part of planner
 
-// One step of a route: a canal, and the end of it that the boat comes out at.
-pub data Leg { canal: CanalId, to: JunctionId }
-
 // `levels` has all those at which the whole route is passable, so it shows the margin too.
 pub data Route { legs: List<Leg>, departure: Moment, arrival: Moment, levels: Levels }
 
@@ -37,13 +34,30 @@ pub fn Planner.route(self, destination: JunctionId, tides: TideTable, departure:
   // And the trip that was checked is as long as the real one.
   claim if succeeds and result is some(route) {
     route.departure == departure
-      and route.arrival.micros() - departure.micros() == 1_000_000 * @seconds_along(route.legs)
+      and route.arrival.micros() - departure.micros()
+        == 1_000_000 * seconds_along(@network.canals, route.legs)
+  }
+
+  // Its legs join up from the boat to the destination, and none goes against a one-way canal.
+  claim if succeeds and result is some(route) { @is_way(route.legs, destination) }
+
+  // Its word has just the levels in which the boat fits all the way, and the trip stays in those.
+  claim if succeeds and result is some(route) {
+    every level: Level {
+      has_level(route.levels, level) == @fits_along(route.legs, @scale.band(level))
+    }
+  }
+
+  claim if succeeds and result is some(route) {
+    every water: Height {
+      if tides.forecasts(departure, route.arrival, water) { @scale.includes(route.levels, water) }
+    }
   }
 
   // A race usually proposes the right way at once. Otherwise the search goes a span at a time.
   var proposal = @raced_legs(destination, tides, departure)
   way = try @way_for_tide(tides, departure, needed => {
-    @measure(try (proposal.take() else @quickest_legs(destination, needed)))
+    @measure(try (proposal.take() else @quickest_legs(destination, needed)), destination)
   })
 
   arrival = departure + Duration.from_seconds(way.seconds)
@@ -159,34 +173,42 @@ fn Planner.legs_along(self, steps: [Slot], destination: JunctionId) -> List<Leg>
   legs
 }
 
-// This goes back to the canals' own dimensions, so a route's safety doesn't rest on the search.
-fn Planner.measure(self, take legs: List<Leg>) -> Way {
-  claim @is_measured(result)
+// This goes back to the canals themselves, so a route's safety doesn't rest on the search.
+fn Planner.measure(self, take legs: List<Leg>, destination: JunctionId) -> Way {
+  claim @is_measured(result, destination)
 
-  var seconds = 0, levels = all_levels
+  var seconds = 0, levels = all_levels, here = @origin
   for done, leg in legs {
-    invariant seconds >= 0 and seconds == @seconds_along(legs[..done])
-    invariant @all_pass_at(legs[..done], levels)
+    invariant seconds >= 0 and seconds == seconds_along(@network.canals, legs[..done])
+    invariant joins(@network.canals, legs[..done], @origin, here)
+    invariant @are_levels_of(legs[..done], levels)
 
-    seconds += @network.canal(leg.canal).seconds
+    canal = @network.canal(leg.canal)
+    is_forward = (canal.from == here) & (canal.to == leg.to)
+    is_backward = (canal.to == here) & (canal.from == leg.to) & (not canal.is_one_way)
+    if not (is_forward | is_backward) { panic("a search's legs join up") }
+    here = leg.to
+    seconds += canal.seconds
     levels &= @canal_levels(leg.canal)
   }
 
+  if here != destination { panic("a search's legs end at its goal") }
   Way { legs, seconds, levels }
 }
 
-spec fn Planner.is_measured(self, way: Way) -> Bool {
+spec fn Planner.is_measured(self, way: Way, destination: JunctionId) -> Bool {
   way.seconds >= 0
-    and way.seconds == @seconds_along(way.legs)
-    and @all_pass_at(way.legs, way.levels)
+    and way.seconds == seconds_along(@network.canals, way.legs)
+    and joins(@network.canals, way.legs, @origin, destination)
+    and @are_levels_of(way.legs, way.levels)
 }
 
-spec fn Planner.all_pass_at(self, legs: [Leg], levels: Levels) -> Bool {
-  every leg in legs {
-    @network.has_canal(leg.canal) and has_all(@canal_levels(leg.canal), levels)
-  }
-}
-
-spec fn Planner.seconds_along(self, legs: [Leg]) -> Int {
-  legs.sum(leg => @network.canals.get(Int(leg.canal))?.seconds else 0)
+// Whether these are just the levels that all the legs' canals have.
+spec fn Planner.are_levels_of(self, legs: [Leg], levels: Levels) -> Bool {
+  (every leg in legs {
+    @network.has_canal(leg.canal) and (levels == 0 or not @is_closed(leg.canal))
+  })
+    and every level: Level {
+      has_level(levels, level) == every leg in legs { has_level(@canal_levels(leg.canal), level) }
+    }
 }

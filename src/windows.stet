@@ -59,7 +59,7 @@ fn Planner.investigate(
 fn Planner.learn_by_search(self, needed: Span, destination: JunctionId, edit survey: Survey) {
   if survey.at_least(needed) == survey.at_most(needed) { return }
   legs = @searched_legs(destination, needed) else return survey.add_bound(needed, forever)
-  way = @measure(legs)
+  way = @measure(legs, destination)
   survey.add_bound(needed, min(way.seconds, forever))
   survey.add_way(span_of(way.levels), min(way.seconds, forever))
 }

@@ -1,0 +1,34 @@
+// What it means for a list of legs to be a way through a network.
+
+import ./network { Canal, CanalId, JunctionId }
+
+// One step of a route: a canal, and the end of it that the boat comes out at.
+pub data Leg { canal: CanalId, to: JunctionId }
+
+// Whether a boat may take the canal from one junction to the other.
+pub spec fn runs(canal: Canal, from: JunctionId, to: JunctionId) -> Bool {
+  (canal.from == from and canal.to == to)
+    or (canal.from == to and canal.to == from and not canal.is_one_way)
+}
+
+// Where a boat that starts at `origin` is after so many legs.
+pub spec fn place_after(legs: [Leg], origin: JunctionId, count: Int) -> JunctionId {
+  if 0 < count <= legs.size { legs[count - 1].to } else { origin }
+}
+
+// Whether each leg starts where the one before it ended, and obeys a one-way canal.
+pub spec fn joins(
+  canals: [Canal],
+  legs: [Leg],
+  origin: JunctionId,
+  destination: JunctionId,
+) -> Bool {
+  place_after(legs, origin, legs.size) == destination and every done, leg in legs {
+    Int(leg.canal) < canals.size
+      and runs(canals[Int(leg.canal)], place_after(legs, origin, done), leg.to)
+  }
+}
+
+pub spec fn seconds_along(canals: [Canal], legs: [Leg]) -> Int {
+  legs.sum(leg => canals.get(Int(leg.canal))?.seconds else 0)
+}
