@@ -1,5 +1,6 @@
 // What it means for a list of legs to be a way through a network.
 
+import ./levels { Levels }
 import ./network { Canal, CanalId, JunctionId }
 
 // One step of a route: a canal, and the end of it that the boat comes out at.
@@ -32,3 +33,6 @@ pub spec fn joins(
 pub spec fn seconds_along(canals: [Canal], legs: [Leg]) -> Int {
   legs.sum(leg => canals.get(Int(leg.canal))?.seconds else 0)
 }
+
+// A network as one boat finds it, with each canal's word of levels.
+pub spec data Chart { junction_count: Int, canals: List<Canal>, words: List<Levels> }

@@ -36,6 +36,10 @@ pub type Network {
   pub readonly landings: List<Landing> = [],
   junctions_by_name: Map<Text, JunctionId> = Map(),
 }
+  claim every canal in @canals {
+    Int(canal.from) < @junction_count and Int(canal.to) < @junction_count
+  }
+  claim every landing in @landings { Int(landing.junction) < @junction_count }
 
 pub type NetworkError = unknown_junction(JunctionId) | repeated_landing(Text)
 

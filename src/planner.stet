@@ -27,6 +27,17 @@ pub type Planner {
   graph: Graph,
   reach: Reach,
 } where closed.size == network.canals.size
+  claim @network.has_junction(@origin)
+
+  // The graph stands for the network, with the closures.
+  claim @graph.is_faithful()
+  claim @graph.chart.junction_count == @network.junction_count
+    and @graph.chart.canals == @network.canals
+  claim every id, canal in @network.canals {
+    canal.from == canal.to
+      or @graph.chart.words[id]
+        == if @closed[id] { 0 } else { @boat.passable_levels(canal, @scale) }
+  }
 
 // A question that can't be answered. It's a failure so that nobody takes it for "there's no way".
 pub type PlanError = off_scale(Height) | departure_not_forecast | arrival_not_forecast
