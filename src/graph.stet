@@ -4,13 +4,17 @@
 // Node j is junction j. A junction with more than four canals also gets a tree of spare nodes,
 // after all the junctions, which are linked at every level and in no time.
 
-part proofs/graph
+part proofs/graph, proofs/graph_walks
 
 import ./boat { Boat }
-import ./gate { Gate, no_entry, no_exit, shut, span, span_of }
-import ./legs { Chart }
-import ./levels { Levels, Scale, is_unbroken }
+import ./gate { Gate, is_span, levels_in, levels_unless, no_entry, no_exit, shut, span, span_of }
+import ./legs { Chart, Leg, Trip, runs, seconds_along }
+import ./levels { Level, Levels, Scale, has_all, has_level, is_unbroken }
 import ./network { Canal, CanalId, JunctionId, Network }
+import ./walks {
+  are_opposite, carries_on, has_mirror, has_mirrors, is_mirrored, is_open, lacks_canal, leads,
+  leads_back, leads_further, leads_on, stays_inside, two_way_is_open,
+}
 
 pub const slot_count = 4
 
@@ -244,20 +248,37 @@ pub fn Graph.set_levels(edit self, id: CanalId, canal: Canal, levels: Levels) ->
 
   claim @is_faithful() and @owners == old @owners
   claim @chart == Chart { ..old @chart, words: (old @chart.words).with_item_at(Int(id), levels) }
+  claim if levels == 0 {
+    lacks_canal(@nodes, old @nodes, result.0, result.1, (old @chart.words)[Int(id)])
+  }
+
+  claim if (old @chart.words)[Int(id)] == 0 {
+    lacks_canal(old @nodes, @nodes, result.0, result.1, levels)
+  }
 
   (from, to) = (@slot_of(id, canal.from), @slot_of(id, canal.to))
+  prove @is_laid(Int(id))
   @set_gates(from, to, canal, levels)
   @chart = proof_only(Chart { ..@chart, words: @chart.words.with_item_at(Int(id), levels) })
   (from.node, to.node)
 }
 
 fn Graph.set_gates(edit self, from: Slot, to: Slot, canal: Canal, levels: Levels) {
+  proved require is_unbroken(levels)
+
   @nodes[from.node].gates[from.index] = gate_for(canal, levels, no_entry)
   @nodes[to.node].gates[to.index] = gate_for(canal, levels, no_exit)
 }
 
 // `wrong_way` is the flag that this end has if the canal is one-way.
 fn gate_for(canal: Canal, levels: Levels, wrong_way: Gate) -> Gate {
+  proved require is_unbroken(levels) and (wrong_way == no_exit or wrong_way == no_entry)
+
+  // It has just the canal's own levels, in just the directions that the canal runs.
+  claim is_span(result & ~shut)
+  claim levels_unless(result, shut ^ wrong_way) == levels
+  claim levels_unless(result, wrong_way) == if canal.is_one_way { 0 } else { levels }
+
   open = if levels == 0 { shut } else { span_of(levels) }
   if canal.is_one_way { open | wrong_way } else { open }
 }

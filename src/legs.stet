@@ -1,6 +1,6 @@
 // What it means for a list of legs to be a way through a network.
 
-import ./levels { Levels }
+import ./levels { Level, Levels, has_all }
 import ./network { Canal, CanalId, JunctionId }
 
 // One step of a route: a canal, and the end of it that the boat comes out at.
@@ -36,3 +36,27 @@ pub spec fn seconds_along(canals: [Canal], legs: [Leg]) -> Int {
 
 // A network as one boat finds it, with each canal's word of levels.
 pub spec data Chart { junction_count: Int, canals: List<Canal>, words: List<Levels> }
+
+// Any number of legs, for a claim that there's a way.
+pub spec data Trip { legs: List<Leg> }
+
+// Whether the legs join up, and each is a canal that has all the levels and isn't a loop.
+pub spec fn Chart.is_way(
+  self,
+  legs: [Leg],
+  from: JunctionId,
+  to: JunctionId,
+  levels: Levels,
+) -> Bool {
+  joins(@canals, legs, from, to) and every leg in legs {
+    Int(leg.canal) < @words.size
+      and has_all(@words[Int(leg.canal)], levels)
+      and @canals[Int(leg.canal)].from != @canals[Int(leg.canal)].to
+  }
+}
+
+pub spec fn Chart.reaches(self, from: JunctionId, to: JunctionId, level: Level) -> Bool {
+  opaque
+
+  any trip: Trip { @is_way(trip.legs, from, to, u64(1) << level) }
+}

@@ -1,0 +1,176 @@
+// The walks through a faithful graph are the ways through its chart.
+
+part of graph
+
+// The true time of a slot's canal, even if it's too long for the slot.
+pub spec fn Graph.seconds_in(self, node: Int, index: Int) -> Int {
+  if not @has_slot(node, index) { return 0 }
+  @chart.canals.get(Int(@canals[node][index]))?.seconds else 0
+}
+
+pub spec fn Graph.owner(self, node: Int) -> JunctionId { @owners.get(node) else JunctionId(0) }
+
+// Whether a boat can leave by the slot at all the levels.
+pub spec fn Graph.lets_out(self, node: Int, index: Int, levels: Levels) -> Bool {
+  0 <= node < @nodes.size
+    and 0 <= index < slot_count
+    and @nodes[node].gates[index] & no_exit == 0
+    and has_all(levels_in(@nodes[node].gates[index]), levels)
+}
+
+// The legs, and then the slot's canal if it has one.
+spec fn Graph.extended(self, legs: [Leg], node: Int, index: Int) -> Trip {
+  if not @has_slot(node, index) or @canals[node][index] == no_canal { return Trip { legs } }
+  Trip { legs: legs + [Leg { canal: @canals[node][index], to: @owner(@nodes[node].to[index]) }] }
+}
+
+proof fn way_goes_on(
+  graph: Graph,
+  legs: [Leg],
+  from: JunctionId,
+  node: Int,
+  index: Int,
+  levels: Levels,
+) {
+  require graph.is_faithful(), graph.lets_out(node, index, levels)
+  require graph.chart.is_way(legs, from, graph.owner(node), levels)
+
+  spec longer = graph.extended(legs, node, index).legs
+  claim graph.chart.is_way(longer, from, graph.owner(graph.nodes[node].to[index]), levels)
+  claim seconds_along(graph.chart.canals, longer)
+    == seconds_along(graph.chart.canals, legs) + graph.seconds_in(node, index)
+
+  prove graph.is_accounted_for(node, index)
+  if graph.canals[node][index] != no_canal { prove graph.is_laid(Int(graph.canals[node][index])) }
+}
+
+pub proof fn graph_is_mirrored(graph: Graph) {
+  require graph.is_faithful()
+
+  claim is_mirrored(graph.nodes)
+
+  prove every node in 0..graph.nodes.size {
+    every index in 0..slot_count { has_mirror(graph.nodes, node, index) }
+  } by {
+    slot_is_mirrored(graph, node, index)
+  }
+
+  prove every node in 0..graph.nodes.size {
+    every index in 0..slot_count { graph.nodes[node].to[index] < graph.nodes.size }
+  } by {
+    slot_is_mirrored(graph, node, index)
+  }
+
+  unfold has_mirrors(graph.nodes)
+}
+
+proof fn slot_is_mirrored(graph: Graph, node: Int, index: Int) {
+  require graph.is_faithful(), graph.has_slot(node, index)
+
+  claim has_mirror(graph.nodes, node, index) and graph.nodes[node].to[index] < graph.nodes.size
+
+  prove graph.is_accounted_for(node, index)
+
+  id = Int(graph.canals[node][index])
+  if id != Int(no_canal) {
+    prove graph.is_laid(id)
+    (canal, levels) = (graph.chart.canals[id], graph.chart.words[id])
+    prove are_opposite(gate_for(canal, levels, no_entry), gate_for(canal, levels, no_exit))
+  }
+
+  unfold has_mirror(graph.nodes, node, index)
+}
+
+pub proof fn walk_is_way(graph: Graph, level: Level, from: Int, to: Int) {
+  require graph.is_faithful(), leads(graph.nodes, no_exit, level, from, to)
+
+  spec start = graph.owner(from)
+  claim graph.chart.reaches(start, graph.owner(to), level)
+
+  levels = u64(1) << level
+  prove graph.chart.reaches(start, start, level) by {
+    prove graph.chart.is_way(Trip { legs: [] }.legs, start, start, levels)
+    unfold graph.chart.reaches(start, start, level)
+  }
+
+  prove every node in 0..graph.nodes.size {
+    every index in 0..slot_count {
+      if graph.chart.reaches(start, graph.owner(node), level)
+          and is_open(graph.nodes, no_exit, level, node, index) {
+        graph.chart.reaches(start, graph.owner(graph.nodes[node].to[index]), level)
+      }
+    }
+  } by {
+    next = graph.owner(graph.nodes[node].to[index])
+    prove graph.lets_out(node, index, levels)
+    prove every trip: Trip {
+      if graph.chart.is_way(trip.legs, start, graph.owner(node), levels) {
+        graph.chart.is_way(graph.extended(trip.legs, node, index).legs, start, next, levels)
+      }
+    } by {
+      way_goes_on(graph, trip.legs, start, node, index, levels)
+    }
+
+    unfold graph.chart.reaches(start, graph.owner(node), level)
+    unfold graph.chart.reaches(start, next, level)
+  }
+
+  stays_inside(
+    graph.nodes,
+    no_exit,
+    level,
+    from,
+    to,
+    node => graph.chart.reaches(start, graph.owner(node), level),
+  )
+}
+
+// A junction and its spare nodes all lead to each other.
+proof fn spare_is_linked(graph: Graph, level: Level, node: Int) {
+  require graph.is_faithful(), 0 <= node < graph.nodes.size
+  decreases node
+
+  claim leads(graph.nodes, shut, level, node, Int(graph.owners[node]))
+
+  leads_further(graph.nodes, shut, level, node)
+  if node >= graph.chart.junction_count {
+    parent = graph.nodes[node].to[0]
+    prove graph.is_spare(node) and is_open(graph.nodes, shut, level, node, 0)
+    spare_is_linked(graph, level, parent)
+    carries_on(graph.nodes, shut, graph.nodes, shut, level, node, parent, Int(graph.owners[node]))
+  }
+}
+
+pub proof fn walk_takes_canal(
+  graph: Graph,
+  level: Level,
+  start: Int,
+  id: Int,
+  from: JunctionId,
+  to: JunctionId,
+) {
+  require graph.is_faithful(), 0 <= id < graph.chart.canals.size
+  require from != to,
+    runs(graph.chart.canals[id], from, to),
+    has_level(graph.chart.words[id], level)
+  require leads(graph.nodes, no_exit, level, start, Int(from))
+
+  claim leads(graph.nodes, no_exit, level, start, Int(to))
+
+  ends = graph.ends[id]
+  (near, far) = if from == graph.chart.canals[id].from {
+    (ends.from, ends.to)
+  } else {
+    (ends.to, ends.from)
+  }
+
+  prove graph.is_laid(id) and is_open(graph.nodes, no_exit, level, near.node, near.index)
+  graph_is_mirrored(graph)
+  spare_is_linked(graph, level, near.node)
+  spare_is_linked(graph, level, far.node)
+  leads_back(graph.nodes, level, near.node, Int(from))
+  two_way_is_open(graph.nodes, level)
+  carries_on(graph.nodes, no_exit, graph.nodes, shut, level, start, Int(from), near.node)
+  leads_on(graph.nodes, no_exit, level, start, near.node, far.node)
+  carries_on(graph.nodes, no_exit, graph.nodes, shut, level, start, far.node, Int(to))
+}
