@@ -4,11 +4,17 @@
 // same places wherever it starts. So that part is spread once, and kept up to date. When the boat
 // moves, its levels are only spread through what lies outside.
 
+part proofs/reach
+
 import masks { bitmask_x64 }
 import ./gate { Gate, levels_unless, no_entry, no_exit, shut }
 import ./graph { Node, slot_count }
-import ./levels { Levels, all_levels, has_all, has_level, level_count }
+import ./levels { Level, Levels, all_levels, has_all, has_level, level_count }
 import ./trail { Trail }
+import ./walks {
+  carries_on, is_mirrored, is_open, is_step, keeps_walks, leads, leads_back, leads_further,
+  leads_on, leads_to_itself, stays_inside, two_way_is_open,
+}
 
 // How hard a new planner looks for a large core.
 const hub_count = 8
@@ -30,7 +36,7 @@ data Words {
 
 pub type Reach {
   words: List<Words>,
-  origin: u32,
+  pub readonly origin: u32,
 
   // Has every node that's in the pocket.
   pocket: Trail,
@@ -64,22 +70,34 @@ pub spec fn Reach.is_within(self, other: Reach) -> Bool {
 }
 
 pub fn Reach.new(nodes: [Node], origin: u32) -> Reach {
+  proved require is_mirrored(nodes) and nodes.size <= 1 << 32
+
+  claim result.is_right(nodes, origin)
+
   var reach = Reach { words: List.filled(nodes.size, Words {}), origin, pocket: Trail.new([]) }
+  proof one_node_is_sound(reach.words, nodes, 0)
   district = nodes.size.ceil_div(hub_count)
   for first in 0..nodes.size by district {
+    invariant has_core(reach.words, nodes) and is_only_core(reach.words)
+
     best = nodes[first..].first_items(district).find_max_by(openness) else panic("it has a node")
     try_hub(edit reach.words, nodes, u32(first + best))
   }
 
   spread_fringe(edit reach.words, nodes, List.filled_by(nodes.size, node => u32(node)))
-  reach.move_to(nodes, origin)
+  reach.find_pocket(nodes, origin)
   reach
 }
 
 // Makes the hub's group the core, at each level where a sample of the nodes says that it's larger.
 fn try_hub(edit words: [Words], nodes: [Node], hub: u32) {
+  proved require is_mirrored(nodes) and has_core(words, nodes) and is_only_core(words)
+
+  claim has_core(words, nodes) and is_only_core(words)
+
   var rival = List.filled(nodes.size, Words {}), lead = [0; level_count]
   rival[hub].core = ~words[hub].core
+  proof one_node_is_sound(rival, nodes, hub)
   _ = spread_core(edit rival, nodes, [hub])
   for node in 0..nodes.size by nodes.size.ceil_div(sample_size) {
     for level in 0..level_count {
@@ -90,6 +108,7 @@ fn try_hub(edit words: [Words], nodes: [Node], hub: u32) {
 
   won = bitmask_x64(level => lead[level] > 0)
   for node, edit own in words { own.core = (own.core & ~won) | (rival[node].core & won) }
+  proof mix_is_sound(words, old words, rival, nodes, won)
 }
 
 fn openness(node: Node) -> Int {
@@ -97,29 +116,67 @@ fn openness(node: Node) -> Int {
 }
 
 pub inline fn Reach.levels_at(self, node: u32) -> Levels {
+  claim every level: Level { has_level(result, level) == @has(level, node) }
+
   words = @words[node]
   ((words.core | words.fringe) & @joined) | words.pocket
 }
 
 pub fn Reach.move_to(edit self, nodes: [Node], origin: u32) {
+  proved require @is_right(nodes, @origin)
+
+  claim @is_right(nodes, origin)
+
+  @find_pocket(nodes, origin)
+}
+
+fn Reach.find_pocket(edit self, nodes: [Node], origin: u32) {
+  proved require is_mirrored(nodes) and has_city(@words, nodes) and is_on_trail(@words, @pocket)
+
+  claim @is_right(nodes, origin)
+
   edit words = @words[..nodes.size]
-  for node in @pocket.all() { words[node].pocket = 0 }
+  for done, node in @pocket.all() {
+    invariant only_pocket_differs(words, old @words) and is_on_trail(words, @pocket)
+    invariant every cleared in @pocket.all()[..done] {
+      cleared < words.size and words[cleared].pocket == 0
+    }
+
+    words[node].pocket = 0
+  }
 
   var trail = Trail.new([origin]), joined = words[origin].core
   words[origin].pocket = ~joined
+  proof pocket_starts(words, nodes, origin)
   while trail.pop() is some(from) {
+    invariant only_pocket_differs(words, old @words)
+      and is_pocket(words, nodes, origin, joined, trail)
+    invariant every at in 0..nodes.size {
+      trail.is_waiting(at) or pocket_is_spread(words, nodes, joined, at, slot_count)
+    }
+
     here = words[from].pocket
     node = nodes[from]
     for slot in 0..slot_count {
+      invariant only_pocket_differs(words, old @words)
+        and is_pocket(words, nodes, origin, joined, trail)
+      invariant words[from].pocket == here and pocket_is_spread(words, nodes, joined, from, slot)
+      invariant every at in 0..nodes.size {
+        at == from or trail.is_waiting(at) or pocket_is_spread(words, nodes, joined, at, slot_count)
+      }
+
+      spec (before, was_joined) = (words, joined)
       edit there = words[node.to[slot]]
       passed = here & levels_unless(node.gates[slot], no_exit)
       gained = passed & ~(there.core | there.pocket)
       joined |= passed & there.core
       there.pocket |= gained
+      proof pocket_grows(words, before, nodes, origin, joined, was_joined, from, slot)
       trail.push_if(gained != 0, node.to[slot])
     }
   }
 
+  proof city_is_unchanged(words, old @words, nodes)
   @origin = origin
   @pocket = trail
   @joined = joined
@@ -153,15 +210,38 @@ fn Reach.mend_pocket(edit self, nodes: [Node], changed: [u32]) {
 }
 
 fn spread_core(edit words: [Words], nodes: [Node], starts: [u32]) -> Trail {
+  proved require is_mirrored(nodes) and is_tidy(words, nodes) and is_sound(words, nodes)
+  proved require every at in 0..nodes.size {
+    is_among(starts, at) or core_is_spread(words, nodes, at, slot_count)
+  }
+
+  claim has_core(words, nodes) and core_has_grown(words, old words, result)
+  claim every start in starts { result.has(start) }
+
   var trail = Trail.new(starts)
   while trail.pop() is some(from) {
+    invariant is_sound(words, nodes) and core_has_grown(words, old words, trail)
+    invariant every start in starts { trail.has(start) }
+    invariant every at in 0..nodes.size {
+      trail.is_waiting(at) or core_is_spread(words, nodes, at, slot_count)
+    }
+
     here = words[from].core
     node = nodes[from]
     for slot in 0..slot_count {
+      invariant is_sound(words, nodes) and core_has_grown(words, old words, trail)
+      invariant every start in starts { trail.has(start) }
+      invariant words[from].core == here and core_is_spread(words, nodes, from, slot)
+      invariant every at in 0..nodes.size {
+        at == from or trail.is_waiting(at) or core_is_spread(words, nodes, at, slot_count)
+      }
+
+      spec before = words
       edit there = words[node.to[slot]]
       gained = here & levels_unless(node.gates[slot], shut) & ~there.core
       there.core |= gained
       there.fringe &= ~gained
+      proof step_is_sound(words, before, nodes, from)
       trail.push_if(gained != 0, node.to[slot])
     }
   }
@@ -170,14 +250,39 @@ fn spread_core(edit words: [Words], nodes: [Node], starts: [u32]) -> Trail {
 }
 
 fn spread_fringe(edit words: [Words], nodes: [Node], starts: [u32]) {
+  proved require is_mirrored(nodes) and has_core(words, nodes)
+  proved require every at in 0..nodes.size {
+    is_among(starts, at) or city_is_spread(words, nodes, at, slot_count)
+  }
+
+  claim has_city(words, nodes) and only_fringe_differs(words, old words)
+
   var trail = Trail.new(starts)
   while trail.pop() is some(from) {
+    invariant is_tidy(words, nodes)
+      and is_sound(words, nodes)
+      and only_fringe_differs(words, old words)
+    invariant every at in 0..nodes.size {
+      trail.is_waiting(at) or city_is_spread(words, nodes, at, slot_count)
+    }
+
     here = words[from].core | words[from].fringe
     node = nodes[from]
     for slot in 0..slot_count {
+      invariant is_tidy(words, nodes)
+        and is_sound(words, nodes)
+        and only_fringe_differs(words, old words)
+      invariant words[from].core | words[from].fringe == here
+        and city_is_spread(words, nodes, from, slot)
+      invariant every at in 0..nodes.size {
+        at == from or trail.is_waiting(at) or city_is_spread(words, nodes, at, slot_count)
+      }
+
+      spec before = words
       edit there = words[node.to[slot]]
       gained = here & levels_unless(node.gates[slot], no_exit) & ~(there.core | there.fringe)
       there.fringe |= gained
+      proof step_is_sound(words, before, nodes, from)
       trail.push_if(gained != 0, node.to[slot])
     }
   }

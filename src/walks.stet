@@ -263,3 +263,14 @@ pub proof fn leads_back(nodes: [Node], level: Level, from: Int, to: Int) {
 pub proof fn two_way_is_open(nodes: [Node], level: Level) {
   claim has_steps_of(nodes, no_exit, nodes, shut, level)
 }
+
+pub proof fn keeps_walks(wide: [Node], narrow: [Node], flags: Gate, level: Level, from: Int) {
+  require has_steps_of(wide, flags, narrow, flags, level)
+
+  claim every to in 0..narrow.size {
+    if leads(narrow, flags, level, from, to) { leads(wide, flags, level, from, to) }
+  } by {
+    leads_to_itself(wide, flags, level, from)
+    carries_on(wide, flags, narrow, flags, level, from, from, to)
+  }
+}
