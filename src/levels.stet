@@ -136,3 +136,7 @@ fn levels_from(start: Int, end: Int) -> Levels {
   if start >= end { return 0 }
   (all_levels <<% start) & (all_levels >> (level_count - end))
 }
+
+pub proof fn same_levels(a: Levels, b: Levels) {
+  claim if every level in 0..64 { has_level(a, level) == has_level(b, level) } { a == b } by bits
+}

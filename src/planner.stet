@@ -6,12 +6,12 @@ import masks { bitmask_x16 }
 import sorted/numbers { sort_u64s }
 import ./boat { Boat }
 import ./gate { Span, any_level, levels_unless, span_of }
-import ./graph { Graph, Slot }
+import ./graph { Graph, Slot, graph_is_mirrored }
 import ./legs { Leg, joins, place_after, seconds_along }
 import ./levels { Band, Height, Level, Levels, Scale, all_levels, has_all, has_level }
 import ./network { CanalId, JunctionId, Landing, Network }
 import ./race { Lanes, Race, lane_count, no_limit }
-import ./reach { Reach }
+import ./reach { Reach, closing_only_loses }
 import ./schedule { Schedule, Window }
 import ./search { Search }
 import ./stages { stages }
@@ -38,6 +38,9 @@ pub type Planner {
       or @graph.chart.words[id]
         == if @closed[id] { 0 } else { @boat.passable_levels(canal, @scale) }
   }
+
+  // And the words are those of a fresh spread through it, whatever was closed and reopened before.
+  claim @reach.is_right(@graph.nodes, Int(@origin))
 
 // A question that can't be answered. It's a failure so that nobody takes it for "there's no way".
 pub type PlanError = off_scale(Height) | departure_not_forecast | arrival_not_forecast
@@ -71,6 +74,7 @@ pub fn Planner.new(take network: Network, boat: Boat, scale: Scale, origin: Junc
   require network.has_junction(origin)
 
   graph = Graph.new(network, boat, scale)
+  proof graph_is_mirrored(graph)
   reach = Reach.new(graph.nodes, u32(origin))
   closed = List.filled(network.canals.size, false)
   Planner { network, boat, scale, origin, closed, graph, reach }
@@ -88,9 +92,12 @@ pub fn Planner.move_to(edit self, origin: JunctionId) {
 pub fn Planner.close(edit self, id: CanalId) {
   require @network.has_canal(id)
 
-  // Closing a canal never makes another landing reachable. Every real planner is settled, but one
-  // whose private fields were generated by a test may not be.
-  tested claim if (old @reach).is_settled(old @graph.nodes) { @reach.is_within(old @reach) }
+  // Closing a canal never makes another landing reachable, at any level.
+  claim every junction: JunctionId {
+    if @network.has_junction(junction) {
+      has_all((old self).levels_at(junction), @levels_at(junction))
+    }
+  }
 
   @set_closed(id, true)
 }
@@ -102,16 +109,28 @@ pub fn Planner.reopen(edit self, id: CanalId) {
 }
 
 fn Planner.set_closed(edit self, id: CanalId, is_closed: Bool) {
+  proved require @network.has_canal(id)
+
+  claim identical(@network, old @network)
+    and @boat == old @boat
+    and @scale == old @scale
+    and @origin == old @origin
+  claim @closed == (old @closed).with_item_at(Int(id), is_closed)
+  claim if is_closed { @reach.is_within(old @reach, @network.junction_count) }
+
   was_closed = replace(edit @closed[Int(id)], is_closed)
   canal = @network.canal(id)
   if was_closed == is_closed or canal.from == canal.to { return }
 
   levels = @boat.passable_levels(canal, @scale)
+  spec before = @graph.nodes
   (a, b) = @graph.set_levels(id, canal, if is_closed { 0 } else { levels })
+  proof graph_is_mirrored(@graph)
   if is_closed {
-    @reach.lose_canal(@graph.nodes, a, b, levels)
+    @reach.lose_canal(@graph.nodes, a, b, levels, proof_only(before))
+    proof closing_only_loses(@reach, old @reach, @graph.nodes, before, a, b, levels)
   } else {
-    @reach.gain_canal(@graph.nodes, a, b)
+    @reach.gain_canal(@graph.nodes, a, b, proof_only(levels), proof_only(before))
   }
 }
 

@@ -1,15 +1,5 @@
-import ../tests/model { Change, Model, canal, rialto, scale, second, tangle, taxi, tide_table }
+import ../tests/model { canal, scale, second, taxi, tide_table }
 import ./network { Canal }
-
-test "a planner's words are always settled" (seed: u64, size: u8, changes: [Change]) {
-  network = tangle(seed, 1 + size % 10)
-  var model = Model.new(network), planner = Planner.new(network, taxi, scale, rialto)
-  claim planner.reach.is_settled(planner.graph.nodes)
-  for change in changes {
-    model.apply(edit planner, change)
-    claim planner.reach.is_settled(planner.graph.nodes)
-  }
-}
 
 test "a race that takes too many visits is given up, and the search answers instead" {
   // Each rung of this ladder is a quicker way onto the far side than the one before it.

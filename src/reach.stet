@@ -4,16 +4,16 @@
 // same places wherever it starts. So that part is spread once, and kept up to date. When the boat
 // moves, its levels are only spread through what lies outside.
 
-part proofs/reach
+part proofs/reach, proofs/closures
 
 import masks { bitmask_x64 }
 import ./gate { Gate, levels_unless, no_entry, no_exit, shut }
 import ./graph { Node, slot_count }
-import ./levels { Level, Levels, all_levels, has_all, has_level, level_count }
+import ./levels { Level, Levels, all_levels, has_all, has_level, level_count, same_levels }
 import ./trail { Trail }
 import ./walks {
-  carries_on, is_mirrored, is_open, is_step, keeps_walks, leads, leads_back, leads_further,
-  leads_on, leads_to_itself, stays_inside, two_way_is_open,
+  carries_on, has_steps_of, lacks_canal, steps_back, is_mirrored, is_open, is_step, keeps_walks,
+  leads, leads_back, leads_further, leads_on, leads_to_itself, stays_inside, two_way_is_open,
 }
 
 // How hard a new planner looks for a large core.
@@ -43,30 +43,6 @@ pub type Reach {
 
   // The levels at which the boat gets to the core.
   joined: Levels = 0,
-}
-
-// Whether the parts are apart, and each has been spread as far as it goes.
-pub spec fn Reach.is_settled(self, nodes: [Node]) -> Bool {
-  @origin < nodes.size
-    and @words.size == nodes.size
-    and @levels_at(@origin) == all_levels
-    and every from, node in nodes {
-      @words[from].core & (@words[from].fringe | @words[from].pocket) == 0
-        and every slot, to in node.to {
-          to < nodes.size and @has_crossed(node.gates[slot], u32(from), to)
-        }
-    }
-}
-
-spec fn Reach.has_crossed(self, gate: Gate, from: u32, to: u32) -> Bool {
-  has_all(@words[to].core, @words[from].core & levels_unless(gate, shut))
-    and has_all(@levels_at(to), @levels_at(from) & levels_unless(gate, no_exit))
-    and has_all(@levels_at(from), @levels_at(to) & levels_unless(gate, no_entry))
-}
-
-// Whether every node that this reaches at a level, `other` does too.
-pub spec fn Reach.is_within(self, other: Reach) -> Bool {
-  every node in 0..@words.size { has_all(other.levels_at(u32(node)), @levels_at(u32(node))) }
 }
 
 pub fn Reach.new(nodes: [Node], origin: u32) -> Reach {
@@ -183,30 +159,70 @@ fn Reach.find_pocket(edit self, nodes: [Node], origin: u32) {
 }
 
 // Catches up with the opening of a canal between two nodes.
-pub fn Reach.gain_canal(edit self, nodes: [Node], a: u32, b: u32) {
+pub fn Reach.gain_canal(
+  edit self,
+  nodes: [Node],
+  a: u32,
+  b: u32,
+  levels: ProofOnly<Levels>,
+  before: ProofOnly<[Node]>,
+) {
+  proved require @is_right(before, @origin)
+    and is_mirrored(nodes)
+    and lacks_canal(before, nodes, a, b, levels)
+
+  claim @is_right(nodes, old @origin)
+
+  proof opening_is_sound(@words, nodes, before, a, b, levels)
   grown = spread_core(edit @words, nodes, [a, b])
   spread_fringe(edit @words, nodes, grown.all())
+  proof pocket_is_untouched(old self, @words, nodes, before, grown.all())
   @mend_pocket(nodes, grown.all())
 }
 
 // Catches up with the closing of a canal between two nodes, which was passable at these levels.
-pub fn Reach.lose_canal(edit self, nodes: [Node], a: u32, b: u32, levels: Levels) {
+pub fn Reach.lose_canal(
+  edit self,
+  nodes: [Node],
+  a: u32,
+  b: u32,
+  levels: Levels,
+  before: ProofOnly<[Node]>,
+) {
+  proved require @is_right(before, @origin)
+    and is_mirrored(nodes)
+    and lacks_canal(nodes, before, a, b, levels)
+
+  claim @is_right(nodes, old @origin)
+
   split_core(edit @words, nodes, a, b, levels & @words[a].core & @words[b].core)
+  spec split = @words
 
   // All that's in doubt has to be gone first, or a cut-off ring could be fed from itself.
   doubted = withdraw_fringe(edit @words, nodes, a, b, levels)
-  for node in doubted.all() { refill_fringe(edit @words, nodes[node], node) }
+  proof cut_is_sound(old @words, split, @words, nodes, before, a, b, levels, doubted)
+  proof pocket_is_untouched(old self, @words, nodes, before, doubted.all())
+  refill_fringe(edit @words, nodes, doubted.all())
   spread_fringe(edit @words, nodes, doubted.all())
   @mend_pocket(nodes, doubted.all())
 }
 
 // Spreads from the boat again, if any of the changed nodes is in its pocket or next to it.
 fn Reach.mend_pocket(edit self, nodes: [Node], changed: [u32]) {
+  proved require is_mirrored(nodes)
+    and has_city(@words, nodes)
+    and is_on_trail(@words, @pocket)
+    and @origin < nodes.size
+  proved require touches_pocket(@words, nodes, @origin, changed)
+    or has_pocket(@words, nodes, @origin, @joined, @pocket)
+
+  claim @is_right(nodes, old @origin)
+
   is_touched = changed.any(node => {
     node == @origin or @words[node].pocket != 0 or nodes[node].to.any(to => @words[to].pocket != 0)
   })
 
-  if is_touched { @move_to(nodes, @origin) }
+  if is_touched { @find_pocket(nodes, @origin) }
 }
 
 fn spread_core(edit words: [Words], nodes: [Node], starts: [u32]) -> Trail {
@@ -290,13 +306,39 @@ fn spread_fringe(edit words: [Words], nodes: [Node], starts: [u32]) {
 
 // Takes back the fringe's levels from the ends of a closed canal, and from all that's beyond them.
 fn withdraw_fringe(edit words: [Words], nodes: [Node], a: u32, b: u32, levels: Levels) -> Trail {
+  proved require is_mirrored(nodes) and words.size == nodes.size
+
+  claim is_withdrawn(words, old words, a, b, doubts(old words, a, b, levels), result)
+  claim every at in 0..nodes.size {
+    if result.has(at) {
+      doubt_is_spread(words, nodes, doubts(old words, a, b, levels), at, slot_count)
+    }
+  }
+
   doubtful = levels & (words[a].fringe | words[b].fringe)
   for end in [a, b] { words[end].fringe &= ~doubtful }
 
   var trail = Trail.new([a, b])
   while trail.pop() is some(from) {
+    invariant is_withdrawn(words, old words, a, b, doubtful, trail)
+    invariant every at in 0..nodes.size {
+      if trail.has(at) {
+        trail.is_waiting(at) or doubt_is_spread(words, nodes, doubtful, at, slot_count)
+      }
+    }
+
     node = nodes[from]
     for slot in 0..slot_count {
+      invariant is_withdrawn(words, old words, a, b, doubtful, trail)
+      invariant doubt_is_spread(words, nodes, doubtful, from, slot)
+      invariant every at in 0..nodes.size {
+        if trail.has(at) {
+          at == from
+            or trail.is_waiting(at)
+            or doubt_is_spread(words, nodes, doubtful, at, slot_count)
+        }
+      }
+
       edit there = words[node.to[slot]]
       lost = doubtful & levels_unless(node.gates[slot], no_exit) & there.fringe
       there.fringe &= ~lost
@@ -307,9 +349,34 @@ fn withdraw_fringe(edit words: [Words], nodes: [Node], a: u32, b: u32, levels: L
   trail
 }
 
-fn refill_fringe(edit words: [Words], node: Node, at: u32) {
+fn refill_fringe(edit words: [Words], nodes: [Node], doubted: [u32]) {
+  proved require is_mirrored(nodes)
+    and has_core(words, nodes)
+    and is_spread_apart_from(words, nodes, doubted, doubted)
+
+  claim has_core(words, nodes) and only_fringe_differs(words, old words)
+  claim is_spread_apart_from(words, nodes, doubted, [])
+
+  for done, at in doubted {
+    invariant has_core(words, nodes) and only_fringe_differs(words, old words)
+    invariant is_spread_apart_from(words, nodes, doubted, doubted[done..])
+
+    spec before = words
+    refill_node(edit words, nodes, at)
+    proof refill_is_sound(words, before, nodes, at)
+  }
+}
+
+inline fn refill_node(edit words: [Words], nodes: [Node], at: u32) {
+  claim is_refilled(words, old words, nodes, at)
+
+  node = nodes[at]
   var offered: Levels = 0
   for slot in 0..slot_count {
+    invariant every level: Level {
+      has_level(offered, level) == is_offered(words, nodes, level, at, slot)
+    }
+
     there = words[node.to[slot]]
     offered |= (there.core | there.fringe) & levels_unless(node.gates[slot], no_entry)
   }
@@ -322,27 +389,99 @@ fn refill_fringe(edit words: [Words], node: Node, at: u32) {
 //
 // The sides mark where they've been in `fringe` and `pocket`, whose bits are free in the core.
 fn split_core(edit words: [Words], nodes: [Node], a: u32, b: u32, levels: Levels) {
+  proved require is_mirrored(nodes) and is_tidy(words, nodes)
+  proved require every at in 0..nodes.size {
+    core_is_spread(words, nodes, at, slot_count) and words[at].core & words[at].pocket == 0
+  }
+
+  proved require every level: Level {
+    if has_level(levels, level) { in_core(words, level, a) and in_core(words, level, b) }
+  }
+
+  claim is_split(words, old words, nodes, a, b, levels)
+
   var from_a = Trail.new([a]), from_b = Trail.new([b])
   words[a].fringe |= levels
   words[b].pocket |= levels
 
   var undecided = levels, lost_a: Levels = 0, lost_b: Levels = 0
+  proof ends_lead_to_themselves(nodes, a, b)
   while undecided != 0 {
-    lost_a |= advance_side(edit words, nodes, edit from_a, true, edit undecided)
-    lost_b |= advance_side(edit words, nodes, edit from_b, false, edit undecided)
+    invariant every at in 0..words.size { is_marking(words, old words, levels, at) }
+    invariant is_side(words, nodes, true, a, from_a) and is_side(words, nodes, false, b, from_b)
+    invariant is_advancing(words, nodes, true, undecided, from_a)
+      and has_run_out(words, nodes, true, lost_a)
+    invariant is_advancing(words, nodes, false, undecided, from_b)
+      and has_run_out(words, nodes, false, lost_b)
+    invariant every level: Level {
+      is_accounted_for(words, a, b, levels, undecided, lost_a, lost_b, level)
+    }
+
+    lost_a |= advance_side(edit words, nodes, edit from_a, true, edit undecided, proof_only(a))
+    prove has_run_out(words, nodes, true, lost_a) and has_run_out(words, nodes, false, lost_b)
+    prove every level: Level {
+      is_accounted_for(words, a, b, levels, undecided, lost_a, lost_b, level)
+    }
+
+    lost_b |= advance_side(edit words, nodes, edit from_b, false, edit undecided, proof_only(b))
   }
 
-  for side in [from_a.all(), from_b.all()] {
-    for node in side {
-      Words { core, fringe, pocket } = words[node]
-      lost = core & ((fringe & lost_a) | (pocket & lost_b))
-      words[node] = Words {
-        core: core & ~lost,
-        fringe: (fringe & ~core) | lost,
-        pocket: pocket & ~core,
-      }
-    }
+  spec marked = words
+  prove every node in 0..words.size {
+    is_among(from_a.all(), node) == from_a.has(node)
+      and is_among(from_b.all(), node) == from_b.has(node)
   }
+
+  prove every own in marked {
+    cleared(cleared(own, lost_a, lost_b), lost_a, lost_b) == cleared(own, lost_a, lost_b)
+  }
+
+  clear_marks(edit words, from_a.all(), lost_a, lost_b)
+  clear_marks(edit words, from_b.all(), lost_a, lost_b)
+  proof marks_are_split(
+    words,
+    marked,
+    old words,
+    nodes,
+    a,
+    b,
+    levels,
+    lost_a,
+    lost_b,
+    from_a,
+    from_b,
+  )
+}
+
+inline fn clear_marks(edit words: [Words], side: [u32], lost_a: Levels, lost_b: Levels) {
+  claim every node, own in words {
+    own
+      == if is_among(side, node) {
+        cleared((old words)[node], lost_a, lost_b)
+      } else {
+        (old words)[node]
+      }
+  }
+
+  for done, node in side {
+    invariant every at, own in words {
+      own
+        == if is_among(side[..done], at) {
+          cleared((old words)[at], lost_a, lost_b)
+        } else {
+          (old words)[at]
+        }
+    }
+
+    words[node] = cleared(words[node], lost_a, lost_b)
+  }
+}
+
+// Wipes a node's marks, and moves it to the fringe at the levels where its side ran out.
+inline fn cleared(words: Words, lost_a: Levels, lost_b: Levels) -> Words {
+  Words { core, fringe, pocket } = words
+  lost = core & ((fringe & lost_a) | (pocket & lost_b))
+  Words { core: core & ~lost, fringe: (fringe & ~core) | lost, pocket: pocket & ~core }
 }
 
 // Spreads one side by one canal, and returns the levels at which it has run out.
@@ -352,15 +491,72 @@ inline fn advance_side(
   edit trail: Trail,
   is_first: Bool,
   edit undecided: Levels,
+  end: ProofOnly<u32>,
 ) -> Levels {
+  proved require is_mirrored(nodes) and words.size == nodes.size
+  proved require every at in 0..nodes.size { core_is_spread(words, nodes, at, slot_count) }
+  proved require is_side(words, nodes, is_first, end, trail)
+    and is_advancing(words, nodes, is_first, undecided, trail)
+
+  claim has_advanced(words, old words, is_first, old undecided)
+    and is_side(words, nodes, is_first, end, trail)
+  claim is_advancing(words, nodes, is_first, undecided, trail)
+    and has_run_out(words, nodes, is_first, result)
+  claim keeps_progress(words, old words, nodes, is_first, old undecided)
+  claim result & undecided == 0 and has_narrowed(words, undecided | result, old undecided)
+
   var growing: Levels = 0
-  for _ in 0..trail.waiting().size {
+  count = trail.waiting().size
+  for done in 0..count {
+    invariant has_advanced(words, old words, is_first, old undecided)
+      and is_side(words, nodes, is_first, end, trail)
+    invariant has_narrowed(words, undecided, old undecided) and count - done <= trail.waiting().size
+    invariant every at in 0..nodes.size {
+      is_spread_or_due(words, nodes, is_first, undecided, growing, trail, count - done, at)
+    }
+
     from = trail.pop() else panic("it's waiting")
     here = undecided
       & words[from].core
       & (if is_first { words[from].fringe } else { words[from].pocket })
     node = nodes[from]
     for slot in 0..slot_count {
+      invariant has_advanced(words, old words, is_first, old undecided)
+        and is_side(words, nodes, is_first, end, trail)
+      invariant has_narrowed(words, undecided, old undecided)
+        and count - done - 1 <= trail.waiting().size
+      invariant every level: Level {
+        (if has_level(here, level) {
+          has_level(old undecided, level) and is_marked(words, is_first, level, from)
+        })
+          and if has_level(undecided, level) {
+            has_level(here, level) == is_marked(words, is_first, level, from)
+              and side_passes(words, nodes, is_first, level, from, slot)
+          }
+      }
+
+      invariant every at in 0..nodes.size {
+        at == from
+          or is_spread_or_due(
+            words,
+            nodes,
+            is_first,
+            undecided,
+            growing,
+            trail,
+            count - done - 1,
+            at,
+          )
+      }
+
+      prove every level: Level {
+        if has_level(here, level) and is_open(nodes, shut, level, from, slot) {
+          in_core(words, level, node.to[slot]) and leads(nodes, shut, level, end, node.to[slot])
+        }
+      } by {
+        leads_on(nodes, shut, level, end, from, node.to[slot])
+      }
+
       edit there = words[node.to[slot]]
       (own, other) = if is_first {
         (there.fringe, there.pocket)
@@ -376,6 +572,7 @@ inline fn advance_side(
     }
   }
 
+  proof progress_is_kept(words, old words, nodes, is_first, old undecided)
   spent = undecided & ~growing
   undecided &= growing
   spent

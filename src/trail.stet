@@ -15,8 +15,17 @@ pub spec fn Trail.is_waiting(self, node: Int) -> Bool {
   any at in @front..@back { @room[at] == node }
 }
 
+// Whether the node is one of the next so many that will be handed out.
+pub spec fn Trail.is_next(self, node: Int, count: Int) -> Bool {
+  any at in @front..min(@front + count, @back) { @room[at] == node }
+}
+
 pub fn Trail.new(starts: [u32]) -> Trail {
   claim every node in starts { result.has(node) and result.is_waiting(node) }
+
+  claim every node: u32 {
+    if result.has(node) { starts.has(node) }
+  }
 
   var room = List.filled(starts.size + 126, u32(0))
   room[..starts.size].copy_from(starts)
@@ -35,6 +44,17 @@ pub inline fn Trail.push_if(edit self, is_wanted: Bool, node: u32) {
     if (old self).is_waiting(other) { @is_waiting(other) }
   }
 
+  claim every other: u32 {
+    if @has(other) { (old self).has(other) or (is_wanted and other == node) }
+  }
+
+  claim @waiting().size >= (old self).waiting().size
+  claim every count: Int {
+    every other: u32 {
+      if (old self).is_next(other, count) { @is_next(other, count) }
+    }
+  }
+
   @room[@back] = node
   @back += Int(is_wanted)
 }
@@ -48,6 +68,14 @@ pub inline fn Trail.pop(edit self) -> u32? {
     }
   }
 
+  claim if result is some(popped) {
+    @waiting().size == (old self).waiting().size - 1 and every count: Int {
+      every node: u32 {
+        if (old self).is_next(node, count) { node == popped or @is_next(node, count - 1) }
+      }
+    }
+  }
+
   if @front == @back { return none }
   if @back + slot_count > @room.size { @room.grow_by(@room.size, 0) }
   @front += 1
@@ -57,4 +85,8 @@ pub inline fn Trail.pop(edit self) -> u32? {
 pub fn Trail.waiting(self) -> [u32] { @room[@front..@back] }
 
 // Returns every node that's been pushed, once for each time.
-pub fn Trail.all(self) -> [u32] { @room[..@back] }
+pub fn Trail.all(self) -> [u32] {
+  claim every node: u32 { result.has(node) == @has(node) }
+
+  @room[..@back]
+}

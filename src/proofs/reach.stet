@@ -393,8 +393,6 @@ spec fn is_only_core(words: [Words]) -> Bool {
 
 // Whether each part is what its comment says it is.
 pub spec fn Reach.is_right(self, nodes: [Node], origin: Int) -> Bool {
-  opaque
-
   is_mirrored(nodes)
     and @origin == origin
     and origin < nodes.size
@@ -412,7 +410,6 @@ pub proof fn words_are_exact(reach: Reach, nodes: [Node], origin: Int, level: Le
 
   claim reach.has(level, to) == leads(nodes, no_exit, level, origin, to)
 
-  unfold reach.is_right(nodes, origin)
   words = reach.words
   if leads(nodes, no_exit, level, origin, to) {
     stays_inside(nodes, no_exit, level, origin, to, node => reach.has(level, node))

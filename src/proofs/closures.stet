@@ -1,0 +1,828 @@
+// Why a reach is right again once it has caught up with a canal that's opened or closed.
+
+part of reach
+
+// Whether any of the changed nodes is the boat's, or is in its pocket or next to it.
+spec fn touches_pocket(words: [Words], nodes: [Node], origin: Int, changed: [u32]) -> Bool {
+  any node in changed {
+    node == origin
+      or node >= words.size
+      or node >= nodes.size
+      or words[node].pocket != 0
+      or any to in nodes[node].to { to >= words.size or words[to].pocket != 0 }
+  }
+}
+
+proof fn pocket_is_untouched(
+  reach: Reach,
+  words: [Words],
+  nodes: [Node],
+  before: [Node],
+  changed: [u32],
+) {
+  require reach.is_right(before, reach.origin), words.size == before.size, nodes.size == before.size
+  require every node in 0..nodes.size {
+    words[node].pocket == reach.words[node].pocket and every slot in 0..slot_count {
+      nodes[node].to[slot] == before[node].to[slot]
+        and (is_among(changed, node) or nodes[node].gates[slot] == before[node].gates[slot])
+    }
+  }
+
+  require every node in 0..nodes.size {
+    is_among(changed, node) or every level: Level {
+      in_core(words, level, node) == in_core(reach.words, level, node)
+    }
+  }
+
+  claim touches_pocket(words, nodes, reach.origin, changed)
+    or has_pocket(words, nodes, reach.origin, reach.joined, reach.pocket)
+
+  (was, origin, joined) = (reach.words, reach.origin, reach.joined)
+  if touches_pocket(words, nodes, origin, changed) { return }
+  prove every node in 0..nodes.size {
+    every slot in 0..slot_count {
+      every level: Level {
+        if in_pocket(was, level, node) and is_open(before, no_exit, level, node, slot) {
+          not is_among(changed, before[node].to[slot])
+        }
+      }
+    }
+  } by {
+    steps_back(before, level, node, slot)
+  }
+
+  prove every level: Level { is_pocket_sound_at(words, nodes, origin, joined, level) } by {
+    prove is_pocket_sound_at(was, before, origin, joined, level) by {
+      unfold is_pocket_sound(was, before, origin, joined)
+    }
+
+    keeps_walks(fenced(nodes, words, level), fenced(before, was, level), no_exit, level, origin)
+  }
+
+  unfold is_pocket_sound(words, nodes, origin, joined)
+}
+
+proof fn opening_is_sound(
+  words: [Words],
+  nodes: [Node],
+  before: [Node],
+  a: Int,
+  b: Int,
+  levels: Levels,
+) {
+  require is_sound(words, before),
+    words.size == before.size,
+    lacks_canal(before, nodes, a, b, levels)
+
+  claim is_sound(words, nodes)
+
+  prove every level: Level {
+    every from in 0..words.size {
+      every to in 0..words.size { is_sound_for(words, nodes, level, from, to) }
+    }
+  } by {
+    use_soundness(words, before, level, from, to)
+    keeps_walks(nodes, before, shut, level, from)
+    keeps_walks(nodes, before, no_exit, level, from)
+  }
+
+  unfold is_sound(words, nodes)
+}
+
+// Whether one side of a split has marked the node.
+spec fn is_marked(words: [Words], is_first: Bool, level: Level, node: Int) -> Bool {
+  in_core(words, level, node)
+    and if is_first { in_fringe(words, level, node) } else { in_pocket(words, level, node) }
+}
+
+spec fn side_passes(
+  words: [Words],
+  nodes: [Node],
+  is_first: Bool,
+  level: Level,
+  node: Int,
+  slots: Int,
+) -> Bool {
+  every slot in 0..slots {
+    if is_marked(words, is_first, level, node) and is_open(nodes, shut, level, node, slot) {
+      is_marked(words, is_first, level, nodes[node].to[slot])
+    }
+  }
+}
+
+// Whether the side has only marked what its end leads to, and has all of that on its trail.
+spec fn is_side(words: [Words], nodes: [Node], is_first: Bool, end: Int, trail: Trail) -> Bool {
+  every node in 0..words.size {
+    every level: Level {
+      if is_marked(words, is_first, level, node) {
+        trail.has(node) and leads(nodes, shut, level, end, node)
+      }
+    }
+  }
+}
+
+// Whether the side has been spread from every node that isn't waiting.
+spec fn is_advancing(
+  words: [Words],
+  nodes: [Node],
+  is_first: Bool,
+  levels: Levels,
+  trail: Trail,
+) -> Bool {
+  every node in 0..nodes.size {
+    every level: Level {
+      if has_level(levels, level) {
+        trail.is_waiting(node) or side_is_spread(words, nodes, is_first, level, node)
+      }
+    }
+  }
+}
+
+spec fn has_run_out(words: [Words], nodes: [Node], is_first: Bool, levels: Levels) -> Bool {
+  every node in 0..nodes.size {
+    every level: Level {
+      if has_level(levels, level) { side_is_spread(words, nodes, is_first, level, node) }
+    }
+  }
+}
+
+// Whether all that has changed is that one side has marked more of the core, at these levels.
+spec fn has_advanced(words: [Words], before: [Words], is_first: Bool, levels: Levels) -> Bool {
+  words.size == before.size and every node in 0..words.size {
+    words[node].core == before[node].core
+      and (if is_first {
+        words[node].pocket == before[node].pocket
+      } else {
+        words[node].fringe == before[node].fringe
+      })
+      and every level: Level {
+        (now, was) = if is_first {
+          (in_fringe(words, level, node), in_fringe(before, level, node))
+        } else {
+          (in_pocket(words, level, node), in_pocket(before, level, node))
+        }
+
+        now == was or (now and in_core(before, level, node) and has_level(levels, level))
+      }
+  }
+}
+
+// Whether no mark has gone, and the other side and the other levels are as they were.
+spec fn keeps_progress(
+  words: [Words],
+  before: [Words],
+  nodes: [Node],
+  is_first: Bool,
+  levels: Levels,
+) -> Bool {
+  (every level: Level {
+    if sides_have_met(before, level) { sides_have_met(words, level) }
+  })
+    and every node in 0..nodes.size {
+      every level: Level {
+        is_marked(words, not is_first, level, node) == is_marked(before, not is_first, level, node)
+          and (if is_marked(before, is_first, level, node) {
+            is_marked(words, is_first, level, node)
+          })
+          and (if side_is_spread(before, nodes, not is_first, level, node) {
+            side_is_spread(words, nodes, not is_first, level, node)
+          })
+          and if side_is_spread(before, nodes, is_first, level, node)
+              and not has_level(levels, level) {
+                side_is_spread(words, nodes, is_first, level, node)
+              }
+      }
+    }
+}
+
+spec fn side_is_spread(
+  words: [Words],
+  nodes: [Node],
+  is_first: Bool,
+  level: Level,
+  node: Int,
+) -> Bool {
+  side_passes(words, nodes, is_first, level, node, slot_count)
+}
+
+proof fn progress_is_kept(
+  words: [Words],
+  before: [Words],
+  nodes: [Node],
+  is_first: Bool,
+  levels: Levels,
+) {
+  require has_advanced(words, before, is_first, levels)
+
+  claim keeps_progress(words, before, nodes, is_first, levels)
+
+  prove every node: Int {
+    every level: Level {
+      is_marked(words, not is_first, level, node) == is_marked(before, not is_first, level, node)
+        and (if is_marked(before, is_first, level, node) {
+          is_marked(words, is_first, level, node)
+        })
+        and (has_level(levels, level)
+          or is_marked(words, is_first, level, node) == is_marked(before, is_first, level, node))
+    }
+  }
+}
+
+spec fn sides_have_met(words: [Words], level: Level) -> Bool {
+  any node in 0..words.size {
+    is_marked(words, true, level, node) and is_marked(words, false, level, node)
+  }
+}
+
+// Whether the words differ from `before` only by marks in the core, at these levels.
+spec fn is_marking(words: [Words], before: [Words], levels: Levels, node: Int) -> Bool {
+  0 <= node < words.size
+    and node < before.size
+    and words[node].core == before[node].core
+    and every level: Level {
+      if not (in_core(before, level, node) and has_level(levels, level)) {
+        in_fringe(words, level, node) == in_fringe(before, level, node)
+          and in_pocket(words, level, node) == in_pocket(before, level, node)
+      }
+    }
+}
+
+spec fn is_lost(marked: [Words], lost_a: Levels, lost_b: Levels, level: Level, node: Int) -> Bool {
+  (has_level(lost_a, level) and is_marked(marked, true, level, node))
+    or (has_level(lost_b, level) and is_marked(marked, false, level, node))
+}
+
+// Whether each level that's been given up is one at which the sides have met.
+spec fn has_narrowed(words: [Words], undecided: Levels, before: Levels) -> Bool {
+  every level: Level {
+    if has_level(undecided, level) {
+      has_level(before, level)
+    } else {
+      not has_level(before, level) or sides_have_met(words, level)
+    }
+  }
+}
+
+// Partway through a round, a node that's still to be spread from is one of those that are left in
+// the round, or else its level is growing.
+spec fn is_spread_or_due(
+  words: [Words],
+  nodes: [Node],
+  is_first: Bool,
+  undecided: Levels,
+  growing: Levels,
+  trail: Trail,
+  left: Int,
+  node: Int,
+) -> Bool {
+  every level: Level {
+    if has_level(undecided, level) {
+      side_is_spread(words, nodes, is_first, level, node)
+        or trail.is_next(node, left)
+        or (has_level(growing, level) and trail.is_waiting(node))
+    }
+  }
+}
+
+// At each of the canal's levels, the sides are still spreading, or one has run out, or they've met.
+spec fn is_accounted_for(
+  words: [Words],
+  a: Int,
+  b: Int,
+  levels: Levels,
+  undecided: Levels,
+  lost_a: Levels,
+  lost_b: Levels,
+  level: Level,
+) -> Bool {
+  is_lost = has_level(lost_a, level) or has_level(lost_b, level)
+  if not has_level(levels, level) { return not is_lost and not has_level(undecided, level) }
+  is_marked(words, true, level, a)
+    and is_marked(words, false, level, b)
+    and if has_level(undecided, level) {
+      not is_lost
+    } else {
+      is_lost or sides_have_met(words, level)
+    }
+}
+
+proof fn ends_lead_to_themselves(nodes: [Node], a: Int, b: Int) {
+  claim every level: Level {
+    leads(nodes, shut, level, a, a) and leads(nodes, shut, level, b, b)
+  } by {
+    leads_to_itself(nodes, shut, level, a)
+    leads_to_itself(nodes, shut, level, b)
+  }
+}
+
+proof fn marks_are_split(
+  words: [Words],
+  marked: [Words],
+  before: [Words],
+  nodes: [Node],
+  a: Int,
+  b: Int,
+  levels: Levels,
+  lost_a: Levels,
+  lost_b: Levels,
+  from_a: Trail,
+  from_b: Trail,
+) {
+  require is_mirrored(nodes),
+    is_tidy(before, nodes),
+    words.size == nodes.size,
+    marked.size == nodes.size
+  require every at in 0..nodes.size {
+    core_is_spread(before, nodes, at, slot_count)
+      and before[at].core & before[at].pocket == 0
+      and is_marking(marked, before, levels, at)
+      and words[at]
+        == if from_a.has(at) or from_b.has(at) {
+          cleared(marked[at], lost_a, lost_b)
+        } else {
+          marked[at]
+        }
+  }
+
+  require is_side(marked, nodes, true, a, from_a), has_run_out(marked, nodes, true, lost_a)
+  require is_side(marked, nodes, false, b, from_b), has_run_out(marked, nodes, false, lost_b)
+  require every level: Level {
+    is_accounted_for(marked, a, b, levels, 0, lost_a, lost_b, level)
+  }
+
+  claim is_split(words, before, nodes, a, b, levels)
+
+  prove every node in 0..nodes.size {
+    every level: Level {
+      lost = is_lost(marked, lost_a, lost_b, level, node)
+      in_core(words, level, node) == (in_core(before, level, node) and not lost)
+        and in_fringe(words, level, node) == (in_fringe(before, level, node) or lost)
+        and in_pocket(words, level, node) == in_pocket(before, level, node)
+    }
+  }
+
+  prove every node in 0..nodes.size { words[node].pocket == before[node].pocket } by {
+    prove every level: Level {
+      in_pocket(words, level, node) == in_pocket(before, level, node)
+    }
+
+    same_levels(words[node].pocket, before[node].pocket)
+  }
+
+  prove every node in 0..nodes.size {
+    every slot in 0..slot_count {
+      every level: Level { core_passes(words, nodes, level, node, slot) }
+    }
+  } by {
+    steps_back(nodes, level, node, slot)
+  }
+
+  prove every level: Level { is_split_at(words, before, nodes, a, b, levels, level) } by {
+    prove is_accounted_for(marked, a, b, levels, 0, lost_a, lost_b, level)
+    prove every node in 0..nodes.size {
+      if is_marked(marked, true, level, node) and is_marked(marked, false, level, node) {
+        leads(nodes, shut, level, a, b)
+      }
+    } by {
+      leads_back(nodes, level, b, node)
+      carries_on(nodes, shut, nodes, shut, level, a, node, b)
+    }
+  }
+}
+
+spec fn has_left_core(words: [Words], before: [Words], level: Level, node: Int) -> Bool {
+  in_core(before, level, node) and not in_core(words, level, node)
+}
+
+// Whether whole groups have moved from the core to the fringe, each with an end of the canal, and
+// the ends are joined if neither has moved.
+spec fn is_split(
+  words: [Words],
+  before: [Words],
+  nodes: [Node],
+  a: Int,
+  b: Int,
+  levels: Levels,
+) -> Bool {
+  words.size == before.size
+    and is_tidy(words, nodes)
+    and (every node in 0..nodes.size { core_is_spread(words, nodes, node, slot_count) })
+    and (every node in 0..words.size { words[node].pocket == before[node].pocket })
+    and every level: Level { is_split_at(words, before, nodes, a, b, levels, level) }
+}
+
+spec fn is_split_at(
+  words: [Words],
+  before: [Words],
+  nodes: [Node],
+  a: Int,
+  b: Int,
+  levels: Levels,
+  level: Level,
+) -> Bool {
+  (every node in 0..words.size {
+    in_city(words, level, node) == in_city(before, level, node)
+      and (if in_core(words, level, node) { in_core(before, level, node) })
+      and if has_left_core(words, before, level, node) {
+        has_level(levels, level)
+          and ((has_left_core(words, before, level, a) and leads(nodes, shut, level, a, node))
+            or (has_left_core(words, before, level, b) and leads(nodes, shut, level, b, node)))
+      }
+  })
+    and if has_level(levels, level) and in_core(words, level, a) and in_core(words, level, b) {
+      leads(nodes, shut, level, a, b)
+    }
+}
+
+// Whether the fringe has lost the doubtful levels at the ends, and wherever the trail leads on to.
+spec fn is_withdrawn(
+  words: [Words],
+  before: [Words],
+  a: Int,
+  b: Int,
+  doubtful: Levels,
+  trail: Trail,
+) -> Bool {
+  only_fringe_differs(words, before)
+    and trail.has(a)
+    and trail.has(b)
+    and every node in 0..words.size {
+      every level: Level {
+        if in_fringe(words, level, node) {
+          in_fringe(before, level, node)
+            and not (has_level(doubtful, level) and (node == a or node == b))
+        } else {
+          trail.has(node) or not in_fringe(before, level, node)
+        }
+      }
+    }
+}
+
+spec fn doubt_is_spread(
+  words: [Words],
+  nodes: [Node],
+  doubtful: Levels,
+  node: Int,
+  slots: Int,
+) -> Bool {
+  every slot in 0..slots {
+    every level: Level {
+      if has_level(doubtful, level) and is_open(nodes, no_exit, level, node, slot) {
+        not in_fringe(words, level, nodes[node].to[slot])
+      }
+    }
+  }
+}
+
+spec fn doubts(words: [Words], a: Int, b: Int, levels: Levels) -> Levels {
+  if not (0 <= a < words.size and 0 <= b < words.size) { return 0 }
+  levels & (words[a].fringe | words[b].fringe)
+}
+
+// The words before a closure, after the split, and after the withdrawal.
+spec fn is_cut(
+  was: [Words],
+  split: [Words],
+  words: [Words],
+  nodes: [Node],
+  before: [Node],
+  a: Int,
+  b: Int,
+  levels: Levels,
+  trail: Trail,
+) -> Bool {
+  0 <= a < was.size
+    and 0 <= b < was.size
+    and is_mirrored(nodes)
+    and lacks_canal(nodes, before, a, b, levels)
+    and has_city(was, before)
+    and is_split(split, was, nodes, a, b, levels & was[a].core & was[b].core)
+    and is_withdrawn(words, split, a, b, doubts(split, a, b, levels), trail)
+    and every node in 0..nodes.size {
+      if trail.has(node) {
+        doubt_is_spread(words, nodes, doubts(split, a, b, levels), node, slot_count)
+      }
+    }
+}
+
+// A step of the old graph is still there, unless it was along the closed canal.
+proof fn steps_remain(
+  nodes: [Node],
+  before: [Node],
+  a: Int,
+  b: Int,
+  levels: Levels,
+  flags: Gate,
+  level: Level,
+) {
+  require lacks_canal(nodes, before, a, b, levels), flags == shut or flags == no_exit
+
+  claim has_steps_of(before, flags, nodes, flags, level)
+  claim every node in 0..before.size {
+    every slot in 0..slot_count {
+      to = before[node].to[slot]
+      if is_open(before, flags, level, node, slot) {
+        nodes[node].to[slot] == to
+          and (is_open(nodes, flags, level, node, slot)
+            or (has_level(levels, level) and ((node == a and to == b) or (node == b and to == a))))
+      }
+    }
+  }
+
+  two_way_is_open(before, level)
+}
+
+// A two-way step never goes into the core from outside it.
+proof fn core_is_whole(words: [Words], nodes: [Node], level: Level) {
+  require is_mirrored(nodes),
+    every node in 0..nodes.size { core_is_spread(words, nodes, node, slot_count) }
+
+  claim every node in 0..nodes.size {
+    every slot in 0..slot_count {
+      if is_open(nodes, shut, level, node, slot) {
+        in_core(words, level, node) == in_core(words, level, nodes[node].to[slot])
+      }
+    }
+  } by {
+    steps_back(nodes, level, node, slot)
+  }
+}
+
+proof fn split_core_is_joined(
+  was: [Words],
+  split: [Words],
+  nodes: [Node],
+  before: [Node],
+  a: Int,
+  b: Int,
+  levels: Levels,
+  level: Level,
+  from: Int,
+  to: Int,
+) {
+  require 0 <= a < was.size,
+    0 <= b < was.size,
+    is_mirrored(nodes),
+    lacks_canal(nodes, before, a, b, levels)
+  require has_core(was, before),
+    is_split(split, was, nodes, a, b, levels & was[a].core & was[b].core)
+  require in_core(split, level, from), in_core(split, level, to)
+
+  claim leads(nodes, shut, level, from, to)
+
+  prove is_split_at(split, was, nodes, a, b, levels & was[a].core & was[b].core, level)
+
+  use_soundness(was, before, level, from, to)
+  steps_remain(nodes, before, a, b, levels, shut, level)
+  core_is_whole(split, nodes, level)
+  leads_further(nodes, shut, level, from)
+  if leads(nodes, shut, level, a, b) {
+    leads_back(nodes, level, a, b)
+    if leads(nodes, shut, level, from, a) {
+      carries_on(nodes, shut, nodes, shut, level, from, a, b)
+    }
+
+    if leads(nodes, shut, level, from, b) {
+      carries_on(nodes, shut, nodes, shut, level, from, b, a)
+    }
+  }
+
+  // The old walk can only have left the new core by way of the canal, and come back the same way.
+  meets_end = (in_core(split, level, a) and leads(nodes, shut, level, from, a))
+    or (in_core(split, level, b) and leads(nodes, shut, level, from, b))
+  stays_inside(before, shut, level, from, to, node => {
+    in_core(was, level, node)
+      and if in_core(split, level, node) {
+        leads(nodes, shut, level, from, node)
+      } else {
+        meets_end
+      }
+  })
+}
+
+// What has left the core is joined to an end of the canal, so the withdrawal finds it.
+proof fn lost_core_is_withdrawn(
+  was: [Words],
+  split: [Words],
+  words: [Words],
+  nodes: [Node],
+  before: [Node],
+  a: Int,
+  b: Int,
+  levels: Levels,
+  trail: Trail,
+  level: Level,
+  to: Int,
+) {
+  require is_cut(was, split, words, nodes, before, a, b, levels, trail),
+    has_left_core(split, was, level, to)
+
+  claim trail.has(to) and not in_fringe(words, level, to)
+
+  prove is_split_at(split, was, nodes, a, b, levels & was[a].core & was[b].core, level)
+
+  end = if has_left_core(split, was, level, a) and leads(nodes, shut, level, a, to) { a } else { b }
+  prove has_level(doubts(split, a, b, levels), level)
+  steps_remain(nodes, before, a, b, levels, shut, level)
+  core_is_whole(split, nodes, level)
+  two_way_is_open(nodes, level)
+  stays_inside(nodes, shut, level, end, to, node => {
+    has_left_core(split, was, level, node) and trail.has(node) and not in_fringe(words, level, node)
+  })
+}
+
+proof fn fringe_is_still_fed(
+  was: [Words],
+  split: [Words],
+  words: [Words],
+  nodes: [Node],
+  before: [Node],
+  a: Int,
+  b: Int,
+  levels: Levels,
+  trail: Trail,
+  level: Level,
+  from: Int,
+  to: Int,
+) {
+  require is_cut(was, split, words, nodes, before, a, b, levels, trail)
+  require in_core(split, level, from), in_city(words, level, to)
+
+  claim leads(nodes, no_exit, level, from, to)
+
+  prove is_split_at(split, was, nodes, a, b, levels & was[a].core & was[b].core, level)
+
+  use_soundness(was, before, level, from, to)
+  steps_remain(nodes, before, a, b, levels, no_exit, level)
+  leads_further(nodes, no_exit, level, from)
+  prove every node in 0..nodes.size {
+    if in_core(split, level, node) { leads(nodes, no_exit, level, from, node) }
+  } by {
+    split_core_is_joined(was, split, nodes, before, a, b, levels, level, from, node)
+    two_way_is_open(nodes, level)
+    carries_on(nodes, no_exit, nodes, shut, level, from, from, node)
+  }
+
+  // Each node of the old walk can still be reached, or else has been withdrawn.
+  is_doubtful = has_level(doubts(split, a, b, levels), level)
+  prove is_doubtful
+    == (has_level(levels, level) and (in_fringe(split, level, a) or in_fringe(split, level, b)))
+  stays_inside(before, no_exit, level, from, to, node => {
+    in_city(was, level, node)
+      and (leads(nodes, no_exit, level, from, node)
+        or (is_doubtful and trail.has(node) and not in_city(words, level, node)))
+  })
+}
+
+// Whether the city has been spread through every slot that neither leaves nor enters these nodes.
+spec fn is_spread_apart_from(
+  words: [Words],
+  nodes: [Node],
+  starts: [u32],
+  unfilled: [u32],
+) -> Bool {
+  every node in 0..nodes.size {
+    every slot in 0..slot_count {
+      every level: Level {
+        is_among(starts, node)
+          or is_among(unfilled, nodes[node].to[slot])
+          or city_passes(words, nodes, level, node, slot)
+      }
+    }
+  }
+}
+
+proof fn cut_is_sound(
+  was: [Words],
+  split: [Words],
+  words: [Words],
+  nodes: [Node],
+  before: [Node],
+  a: Int,
+  b: Int,
+  levels: Levels,
+  trail: Trail,
+) {
+  require is_cut(was, split, words, nodes, before, a, b, levels, trail)
+
+  claim is_sound(words, nodes) by {
+    prove every level: Level {
+      every from in 0..words.size {
+        every to in 0..words.size { is_sound_for(words, nodes, level, from, to) }
+      }
+    } by {
+      if in_core(split, level, from) and in_core(split, level, to) {
+        split_core_is_joined(was, split, nodes, before, a, b, levels, level, from, to)
+      }
+
+      if in_core(split, level, from) and in_city(words, level, to) {
+        fringe_is_still_fed(was, split, words, nodes, before, a, b, levels, trail, level, from, to)
+      }
+    }
+
+    unfold is_sound(words, nodes)
+  }
+
+  claim every node in 0..nodes.size {
+    every level: Level {
+      trail.has(node)
+        or (in_core(words, level, node) == in_core(was, level, node)
+          and in_city(words, level, node) == in_city(was, level, node))
+    }
+  } by {
+    if has_left_core(split, was, level, node) {
+      lost_core_is_withdrawn(was, split, words, nodes, before, a, b, levels, trail, level, node)
+    }
+  }
+}
+
+// Whether only one node's fringe has grown, by all that its neighbors offer.
+spec fn is_refilled(words: [Words], before: [Words], nodes: [Node], at: Int) -> Bool {
+  only_fringe_differs(words, before) and every node in 0..words.size {
+    every level: Level {
+      in_fringe(words, level, node)
+        == (in_fringe(before, level, node)
+          or (node == at
+            and not in_core(before, level, at)
+            and is_offered(before, nodes, level, at, slot_count)))
+    }
+  }
+}
+
+spec fn is_offered(words: [Words], nodes: [Node], level: Level, at: Int, slots: Int) -> Bool {
+  any slot in 0..slots {
+    is_open(nodes, no_entry, level, at, slot) and in_city(words, level, nodes[at].to[slot])
+  }
+}
+
+proof fn refill_is_sound(words: [Words], before: [Words], nodes: [Node], at: Int) {
+  require is_mirrored(nodes), has_core(before, nodes), is_refilled(words, before, nodes, at)
+
+  claim has_core(words, nodes) by {
+    prove every level: Level {
+      every from in 0..words.size {
+        every to in 0..words.size { is_sound_for(words, nodes, level, from, to) }
+      }
+    } by {
+      use_soundness(before, nodes, level, from, to)
+      prove every slot in 0..slot_count {
+        if in_core(before, level, from)
+            and is_open(nodes, no_entry, level, at, slot)
+            and in_city(before, level, nodes[at].to[slot]) {
+          leads(nodes, no_exit, level, from, at)
+        }
+      } by {
+        use_soundness(before, nodes, level, from, nodes[at].to[slot])
+        steps_back(nodes, level, at, slot)
+        leads_on(nodes, no_exit, level, from, nodes[at].to[slot], at)
+      }
+    }
+
+    unfold is_sound(words, nodes)
+  }
+
+  claim every node in 0..nodes.size {
+    every slot in 0..slot_count {
+      every level: Level {
+        if node != at and nodes[node].to[slot] == at {
+          city_passes(words, nodes, level, node, slot)
+        }
+      }
+    }
+  } by {
+    steps_back(nodes, level, node, slot)
+  }
+}
+
+// Whether the first so many nodes have no level that they lack in `other`.
+pub spec fn Reach.is_within(self, other: Reach, count: Int) -> Bool {
+  every node in 0..count {
+    every level: Level {
+      if @has(level, node) { other.has(level, node) }
+    }
+  }
+}
+
+pub proof fn closing_only_loses(
+  reach: Reach,
+  was: Reach,
+  nodes: [Node],
+  before: [Node],
+  a: Int,
+  b: Int,
+  levels: Levels,
+) {
+  require reach.is_right(nodes, was.origin),
+    was.is_right(before, was.origin),
+    lacks_canal(nodes, before, a, b, levels)
+
+  claim every node in 0..nodes.size {
+    every level: Level {
+      if reach.has(level, node) { was.has(level, node) }
+    }
+  } by {
+    words_are_exact(reach, nodes, was.origin, level, node)
+    words_are_exact(was, before, was.origin, level, node)
+    keeps_walks(before, nodes, no_exit, level, was.origin)
+  }
+}
