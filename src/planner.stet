@@ -1,22 +1,23 @@
 // Answers a dispatcher's questions about one boat that's lying at one junction.
 
-part arrivals, routes, windows
+part arrivals, routes, windows, proofs/planner
 
 import masks { bitmask_x16 }
 import sorted/numbers { sort_u64s }
 import ./boat { Boat }
-import ./gate { Span, any_level, levels_unless, span_of }
-import ./graph { Graph, Slot, graph_is_mirrored }
-import ./legs { Leg, joins, place_after, seconds_along }
+import ./gate { Span, any_level, levels_unless, no_exit, span_of }
+import ./graph { Graph, Slot, graph_is_mirrored, walk_is_way, walk_takes_canal }
+import ./legs { Leg, Trip, joins, place_after, seconds_along }
 import ./levels { Band, Height, Level, Levels, Scale, all_levels, has_all, has_level }
 import ./network { CanalId, JunctionId, Landing, Network }
 import ./race { Lanes, Race, lane_count, no_limit }
-import ./reach { Reach, closing_only_loses }
+import ./reach { Reach, closing_only_loses, words_are_exact }
 import ./schedule { Schedule, Window }
 import ./search { Search }
 import ./stages { stages }
 import ./survey { Survey, forever }
 import ./tides { TideTable }
+import ./walks { leads, leads_to_itself }
 
 pub type Planner {
   pub readonly network: Network,
@@ -41,6 +42,9 @@ pub type Planner {
 
   // And the words are those of a fresh spread through it, whatever was closed and reopened before.
   claim @reach.is_right(@graph.nodes, Int(@origin))
+  claim every method {
+    identical(@network, old @network) and @boat == old @boat and @scale == old @scale
+  }
 
 // A question that can't be answered. It's a failure so that nobody takes it for "there's no way".
 pub type PlanError = off_scale(Height) | departure_not_forecast | arrival_not_forecast
@@ -69,9 +73,19 @@ pub spec fn Planner.fits_along(self, legs: [Leg], band: Band) -> Bool {
   }
 }
 
+// Whether there's a way to the destination that the boat fits at every height in the band.
+pub spec fn Planner.can_reach(self, destination: JunctionId, band: Band) -> Bool {
+  any trip: Trip {
+    @is_way(trip.legs, destination) and @fits_along(trip.legs, band)
+  }
+}
+
 // Works out the levels at which the boat can get from `origin` to each junction.
 pub fn Planner.new(take network: Network, boat: Boat, scale: Scale, origin: JunctionId) -> Planner {
   require network.has_junction(origin)
+
+  claim identical(result.network, network) and result.boat == boat and result.scale == scale
+  claim result.origin == origin and not result.closed.has(true)
 
   graph = Graph.new(network, boat, scale)
   proof graph_is_mirrored(graph)
@@ -83,6 +97,8 @@ pub fn Planner.new(take network: Network, boat: Boat, scale: Scale, origin: Junc
 // Moves the boat, so that later answers start from `origin`. Closed canals stay closed.
 pub fn Planner.move_to(edit self, origin: JunctionId) {
   require @network.has_junction(origin)
+
+  claim @origin == origin and @closed == old @closed
 
   @origin = origin
   @reach.move_to(@graph.nodes, u32(origin))
@@ -99,11 +115,22 @@ pub fn Planner.close(edit self, id: CanalId) {
     }
   }
 
+  claim every water: Height {
+    if @reachable_landings(water) returns now
+        and (old self).reachable_landings(water) returns earlier {
+      every landing in now { earlier.has(landing) }
+    }
+  }
+
+  claim @origin == old @origin and @closed == (old @closed).with_item_at(Int(id), true)
+
   @set_closed(id, true)
 }
 
 pub fn Planner.reopen(edit self, id: CanalId) {
   require @network.has_canal(id)
+
+  claim @origin == old @origin and @closed == (old @closed).with_item_at(Int(id), false)
 
   @set_closed(id, false)
 }
@@ -111,11 +138,7 @@ pub fn Planner.reopen(edit self, id: CanalId) {
 fn Planner.set_closed(edit self, id: CanalId, is_closed: Bool) {
   proved require @network.has_canal(id)
 
-  claim identical(@network, old @network)
-    and @boat == old @boat
-    and @scale == old @scale
-    and @origin == old @origin
-  claim @closed == (old @closed).with_item_at(Int(id), is_closed)
+  claim @origin == old @origin and @closed == (old @closed).with_item_at(Int(id), is_closed)
   claim if is_closed { @reach.is_within(old @reach, @network.junction_count) }
 
   was_closed = replace(edit @closed[Int(id)], is_closed)
@@ -160,11 +183,45 @@ pub fn Planner.canal_levels(self, id: CanalId) -> Levels {
 pub fn Planner.levels_at(self, junction: JunctionId) -> Levels {
   require @network.has_junction(junction)
 
+  // It has a level exactly when one way is passable throughout that level's band.
+  claim every level: Level {
+    has_level(result, level) == @can_reach(junction, @scale.band(level))
+  } by {
+    reach_is_exact(self, junction, level)
+  }
+
+  // So rounding never shows the junction as reachable at a height where it isn't.
+  claim every band in @scale.bands(result) {
+    every water in band.low..=band.high { @can_reach(junction, Band { low: water, high: water }) }
+  } by {
+    prove @scale.includes(result, water)
+    level = (water - @scale.lowest) / @scale.step
+    prove @can_reach(junction, @scale.band(level))
+      and @scale.band(level).low <= water <= @scale.band(level).high
+  }
+
   @reach.levels_at(u32(junction))
 }
 
 // Returns the landings that the boat can reach if the water stays at one height.
 pub fn Planner.reachable_landings(self, water: Height) -> List<Landing> fails PlanError {
+  claim succeeds == (@scale.lowest <= water <= @scale.highest())
+
+  // Each of them can really be reached at that height.
+  claim if succeeds {
+    every landing in result {
+      @can_reach(landing.junction, Band { low: water, high: water })
+    }
+  }
+
+  // A landing is only left out if no way to it is passable throughout that height's level.
+  claim if succeeds and @scale.level_of(water) is some(found) {
+    every landing: Landing {
+      result.has(landing)
+        == (@network.landings.has(landing) and @can_reach(landing.junction, @scale.band(found)))
+    }
+  }
+
   level = @scale.level_of(water) else fail :off_scale(water)
   @network.landings.filter(landing => has_level(@levels_at(landing.junction), level))
 }
