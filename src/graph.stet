@@ -7,7 +7,10 @@
 part proofs/graph, proofs/graph_walks
 
 import ./boat { Boat }
-import ./gate { Gate, is_span, levels_in, levels_unless, no_entry, no_exit, shut, span, span_of }
+import ./gate {
+  Gate, Span, admits, admits_its_levels, is_span, levels_in, levels_unless, no_entry, no_exit, shut,
+  span, span_of,
+}
 import ./legs { Chart, Leg, Trip, runs, seconds_along }
 import ./levels { Level, Levels, Scale, has_all, has_level, is_unbroken }
 import ./network { Canal, CanalId, JunctionId, Network }

@@ -60,3 +60,18 @@ pub spec fn Chart.reaches(self, from: JunctionId, to: JunctionId, level: Level) 
 
   any trip: Trip { @is_way(trip.legs, from, to, u64(1) << level) }
 }
+
+// Whether there's such a way that takes just so many seconds.
+pub spec fn Chart.has_way(
+  self,
+  from: JunctionId,
+  to: JunctionId,
+  levels: Levels,
+  seconds: Int,
+) -> Bool {
+  opaque
+
+  any trip: Trip {
+    @is_way(trip.legs, from, to, levels) and seconds_along(@canals, trip.legs) == seconds
+  }
+}

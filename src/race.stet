@@ -6,8 +6,8 @@
 
 import masks { bitmask_x16 }
 import cpu/simd512
-import ./gate { Gate, Span, admits, contains, no_entry, no_exit, shut }
-import ./graph { Graph, Node, Slot, slot_count }
+import ./gate { Gate, Span, admits, contains, is_span, no_entry, no_exit, shut }
+import ./graph { Graph, Node, Slot, slot_count, slot_is_true, way_leaves_by, way_starts }
 import ./rounds { Rounds }
 
 pub const lane_count = 16
@@ -45,14 +45,34 @@ pub inline fn Lanes.best_time(self, times: Row) -> u16 {
 pub type Goal = everywhere | each_lane(u32) | best_lane(u32)
 
 pub type Race {
-  start: u32,
+  pub readonly start: u32,
 
   // `no_exit` if it runs the way that boats go, and `no_entry` if it runs back from a destination.
-  barred: Gate,
+  pub readonly barred: Gate,
   pub readonly lanes: Lanes,
 
   // Each node's times. Where a lane didn't get there, it has the time that it had to beat.
   pub readonly times: List<Row>,
+}
+
+// Whether each time that's under its lane's limit is that of a real way from the start.
+pub spec fn are_real(times: [Row], graph: Graph, lanes: Lanes, start: u32) -> Bool {
+  every node in 0..times.size {
+    every lane in 0..lane_count { is_real(times[node][lane], graph, lanes, start, node, lane) }
+  }
+}
+
+pub spec fn is_real(
+  time: u16,
+  graph: Graph,
+  lanes: Lanes,
+  start: u32,
+  node: Int,
+  lane: Lane,
+) -> Bool {
+  time == lanes.limits[lane]
+    or (time < lanes.limits[lane]
+      and if is_span(lanes.needs[lane]) { graph.has_way(start, node, lanes.needs[lane], time) })
 }
 
 inline fn row(lane_value: fn(Lane) -> u16) -> Row {
@@ -61,9 +81,19 @@ inline fn row(lane_value: fn(Lane) -> u16) -> Row {
   values
 }
 
+pub spec fn Race.has_started(self) -> Bool {
+  @start < @times.size and every lane in 0..lane_count { @times[@start][lane] == 0 }
+}
+
 // Returns none if the race was given up, because its times wouldn't fit in a lane or it was taking
 // too long.
 pub simd fn Race.run(graph: Graph, lanes: Lanes, start: u32, goal: Goal) -> Race? {
+  claim if result is some(won) {
+    won.start == start and won.lanes == lanes and won.barred == no_exit and won.has_started()
+  }
+
+  claim if graph.is_faithful() and result is some(won) { are_real(won.times, graph, lanes, start) }
+
   times = List.filled(graph.nodes.size, lanes.limits)
   var race = Race { start, barred: no_exit, lanes, times }
   if race.settle(graph, goal) { race } else { none }
@@ -72,6 +102,10 @@ pub simd fn Race.run(graph: Graph, lanes: Lanes, start: u32, goal: Goal) -> Race
 // Races other lanes back from this race's goal. One that has a limit is guided by a lane of this
 // race that needed no more than it does, and only visits nodes from which it could finish in time.
 pub simd fn Race.run_back(self, graph: Graph, lanes: Lanes, goal: u32) -> Race? {
+  claim if result is some(won) {
+    won.start == goal and won.lanes == lanes and won.barred == no_entry and won.has_started()
+  }
+
   simd512.enable()
 
   // A guide's times are only known to be exact up to its own time at the goal.
@@ -97,16 +131,29 @@ pub simd fn Race.run_back(self, graph: Graph, lanes: Lanes, goal: u32) -> Race? 
 }
 
 simd fn Race.settle(edit self, graph: Graph, goal: Goal) -> Bool {
+  spec is_sound = graph.is_faithful()
+    and old @barred == no_exit
+    and old @times.size == graph.nodes.size
+    and are_real(old @times, graph, old @lanes, old @start)
+  claim @has_started() and @start == old @start and @lanes == old @lanes and @barred == old @barred
+  claim if is_sound { are_real(@times, graph, @lanes, @start) }
+
   simd512.enable()
   nodes = graph.nodes[..]
   edit times = @times[..nodes.size]
   times[@start] = [0; lane_count]
+  prove every lane in 0..lane_count { graph.has_way(@start, @start, @lanes.needs[lane], 0) } by {
+    way_starts(graph, @start, @lanes.needs[lane])
+  }
 
   // `latest` is one more than each lane's latest time so far, with `no_limit` wrapping round to 0.
   var rounds = Rounds.new(nodes.size, @start), visits = 0, latest = [u16(0); lane_count]
   needs = row(lane => @lanes.needs[lane])
   barred = @barred
   while rounds.size > 0 {
+    invariant every lane in 0..lane_count { times[@start][lane] == 0 }
+    invariant if is_sound { are_real(times, graph, @lanes, @start) }
+
     visits += rounds.size
     if visits > max_visits_per_node * nodes.size { return false }
 
@@ -117,17 +164,34 @@ simd fn Race.settle(edit self, graph: Graph, goal: Goal) -> Bool {
     }
 
     rounds.visit(nodes, (from, node) => {
+      invariant every lane in 0..lane_count { times[@start][lane] == 0 }
+      invariant if is_sound { are_real(times, graph, @lanes, @start) }
+
       here =
         row(lane => if times[from][lane] < to_beat[lane] { times[from][lane] } else { no_limit })
       for lane in 0..lane_count { latest[lane] = max(latest[lane], here[lane] +% 1) }
 
       var is_improved = [false; slot_count]
       for slot in 0..slot_count {
+        invariant every lane in 0..lane_count { times[@start][lane] == 0 }
+        invariant if is_sound { are_real(times, graph, @lanes, @start) }
+
         there = times[node.to[slot]]
         offered = row(lane => {
           time = here[lane].saturating_add(node.seconds[slot])
           if admits(node.gates[slot], needs[lane], barred) { time } else { no_limit }
         })
+
+        prove every lane in 0..lane_count {
+          if is_sound and offered[lane] < there[lane] {
+            is_real(offered[lane], graph, @lanes, @start, node.to[slot], lane)
+          }
+        } by {
+          slot_is_true(graph, from, slot)
+          if is_span(needs[lane]) {
+            way_leaves_by(graph, @start, from, slot, needs[lane], here[lane])
+          }
+        }
 
         is_improved[slot] = bitmask_x16(lane => offered[lane] < there[lane]) != 0
         times[node.to[slot]] = row(lane => min(offered[lane], there[lane]))

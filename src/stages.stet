@@ -1,9 +1,9 @@
 // Which levels a trip from one departure needs, according to how long it takes.
 
-import ./gate { span }
+import ./gate { is_span, levels_in, span }
 import ./levels { Level, Levels, Scale, has_level }
-import ./race { Lanes, no_limit }
-import ./tides { TideTable }
+import ./race { Lane, Lanes, lane_count, no_limit }
+import ./tides { TideTable, stays_between_readings }
 
 // Returns a lane for each span that's met by a trip of `shortest` to `longest` seconds. It stops
 // early if the lanes are full, or the tide leaves the usable levels. A trip needs the first lane
@@ -16,12 +16,25 @@ pub fn stages(
   longest: Int,
   usable: Levels,
 ) -> Lanes {
+  claim every lane: Lane { is_stage(result, lane, tides, scale, departure) }
+
   var lanes = Lanes {}, low: Level = 63, high: Level = 0
-  for reading in tides.readings[tides.index_at(departure)..] {
+  first = tides.index_at(departure)
+  for done, reading in tides.readings[first..] {
+    invariant every lane: Lane { is_stage(lanes, lane, tides, scale, departure) }
+    invariant done == 0 or tides.are_in(scale, span(low, high), first, first + done - 1)
+
     level = scale.level_of(reading.height) else panic("the table is on the scale")
     if not has_level(usable, level) { break }
     (low, high) = (min(low, level), max(high, level))
     limit = (reading.time - departure).micros().floor_div(1_000_000) + 1
+    prove tides.are_in(scale, span(low, high), first, first + done)
+    prove every seconds in 0..limit {
+      tides.stays_in(scale, levels_in(span(low, high)), departure, seconds)
+    } by {
+      stays_between_readings(tides, scale, span(low, high), first, first + done, departure, seconds)
+    }
+
     if limit <= shortest { continue }
 
     if lanes.count == 0 or lanes.needs[lanes.count - 1] != span(low, high) {
@@ -34,4 +47,17 @@ pub fn stages(
   }
 
   lanes
+}
+
+// Whether a trip that's under the lane's limit meets no level that the lane doesn't need.
+pub spec fn is_stage(
+  lanes: Lanes,
+  lane: Lane,
+  tides: TideTable,
+  scale: Scale,
+  departure: Moment,
+) -> Bool {
+  is_span(lanes.needs[lane]) and every seconds in 0..lanes.limits[lane] {
+    tides.stays_in(scale, levels_in(lanes.needs[lane]), departure, seconds)
+  }
 }

@@ -1,6 +1,7 @@
 // A tide table, and the heights of water that it forecasts for a stretch of time.
 
-import ./levels { Height, Scale }
+import ./gate { Span, high_of, levels_in, low_of, has_its_levels }
+import ./levels { Height, Levels, Scale }
 
 pub data Reading { time: Moment, height: Height }
 
@@ -69,6 +70,26 @@ pub spec fn TideTable.forecasts(self, from: Moment, to: Moment, water: Int) -> B
     }
 }
 
+// Whether the table covers a trip of so many seconds, and forecasts no water outside the levels.
+pub spec fn TideTable.stays_in(
+  self,
+  scale: Scale,
+  levels: Levels,
+  departure: Moment,
+  seconds: Int,
+) -> Bool {
+  opaque
+
+  @start() <= departure
+    and seconds >= 0
+    and departure.micros() + 1_000_000 * seconds <= @end().micros()
+    and every water: Height {
+      if @forecasts(departure, departure + Duration.from_seconds(seconds), water) {
+        scale.includes(levels, water)
+      }
+    }
+}
+
 // Returns the lowest and the highest water that's forecast from `from` to `to`.
 pub fn TideTable.extremes_during(self, from: Moment, to: Moment) -> (Height, Height) {
   require @start() <= from <= to <= @end()
@@ -97,4 +118,40 @@ internal fn TideTable.index_at(self, time: Moment) -> Size {
   require @start() <= time
 
   @readings.partition_point(reading => reading.time <= time) - 1
+}
+
+// Whether the readings from `first` to `last` are all in a span's levels.
+pub spec fn TideTable.are_in(self, scale: Scale, span: Span, first: Int, last: Int) -> Bool {
+  0 <= first <= last < @readings.size and every index in first..=last {
+    scale.band(low_of(span)).low <= @readings[index].height <= scale.band(high_of(span)).high
+  }
+}
+
+// A trip between two readings only meets the levels from the lowest of those to the highest.
+pub proof fn stays_between_readings(
+  tides: TideTable,
+  scale: Scale,
+  span: Span,
+  first: Int,
+  last: Int,
+  departure: Moment,
+  seconds: Int,
+) {
+  require tides.are_in(scale, span, first, last),
+    tides.readings[first].time <= departure,
+    seconds >= 0
+  require departure.micros() + 1_000_000 * seconds <= tides.readings[last].time.micros()
+
+  claim tides.stays_in(scale, levels_in(span), departure, seconds)
+
+  arrival = departure + Duration.from_seconds(seconds)
+  has_its_levels(span)
+  prove every water: Height {
+    if tides.forecasts(departure, arrival, water) { scale.includes(levels_in(span), water) }
+  } by {
+    prove scale.band(low_of(span)).low <= water <= scale.band(high_of(span)).high
+    prove low_of(span) <= (water - scale.lowest) / scale.step <= high_of(span)
+  }
+
+  unfold tides.stays_in(scale, levels_in(span), departure, seconds)
 }

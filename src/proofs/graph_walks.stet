@@ -4,7 +4,7 @@ part of graph
 
 // The true time of a slot's canal, even if it's too long for the slot.
 pub spec fn Graph.seconds_in(self, node: Int, index: Int) -> Int {
-  if not @has_slot(node, index) { return 0 }
+  if not @has_slot(node, index) or @canals[node][index] == no_canal { return 0 }
   @chart.canals.get(Int(@canals[node][index]))?.seconds else 0
 }
 
@@ -173,4 +173,67 @@ pub proof fn walk_takes_canal(
   carries_on(graph.nodes, no_exit, graph.nodes, shut, level, start, Int(from), near.node)
   leads_on(graph.nodes, no_exit, level, start, near.node, far.node)
   carries_on(graph.nodes, no_exit, graph.nodes, shut, level, start, far.node, Int(to))
+}
+
+// Whether there's a way from one node's junction to another's, for a span, that takes so many
+// seconds.
+pub spec fn Graph.has_way(self, from: Int, to: Int, needed: Span, seconds: Int) -> Bool {
+  @chart.has_way(@owner(from), @owner(to), levels_in(needed), seconds)
+}
+
+pub proof fn way_starts(graph: Graph, node: Int, needed: Span) {
+  claim graph.has_way(node, node, needed, 0)
+
+  here = graph.owner(node)
+  prove graph.chart.is_way(Trip { legs: [] }.legs, here, here, levels_in(needed))
+  unfold graph.chart.has_way(here, here, levels_in(needed), 0)
+}
+
+// A slot has a proper gate, and its canal's time unless that's too long.
+pub proof fn slot_is_true(graph: Graph, node: Int, index: Int) {
+  require graph.is_faithful(), 0 <= node < graph.nodes.size, 0 <= index < slot_count
+
+  spec here = graph.nodes[node]
+  claim is_span(here.gates[index] & ~shut) and here.to[index] < graph.nodes.size
+  claim here.gates[index] == shut
+    or here.seconds[index] == min(graph.seconds_in(node, index), too_long)
+
+  prove graph.is_accounted_for(node, index)
+  if graph.canals[node][index] != no_canal { prove graph.is_laid(Int(graph.canals[node][index])) }
+}
+
+pub proof fn way_leaves_by(
+  graph: Graph,
+  from: Int,
+  node: Int,
+  index: Int,
+  needed: Span,
+  seconds: Int,
+) {
+  require graph.is_faithful(),
+    0 <= node < graph.nodes.size,
+    0 <= index < slot_count,
+    is_span(needed)
+  require graph.has_way(from, node, needed, seconds),
+    admits(graph.nodes[node].gates[index], needed, no_exit)
+
+  spec (to, total) = (graph.nodes[node].to[index], seconds + graph.seconds_in(node, index))
+  claim graph.has_way(from, to, needed, total)
+
+  (start, levels) = (graph.owner(from), levels_in(needed))
+  slot_is_true(graph, node, index)
+  admits_its_levels(graph.nodes[node].gates[index], needed, no_exit)
+  prove every trip: Trip {
+    if graph.chart.is_way(trip.legs, start, graph.owner(node), levels) {
+      longer = graph.extended(trip.legs, node, index)
+      graph.chart.is_way(longer.legs, start, graph.owner(to), levels)
+        and seconds_along(graph.chart.canals, longer.legs)
+          == seconds_along(graph.chart.canals, trip.legs) + graph.seconds_in(node, index)
+    }
+  } by {
+    way_goes_on(graph, trip.legs, start, node, index, levels)
+  }
+
+  unfold graph.chart.has_way(start, graph.owner(node), levels, seconds)
+  unfold graph.chart.has_way(start, graph.owner(to), levels, total)
 }

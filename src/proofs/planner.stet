@@ -61,3 +61,62 @@ proof fn reach_is_exact(planner: Planner, to: JunctionId, level: Level) {
     }
   }
 }
+
+// A way for a span is a safe trip, if the tide stays in that span for as long as it takes.
+proof fn way_is_safe(
+  planner: Planner,
+  to: JunctionId,
+  tides: TideTable,
+  departure: Moment,
+  needed: Span,
+  seconds: Int,
+) {
+  require planner.network.has_junction(to),
+    planner.graph.has_way(Int(planner.origin), Int(to), needed, seconds)
+  require tides.stays_in(planner.scale, levels_in(needed), departure, seconds)
+
+  spec arrival = departure + Duration.from_seconds(seconds)
+  claim planner.can_arrive(to, tides, departure, arrival)
+
+  (chart, levels) = (planner.graph.chart, levels_in(needed))
+  unfold tides.stays_in(planner.scale, levels, departure, seconds)
+  unfold chart.has_way(planner.origin, to, levels, seconds)
+  prove every trip: Trip {
+    if chart.is_way(trip.legs, planner.origin, to, levels)
+        and seconds_along(chart.canals, trip.legs) == seconds {
+      planner.is_safe_trip(trip.legs, to, tides, departure, arrival)
+    }
+  } by {
+    prove every level: Level {
+      if has_level(levels, level) {
+        planner.is_way(trip.legs, to) and planner.fits_along(trip.legs, planner.scale.band(level))
+      }
+    } by {
+      charted_way_is_real(planner, trip.legs, to, levels, level)
+    }
+
+    prove tides.forecasts(departure, arrival, tides.readings[tides.index_at(departure)].height)
+  }
+
+  unfold planner.can_arrive(to, tides, departure, arrival)
+}
+
+// Whether the key has a landing's position, and above that the seconds of a safe trip to it.
+spec fn Planner.is_arrival_key(self, key: u64, tides: TideTable, departure: Moment) -> Bool {
+  @network.landings.get(u32.wrap(key)) is some(landing)
+    and @can_arrive(
+      landing.junction,
+      tides,
+      departure,
+      departure + Duration.from_seconds(Int(key >> 32)),
+    )
+}
+
+// Whether each node that has a position is the junction of the landing that's there.
+spec fn Planner.are_positions(self, positions: [Size?]) -> Bool {
+  every node, entry in positions {
+    if entry is some(position) {
+      @network.landings.get(position) is some(landing) and Int(landing.junction) == node
+    }
+  }
+}
