@@ -60,7 +60,8 @@ simd fn Planner.raced_arrivals(self, tides: TideTable, departure: Moment) -> Lis
         spec (lane, junction) = (in_time.trailing_zeros(), @network.landings[position].junction)
         prove row[lane] < limits[lane] and is_stage(staged, lane, tides, @scale, departure)
         prove is_real(row[lane], @graph, lanes, u32(@origin), Int(junction), lane)
-        proof way_is_safe(self, junction, tides, departure, lanes.needs[lane], row[lane])
+        proof graph_way_is_real(self, junction, lanes.needs[lane], row[lane])
+        proof way_is_safe(self, junction, tides, departure, levels_in(lanes.needs[lane]), row[lane])
         found.push((u64(row[in_time.trailing_zeros()]) << 32) | position)
       }
 
@@ -104,7 +105,8 @@ fn Planner.searched_arrivals(self, tides: TideTable, departure: Moment) -> List<
         unfold tides.stays_in(@scale, needed, departure, seconds)
       }
 
-      proof way_is_safe(self, JunctionId(junction), tides, departure, span_of(needed), seconds)
+      proof graph_way_is_real(self, JunctionId(junction), span_of(needed), seconds)
+      proof way_is_safe(self, JunctionId(junction), tides, departure, needed, seconds)
       unreached[junction] = none
       time = departure + Duration.from_seconds(seconds)
       arrivals.push(Arrival { landing: @network.landings[position], time })

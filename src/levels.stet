@@ -140,3 +140,7 @@ fn levels_from(start: Int, end: Int) -> Levels {
 pub proof fn same_levels(a: Levels, b: Levels) {
   claim if every level in 0..64 { has_level(a, level) == has_level(b, level) } { a == b } by bits
 }
+
+pub proof fn overlap_is_unbroken(a: Levels, b: Levels) {
+  claim if is_unbroken(a) and is_unbroken(b) { is_unbroken(a & b) } by bits
+}

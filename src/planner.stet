@@ -5,17 +5,20 @@ part arrivals, routes, windows, proofs/planner
 import masks { bitmask_x16 }
 import sorted/numbers { sort_u64s }
 import ./boat { Boat }
-import ./gate { Span, any_level, is_span, levels_in, levels_unless, no_exit, span_of }
+import ./gate { Span, any_level, is_span, levels_in, no_entry, no_exit, span_of }
 import ./graph { Graph, Slot, graph_is_mirrored, walk_is_way, walk_takes_canal }
 import ./legs { Leg, Trip, joins, place_after, seconds_along }
-import ./levels { Band, Height, Level, Levels, Scale, all_levels, has_all, has_level, is_unbroken }
+import ./levels {
+  Band, Height, Level, Levels, Scale, all_levels, has_all, has_level, is_unbroken,
+  overlap_is_unbroken,
+}
 import ./network { CanalId, JunctionId, Landing, Network }
 import ./race { Lanes, Race, are_real, is_real, lane_count, no_limit }
 import ./reach { Reach, closing_only_loses, words_are_exact }
-import ./schedule { Schedule, Window }
+import ./schedule { Schedule, Window, can_leave, more_ways_do_no_harm }
 import ./search { Search }
 import ./stages { is_stage, stages }
-import ./survey { Survey, forever }
+import ./survey { KnownWay, Survey, forever }
 import ./tides { TideTable }
 import ./walks { leads, leads_to_itself }
 

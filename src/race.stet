@@ -4,10 +4,17 @@
 // No order of visits suits every lane, so a node is visited again whenever any lane improves on it.
 // In a city that comes to one or two visits, each far cheaper than a step of Dijkstra's search.
 
+part proofs/race
+
 import masks { bitmask_x16 }
 import cpu/simd512
-import ./gate { Gate, Span, admits, contains, is_span, no_entry, no_exit, shut }
-import ./graph { Graph, Node, Slot, slot_count, slot_is_true, way_leaves_by, way_starts }
+import ./gate {
+  Gate, Span, admits, contains, high_of, is_span, low_of, span, no_entry, no_exit, shut,
+}
+import ./graph {
+  Graph, Node, Slot, slot_count, slot_is_true, way_enters_by, way_leaves_by, way_starts,
+}
+import ./levels { Level }
 import ./rounds { Rounds }
 
 pub const lane_count = 16
@@ -218,10 +225,14 @@ pub fn Race.winner_at(self, node: u32) -> Lane? {
 // Retraces a lane's quickest way, from a goal that it got to back to the start. Where two ways tie,
 // it takes the longer canal, as Dijkstra's search does.
 pub fn Race.retrace(self, graph: Graph, lane: Lane, goal: u32) -> List<Slot> {
+  claim @is_trace(graph.nodes, lane, result, goal, @start)
+
   var steps = List<Slot>(), at = goal, tried = Set<u32>()
   steps.reserve(64)
   loop {
-    at = @retrace_timed_canals(graph.nodes, lane, at, edit steps)
+    invariant @is_trace(graph.nodes, lane, steps, goal, at)
+
+    at = @retrace_timed_canals(graph.nodes, lane, at, edit steps, proof_only(goal))
     if at == @start { return steps }
 
     // Only canals that take no time lead here. They may run in a circle, so this has to explore.
@@ -240,6 +251,30 @@ pub fn Race.retrace(self, graph: Graph, lane: Lane, goal: u32) -> List<Slot> {
   }
 }
 
+// Returns all the levels at which a lane's way to the goal is passable.
+pub fn Race.span_of_way(self, graph: Graph, lane: Lane, goal: u32) -> Span {
+  proved require graph.is_faithful()
+    and @has_started()
+    and (@barred == no_exit or @barred == no_entry)
+  proved require is_span(@lanes.needs[lane])
+    and goal < @times.size
+    and @times[goal][lane] < no_limit
+
+  claim is_span(result) and @has_way(graph, goal, result, @times[goal][lane])
+
+  var low: Level = 0, high: Level = 63
+  steps = @retrace(graph, lane, goal)
+  for done, step in steps {
+    invariant all_contain(graph.nodes, steps[..done], span(low, high))
+
+    gate = graph.nodes[step.node].gates[step.index]
+    (low, high) = (max(low, low_of(gate)), min(high, high_of(gate)))
+  }
+
+  proof trace_is_way(self, graph, lane, steps, goal, span(low, high))
+  span(low, high)
+}
+
 // Goes back for as long as the lane came by a canal that takes some time, and returns where it
 // stopped.
 fn Race.retrace_timed_canals(
@@ -248,9 +283,16 @@ fn Race.retrace_timed_canals(
   lane: Lane,
   from: u32,
   edit steps: List<Slot>,
+  goal: ProofOnly<u32>,
 ) -> u32 {
+  proved require @is_trace(nodes, lane, steps, goal, from)
+
+  claim @is_trace(nodes, lane, steps, goal, result)
+
   var at = from
   loop {
+    invariant @is_trace(nodes, lane, steps, goal, at)
+
     node = nodes[at]
     best = max(
       max(@rank(node, at, 0, lane), @rank(node, at, 1, lane)),
@@ -266,6 +308,12 @@ fn Race.retrace_timed_canals(
 // Returns 0 unless the lane could have come to a node by this slot. Otherwise it has, from the top,
 // the slot's seconds, its number counting from 1, and the node that it leads to.
 inline fn Race.rank(self, node: Node, at: u32, slot: Int, lane: Lane) -> u64 {
+  claim result == 0
+    or (admits(node.gates[slot], @lanes.needs[lane], shut ^ @barred)
+      and @times[node.to[slot]][lane] + node.seconds[slot] == @times[at][lane]
+      and u8.wrap(result >> 32) == slot + 1
+      and u32.wrap(result) == node.to[slot])
+
   is_open = admits(node.gates[slot], @lanes.needs[lane], shut ^ @barred)
   is_on_time = Int(@times[node.to[slot]][lane]) == Int(@times[at][lane]) - node.seconds[slot]
   rank = (u64(node.seconds[slot]) << 40) | (u64(slot + 1) << 32) | node.to[slot]

@@ -219,7 +219,7 @@ fn Planner.measure(self, take legs: List<Leg>, destination: JunctionId) -> Way {
   for done, leg in legs {
     invariant seconds >= 0 and seconds == seconds_along(@network.canals, legs[..done])
     invariant joins(@network.canals, legs[..done], @origin, here)
-    invariant @are_levels_of(legs[..done], levels)
+    invariant @are_levels_of(legs[..done], levels) and is_unbroken(levels)
 
     canal = @network.canal(leg.canal)
     is_forward = (canal.from == here) & (canal.to == leg.to)
@@ -227,6 +227,7 @@ fn Planner.measure(self, take legs: List<Leg>, destination: JunctionId) -> Way {
     if not (is_forward | is_backward) { panic("a search's legs join up") }
     here = leg.to
     seconds += canal.seconds
+    proof overlap_is_unbroken(levels, @canal_levels(leg.canal))
     levels &= @canal_levels(leg.canal)
   }
 
@@ -238,6 +239,7 @@ spec fn Planner.is_measured(self, way: Way, destination: JunctionId) -> Bool {
   way.seconds >= 0
     and way.seconds == seconds_along(@network.canals, way.legs)
     and joins(@network.canals, way.legs, @origin, destination)
+    and is_unbroken(way.levels)
     and @are_levels_of(way.legs, way.levels)
 }
 

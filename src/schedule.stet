@@ -3,12 +3,14 @@
 // A survey of a few spans settles most of them: a known way is open for long enough, or a bound
 // shows that none could be. The rest stay in doubt, and say which spans to look at next.
 
+part proofs/schedule
+
 import masks { bitmask_x64 }
-import ./gate { Span, any_level, high_of, low_of, span, span_of }
+import ./gate { Span, any_level, high_of, is_span, levels_in, low_of, span, span_of }
 import ./levels { Level, Levels, Scale, has_level, level_count }
 import ./race { lane_count }
-import ./survey { Survey }
-import ./tides { Reading, TideTable }
+import ./survey { KnownWay, Survey }
+import ./tides { Reading, TideTable, stays_between_readings }
 
 // The boat can leave at any moment from `first` to `last`, including both. The route may change
 // during a window, so ask for the one at the time that's chosen.
@@ -38,6 +40,8 @@ pub type Schedule {
 pub simd fn Schedule.new(tides: TideTable, scale: Scale, reachable: Levels) -> Schedule {
   proved require tides.is_on(scale)
 
+  claim result.is_sound(tides, scale, [])
+
   var levels = List.filled(tides.readings.size + block_size, u8(level_count))
   reciprocal = scale.reciprocal()
   for index, edit level in levels[..tides.readings.size] {
@@ -58,6 +62,8 @@ pub simd fn Schedule.new(tides: TideTable, scale: Scale, reachable: Levels) -> S
 // Windows mostly end near the lowest and the highest reachable levels, where ways change the most.
 // The ways found there usually serve the levels in between.
 pub fn Schedule.first_questions(self) -> List<Span> {
+  claim every needed in result { is_span(needed) }
+
   if @reachable == 0 { return [] }
   (low, high) = (@reachable.trailing_zeros(), 63 - @reachable.leading_zeros())
   var questions = List<Span>()
@@ -74,17 +80,32 @@ pub fn Schedule.first_questions(self) -> List<Span> {
 
 // Settles what the survey can, and returns some spans that it has to know more about, or none if
 // nothing is left in doubt. It stops looking when there are enough to fill a race.
-pub simd fn Schedule.review(edit self, survey: Survey) -> List<Span> {
+pub simd fn Schedule.review(
+  edit self,
+  survey: Survey,
+  tides: ProofOnly<TideTable>,
+  scale: ProofOnly<Scale>,
+) -> List<Span> {
+  proved require @is_sound(tides, scale, survey.ways)
+
+  claim @is_sound(tides, scale, survey.ways) and every needed in result { is_span(needed) }
+
   var questions = List<Span>()
   quickest = survey.at_least(any_level)
   stretches = @stretches.take()
   @stretches.reserve(block_size + stretches.size)
   for stretch in stretches {
+    invariant @is_sound(tides, scale, survey.ways) and every needed in questions { is_span(needed) }
+
     var rest = copy stretch, until = rest.index
     while rest.first <= rest.last and not rest.is_certain and questions.size < lane_count {
+      invariant @is_sound(tides, scale, survey.ways)
+        and every needed in questions { is_span(needed) }
+      invariant rest.first > rest.last or rest.is_sound(tides, scale, survey.ways)
+
       // No trip can go on to `until`, the next reading at which the destination is cut off.
       if rest.index < until and rest.first + second * quickest <= @time(until - 1) {
-        @review_start(edit rest, until, survey, edit questions)
+        @review_start(edit rest, until, survey, edit questions, tides, scale)
       } else {
         (rest.index, until) = @next_reachable(until)
         rest.first = max(rest.first, @time(rest.index))
@@ -104,10 +125,22 @@ inline fn Schedule.review_start(
   until: Size,
   survey: Survey,
   edit questions: List<Span>,
+  tides: ProofOnly<TideTable>,
+  scale: ProofOnly<Scale>,
 ) {
+  proved require @is_sound(tides, scale, survey.ways)
+    and every needed in questions { is_span(needed) }
+  proved require rest.is_sound(tides, scale, survey.ways)
+    and not rest.is_certain
+    and rest.first <= rest.last
+
+  claim @is_sound(tides, scale, survey.ways) and every needed in questions { is_span(needed) }
+  claim rest.first > rest.last or rest.is_sound(tides, scale, survey.ways)
+
   if @least_needed(survey, rest.index, rest.first, until) is some(needed) {
     (last, arrival_index) = @last_departure(survey, rest.index)
     if last >= rest.first {
+      proof way_suits(self, tides, scale, survey.ways, rest.index, arrival_index, rest.first, last)
       @add(Stretch { ..rest, last: min(last, rest.last), is_certain: true })
       (rest.first, rest.index) = (last + 1, arrival_index)
       while @time(rest.index) > rest.first { rest.index -= 1 }
@@ -156,8 +189,16 @@ inline fn Schedule.least_needed(
 // arrive before the tide shuts it. Returns that departure, and the reading at which it would
 // arrive.
 inline fn Schedule.last_departure(self, survey: Survey, index: Size) -> (Int, Size) {
+  proved require @is_padded()
+
+  claim result.0 == Int.min_value()
+    or any way in survey.ways { @suits(way, result.0, index, result.1) }
+
   var best = Int.min_value(), arrival_index = index
   for way in survey.ways {
+    invariant best == Int.min_value()
+      or any known in survey.ways { @suits(known, best, index, arrival_index) }
+
     shut_at = @find_reading(index, level => not is_within(way.span, level))
     last_open = max(shut_at - 1, index)
     last = @time(last_open) - second * way.seconds
@@ -170,8 +211,14 @@ inline fn Schedule.last_departure(self, survey: Survey, index: Size) -> (Int, Si
 }
 
 inline fn Schedule.find_reading(self, from: Size, is_wanted: fn(u8) -> Bool) -> Size {
+  claim from <= result < @levels.size
+    and every index in from..result { not is_wanted(@levels[index]) }
+
   var at = from
   loop {
+    invariant from <= at
+      and every index in from..at { index < @levels.size and not is_wanted(@levels[index]) }
+
     block = @levels[at..at + block_size]
     wanted = bitmask_x64(k => is_wanted(block[k]))
     if wanted != 0 { return at + wanted.trailing_zeros() }

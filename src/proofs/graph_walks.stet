@@ -237,3 +237,77 @@ pub proof fn way_leaves_by(
   unfold graph.chart.has_way(start, graph.owner(node), levels, seconds)
   unfold graph.chart.has_way(start, graph.owner(to), levels, total)
 }
+
+// The same, of a slot that's seen from the far end.
+pub proof fn way_enters_by(
+  graph: Graph,
+  from: Int,
+  node: Int,
+  index: Int,
+  needed: Span,
+  seconds: Int,
+) {
+  require graph.is_faithful(),
+    0 <= node < graph.nodes.size,
+    0 <= index < slot_count,
+    is_span(needed)
+
+  spec here = graph.nodes[node]
+
+  require graph.has_way(from, here.to[index], needed, seconds),
+    admits(here.gates[index], needed, no_entry)
+
+  claim graph.has_way(from, node, needed, seconds + graph.seconds_in(node, index))
+
+  far = here.to[index]
+  has_way_back(graph, node, index, needed)
+  prove every back in 0..slot_count {
+    if graph.is_way_back(node, index, back, needed) {
+      graph.has_way(from, node, needed, seconds + graph.seconds_in(node, index))
+    }
+  } by {
+    way_leaves_by(graph, from, far, back, needed, seconds)
+  }
+}
+
+// Whether `back` is the slot at the other end of the same canal or link.
+pub spec fn Graph.is_way_back(self, node: Int, index: Int, back: Int, needed: Span) -> Bool {
+  if not (@has_slot(node, index) and @has_slot(@nodes[node].to[index], back)) { return false }
+  far = @nodes[node].to[index]
+  (gate, far_gate) = (@nodes[node].gates[index], @nodes[far].gates[back])
+  @nodes[far].to[back] == node
+    and @seconds_in(far, back) == @seconds_in(node, index)
+    and admits(far_gate, needed, no_exit) == admits(gate, needed, no_entry)
+    and admits(far_gate, needed, no_entry) == admits(gate, needed, no_exit)
+}
+
+pub proof fn has_way_back(graph: Graph, node: Int, index: Int, needed: Span) {
+  require graph.is_faithful(),
+    0 <= node < graph.nodes.size,
+    0 <= index < slot_count,
+    is_span(needed)
+
+  claim any back in 0..slot_count { graph.is_way_back(node, index, back, needed) }
+
+  prove graph.is_accounted_for(node, index)
+
+  id = Int(graph.canals[node][index])
+  if id != Int(no_canal) {
+    ends = graph.ends[id]
+    prove graph.is_laid(id)
+    prove graph.is_way_back(
+      node,
+      index,
+      if is_at(ends.from, node, index) { ends.to.index } else { ends.from.index },
+      needed,
+    )
+  } else if graph.is_unused(node, index) {
+    prove graph.is_way_back(node, index, index, needed)
+  } else {
+    prove every back in 0..slot_count {
+      if graph.is_link(graph.nodes[node].to[index], back, node) {
+        graph.is_way_back(node, index, back, needed)
+      }
+    }
+  }
+}

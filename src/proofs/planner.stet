@@ -62,43 +62,100 @@ proof fn reach_is_exact(planner: Planner, to: JunctionId, level: Level) {
   }
 }
 
-// A way for a span is a safe trip, if the tide stays in that span for as long as it takes.
+// Whether the legs are a way that the boat fits at all the levels, and that takes so many seconds.
+spec fn Planner.passes_at(self, legs: [Leg], to: JunctionId, levels: Levels, seconds: Int) -> Bool {
+  seconds_along(@network.canals, legs) == seconds and every level: Level {
+    if has_level(levels, level) { @is_way(legs, to) and @fits_along(legs, @scale.band(level)) }
+  }
+}
+
+spec fn Planner.has_way(self, to: JunctionId, levels: Levels, seconds: Int) -> Bool {
+  opaque
+
+  any trip: Trip { @passes_at(trip.legs, to, levels, seconds) }
+}
+
+proof fn graph_way_is_real(planner: Planner, to: JunctionId, needed: Span, seconds: Int) {
+  require planner.network.has_junction(to),
+    planner.graph.has_way(Int(planner.origin), Int(to), needed, seconds)
+
+  claim planner.has_way(to, levels_in(needed), seconds)
+
+  (chart, levels) = (planner.graph.chart, levels_in(needed))
+  unfold chart.has_way(planner.origin, to, levels, seconds)
+  prove every trip: Trip {
+    every level: Level {
+      if chart.is_way(trip.legs, planner.origin, to, levels) and has_level(levels, level) {
+        planner.is_way(trip.legs, to) and planner.fits_along(trip.legs, planner.scale.band(level))
+      }
+    }
+  } by {
+    charted_way_is_real(planner, trip.legs, to, levels, level)
+  }
+
+  unfold planner.has_way(to, levels, seconds)
+}
+
+proof fn measured_way_is_real(planner: Planner, way: Way, to: JunctionId) {
+  require planner.is_measured(way, to)
+
+  claim planner.has_way(to, way.levels, way.seconds)
+
+  prove planner.passes_at(Trip { legs: way.legs }.legs, to, way.levels, way.seconds)
+
+  unfold planner.has_way(to, way.levels, way.seconds)
+}
+
+// A way is a safe trip, if the tide stays in its levels for as long as it takes.
 proof fn way_is_safe(
   planner: Planner,
   to: JunctionId,
   tides: TideTable,
   departure: Moment,
-  needed: Span,
+  levels: Levels,
   seconds: Int,
 ) {
-  require planner.network.has_junction(to),
-    planner.graph.has_way(Int(planner.origin), Int(to), needed, seconds)
-  require tides.stays_in(planner.scale, levels_in(needed), departure, seconds)
+  require planner.has_way(to, levels, seconds),
+    tides.stays_in(planner.scale, levels, departure, seconds)
 
   spec arrival = departure + Duration.from_seconds(seconds)
   claim planner.can_arrive(to, tides, departure, arrival)
 
-  (chart, levels) = (planner.graph.chart, levels_in(needed))
   unfold tides.stays_in(planner.scale, levels, departure, seconds)
-  unfold chart.has_way(planner.origin, to, levels, seconds)
+  unfold planner.has_way(to, levels, seconds)
+  prove tides.forecasts(departure, arrival, tides.readings[tides.index_at(departure)].height)
   prove every trip: Trip {
-    if chart.is_way(trip.legs, planner.origin, to, levels)
-        and seconds_along(chart.canals, trip.legs) == seconds {
+    if planner.passes_at(trip.legs, to, levels, seconds) {
       planner.is_safe_trip(trip.legs, to, tides, departure, arrival)
     }
-  } by {
-    prove every level: Level {
-      if has_level(levels, level) {
-        planner.is_way(trip.legs, to) and planner.fits_along(trip.legs, planner.scale.band(level))
-      }
-    } by {
-      charted_way_is_real(planner, trip.legs, to, levels, level)
-    }
-
-    prove tides.forecasts(departure, arrival, tides.readings[tides.index_at(departure)].height)
   }
 
   unfold planner.can_arrive(to, tides, departure, arrival)
+}
+
+spec fn Planner.are_real_ways(self, ways: [KnownWay], to: JunctionId) -> Bool {
+  every way in ways { @has_way(to, levels_in(way.span), way.seconds) }
+}
+
+proof fn known_way_is_safe(
+  planner: Planner,
+  ways: [KnownWay],
+  to: JunctionId,
+  tides: TideTable,
+  departure: Moment,
+) {
+  require planner.are_real_ways(ways, to), can_leave(tides, planner.scale, ways, departure.micros())
+
+  claim planner.can_depart(to, tides, departure)
+
+  unfold can_leave(tides, planner.scale, ways, departure.micros())
+  prove every way in ways {
+    if tides.stays_in(planner.scale, levels_in(way.span), departure, way.seconds) {
+      planner.can_depart(to, tides, departure)
+    }
+  } by {
+    way_is_safe(planner, to, tides, departure, levels_in(way.span), way.seconds)
+  }
 }
 
 // Whether the key has a landing's position, and above that the seconds of a safe trip to it.

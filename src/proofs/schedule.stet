@@ -1,0 +1,103 @@
+// Why a boat can leave at any time that a schedule is certain of.
+
+part of schedule
+
+// Whether the readings from `first` to `last` are all in a span's levels.
+spec fn Schedule.is_open(self, span: Span, first: Int, last: Int) -> Bool {
+  0 <= first <= last < @readings.size
+    and last < @levels.size
+    and every index in first..=last { low_of(span) <= @levels[index] <= high_of(span) }
+}
+
+spec fn Schedule.is_padded(self) -> Bool {
+  @levels.size == @readings.size + block_size
+    and every index in @readings.size..@levels.size { @levels[index] == level_count }
+}
+
+// Whether the way is open from one reading to another, and a trip by it is over by the second.
+spec fn Schedule.suits(self, way: KnownWay, departure: Int, first: Int, last: Int) -> Bool {
+  @is_open(way.span, first, last)
+    and departure + second * way.seconds <= @readings[last].time.micros()
+}
+
+// Whether one of the ways is open for as long as it takes, if the boat leaves at this microsecond.
+pub spec fn can_leave(tides: TideTable, scale: Scale, ways: [KnownWay], departure: Int) -> Bool {
+  opaque
+
+  tides.start().micros() <= departure <= tides.end().micros() and any way in ways {
+    tides.stays_in(scale, levels_in(way.span), moment_at(departure), way.seconds)
+  }
+}
+
+pub spec fn moment_at(micros: Int) -> Moment {
+  Moment.epoch() + 1us * micros.clamp(-(1 << 62), 1 << 62)
+}
+
+// Whether the schedule has this table's readings, each with its true level.
+spec fn Schedule.is_for(self, tides: TideTable, scale: Scale) -> Bool {
+  @readings == tides.readings and @is_padded() and every index, reading in @readings {
+    level = @levels[index]
+    level < level_count and scale.band(level).low <= reading.height <= scale.band(level).high
+  }
+}
+
+spec fn Stretch.is_sound(self, tides: TideTable, scale: Scale, ways: [KnownWay]) -> Bool {
+  @last <= tides.end().micros()
+    and if @is_certain {
+      @first <= @last
+        and every departure in @first..=@last { can_leave(tides, scale, ways, departure) }
+    } else {
+      @index < tides.readings.size and tides.readings[@index].time.micros() <= @first
+    }
+}
+
+pub spec fn Schedule.is_sound(self, tides: TideTable, scale: Scale, ways: [KnownWay]) -> Bool {
+  @is_for(tides, scale) and every stretch in @stretches { stretch.is_sound(tides, scale, ways) }
+}
+
+proof fn way_suits(
+  schedule: Schedule,
+  tides: TideTable,
+  scale: Scale,
+  ways: [KnownWay],
+  first: Int,
+  last: Int,
+  from: Int,
+  to: Int,
+) {
+  require schedule.is_for(tides, scale),
+    0 <= first < tides.readings.size,
+    tides.readings[first].time.micros() <= from
+  require any way in ways { schedule.suits(way, to, first, last) }
+
+  claim every departure in from..=to { can_leave(tides, scale, ways, departure) } by {
+    prove every way in ways {
+      if schedule.suits(way, to, first, last) {
+        tides.stays_in(scale, levels_in(way.span), moment_at(departure), way.seconds)
+      }
+    } by {
+      stays_between_readings(tides, scale, way.span, first, last, moment_at(departure), way.seconds)
+    }
+
+    unfold can_leave(tides, scale, ways, departure)
+  }
+}
+
+pub proof fn more_ways_do_no_harm(
+  schedule: Schedule,
+  tides: TideTable,
+  scale: Scale,
+  ways: [KnownWay],
+  more: [KnownWay],
+) {
+  require schedule.is_sound(tides, scale, ways), ways.is_prefix_of(more)
+
+  claim schedule.is_sound(tides, scale, more)
+
+  prove every departure: Int {
+    if can_leave(tides, scale, ways, departure) { can_leave(tides, scale, more, departure) }
+  } by {
+    unfold can_leave(tides, scale, ways, departure)
+    unfold can_leave(tides, scale, more, departure)
+  }
+}
