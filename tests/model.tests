@@ -11,9 +11,29 @@ pub const taxi = Boat { draft: 80, height: 140, beam: 230 }
 // Level k is the heights from 10k to 10k + 9.
 pub const scale = Scale.new(0, 639)
 
+// The model's own idea of a scale.
+pub data Gauge { lowest: Int, step: Int }
+
+pub fn Gauge.highest(self) -> Int { @lowest + 64 * @step - 1 }
+
+pub fn Gauge.band(self, level: Int) -> (Int, Int) {
+  (@lowest + level * @step, @lowest + (level + 1) * @step - 1)
+}
+
+pub fn Gauge.level_of(self, height: Int) -> Int {
+  var level = 0
+  while @band(level).1 < height { level += 1 }
+  level
+}
+
 // A few junctions, all of them landings, that are joined at random. There are one-way canals,
 // loops, canals side by side and some that take no time.
 pub fn tangle(seed: u64, junction_count: Int) -> Network {
+  tangle_of(seed, junction_count, rio => rio)
+}
+
+// The same, with each canal given other dimensions.
+pub fn tangle_of(seed: u64, junction_count: Int, resize: fn(Canal) -> Canal) -> Network {
   var rng = random.new(seed), network = Network.new()
   for index in 0..junction_count {
     _ = network.add_landing("{index}") catch _ { panic("new") }
@@ -30,7 +50,7 @@ pub fn tangle(seed: u64, junction_count: Int) -> Network {
       bridge: if rng.chance(0.8) { i32(rng.between(400, 850)) } else { none },
     }
 
-    _ = network.add_canal(canal) catch _ { panic("its ends exist") }
+    _ = network.add_canal(resize(canal)) catch _ { panic("its ends exist") }
   }
 
   network
@@ -39,6 +59,8 @@ pub fn tangle(seed: u64, junction_count: Int) -> Network {
 pub data Model {
   canals: List<Canal>,
   junction_count: Size,
+  boat: Boat = taxi,
+  gauge: Gauge = Gauge { lowest: 0, step: 10 },
   origin: JunctionId = JunctionId(0),
   closed: Set<CanalId> = Set(),
 }
@@ -70,11 +92,11 @@ pub fn Model.apply(edit self, edit planner: Planner, change: Change) {
   }
 }
 
-// Whether the taxi clears a canal with the water anywhere from `low` to `high`.
-pub fn clears(canal: Canal, low: Int, high: Int) -> Bool {
-  under_keel = canal.depth + low - taxi.draft
-  overhead = if canal.bridge is some(bridge) { bridge - high - taxi.height } else { 1 }
-  under_keel > 0 and overhead > 0 and canal.width > taxi.beam
+// Whether the boat clears a canal with the water anywhere from the first height to the second.
+pub fn clears(boat: Boat, canal: Canal, water: (Int, Int)) -> Bool {
+  under_keel = canal.depth + water.0 - boat.draft
+  overhead = if canal.bridge is some(bridge) { bridge - water.1 - boat.height } else { 1 }
+  under_keel > 0 and overhead > 0 and canal.width > boat.beam
 }
 
 pub fn Model.reached(self, level: Int) -> Set<JunctionId> {
@@ -82,7 +104,7 @@ pub fn Model.reached(self, level: Int) -> Set<JunctionId> {
   loop {
     before = reached.size
     for index, canal in @canals {
-      if @closed.has(CanalId(index)) or not clears(canal, 10 * level, 10 * level + 9) { continue }
+      if @closed.has(CanalId(index)) or not clears(@boat, canal, @gauge.band(level)) { continue }
       if reached.has(canal.from) { reached.add(canal.to) }
       if reached.has(canal.to) and not canal.is_one_way { reached.add(canal.from) }
     }
@@ -144,7 +166,8 @@ pub fn Model.quickest_times(
     time = 1s * used.sum(each_canal => Int(each_canal.seconds))
     water = water_during(tides, departure, departure + time) else continue
     is_safe = water.all(height => {
-      used.all(each_canal => clears(each_canal, height - height % 10, height - height % 10 + 9))
+      band = @gauge.band(@gauge.level_of(height))
+      used.all(each_canal => clears(@boat, each_canal, band))
     })
 
     if not is_safe { continue }
@@ -158,6 +181,21 @@ pub fn Model.quickest_times(
   }
 
   best
+}
+
+// The seconds of every route to the destination that doesn't cross itself, whatever the tide.
+pub fn Model.trip_lengths(self, destination: JunctionId) -> List<Int> {
+  var lengths = Set<Int>(), trips: List<(List<JunctionId>, Int)> = [([@origin], 0)]
+  while trips.pop() is some((visited, seconds)) {
+    here = visited[visited.size - 1]
+    if here == destination { lengths.add(seconds) }
+    for next in @canals {
+      there = other_end(next, here) else continue
+      if not visited.has(there) { trips.push((visited + [there], seconds + next.seconds)) }
+    }
+  }
+
+  lengths.keys()
 }
 
 fn other_end(way: Canal, here: JunctionId) -> JunctionId? {
@@ -177,12 +215,16 @@ pub fn Model.expect_safe(self, route: Route, destination: JunctionId, tides: Tid
   for leg in route.legs {
     used = @canals[Int(leg.canal)]
     expect not @closed.has(leg.canal) and other_end(used, here) == leg.to
-    expect water.all(height => clears(used, height, height))
+    expect water.all(height => clears(@boat, used, (height, height)))
     here = leg.to
     now += 1s * used.seconds
   }
 
   expect here == destination and now == route.arrival
+  for level in 0..64 {
+    is_passable = route.legs.all(leg => clears(@boat, @canals[Int(leg.canal)], @gauge.band(level)))
+    expect ((route.levels >> level) & 1 == 1) == is_passable
+  }
 }
 
 pub const rialto = JunctionId(0)
