@@ -65,14 +65,13 @@ test "a long run of repairs in a city ends up where a fresh spread does" {
   network = made_up.city(each(1, 2, 3), 12, 12)
   boat = Boat { draft: 800, height: 1400, beam: 2300 }
   var planner = Planner.new(network, boat, Scale.new(-800, 1600), JunctionId(0))
-  var rng = random.new(1)
+  var plain = PlainPlanner.new(planner), rng = random.new(1)
   for _ in 0..300 {
     id = CanalId(rng.below(network.canals.size))
     if rng.chance(0.4) { planner.close(id) } else { planner.reopen(id) }
 
-    for index, fresh in PlainPlanner.new(planner).spread() {
-      expect planner.levels_at(JunctionId(index)) == fresh
-    }
+    plain.follow(planner)
+    for index, fresh in plain.spread() { expect planner.levels_at(JunctionId(index)) == fresh }
   }
 }
 

@@ -1,26 +1,54 @@
 // The planner as it was before it was tuned: a fresh spread, and one search at a time. Unlike the
-// model, it's quick enough for a city, and it says how a question fails.
+// model, it's quick enough for a city, and it says how a question fails. It does its own rounding.
 
-import canals { CanalId, JunctionId, Levels, PlanError, Planner, Scale, TideTable, Window }
+import canals { CanalId, JunctionId, Levels, PlanError, Planner, Reading, TideTable, Window }
+import ./model { Gauge, clears }
 
 data Arc { to: Int, seconds: Int, levels: Levels }
 data Way { seconds: Int, levels: Levels }
 
-pub type PlainPlanner { scale: Scale, origin: Int, landings: List<Int>, arcs: List<List<Arc>> }
+pub type PlainPlanner {
+  gauge: Gauge,
+  landings: List<Int>,
 
-// Takes the boat's position and its canals' words from the real planner.
+  // Each canal's word for when it's open.
+  words: List<Levels>,
+  origin: Int = 0,
+  arcs: List<List<Arc>> = [],
+}
+
 pub fn PlainPlanner.new(planner: Planner) -> PlainPlanner {
-  var arcs = List.filled(planner.network.junction_count, List<Arc>())
+  gauge = Gauge { lowest: planner.scale.lowest, step: planner.scale.step }
+  words = planner.network.canals.map(
+    canal => word_of(level => clears(planner.boat, canal, gauge.band(level)))
+  )
+  landings = planner.network.landings.map(landing => Int(landing.junction))
+  var plain = PlainPlanner { gauge, landings, words }
+  plain.follow(planner)
+  plain
+}
+
+// Takes the boat's position and the closures from the real planner.
+pub fn PlainPlanner.follow(edit self, planner: Planner) {
+  @origin = Int(planner.origin)
+  @arcs = List.filled(planner.network.junction_count, List<Arc>())
   for index, canal in planner.network.canals {
-    (seconds, levels) = (canal.seconds, planner.canal_levels(CanalId(index)))
-    arcs[Int(canal.from)].push(Arc { to: Int(canal.to), seconds, levels })
+    if planner.is_closed(CanalId(index)) { continue }
+    (seconds, levels) = (canal.seconds, @words[index])
+    @arcs[Int(canal.from)].push(Arc { to: Int(canal.to), seconds, levels })
     if not canal.is_one_way {
-      arcs[Int(canal.to)].push(Arc { to: Int(canal.from), seconds, levels })
+      @arcs[Int(canal.to)].push(Arc { to: Int(canal.from), seconds, levels })
     }
   }
+}
 
-  landings = planner.network.landings.map(landing => Int(landing.junction))
-  PlainPlanner { scale: planner.scale, origin: Int(planner.origin), landings, arcs }
+fn word_of(is_included: fn(Int) -> Bool) -> Levels {
+  var word: Levels = 0
+  for level in 0..64 {
+    if is_included(level) { word += u64(1) << level }
+  }
+
+  word
 }
 
 pub fn PlainPlanner.spread(self) -> List<Levels> {
@@ -57,17 +85,21 @@ fn PlainPlanner.search(self, needed: Levels) -> Map<Int, Way> {
 
 fn is_sooner(a: Arc, b: Arc) -> Bool { a.seconds < b.seconds }
 
-fn PlainPlanner.levels_between(self, low: i32, high: i32) -> Levels {
-  if low < @scale.lowest { fail PlanError.off_scale(low) }
-  if high > @scale.highest() { fail PlanError.off_scale(high) }
-  @scale.levels_touching(low, high)
+// Returns the levels from that of the lowest reading to that of the highest.
+fn PlainPlanner.levels_across(self, readings: [Reading]) -> Levels {
+  heights = readings.map(reading => reading.height)
+  (low, high) = (heights.min() else panic("there's one"), heights.max() else panic("there's one"))
+  if low < @gauge.lowest { fail PlanError.off_scale(low) }
+  if high > @gauge.highest() { fail PlanError.off_scale(high) }
+  word_of(level => low <= @gauge.band(level).1 and @gauge.band(level).0 <= high)
 }
 
 fn PlainPlanner.levels_during(self, tides: TideTable, departure: Moment, seconds: Int) -> Levels {
   if not tides.start() <= departure <= tides.end() { fail PlanError.departure_not_forecast }
   if seconds > (tides.end() - departure).seconds() { fail PlanError.arrival_not_forecast }
-  (low, high) = tides.extremes_during(departure, departure + 1s * seconds)
-  @levels_between(low, high)
+  first = tides.readings.partition_point(reading => reading.time <= departure) - 1
+  last = tides.readings.partition_point(reading => reading.time < departure + 1s * seconds)
+  @levels_across(tides.readings[first..=last])
 }
 
 fn PlainPlanner.way_for_tide(
@@ -111,7 +143,7 @@ pub fn PlainPlanner.arrivals(self, tides: TideTable, departure: Moment) -> Map<I
 }
 
 pub fn PlainPlanner.windows(self, destination: JunctionId, tides: TideTable) -> List<Window> {
-  _ = @levels_between(tides.extremes().0, tides.extremes().1)
+  _ = @levels_across(tides.readings)
 
   var known = Map<Levels, Way?>(), windows = List<Window>(), departure = tides.start()
   loop {
@@ -123,7 +155,7 @@ pub fn PlainPlanner.windows(self, destination: JunctionId, tides: TideTable) -> 
     if found is some(way) {
       var open_until = departure
       for reading in later {
-        if @levels_between(reading.height, reading.height) & way.levels == 0 { break }
+        if @levels_across([reading]) & way.levels == 0 { break }
         open_until = reading.time
       }
 

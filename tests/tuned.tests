@@ -14,9 +14,9 @@ fn outcome<T: Owned>(ask: fn() -> T fails PlanError) -> Outcome<T> {
   :answered(ask() catch error { return :failed(error) })
 }
 
-fn expect_same_reach(planner: Planner) {
+fn expect_same_reach(planner: Planner, plain: PlainPlanner) {
   expect List.filled_by(planner.network.junction_count, at => planner.levels_at(JunctionId(at)))
-    == PlainPlanner.new(planner).spread()
+    == plain.spread()
 }
 
 fn arrival_times(planner: Planner, tides: TideTable, departure: Moment) -> Map<Int, Moment> {
@@ -42,8 +42,8 @@ fn arrival(planner: Planner, to: JunctionId, tides: TideTable, departure: Moment
 }
 
 fn expect_same_answers(planner: Planner, to: JunctionId, tides: TideTable, departure: Moment) {
-  expect_same_reach(planner)
   plain = PlainPlanner.new(planner)
+  expect_same_reach(planner, plain)
   expect outcome(() => arrival_times(planner, tides, departure))
     == outcome(() => plain.arrivals(tides, departure))
   expect outcome(() => arrival(planner, to, tides, departure))
@@ -136,9 +136,11 @@ test "after each of many changes, the words are those of a fresh spread" (seed: 
     Planner.new(odd_network(edit rng, 1), taxi, scale, JunctionId(0))
   }
 
+  var plain = PlainPlanner.new(planner)
   for _ in 0..80 {
     change_at_random(edit planner, edit rng)
-    expect_same_reach(planner)
+    plain.follow(planner)
+    expect_same_reach(planner, plain)
   }
 }
 
