@@ -96,7 +96,7 @@ fn Planner.searched_arrivals(self, tides: TideTable, departure: Moment) -> List<
     invariant @are_positions(unreached) and @are_safe(arrivals, tides, departure)
     invariant needed != 0
       and is_unbroken(needed)
-      and search.is_sound(@graph, u32(@origin), span_of(needed))
+      and search.is_right(@graph, u32(@origin), span_of(needed))
 
     position = unreached[junction] else continue
     met = @levels_during(tides, departure, seconds) catch :arrival_not_forecast { break }

@@ -4,14 +4,14 @@
 // Node j is junction j. A junction with more than four canals also gets a tree of spare nodes,
 // after all the junctions, which are linked at every level and in no time.
 
-part proofs/graph, proofs/graph_walks
+part proofs/graph, proofs/graph_walks, proofs/graph_bounds
 
 import ./boat { Boat }
 import ./gate {
-  Gate, Span, admits, admits_its_levels, is_span, levels_in, levels_unless, no_entry, no_exit, shut,
-  span, span_of,
+  Gate, Span, admits, admits_its_levels, contains, is_span, levels_in, levels_unless, no_entry,
+  no_exit, shut, span, span_of,
 }
-import ./legs { Chart, Leg, Trip, runs, seconds_along }
+import ./legs { Chart, Leg, Trip, joins, place_after, runs, seconds_along }
 import ./levels { Level, Levels, Scale, has_all, has_level, is_unbroken }
 import ./network { Canal, CanalId, JunctionId, Network }
 import ./walks {

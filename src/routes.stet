@@ -175,6 +175,8 @@ fn Planner.raced_legs(
 
 // Returns the quickest way that's passable at all the needed levels.
 fn Planner.quickest_legs(self, destination: JunctionId, needed: Levels) -> List<Leg>? {
+  proved require @network.has_junction(destination)
+
   // The spread rules out most hopeless trips with no search. It can't rule one in, since it may
   // have come by a different way at each level.
   if not has_all(@levels_at(destination), needed) { return none }
@@ -187,6 +189,8 @@ fn Planner.quickest_legs(self, destination: JunctionId, needed: Levels) -> List<
 }
 
 fn Planner.searched_legs(self, destination: JunctionId, needed: Span) -> List<Leg>? {
+  proved require @network.has_junction(destination) and is_span(needed)
+
   var search = Search.new(@graph, u32(@origin), needed)
   @legs_along(try search.steps_to(@graph, @network, u32(destination)), destination)
 }

@@ -109,6 +109,8 @@ fn Planner.learn_by_search(self, needed: Span, destination: JunctionId, edit sur
 
   claim @are_real_ways(survey.ways, destination) and (old survey.ways).is_prefix_of(survey.ways)
 
+  proved require is_span(needed)
+
   if survey.at_least(needed) == survey.at_most(needed) { return }
   legs = @searched_legs(destination, needed) else return survey.add_bound(needed, forever)
   way = @measure(legs, destination)
