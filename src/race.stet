@@ -4,7 +4,7 @@
 // No order of visits suits every lane, so a node is visited again whenever any lane improves on it.
 // In a city that comes to one or two visits, each far cheaper than a step of Dijkstra's search.
 
-part proofs/race
+part proofs/race, proofs/race_bounds
 
 import masks { bitmask_x16 }
 import cpu/simd512
@@ -12,7 +12,8 @@ import ./gate {
   Gate, Span, admits, contains, high_of, is_span, low_of, span, no_entry, no_exit, shut,
 }
 import ./graph {
-  Graph, Node, Slot, slot_count, slot_is_true, way_enters_by, way_leaves_by, way_starts,
+  Graph, Node, Slot, bound_is_implied, has_way_back, times_are_bounds, times_left_are_bounds,
+  slot_count, slot_is_true, way_enters_by, way_leaves_by, way_starts,
 }
 import ./levels { Level }
 import ./rounds { Rounds }
@@ -40,6 +41,13 @@ pub fn Lanes.is_full(self) -> Bool { @count == lane_count }
 
 // Returns the least of the times that are under their limits, or `no_limit` if none is.
 pub inline fn Lanes.best_time(self, times: Row) -> u16 {
+  claim every lane in 0..lane_count {
+    if times[lane] < @limits[lane] { result <= times[lane] }
+  }
+
+  claim result == no_limit
+    or any lane in 0..lane_count { times[lane] < @limits[lane] and result == times[lane] }
+
   var best = no_limit
   for lane in 0..lane_count {
     best = min(best, if times[lane] < @limits[lane] { times[lane] } else { no_limit })
@@ -101,8 +109,20 @@ pub simd fn Race.run(graph: Graph, lanes: Lanes, start: u32, goal: Goal) -> Race
 
   claim if graph.is_faithful() and result is some(won) { are_real(won.times, graph, lanes, start) }
 
+  claim if graph.is_faithful() and result is some(won) {
+    won.times.size == graph.nodes.size and won.is_settled(graph, lanes.to_beat(won.times, goal))
+  }
+
   times = List.filled(graph.nodes.size, lanes.limits)
   var race = Race { start, barred: no_exit, lanes, times }
+  prove every at in 0..graph.nodes.size {
+    every slot in 0..slot_count {
+      if graph.is_faithful() { graph.nodes[at].to[slot] < graph.nodes.size }
+    }
+  } by {
+    slot_is_true(graph, at, slot)
+  }
+
   if race.settle(graph, goal) { race } else { none }
 }
 
@@ -113,13 +133,25 @@ pub simd fn Race.run_back(self, graph: Graph, lanes: Lanes, goal: u32) -> Race? 
     won.start == goal and won.lanes == lanes and won.barred == no_entry and won.has_started()
   }
 
+  claim if @is_guide(graph, @start, goal) and lanes.are_spans() and result is some(won) {
+    @start < won.times.size and won.is_settled(graph, won.times[@start])
+  }
+
   simd512.enable()
 
   // A guide's times are only known to be exact up to its own time at the goal.
   var guides = [u16(0); lane_count], trusted = [u16(0); lane_count]
   for guide in 0..@lanes.count {
+    invariant every lane in 0..lane_count {
+      @can_guide(lanes, goal, lane, guides[lane], trusted[lane])
+    }
+
     (needed, time) = (@lanes.needs[guide], @times[goal][guide])
     for lane in 0..lane_count {
+      invariant every each in 0..lane_count {
+        @can_guide(lanes, goal, each, guides[each], trusted[each])
+      }
+
       can_follow = contains(lanes.needs[lane], needed) & (lanes.limits[lane] < no_limit)
       is_better = can_follow & (time > trusted[lane])
       guides[lane] = if is_better { u16(guide) } else { guides[lane] }
@@ -134,6 +166,10 @@ pub simd fn Race.run_back(self, graph: Graph, lanes: Lanes, goal: u32) -> Race? 
   })
 
   var race = Race { start: goal, barred: no_entry, lanes, times }
+  proof if @is_guide(graph, @start, goal) and lanes.are_spans() {
+    guided_race_is_ready(race, self, graph, goal, guides, trusted)
+  }
+
   if race.settle(graph, :each_lane(@start)) { race } else { none }
 }
 
@@ -144,11 +180,15 @@ simd fn Race.settle(edit self, graph: Graph, goal: Goal) -> Bool {
     and are_real(old @times, graph, old @lanes, old @start)
   claim @has_started() and @start == old @start and @lanes == old @lanes and @barred == old @barred
   claim if is_sound { are_real(@times, graph, @lanes, @start) }
+  claim @times.size == old @times.size
+  spec is_ready = (old self).is_ready(graph)
+  claim if is_ready and result { @is_settled(graph, @lanes.to_beat(@times, goal)) }
 
   simd512.enable()
   nodes = graph.nodes[..]
   edit times = @times[..nodes.size]
   times[@start] = [0; lane_count]
+  spec started = times
   prove every lane in 0..lane_count { graph.has_way(@start, @start, @lanes.needs[lane], 0) } by {
     way_starts(graph, @start, @lanes.needs[lane])
   }
@@ -158,8 +198,14 @@ simd fn Race.settle(edit self, graph: Graph, goal: Goal) -> Bool {
   needs = row(lane => @lanes.needs[lane])
   barred = @barred
   while rounds.size > 0 {
-    invariant every lane in 0..lane_count { times[@start][lane] == 0 }
+    invariant rounds.forgets_none(nodes.size) and are_no_later(times, started)
     invariant if is_sound { are_real(times, graph, @lanes, @start) }
+    invariant if is_ready {
+      every at in 0..nodes.size {
+        rounds.is_due(at)
+          or is_done(times, nodes, @lanes, barred, @lanes.to_beat(times, goal), latest, at)
+      }
+    }
 
     visits += rounds.size
     if visits > max_visits_per_node * nodes.size { return false }
@@ -170,46 +216,98 @@ simd fn Race.settle(edit self, graph: Graph, goal: Goal) -> Bool {
       :best_lane(node) => [@lanes.best_time(times[node]); lane_count]
     }
 
+    spec earlier = times
     rounds.visit(nodes, (from, node) => {
-      invariant every lane in 0..lane_count { times[@start][lane] == 0 }
+      invariant are_no_later(times, earlier)
       invariant if is_sound { are_real(times, graph, @lanes, @start) }
-
-      here =
-        row(lane => if times[from][lane] < to_beat[lane] { times[from][lane] } else { no_limit })
-      for lane in 0..lane_count { latest[lane] = max(latest[lane], here[lane] +% 1) }
-
-      var is_improved = [false; slot_count]
-      for slot in 0..slot_count {
-        invariant every lane in 0..lane_count { times[@start][lane] == 0 }
-        invariant if is_sound { are_real(times, graph, @lanes, @start) }
-
-        there = times[node.to[slot]]
-        offered = row(lane => {
-          time = here[lane].saturating_add(node.seconds[slot])
-          if admits(node.gates[slot], needs[lane], barred) { time } else { no_limit }
-        })
-
-        prove every lane in 0..lane_count {
-          if is_sound and offered[lane] < there[lane] {
-            is_real(offered[lane], graph, @lanes, @start, node.to[slot], lane)
-          }
-        } by {
-          slot_is_true(graph, from, slot)
-          if is_span(needs[lane]) {
-            way_leaves_by(graph, @start, from, slot, needs[lane], here[lane])
-          }
+      invariant if is_ready {
+        every at in 0..nodes.size {
+          rounds.is_due(at) or is_done(times, nodes, @lanes, barred, to_beat, latest, at)
         }
-
-        is_improved[slot] = bitmask_x16(lane => offered[lane] < there[lane]) != 0
-        times[node.to[slot]] = row(lane => min(offered[lane], there[lane]))
       }
 
+      spec before = times
+      is_improved = relax(edit times, edit latest, from, node, needs, barred, to_beat)
+      proof if is_sound { relaxing_is_real(times, before, graph, @lanes, @start, from) }
       is_improved
     })
+
+    prove is_at_most(@lanes.to_beat(times, goal), to_beat)
   }
+
+  spec ended = self
+  proof unfold ended.is_settled(graph, @lanes.to_beat(times, goal))
 
   // A sum that saturated would have been taken for a shut canal.
   latest.all(time => Int(time) + graph.longest_canal <= no_limit)
+}
+
+// Offers a node's times to its neighbors, and returns which of them it has improved on.
+inline fn relax(
+  edit times: [Row],
+  edit latest: Row,
+  from: u32,
+  node: Node,
+  needs: Row,
+  barred: Gate,
+  to_beat: Row,
+) -> [Bool; slot_count] {
+  claim from < times.size and times[from] == (old times)[from]
+  claim are_no_later(times, old times) and are_offers(times, old times, from, node, needs, barred)
+  claim every at in 0..times.size {
+    times[at] == (old times)[at]
+      or any slot in 0..slot_count { result[slot] and node.to[slot] == at }
+  }
+
+  claim is_at_most(old latest, latest) and every lane in 0..lane_count {
+    if times[from][lane] < to_beat[lane] {
+      times[from][lane] < latest[lane]
+        and is_relaxed(times, node, needs[lane], barred, lane, from, slot_count)
+    }
+  }
+
+  here = row(lane => if times[from][lane] < to_beat[lane] { times[from][lane] } else { no_limit })
+  for lane in 0..lane_count { latest[lane] = max(latest[lane], here[lane] +% 1) }
+
+  var is_improved = [false; slot_count]
+  for slot in 0..slot_count {
+    invariant times[from] == (old times)[from]
+    invariant are_no_later(times, old times)
+      and are_offers(times, old times, from, node, needs, barred)
+    invariant every at in 0..times.size {
+      times[at] == (old times)[at]
+        or any done in 0..slot { is_improved[done] and node.to[done] == at }
+    }
+
+    invariant every lane in 0..lane_count {
+      if times[from][lane] < to_beat[lane] {
+        is_relaxed(times, node, needs[lane], barred, lane, from, slot)
+      }
+    }
+
+    there = times[node.to[slot]]
+    offered = row(lane => {
+      time = here[lane].saturating_add(node.seconds[slot])
+      if admits(node.gates[slot], needs[lane], barred) { time } else { no_limit }
+    })
+
+    is_improved[slot] = bitmask_x16(lane => offered[lane] < there[lane]) != 0
+    prove every lane in 0..lane_count {
+      if offered[lane] < there[lane] { is_improved[slot] }
+    }
+
+    spec before = times
+    times[node.to[slot]] = row(lane => min(offered[lane], there[lane]))
+    prove is_improved[slot] or times[node.to[slot]] == before[node.to[slot]]
+    prove are_no_later(times, before) and times[from] == before[from]
+    prove every lane in 0..lane_count {
+      if times[from][lane] < to_beat[lane] and admits(node.gates[slot], needs[lane], barred) {
+        times[node.to[slot]][lane] <= times[from][lane] + node.seconds[slot]
+      }
+    }
+  }
+
+  is_improved
 }
 
 // Returns the first of the lanes that got to a node soonest, if any did.

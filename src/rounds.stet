@@ -19,29 +19,78 @@ pub type Rounds {
   newcomer_count: Size = 0,
   improved: List<u32> = [],
   is_catching_up: Bool = false,
+
+  // For proofs: whether each node has been improved on since its last visit.
+  due: ProofOnly<List<Bool>>,
+}
+
+pub spec fn Rounds.is_due(self, node: Int) -> Bool { 0 <= node < @due.size and @due[node] }
+
+// Whether every node that's due is in this round or among the newcomers, and there's a round if
+// there are any.
+pub spec fn Rounds.forgets_none(self, node_count: Int) -> Bool {
+  @marks.size == node_count
+    and @due.size == node_count
+    and (@size > 0 or @newcomer_count == 0)
+    and every node, mark in @marks {
+      mark <= waiting
+        and if @due[node] or mark == waiting {
+          is_in(@current, 0, @size, node) or is_in(@newcomers, 0, @newcomer_count, node)
+        }
+    }
+}
+
+spec fn is_in(room: [u32], start: Int, end: Int, node: Int) -> Bool {
+  any at in max(start, 0)..min(end, room.size) { room[at] == node }
 }
 
 pub fn Rounds.new(node_count: Size, start: u32) -> Rounds {
-  Rounds { marks: List.filled(node_count, unseen), current: [start] }
+  claim result.forgets_none(node_count) and (start >= node_count or result.is_due(start))
+
+  Rounds {
+    marks: List.filled(node_count, unseen),
+    current: [start],
+    due: proof_only(range_list(0, node_count).map(node => node == start)),
+  }
 }
 
 // Visits this round's nodes, and gathers the next round's. `relax` says which of a node's neighbors
 // it has improved on.
 pub inline fn Rounds.visit(edit self, nodes: [Node], relax: fn(u32, Node) -> [Bool; slot_count]) {
+  proved require @forgets_none(nodes.size)
+
+  claim @forgets_none(nodes.size)
+
   room = @newcomer_count + slot_count * @size
   if room > @improved.size { @grow_to(max(2 * room, 256)) }
 
   edit marks = @marks[..nodes.size]
   edit improved = @improved[..]
   var improved_count: Size = 0
-  for from in @current[..@size] {
+  for done, from in @current[..@size] {
+    invariant @due.size == nodes.size and every node, mark in marks {
+      is_queued = is_in(@current, done, @size, node) or is_in(@newcomers, 0, @newcomer_count, node)
+      mark <= waiting
+        and (mark != waiting or is_queued)
+        and (not @due[node] or is_queued or is_in(improved, 0, improved_count, node))
+    }
+
     marks[from] = visited
     is_improved = relax(from, nodes[from])
+    @due = proof_only(after_visit(@due, from, nodes[from], is_improved))
+    spec earlier = improved
     edit places = improved[improved_count..improved_count + slot_count]
     var kept = 0
     for slot in 0..slot_count {
       places[kept] = nodes[from].to[slot]
       kept += Int(is_improved[slot])
+    }
+
+    prove every at in 0..improved_count { improved[at] == earlier[at] }
+    prove every slot in 0..slot_count {
+      if is_improved[slot] {
+        is_in(improved, 0, improved_count + kept, nodes[from].to[slot])
+      }
     }
 
     improved_count += kept
@@ -50,7 +99,14 @@ pub inline fn Rounds.visit(edit self, nodes: [Node], relax: fn(u32, Node) -> [Bo
   edit current = @current[..]
   edit newcomers = @newcomers[..]
   var size: Size = 0, newcomer_count = @newcomer_count
-  for node in improved[..improved_count] {
+  for done, node in improved[..improved_count] {
+    invariant every at, mark in marks {
+      is_queued = is_in(current, 0, size, at) or is_in(newcomers, 0, newcomer_count, at)
+      mark <= waiting
+        and (mark != waiting or is_queued)
+        and (not @due[at] or is_queued or is_in(improved, done, improved_count, at))
+    }
+
     // With several planners in use, a large graph is seldom still in the cache.
     nodes.prefetch(node)
     mark = replace(edit marks[node], waiting)
@@ -62,11 +118,29 @@ pub inline fn Rounds.visit(edit self, nodes: [Node], relax: fn(u32, Node) -> [Bo
 
   @is_catching_up = size > 0 and not @is_catching_up
   if not @is_catching_up {
+    spec earlier = current
     current[size..size + newcomer_count].copy_from(newcomers[..newcomer_count])
+    prove every at in 0..size { current[at] == earlier[at] }
+    prove every at in 0..newcomer_count { current[size + at] == newcomers[at] }
     size += replace(edit newcomer_count, 0)
   }
 
   (@size, @newcomer_count) = (size, newcomer_count)
+}
+
+spec fn after_visit(due: [Bool], from: u32, node: Node, is_improved: [Bool; slot_count]) -> [Bool] {
+  opaque
+
+  claim result.size == due.size and every at in 0..due.size {
+    result[at]
+      == ((due[at] and at != from)
+        or any slot in 0..slot_count { is_improved[slot] and node.to[slot] == at })
+  }
+
+  range_list(0, due.size).map(at => {
+    (due[at] and at != from)
+      or any slot in 0..slot_count { is_improved[slot] and node.to[slot] == at }
+  })
 }
 
 fn Rounds.grow_to(edit self, room: Size) {

@@ -15,6 +15,9 @@ spec fn Graph.is_wired(self) -> Bool {
   @is_sized()
     and (every node in 0..@chart.junction_count { Int(@owners[node]) == node })
     and (every node in @chart.junction_count..@owners.size { @is_spare(node) })
+    and (every node in @nodes {
+      every seconds in node.seconds { seconds <= @longest_canal }
+    })
     and (every id in 0..@ends.size { @is_laid(id) })
     and every node in 0..@nodes.size {
       every index in 0..slot_count { @is_accounted_for(node, index) }

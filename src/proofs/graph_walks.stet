@@ -195,6 +195,7 @@ pub proof fn slot_is_true(graph: Graph, node: Int, index: Int) {
 
   spec here = graph.nodes[node]
   claim is_span(here.gates[index] & ~shut) and here.to[index] < graph.nodes.size
+  claim here.seconds[index] <= graph.longest_canal
   claim here.gates[index] == shut
     or here.seconds[index] == min(graph.seconds_in(node, index), too_long)
 
