@@ -16,6 +16,21 @@ pub spec fn Planner.are_safe(
   }
 }
 
+pub spec fn Planner.are_soonest(
+  self,
+  arrivals: [Arrival],
+  tides: TideTable,
+  departure: Moment,
+) -> Bool {
+  every landing in @network.landings {
+    every time: Moment {
+      if @can_arrive(landing.junction, tides, departure, time) {
+        any arrival in arrivals { arrival.landing == landing and arrival.time <= time }
+      }
+    }
+  }
+}
+
 // Returns each landing to which `route` offers one at this departure, soonest first. That leaves
 // out any that the boat couldn't get to before the table ends.
 pub fn Planner.arrivals(self, tides: TideTable, departure: Moment) -> List<Arrival>
@@ -23,12 +38,17 @@ pub fn Planner.arrivals(self, tides: TideTable, departure: Moment) -> List<Arriv
   // There's a safe trip to each of them, which arrives at just that time.
   claim if succeeds { @are_safe(result, tides, departure) }
 
+  // No landing that has a safe trip is left out, and none has a quicker one.
+  claim if succeeds { @are_soonest(result, tides, departure) }
+
   @raced_arrivals(tides, departure) else @searched_arrivals(tides, departure)
 }
 
 // Returns none if it has to be left to a search, which also knows how to fail.
 simd fn Planner.raced_arrivals(self, tides: TideTable, departure: Moment) -> List<Arrival>? {
-  claim if result is some(arrivals) { @are_safe(arrivals, tides, departure) }
+  claim if result is some(arrivals) {
+    @are_safe(arrivals, tides, departure) and @are_soonest(arrivals, tides, departure)
+  }
 
   if not @can_race(tides, departure) { return none }
 
@@ -37,68 +57,147 @@ simd fn Planner.raced_arrivals(self, tides: TideTable, departure: Moment) -> Lis
   found.reserve(left.size)
 
   var shortest = 0, longest = @graph.crossing_time
+  prove every position in 0..left.size { left[position] == position and is_listed(left, position) }
   while not left.is_empty() {
     invariant every key in found { @is_arrival_key(key, tides, departure) }
+    invariant @are_beyond(left, tides, departure, shortest)
+    invariant every position in 0..@network.landings.size {
+      @is_keyed(found, position, tides, departure) or is_listed(left, position)
+    }
 
     var lanes = stages(tides, @scale, departure, shortest, longest, all_levels)
-    if lanes.count == 0 { break }
+    if lanes.count == 0 {
+      prove every position in 0..@network.landings.size {
+        @is_keyed(found, position, tides, departure)
+      } by {
+        if is_listed(left, position) {
+          table_ends_first(self, @network.landings[position].junction, tides, departure, shortest)
+        }
+      }
+
+      break
+    }
 
     spec staged = lanes
 
     // The last lane runs on, to show which landings may yet be reached in a later stage.
     (limits, last) = (lanes.limits, lanes.count - 1)
     lanes.limits[last] = no_limit
-    times = (try Race.run(@graph, lanes, u32(@origin), :everywhere)).times
+    race = try Race.run(@graph, lanes, u32(@origin), :everywhere)
 
+    spec least = shortest
     (shortest, longest) = (no_limit, 0)
-    left.retain(position => {
+    waiting = left.take()
+    for done, position in waiting {
       invariant every key in found { @is_arrival_key(key, tides, departure) }
-
-      row = times[Int(@network.landings[position].junction)]
-      in_time = bitmask_x16(lane => row[lane] < limits[lane])
-      if in_time != 0 {
-        spec (lane, junction) = (in_time.trailing_zeros(), @network.landings[position].junction)
-        prove row[lane] < limits[lane] and is_stage(staged, lane, tides, @scale, departure)
-        prove is_real(row[lane], @graph, lanes, u32(@origin), Int(junction), lane)
-        proof graph_way_is_real(self, junction, lanes.needs[lane], row[lane])
-        proof way_is_safe(self, junction, tides, departure, levels_in(lanes.needs[lane]), row[lane])
-        found.push((u64(row[in_time.trailing_zeros()]) << 32) | position)
+      invariant @are_beyond(left, tides, departure, shortest)
+      invariant every other in 0..@network.landings.size {
+        @is_keyed(found, other, tides, departure)
+          or is_listed(left, other)
+          or is_listed(waiting[done..], other)
       }
 
-      if in_time != 0 or row[last] == no_limit { return false }
+      junction = @network.landings[position].junction
+      row = race.times[Int(junction)]
+      in_time = bitmask_x16(lane => row[lane] < limits[lane])
+      spec earlier = found
+      if in_time != 0 {
+        first = in_time.trailing_zeros()
+        prove row[first] < limits[first] and every lane in 0..first { row[lane] >= limits[lane] }
+        proof first_in_time_is_bound(self, junction, tides, departure, staged, race, least, first)
+        proof lane_is_safe(self, junction, tides, departure, staged, race, first)
+        found.push((u64(row[first]) << 32) | position)
+        prove u32.wrap(found[earlier.size]) == position and found[earlier.size] >> 32 == row[first]
+        prove every at, key in earlier { found[at] == key }
+        continue
+      }
+
+      proof first_in_time_is_bound(self, junction, tides, departure, staged, race, least, last)
+      if row[last] == no_limit { continue }
       (shortest, longest) = (min(shortest, row[last]), max(longest, 2 * Int(row[last])))
-      true
-    })
+      left.push(position)
+    }
   }
 
   sort_u64s(edit found)
-  found.map(key => Arrival {
+  arrivals = found.map(key => Arrival {
     landing: @network.landings[u32.wrap(key)],
     time: departure + Duration.from_seconds(Int(key >> 32)),
   })
+
+  proof keys_are_soonest(self, found, arrivals, tides, departure)
+  arrivals
 }
 
 fn Planner.searched_arrivals(self, tides: TideTable, departure: Moment) -> List<Arrival>
     fails PlanError {
-  claim if succeeds { @are_safe(result, tides, departure) }
+  claim if succeeds {
+    @are_safe(result, tides, departure) and @are_soonest(result, tides, departure)
+  }
 
   // For each node that's a landing and hasn't been reached, its position among the landings.
-  var unreached = List<Size?>.filled(@graph.nodes.size, none)
+  var pending = List<Size?>.filled(@graph.nodes.size, none)
   for position, landing in @network.landings {
-    invariant @are_positions(unreached)
+    invariant @are_positions(pending)
+    invariant every earlier in 0..position {
+      Int(@network.landings[earlier].junction) < pending.size
+        and pending[Int(@network.landings[earlier].junction)] == earlier
+    }
 
-    unreached[Int(landing.junction)] = position
+    pending[Int(landing.junction)] = position
   }
 
   var arrivals = List<Arrival>(), needed = @levels_during(tides, departure, 0)
   var search = Search.new(@graph, u32(@origin), span_of(needed))
-  while search.next(@graph, @network) is some((junction, seconds)) {
-    invariant @are_positions(unreached) and @are_safe(arrivals, tides, departure)
+  spec var least = 0
+  prove every landing in @network.landings {
+    @takes_at_least(landing.junction, tides, departure, 0)
+  } by {
+    bound_falls(self, landing.junction, tides, departure, 0, 0)
+  }
+
+  loop {
+    invariant @are_positions(pending)
+      and @are_safe(arrivals, tides, departure)
+      and pending.size == @graph.nodes.size
     invariant needed != 0
       and is_unbroken(needed)
       and search.is_right(@graph, u32(@origin), span_of(needed))
+    invariant tides.meets(@scale, span_of(needed), departure, least)
+    invariant every landing in @network.landings {
+      if pending[Int(landing.junction)] is none {
+        @is_answered(arrivals, landing, tides, departure)
+      } else {
+        search.is_ahead(Int(landing.junction))
+          and @takes_at_least(landing.junction, tides, departure, least)
+      }
+    }
 
-    position = unreached[junction] else continue
+    nearest = search.next(@graph, @network)
+    spec bound = if nearest is some((_, time)) { time } else { unreached }
+    prove every landing in @network.landings {
+      if pending[Int(landing.junction)] is not none {
+        @takes_at_least(landing.junction, tides, departure, bound)
+      }
+    } by {
+      bound_rises(self, landing.junction, tides, departure, least, span_of(needed), bound)
+    }
+
+    prove every landing in @network.landings {
+      every time: Moment {
+        if pending[Int(landing.junction)] is not none
+            and @can_arrive(landing.junction, tides, departure, time) {
+          bound < forever
+            and time >= departure + Duration.from_seconds(bound)
+            and not is_beyond(tides, @scale, departure, bound)
+        }
+      }
+    } by {
+      none_is_sooner(self, landing.junction, tides, departure, bound)
+    }
+
+    (junction, seconds) = nearest else break
+    position = pending[junction] else continue
     met = @levels_during(tides, departure, seconds) catch :arrival_not_forecast { break }
     if has_all(needed, met) {
       prove tides.stays_in(@scale, needed, departure, seconds) by {
@@ -107,12 +206,13 @@ fn Planner.searched_arrivals(self, tides: TideTable, departure: Moment) -> List<
 
       proof graph_way_is_real(self, JunctionId(junction), span_of(needed), seconds)
       proof way_is_safe(self, JunctionId(junction), tides, departure, needed, seconds)
-      unreached[junction] = none
+      pending[junction] = none
       time = departure + Duration.from_seconds(seconds)
       arrivals.push(Arrival { landing: @network.landings[position], time })
     } else {
       // Every landing that's left is at least this far, so a trip to it meets these levels too.
       needed = met
+      spec least = seconds
       search = Search.new(@graph, u32(@origin), span_of(needed))
     }
   }

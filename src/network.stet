@@ -40,6 +40,9 @@ pub type Network {
     Int(canal.from) < @junction_count and Int(canal.to) < @junction_count
   }
   claim every landing in @landings { Int(landing.junction) < @junction_count }
+  claim every j, landing in @landings {
+    every i in 0..j { @landings[i].junction < landing.junction }
+  }
 
 pub type NetworkError = unknown_junction(JunctionId) | repeated_landing(Text)
 

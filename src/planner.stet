@@ -1,11 +1,15 @@
 // Answers a dispatcher's questions about one boat that's lying at one junction.
 
-part arrivals, routes, windows, proofs/planner
+part arrivals, routes, windows, proofs/planner, proofs/quickest
 
 import masks { bitmask_x16 }
 import sorted/numbers { sort_u64s }
 import ./boat { Boat }
-import ./gate { Span, any_level, is_span, levels_in, no_entry, no_exit, span_of }
+import ./enquiry { Enquiry, bound_applies }
+import ./gate {
+  Span, any_level, contains, has_its_levels, high_of, low_of, is_span, levels_in, no_entry, no_exit,
+  span_of,
+}
 import ./graph { Graph, Slot, graph_is_mirrored, walk_is_way, walk_takes_canal }
 import ./legs { Leg, Trip, joins, place_after, seconds_along }
 import ./levels {
@@ -13,13 +17,15 @@ import ./levels {
   overlap_is_unbroken,
 }
 import ./network { CanalId, JunctionId, Landing, Network }
-import ./race { Lanes, Race, are_real, is_real, lane_count, no_limit }
+import ./race {
+  Lane, Lanes, Race, lane_is_bound, times_are_limited, are_real, is_real, lane_count, no_limit,
+}
 import ./reach { Reach, closing_only_loses, words_are_exact }
 import ./schedule { Schedule, Window, can_leave, more_ways_do_no_harm }
-import ./search { Search }
-import ./stages { is_stage, stages }
+import ./search { Search, unreached }
+import ./stages { are_needed, is_stage, stage_is_bound, stages }
 import ./survey { KnownWay, Survey, forever }
-import ./tides { TideTable }
+import ./tides { TideTable, longer_trip_meets_more }
 import ./walks { leads, leads_to_itself }
 
 pub type Planner {

@@ -94,6 +94,8 @@ fn openness(node: Node) -> Int {
 pub inline fn Reach.levels_at(self, node: u32) -> Levels {
   claim every level: Level { has_level(result, level) == @has(level, node) }
 
+  claim result == @word_at(node) by { unfold @word_at(node) }
+
   words = @words[node]
   ((words.core | words.fringe) & @joined) | words.pocket
 }

@@ -140,7 +140,19 @@ fn Planner.levels_during(self, tides: TideTable, departure: Moment, seconds: Int
     }
   }
 
-  claim if succeeds { is_unbroken(result) }
+  claim if succeeds {
+    is_unbroken(result) and tides.meets(@scale, span_of(result), departure, seconds)
+  } by {
+    unfold tides.meets(@scale, span_of(result), departure, seconds)
+  }
+
+  claim if fails { is_beyond(tides, @scale, departure, seconds) } by {
+    prove every longer: Int {
+      if longer >= seconds { not tides.stays_in(@scale, all_levels, departure, longer) }
+    } by {
+      unfold tides.stays_in(@scale, all_levels, departure, longer)
+    }
+  }
 
   if not tides.start() <= departure <= tides.end() { fail :departure_not_forecast }
   if seconds > (tides.end() - departure).seconds() { fail :arrival_not_forecast }
@@ -150,6 +162,15 @@ fn Planner.levels_during(self, tides: TideTable, departure: Moment, seconds: Int
 
 fn Planner.levels_between(self, low: Height, high: Height) -> Levels fails PlanError {
   require low <= high
+
+  claim if succeeds {
+    result != 0
+      and low <= @scale.band(low_of(span_of(result))).high
+      and high >= @scale.band(high_of(span_of(result))).low
+  } by {
+    has_its_levels(span_of(result))
+    prove has_level(result, low_of(span_of(result))) and has_level(result, high_of(span_of(result)))
+  }
 
   if low < @scale.lowest { fail :off_scale(low) }
   if high > @scale.highest() { fail :off_scale(high) }

@@ -90,6 +90,26 @@ pub spec fn TideTable.stays_in(
     }
 }
 
+// Whether a trip of so many seconds is forecast to meet water that's as low as the span's lowest
+// level, and as high as its highest.
+pub spec fn TideTable.meets(
+  self,
+  scale: Scale,
+  span: Span,
+  departure: Moment,
+  seconds: Int,
+) -> Bool {
+  opaque
+
+  arrival = departure + Duration.from_seconds(seconds.clamp(0, 1 << 41))
+  (any low: Height {
+    @forecasts(departure, arrival, low) and low <= scale.band(low_of(span)).high
+  })
+    and any high: Height {
+      @forecasts(departure, arrival, high) and high >= scale.band(high_of(span)).low
+    }
+}
+
 // Returns the lowest and the highest water that's forecast from `from` to `to`.
 pub fn TideTable.extremes_during(self, from: Moment, to: Moment) -> (Height, Height) {
   require @start() <= from <= to <= @end()
@@ -99,11 +119,15 @@ pub fn TideTable.extremes_during(self, from: Moment, to: Moment) -> (Height, Hei
     if @forecasts(from, to, water) { result.0 <= water <= result.1 }
   }
 
+  claim @forecasts(from, to, result.0) and @forecasts(from, to, result.1)
+
   first = @index_at(from)
   var index = first
   var low = @readings[index].height, high = low
   while @readings[index].time < to {
     invariant every i in first..=index { low <= @readings[i].height <= high }
+
+    invariant @forecasts(from, to, low) and @forecasts(from, to, high)
 
     index += 1
     low = min(low, @readings[index].height)
@@ -154,4 +178,61 @@ pub proof fn stays_between_readings(
   }
 
   unfold tides.stays_in(scale, levels_in(span), departure, seconds)
+}
+
+// Whether the readings from `first` to `last` go as low as the span's lowest level, and as high as
+// its highest.
+pub spec fn TideTable.go_across(self, scale: Scale, span: Span, first: Int, last: Int) -> Bool {
+  0 <= first <= last < @readings.size
+    and (any index in first..=last { @readings[index].height <= scale.band(low_of(span)).high })
+    and any index in first..=last { @readings[index].height >= scale.band(high_of(span)).low }
+}
+
+// A trip meets each reading from the last one before it leaves to the first one after it arrives.
+pub proof fn meets_readings(
+  tides: TideTable,
+  scale: Scale,
+  span: Span,
+  first: Int,
+  last: Int,
+  departure: Moment,
+  seconds: Int,
+) {
+  spec arrival = departure.micros() + 1_000_000 * seconds
+
+  require tides.go_across(scale, span, first, last), seconds >= 0
+  require tides.start() <= departure, arrival <= tides.end().micros()
+  require first + 1 == tides.readings.size or departure < tides.readings[first + 1].time
+  require last == 0 or tides.readings[last - 1].time.micros() < arrival
+
+  claim tides.meets(scale, span, departure, seconds)
+
+  prove every index in first..=last {
+    tides.forecasts(
+      departure,
+      departure + Duration.from_seconds(seconds),
+      tides.readings[index].height,
+    )
+  } by {
+    prove index + 1 == tides.readings.size or departure < tides.readings[index + 1].time
+    prove index == 0 or tides.readings[index - 1].time.micros() < arrival
+  }
+
+  unfold tides.meets(scale, span, departure, seconds)
+}
+
+pub proof fn longer_trip_meets_more(
+  tides: TideTable,
+  scale: Scale,
+  span: Span,
+  departure: Moment,
+  seconds: Int,
+  longer: Int,
+) {
+  require tides.meets(scale, span, departure, seconds), seconds <= longer
+
+  claim tides.meets(scale, span, departure, longer)
+
+  unfold tides.meets(scale, span, departure, seconds)
+  unfold tides.meets(scale, span, departure, longer)
 }

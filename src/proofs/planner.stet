@@ -177,3 +177,30 @@ spec fn Planner.are_positions(self, positions: [Size?]) -> Bool {
     }
   }
 }
+
+// A lane that's in time for its stage has found a safe trip.
+proof fn lane_is_safe(
+  planner: Planner,
+  to: JunctionId,
+  tides: TideTable,
+  departure: Moment,
+  staged: Lanes,
+  race: Race,
+  lane: Lane,
+) {
+  require planner.network.has_junction(to),
+    Int(to) < race.times.size,
+    is_stage(staged, lane, tides, planner.scale, departure)
+  require are_real(race.times, planner.graph, race.lanes, u32(planner.origin)),
+    race.lanes.needs == staged.needs
+
+  spec time = race.times[Int(to)][lane]
+
+  require time < staged.limits[lane], staged.limits[lane] <= race.lanes.limits[lane]
+
+  claim planner.can_arrive(to, tides, departure, departure + Duration.from_seconds(time))
+
+  prove is_real(time, planner.graph, race.lanes, u32(planner.origin), Int(to), lane)
+  graph_way_is_real(planner, to, staged.needs[lane], time)
+  way_is_safe(planner, to, tides, departure, levels_in(staged.needs[lane]), time)
+}

@@ -286,3 +286,11 @@ proof fn guided_race_is_ready(
     }
   }
 }
+
+pub proof fn times_are_limited(race: Race, graph: Graph, to_beat: Row) {
+  require race.is_settled(graph, to_beat)
+
+  claim every row in race.times { is_at_most(row, race.lanes.limits) }
+
+  unfold race.is_settled(graph, to_beat)
+}

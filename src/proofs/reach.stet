@@ -436,3 +436,12 @@ pub proof fn words_are_exact(reach: Reach, nodes: [Node], origin: Int, level: Le
 spec fn is_among(some_nodes: [u32], node: Int) -> Bool {
   any other in some_nodes { other == node }
 }
+
+pub spec fn Reach.word_at(self, node: Int) -> Levels {
+  opaque
+
+  claim every level: Level { has_level(result, level) == @has(level, node) }
+
+  words = @words.get(node) else return 0
+  ((words.core | words.fringe) & @joined) | words.pocket
+}
