@@ -10,7 +10,7 @@ import ./gate {
   Span, any_level, contains, has_its_levels, high_of, low_of, is_span, levels_in, no_entry, no_exit,
   span_of,
 }
-import ./graph { Graph, Slot, graph_is_mirrored, walk_is_way, walk_takes_canal }
+import ./graph { Graph, Slot, bound_is_implied, graph_is_mirrored, walk_is_way, walk_takes_canal }
 import ./legs { Leg, Trip, joins, place_after, seconds_along }
 import ./levels {
   Band, Height, Level, Levels, Scale, all_levels, has_all, has_level, is_unbroken,
@@ -18,7 +18,8 @@ import ./levels {
 }
 import ./network { CanalId, JunctionId, Landing, Network }
 import ./race {
-  Lane, Lanes, Race, lane_is_bound, times_are_limited, are_real, is_real, lane_count, no_limit,
+  Lane, Lanes, Race, lane_is_bound, trace_takes_its_time, times_are_limited, are_real, is_real,
+  lane_count, no_limit,
 }
 import ./reach { Reach, closing_only_loses, words_are_exact }
 import ./schedule { Schedule, Window, can_leave, more_ways_do_no_harm }

@@ -9,7 +9,7 @@ part proofs/race, proofs/race_bounds
 import masks { bitmask_x16 }
 import cpu/simd512
 import ./gate {
-  Gate, Span, admits, contains, high_of, is_span, low_of, span, no_entry, no_exit, shut,
+  Gate, Span, admits, any_level, contains, high_of, is_span, low_of, span, no_entry, no_exit, shut,
 }
 import ./graph {
   Graph, Node, Slot, bound_is_implied, has_way_back, times_are_bounds, times_left_are_bounds,

@@ -90,13 +90,20 @@ pub fn Planner.route(self, destination: JunctionId, tides: TideTable, departure:
     }
   }
 
-  // A race usually proposes the right way at once. Otherwise the search goes a span at a time.
-  var proposal = @raced_legs(destination, tides, departure)
-  way = try @way_for_tide(tides, departure, needed => {
-    @measure(try (proposal.take() else @quickest_legs(destination, needed)), destination)
-  })
+  // If there's any safe trip, then it offers one, and none is quicker.
+  claim if succeeds and result is some(route) {
+    @is_safe_trip(route.legs, destination, tides, departure, route.arrival)
+  }
 
+  claim every time: Moment {
+    if @can_arrive(destination, tides, departure, time) {
+      succeeds and result is some(route) and route.arrival <= time
+    }
+  }
+
+  way = try @way_for_tide(destination, tides, departure)
   arrival = departure + Duration.from_seconds(way.seconds)
+  proof unfold tides.stays_in(@scale, way.levels, departure, way.seconds)
   Route { legs: way.legs, departure, arrival, levels: way.levels }
 }
 
@@ -104,19 +111,57 @@ pub fn Planner.route(self, destination: JunctionId, tides: TideTable, departure:
 // at. So this starts from the levels at departure, and widens them to those that the quickest way
 // would meet. No slower way could meet fewer, so none is missed. Each round adds at least one
 // level.
-//
-// It's inline so that the proof of `route` can see what its closure returns.
-inline fn Planner.way_for_tide(
-  self,
-  tides: TideTable,
-  departure: Moment,
-  quickest: fn(Levels) -> Way?,
-) -> Way? fails PlanError {
+fn Planner.way_for_tide(self, destination: JunctionId, tides: TideTable, departure: Moment) -> Way?
+    fails PlanError {
+  proved require @network.has_junction(destination)
+
+  claim if succeeds and result is some(found) {
+    @is_measured(found, destination)
+      and found.levels != 0
+      and tides.stays_in(@scale, found.levels, departure, found.seconds)
+  }
+
+  claim every time: Moment {
+    if @can_arrive(destination, tides, departure, time) {
+      succeeds
+        and result is some(found)
+        and departure + Duration.from_seconds(found.seconds) <= time
+    }
+  }
+
+  // A race usually proposes the right way at once. Otherwise the search goes a span at a time.
+  var proposal = @raced_legs(destination, tides, departure)
+  proof none_is_sooner(self, destination, tides, departure, 0)
   var needed = @levels_during(tides, departure, 0)
+  spec var least = 0
   loop {
-    way = try quickest(needed)
+    invariant needed != 0
+      and is_unbroken(needed)
+      and tides.meets(@scale, span_of(needed), departure, least)
+    invariant @takes_at_least(destination, tides, departure, least)
+    invariant if proposal is some(raced) {
+      @takes_at_least(destination, tides, departure, seconds_along(@network.canals, raced))
+    }
+
+    legs = proposal.take() else @quickest_legs(destination, needed)
+    spec bound = if legs is some(way_legs) {
+      seconds_along(@network.canals, way_legs)
+    } else {
+      forever
+    }
+
+    proof if not @takes_at_least(destination, tides, departure, bound) {
+      bound_rises(self, destination, tides, departure, least, span_of(needed), bound)
+    }
+
+    proof none_is_sooner(self, destination, tides, departure, bound)
+    way = @measure(try legs, destination)
     needed = @levels_during(tides, departure, way.seconds)
-    if has_all(way.levels, needed) { return way }
+    spec least = way.seconds
+    if has_all(way.levels, needed) {
+      proof unfold tides.stays_in(@scale, way.levels, departure, way.seconds)
+      return way
+    }
   }
 }
 
@@ -185,18 +230,28 @@ fn Planner.raced_legs(
   tides: TideTable,
   departure: Moment,
 ) -> List<Leg>? {
+  proved require @network.has_junction(destination)
+
+  claim if result is some(legs) {
+    @takes_at_least(destination, tides, departure, seconds_along(@network.canals, legs))
+  }
+
   if not @can_race(tides, departure) { return none }
   lanes = stages(tides, @scale, departure, 0, @graph.crossing_time, @levels_at(destination))
   if lanes.count == 0 { return none }
-  @winning_legs(
-    try Race.run(@graph, lanes, u32(@origin), :best_lane(u32(destination))),
-    destination,
-  )
+  race = try Race.run(@graph, lanes, u32(@origin), :best_lane(u32(destination)))
+  proof best_time_is_bound(self, destination, tides, departure, race)
+  @winning_legs(race, destination)
 }
 
 // Returns the quickest way that's passable at all the needed levels.
 fn Planner.quickest_legs(self, destination: JunctionId, needed: Levels) -> List<Leg>? {
   proved require @network.has_junction(destination)
+
+  proved require needed != 0 and is_unbroken(needed)
+
+  claim @is_quickest(result, destination, span_of(needed))
+    or (result is none and not has_all(@levels_at(destination), needed))
 
   // The spread rules out most hopeless trips with no search. It can't rule one in, since it may
   // have come by a different way at each level.
@@ -206,26 +261,58 @@ fn Planner.quickest_legs(self, destination: JunctionId, needed: Levels) -> List<
   lanes.add(span_of(needed), no_limit)
   race = Race.run(@graph, lanes, u32(@origin), :best_lane(u32(destination)))
     else return @searched_legs(destination, span_of(needed))
+  spec best = lanes.best_time(race.times[Int(destination)])
+  proof lane_is_bound(
+    race,
+    @graph,
+    [best; lane_count],
+    0,
+    Int(destination),
+    if best == no_limit { forever } else { best },
+  )
   @winning_legs(race, destination)
 }
 
 fn Planner.searched_legs(self, destination: JunctionId, needed: Span) -> List<Leg>? {
   proved require @network.has_junction(destination) and is_span(needed)
 
+  claim @is_quickest(result, destination, needed)
+
   var search = Search.new(@graph, u32(@origin), needed)
-  @legs_along(try search.steps_to(@graph, @network, u32(destination)), destination)
+  steps = search.steps_to(@graph, @network, u32(destination))
+  proof if steps is none {
+    bound_is_implied(@graph, Int(@origin), Int(destination), needed, unreached, needed, forever)
+  }
+
+  @legs_along(try steps, destination)
 }
 
 fn Planner.winning_legs(self, race: Race, destination: JunctionId) -> List<Leg>? {
+  proved require race.has_started() and race.lanes.are_spans() and race.barred == no_exit
+
+  spec best = race.lanes.best_time(race.times[Int(destination)])
+  claim Int(destination) < race.times.size
+    and if result is some(legs) {
+      best < no_limit and seconds_along(@network.canals, legs) == best
+    } else {
+      best == no_limit
+    }
+
   lane = try race.winner_at(u32(destination))
-  @legs_along(race.retrace(@graph, lane, u32(destination)), destination)
+  steps = race.retrace(@graph, lane, u32(destination))
+  proof trace_takes_its_time(race, @graph, lane, steps, u32(destination), steps.size)
+  @legs_along(steps, destination)
 }
 
 // The steps run back from the destination.
 fn Planner.legs_along(self, steps: [Slot], destination: JunctionId) -> List<Leg> {
+  claim seconds_along(@network.canals, result) == @graph.seconds_through(steps)
+
   var legs = List<Leg>(), to = destination
   legs.reserve(steps.size)
-  for step in steps {
+  for done, step in steps {
+    invariant seconds_along(@network.canals, legs) == @graph.seconds_through(steps[..done])
+
     id = @graph.canal_in(step) else continue
     legs.push(Leg { canal: id, to })
     canal = @network.canal(id)
@@ -238,7 +325,7 @@ fn Planner.legs_along(self, steps: [Slot], destination: JunctionId) -> List<Leg>
 
 // This goes back to the canals themselves, so a route's safety doesn't rest on the search.
 fn Planner.measure(self, take legs: List<Leg>, destination: JunctionId) -> Way {
-  claim @is_measured(result, destination)
+  claim @is_measured(result, destination) and result.legs == legs
 
   var seconds = 0, levels = all_levels, here = @origin
   for done, leg in legs {

@@ -127,14 +127,12 @@ proof fn none_is_sooner(
   departure: Moment,
   bound: Int,
 ) {
-  require planner.network.has_junction(to),
-    planner.takes_at_least(to, tides, departure, bound),
-    0 <= bound <= unreached
+  require planner.network.has_junction(to), planner.takes_at_least(to, tides, departure, bound)
 
   claim every arrival: Moment {
     if planner.can_arrive(to, tides, departure, arrival) {
       bound < forever
-        and arrival >= departure + Duration.from_seconds(bound)
+        and arrival >= departure + Duration.from_seconds(max(bound, 0))
         and not is_beyond(tides, planner.scale, departure, bound)
     }
   } by {
@@ -342,4 +340,49 @@ proof fn first_in_time_is_bound(
 
   lane_is_bound(race, planner.graph, race.lanes.limits, lane, Int(to), bound)
   stage_is_bound(enquiry, departure, staged, shortest, lane, bound)
+}
+
+// Whether no way for the span is quicker than these legs, or there's none at all if there are no
+// legs.
+spec fn Planner.is_quickest(self, legs: [Leg]?, to: JunctionId, needed: Span) -> Bool {
+  bound = if legs is some(found) { seconds_along(@network.canals, found) } else { forever }
+  @graph.takes_at_least(Int(@origin), Int(to), needed, bound)
+}
+
+// No trip is quicker than the best of the lanes that are in time for their stages.
+proof fn best_time_is_bound(
+  planner: Planner,
+  to: JunctionId,
+  tides: TideTable,
+  departure: Moment,
+  race: Race,
+) {
+  require are_needed(race.lanes, tides, planner.scale, departure, 0), Int(to) < race.times.size
+  require race.barred == no_exit, race.start == u32(planner.origin)
+
+  spec best = race.lanes.best_time(race.times[Int(to)])
+
+  require race.is_settled(planner.graph, [best; lane_count])
+
+  claim best == no_limit or planner.takes_at_least(to, tides, departure, best)
+
+  (enquiry, lanes) = (planner.enquiry(to, tides), race.lanes)
+  prove every lane in 0..lane_count {
+    enquiry.is_bound(lanes.needs[lane], min(best, lanes.limits[lane]))
+  } by {
+    lane_is_bound(
+      race,
+      planner.graph,
+      [best; lane_count],
+      lane,
+      Int(to),
+      min(best, lanes.limits[lane]),
+    )
+  }
+
+  prove every lane in 0..lane_count {
+    if best < lanes.limits[lane] { enquiry.takes_at_least(departure, best) }
+  } by {
+    stage_is_bound(enquiry, departure, lanes, 0, lane, best)
+  }
 }

@@ -167,3 +167,29 @@ proof fn trace_is_way(race: Race, graph: Graph, lane: Lane, steps: [Slot], goal:
     trace_leads_in(race, graph, lane, steps, goal, span, steps.size)
   }
 }
+
+pub proof fn trace_takes_its_time(
+  race: Race,
+  graph: Graph,
+  lane: Lane,
+  steps: [Slot],
+  goal: u32,
+  done: Int,
+) {
+  require graph.is_faithful(),
+    race.has_started(),
+    race.barred == no_exit,
+    is_span(race.lanes.needs[lane])
+  require goal < race.times.size, race.times[goal][lane] < no_limit
+  require race.is_trace(graph.nodes, lane, steps, goal, race.start), 0 <= done <= steps.size
+  decreases done
+
+  spec at = node_after(graph.nodes, steps, goal, done)
+  claim at < race.times.size
+    and graph.seconds_through(steps[..done]) == race.times[goal][lane] - race.times[at][lane]
+
+  if done > 0 {
+    trace_takes_its_time(race, graph, lane, steps, goal, done - 1)
+    step_is_true(race, graph, lane, steps, goal, any_level, done - 1)
+  }
+}
