@@ -144,3 +144,10 @@ pub proof fn same_levels(a: Levels, b: Levels) {
 pub proof fn overlap_is_unbroken(a: Levels, b: Levels) {
   claim if is_unbroken(a) and is_unbroken(b) { is_unbroken(a & b) } by bits
 }
+
+pub proof fn lowest_is_first(word: u64) {
+  claim word == 0 or (word.trailing_zeros() < 64 and has_level(word, word.trailing_zeros())) by bits
+  claim every bit in 0..64 {
+    if has_level(word, bit) { word.trailing_zeros() <= bit }
+  } by bits
+}

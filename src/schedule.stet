@@ -3,14 +3,17 @@
 // A survey of a few spans settles most of them: a known way is open for long enough, or a bound
 // shows that none could be. The rest stay in doubt, and say which spans to look at next.
 
-part proofs/schedule
+part proofs/schedule, proofs/schedule_gaps
 
 import masks { bitmask_x64 }
-import ./gate { Span, any_level, high_of, is_span, levels_in, low_of, span, span_of }
-import ./levels { Level, Levels, Scale, has_level, level_count }
+import ./enquiry { Enquiry, bound_applies }
+import ./gate {
+  Span, any_level, has_its_levels, high_of, is_span, levels_in, low_of, span, span_of,
+}
+import ./levels { Level, Levels, Scale, has_level, level_count, lowest_is_first }
 import ./race { lane_count }
-import ./survey { KnownWay, Survey }
-import ./tides { Reading, TideTable, stays_between_readings }
+import ./survey { KnownWay, Survey, least_is_bound }
+import ./tides { Reading, TideTable, meets_readings, stays_between_readings }
 
 // The boat can leave at any moment from `first` to `last`, including both. The route may change
 // during a window, so ask for the one at the time that's chosen.
@@ -35,12 +38,23 @@ pub type Schedule {
 
   // In order of time. Departures that have been ruled out aren't in any.
   stretches: List<Stretch>,
+
+  // For proofs: the trips that it's about.
+  pub readonly enquiry: ProofOnly<Enquiry>,
 }
 
-pub simd fn Schedule.new(tides: TideTable, scale: Scale, reachable: Levels) -> Schedule {
+pub simd fn Schedule.new(
+  tides: TideTable,
+  scale: Scale,
+  reachable: Levels,
+  enquiry: ProofOnly<Enquiry>,
+) -> Schedule {
   proved require tides.is_on(scale)
+    and enquiry.tides == tides
+    and enquiry.scale == scale
+    and enquiry.usable == reachable
 
-  claim result.is_sound(tides, scale, [])
+  claim result.is_sound([]) and result.misses_none([]) and identical(result.enquiry, enquiry)
 
   var levels = List.filled(tides.readings.size + block_size, u8(level_count))
   reciprocal = scale.reciprocal()
@@ -51,12 +65,24 @@ pub simd fn Schedule.new(tides: TideTable, scale: Scale, reachable: Levels) -> S
   (low, high) = tides.extremes()
   met = reachable & scale.levels_touching(low, high)
   (first, last) = (tides.start().micros(), tides.end().micros())
-  Schedule {
+  schedule = Schedule {
     readings: tides.readings,
     levels,
     reachable: met,
     stretches: if met == 0 { [] } else { [Stretch { first, last, index: 0, is_certain: false }] },
+    enquiry,
   }
+
+  prove every departure: Moment {
+    every seconds: Int {
+      if enquiry.allows(departure, seconds) { met != 0 }
+    }
+  } by {
+    index = tides.index_at(departure)
+    if schedule.is_cut_off(index) { cut_off_is_not_met(schedule, index, departure, seconds) }
+  }
+
+  schedule
 }
 
 // Windows mostly end near the lowest and the highest reachable levels, where ways change the most.
@@ -80,39 +106,40 @@ pub fn Schedule.first_questions(self) -> List<Span> {
 
 // Settles what the survey can, and returns some spans that it has to know more about, or none if
 // nothing is left in doubt. It stops looking when there are enough to fill a race.
-pub simd fn Schedule.review(
-  edit self,
-  survey: Survey,
-  tides: ProofOnly<TideTable>,
-  scale: ProofOnly<Scale>,
-) -> List<Span> {
-  proved require @is_sound(tides, scale, survey.ways)
+pub simd fn Schedule.review(edit self, survey: Survey) -> List<Span> {
+  proved require @is_sound(survey.ways) and @misses_none([]) and survey.has_true_bounds(@enquiry)
 
-  claim @is_sound(tides, scale, survey.ways) and every needed in result { is_span(needed) }
+  claim @is_sound(survey.ways) and @misses_none([]) and identical(@enquiry, old @enquiry)
+  claim every needed in result { is_span(needed) }
 
   var questions = List<Span>()
   quickest = survey.at_least(any_level)
+  proof least_is_bound(survey, @enquiry, any_level, quickest)
   stretches = @stretches.take()
   @stretches.reserve(block_size + stretches.size)
-  for stretch in stretches {
-    invariant @is_sound(tides, scale, survey.ways) and every needed in questions { is_span(needed) }
+  for done, stretch in stretches {
+    invariant @is_sound(survey.ways) and every needed in questions { is_span(needed) }
+    invariant identical(@enquiry, old @enquiry) and @misses_none(stretches[done..])
 
     var rest = copy stretch, until = rest.index
     while rest.first <= rest.last and not rest.is_certain and questions.size < lane_count {
-      invariant @is_sound(tides, scale, survey.ways)
-        and every needed in questions { is_span(needed) }
-      invariant rest.first > rest.last or rest.is_sound(tides, scale, survey.ways)
+      invariant @is_sound(survey.ways) and every needed in questions { is_span(needed) }
+      invariant identical(@enquiry, old @enquiry) and @misses_none_but(rest, stretches[done + 1..])
+      invariant rest.first > rest.last or rest.is_sound(@enquiry, survey.ways)
+      invariant until == rest.index or @is_cut_off(until)
 
       // No trip can go on to `until`, the next reading at which the destination is cut off.
       if rest.index < until and rest.first + second * quickest <= @time(until - 1) {
-        @review_start(edit rest, until, survey, edit questions, tides, scale)
+        @review_start(edit rest, until, survey, edit questions)
       } else {
+        spec start = until
         (rest.index, until) = @next_reachable(until)
+        proof gap_is_ruled_out(self, rest.first, start, rest.index, quickest)
         rest.first = max(rest.first, @time(rest.index))
       }
     }
 
-    if rest.first <= rest.last { @add(rest) }
+    @add(rest)
   }
 
   questions
@@ -125,22 +152,29 @@ inline fn Schedule.review_start(
   until: Size,
   survey: Survey,
   edit questions: List<Span>,
-  tides: ProofOnly<TideTable>,
-  scale: ProofOnly<Scale>,
 ) {
-  proved require @is_sound(tides, scale, survey.ways)
-    and every needed in questions { is_span(needed) }
-  proved require rest.is_sound(tides, scale, survey.ways)
+  proved require @is_sound(survey.ways) and every needed in questions { is_span(needed) }
+  proved require rest.is_sound(@enquiry, survey.ways)
     and not rest.is_certain
     and rest.first <= rest.last
+  proved require rest.index < until and @is_cut_off(until) and survey.has_true_bounds(@enquiry)
 
-  claim @is_sound(tides, scale, survey.ways) and every needed in questions { is_span(needed) }
-  claim rest.first > rest.last or rest.is_sound(tides, scale, survey.ways)
+  claim @is_sound(survey.ways) and every needed in questions { is_span(needed) }
+  claim identical(@enquiry, old @enquiry) and @is_cut_off(until)
+  claim rest.first > rest.last or rest.is_sound(@enquiry, survey.ways)
+  claim every departure: Moment {
+    every seconds: Int {
+      if @enquiry.allows(departure, seconds)
+          and (is_in_any(old @stretches, departure) or (old rest).has(departure)) {
+        is_in_any(@stretches, departure) or rest.has(departure)
+      }
+    }
+  }
 
   if @least_needed(survey, rest.index, rest.first, until) is some(needed) {
     (last, arrival_index) = @last_departure(survey, rest.index)
     if last >= rest.first {
-      proof way_suits(self, tides, scale, survey.ways, rest.index, arrival_index, rest.first, last)
+      proof way_suits(self, survey.ways, rest.index, arrival_index, rest.first, last)
       @add(Stretch { ..rest, last: min(last, rest.last), is_certain: true })
       (rest.first, rest.index) = (last + 1, arrival_index)
       while @time(rest.index) > rest.first { rest.index -= 1 }
@@ -159,8 +193,20 @@ inline fn Schedule.review_start(
 // Returns the start and the end of the next run of readings that are no lower and no higher than
 // the reachable levels.
 inline fn Schedule.next_reachable(self, from: Size) -> (Size, Size) {
+  proved require @is_for_enquiry() and from <= @readings.size
+
+  claim from <= result.0 <= @readings.size and @is_cut_off(result.1)
+  claim every index in from..result.0 { @is_cut_off(index) }
+
   open = span_of(@reachable)
+  proof has_its_levels(open)
+  prove every level: Level {
+    if has_level(@reachable, level) { low_of(open) <= level <= high_of(open) }
+  }
+
+  prove @levels[@readings.size] == level_count and low_of(open) <= high_of(open)
   first = @find_reading(from, level => is_within(open, level) | (level == level_count))
+  prove first <= @readings.size
   (first, @find_reading(first, level => not is_within(open, level)))
 }
 
@@ -172,12 +218,31 @@ inline fn Schedule.least_needed(
   departure: Int,
   until: Size,
 ) -> Span? {
+  proved require @is_for_enquiry() and survey.has_true_bounds(@enquiry)
+  proved require index < until and @is_cut_off(until) and @micros_at(index) <= departure
+
+  claim if result is some(needed) {
+    is_span(needed)
+  } else {
+    @rules_out(departure, @micros_at(index + 1))
+  }
+
   deadline = @time(until - 1)
   var low: Level = 63, high: Level = 0
   for at in index..until {
+    invariant at < until and @all_get_to(departure, index, at)
+    invariant if at == index {
+      low == 63 and high == 0
+    } else {
+      @enquiry.tides.go_across(@enquiry.scale, span(low, high), index, at - 1)
+    }
+
     level: Level = @levels[at]
     (low, high) = (min(low, level), max(high, level))
-    soonest = departure + second * survey.at_least(span(low, high))
+    seconds = survey.at_least(span(low, high))
+    proof least_is_bound(survey, @enquiry, span(low, high), seconds)
+    proof trips_go_on(self, departure, index, at, until, span(low, high), seconds)
+    soonest = departure + second * seconds
     if (soonest > deadline) | (not has_level(@reachable, level)) { return none }
     if soonest <= @time(at) { return span(low, high) }
   }
@@ -212,6 +277,7 @@ inline fn Schedule.last_departure(self, survey: Survey, index: Size) -> (Int, Si
 
 inline fn Schedule.find_reading(self, from: Size, is_wanted: fn(u8) -> Bool) -> Size {
   claim from <= result < @levels.size
+    and is_wanted(@levels[result])
     and every index in from..result { not is_wanted(@levels[index]) }
 
   var at = from
@@ -221,12 +287,16 @@ inline fn Schedule.find_reading(self, from: Size, is_wanted: fn(u8) -> Bool) -> 
 
     block = @levels[at..at + block_size]
     wanted = bitmask_x64(k => is_wanted(block[k]))
+    proof lowest_is_first(wanted)
+    prove every k in 0..block_size { has_level(wanted, k) == is_wanted(@levels[at + k]) }
     if wanted != 0 { return at + wanted.trailing_zeros() }
     at += block_size
   }
 }
 
 inline fn is_within(open: Span, level: u8) -> Bool {
+  claim result == (low_of(open) <= level <= high_of(open))
+
   level -% u8(low_of(open)) <= u8(high_of(open) - low_of(open))
 }
 
@@ -236,6 +306,15 @@ inline fn Schedule.time(self, index: Size) -> Int {
 }
 
 inline fn Schedule.add(edit self, stretch: Stretch) {
+  proved require every earlier in @stretches { earlier.first <= earlier.last }
+
+  claim every departure: Moment {
+    if is_in_any(old @stretches, departure) or stretch.has(departure) {
+      is_in_any(@stretches, departure)
+    }
+  }
+
+  if stretch.first > stretch.last { return }
   if edit @stretches.last() is some(previous)
       and previous.last + 1 == stretch.first
       and previous.is_certain == stretch.is_certain {
@@ -246,6 +325,12 @@ inline fn Schedule.add(edit self, stretch: Stretch) {
 }
 
 pub fn Schedule.windows(self) -> List<Window> {
+  claim every departure: Moment {
+    if is_in_any(@stretches, departure) {
+      any window in result { window.first <= departure <= window.last }
+    }
+  }
+
   @stretches.map(stretch => {
     if not stretch.is_certain { panic("a review has to settle every departure first") }
     Window {

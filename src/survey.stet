@@ -1,7 +1,9 @@
 // What's been learned so far about the ways from one junction to another.
 
 import masks { bitmask_x32 }
-import ./gate { Span, any_level, contains }
+import ./enquiry { Enquiry }
+import ./gate { Span, any_level, contains, is_span }
+import ./graph { bound_is_implied }
 
 // More seconds than any tide table can cover.
 pub const forever = 1 << 41
@@ -19,6 +21,39 @@ pub type Survey {
   // The spans end with a block of `any_level`, so that they can be searched a block at a time.
   spans: List<Span>,
   bounds: List<Seconds>,
+}
+
+// Whether all of its bounds are true of the enquiry's ways.
+pub spec fn Survey.has_true_bounds(self, enquiry: Enquiry) -> Bool {
+  @spans.size >= @bounds.size
+    and every at, bound in @bounds { is_span(@spans[at]) and enquiry.is_bound(@spans[at], bound) }
+}
+
+pub proof fn least_is_bound(survey: Survey, enquiry: Enquiry, needed: Span, seconds: Int) {
+  require survey.has_true_bounds(enquiry), is_span(needed), survey.has_bound(needed, seconds)
+
+  claim enquiry.is_bound(needed, seconds)
+
+  prove every at, bound in survey.bounds {
+    if contains(needed, survey.spans[at]) { enquiry.is_bound(needed, bound) }
+  } by {
+    bound_is_implied(
+      enquiry.graph,
+      enquiry.from,
+      enquiry.to,
+      survey.spans[at],
+      bound,
+      needed,
+      bound,
+    )
+  }
+}
+
+// Whether it has noted this bound, for the needed span or one inside it.
+pub spec fn Survey.has_bound(self, needed: Span, seconds: Int) -> Bool {
+  any at, bound in @bounds {
+    at < @spans.size and contains(needed, @spans[at]) and bound == seconds
+  }
 }
 
 pub fn Survey.new() -> Survey {
@@ -40,6 +75,8 @@ pub fn Survey.add_bound(edit self, span: Span, seconds: Seconds) {
 
 // The quickest way for the needed levels takes from `at_least` to `at_most` seconds.
 pub simd fn Survey.at_least(self, needed: Span) -> Seconds {
+  claim @has_bound(needed, result)
+
   var at: Size = 0
   loop {
     block = @spans[at..at + block_size]

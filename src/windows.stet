@@ -29,35 +29,60 @@ pub fn Planner.departure_windows(self, destination: JunctionId, tides: TideTable
     }
   }
 
+  // And there's none from any other moment.
+  claim if succeeds {
+    every departure: Moment {
+      if @can_depart(destination, tides, departure) {
+        any window in result { window.first <= departure <= window.last }
+      }
+    }
+  }
+
+  claim succeeds == tides.is_on(@scale)
+
   // Any height in the table may matter, so they all need a level.
   (lowest, highest) = tides.extremes()
   _ = @levels_between(lowest, highest)
 
-  var schedule = Schedule.new(tides, @scale, @levels_at(destination)), survey = Survey.new()
+  enquiry: ProofOnly<Enquiry> = proof_only(@enquiry(destination, tides))
+  var schedule = Schedule.new(tides, @scale, @levels_at(destination), enquiry)
+  var survey = Survey.new()
   var method = Method.first_race
-  @investigate(schedule.first_questions(), destination, edit survey, edit method)
-  proof more_ways_do_no_harm(schedule, tides, @scale, [], survey.ways)
+  proof bound_is_implied(@graph, Int(@origin), Int(destination), any_level, 0, any_level, 0)
+  @investigate(schedule.first_questions(), destination, edit survey, edit method, proof_only(tides))
+  proof more_ways_do_no_harm(schedule, [], survey.ways)
   loop {
-    invariant schedule.is_sound(tides, @scale, survey.ways)
-      and @are_real_ways(survey.ways, destination)
+    invariant schedule.is_sound(survey.ways)
+      and schedule.misses_none([])
+      and identical(schedule.enquiry, enquiry)
+    invariant @is_true(survey, destination, tides) and @can_go_by(method, destination)
 
-    questions = schedule.review(survey, proof_only(tides), proof_only(@scale))
-    if questions.is_empty() {
-      prove every departure: Moment {
-        if can_leave(tides, @scale, survey.ways, departure.micros()) {
-          @can_depart(destination, tides, departure)
-        }
-      } by {
-        known_way_is_safe(self, survey.ways, destination, tides, departure)
-      }
-
-      return schedule.windows()
-    }
-
+    questions = schedule.review(survey)
+    if questions.is_empty() { break }
     spec known = survey.ways
-    @investigate(questions, destination, edit survey, edit method)
-    proof more_ways_do_no_harm(schedule, tides, @scale, known, survey.ways)
+    @investigate(questions, destination, edit survey, edit method, proof_only(tides))
+    proof more_ways_do_no_harm(schedule, known, survey.ways)
   }
+
+  prove every departure: Moment {
+    if can_leave(tides, @scale, survey.ways, departure.micros()) {
+      @can_depart(destination, tides, departure)
+    }
+  } by {
+    known_way_is_safe(self, survey.ways, destination, tides, departure)
+  }
+
+  prove every departure: Moment {
+    every arrival: Moment {
+      if @can_arrive(destination, tides, departure, arrival) {
+        enquiry.allows(departure, (arrival.micros() - departure.micros()) / 1_000_000)
+      }
+    }
+  } by {
+    safe_trip_is_allowed(self, destination, tides, departure, arrival)
+  }
+
+  schedule.windows()
 }
 
 // Has the survey learn the quickest way for each span.
@@ -67,36 +92,38 @@ fn Planner.investigate(
   destination: JunctionId,
   edit survey: Survey,
   edit method: Method,
+  tides: ProofOnly<TideTable>,
 ) {
-  proved require @network.has_junction(destination) and @are_real_ways(survey.ways, destination)
+  proved require @is_true(survey, destination, tides) and @can_go_by(method, destination)
   proved require every needed in questions { is_span(needed) }
 
-  claim @are_real_ways(survey.ways, destination) and (old survey.ways).is_prefix_of(survey.ways)
+  claim @is_true(survey, destination, tides) and (old survey.ways).is_prefix_of(survey.ways)
+  claim @can_go_by(method, destination)
 
   if questions.is_empty() { return }
 
   // A lane only has to beat the ways that are known.
   var lanes = Lanes {}
   for needed in questions {
-    invariant every span in lanes.needs { is_span(span) }
+    invariant lanes.are_spans()
 
     lanes.add(needed, u16(min(survey.at_most(needed), no_limit)))
   }
 
   (origin, goal) = (u32(@origin), u32(destination))
   if method is :first_race and Race.run(@graph, lanes, origin, :each_lane(goal)) is some(race) {
-    @learn_from_race(race, goal, edit survey, proof_only(destination))
+    @learn_from_race(race, goal, edit survey, proof_only(destination), tides)
     method = :guided_by(race)
   } else if method is :guided_by(guide) and guide.run_back(@graph, lanes, goal) is some(race) {
-    @learn_from_race(race, origin, edit survey, proof_only(destination))
+    @learn_from_race(race, origin, edit survey, proof_only(destination), tides)
   } else {
     // The first questions are only guesses, and aren't worth a search each.
     if method is not :first_race {
       for needed in questions {
-        invariant @are_real_ways(survey.ways, destination)
+        invariant @is_true(survey, destination, tides)
           and (old survey.ways).is_prefix_of(survey.ways)
 
-        @learn_by_search(needed, destination, edit survey)
+        @learn_by_search(needed, destination, edit survey, tides)
       }
     }
 
@@ -104,16 +131,29 @@ fn Planner.investigate(
   }
 }
 
-fn Planner.learn_by_search(self, needed: Span, destination: JunctionId, edit survey: Survey) {
-  proved require @network.has_junction(destination) and @are_real_ways(survey.ways, destination)
+fn Planner.learn_by_search(
+  self,
+  needed: Span,
+  destination: JunctionId,
+  edit survey: Survey,
+  tides: ProofOnly<TideTable>,
+) {
+  proved require @is_true(survey, destination, tides) and is_span(needed)
 
-  claim @are_real_ways(survey.ways, destination) and (old survey.ways).is_prefix_of(survey.ways)
-
-  proved require is_span(needed)
+  claim @is_true(survey, destination, tides) and (old survey.ways).is_prefix_of(survey.ways)
 
   if survey.at_least(needed) == survey.at_most(needed) { return }
   legs = @searched_legs(destination, needed) else return survey.add_bound(needed, forever)
   way = @measure(legs, destination)
+  proof bound_is_implied(
+    @graph,
+    Int(@origin),
+    Int(destination),
+    needed,
+    way.seconds,
+    needed,
+    min(way.seconds, forever),
+  )
   survey.add_bound(needed, min(way.seconds, forever))
   if way.seconds >= forever { return }
   proof measured_way_is_real(self, way, destination)
@@ -126,25 +166,41 @@ fn Planner.learn_from_race(
   goal: u32,
   edit survey: Survey,
   destination: ProofOnly<JunctionId>,
+  tides: ProofOnly<TideTable>,
 ) {
-  proved require @network.has_junction(destination) and @are_real_ways(survey.ways, destination)
-  proved require race.has_started() and every needed in race.lanes.needs { is_span(needed) }
+  proved require @is_true(survey, destination, tides)
+  proved require race.has_started()
+    and race.lanes.are_spans()
+    and goal < race.times.size
+    and race.is_settled(@graph, race.times[goal])
   proved require (race.barred == no_exit
       and race.start == u32(@origin)
       and goal == u32(destination))
     or (race.barred == no_entry and race.start == u32(destination) and goal == u32(@origin))
 
-  claim @are_real_ways(survey.ways, destination) and (old survey.ways).is_prefix_of(survey.ways)
+  claim @is_true(survey, destination, tides) and (old survey.ways).is_prefix_of(survey.ways)
 
   for lane in 0..race.lanes.count {
-    invariant @are_real_ways(survey.ways, destination)
-      and (old survey.ways).is_prefix_of(survey.ways)
+    invariant @is_true(survey, destination, tides) and (old survey.ways).is_prefix_of(survey.ways)
 
     (needed, seconds) = (race.lanes.needs[lane], race.times[goal][lane])
-    survey.add_bound(needed, if seconds == no_limit { forever } else { seconds })
+    bound = if seconds == no_limit { forever } else { Int(seconds) }
+    proof lane_is_bound(race, @graph, race.times[goal], lane, goal, bound)
+    survey.add_bound(needed, bound)
     if seconds == no_limit or needed == any_level or survey.at_most(needed) == seconds { continue }
     passable = race.span_of_way(@graph, lane, goal)
     proof graph_way_is_real(self, destination, passable, seconds)
     survey.add_way(passable, seconds)
   }
+}
+
+// Whether the survey's ways are real, and no way is quicker than its bounds.
+spec fn Planner.is_true(self, survey: Survey, destination: JunctionId, tides: TideTable) -> Bool {
+  @network.has_junction(destination)
+    and @are_real_ways(survey.ways, destination)
+    and survey.has_true_bounds(@enquiry(destination, tides))
+}
+
+spec fn Planner.can_go_by(self, method: Method, destination: JunctionId) -> Bool {
+  if method is :guided_by(guide) { guide.is_guide(@graph, u32(@origin), u32(destination)) }
 }

@@ -33,39 +33,42 @@ pub spec fn moment_at(micros: Int) -> Moment {
   Moment.epoch() + 1us * micros.clamp(-(1 << 62), 1 << 62)
 }
 
-// Whether the schedule has this table's readings, each with its true level.
-spec fn Schedule.is_for(self, tides: TideTable, scale: Scale) -> Bool {
-  @readings == tides.readings and @is_padded() and every index, reading in @readings {
+// Whether the schedule has the enquiry's readings, each with its true level, and has kept every one
+// of those that's usable.
+spec fn Schedule.is_for_enquiry(self) -> Bool {
+  @readings == @enquiry.tides.readings and @is_padded() and every index, reading in @readings {
     level = @levels[index]
-    level < level_count and scale.band(level).low <= reading.height <= scale.band(level).high
+    level < level_count
+      and @enquiry.scale.band(level).low <= reading.height <= @enquiry.scale.band(level).high
+      and if has_level(@enquiry.usable, level) { has_level(@reachable, level) }
   }
 }
 
-spec fn Stretch.is_sound(self, tides: TideTable, scale: Scale, ways: [KnownWay]) -> Bool {
-  @last <= tides.end().micros()
+spec fn Stretch.is_sound(self, enquiry: Enquiry, ways: [KnownWay]) -> Bool {
+  tides = enquiry.tides
+  @first <= @last <= tides.end().micros()
     and if @is_certain {
-      @first <= @last
-        and every departure in @first..=@last { can_leave(tides, scale, ways, departure) }
+      every departure in @first..=@last { can_leave(tides, enquiry.scale, ways, departure) }
     } else {
       @index < tides.readings.size and tides.readings[@index].time.micros() <= @first
     }
 }
 
-pub spec fn Schedule.is_sound(self, tides: TideTable, scale: Scale, ways: [KnownWay]) -> Bool {
-  @is_for(tides, scale) and every stretch in @stretches { stretch.is_sound(tides, scale, ways) }
+pub spec fn Schedule.is_sound(self, ways: [KnownWay]) -> Bool {
+  @is_for_enquiry() and every stretch in @stretches { stretch.is_sound(@enquiry, ways) }
 }
 
 proof fn way_suits(
   schedule: Schedule,
-  tides: TideTable,
-  scale: Scale,
   ways: [KnownWay],
   first: Int,
   last: Int,
   from: Int,
   to: Int,
 ) {
-  require schedule.is_for(tides, scale),
+  spec (tides, scale) = (schedule.enquiry.tides, schedule.enquiry.scale)
+
+  require schedule.is_for_enquiry(),
     0 <= first < tides.readings.size,
     tides.readings[first].time.micros() <= from
   require any way in ways { schedule.suits(way, to, first, last) }
@@ -83,17 +86,12 @@ proof fn way_suits(
   }
 }
 
-pub proof fn more_ways_do_no_harm(
-  schedule: Schedule,
-  tides: TideTable,
-  scale: Scale,
-  ways: [KnownWay],
-  more: [KnownWay],
-) {
-  require schedule.is_sound(tides, scale, ways), ways.is_prefix_of(more)
+pub proof fn more_ways_do_no_harm(schedule: Schedule, ways: [KnownWay], more: [KnownWay]) {
+  require schedule.is_sound(ways), ways.is_prefix_of(more)
 
-  claim schedule.is_sound(tides, scale, more)
+  claim schedule.is_sound(more)
 
+  (tides, scale) = (schedule.enquiry.tides, schedule.enquiry.scale)
   prove every departure: Int {
     if can_leave(tides, scale, ways, departure) { can_leave(tides, scale, more, departure) }
   } by {
