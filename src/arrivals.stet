@@ -41,6 +41,8 @@ pub fn Planner.arrivals(self, tides: TideTable, departure: Moment) -> List<Arriv
   // No landing that has a safe trip is left out, and none has a quicker one.
   claim if succeeds { @are_soonest(result, tides, departure) }
 
+  claim if tides.is_on(@scale) and tides.start() <= departure <= tides.end() { succeeds }
+
   @raced_arrivals(tides, departure) else @searched_arrivals(tides, departure)
 }
 
@@ -134,6 +136,8 @@ fn Planner.searched_arrivals(self, tides: TideTable, departure: Moment) -> List<
   claim if succeeds {
     @are_safe(result, tides, departure) and @are_soonest(result, tides, departure)
   }
+
+  claim if tides.is_on(@scale) and tides.start() <= departure <= tides.end() { succeeds }
 
   // For each node that's a landing and hasn't been reached, its position among the landings.
   var pending = List<Size?>.filled(@graph.nodes.size, none)

@@ -73,6 +73,13 @@ pub fn Network.add_landing(edit self, name: Str) -> JunctionId fails NetworkErro
 }
 
 pub fn Network.add_canal(edit self, take canal: Canal) -> CanalId fails NetworkError {
+  claim succeeds == ((old self).has_junction(canal.from) and (old self).has_junction(canal.to))
+  claim if succeeds {
+    Int(result) == old @canals.size and @canals == old @canals + [canal]
+  } else {
+    identical(self, old self)
+  }
+
   for end in [canal.from, canal.to] {
     if not @has_junction(end) { fail :unknown_junction(end) }
   }

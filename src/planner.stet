@@ -22,7 +22,7 @@ import ./race {
   lane_count, no_limit,
 }
 import ./reach { Reach, closing_only_loses, words_are_exact }
-import ./schedule { Schedule, Window, can_leave, more_ways_do_no_harm }
+import ./schedule { Schedule, Window, can_leave, is_in_window, more_ways_do_no_harm }
 import ./search { Search, unreached }
 import ./stages { are_needed, is_stage, stage_is_bound, stages }
 import ./survey { KnownWay, Survey, forever }
@@ -132,9 +132,36 @@ pub fn Planner.close(edit self, id: CanalId) {
     }
   }
 
+  // Nor does it on a moving tide, where it brings no landing nearer and widens no window.
+  claim every tides: TideTable {
+    every departure: Moment {
+      if @arrivals(tides, departure) returns now
+          and (old self).arrivals(tides, departure) returns earlier {
+        every arrival in now {
+          any other in earlier {
+            other.landing == arrival.landing and other.time <= arrival.time
+          }
+        }
+      }
+    }
+  }
+
+  claim every tides: TideTable {
+    every to: JunctionId {
+      if @network.has_junction(to)
+          and @departure_windows(to, tides) returns now
+          and (old self).departure_windows(to, tides) returns earlier {
+        every departure: Moment {
+          if is_in_window(now, departure) { is_in_window(earlier, departure) }
+        }
+      }
+    }
+  }
+
   claim @origin == old @origin and @closed == (old @closed).with_item_at(Int(id), true)
 
   @set_closed(id, true)
+  proof closing_adds_no_trip(self, old self, id)
 }
 
 pub fn Planner.reopen(edit self, id: CanalId) {

@@ -93,6 +93,7 @@ pub fn Planner.route(self, destination: JunctionId, tides: TideTable, departure:
   // If there's any safe trip, then it offers one, and none is quicker.
   claim if succeeds and result is some(route) {
     @is_safe_trip(route.legs, destination, tides, departure, route.arrival)
+      and @can_arrive(destination, tides, departure, route.arrival)
   }
 
   claim every time: Moment {
@@ -104,6 +105,8 @@ pub fn Planner.route(self, destination: JunctionId, tides: TideTable, departure:
   way = try @way_for_tide(destination, tides, departure)
   arrival = departure + Duration.from_seconds(way.seconds)
   proof unfold tides.stays_in(@scale, way.levels, departure, way.seconds)
+  prove @is_safe_trip(Trip { legs: way.legs }.legs, destination, tides, departure, arrival)
+  proof unfold @can_arrive(destination, tides, departure, arrival)
   Route { legs: way.legs, departure, arrival, levels: way.levels }
 }
 
@@ -189,6 +192,10 @@ fn Planner.levels_during(self, tides: TideTable, departure: Moment, seconds: Int
     is_unbroken(result) and tides.meets(@scale, span_of(result), departure, seconds)
   } by {
     unfold tides.meets(@scale, span_of(result), departure, seconds)
+  }
+
+  claim if tides.is_on(@scale) and tides.start() <= departure <= tides.end() {
+    succeeds or (seconds > 0 and fails :arrival_not_forecast)
   }
 
   claim if fails { is_beyond(tides, @scale, departure, seconds) } by {

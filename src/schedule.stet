@@ -19,6 +19,10 @@ import ./tides { Reading, TideTable, meets_readings, stays_between_readings }
 // during a window, so ask for the one at the time that's chosen.
 pub data Window { first: Moment, last: Moment }
 
+pub spec fn is_in_window(windows: [Window], departure: Moment) -> Bool {
+  any window in windows { window.first <= departure <= window.last }
+}
+
 // Times here are microseconds since 1970, as a Moment would clamp one that's out of its range.
 const second = 1_000_000
 
@@ -324,10 +328,16 @@ inline fn Schedule.add(edit self, stretch: Stretch) {
   }
 }
 
-pub fn Schedule.windows(self) -> List<Window> {
+pub fn Schedule.windows(self, ways: ProofOnly<[KnownWay]>) -> List<Window> {
+  proved require @is_sound(ways)
+
   claim every departure: Moment {
-    if is_in_any(@stretches, departure) {
-      any window in result { window.first <= departure <= window.last }
+    if is_in_any(@stretches, departure) { is_in_window(result, departure) }
+  }
+
+  claim every departure: Moment {
+    if is_in_window(result, departure) {
+      can_leave(@enquiry.tides, @enquiry.scale, ways, departure.micros())
     }
   }
 

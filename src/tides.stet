@@ -28,6 +28,11 @@ TableError is Shown {
 
 // The readings have to be in order of time, and to include each high and low water.
 pub fn TideTable.new(take readings: List<Reading>) -> TideTable fails TableError {
+  claim succeeds
+    == (readings.size > 0
+      and every i in 1..readings.size { readings[i - 1].time < readings[i].time })
+  claim if succeeds { result.readings == readings }
+
   if readings.is_empty() { fail :empty }
   var lowest = readings[0].height, highest = readings[0].height
   for i, reading in readings {

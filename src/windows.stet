@@ -20,21 +20,10 @@ pub fn Planner.departure_windows(self, destination: JunctionId, tides: TideTable
     fails PlanError {
   require @network.has_junction(destination)
 
-  // There's a safe trip from every moment of every window.
-  claim if succeeds {
-    every window in result {
-      every departure: Moment {
-        if window.first <= departure <= window.last { @can_depart(destination, tides, departure) }
-      }
-    }
-  }
-
-  // And there's none from any other moment.
+  // There's a safe trip from every moment of every window, and from no other moment.
   claim if succeeds {
     every departure: Moment {
-      if @can_depart(destination, tides, departure) {
-        any window in result { window.first <= departure <= window.last }
-      }
+      is_in_window(result, departure) == @can_depart(destination, tides, departure)
     }
   }
 
@@ -82,7 +71,7 @@ pub fn Planner.departure_windows(self, destination: JunctionId, tides: TideTable
     safe_trip_is_allowed(self, destination, tides, departure, arrival)
   }
 
-  schedule.windows()
+  schedule.windows(proof_only(survey.ways))
 }
 
 // Has the survey learn the quickest way for each span.

@@ -204,3 +204,33 @@ proof fn lane_is_safe(
   graph_way_is_real(planner, to, staged.needs[lane], time)
   way_is_safe(planner, to, tides, departure, levels_in(staged.needs[lane]), time)
 }
+
+proof fn closing_adds_no_trip(planner: Planner, before: Planner, id: CanalId) {
+  require identical(planner.network, before.network),
+    planner.boat == before.boat,
+    planner.scale == before.scale
+  require planner.origin == before.origin,
+    before.network.has_canal(id),
+    planner.closed == before.closed.with_item_at(Int(id), true)
+
+  claim every tides: TideTable {
+    every to: JunctionId {
+      every departure: Moment {
+        every arrival: Moment {
+          if planner.can_arrive(to, tides, departure, arrival) {
+            before.can_arrive(to, tides, departure, arrival)
+          }
+        }
+      }
+    }
+  } by {
+    prove every trip: Trip {
+      if planner.is_safe_trip(trip.legs, to, tides, departure, arrival) {
+        before.is_safe_trip(trip.legs, to, tides, departure, arrival)
+      }
+    }
+
+    unfold planner.can_arrive(to, tides, departure, arrival)
+    unfold before.can_arrive(to, tides, departure, arrival)
+  }
+}

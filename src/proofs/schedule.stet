@@ -46,7 +46,7 @@ spec fn Schedule.is_for_enquiry(self) -> Bool {
 
 spec fn Stretch.is_sound(self, enquiry: Enquiry, ways: [KnownWay]) -> Bool {
   tides = enquiry.tides
-  @first <= @last <= tides.end().micros()
+  tides.start().micros() <= @first <= @last <= tides.end().micros()
     and if @is_certain {
       every departure in @first..=@last { can_leave(tides, enquiry.scale, ways, departure) }
     } else {
