@@ -59,7 +59,6 @@ simd fn Planner.raced_arrivals(self, tides: TideTable, departure: Moment) -> Lis
   found.reserve(left.size)
 
   var shortest = 0, longest = @graph.crossing_time
-  prove every position in 0..left.size { left[position] == position and is_listed(left, position) }
   while not left.is_empty() {
     invariant every key in found { @is_arrival_key(key, tides, departure) }
     invariant @are_beyond(left, tides, departure, shortest)
@@ -71,10 +70,6 @@ simd fn Planner.raced_arrivals(self, tides: TideTable, departure: Moment) -> Lis
     if lanes.count == 0 {
       prove every position in 0..@network.landings.size {
         @is_keyed(found, position, tides, departure)
-      } by {
-        if is_listed(left, position) {
-          table_ends_first(self, @network.landings[position].junction, tides, departure, shortest)
-        }
       }
 
       break
@@ -91,7 +86,6 @@ simd fn Planner.raced_arrivals(self, tides: TideTable, departure: Moment) -> Lis
     (shortest, longest) = (no_limit, 0)
     waiting = left.take()
     for done, position in waiting {
-      invariant every key in found { @is_arrival_key(key, tides, departure) }
       invariant @are_beyond(left, tides, departure, shortest)
       invariant every other in 0..@network.landings.size {
         @is_keyed(found, other, tides, departure)
@@ -105,12 +99,10 @@ simd fn Planner.raced_arrivals(self, tides: TideTable, departure: Moment) -> Lis
       spec earlier = found
       if in_time != 0 {
         first = in_time.trailing_zeros()
-        prove row[first] < limits[first] and every lane in 0..first { row[lane] >= limits[lane] }
         proof first_in_time_is_bound(self, junction, tides, departure, staged, race, least, first)
         proof lane_is_safe(self, junction, tides, departure, staged, race, first)
         found.push((u64(row[first]) << 32) | position)
         prove u32.wrap(found[earlier.size]) == position and found[earlier.size] >> 32 == row[first]
-        prove every at, key in earlier { found[at] == key }
         continue
       }
 
@@ -154,12 +146,6 @@ fn Planner.searched_arrivals(self, tides: TideTable, departure: Moment) -> List<
   var arrivals = List<Arrival>(), needed = @levels_during(tides, departure, 0)
   var search = Search.new(@graph, u32(@origin), span_of(needed))
   spec var least = 0
-  prove every landing in @network.landings {
-    @takes_at_least(landing.junction, tides, departure, 0)
-  } by {
-    bound_falls(self, landing.junction, tides, departure, 0, 0)
-  }
-
   loop {
     invariant @are_positions(pending)
       and @are_safe(arrivals, tides, departure)

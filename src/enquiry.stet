@@ -60,9 +60,4 @@ pub proof fn bound_applies(
 
   claim has_all(enquiry.usable, levels_in(needed))
   claim if enquiry.is_bound(needed, bound) { seconds >= bound }
-
-  unfold enquiry.allows(departure, seconds)
-  if enquiry.is_bound(needed, bound) and seconds < bound {
-    bound_is_implied(enquiry.graph, enquiry.from, enquiry.to, needed, bound, needed, seconds + 1)
-  }
 }

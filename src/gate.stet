@@ -80,15 +80,6 @@ pub inline fn admits(gate: Gate, needed: Span, flag: Gate) -> Bool {
   ((needed | (shut ^ flag)) -% gate) & (borrows | flag) == 0
 }
 
-// A gate only admits a span if it has all of its levels.
-pub proof fn admits_its_levels(gate: Gate, needed: Span, flag: Gate) {
-  require is_span(needed), is_span(gate & ~shut), flag == no_exit or flag == no_entry
-
-  claim if admits(gate, needed, flag) {
-    gate & flag == 0 and has_all(levels_in(gate), levels_in(needed))
-  } by bits
-}
-
 pub proof fn has_its_levels(gate: Gate) {
   claim every level in 0..64 {
     has_level(levels_in(gate), level) == (low_of(gate) <= level <= high_of(gate))

@@ -8,8 +8,8 @@ part proofs/graph, proofs/graph_walks, proofs/graph_bounds
 
 import ./boat { Boat }
 import ./gate {
-  Gate, Span, admits, admits_its_levels, contains, is_span, levels_in, levels_unless, no_entry,
-  no_exit, shut, span, span_of,
+  Gate, Span, admits, contains, is_span, levels_in, levels_unless, no_entry, no_exit, shut, span,
+  span_of,
 }
 import ./legs { Chart, Leg, Trip, joins, place_after, runs, seconds_along }
 import ./levels { Level, Levels, Scale, has_all, has_level, is_unbroken }
@@ -139,21 +139,13 @@ fn Graph.link_spares(edit self, degrees: [u32]) -> List<Tree> {
   var trees = List<Tree>(), next_spare = degrees.size
   trees.reserve(degrees.size)
   for junction, degree in degrees {
-    invariant @is_wired()
-      and @ends.size == 0
-      and @chart == old @chart
-      and @nodes.size == old @nodes.size
     invariant next_spare == @owners.size
       and next_spare == degrees.size + degrees[..junction].sum(spares_needed)
     invariant trees.size == junction and @is_planted(trees, degrees)
-    invariant every earlier, tree in trees { tree.used == spares_needed(degrees[earlier]) }
     invariant every node in 0..@nodes.size {
       if junction <= node < degrees.size or node >= next_spare { @is_bare(node) }
     }
 
-    invariant every node in degrees.size..next_spare { Int(@owners[node]) < junction }
-
-    prove degrees[..junction + 1].sum(spares_needed) <= degrees.sum(spares_needed)
     trees.push(@plant(u32(junction), u32(next_spare), spares_needed(degree)))
     next_spare += spares_needed(degree)
   }

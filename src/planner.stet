@@ -18,8 +18,7 @@ import ./levels {
 }
 import ./network { CanalId, JunctionId, Landing, Network }
 import ./race {
-  Lane, Lanes, Race, lane_is_bound, trace_takes_its_time, times_are_limited, are_real, is_real,
-  lane_count, no_limit,
+  Lane, Lanes, Race, lane_is_bound, trace_takes_its_time, are_real, is_real, lane_count, no_limit,
 }
 import ./reach { Reach, closing_only_loses, words_are_exact }
 import ./schedule { Schedule, Window, can_leave, is_in_window, more_ways_do_no_harm }
@@ -231,7 +230,6 @@ pub fn Planner.levels_at(self, junction: JunctionId) -> Levels {
   claim every band in @scale.bands(result) {
     every water in band.low..=band.high { @can_reach(junction, Band { low: water, high: water }) }
   } by {
-    prove @scale.includes(result, water)
     level = (water - @scale.lowest) / @scale.step
     prove @can_reach(junction, @scale.band(level))
       and @scale.band(level).low <= water <= @scale.band(level).high

@@ -115,13 +115,6 @@ pub simd fn Race.run(graph: Graph, lanes: Lanes, start: u32, goal: Goal) -> Race
 
   times = List.filled(graph.nodes.size, lanes.limits)
   var race = Race { start, barred: no_exit, lanes, times }
-  prove every at in 0..graph.nodes.size {
-    every slot in 0..slot_count {
-      if graph.is_faithful() { graph.nodes[at].to[slot] < graph.nodes.size }
-    }
-  } by {
-    slot_is_true(graph, at, slot)
-  }
 
   if race.settle(graph, goal) { race } else { none }
 }
@@ -199,6 +192,8 @@ simd fn Race.settle(edit self, graph: Graph, goal: Goal) -> Bool {
   barred = @barred
   while rounds.size > 0 {
     invariant rounds.forgets_none(nodes.size) and are_no_later(times, started)
+
+    // Every time is that of a real way, and only a node that's due could improve on any.
     invariant if is_sound { are_real(times, graph, @lanes, @start) }
     invariant if is_ready {
       every at in 0..nodes.size {
@@ -216,10 +211,7 @@ simd fn Race.settle(edit self, graph: Graph, goal: Goal) -> Bool {
       :best_lane(node) => [@lanes.best_time(times[node]); lane_count]
     }
 
-    spec earlier = times
     rounds.visit(nodes, (from, node) => {
-      invariant are_no_later(times, earlier)
-      invariant if is_sound { are_real(times, graph, @lanes, @start) }
       invariant if is_ready {
         every at in 0..nodes.size {
           rounds.is_due(at) or is_done(times, nodes, @lanes, barred, to_beat, latest, at)
@@ -234,9 +226,6 @@ simd fn Race.settle(edit self, graph: Graph, goal: Goal) -> Bool {
 
     prove is_at_most(@lanes.to_beat(times, goal), to_beat)
   }
-
-  spec ended = self
-  proof unfold ended.is_settled(graph, @lanes.to_beat(times, goal))
 
   // A sum that saturated would have been taken for a shut canal.
   latest.all(time => Int(time) + graph.longest_canal <= no_limit)
@@ -328,8 +317,6 @@ pub fn Race.retrace(self, graph: Graph, lane: Lane, goal: u32) -> List<Slot> {
   var steps = List<Slot>(), at = goal, tried = Set<u32>()
   steps.reserve(64)
   loop {
-    invariant @is_trace(graph.nodes, lane, steps, goal, at)
-
     at = @retrace_timed_canals(graph.nodes, lane, at, edit steps, proof_only(goal))
     if at == @start { return steps }
 
@@ -362,9 +349,7 @@ pub fn Race.span_of_way(self, graph: Graph, lane: Lane, goal: u32) -> Span {
 
   var low: Level = 0, high: Level = 63
   steps = @retrace(graph, lane, goal)
-  for done, step in steps {
-    invariant all_contain(graph.nodes, steps[..done], span(low, high))
-
+  for step in steps {
     gate = graph.nodes[step.node].gates[step.index]
     (low, high) = (max(low, low_of(gate)), min(high, high_of(gate)))
   }
@@ -389,8 +374,6 @@ fn Race.retrace_timed_canals(
 
   var at = from
   loop {
-    invariant @is_trace(nodes, lane, steps, goal, at)
-
     node = nodes[at]
     best = max(
       max(@rank(node, at, 0, lane), @rank(node, at, 1, lane)),

@@ -51,7 +51,6 @@ pub fn Reach.new(nodes: [Node], origin: u32) -> Reach {
   claim result.is_right(nodes, origin)
 
   var reach = Reach { words: List.filled(nodes.size, Words {}), origin, pocket: Trail.new([]) }
-  proof one_node_is_sound(reach.words, nodes, 0)
   district = nodes.size.ceil_div(hub_count)
   for first in 0..nodes.size by district {
     invariant has_core(reach.words, nodes) and is_only_core(reach.words)
@@ -94,7 +93,7 @@ fn openness(node: Node) -> Int {
 pub inline fn Reach.levels_at(self, node: u32) -> Levels {
   claim every level: Level { has_level(result, level) == @has(level, node) }
 
-  claim result == @word_at(node) by { unfold @word_at(node) }
+  claim result == @word_at(node)
 
   words = @words[node]
   ((words.core | words.fringe) & @joined) | words.pocket
@@ -114,14 +113,7 @@ fn Reach.find_pocket(edit self, nodes: [Node], origin: u32) {
   claim @is_right(nodes, origin)
 
   edit words = @words[..nodes.size]
-  for done, node in @pocket.all() {
-    invariant only_pocket_differs(words, old @words) and is_on_trail(words, @pocket)
-    invariant every cleared in @pocket.all()[..done] {
-      cleared < words.size and words[cleared].pocket == 0
-    }
-
-    words[node].pocket = 0
-  }
+  for node in @pocket.all() { words[node].pocket = 0 }
 
   var trail = Trail.new([origin]), joined = words[origin].core
   words[origin].pocket = ~joined
@@ -238,6 +230,7 @@ fn spread_core(edit words: [Words], nodes: [Node], starts: [u32]) -> Trail {
 
   var trail = Trail.new(starts)
   while trail.pop() is some(from) {
+    // The core stays in one piece, and has been spread from every node that isn't waiting.
     invariant is_sound(words, nodes) and core_has_grown(words, old words, trail)
     invariant every start in starts { trail.has(start) }
     invariant every at in 0..nodes.size {
@@ -248,7 +241,6 @@ fn spread_core(edit words: [Words], nodes: [Node], starts: [u32]) -> Trail {
     node = nodes[from]
     for slot in 0..slot_count {
       invariant is_sound(words, nodes) and core_has_grown(words, old words, trail)
-      invariant every start in starts { trail.has(start) }
       invariant words[from].core == here and core_is_spread(words, nodes, from, slot)
       invariant every at in 0..nodes.size {
         at == from or trail.is_waiting(at) or core_is_spread(words, nodes, at, slot_count)
@@ -287,9 +279,6 @@ fn spread_fringe(edit words: [Words], nodes: [Node], starts: [u32]) {
     here = words[from].core | words[from].fringe
     node = nodes[from]
     for slot in 0..slot_count {
-      invariant is_tidy(words, nodes)
-        and is_sound(words, nodes)
-        and only_fringe_differs(words, old words)
       invariant words[from].core | words[from].fringe == here
         and city_is_spread(words, nodes, from, slot)
       invariant every at in 0..nodes.size {
@@ -322,7 +311,6 @@ fn withdraw_fringe(edit words: [Words], nodes: [Node], a: u32, b: u32, levels: L
 
   var trail = Trail.new([a, b])
   while trail.pop() is some(from) {
-    invariant is_withdrawn(words, old words, a, b, doubtful, trail)
     invariant every at in 0..nodes.size {
       if trail.has(at) {
         trail.is_waiting(at) or doubt_is_spread(words, nodes, doubtful, at, slot_count)
@@ -429,10 +417,6 @@ fn split_core(edit words: [Words], nodes: [Node], a: u32, b: u32, levels: Levels
   }
 
   spec marked = words
-  prove every node in 0..words.size {
-    is_among(from_a.all(), node) == from_a.has(node)
-      and is_among(from_b.all(), node) == from_b.has(node)
-  }
 
   prove every own in marked {
     cleared(cleared(own, lost_a, lost_b), lost_a, lost_b) == cleared(own, lost_a, lost_b)
@@ -510,9 +494,6 @@ inline fn advance_side(
   var growing: Levels = 0
   count = trail.waiting().size
   for done in 0..count {
-    invariant has_advanced(words, old words, is_first, old undecided)
-      and is_side(words, nodes, is_first, end, trail)
-    invariant has_narrowed(words, undecided, old undecided) and count - done <= trail.waiting().size
     invariant every at in 0..nodes.size {
       is_spread_or_due(words, nodes, is_first, undecided, growing, trail, count - done, at)
     }
@@ -574,7 +555,6 @@ inline fn advance_side(
     }
   }
 
-  proof progress_is_kept(words, old words, nodes, is_first, old undecided)
   spent = undecided & ~growing
   undecided &= growing
   spent

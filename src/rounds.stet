@@ -78,7 +78,6 @@ pub inline fn Rounds.visit(edit self, nodes: [Node], relax: fn(u32, Node) -> [Bo
     marks[from] = visited
     is_improved = relax(from, nodes[from])
     @due = proof_only(after_visit(@due, from, nodes[from], is_improved))
-    spec earlier = improved
     edit places = improved[improved_count..improved_count + slot_count]
     var kept = 0
     for slot in 0..slot_count {
@@ -86,7 +85,6 @@ pub inline fn Rounds.visit(edit self, nodes: [Node], relax: fn(u32, Node) -> [Bo
       kept += Int(is_improved[slot])
     }
 
-    prove every at in 0..improved_count { improved[at] == earlier[at] }
     prove every slot in 0..slot_count {
       if is_improved[slot] {
         is_in(improved, 0, improved_count + kept, nodes[from].to[slot])
@@ -118,9 +116,7 @@ pub inline fn Rounds.visit(edit self, nodes: [Node], relax: fn(u32, Node) -> [Bo
 
   @is_catching_up = size > 0 and not @is_catching_up
   if not @is_catching_up {
-    spec earlier = current
     current[size..size + newcomer_count].copy_from(newcomers[..newcomer_count])
-    prove every at in 0..size { current[at] == earlier[at] }
     prove every at in 0..newcomer_count { current[size + at] == newcomers[at] }
     size += replace(edit newcomer_count, 0)
   }

@@ -104,9 +104,7 @@ pub fn Planner.route(self, destination: JunctionId, tides: TideTable, departure:
 
   way = try @way_for_tide(destination, tides, departure)
   arrival = departure + Duration.from_seconds(way.seconds)
-  proof unfold tides.stays_in(@scale, way.levels, departure, way.seconds)
   prove @is_safe_trip(Trip { legs: way.legs }.legs, destination, tides, departure, arrival)
-  proof unfold @can_arrive(destination, tides, departure, arrival)
   Route { legs: way.legs, departure, arrival, levels: way.levels }
 }
 
@@ -190,8 +188,6 @@ fn Planner.levels_during(self, tides: TideTable, departure: Moment, seconds: Int
 
   claim if succeeds {
     is_unbroken(result) and tides.meets(@scale, span_of(result), departure, seconds)
-  } by {
-    unfold tides.meets(@scale, span_of(result), departure, seconds)
   }
 
   claim if tides.is_on(@scale) and tides.start() <= departure <= tides.end() {
@@ -201,8 +197,6 @@ fn Planner.levels_during(self, tides: TideTable, departure: Moment, seconds: Int
   claim if fails { is_beyond(tides, @scale, departure, seconds) } by {
     prove every longer: Int {
       if longer >= seconds { not tides.stays_in(@scale, all_levels, departure, longer) }
-    } by {
-      unfold tides.stays_in(@scale, all_levels, departure, longer)
     }
   }
 
@@ -219,9 +213,6 @@ fn Planner.levels_between(self, low: Height, high: Height) -> Levels fails PlanE
     result != 0
       and low <= @scale.band(low_of(span_of(result))).high
       and high >= @scale.band(high_of(span_of(result))).low
-  } by {
-    has_its_levels(span_of(result))
-    prove has_level(result, low_of(span_of(result))) and has_level(result, high_of(span_of(result)))
   }
 
   if low < @scale.lowest { fail :off_scale(low) }
@@ -287,9 +278,6 @@ fn Planner.searched_legs(self, destination: JunctionId, needed: Span) -> List<Le
 
   var search = Search.new(@graph, u32(@origin), needed)
   steps = search.steps_to(@graph, @network, u32(destination))
-  proof if steps is none {
-    bound_is_implied(@graph, Int(@origin), Int(destination), needed, unreached, needed, forever)
-  }
 
   @legs_along(try steps, destination)
 }
@@ -336,7 +324,6 @@ fn Planner.measure(self, take legs: List<Leg>, destination: JunctionId) -> Way {
 
   var seconds = 0, levels = all_levels, here = @origin
   for done, leg in legs {
-    invariant seconds >= 0 and seconds == seconds_along(@network.canals, legs[..done])
     invariant joins(@network.canals, legs[..done], @origin, here)
     invariant @are_levels_of(legs[..done], levels) and is_unbroken(levels)
 

@@ -122,8 +122,8 @@ pub simd fn Schedule.review(edit self, survey: Survey) -> List<Span> {
   stretches = @stretches.take()
   @stretches.reserve(block_size + stretches.size)
   for done, stretch in stretches {
-    invariant @is_sound(survey.ways) and every needed in questions { is_span(needed) }
-    invariant identical(@enquiry, old @enquiry) and @misses_none(stretches[done..])
+    // What's certain has a way, and what's been dropped has none.
+    invariant @is_sound(survey.ways) and @misses_none(stretches[done..])
 
     var rest = copy stretch, until = rest.index
     while rest.first <= rest.last and not rest.is_certain and questions.size < lane_count {
@@ -203,14 +203,9 @@ inline fn Schedule.next_reachable(self, from: Size) -> (Size, Size) {
   claim every index in from..result.0 { @is_cut_off(index) }
 
   open = span_of(@reachable)
-  proof has_its_levels(open)
-  prove every level: Level {
-    if has_level(@reachable, level) { low_of(open) <= level <= high_of(open) }
-  }
 
   prove @levels[@readings.size] == level_count and low_of(open) <= high_of(open)
   first = @find_reading(from, level => is_within(open, level) | (level == level_count))
-  prove first <= @readings.size
   (first, @find_reading(first, level => not is_within(open, level)))
 }
 
@@ -235,11 +230,6 @@ inline fn Schedule.least_needed(
   var low: Level = 63, high: Level = 0
   for at in index..until {
     invariant at < until and @all_get_to(departure, index, at)
-    invariant if at == index {
-      low == 63 and high == 0
-    } else {
-      @enquiry.tides.go_across(@enquiry.scale, span(low, high), index, at - 1)
-    }
 
     level: Level = @levels[at]
     (low, high) = (min(low, level), max(high, level))
@@ -265,9 +255,6 @@ inline fn Schedule.last_departure(self, survey: Survey, index: Size) -> (Int, Si
 
   var best = Int.min_value(), arrival_index = index
   for way in survey.ways {
-    invariant best == Int.min_value()
-      or any known in survey.ways { @suits(known, best, index, arrival_index) }
-
     shut_at = @find_reading(index, level => not is_within(way.span, level))
     last_open = max(shut_at - 1, index)
     last = @time(last_open) - second * way.seconds

@@ -105,9 +105,6 @@ inline fn Search.leave(edit self, graph: Graph, network: Network, node: u32, sec
     invariant @is_sound(graph, old @origin, old @needed)
       and @has_labels(graph)
       and @labels[node].seconds == seconds
-    invariant every at in 0..@labels.size {
-      if (old self).is_ahead(at) { @is_ahead(at) }
-    }
 
     invariant every at in 0..@labels.size { at == node or @is_ahead(at) or @is_behind(graph, at) }
     invariant every done in slot..slot_count { @has_left(graph, node, done) }

@@ -31,7 +31,6 @@ pub fn stages(
   first = tides.index_at(departure)
   for done, reading in tides.readings[first..] {
     invariant every lane: Lane { is_stage(lanes, lane, tides, scale, departure) }
-    invariant are_needed(lanes, tides, scale, departure, shortest)
     invariant if done == 0 {
       lanes.count == 0 and low == 63 and high == 0
     } else {
@@ -59,7 +58,6 @@ pub fn stages(
 
     if lanes.count == 0 or lanes.needs[lanes.count - 1] != span(low, high) {
       if lanes.is_full() { break }
-      prove tides.go_across(scale, span(low, high), first, first + done)
       prove is_needed(
         span(low, high),
         tides,
@@ -167,29 +165,7 @@ pub proof fn stage_is_bound(
 
   if lane > 0 {
     least = min(bound, lanes.limits[lane - 1])
-    prove every earlier in 0..lane {
-      enquiry.is_bound(lanes.needs[earlier], min(least, lanes.limits[earlier]))
-    } by {
-      needed = lanes.needs[earlier]
-      bound_is_implied(
-        enquiry.graph,
-        enquiry.from,
-        enquiry.to,
-        needed,
-        min(bound, lanes.limits[earlier]),
-        needed,
-        min(least, lanes.limits[earlier]),
-      )
-    }
 
     stage_is_bound(enquiry, departure, lanes, shortest, lane - 1, least)
-  }
-
-  prove every seconds: Int {
-    if enquiry.allows(departure, seconds) { seconds >= bound }
-  } by {
-    if seconds >= least_for(lanes, lane, shortest) {
-      bound_applies(enquiry, departure, seconds, lanes.needs[lane], bound)
-    }
   }
 }

@@ -33,20 +33,6 @@ pub proof fn least_is_bound(survey: Survey, enquiry: Enquiry, needed: Span, seco
   require survey.has_true_bounds(enquiry), is_span(needed), survey.has_bound(needed, seconds)
 
   claim enquiry.is_bound(needed, seconds)
-
-  prove every at, bound in survey.bounds {
-    if contains(needed, survey.spans[at]) { enquiry.is_bound(needed, bound) }
-  } by {
-    bound_is_implied(
-      enquiry.graph,
-      enquiry.from,
-      enquiry.to,
-      survey.spans[at],
-      bound,
-      needed,
-      bound,
-    )
-  }
 }
 
 // Whether it has noted this bound, for the needed span or one inside it.

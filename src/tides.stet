@@ -132,8 +132,6 @@ pub fn TideTable.extremes_during(self, from: Moment, to: Moment) -> (Height, Hei
   while @readings[index].time < to {
     invariant every i in first..=index { low <= @readings[i].height <= high }
 
-    invariant @forecasts(from, to, low) and @forecasts(from, to, high)
-
     index += 1
     low = min(low, @readings[index].height)
     high = max(high, @readings[index].height)
@@ -174,15 +172,11 @@ pub proof fn stays_between_readings(
   claim tides.stays_in(scale, levels_in(span), departure, seconds)
 
   arrival = departure + Duration.from_seconds(seconds)
-  has_its_levels(span)
   prove every water: Height {
     if tides.forecasts(departure, arrival, water) { scale.includes(levels_in(span), water) }
   } by {
-    prove scale.band(low_of(span)).low <= water <= scale.band(high_of(span)).high
     prove low_of(span) <= (water - scale.lowest) / scale.step <= high_of(span)
   }
-
-  unfold tides.stays_in(scale, levels_in(span), departure, seconds)
 }
 
 // Whether the readings from `first` to `last` go as low as the span's lowest level, and as high as
@@ -218,12 +212,7 @@ pub proof fn meets_readings(
       departure + Duration.from_seconds(seconds),
       tides.readings[index].height,
     )
-  } by {
-    prove index + 1 == tides.readings.size or departure < tides.readings[index + 1].time
-    prove index == 0 or tides.readings[index - 1].time.micros() < arrival
   }
-
-  unfold tides.meets(scale, span, departure, seconds)
 }
 
 pub proof fn longer_trip_meets_more(
@@ -237,7 +226,4 @@ pub proof fn longer_trip_meets_more(
   require tides.meets(scale, span, departure, seconds), seconds <= longer
 
   claim tides.meets(scale, span, departure, longer)
-
-  unfold tides.meets(scale, span, departure, seconds)
-  unfold tides.meets(scale, span, departure, longer)
 }

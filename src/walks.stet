@@ -93,10 +93,6 @@ pub spec fn lacks_canal(narrow: [Node], wide: [Node], a: Int, b: Int, levels: Le
 
 pub proof fn leads_to_itself(nodes: [Node], flags: Gate, level: Level, node: Int) {
   claim leads(nodes, flags, level, node, node)
-
-  prove leads_in(nodes, flags, level, node, node, Steps { count: 0 })
-
-  unfold leads(nodes, flags, level, node, node)
 }
 
 pub proof fn leads_on(nodes: [Node], flags: Gate, level: Level, from: Int, last: Int, to: Int) {
@@ -109,13 +105,10 @@ pub proof fn leads_on(nodes: [Node], flags: Gate, level: Level, from: Int, last:
       leads_in(nodes, flags, level, from, to, Steps { count: max(steps.count, 0) + 1 })
     }
   }
-
-  unfold leads(nodes, flags, level, from, last)
-  unfold leads(nodes, flags, level, from, to)
 }
 
 pub proof fn leads_further(nodes: [Node], flags: Gate, level: Level, from: Int) {
-  claim leads(nodes, flags, level, from, from) by { leads_to_itself(nodes, flags, level, from) }
+  claim leads(nodes, flags, level, from, from)
   claim every node in 0..nodes.size {
     every slot in 0..slot_count {
       if leads(nodes, flags, level, from, node) and is_open(nodes, flags, level, node, slot) {
@@ -152,8 +145,6 @@ pub proof fn stays_inside(
   } by {
     stays_inside_for(nodes, flags, level, from, to, is_inside, steps)
   }
-
-  unfold leads(nodes, flags, level, from, to)
 }
 
 proof fn stays_inside_for(
@@ -232,7 +223,6 @@ pub proof fn steps_back(nodes: [Node], level: Level, node: Int, slot: Int) {
   claim if is_open(nodes, no_exit, level, node, slot) { is_step(nodes, no_entry, level, to, node) }
   claim if is_open(nodes, no_entry, level, node, slot) { is_step(nodes, no_exit, level, to, node) }
 
-  unfold has_mirrors(nodes)
   unfold has_mirror(nodes, node, slot)
 }
 
@@ -242,7 +232,6 @@ pub proof fn leads_back(nodes: [Node], level: Level, from: Int, to: Int) {
 
   claim leads(nodes, shut, level, to, from)
 
-  leads_to_itself(nodes, shut, level, from)
   prove every node in 0..nodes.size {
     every slot in 0..slot_count {
       if leads(nodes, shut, level, node, from) and is_open(nodes, shut, level, node, slot) {

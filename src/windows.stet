@@ -37,20 +37,12 @@ pub fn Planner.departure_windows(self, destination: JunctionId, tides: TideTable
   var schedule = Schedule.new(tides, @scale, @levels_at(destination), enquiry)
   var survey = Survey.new()
   var method = Method.first_race
-  proof bound_is_implied(@graph, Int(@origin), Int(destination), any_level, 0, any_level, 0)
   @investigate(schedule.first_questions(), destination, edit survey, edit method, proof_only(tides))
   proof more_ways_do_no_harm(schedule, [], survey.ways)
   loop {
-    invariant schedule.is_sound(survey.ways)
-      and schedule.misses_none([])
-      and identical(schedule.enquiry, enquiry)
-    invariant @is_true(survey, destination, tides) and @can_go_by(method, destination)
-
     questions = schedule.review(survey)
     if questions.is_empty() { break }
-    spec known = survey.ways
     @investigate(questions, destination, edit survey, edit method, proof_only(tides))
-    proof more_ways_do_no_harm(schedule, known, survey.ways)
   }
 
   prove every departure: Moment {
@@ -94,8 +86,6 @@ fn Planner.investigate(
   // A lane only has to beat the ways that are known.
   var lanes = Lanes {}
   for needed in questions {
-    invariant lanes.are_spans()
-
     lanes.add(needed, u16(min(survey.at_most(needed), no_limit)))
   }
 
@@ -108,12 +98,7 @@ fn Planner.investigate(
   } else {
     // The first questions are only guesses, and aren't worth a search each.
     if method is not :first_race {
-      for needed in questions {
-        invariant @is_true(survey, destination, tides)
-          and (old survey.ways).is_prefix_of(survey.ways)
-
-        @learn_by_search(needed, destination, edit survey, tides)
-      }
+      for needed in questions { @learn_by_search(needed, destination, edit survey, tides) }
     }
 
     method = :search
@@ -170,8 +155,6 @@ fn Planner.learn_from_race(
   claim @is_true(survey, destination, tides) and (old survey.ways).is_prefix_of(survey.ways)
 
   for lane in 0..race.lanes.count {
-    invariant @is_true(survey, destination, tides) and (old survey.ways).is_prefix_of(survey.ways)
-
     (needed, seconds) = (race.lanes.needs[lane], race.times[goal][lane])
     bound = if seconds == no_limit { forever } else { Int(seconds) }
     proof lane_is_bound(race, @graph, race.times[goal], lane, goal, bound)

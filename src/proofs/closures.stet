@@ -52,14 +52,10 @@ proof fn pocket_is_untouched(
   }
 
   prove every level: Level { is_pocket_sound_at(words, nodes, origin, joined, level) } by {
-    prove is_pocket_sound_at(was, before, origin, joined, level) by {
-      unfold is_pocket_sound(was, before, origin, joined)
-    }
+    prove is_pocket_sound_at(was, before, origin, joined, level)
 
     keeps_walks(fenced(nodes, words, level), fenced(before, was, level), no_exit, level, origin)
   }
-
-  unfold is_pocket_sound(words, nodes, origin, joined)
 }
 
 proof fn opening_is_sound(
@@ -81,12 +77,9 @@ proof fn opening_is_sound(
       every to in 0..words.size { is_sound_for(words, nodes, level, from, to) }
     }
   } by {
-    use_soundness(words, before, level, from, to)
     keeps_walks(nodes, before, shut, level, from)
     keeps_walks(nodes, before, no_exit, level, from)
   }
-
-  unfold is_sound(words, nodes)
 }
 
 // Whether one side of a split has marked the node.
@@ -205,29 +198,6 @@ spec fn side_is_spread(
   side_passes(words, nodes, is_first, level, node, slot_count)
 }
 
-proof fn progress_is_kept(
-  words: [Words],
-  before: [Words],
-  nodes: [Node],
-  is_first: Bool,
-  levels: Levels,
-) {
-  require has_advanced(words, before, is_first, levels)
-
-  claim keeps_progress(words, before, nodes, is_first, levels)
-
-  prove every node: Int {
-    every level: Level {
-      is_marked(words, not is_first, level, node) == is_marked(before, not is_first, level, node)
-        and (if is_marked(before, is_first, level, node) {
-          is_marked(words, is_first, level, node)
-        })
-        and (has_level(levels, level)
-          or is_marked(words, is_first, level, node) == is_marked(before, is_first, level, node))
-    }
-  }
-}
-
 spec fn sides_have_met(words: [Words], level: Level) -> Bool {
   any node in 0..words.size {
     is_marked(words, true, level, node) and is_marked(words, false, level, node)
@@ -310,6 +280,7 @@ proof fn ends_lead_to_themselves(nodes: [Node], a: Int, b: Int) {
   claim every level: Level {
     leads(nodes, shut, level, a, a) and leads(nodes, shut, level, b, b)
   } by {
+    // A walk may have no steps.
     leads_to_itself(nodes, shut, level, a)
     leads_to_itself(nodes, shut, level, b)
   }
@@ -362,10 +333,6 @@ proof fn marks_are_split(
   }
 
   prove every node in 0..nodes.size { words[node].pocket == before[node].pocket } by {
-    prove every level: Level {
-      in_pocket(words, level, node) == in_pocket(before, level, node)
-    }
-
     same_levels(words[node].pocket, before[node].pocket)
   }
 
@@ -528,8 +495,6 @@ proof fn steps_remain(
       }
     }
   }
-
-  two_way_is_open(before, level)
 }
 
 // A two-way step never goes into the core from outside it.
@@ -659,7 +624,6 @@ proof fn fringe_is_still_fed(
     if in_core(split, level, node) { leads(nodes, no_exit, level, from, node) }
   } by {
     split_core_is_joined(was, split, nodes, before, a, b, levels, level, from, node)
-    two_way_is_open(nodes, level)
     carries_on(nodes, no_exit, nodes, shut, level, from, from, node)
   }
 
@@ -719,8 +683,6 @@ proof fn cut_is_sound(
         fringe_is_still_fed(was, split, words, nodes, before, a, b, levels, trail, level, from, to)
       }
     }
-
-    unfold is_sound(words, nodes)
   }
 
   claim every node in 0..nodes.size {
@@ -764,7 +726,6 @@ proof fn refill_is_sound(words: [Words], before: [Words], nodes: [Node], at: Int
         every to in 0..words.size { is_sound_for(words, nodes, level, from, to) }
       }
     } by {
-      use_soundness(before, nodes, level, from, to)
       prove every slot in 0..slot_count {
         if in_core(before, level, from)
             and is_open(nodes, no_entry, level, at, slot)
@@ -777,8 +738,6 @@ proof fn refill_is_sound(words: [Words], before: [Words], nodes: [Node], at: Int
         leads_on(nodes, no_exit, level, from, nodes[at].to[slot], at)
       }
     }
-
-    unfold is_sound(words, nodes)
   }
 
   claim every node in 0..nodes.size {
@@ -821,6 +780,7 @@ pub proof fn closing_only_loses(
       if reach.has(level, node) { was.has(level, node) }
     }
   } by {
+    // Both sets of words are exact, and every walk that's left was there before.
     words_are_exact(reach, nodes, was.origin, level, node)
     words_are_exact(was, before, was.origin, level, node)
     keeps_walks(before, nodes, no_exit, level, was.origin)

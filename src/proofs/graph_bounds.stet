@@ -46,13 +46,6 @@ pub proof fn bound_is_implied(
   require lower <= 0 or (lower <= bound and graph.takes_at_least(from, to, narrow, bound))
 
   claim graph.takes_at_least(from, to, wide, lower)
-
-  unfold graph.takes_at_least(from, to, narrow, bound)
-  prove every trip: Trip {
-    if graph.admits_way(trip.legs, from, to, wide) { graph.admits_way(trip.legs, from, to, narrow) }
-  }
-
-  unfold graph.takes_at_least(from, to, wide, lower)
 }
 
 proof fn spare_has_same_time(graph: Graph, needed: Span, time_at: fn(Int) -> Int, node: Int) {
@@ -65,7 +58,6 @@ proof fn spare_has_same_time(graph: Graph, needed: Span, time_at: fn(Int) -> Int
   claim time_at(node) == time_at(Int(graph.owners[node]))
 
   if node >= graph.chart.junction_count {
-    prove graph.is_spare(node)
     has_way_back(graph, node, 0, needed)
     spare_has_same_time(graph, needed, time_at, graph.nodes[node].to[0])
   }
@@ -139,7 +131,6 @@ pub proof fn times_are_bounds(
   claim graph.takes_at_least(from, to, needed, bound)
 
   spare_has_same_time(graph, needed, time_at, from)
-  spare_has_same_time(graph, needed, time_at, to)
   prove every trip: Trip {
     if graph.admits_way(trip.legs, from, to, needed) {
       seconds_along(graph.chart.canals, trip.legs) >= bound
@@ -147,8 +138,6 @@ pub proof fn times_are_bounds(
   } by {
     way_is_no_shortcut(graph, needed, time_at, trip.legs, from, to, trip.legs.size)
   }
-
-  unfold graph.takes_at_least(from, to, needed, bound)
 }
 
 // The same, of times that count back from the destination.

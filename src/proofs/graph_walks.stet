@@ -54,14 +54,6 @@ pub proof fn graph_is_mirrored(graph: Graph) {
   } by {
     slot_is_mirrored(graph, node, index)
   }
-
-  prove every node in 0..graph.nodes.size {
-    every index in 0..slot_count { graph.nodes[node].to[index] < graph.nodes.size }
-  } by {
-    slot_is_mirrored(graph, node, index)
-  }
-
-  unfold has_mirrors(graph.nodes)
 }
 
 proof fn slot_is_mirrored(graph: Graph, node: Int, index: Int) {
@@ -73,12 +65,9 @@ proof fn slot_is_mirrored(graph: Graph, node: Int, index: Int) {
 
   id = Int(graph.canals[node][index])
   if id != Int(no_canal) {
-    prove graph.is_laid(id)
     (canal, levels) = (graph.chart.canals[id], graph.chart.words[id])
     prove are_opposite(gate_for(canal, levels, no_entry), gate_for(canal, levels, no_exit))
   }
-
-  unfold has_mirror(graph.nodes, node, index)
 }
 
 pub proof fn walk_is_way(graph: Graph, level: Level, from: Int, to: Int) {
@@ -88,10 +77,7 @@ pub proof fn walk_is_way(graph: Graph, level: Level, from: Int, to: Int) {
   claim graph.chart.reaches(start, graph.owner(to), level)
 
   levels = u64(1) << level
-  prove graph.chart.reaches(start, start, level) by {
-    prove graph.chart.is_way(Trip { legs: [] }.legs, start, start, levels)
-    unfold graph.chart.reaches(start, start, level)
-  }
+  prove graph.chart.reaches(start, start, level)
 
   prove every node in 0..graph.nodes.size {
     every index in 0..slot_count {
@@ -102,7 +88,6 @@ pub proof fn walk_is_way(graph: Graph, level: Level, from: Int, to: Int) {
     }
   } by {
     next = graph.owner(graph.nodes[node].to[index])
-    prove graph.lets_out(node, index, levels)
     prove every trip: Trip {
       if graph.chart.is_way(trip.legs, start, graph.owner(node), levels) {
         graph.chart.is_way(graph.extended(trip.legs, node, index).legs, start, next, levels)
@@ -110,9 +95,6 @@ pub proof fn walk_is_way(graph: Graph, level: Level, from: Int, to: Int) {
     } by {
       way_goes_on(graph, trip.legs, start, node, index, levels)
     }
-
-    unfold graph.chart.reaches(start, graph.owner(node), level)
-    unfold graph.chart.reaches(start, next, level)
   }
 
   stays_inside(
@@ -135,7 +117,6 @@ proof fn spare_is_linked(graph: Graph, level: Level, node: Int) {
   leads_further(graph.nodes, shut, level, node)
   if node >= graph.chart.junction_count {
     parent = graph.nodes[node].to[0]
-    prove graph.is_spare(node) and is_open(graph.nodes, shut, level, node, 0)
     spare_is_linked(graph, level, parent)
     carries_on(graph.nodes, shut, graph.nodes, shut, level, node, parent, Int(graph.owners[node]))
   }
@@ -169,7 +150,6 @@ pub proof fn walk_takes_canal(
   spare_is_linked(graph, level, near.node)
   spare_is_linked(graph, level, far.node)
   leads_back(graph.nodes, level, near.node, Int(from))
-  two_way_is_open(graph.nodes, level)
   carries_on(graph.nodes, no_exit, graph.nodes, shut, level, start, Int(from), near.node)
   leads_on(graph.nodes, no_exit, level, start, near.node, far.node)
   carries_on(graph.nodes, no_exit, graph.nodes, shut, level, start, far.node, Int(to))
@@ -186,7 +166,6 @@ pub proof fn way_starts(graph: Graph, node: Int, needed: Span) {
 
   here = graph.owner(node)
   prove graph.chart.is_way(Trip { legs: [] }.legs, here, here, levels_in(needed))
-  unfold graph.chart.has_way(here, here, levels_in(needed), 0)
 }
 
 // A slot has a proper gate, and its canal's time unless that's too long.
@@ -198,9 +177,6 @@ pub proof fn slot_is_true(graph: Graph, node: Int, index: Int) {
   claim here.seconds[index] <= graph.longest_canal
   claim here.gates[index] == shut
     or here.seconds[index] == min(graph.seconds_in(node, index), too_long)
-
-  prove graph.is_accounted_for(node, index)
-  if graph.canals[node][index] != no_canal { prove graph.is_laid(Int(graph.canals[node][index])) }
 }
 
 pub proof fn way_leaves_by(
@@ -223,7 +199,6 @@ pub proof fn way_leaves_by(
 
   (start, levels) = (graph.owner(from), levels_in(needed))
   slot_is_true(graph, node, index)
-  admits_its_levels(graph.nodes[node].gates[index], needed, no_exit)
   prove every trip: Trip {
     if graph.chart.is_way(trip.legs, start, graph.owner(node), levels) {
       longer = graph.extended(trip.legs, node, index)
@@ -236,7 +211,6 @@ pub proof fn way_leaves_by(
   }
 
   unfold graph.chart.has_way(start, graph.owner(node), levels, seconds)
-  unfold graph.chart.has_way(start, graph.owner(to), levels, total)
 }
 
 // The same, of a slot that's seen from the far end.
@@ -302,13 +276,5 @@ pub proof fn has_way_back(graph: Graph, node: Int, index: Int, needed: Span) {
       if is_at(ends.from, node, index) { ends.to.index } else { ends.from.index },
       needed,
     )
-  } else if graph.is_unused(node, index) {
-    prove graph.is_way_back(node, index, index, needed)
-  } else {
-    prove every back in 0..slot_count {
-      if graph.is_link(graph.nodes[node].to[index], back, node) {
-        graph.is_way_back(node, index, back, needed)
-      }
-    }
   }
 }

@@ -28,7 +28,6 @@ proof fn real_way_is_walk(planner: Planner, legs: [Leg], to: JunctionId, level: 
   if count > 0 {
     (from, id) = (place_after(legs, planner.origin, count - 1), legs[count - 1].canal)
     real_way_is_walk(planner, legs, to, level, count - 1)
-    prove has_level(planner.canal_levels(id), level)
     if from != here {
       walk_takes_canal(planner.graph, level, Int(planner.origin), Int(id), from, here)
     }
@@ -53,7 +52,6 @@ proof fn reach_is_exact(planner: Planner, to: JunctionId, level: Level) {
 
   if planner.reach.has(level, Int(to)) {
     walk_is_way(graph, level, Int(origin), Int(to))
-    unfold graph.chart.reaches(origin, to, level)
     prove every trip: Trip {
       if graph.chart.is_way(trip.legs, origin, to, u64(1) << level) { planner.can_reach(to, band) }
     } by {
@@ -92,8 +90,6 @@ proof fn graph_way_is_real(planner: Planner, to: JunctionId, needed: Span, secon
   } by {
     charted_way_is_real(planner, trip.legs, to, levels, level)
   }
-
-  unfold planner.has_way(to, levels, seconds)
 }
 
 proof fn measured_way_is_real(planner: Planner, way: Way, to: JunctionId) {
@@ -102,8 +98,6 @@ proof fn measured_way_is_real(planner: Planner, way: Way, to: JunctionId) {
   claim planner.has_way(to, way.levels, way.seconds)
 
   prove planner.passes_at(Trip { legs: way.legs }.legs, to, way.levels, way.seconds)
-
-  unfold planner.has_way(to, way.levels, way.seconds)
 }
 
 // A way is a safe trip, if the tide stays in its levels for as long as it takes.
@@ -121,16 +115,12 @@ proof fn way_is_safe(
   spec arrival = departure + Duration.from_seconds(seconds)
   claim planner.can_arrive(to, tides, departure, arrival)
 
-  unfold tides.stays_in(planner.scale, levels, departure, seconds)
-  unfold planner.has_way(to, levels, seconds)
   prove tides.forecasts(departure, arrival, tides.readings[tides.index_at(departure)].height)
   prove every trip: Trip {
     if planner.passes_at(trip.legs, to, levels, seconds) {
       planner.is_safe_trip(trip.legs, to, tides, departure, arrival)
     }
   }
-
-  unfold planner.can_arrive(to, tides, departure, arrival)
 }
 
 spec fn Planner.are_real_ways(self, ways: [KnownWay], to: JunctionId) -> Bool {
@@ -148,7 +138,6 @@ proof fn known_way_is_safe(
 
   claim planner.can_depart(to, tides, departure)
 
-  unfold can_leave(tides, planner.scale, ways, departure.micros())
   prove every way in ways {
     if tides.stays_in(planner.scale, levels_in(way.span), departure, way.seconds) {
       planner.can_depart(to, tides, departure)
@@ -200,7 +189,6 @@ proof fn lane_is_safe(
 
   claim planner.can_arrive(to, tides, departure, departure + Duration.from_seconds(time))
 
-  prove is_real(time, planner.graph, race.lanes, u32(planner.origin), Int(to), lane)
   graph_way_is_real(planner, to, staged.needs[lane], time)
   way_is_safe(planner, to, tides, departure, levels_in(staged.needs[lane]), time)
 }
@@ -229,8 +217,5 @@ proof fn closing_adds_no_trip(planner: Planner, before: Planner, id: CanalId) {
         before.is_safe_trip(trip.legs, to, tides, departure, arrival)
       }
     }
-
-    unfold planner.can_arrive(to, tides, departure, arrival)
-    unfold before.can_arrive(to, tides, departure, arrival)
   }
 }

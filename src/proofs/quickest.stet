@@ -35,7 +35,6 @@ proof fn safe_trip_passes(
   claim planner.graph.admits_way(legs, Int(planner.origin), Int(to), needed)
   claim has_all(planner.reach.word_at(Int(to)), levels_in(needed))
 
-  unfold tides.meets(planner.scale, needed, departure, seconds)
   prove any low: Level {
     low <= low_of(needed) and planner.fits_along(legs, planner.scale.band(low))
   }
@@ -47,17 +46,6 @@ proof fn safe_trip_passes(
   prove every leg in legs {
     word = planner.canal_levels(leg.canal)
     word != 0 and contains(span_of(word), needed)
-  } by {
-    word = planner.canal_levels(leg.canal)
-    prove every level: Level {
-      if planner.fits_along(legs, planner.scale.band(level)) { has_level(word, level) }
-    }
-
-    prove word != 0
-    has_its_levels(span_of(word))
-    prove every level: Level {
-      if has_level(word, level) { low_of(span_of(word)) <= level <= high_of(span_of(word)) }
-    }
   }
 
   has_its_levels(needed)
@@ -68,7 +56,6 @@ proof fn safe_trip_passes(
       has_its_levels(span_of(planner.canal_levels(leg.canal)))
     }
 
-    prove planner.fits_along(Trip { legs }.legs, planner.scale.band(level))
     reach_is_exact(planner, to, level)
   }
 }
@@ -86,12 +73,6 @@ proof fn safe_trip_is_allowed(
   claim arrival == departure + Duration.from_seconds(seconds)
     and planner.enquiry(to, tides).allows(departure, seconds)
 
-  unfold planner.can_arrive(to, tides, departure, arrival)
-  prove 0 <= seconds < forever and arrival == departure + Duration.from_seconds(seconds)
-  prove tides.stays_in(planner.scale, all_levels, departure, seconds) by {
-    unfold tides.stays_in(planner.scale, all_levels, departure, seconds)
-  }
-
   prove every trip: Trip {
     every needed: Span {
       if planner.is_safe_trip(trip.legs, to, tides, departure, arrival)
@@ -103,10 +84,7 @@ proof fn safe_trip_is_allowed(
     }
   } by {
     safe_trip_passes(planner, trip.legs, to, tides, departure, seconds, needed)
-    unfold planner.graph.takes_at_least(Int(planner.origin), Int(to), needed, seconds + 1)
   }
-
-  unfold planner.enquiry(to, tides).allows(departure, seconds)
 }
 
 // Whether every trip to the junction that takes less than `bound` has been ruled out.
@@ -136,8 +114,6 @@ proof fn none_is_sooner(
         and not is_beyond(tides, planner.scale, departure, bound)
     }
   } by {
-    unfold planner.enquiry(to, tides)
-      .allows(departure, (arrival.micros() - departure.micros()) / 1_000_000)
     safe_trip_is_allowed(planner, to, tides, departure, arrival)
   }
 }
@@ -165,29 +141,6 @@ proof fn bound_rises(
     if enquiry.allows(departure, seconds) { seconds >= bound }
   } by {
     longer_trip_meets_more(tides, planner.scale, needed, departure, least, seconds)
-    bound_applies(enquiry, departure, seconds, needed, bound)
-  }
-}
-
-proof fn bound_falls(
-  planner: Planner,
-  to: JunctionId,
-  tides: TideTable,
-  departure: Moment,
-  bound: Int,
-  lower: Int,
-) {
-  require lower <= 0
-    or (planner.takes_at_least(to, tides, departure, bound)
-      and (lower <= bound or bound >= forever or is_beyond(tides, planner.scale, departure, bound)))
-
-  claim planner.takes_at_least(to, tides, departure, lower)
-
-  enquiry = planner.enquiry(to, tides)
-  prove every seconds: Int {
-    if enquiry.allows(departure, seconds) { seconds >= lower }
-  } by {
-    unfold enquiry.allows(departure, seconds)
   }
 }
 
@@ -247,19 +200,6 @@ spec fn Planner.are_beyond(
   }
 }
 
-proof fn table_ends_first(
-  planner: Planner,
-  to: JunctionId,
-  tides: TideTable,
-  departure: Moment,
-  least: Int,
-) {
-  require planner.takes_at_least(to, tides, departure, least),
-    tides.end().micros() < departure.micros() + 1_000_000 * least
-
-  claim planner.takes_at_least(to, tides, departure, forever)
-}
-
 proof fn keys_are_soonest(
   planner: Planner,
   found: [u64],
@@ -284,15 +224,6 @@ proof fn keys_are_soonest(
     prove planner.is_keyed(found, position, tides, departure)
     if planner.takes_at_least(landing.junction, tides, departure, forever) {
       none_is_sooner(planner, landing.junction, tides, departure, forever)
-    }
-
-    prove every at, key in found {
-      if u32.wrap(key) == position
-          and planner.takes_at_least(landing.junction, tides, departure, Int(key >> 32)) {
-        planner.is_answered(arrivals, landing, tides, departure)
-      }
-    } by {
-      none_is_sooner(planner, landing.junction, tides, departure, Int(key >> 32))
     }
   }
 }
@@ -321,9 +252,6 @@ proof fn first_in_time_is_bound(
 
   (enquiry, bound) =
     (planner.enquiry(to, tides), if time == no_limit { forever } else { Int(time) })
-  prove every other in 0..lane_count { race.times[Int(to)][other] <= race.lanes.limits[other] } by {
-    times_are_limited(race, planner.graph, race.lanes.limits)
-  }
 
   prove every earlier in 0..lane {
     enquiry.is_bound(staged.needs[earlier], min(bound, staged.limits[earlier]))

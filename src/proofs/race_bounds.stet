@@ -66,7 +66,6 @@ proof fn relaxing_is_real(
       }
     }
   } by {
-    slot_is_true(graph, from, slot)
     way_leaves_by(graph, start, from, slot, lanes.needs[lane], before[from][lane])
   }
 }
@@ -166,26 +165,10 @@ pub proof fn lane_is_bound(
 
   claim race.takes_at_least(graph, node, race.lanes.needs[lane], bound)
 
-  unfold race.is_settled(graph, to_beat)
   (needed, cap, top) = (race.lanes.needs[lane], least, max(bound, least))
-  prove every at in 0..graph.nodes.size {
-    every slot in 0..slot_count {
-      if admits(graph.nodes[at].gates[slot], needed, race.barred) {
-        race.capped(lane, graph.nodes[at].to[slot], cap, top)
-          <= race.capped(lane, at, cap, top) + graph.seconds_in(at, slot)
-      }
-    }
-  } by {
-    slot_is_true(graph, at, slot)
-  }
 
-  if cap == 0 {
-    if race.barred == no_exit {
-      bound_is_implied(graph, race.start, node, needed, 0, needed, bound)
-    } else {
-      bound_is_implied(graph, node, race.start, needed, 0, needed, bound)
-    }
-  } else if race.barred == no_exit {
+  if cap == 0 { return }
+  if race.barred == no_exit {
     times_are_bounds(graph, needed, at => race.capped(lane, at, cap, top), race.start, node, bound)
   } else {
     times_left_are_bounds(
@@ -281,16 +264,6 @@ proof fn guided_race_is_ready(
           and admits(graph.nodes[at].gates[slot], needed, no_entry) {
         graph.nodes[far].seconds[back] == graph.nodes[at].seconds[slot]
       }
-    } by {
-      slot_is_true(graph, far, back)
     }
   }
-}
-
-pub proof fn times_are_limited(race: Race, graph: Graph, to_beat: Row) {
-  require race.is_settled(graph, to_beat)
-
-  claim every row in race.times { is_at_most(row, race.lanes.limits) }
-
-  unfold race.is_settled(graph, to_beat)
 }

@@ -119,8 +119,6 @@ proof fn use_soundness(words: [Words], nodes: [Node], level: Level, from: Int, t
   require is_sound(words, nodes)
 
   claim is_sound_for(words, nodes, level, from, to)
-
-  unfold is_sound(words, nodes)
 }
 
 proof fn step_is_sound(words: [Words], before: [Words], nodes: [Node], via: Int) {
@@ -135,22 +133,17 @@ proof fn step_is_sound(words: [Words], before: [Words], nodes: [Node], via: Int)
   } by {
     // The old core leads to `to`, and `from` is in the old core or next to it.
     hub = if in_core(before, level, from) { from } else { via }
-    use_soundness(before, nodes, level, hub, to)
-    use_soundness(before, nodes, level, hub, via)
     leads_on(nodes, shut, level, hub, via, to)
     leads_on(nodes, no_exit, level, hub, via, to)
     if hub != from {
       leads_on(nodes, shut, level, via, via, from)
       leads_back(nodes, level, via, from)
-      two_way_is_open(nodes, level)
       leads_to_itself(nodes, no_exit, level, from)
       carries_on(nodes, no_exit, nodes, shut, level, from, from, via)
       carries_on(nodes, no_exit, nodes, no_exit, level, from, via, to)
       if in_core(words, level, to) { carries_on(nodes, shut, nodes, shut, level, from, via, to) }
     }
   }
-
-  unfold is_sound(words, nodes)
 }
 
 // The graph with no way out of any node that isn't in the pocket.
@@ -278,14 +271,6 @@ proof fn pocket_starts(words: [Words], nodes: [Node], origin: Int) {
   require every node in 0..words.size { node == origin or words[node].pocket == 0 }
 
   claim is_pocket_sound(words, nodes, origin, words[origin].core)
-
-  prove every level: Level {
-    is_pocket_sound_at(words, nodes, origin, words[origin].core, level)
-  } by {
-    leads_to_itself(fenced(nodes, words, level), no_exit, level, origin)
-  }
-
-  unfold is_pocket_sound(words, nodes, origin, words[origin].core)
 }
 
 // Whether the pocket has been spread through one slot, and nothing else has been added.
@@ -343,8 +328,6 @@ proof fn pocket_grows(
       leads_on(wide, no_exit, level, origin, from, nodes[from].to[slot])
     }
   }
-
-  unfold is_pocket_sound(words, nodes, origin, joined)
 }
 
 // Makes the core from one set of words at some levels, and from another at the rest.
@@ -361,11 +344,10 @@ proof fn mix_is_sound(words: [Words], own: [Words], rival: [Words], nodes: [Node
       every to in 0..words.size { is_sound_for(words, nodes, level, from, to) }
     }
   } by {
+    // Each level's core comes whole from one or the other.
     use_soundness(own, nodes, level, from, to)
     use_soundness(rival, nodes, level, from, to)
   }
-
-  unfold is_sound(words, nodes)
 }
 
 proof fn one_node_is_sound(words: [Words], nodes: [Node], hub: Int) {
@@ -374,17 +356,6 @@ proof fn one_node_is_sound(words: [Words], nodes: [Node], hub: Int) {
   }
 
   claim is_sound(words, nodes)
-
-  prove every level: Level {
-    every from in 0..words.size {
-      every to in 0..words.size { is_sound_for(words, nodes, level, from, to) }
-    }
-  } by {
-    leads_to_itself(nodes, shut, level, hub)
-    leads_to_itself(nodes, no_exit, level, hub)
-  }
-
-  unfold is_sound(words, nodes)
 }
 
 spec fn is_only_core(words: [Words]) -> Bool {
@@ -415,9 +386,7 @@ pub proof fn words_are_exact(reach: Reach, nodes: [Node], origin: Int, level: Le
     stays_inside(nodes, no_exit, level, origin, to, node => reach.has(level, node))
   }
 
-  prove is_pocket_sound_at(words, nodes, origin, reach.joined, level) by {
-    unfold is_pocket_sound(words, nodes, origin, reach.joined)
-  }
+  prove is_pocket_sound_at(words, nodes, origin, reach.joined, level)
 
   keeps_walks(nodes, fenced(nodes, words, level), no_exit, level, origin)
   leads_further(nodes, no_exit, level, origin)
@@ -428,7 +397,6 @@ pub proof fn words_are_exact(reach: Reach, nodes: [Node], origin: Int, level: Le
       leads(nodes, no_exit, level, origin, to)
     }
   } by {
-    use_soundness(words, nodes, level, hub, to)
     carries_on(nodes, no_exit, nodes, no_exit, level, origin, hub, to)
   }
 }

@@ -81,8 +81,6 @@ proof fn way_suits(
     } by {
       stays_between_readings(tides, scale, way.span, first, last, moment_at(departure), way.seconds)
     }
-
-    unfold can_leave(tides, scale, ways, departure)
   }
 }
 
@@ -90,12 +88,4 @@ pub proof fn more_ways_do_no_harm(schedule: Schedule, ways: [KnownWay], more: [K
   require schedule.is_sound(ways), ways.is_prefix_of(more)
 
   claim schedule.is_sound(more)
-
-  (tides, scale) = (schedule.enquiry.tides, schedule.enquiry.scale)
-  prove every departure: Int {
-    if can_leave(tides, scale, ways, departure) { can_leave(tides, scale, more, departure) }
-  } by {
-    unfold can_leave(tides, scale, ways, departure)
-    unfold can_leave(tides, scale, more, departure)
-  }
 }

@@ -72,7 +72,6 @@ proof fn cut_off_is_not_met(schedule: Schedule, index: Int, departure: Moment, s
     (enquiry, only) = (schedule.enquiry, span(schedule.levels[index], schedule.levels[index]))
     meets_readings(enquiry.tides, enquiry.scale, only, index, index, departure, seconds)
     bound_applies(enquiry, departure, seconds, only, 0)
-    prove has_level(levels_in(only), schedule.levels[index])
   }
 }
 
@@ -159,7 +158,6 @@ proof fn trips_go_on(
     }
   } by {
     meets_readings(enquiry.tides, enquiry.scale, needed, index, at, departure, seconds)
-    bound_applies(enquiry, departure, seconds, needed, bound)
     cut_off_is_not_met(schedule, until, departure, seconds)
     if schedule.is_cut_off(at) { cut_off_is_not_met(schedule, at, departure, seconds) }
   }

@@ -81,10 +81,6 @@ proof fn nothing_is_sooner(search: Search, graph: Graph, seconds: Int) {
       graph.takes_at_least(search.origin, node, search.needed, seconds)
     }
   } by {
-    prove every at in 0..graph.nodes.size {
-      every slot in 0..slot_count { graph.seconds_in(at, slot) >= 0 }
-    }
-
     times_are_bounds(
       graph,
       search.needed,
