@@ -4,33 +4,6 @@ part of planner
 
 pub data Arrival { landing: Landing, time: Moment }
 
-pub spec fn Planner.are_safe(
-  self,
-  arrivals: [Arrival],
-  tides: TideTable,
-  departure: Moment,
-) -> Bool {
-  every arrival in arrivals {
-    @network.landings.has(arrival.landing)
-      and @can_arrive(arrival.landing.junction, tides, departure, arrival.time)
-  }
-}
-
-pub spec fn Planner.are_soonest(
-  self,
-  arrivals: [Arrival],
-  tides: TideTable,
-  departure: Moment,
-) -> Bool {
-  every landing in @network.landings {
-    every time: Moment {
-      if @can_arrive(landing.junction, tides, departure, time) {
-        any arrival in arrivals { arrival.landing == landing and arrival.time <= time }
-      }
-    }
-  }
-}
-
 // Returns each landing to which `route` offers one at this departure, soonest first. That leaves
 // out any that the boat couldn't get to before the table ends.
 pub fn Planner.arrivals(self, tides: TideTable, departure: Moment) -> List<Arrival>

@@ -14,9 +14,9 @@ import ./gate {
 import ./legs { Chart, Leg, Trip, joins, place_after, runs, seconds_along }
 import ./levels { Level, Levels, Scale, has_all, has_level, is_unbroken }
 import ./network { Canal, CanalId, JunctionId, Network }
-import ./walks {
-  are_opposite, carries_on, has_mirror, has_mirrors, is_mirrored, is_open, lacks_canal, leads,
-  leads_back, leads_further, leads_on, stays_inside, two_way_is_open,
+import ./proofs/walks {
+  are_opposite, carries_on, has_mirror, is_mirrored, is_open, lacks_canal, leads, leads_back,
+  leads_further, leads_on, stays_inside,
 }
 
 pub const slot_count = 4

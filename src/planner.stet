@@ -1,13 +1,12 @@
 // Answers a dispatcher's questions about one boat that's lying at one junction.
 
-part arrivals, routes, windows, proofs/planner, proofs/quickest
+part arrivals, meaning, routes, windows, proofs/planner, proofs/quickest
 
 import masks { bitmask_x16 }
 import sorted/numbers { sort_u64s }
 import ./boat { Boat }
-import ./enquiry { Enquiry, bound_applies }
 import ./gate {
-  Span, any_level, contains, has_its_levels, high_of, low_of, is_span, levels_in, no_entry, no_exit,
+  Span, any_level, contains, has_its_levels, high_of, is_span, levels_in, low_of, no_entry, no_exit,
   span_of,
 }
 import ./graph { Graph, Slot, bound_is_implied, graph_is_mirrored, walk_is_way, walk_takes_canal }
@@ -17,8 +16,10 @@ import ./levels {
   overlap_is_unbroken,
 }
 import ./network { CanalId, JunctionId, Landing, Network }
+import ./proofs/enquiry { Enquiry }
+import ./proofs/walks { leads, leads_to_itself }
 import ./race {
-  Lane, Lanes, Race, lane_is_bound, trace_takes_its_time, are_real, is_real, lane_count, no_limit,
+  Lane, Lanes, Race, are_real, lane_count, lane_is_bound, no_limit, trace_takes_its_time,
 }
 import ./reach { Reach, closing_only_loses, words_are_exact }
 import ./schedule { Schedule, Window, can_leave, is_in_window, more_ways_do_no_harm }
@@ -26,7 +27,6 @@ import ./search { Search, unreached }
 import ./stages { are_needed, is_stage, stage_is_bound, stages }
 import ./survey { KnownWay, Survey, forever }
 import ./tides { TideTable, longer_trip_meets_more }
-import ./walks { leads, leads_to_itself }
 
 pub type Planner {
   pub readonly network: Network,
@@ -51,6 +51,8 @@ pub type Planner {
 
   // And the words are those of a fresh spread through it, whatever was closed and reopened before.
   claim @reach.is_right(@graph.nodes, Int(@origin))
+
+  // Only the closures and the boat's position ever change.
   claim every method {
     identical(@network, old @network) and @boat == old @boat and @scale == old @scale
   }
@@ -65,27 +67,6 @@ PlanError is Shown {
       :departure_not_forecast => "the tide table doesn't cover the time of departure"
       :arrival_not_forecast => "the tide table ends before the boat could arrive"
     }
-  }
-}
-
-// Whether the legs lead from the boat to the destination, by canals that are open.
-pub spec fn Planner.is_way(self, legs: [Leg], destination: JunctionId) -> Bool {
-  joins(@network.canals, legs, @origin, destination)
-    and every leg in legs { not @closed[Int(leg.canal)] }
-}
-
-// Whether the boat fits the canal of every leg, at every height in the band.
-pub spec fn Planner.fits_along(self, legs: [Leg], band: Band) -> Bool {
-  every leg in legs {
-    @network.has_canal(leg.canal)
-      and every water in band.low..=band.high { @boat.fits(@network.canal(leg.canal), water) }
-  }
-}
-
-// Whether there's a way to the destination that the boat fits at every height in the band.
-pub spec fn Planner.can_reach(self, destination: JunctionId, band: Band) -> Bool {
-  any trip: Trip {
-    @is_way(trip.legs, destination) and @fits_along(trip.legs, band)
   }
 }
 

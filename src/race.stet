@@ -9,11 +9,11 @@ part proofs/race, proofs/race_bounds
 import masks { bitmask_x16 }
 import cpu/simd512
 import ./gate {
-  Gate, Span, admits, any_level, contains, high_of, is_span, low_of, span, no_entry, no_exit, shut,
+  Gate, Span, admits, any_level, contains, high_of, is_span, low_of, no_entry, no_exit, shut, span,
 }
 import ./graph {
-  Graph, Node, Slot, bound_is_implied, has_way_back, times_are_bounds, times_left_are_bounds,
-  slot_count, slot_is_true, way_enters_by, way_leaves_by, way_starts,
+  Graph, Node, Slot, has_way_back, slot_count, slot_is_true, times_are_bounds,
+  times_left_are_bounds, way_enters_by, way_leaves_by, way_starts,
 }
 import ./levels { Level }
 import ./rounds { Rounds }
@@ -70,34 +70,10 @@ pub type Race {
   pub readonly times: List<Row>,
 }
 
-// Whether each time that's under its lane's limit is that of a real way from the start.
-pub spec fn are_real(times: [Row], graph: Graph, lanes: Lanes, start: u32) -> Bool {
-  every node in 0..times.size {
-    every lane in 0..lane_count { is_real(times[node][lane], graph, lanes, start, node, lane) }
-  }
-}
-
-pub spec fn is_real(
-  time: u16,
-  graph: Graph,
-  lanes: Lanes,
-  start: u32,
-  node: Int,
-  lane: Lane,
-) -> Bool {
-  time == lanes.limits[lane]
-    or (time < lanes.limits[lane]
-      and if is_span(lanes.needs[lane]) { graph.has_way(start, node, lanes.needs[lane], time) })
-}
-
 inline fn row(lane_value: fn(Lane) -> u16) -> Row {
   var values = [u16(0); lane_count]
   for lane in 0..lane_count { values[lane] = lane_value(lane) }
   values
-}
-
-pub spec fn Race.has_started(self) -> Bool {
-  @start < @times.size and every lane in 0..lane_count { @times[@start][lane] == 0 }
 }
 
 // Returns none if the race was given up, because its times wouldn't fit in a lane or it was taking
@@ -115,7 +91,6 @@ pub simd fn Race.run(graph: Graph, lanes: Lanes, start: u32, goal: Goal) -> Race
 
   times = List.filled(graph.nodes.size, lanes.limits)
   var race = Race { start, barred: no_exit, lanes, times }
-
   if race.settle(graph, goal) { race } else { none }
 }
 
@@ -171,10 +146,11 @@ simd fn Race.settle(edit self, graph: Graph, goal: Goal) -> Bool {
     and old @barred == no_exit
     and old @times.size == graph.nodes.size
     and are_real(old @times, graph, old @lanes, old @start)
-  claim @has_started() and @start == old @start and @lanes == old @lanes and @barred == old @barred
-  claim if is_sound { are_real(@times, graph, @lanes, @start) }
-  claim @times.size == old @times.size
   spec is_ready = (old self).is_ready(graph)
+
+  claim @has_started() and @start == old @start and @lanes == old @lanes and @barred == old @barred
+  claim @times.size == old @times.size
+  claim if is_sound { are_real(@times, graph, @lanes, @start) }
   claim if is_ready and result { @is_settled(graph, @lanes.to_beat(@times, goal)) }
 
   simd512.enable()

@@ -9,12 +9,12 @@ part proofs/reach, proofs/closures
 import masks { bitmask_x64 }
 import ./gate { Gate, levels_unless, no_entry, no_exit, shut }
 import ./graph { Node, slot_count }
-import ./levels { Level, Levels, all_levels, has_all, has_level, level_count, same_levels }
-import ./trail { Trail }
-import ./walks {
-  carries_on, has_steps_of, lacks_canal, steps_back, is_mirrored, is_open, is_step, keeps_walks,
-  leads, leads_back, leads_further, leads_on, leads_to_itself, stays_inside, two_way_is_open,
+import ./levels { Level, Levels, has_level, level_count, same_levels }
+import ./proofs/walks {
+  carries_on, has_steps_of, is_mirrored, is_open, is_step, keeps_walks, lacks_canal, leads,
+  leads_back, leads_further, leads_on, leads_to_itself, stays_inside, steps_back, two_way_is_open,
 }
+import ./trail { Trail }
 
 // How hard a new planner looks for a large core.
 const hub_count = 8
@@ -92,7 +92,6 @@ fn openness(node: Node) -> Int {
 
 pub inline fn Reach.levels_at(self, node: u32) -> Levels {
   claim every level: Level { has_level(result, level) == @has(level, node) }
-
   claim result == @word_at(node)
 
   words = @words[node]

@@ -3,6 +3,8 @@
 // New nodes are only let in at every other round. So a lane that's had to go the long way catches
 // up with the rest, and they then share their visits.
 
+part proofs/rounds
+
 import ./graph { Node, slot_count }
 
 const unseen: u8 = 0
@@ -22,26 +24,6 @@ pub type Rounds {
 
   // For proofs: whether each node has been improved on since its last visit.
   due: ProofOnly<List<Bool>>,
-}
-
-pub spec fn Rounds.is_due(self, node: Int) -> Bool { 0 <= node < @due.size and @due[node] }
-
-// Whether every node that's due is in this round or among the newcomers, and there's a round if
-// there are any.
-pub spec fn Rounds.forgets_none(self, node_count: Int) -> Bool {
-  @marks.size == node_count
-    and @due.size == node_count
-    and (@size > 0 or @newcomer_count == 0)
-    and every node, mark in @marks {
-      mark <= waiting
-        and if @due[node] or mark == waiting {
-          is_in(@current, 0, @size, node) or is_in(@newcomers, 0, @newcomer_count, node)
-        }
-    }
-}
-
-spec fn is_in(room: [u32], start: Int, end: Int, node: Int) -> Bool {
-  any at in max(start, 0)..min(end, room.size) { room[at] == node }
 }
 
 pub fn Rounds.new(node_count: Size, start: u32) -> Rounds {
@@ -122,21 +104,6 @@ pub inline fn Rounds.visit(edit self, nodes: [Node], relax: fn(u32, Node) -> [Bo
   }
 
   (@size, @newcomer_count) = (size, newcomer_count)
-}
-
-spec fn after_visit(due: [Bool], from: u32, node: Node, is_improved: [Bool; slot_count]) -> [Bool] {
-  opaque
-
-  claim result.size == due.size and every at in 0..due.size {
-    result[at]
-      == ((due[at] and at != from)
-        or any slot in 0..slot_count { is_improved[slot] and node.to[slot] == at })
-  }
-
-  range_list(0, due.size).map(at => {
-    (due[at] and at != from)
-      or any slot in 0..slot_count { is_improved[slot] and node.to[slot] == at }
-  })
 }
 
 fn Rounds.grow_to(edit self, room: Size) {

@@ -5,42 +5,6 @@ part of planner
 // `levels` has all those at which the whole route is passable, so it shows the margin too.
 pub data Route { legs: List<Leg>, departure: Moment, arrival: Moment, levels: Levels }
 
-// Whether the table covers the trip, and the boat fits all its canals throughout every level that's
-// forecast during it.
-pub spec fn Planner.is_safe_trip(
-  self,
-  legs: [Leg],
-  destination: JunctionId,
-  tides: TideTable,
-  departure: Moment,
-  arrival: Moment,
-) -> Bool {
-  @is_way(legs, destination)
-    and tides.start() <= departure <= arrival <= tides.end()
-    and arrival.micros() - departure.micros() == 1_000_000 * seconds_along(@network.canals, legs)
-    and every water: Height {
-      if tides.forecasts(departure, arrival, water) {
-        @fits_along(legs, Band { low: water, high: water })
-          and @scale.level_of(water) is some(level)
-          and @fits_along(legs, @scale.band(level))
-      }
-    }
-}
-
-pub spec fn Planner.can_arrive(
-  self,
-  destination: JunctionId,
-  tides: TideTable,
-  departure: Moment,
-  arrival: Moment,
-) -> Bool {
-  opaque
-
-  any trip: Trip {
-    @is_safe_trip(trip.legs, destination, tides, departure, arrival)
-  }
-}
-
 // A way to somewhere, with no time of departure yet.
 data Way { legs: List<Leg>, seconds: Int, levels: Levels }
 

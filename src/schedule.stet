@@ -6,11 +6,9 @@
 part proofs/schedule, proofs/schedule_gaps
 
 import masks { bitmask_x64 }
-import ./enquiry { Enquiry, bound_applies }
-import ./gate {
-  Span, any_level, has_its_levels, high_of, is_span, levels_in, low_of, span, span_of,
-}
+import ./gate { Span, any_level, high_of, is_span, levels_in, low_of, span, span_of }
 import ./levels { Level, Levels, Scale, has_level, level_count, lowest_is_first }
+import ./proofs/enquiry { Enquiry, bound_applies }
 import ./race { lane_count }
 import ./survey { KnownWay, Survey, least_is_bound }
 import ./tides { Reading, TideTable, meets_readings, stays_between_readings }

@@ -8,7 +8,7 @@ import ./graph {
   Graph, Slot, bound_is_implied, slot_count, slot_is_true, times_are_bounds, too_long,
   way_leaves_by, way_starts,
 }
-import ./network { Canal, CanalId, JunctionId, Network }
+import ./network { Network }
 
 pub const unreached = Int.max_value()
 

@@ -1,9 +1,10 @@
 // What's been learned so far about the ways from one junction to another.
 
+part proofs/survey
+
 import masks { bitmask_x32 }
-import ./enquiry { Enquiry }
 import ./gate { Span, any_level, contains, is_span }
-import ./graph { bound_is_implied }
+import ./proofs/enquiry { Enquiry }
 
 // More seconds than any tide table can cover.
 pub const forever = 1 << 41
@@ -21,25 +22,6 @@ pub type Survey {
   // The spans end with a block of `any_level`, so that they can be searched a block at a time.
   spans: List<Span>,
   bounds: List<Seconds>,
-}
-
-// Whether all of its bounds are true of the enquiry's ways.
-pub spec fn Survey.has_true_bounds(self, enquiry: Enquiry) -> Bool {
-  @spans.size >= @bounds.size
-    and every at, bound in @bounds { is_span(@spans[at]) and enquiry.is_bound(@spans[at], bound) }
-}
-
-pub proof fn least_is_bound(survey: Survey, enquiry: Enquiry, needed: Span, seconds: Int) {
-  require survey.has_true_bounds(enquiry), is_span(needed), survey.has_bound(needed, seconds)
-
-  claim enquiry.is_bound(needed, seconds)
-}
-
-// Whether it has noted this bound, for the needed span or one inside it.
-pub spec fn Survey.has_bound(self, needed: Span, seconds: Int) -> Bool {
-  any at, bound in @bounds {
-    at < @spans.size and contains(needed, @spans[at]) and bound == seconds
-  }
 }
 
 pub fn Survey.new() -> Survey {

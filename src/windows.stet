@@ -5,16 +5,6 @@ part of planner
 // How the next questions will be answered. Once a race is given up, no more are tried.
 type Method = first_race | guided_by(Race) | search
 
-// Whether there's a safe trip that leaves at this moment.
-pub spec fn Planner.can_depart(
-  self,
-  destination: JunctionId,
-  tides: TideTable,
-  departure: Moment,
-) -> Bool {
-  any arrival: Moment { @can_arrive(destination, tides, departure, arrival) }
-}
-
 // Returns all the times in the table for which `route` offers one, in order and joined up.
 pub fn Planner.departure_windows(self, destination: JunctionId, tides: TideTable) -> List<Window>
     fails PlanError {

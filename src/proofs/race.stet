@@ -1,6 +1,30 @@
-// Why the steps that a race retraces are a real way.
+// Why a race's times, and the steps that it retraces, are those of real ways.
 
 part of race
+
+// Whether each time that's under its lane's limit is that of a real way from the start.
+pub spec fn are_real(times: [Row], graph: Graph, lanes: Lanes, start: u32) -> Bool {
+  every node in 0..times.size {
+    every lane in 0..lane_count { is_real(times[node][lane], graph, lanes, start, node, lane) }
+  }
+}
+
+pub spec fn is_real(
+  time: u16,
+  graph: Graph,
+  lanes: Lanes,
+  start: u32,
+  node: Int,
+  lane: Lane,
+) -> Bool {
+  time == lanes.limits[lane]
+    or (time < lanes.limits[lane]
+      and if is_span(lanes.needs[lane]) { graph.has_way(start, node, lanes.needs[lane], time) })
+}
+
+pub spec fn Race.has_started(self) -> Bool {
+  @start < @times.size and every lane in 0..lane_count { @times[@start][lane] == 0 }
+}
 
 // Whether the lane could have come to a node by this slot.
 spec fn Race.came_by(self, nodes: [Node], lane: Lane, at: Int, slot: Int) -> Bool {

@@ -1,10 +1,10 @@
-// What the searches can rule out about trips from one junction to another. It's only for proofs.
+// What the searches can rule out about trips from one junction to another.
 
-import ./gate { Span, is_span, levels_in }
-import ./graph { Graph, bound_is_implied }
-import ./levels { Levels, Scale, all_levels, has_all }
-import ./survey { forever }
-import ./tides { TideTable }
+import ../gate { Span, is_span, levels_in }
+import ../graph { Graph }
+import ../levels { Levels, Scale, all_levels, has_all }
+import ../survey { forever }
+import ../tides { TideTable }
 
 // `usable` has the levels at which the spread reached the destination.
 pub spec data Enquiry {

@@ -1,8 +1,8 @@
-// What it means for one node of a graph to lead to another at one level. It's only for proofs.
+// What it means for one node of a graph to lead to another at one level.
 
-import ./gate { Gate, levels_unless, no_entry, no_exit, shut }
-import ./graph { Node, slot_count }
-import ./levels { Level, Levels, has_level }
+import ../gate { Gate, levels_unless, no_entry, no_exit, shut }
+import ../graph { Node, slot_count }
+import ../levels { Level, Levels, has_level }
 
 // Whether a slot has the level, and none of the flags.
 pub spec fn is_open(nodes: [Node], flags: Gate, level: Level, node: Int, slot: Int) -> Bool {
