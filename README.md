@@ -108,27 +108,48 @@ These are bench/main.stet's times for made-up cities. Venice is about the size o
 
 ## What's proved
 
-These hold for every input, in calls that return:
+These hold for any network, boat, scale and tide table, after any closures and moves, in calls that
+return. A *way* is a chain of open canals from the boat that obeys the one-way ones. A trip is
+*safe* if the table covers it, and the boat fits all of its way throughout every level that's
+forecast from departure to arrival. src/meaning.stet defines both, by `Boat.fits` and
+`TideTable.forecasts`. The claims are on the planner's calls and in proved.stet, and the lemmas in
+src/proofs needn't be read to trust them.
 
-- Rounding never makes a passage look safer. An open canal's word has exactly the levels in which
-  the boat clears the bed, the bridge and the banks at every height.
-- Every canal on an offered route is open, and the boat fits it at every height that the table
-  forecasts from departure to arrival. The arrival is the departure plus those canals' times, and
-  the table covers the trip. This rests on `route` testing each way that the search proposes against
-  the canals' own dimensions, which it does on every call.
+- **Rounding never makes a passage look safer.** An open canal's word has exactly the levels in
+  which the boat clears the bed, the bridge and the banks at every height. `levels_at` has a level
+  exactly when one way is passable throughout it, and `reachable_landings` has just the landings
+  whose words have the height's level. `scale.bands` gives just the heights in a word's levels.
+- **Closing a canal never makes another landing reachable.** It adds no level to `levels_at`, no
+  landing to `reachable_landings` or `arrivals`, and no moment to a window, and it makes no arrival
+  sooner.
+- **An offered route is a safe trip** to the destination. Its arrival is the departure plus its
+  canals' times, and `Route.levels` has exactly the levels at which all of them are passable. This
+  rests on `route` testing each way that a search proposes against the canals themselves, on every
+  call. It would panic on legs that didn't join up.
+- **A route is offered whenever there's a safe trip,** and no safe trip is quicker.
+- **`arrivals` has exactly the landings that have a safe trip,** and the time of the quickest.
+  It doesn't fail if the table is on the scale and covers the departure.
+- **The departure windows are exactly the moments that have a safe trip,** and so those at which
+  `route` offers one. `departure_windows` only fails if the table leaves the scale.
+
+No other answer is checked as the program runs. The proofs cover the tuned code itself: the packed
+graph, the spreads and their repairs, the races, the fallback search and the schedule.
 
 ## What's only tested
 
-The spread and the searches are compared with a plain version (tests/model.tests) on random
-networks, closures and tides. It searches one level at a time, and tries every route. They're also
-compared, failures included, with the untuned planner (tests/plain.tests) on cities and on odd
-networks and tides. test/office.sh checks a digest of the answers to the office's whole load.
+- That a call ends, and doesn't panic. The proofs say nothing of one that hangs or panics.
+- That `arrivals` lists each landing once and soonest first, and that windows and bands are in order
+  and joined up.
+- Whether `route` fails or returns none when there's no safe trip, when `arrivals` fails on a table
+  that leaves the scale, and which `PlanError` a question fails with.
+- That a landing's name is unique, and is found by `find_landing`.
 
-- Closing a canal never makes another landing reachable.
-- A landing's word has exactly the levels at which open canals lead to it, after any closures.
-- A route's canals join up from the boat to its destination, and obey one-way canals. A route is
-  found whenever there is one, and it's the quickest.
-- The arrivals and the departure windows are exactly those that have a route.
+The answers are compared with a model (tests/model.tests) that searches one level at a time and
+tries every route. It does so on random networks, closures and tides, for any boat, for scales above
+and below the datum, and for readings that are as little as a microsecond apart
+(tests/worlds.tests). They're also compared, failures included, with the untuned planner
+(tests/plain.tests) on cities and on odd networks and tides. Both do their own rounding.
+test/office.sh checks a digest of the answers to the office's whole load.
 
 It's checked at run time that an id is in range for its network and that a scale's ends are in
 order. Either mistake panics.
