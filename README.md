@@ -111,9 +111,9 @@ These are bench/main.stet's times for made-up cities. Venice is about the size o
 These hold for any network, boat, scale and tide table, after any closures and moves, in calls that
 return. A *way* is a chain of open canals from the boat that obeys the one-way ones. A trip is
 *safe* if the table covers it, and the boat fits all of its way throughout every level that's
-forecast from departure to arrival. src/meaning.stet defines both, by `Boat.fits` and
-`TideTable.forecasts`. The claims are on the planner's calls and in proved.stet, and the lemmas in
-src/proofs needn't be read to trust them.
+forecast from departure to arrival. src/meaning.stet defines both, by src/legs.stet, `Boat.fits`
+and `TideTable.forecasts`. The claims are on the planner's calls and in proved.stet, and the lemmas
+in src/proofs needn't be read to trust them.
 
 - **Rounding never makes a passage look safer.** An open canal's word has exactly the levels in
   which the boat clears the bed, the bridge and the banks at every height. `levels_at` has a level
