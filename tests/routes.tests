@@ -86,3 +86,27 @@ test "a route gets out of a ring of canals that take no time" {
   route = planner.route(destination, tides, second(0)) else panic("they're all joined")
   Model.new(network).expect_safe(route, destination, tides)
 }
+
+test "a route doesn't go round a ring of canals that take no time" {
+  var network = Network.new()
+  quay = network.add_landing("Quay")
+  basin = network.add_junction()
+  dock = network.add_junction()
+  steps = network.add_landing("Steps")
+  for (from, to, seconds) in [
+    (dock, basin, 60),
+    (steps, basin, 0),
+    (basin, dock, 0),
+    (basin, steps, 0),
+    (basin, steps, 60),
+    (dock, basin, 0),
+    (basin, quay, 60),
+  ] {
+    _ = network.add_canal(Canal { ..canal(from, to, 0, 639), seconds: u32(seconds) })
+  }
+
+  still = tide_table([(0, 100), (1000, 100)])
+  route = Planner.new(network, taxi, scale, quay).route(steps, still, second(0))
+    else panic("they're all joined")
+  expect route.legs.map(leg => leg.to) == [basin, steps]
+}
