@@ -30,6 +30,13 @@ pub spec fn joins(
   }
 }
 
+// Whether a boat that follows the legs never comes back to a junction that it's been at.
+pub spec fn never_returns(legs: [Leg], origin: JunctionId) -> Bool {
+  every done, leg in legs {
+    leg.to != origin and every earlier in 0..done { legs[earlier].to != leg.to }
+  }
+}
+
 pub spec fn seconds_along(canals: [Canal], legs: [Leg]) -> Int {
   legs.sum(leg => canals.get(Int(leg.canal))?.seconds else 0)
 }

@@ -41,6 +41,9 @@ pub fn Planner.route(self, destination: JunctionId, tides: TideTable, departure:
   // Its legs join up from the boat to the destination, and none goes against a one-way canal.
   claim if succeeds and result is some(route) { @is_way(route.legs, destination) }
 
+  // It doesn't go round in a circle, even one that takes no time.
+  claim if succeeds and result is some(route) { never_returns(route.legs, @origin) }
+
   // Its word has just the levels in which the boat fits all the way, and the trip stays in those.
   claim if succeeds and result is some(route) {
     every level: Level {
