@@ -126,7 +126,8 @@ in src/proofs needn't be read to trust them.
   canals' times, and `Route.levels` has exactly the levels at which all of them are passable. This
   rests on `route` testing each way that a search proposes against the canals themselves, on every
   call. It would panic on legs that didn't join up.
-- **A route is offered whenever there's a safe trip,** and no safe trip is quicker.
+- **A route is offered whenever there's a safe trip,** and no safe trip is quicker. It never comes
+  back to a junction.
 - **`arrivals` has exactly the landings that have a safe trip,** and the time of the quickest.
   It doesn't fail if the table is on the scale and covers the departure.
 - **The departure windows are exactly the moments that have a safe trip,** and so those at which

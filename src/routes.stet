@@ -85,6 +85,7 @@ fn Planner.way_for_tide(self, destination: JunctionId, tides: TideTable, departu
 
   claim if succeeds and result is some(found) {
     @is_measured(found, destination)
+      and never_returns(found.legs, @origin)
       and found.levels != 0
       and tides.stays_in(@scale, found.levels, departure, found.seconds)
   }
@@ -123,7 +124,7 @@ fn Planner.way_for_tide(self, destination: JunctionId, tides: TideTable, departu
     }
 
     proof none_is_sooner(self, destination, tides, departure, bound)
-    way = @measure(try legs, destination)
+    way = @measure(@without_circles(try legs), destination)
     needed = @levels_during(tides, departure, way.seconds)
     spec least = way.seconds
     if has_all(way.levels, needed) {
@@ -283,6 +284,43 @@ fn Planner.legs_along(self, steps: [Slot], destination: JunctionId) -> List<Leg>
 
   legs.reverse()
   legs
+}
+
+// A search takes a busy junction's nodes for different places, so it may go from one to another
+// round a ring of canals that take no time. This leaves each junction by the last leg that does.
+fn Planner.without_circles(self, legs: [Leg]) -> List<Leg> {
+  claim never_returns(result, @origin)
+  claim seconds_along(@network.canals, result) <= seconds_along(@network.canals, legs)
+
+  var last_visits = Map<JunctionId, Size>()
+  last_visits.reserve(legs.size)
+  for done, leg in legs {
+    invariant are_last_visits(last_visits, legs[..done])
+
+    last_visits[leg.to] = done + 1
+  }
+
+  var direct = List<Leg>(), next = last_visits.get(@origin) else 0
+  direct.reserve(legs.size)
+  while next < legs.size {
+    invariant next <= legs.size and never_returns(direct, @origin)
+    invariant every later in next..legs.size {
+      legs[later].to != @origin and every leg in direct { leg.to != legs[later].to }
+    }
+
+    invariant seconds_along(@network.canals, direct) <= seconds_along(@network.canals, legs[..next])
+
+    direct.push(legs[next])
+    next = last_visits.get(legs[next].to) else panic("every leg's end was noted")
+  }
+
+  direct
+}
+
+// Whether each junction that the legs lead to has a count of legs after which none leads there.
+spec fn are_last_visits(last_visits: Map<JunctionId, Size>, legs: [Leg]) -> Bool {
+  (every _, count in last_visits { count <= legs.size })
+    and every done, leg in legs { last_visits.get(leg.to) is some(count) and done < count }
 }
 
 // This goes back to the canals themselves, so a route's safety doesn't rest on the search.
