@@ -1,22 +1,27 @@
-// Times questions on one tide, read every minute and then every second. It exits with 1 if the time
-// grows much faster than the table.
+// Times each question on the same tide, read every minute and then every second. It exits with 1 if
+// any time grows much faster than the table.
 
 import canals { Boat, Canal, JunctionId, Network, Planner, Reading, Scale, TideTable }
+import random
 import ../made_up
 
 const taxi = Boat { draft: 800, height: 1400, beam: 2300 }
 const scale = Scale.new(-800, 1600)
+const noon = Moment.epoch() + 12h
 
 // There are sixty times the readings. The rest is room for a busy machine.
 const max_growth = 60 * 8
 
-// Fills in two days of the made-up tide with a reading every so many seconds.
-fn close_readings(gap: Int) -> TideTable {
+// Fills in two days of the made-up tide with a reading every so many seconds, each of which may be
+// out by up to `ripple` millimeters.
+fn close_readings(gap: Int, ripple: Int) -> TideTable {
   known = made_up.tides(Moment.epoch(), 2).readings
+  var rng = random.new(1)
   TideTable.new(List.filled_by(2 * 24 * 3600 / gap, index => {
-    (before, past) = (index * gap / 600, index * gap % 600)
-    rise = Int(known[before + 1].height - known[before].height) * past / 600
-    Reading { time: known[before].time + 1s * past, height: known[before].height + i32(rise) }
+    (before, past) = (known[index * gap / 600], index * gap % 600)
+    rise = Int(known[index * gap / 600 + 1].height - before.height) * past / 600
+    height = before.height + i32(rise + rng.between(-ripple, ripple))
+    Reading { time: before.time + 1s * past, height }
   }))
 }
 
@@ -34,12 +39,31 @@ fn detour() -> Network {
   network
 }
 
+type Question = route | arrivals | windows
+
+// Returns the size of the answers, for trips between landings that are drawn at random.
+fn ask(edit planner: Planner, question: Question, tides: TideTable) -> Int {
+  var rng = random.new(2), size = 0
+  places = planner.network.landings.map(landing => landing.junction)
+  for _ in 0..8 {
+    planner.move_to(places[rng.below(places.size)])
+    to = places[rng.below(places.size)]
+    size += match question {
+      :route => planner.route(to, tides, noon)?.legs.size else 0
+      :arrivals => planner.arrivals(tides, noon).size
+      :windows => planner.departure_windows(to, tides).size
+    }
+  }
+
+  size
+}
+
 // Returns the least of several times, in microseconds.
-fn best_time<E>(tides: TideTable, ask: fn(TideTable) -> Int fails E) -> Int fails E {
+fn best_time(edit planner: Planner, question: Question, tides: TideTable) -> Int {
   var best = Int.max_value()
   for _ in 0..5 {
     start = Clock.monotonic()
-    if ask(tides) < 0 { panic("it returns a count") }
+    if ask(edit planner, question, tides) == 0 { panic("some of the trips can be made") }
     best = min(best, (Clock.monotonic() - start).micros() + 1)
   }
 
@@ -47,11 +71,23 @@ fn best_time<E>(tides: TideTable, ask: fn(TideTable) -> Int fails E) -> Int fail
 }
 
 fn main() -> u8 {
-  planner = Planner.new(detour(), taxi, scale, JunctionId(0))
-  times = [60, 1].map(gap => {
-    best_time(close_readings(gap), tides => planner.departure_windows(JunctionId(1), tides).size)
-  })
+  var is_too_slow = false
+  for (name, network) in [
+    ("a detour", detour()),
+    ("Venice", made_up.city(1, 24, 24)),
+    ("a lagoon", made_up.city(1, 100, 100)),
+  ] {
+    var planner = Planner.new(network, taxi, scale, JunctionId(0))
+    for ripple in [0, 20] {
+      (by_minute, by_second) = (close_readings(60, ripple), close_readings(1, ripple))
+      for question in Question.all {
+        sparse = best_time(edit planner, question, by_minute)
+        dense = best_time(edit planner, question, by_second)
+        Console.print("{name}, ripple {ripple}, {question}: {sparse} us, then {dense} us")
+        if dense > max_growth * sparse { is_too_slow = true }
+      }
+    }
+  }
 
-  Console.print("a detour's windows: {times[0]} us, then {times[1]} us")
-  u8(times[1] > max_growth * times[0])
+  u8(is_too_slow)
 }
