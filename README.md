@@ -103,7 +103,9 @@ These are bench/main.stet's times for made-up cities. Venice is about the size o
 - Times come from a *race* of sixteen searches in the lanes of a vector (src/race.stet). A lane holds
   up to 18 hours. Longer trips, as in the largest city above, go to Dijkstra's search, and so do the
   arrivals for a table that leaves the scale.
-- A week's windows usually take one or two races (src/schedule.stet).
+- A week's windows usually take one or two races (src/schedule.stet). The times above are for a
+  reading every ten minutes. Down to a reading every second, they grow about in step with the table
+  at worst (bench/readings.stet).
 - It's laid out for up to four canals at a junction. More are allowed, but are slower.
 
 ## What's proved

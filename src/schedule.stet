@@ -225,21 +225,27 @@ inline fn Schedule.least_needed(
   }
 
   deadline = @time(until - 1)
-  var low: Level = 63, high: Level = 0
-  for at in index..until {
-    invariant at < until and @all_get_to(departure, index, at)
+  var at = index, low: Level = 63, high: Level = 0
+  loop {
+    invariant index <= at < until and @all_get_to(departure, index, at)
 
     level: Level = @levels[at]
     (low, high) = (min(low, level), max(high, level))
-    seconds = survey.at_least(span(low, high))
-    proof least_is_bound(survey, @enquiry, span(low, high), seconds)
-    proof trips_go_on(self, departure, index, at, until, span(low, high), seconds)
+    needed = span(low, high)
+    seconds = survey.at_least(needed)
+    proof least_is_bound(survey, @enquiry, needed, seconds)
+    proof trips_go_on(self, departure, index, at, until, needed, seconds)
     soonest = departure + second * seconds
     if (soonest > deadline) | (not has_level(@reachable, level)) { return none }
-    if soonest <= @time(at) { return span(low, high) }
-  }
 
-  none
+    // Nothing changes until the span widens, which in a close table is many readings later.
+    at += 1
+    if is_within(needed, @levels[at]) {
+      at = @find_reading(at, next => not is_within(needed, next))
+    }
+
+    if soonest <= @time(at - 1) { return needed }
+  }
 }
 
 // Of the known ways that are open at a reading, finds the one by which a boat could leave last and

@@ -139,8 +139,10 @@ proof fn trips_go_on(
     enquiry.tides.go_across(enquiry.scale, needed, index, at),
     enquiry.is_bound(needed, bound)
 
-  claim if from + second * bound > schedule.micros_at(at) {
-    schedule.all_get_to(from, index, at + 1)
+  claim every later in at..schedule.readings.size {
+    if from + second * bound > schedule.micros_at(later) {
+      schedule.all_get_to(from, index, later + 1)
+    }
   }
 
   claim if from + second * bound > schedule.micros_at(until - 1) or schedule.is_cut_off(at) {
