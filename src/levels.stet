@@ -33,9 +33,14 @@ pub fn has_all(levels: Levels, wanted: Levels) -> Bool { wanted & ~levels == 0 }
 pub fn Scale.new(lowest: Height, highest: Height) -> Scale {
   require lowest <= highest
 
-  claim result.lowest == lowest and result.highest() >= highest
+  claim result.is_finest(lowest, highest)
 
   Scale { lowest, step: (Int(highest) - lowest) / level_count + 1 }
+}
+
+// Whether it starts at `lowest` and reaches `highest`, which it wouldn't with any smaller step.
+pub spec fn Scale.is_finest(self, lowest: Height, highest: Height) -> Bool {
+  @lowest == lowest and @highest() - level_count < highest <= @highest()
 }
 
 pub fn Scale.highest(self) -> Int { @lowest + level_count * @step - 1 }

@@ -15,6 +15,8 @@ pub type TideTable { pub readonly readings: List<Reading>, lowest: Height, highe
     every j in 0..i { @readings[j].time < @readings[i].time }
   }
   claim every reading in @readings { @lowest <= reading.height <= @highest }
+  claim any reading in @readings { reading.height == @lowest }
+  claim any reading in @readings { reading.height == @highest }
 
 // `out_of_order` has the time of a reading that isn't later than the one before it.
 pub type TableError = empty | out_of_order(Moment)
@@ -55,7 +57,7 @@ pub fn TideTable.extremes(self) -> (Height, Height) { (@lowest, @highest) }
 
 // Returns the finest scale that has a level for every height in the table.
 pub fn TideTable.scale(self) -> Scale {
-  claim @is_on(result)
+  claim @is_on(result) and result.is_finest(@lowest, @highest)
 
   Scale.new(@lowest, @highest)
 }
