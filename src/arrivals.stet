@@ -16,6 +16,11 @@ pub fn Planner.arrivals(self, tides: TideTable, departure: Moment) -> List<Arriv
 
   claim if tides.is_on(@scale) and tides.start() <= departure <= tides.end() { succeeds }
 
+  // A departure that isn't forecast is never taken for one with no arrivals.
+  claim (fails :departure_not_forecast) == not tides.start() <= departure <= tides.end()
+  claim if fails :off_scale(water) { @is_off_scale(tides, water) }
+  claim never fails :arrival_not_forecast
+
   @raced_arrivals(tides, departure) else @searched_arrivals(tides, departure)
 }
 

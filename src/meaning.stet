@@ -99,3 +99,9 @@ pub spec fn Planner.are_soonest(
     }
   }
 }
+
+// Whether the table allows for water at this height, and the scale has no level for it.
+pub spec fn Planner.is_off_scale(self, tides: TideTable, water: Height) -> Bool {
+  tides.extremes().0 <= water <= tides.extremes().1
+    and not @scale.lowest <= water <= @scale.highest()
+}

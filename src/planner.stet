@@ -221,7 +221,7 @@ pub fn Planner.levels_at(self, junction: JunctionId) -> Levels {
 
 // Returns the landings that the boat can reach if the water stays at one height.
 pub fn Planner.reachable_landings(self, water: Height) -> List<Landing> fails PlanError {
-  claim succeeds == (@scale.lowest <= water <= @scale.highest())
+  claim if @scale.lowest <= water <= @scale.highest() { succeeds } else { fails :off_scale(water) }
 
   // Each of them can really be reached at that height.
   claim if succeeds {

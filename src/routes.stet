@@ -69,6 +69,10 @@ pub fn Planner.route(self, destination: JunctionId, tides: TideTable, departure:
     }
   }
 
+  // A departure that isn't forecast is never taken for one with no route.
+  claim (fails :departure_not_forecast) == not tides.start() <= departure <= tides.end()
+  claim if fails :off_scale(water) { @is_off_scale(tides, water) }
+
   way = try @way_for_tide(destination, tides, departure)
   arrival = departure + Duration.from_seconds(way.seconds)
   prove @is_safe_trip(Trip { legs: way.legs }.legs, destination, tides, departure, arrival)
@@ -97,6 +101,9 @@ fn Planner.way_for_tide(self, destination: JunctionId, tides: TideTable, departu
         and departure + Duration.from_seconds(found.seconds) <= time
     }
   }
+
+  claim (fails :departure_not_forecast) == not tides.start() <= departure <= tides.end()
+  claim if fails :off_scale(water) { @is_off_scale(tides, water) }
 
   // A race usually proposes the right way at once. Otherwise the search goes a span at a time.
   var proposal = @raced_legs(destination, tides, departure)
@@ -167,6 +174,9 @@ fn Planner.levels_during(self, tides: TideTable, departure: Moment, seconds: Int
       if longer >= seconds { not tides.stays_in(@scale, all_levels, departure, longer) }
     }
   }
+
+  claim (fails :departure_not_forecast) == not tides.start() <= departure <= tides.end()
+  claim if fails :off_scale(water) { @is_off_scale(tides, water) }
 
   if not tides.start() <= departure <= tides.end() { fail :departure_not_forecast }
   if seconds > (tides.end() - departure).seconds() { fail :arrival_not_forecast }

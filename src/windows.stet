@@ -18,6 +18,7 @@ pub fn Planner.departure_windows(self, destination: JunctionId, tides: TideTable
   }
 
   claim succeeds == tides.is_on(@scale)
+  claim succeeds or (fails :off_scale(water) and @is_off_scale(tides, water))
 
   // Any height in the table may matter, so they all need a level.
   (lowest, highest) = tides.extremes()

@@ -74,6 +74,24 @@ test "a route is safe, and as quick as the best of all routes" (seed: u64, chang
   }
 }
 
+test "a route, or the lack of one, stands when the forecast is filled in" (seed: u64) {
+  network = tangle(seed, 6)
+  (planner, whole) = (Planner.new(network, taxi, scale, rialto), rough_tide(seed))
+  for known in 1..=whole.readings.size {
+    // The table is cut short at a reading, or leaves the scale from there on.
+    surge = whole.readings[known..].map(reading => Reading { ..reading, height: 640 })
+    for rest in [List<Reading>(), surge] {
+      partial = TideTable.new(whole.readings[..known] + rest)
+      for at in 0..=partial.end().seconds() by 17 {
+        for landing in network.landings {
+          route = planner.route(landing.junction, partial, second(at)) catch _ { continue }
+          expect route?.arrival == planner.route(landing.junction, whole, second(at))?.arrival
+        }
+      }
+    }
+  }
+}
+
 test "a route gets out of a ring of canals that take no time" {
   var network = Network.new()
   ring = List.filled_by(6, _ => network.add_junction())
