@@ -107,14 +107,22 @@ pub spec fn is_in_any(bands: [Band], water: Int) -> Bool {
   any band in bands { band.low <= water <= band.high }
 }
 
+// Whether none is empty, and each is above the one before it with a gap in between.
+pub spec fn are_apart(bands: [Band]) -> Bool {
+  every i, band in bands {
+    band.low <= band.high and (i == 0 or bands[i - 1].high + 1 < band.low)
+  }
+}
+
 // Returns the heights that a set of levels stands for, lowest first, with neighbors joined.
 pub fn Scale.bands(self, levels: Levels) -> List<Band> {
   // A height is in a band exactly when its level is in the set.
   claim every water: Int { is_in_any(result, water) == @includes(levels, water) }
+  claim are_apart(result)
 
   var bands = List<Band>()
   for level in 0..level_count {
-    invariant every band in bands { band.low <= band.high }
+    invariant are_apart(bands) and every band in bands { band.high < @lowest + level * @step }
     invariant every water: Int {
       is_in_any(bands, water) == (water < @lowest + level * @step and @includes(levels, water))
     }

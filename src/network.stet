@@ -44,6 +44,10 @@ pub type Network {
     every i in 0..j { @landings[i].junction < landing.junction }
   }
 
+  // A name is found exactly when it's a landing's, and leads to that landing. So no two share one.
+  claim every landing in @landings { @junctions_by_name.get(landing.name) == landing.junction }
+  claim every name, junction in @junctions_by_name { @landings.has(Landing { name, junction }) }
+
 pub type NetworkError = unknown_junction(JunctionId) | repeated_landing(Text)
 
 NetworkError is Shown {
@@ -58,6 +62,9 @@ NetworkError is Shown {
 pub fn Network.new() -> Network { Network {} }
 
 pub fn Network.add_junction(edit self) -> JunctionId {
+  claim Int(result) == old @junction_count
+  claim identical(self, Network { ..old self, junction_count: old @junction_count + 1 })
+
   junction = JunctionId(@junction_count)
   @junction_count += 1
   junction
@@ -65,6 +72,16 @@ pub fn Network.add_junction(edit self) -> JunctionId {
 
 // Adds a junction that's also a landing.
 pub fn Network.add_landing(edit self, name: Str) -> JunctionId fails NetworkError {
+  claim fails == any landing in old @landings { landing.name == name }
+  claim if succeeds {
+    Int(result) == old @junction_count
+      and @junction_count == old @junction_count + 1
+      and @landings == old @landings + [Landing { name, junction: result }]
+      and @canals == old @canals
+  } else {
+    identical(self, old self)
+  }
+
   if @junctions_by_name.has(name) { fail :repeated_landing(name) }
   junction = @add_junction()
   @landings.push(Landing { name, junction })
@@ -99,4 +116,12 @@ pub fn Network.canal(self, id: CanalId) -> read Canal {
   @canals[Int(id)]
 }
 
-pub fn Network.find_landing(self, name: Str) -> JunctionId? { @junctions_by_name.get(name) }
+pub fn Network.find_landing(self, name: Str) -> JunctionId? {
+  claim if result is some(junction) {
+    @landings.has(Landing { name, junction })
+  } else {
+    every landing in @landings { landing.name != name }
+  }
+
+  @junctions_by_name.get(name)
+}
