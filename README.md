@@ -113,14 +113,15 @@ These are bench/main.stet's times for made-up cities. Venice is about the size o
 These hold for any network, boat, scale and tide table, after any closures and moves, in calls that
 return. A *way* is a chain of open canals from the boat that obeys the one-way ones. A trip is
 *safe* if the table covers it, and the boat fits all of its way throughout every level that's
-forecast from departure to arrival. src/meaning.stet defines both, by src/legs.stet, `Boat.fits`
-and `TideTable.forecasts`. The claims are on the planner's calls and in proved.stet, and the lemmas
-in src/proofs needn't be read to trust them.
+forecast from departure to arrival. src/meaning.stet defines both, by src/legs.stet, `Boat.fits`,
+`Scale.band` and `TideTable.forecasts`. The claims are on the public calls and types and in
+proved.stet, and the lemmas in src/proofs needn't be read to trust them.
 
 - **Rounding never makes a passage look safer.** An open canal's word has exactly the levels in
   which the boat clears the bed, the bridge and the banks at every height. `levels_at` has a level
   exactly when one way is passable throughout it, and `reachable_landings` has just the landings
-  whose words have the height's level. `scale.bands` gives just the heights in a word's levels.
+  whose words have the height's level. `scale.bands` gives just the heights in a word's levels,
+  in order and joined up. `Scale.new` and `tides.scale()` give the finest scale for their range.
 - **Closing a canal never makes another landing reachable.** It adds no level to `levels_at`, no
   landing to `reachable_landings` or `arrivals`, and no moment to a window, and it makes no arrival
   sooner.
@@ -134,6 +135,9 @@ in src/proofs needn't be read to trust them.
   It doesn't fail if the table is on the scale and covers the departure.
 - **The departure windows are exactly the moments that have a safe trip,** and so those at which
   `route` offers one. `departure_windows` only fails if the table leaves the scale.
+- **A departure outside the table is refused,** and never answered with no route or no arrivals. No
+  other is refused for that reason, and `off_scale` always names a height that's off the scale.
+- **No two landings share a name,** and `find_landing` finds each one by its own.
 
 No other answer is checked as the program runs. The proofs cover the tuned code itself: the packed
 graph, the spreads and their repairs, the races, the fallback search and the schedule.
@@ -141,11 +145,12 @@ graph, the spreads and their repairs, the races, the fallback search and the sch
 ## What's only tested
 
 - That a call ends, and doesn't panic. The proofs say nothing of one that hangs or panics.
-- That `arrivals` lists each landing once and soonest first, and that windows and bands are in order
-  and joined up.
-- Whether `route` fails or returns none when there's no safe trip, when `arrivals` fails on a table
-  that leaves the scale, and which `PlanError` a question fails with.
-- That a landing's name is unique, and is found by `find_landing`.
+- That `arrivals` lists each landing once and soonest first, and that windows are in order and
+  joined up.
+- That `route` fails, and doesn't return none, when the trip would run past the end of the table or
+  off the scale, and that it doesn't fail when there's simply no way.
+- When `arrivals` fails on a table that leaves the scale.
+- How long anything takes.
 
 The answers are compared with a model (tests/model.tests) that searches one level at a time and
 tries every route. It does so on random networks, closures and tides, for any boat, for scales above
@@ -154,5 +159,6 @@ and below the datum, and for readings that are as little as a microsecond apart
 (tests/plain.tests) on cities and on odd networks and tides. Both do their own rounding.
 test/office.sh checks a digest of the answers to the office's whole load.
 
-It's checked at run time that an id is in range for its network and that a scale's ends are in
-order. Either mistake panics.
+A call panics if it's given an id that's out of range for its network, or a scale's ends in the wrong
+order. So do `tides.extremes_during` and `scale.levels_touching`, for a range that's backward or
+isn't covered. An id from another network isn't noticed if it's in range.
