@@ -159,6 +159,6 @@ and below the datum, and for readings that are as little as a microsecond apart
 (tests/plain.tests) on cities and on odd networks and tides. Both do their own rounding.
 test/office.sh checks a digest of the answers to the office's whole load.
 
-A call panics if it's given an id that's out of range for its network, or a scale's ends in the wrong
-order. So do `tides.extremes_during` and `scale.levels_touching`, for a range that's backward or
-isn't covered. An id from another network isn't noticed if it's in range.
+A call panics if it's given an id that's out of range for its network, or a scale's ends in the
+wrong order. So do `tides.extremes_during` and `scale.levels_touching`, for a range that's backward
+or isn't covered. An id from another network isn't noticed if it's in range.

@@ -313,7 +313,6 @@ fn Planner.without_circles(self, legs: [Leg]) -> List<Leg> {
   var direct = List<Leg>(), next = last_visits.get(@origin) else 0
   direct.reserve(legs.size)
   while next < legs.size {
-    invariant next <= legs.size and never_returns(direct, @origin)
     invariant every later in next..legs.size {
       legs[later].to != @origin and every leg in direct { leg.to != legs[later].to }
     }

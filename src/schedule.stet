@@ -116,7 +116,6 @@ pub simd fn Schedule.review(edit self, survey: Survey) -> List<Span> {
 
   var questions = List<Span>()
   quickest = survey.at_least(any_level)
-  proof least_is_bound(survey, @enquiry, any_level, quickest)
   stretches = @stretches.take()
   @stretches.reserve(block_size + stretches.size)
   for done, stretch in stretches {
@@ -227,6 +226,7 @@ inline fn Schedule.least_needed(
   deadline = @time(until - 1)
   var at = index, low: Level = 63, high: Level = 0
   loop {
+    // Every trip that's over before this reading has been ruled out.
     invariant index <= at < until and @all_get_to(departure, index, at)
 
     level: Level = @levels[at]

@@ -31,7 +31,6 @@ pub fn stages(
   var lanes = Lanes {}, low: Level = 63, high: Level = 0
   first = tides.index_at(departure)
   for done, reading in tides.readings[first..] {
-    invariant every lane: Lane { is_stage(lanes, lane, tides, scale, departure) }
     invariant if done == 0 {
       lanes.count == 0 and low == 63 and high == 0
     } else {

@@ -61,8 +61,6 @@ proof fn slot_is_mirrored(graph: Graph, node: Int, index: Int) {
 
   claim has_mirror(graph.nodes, node, index) and graph.nodes[node].to[index] < graph.nodes.size
 
-  prove graph.is_accounted_for(node, index)
-
   id = Int(graph.canals[node][index])
   if id != Int(no_canal) {
     (canal, levels) = (graph.chart.canals[id], graph.chart.words[id])

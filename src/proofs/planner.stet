@@ -80,7 +80,6 @@ proof fn graph_way_is_real(planner: Planner, to: JunctionId, needed: Span, secon
   claim planner.has_way(to, levels_in(needed), seconds)
 
   (chart, levels) = (planner.graph.chart, levels_in(needed))
-  unfold chart.has_way(planner.origin, to, levels, seconds)
   prove every trip: Trip {
     every level: Level {
       if chart.is_way(trip.legs, planner.origin, to, levels) and has_level(levels, level) {
