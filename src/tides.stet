@@ -3,7 +3,8 @@
 part proofs/tides
 
 import ./gate { Span, high_of, levels_in, low_of }
-import ./levels { Height, Levels, Scale }
+import ./levels { Band, Height, Levels, Scale }
+import ./schedule { Window }
 
 pub data Reading { time: Moment, height: Height }
 
@@ -103,6 +104,22 @@ pub fn TideTable.extremes_during(self, from: Moment, to: Moment) -> (Height, Hei
 
   (low, high)
 }
+
+// Returns the longest stretches of time in which no water is forecast outside the band.
+internal fn TideTable.spells_in(self, band: Band) -> List<Window> {
+  var spells = List<Window>(), first: Size = 0
+  for index, reading in @readings {
+    if not is_in(band, reading) {
+      first = index + 1
+    } else if index + 1 == @readings.size or not is_in(band, @readings[index + 1]) {
+      spells.push(Window { first: @readings[first].time, last: reading.time })
+    }
+  }
+
+  spells
+}
+
+fn is_in(band: Band, reading: Reading) -> Bool { band.low <= reading.height <= band.high }
 
 // Returns the position of the last reading that isn't after `time`.
 internal fn TideTable.index_at(self, time: Moment) -> Size {

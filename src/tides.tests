@@ -23,6 +23,14 @@ test "a stretch that starts or ends on a reading looks no further" {
   expect every_ten_minutes([5]).extremes_during(minute(0), minute(0)) == (5, 5)
 }
 
+test "a spell runs from the first reading that's in the band to the last" {
+  tides = every_ten_minutes([100, 300, 301, 200, 99, 150, 150])
+  spells = tides.spells_in(Band { low: 100, high: 300 })
+  expect spells.map(spell => (spell.first, spell.last))
+    == [(minute(0), minute(10)), (minute(30), minute(30)), (minute(50), minute(60))]
+  expect tides.spells_in(Band { low: 101, high: 149 }).is_empty()
+}
+
 test "a table's scale covers it" {
   scale = every_ten_minutes([100, 439, -200]).scale()
   expect scale.level_of(-200) == 0 and scale.level_of(439) == 63
