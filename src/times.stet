@@ -29,6 +29,8 @@ pub fn Times.between(first: Moment, last: Moment) -> Times {
   Times { windows: [Window { first, last }] }
 }
 
+pub fn Times.only(time: Moment) -> Times { Times.between(time, time) }
+
 pub fn Times.is_empty(self) -> Bool { @windows.is_empty() }
 
 pub fn Times.first(self) -> Moment { @windows[0].first }
