@@ -3,6 +3,7 @@
 pub module
 
 import ./src/boat
+import ./src/job
 import ./src/legs
 import ./src/levels
 import ./src/network
@@ -35,3 +36,7 @@ pub type Route = planner.Route
 pub type Leg = legs.Leg
 pub type Window = schedule.Window
 pub type Arrival = planner.Arrival
+
+pub type Stop = job.Stop
+pub type Job = job.Job
+pub type JobError = job.JobError

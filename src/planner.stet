@@ -1,15 +1,17 @@
 // Answers a dispatcher's questions about one boat that's lying at one junction.
 
-part arrivals, meaning, routes, windows, proofs/planner, proofs/quickest
+part arrivals, meaning, plans, routes, trips, windows, proofs/planner, proofs/quickest
 
 import masks { bitmask_x16 }
 import sorted/numbers { sort_u64s }
 import ./boat { Boat }
+import ./chain { Step, possible_starts }
 import ./gate {
   Span, any_level, contains, has_its_levels, high_of, is_span, levels_in, low_of, no_entry, no_exit,
-  span_of,
+  span, span_of,
 }
 import ./graph { Graph, Slot, bound_is_implied, graph_is_mirrored, walk_is_way, walk_takes_canal }
+import ./job { Job, JobError }
 import ./legs { Leg, Trip, joins, never_returns, place_after, seconds_along }
 import ./levels {
   Band, Height, Level, Levels, Scale, all_levels, has_all, has_level, is_unbroken,
@@ -27,6 +29,7 @@ import ./search { Search, unreached }
 import ./stages { are_needed, is_stage, stage_is_bound, stages }
 import ./survey { KnownWay, Survey, forever }
 import ./tides { TideTable, longer_trip_meets_more }
+import ./times { Link, Times }
 
 pub type Planner {
   pub readonly network: Network,

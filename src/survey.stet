@@ -62,3 +62,6 @@ pub fn Survey.at_most(self, needed: Span) -> Seconds {
 
   best
 }
+
+// Whether it knows a quickest way for the needed levels, or that there's none.
+pub fn Survey.is_settled(self, needed: Span) -> Bool { @at_least(needed) == @at_most(needed) }

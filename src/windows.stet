@@ -107,7 +107,7 @@ fn Planner.learn_by_search(
 
   claim @is_true(survey, destination, tides) and (old survey.ways).is_prefix_of(survey.ways)
 
-  if survey.at_least(needed) == survey.at_most(needed) { return }
+  if survey.is_settled(needed) { return }
   legs = @searched_legs(destination, needed) else return survey.add_bound(needed, forever)
   way = @measure(legs, destination)
   proof bound_is_implied(
