@@ -40,3 +40,7 @@ pub type Arrival = planner.Arrival
 pub type Stop = job.Stop
 pub type Job = job.Job
 pub type JobError = job.JobError
+pub type Offer = planner.Offer
+pub type Plan = planner.Plan
+pub type Visit = planner.Visit
+pub type Refusal = planner.Refusal

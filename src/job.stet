@@ -59,6 +59,11 @@ internal fn Stop.stay_begins(self, arrival: Moment) -> Moment {
   max(arrival, @earliest else arrival)
 }
 
+// Whether a stay that began at the latest time would end by this moment.
+internal fn Stop.is_over_by(self, time: Moment) -> Bool {
+  @latest is some(latest) and @stay <= time - latest
+}
+
 // Returns the links from the boat's arrival to its leaving: one for each spell in which it floats.
 internal fn Stop.links(self, boat: Boat, scale: Scale, tides: TideTable) -> List<Link> {
   tides.spells_in(@safe_water(boat, scale)).filter_map(spell => @link_in(spell))

@@ -5,7 +5,7 @@ part arrivals, meaning, plans, routes, trips, windows, proofs/planner, proofs/qu
 import masks { bitmask_x16 }
 import sorted/numbers { sort_u64s }
 import ./boat { Boat }
-import ./chain { Step, possible_starts }
+import ./chain { Step, best_run, possible_starts }
 import ./gate {
   Span, any_level, contains, has_its_levels, high_of, is_span, levels_in, low_of, no_entry, no_exit,
   span, span_of,

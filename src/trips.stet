@@ -2,6 +2,26 @@
 
 part of planner
 
+// Returns a quickest route for times that one of `trip_links` allows.
+fn Planner.trip(
+  self,
+  destination: JunctionId,
+  tides: TideTable,
+  departure: Moment,
+  arrival: Moment,
+) -> Route {
+  if destination == @origin {
+    return Route { legs: [], departure, arrival, levels: all_levels }
+  }
+
+  (low, high) = tides.extremes_during(departure, arrival)
+  needed = @scale.levels_touching(low, high)
+  legs = @quickest_legs(destination, needed) else panic("a way was found for these times")
+  way = @measure(@without_circles(legs), destination)
+  if not has_all(way.levels, needed) { panic("a search keeps to the levels that it's given") }
+  Route { legs: way.legs, departure, arrival, levels: way.levels }
+}
+
 // Returns the links from the boat's departure to its arrival: one for each way, in each spell
 // that's long enough for it.
 fn Planner.trip_links(self, destination: JunctionId, tides: TideTable) -> List<Link> {
