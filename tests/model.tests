@@ -147,7 +147,7 @@ pub fn rough_tide(seed: u64) -> TideTable {
 }
 
 // The heights that the table allows during a trip, or none if it doesn't cover the trip.
-fn water_during(tides: TideTable, from: Moment, to: Moment) -> List<Int>? {
+pub fn water_during(tides: TideTable, from: Moment, to: Moment) -> List<Int>? {
   first = try tides.readings.find_last_where(reading => reading.time <= from)
   last = try tides.readings.find_where(reading => reading.time >= to)
   tides.readings[first..=last].map(reading => Int(reading.height))
@@ -198,7 +198,7 @@ pub fn Model.trip_lengths(self, destination: JunctionId) -> List<Int> {
   lengths.keys()
 }
 
-fn other_end(way: Canal, here: JunctionId) -> JunctionId? {
+pub fn other_end(way: Canal, here: JunctionId) -> JunctionId? {
   if way.from == here {
     way.to
   } else if way.to == here and not way.is_one_way {

@@ -1,0 +1,142 @@
+// Compares plans, refusals and windows with the model's, for random jobs in random worlds.
+
+import canals {
+  Boat, Canal, CanalId, Job, JunctionId, Plan, Planner, Reading, Refusal, Scale, Stop, TideTable,
+}
+import random
+import ../made_up
+import ./job_model { Itinerary, JobModel }
+import ./model { Change, Gauge, Model, rialto, tangle_of, taxi }
+
+const junction_count = 4
+
+type Booking { slow: JobModel, planner: Planner, job: Job }
+
+// Every time is a number of units. The longest unit makes trips that are too long for a race, and
+// the tide may be at either end of time.
+fn Booking.new(seed: u64, changes: [Change]) -> Booking {
+  var rng = random.new(~seed)
+  unit = [1us, 1s, 1s, 20_000s][rng.below(4)]
+  lowest = i32([0, -333, -2000][rng.below(3)])
+  network = tangle_of(seed, junction_count, rio => Canal {
+    ..rio,
+    seconds: u32(rio.seconds % 4 * unit.seconds()),
+    depth: rio.depth - lowest,
+    bridge: rio.bridge.map(bridge => bridge + lowest),
+  })
+
+  var model = Model { ..Model.new(network), gauge: Gauge { lowest, step: 10 } }
+  var planner = Planner.new(network, taxi, Scale.new(lowest, lowest + 639), rialto)
+  for change in changes { model.apply(edit planner, change) }
+
+  length = rng.below(32)
+  edge = 1us * (1 << 59)
+  start = Moment.epoch() + [-5s, -edge, edge - unit * length][rng.below(3)]
+  tides = any_tide(start, unit, length, lowest, edit rng)
+  stops = List.filled_by(rng.between(1, 4), _ => any_stop(start, unit, lowest, edit rng))
+
+  // With two ticks to a unit, there's one in every gap between windows.
+  tick = max(unit / 2, 1us)
+  ticks = List.filled_by(unit * length / tick + 1, count => start + tick * count)
+  job = Job { ready: start + unit * rng.below(length / 3 + 1), stops }
+  Booking { slow: JobModel { model, tides, ticks }, planner, job }
+}
+
+fn any_tide(
+  start: Moment,
+  unit: Duration,
+  length: Int,
+  lowest: i32,
+  edit rng: random.Rng,
+) -> TideTable {
+  var readings = List<Reading>(), height = rng.below(640)
+  for at in 0..=length {
+    if 0 < at < length and rng.chance(0.5) { continue }
+    height = (height + rng.between(-150, 150)).clamp(0, 639)
+    readings.push(Reading { time: start + unit * at, height: lowest + i32(height) })
+  }
+
+  TideTable.new(readings)
+}
+
+fn any_stop(start: Moment, unit: Duration, lowest: i32, edit rng: random.Rng) -> Stop {
+  opens = start + unit * rng.between(-2, 16)
+  Stop {
+    junction: JunctionId(rng.below(junction_count)),
+    stay: unit * rng.below(3),
+    earliest: if rng.chance(0.4) { opens } else { none },
+    latest: if rng.chance(0.3) { opens + unit * rng.below(16) } else { none },
+    longest_wait: if rng.chance(0.5) { unit * rng.below(3) } else { none },
+    berth_depth: if rng.chance(0.3) { i32(rng.between(-300, 100)) - lowest } else { none },
+  }
+}
+
+fn Booking.expect_best(self, plan: Plan, plans: [Itinerary]) {
+  expect plans.min_by(other => other.rank()) == Itinerary {
+    finish: plan.finish(),
+    beginnings: plan.visits.map(visit => visit.stay_begins),
+    trips: plan.visits.map(visit => (visit.trip.departure, visit.trip.arrival)),
+  }
+
+  var here = @planner.origin
+  for at, visit in plan.visits {
+    stop = @job.stops[at]
+    expect visit.stay_ends - visit.stay_begins == stop.stay
+    @slow.expect_quickest(visit.trip, here, stop.junction)
+    here = stop.junction
+  }
+}
+
+fn Booking.expect_first_fault(self, refusal: Refusal) {
+  for count in 1..=refusal.stop + 1 {
+    cut_off = Job { ..@job, stops: @job.stops[..count] }
+    expect @slow.plans(cut_off).is_empty() == (count > refusal.stop)
+  }
+
+  stop = @job.stops[refusal.stop]
+  expect refusal.is_final
+    == (stop.latest is some(latest)
+      and latest.micros() + stop.stay.micros() <= @slow.tides.end().micros())
+}
+
+test "a job gets the model's plan or refusal, and its windows" (seed: u64, changes: [Change]) {
+  booking = Booking.new(seed, changes)
+  Booking { slow, planner, job } = booking
+  plans = slow.plans(job)
+  match planner.plan_job(job, slow.tides) {
+    :plan(plan) => booking.expect_best(plan, plans)
+    :refusal(refusal) => booking.expect_first_fault(refusal)
+  }
+
+  windows = planner.job_windows(job, slow.tides)
+  expect slow.ticks.filter(tick => windows.any(window => window.first <= tick <= window.last))
+    == plans.map(plan => plan.trips[0].0)
+  for i, window in windows {
+    expect slow.ticks.has(window.first) and slow.ticks.has(window.last)
+    expect window.first <= window.last and (i == 0 or windows[i - 1].last + 1us < window.first)
+  }
+}
+
+// A network has at most sixteen canals.
+type Picks = List<u8> where it.size <= 32
+
+test "closing a canal never helps a job" (seed: u64, picks: Picks) {
+  Booking { slow, planner: all_open, job } = Booking.new(seed, [])
+  var planner = copy all_open
+  for pick in picks {
+    before = planner.plan_job(job, slow.tides)
+    planner.close(CanalId(Int(pick) % slow.model.canals.size))
+    if planner.plan_job(job, slow.tides) is :plan(now) {
+      expect before is :plan(earlier) and earlier.finish() <= now.finish()
+    }
+  }
+}
+
+test "a job with one stop and no limits has the trip's own windows, in a city" (seed: u64) {
+  tides = made_up.tides(Moment.epoch(), 1)
+  boat = Boat { draft: 800, height: 1400, beam: 2300 }
+  planner = Planner.new(made_up.city(seed, 12, 12), boat, tides.scale(), JunctionId(77))
+  junction = JunctionId(Int(seed % 144))
+  expect planner.job_windows(Job { ready: tides.start(), stops: [Stop { junction }] }, tides)
+    == planner.departure_windows(junction, tides)
+}
