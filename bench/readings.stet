@@ -1,7 +1,7 @@
 // Times each question on the same tide, read every minute and then every second. It exits with 1 if
 // any time grows much faster than the table.
 
-import canals { Boat, Canal, JunctionId, Network, Planner, Reading, Scale, TideTable }
+import canals { Boat, Canal, Job, JunctionId, Network, Planner, Reading, Scale, Stop, TideTable }
 import random
 import ../made_up
 
@@ -39,7 +39,7 @@ fn detour() -> Network {
   network
 }
 
-type Question = route | arrivals | windows
+type Question = route | arrivals | windows | job_plan | job_windows
 
 // Returns the size of the answers, for trips between landings that are drawn at random.
 fn ask(edit planner: Planner, question: Question, tides: TideTable) -> Int {
@@ -48,10 +48,14 @@ fn ask(edit planner: Planner, question: Question, tides: TideTable) -> Int {
   for _ in 0..8 {
     planner.move_to(places[rng.below(places.size)])
     to = places[rng.below(places.size)]
+    visit = Stop { junction: to, stay: 2h, longest_wait: 30m, berth_depth: 900 }
+    job = Job { ready: noon, stops: [visit, Stop { junction: planner.origin }] }
     size += match question {
       :route => planner.route(to, tides, noon)?.legs.size else 0
       :arrivals => planner.arrivals(tides, noon).size
       :windows => planner.departure_windows(to, tides).size
+      :job_plan => Int(planner.plan_job(job, tides) is :plan(_))
+      :job_windows => planner.job_windows(job, tides).size
     }
   }
 
