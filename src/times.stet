@@ -91,6 +91,8 @@ pub fn Times.is_empty(self) -> Bool {
 }
 
 pub fn Times.first(self) -> Moment {
+  proved require not @is_empty()
+
   claim @has(result) and every time: Moment {
     if @has(time) { result <= time }
   }
@@ -99,6 +101,8 @@ pub fn Times.first(self) -> Moment {
 }
 
 pub fn Times.last(self) -> Moment {
+  proved require not @is_empty()
+
   claim @has(result) and every time: Moment {
     if @has(time) { time <= result }
   }
