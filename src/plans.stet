@@ -45,6 +45,8 @@ pub fn Planner.has_stops(self, job: Job) -> Bool {
 }
 
 fn Planner.steps(self, job: Job, tides: TideTable) -> List<Step> {
+  proved require @has_stops(job) and job.fault(tides, @scale) is none
+
   // A copy goes round the stops, so that this planner's boat stays where it is.
   var scout = copy self, steps = List<Step>()
   for stop in job.stops {

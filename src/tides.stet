@@ -105,10 +105,42 @@ pub fn TideTable.extremes_during(self, from: Moment, to: Moment) -> (Height, Hei
   (low, high)
 }
 
+// Whether the table covers the time from `from` to `to`, and forecasts no water outside the band.
+pub spec fn TideTable.keeps_to(self, band: Band, from: Moment, to: Moment) -> Bool {
+  @start() <= from and to <= @end() and every water: Height {
+    if @forecasts(from, to, water) { band.low <= water <= band.high }
+  }
+}
+
+pub spec fn is_in_spell(spells: [Window], from: Moment, to: Moment) -> Bool {
+  any spell in spells { spell.first <= from and to <= spell.last }
+}
+
 // Returns the longest stretches of time in which no water is forecast outside the band.
 internal fn TideTable.spells_in(self, band: Band) -> List<Window> {
+  claim every from: Moment {
+    every to: Moment {
+      if from <= to { is_in_spell(result, from, to) == @keeps_to(band, from, to) }
+    }
+  } by {
+    if from <= to and @keeps_to(band, from, to) { is_between_readings(self, band, from, to) }
+  }
+
   var spells = List<Window>(), first: Size = 0
   for index, reading in @readings {
+    invariant first <= index and @are_inside(band, first, index - 1)
+    invariant every spell in spells { @keeps_to(band, spell.first, spell.last) }
+    invariant every j in 0..index {
+      every i in 0..=j {
+        if @are_inside(band, i, j) {
+          is_in_spell(spells, @readings[i].time, @readings[j].time)
+            or (first <= i and @are_inside(band, first, index))
+        }
+      }
+    }
+
+    invariant first == 0 or not is_in(band, @readings[first - 1])
+
     if not is_in(band, reading) {
       first = index + 1
     } else if index + 1 == @readings.size or not is_in(band, @readings[index + 1]) {

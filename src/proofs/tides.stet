@@ -122,3 +122,26 @@ pub proof fn longer_trip_meets_more(
 
   claim tides.meets(scale, span, departure, longer)
 }
+
+spec fn TideTable.are_inside(self, band: Band, first: Int, last: Int) -> Bool {
+  0 <= first
+    and last < @readings.size
+    and every index in first..=last { is_in(band, @readings[index]) }
+}
+
+proof fn is_between_readings(tides: TideTable, band: Band, from: Moment, to: Moment) {
+  require from <= to, tides.keeps_to(band, from, to)
+
+  claim any j in 0..tides.readings.size {
+    any i in 0..=j {
+      tides.are_inside(band, i, j)
+        and tides.readings[i].time <= from
+        and to <= tides.readings[j].time
+    }
+  }
+
+  (first, before) = (tides.index_at(from), tides.index_at(to))
+  last = if tides.readings[before].time == to { before } else { before + 1 }
+  prove every index in first..=last { tides.forecasts(from, to, tides.readings[index].height) }
+  prove first <= last and tides.are_inside(band, first, last) and to <= tides.readings[last].time
+}
