@@ -1,6 +1,15 @@
 // Answers a dispatcher's questions about one boat that's lying at one junction.
 
-part arrivals, meaning, plans, routes, trips, windows, proofs/planner, proofs/quickest
+part arrivals
+part job_meaning
+part meaning
+part plans
+part routes
+part trips
+part windows
+part proofs/planner
+part proofs/quickest
+part proofs/trips
 
 import masks { bitmask_x16 }
 import sorted/numbers { sort_u64s }
@@ -27,9 +36,9 @@ import ./reach { Reach, closing_only_loses, words_are_exact }
 import ./schedule { Schedule, Window, can_leave, is_in_window, more_ways_do_no_harm }
 import ./search { Search, unreached }
 import ./stages { are_needed, is_stage, stage_is_bound, stages }
-import ./survey { KnownWay, Survey, forever }
-import ./tides { TideTable, longer_trip_meets_more }
-import ./times { Link, Times }
+import ./survey { KnownWay, Seconds, Survey, are_enough, forever, settled_spans_have_ways }
+import ./tides { TideTable, is_in_spell, longer_trip_meets_more }
+import ./times { Link, Times, are_linked }
 
 pub type Planner {
   pub readonly network: Network,

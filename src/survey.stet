@@ -55,6 +55,8 @@ pub simd fn Survey.at_least(self, needed: Span) -> Seconds {
 }
 
 pub fn Survey.at_most(self, needed: Span) -> Seconds {
+  claim @has_way(needed, result)
+
   var best: Seconds = forever
   for way in @ways {
     best = min(best, if contains(way.span, needed) { way.seconds } else { forever })
@@ -64,4 +66,8 @@ pub fn Survey.at_most(self, needed: Span) -> Seconds {
 }
 
 // Whether it knows a quickest way for the needed levels, or that there's none.
-pub fn Survey.is_settled(self, needed: Span) -> Bool { @at_least(needed) == @at_most(needed) }
+pub fn Survey.is_settled(self, needed: Span) -> Bool {
+  claim if result { @knows(needed) }
+
+  @at_least(needed) == @at_most(needed)
+}

@@ -123,7 +123,9 @@ proof fn way_is_safe(
 }
 
 spec fn Planner.are_real_ways(self, ways: [KnownWay], to: JunctionId) -> Bool {
-  every way in ways { @has_way(to, levels_in(way.span), way.seconds) }
+  every way in ways {
+    is_span(way.span) and @has_way(to, levels_in(way.span), way.seconds)
+  }
 }
 
 proof fn known_way_is_safe(

@@ -35,13 +35,22 @@ proof fn safe_trip_passes(
   claim planner.graph.admits_way(legs, Int(planner.origin), Int(to), needed)
   claim has_all(planner.reach.word_at(Int(to)), levels_in(needed))
 
-  prove any low: Level {
+  way_has_span(planner, legs, to, needed)
+}
+
+// A way that's passable at both ends of a span, or beyond them, is passable throughout it.
+proof fn way_has_span(planner: Planner, legs: [Leg], to: JunctionId, needed: Span) {
+  require planner.network.has_junction(to), planner.is_way(legs, to), is_span(needed)
+  require any low: Level {
     low <= low_of(needed) and planner.fits_along(legs, planner.scale.band(low))
   }
 
-  prove any high: Level {
+  require any high: Level {
     high >= high_of(needed) and planner.fits_along(legs, planner.scale.band(high))
   }
+
+  claim planner.graph.admits_way(legs, Int(planner.origin), Int(to), needed)
+  claim has_all(planner.reach.word_at(Int(to)), levels_in(needed))
 
   prove every leg in legs {
     word = planner.canal_levels(leg.canal)

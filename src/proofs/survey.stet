@@ -20,3 +20,34 @@ pub spec fn Survey.has_bound(self, needed: Span, seconds: Int) -> Bool {
     at < @spans.size and contains(needed, @spans[at]) and bound == seconds
   }
 }
+
+pub spec fn Survey.has_way(self, needed: Span, seconds: Int) -> Bool {
+  seconds == forever or any way in @ways { contains(way.span, needed) and way.seconds == seconds }
+}
+
+pub spec fn Survey.knows(self, needed: Span) -> Bool {
+  opaque
+
+  any seconds: Int { @has_bound(needed, seconds) and @has_way(needed, seconds) }
+}
+
+// Whether one of the ways is a quickest one for the span, if it has any.
+pub spec fn are_enough(ways: [KnownWay], enquiry: Enquiry, needed: Span) -> Bool {
+  enquiry.is_bound(needed, forever) or any way in ways {
+    contains(way.span, needed) and enquiry.is_bound(needed, way.seconds)
+  }
+}
+
+pub proof fn settled_spans_have_ways(survey: Survey, enquiry: Enquiry) {
+  require survey.has_true_bounds(enquiry)
+
+  claim every needed: Span {
+    if is_span(needed) and survey.knows(needed) { are_enough(survey.ways, enquiry, needed) }
+  } by {
+    prove every seconds: Int {
+      if survey.has_bound(needed, seconds) { enquiry.is_bound(needed, seconds) }
+    } by {
+      least_is_bound(survey, enquiry, needed, seconds)
+    }
+  }
+}
