@@ -11,6 +11,10 @@ import ./src/planner
 import ./src/schedule
 import ./src/tides
 
+pub type TripTimes = planner.TripTimes
+
+pub type Timetable = planner.Timetable
+
 pub type Height = levels.Height
 pub type Level = levels.Level
 pub type Levels = levels.Levels

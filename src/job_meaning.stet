@@ -72,3 +72,108 @@ pub spec fn Planner.is_best_route(
       }
     }
 }
+
+pub data TripTimes { departure: Moment, arrival: Moment }
+
+// The times of a trip to each of any number of stops, for a claim about every plan.
+pub spec data Timetable { trips: List<TripTimes> }
+
+pub spec fn Plan.timetable(self) -> Timetable {
+  Timetable {
+    trips: @visits.map(visit => TripTimes {
+      departure: visit.trip.departure,
+      arrival: visit.trip.arrival,
+    }),
+  }
+}
+
+// Where the trip to a stop starts from.
+pub spec fn Planner.place_before(self, job: Job, at: Int) -> JunctionId {
+  if 0 < at <= job.stops.size { job.stops[at - 1].junction } else { @origin }
+}
+
+pub spec fn Timetable.stay_begins(self, job: Job, at: Int) -> Moment {
+  if 0 <= at < min(@trips.size, job.stops.size) {
+    job.stops[at].beginning(@trips[at].arrival)
+  } else {
+    job.ready
+  }
+}
+
+// When the last stay ends.
+pub spec fn Timetable.finish(self, job: Job) -> Moment {
+  @stay_begins(job, @trips.size - 1) + (job.stops.get(@trips.size - 1)?.stay else 0s)
+}
+
+// When the boat has done with a stop.
+pub spec fn Timetable.leaving(self, job: Job, at: Int) -> Moment {
+  if 0 <= at < @trips.size - 1 { @trips[at + 1].departure } else { @finish(job) }
+}
+
+// Whether the timetable is that of a plan for the job, cut off after so many stops.
+pub spec fn Planner.can_keep(
+  self,
+  timetable: Timetable,
+  job: Job,
+  tides: TideTable,
+  count: Int,
+) -> Bool {
+  1 <= count <= job.stops.size
+    and timetable.trips.size == count
+    and job.ready <= timetable.trips[0].departure
+    and every at, trip in timetable.trips {
+      stop = job.stops[at]
+      @can_travel(@place_before(job, at), stop.junction, tides, trip.departure, trip.arrival)
+        and stop.allows(@boat, @scale, tides, trip.arrival, timetable.leaving(job, at))
+    }
+}
+
+pub spec fn Planner.can_serve(self, job: Job, tides: TideTable, count: Int) -> Bool {
+  any timetable: Timetable { @can_keep(timetable, job, tides, count) }
+}
+
+// Whether the first trip of some plan leaves at this moment.
+pub spec fn Planner.can_set_out(self, job: Job, tides: TideTable, departure: Moment) -> Bool {
+  any timetable: Timetable {
+    @can_keep(timetable, job, tides, job.stops.size) and timetable.trips[0].departure == departure
+  }
+}
+
+// Whether the visit has the right route and stay for its trip's times.
+pub spec fn Planner.is_visit(self, visit: Visit, job: Job, tides: TideTable, at: Int) -> Bool {
+  job.stops.get(at) is some(stop)
+    and @is_best_route(visit.trip, @place_before(job, at), stop.junction, tides)
+    and visit.stay_begins == stop.beginning(visit.trip.arrival)
+    and visit.stay_ends == visit.stay_begins + stop.stay
+}
+
+// Whether it finishes sooner than the other, or as soon and does as well in each tie-break.
+pub spec fn Timetable.is_as_good_as(self, other: Timetable, job: Job) -> Bool {
+  @finish(job) <= other.finish(job)
+    and if @finish(job) == other.finish(job) {
+      @stays_as_soon_as(other, job)
+        and if @has_same_stays(other, job, job.stops.size) { @travels_as_well_as(other) }
+    }
+}
+
+pub spec fn Timetable.has_same_stays(self, other: Timetable, job: Job, count: Int) -> Bool {
+  every at in 0..count { @stay_begins(job, at) == other.stay_begins(job, at) }
+}
+
+// Whether the first stay that differs begins sooner.
+pub spec fn Timetable.stays_as_soon_as(self, other: Timetable, job: Job) -> Bool {
+  every at in 0..job.stops.size {
+    if @has_same_stays(other, job, at) { @stay_begins(job, at) <= other.stay_begins(job, at) }
+  }
+}
+
+// Whether the first trip that differs leaves later, or else arrives sooner.
+pub spec fn Timetable.travels_as_well_as(self, other: Timetable) -> Bool {
+  @trips.size == other.trips.size and every at, trip in @trips {
+    if (every earlier in 0..at { @trips[earlier] == other.trips[earlier] }) {
+      rival = other.trips[at]
+      trip.departure > rival.departure
+        or (trip.departure == rival.departure and trip.arrival <= rival.arrival)
+    }
+  }
+}

@@ -8,19 +8,22 @@ part routes
 part trips
 part windows
 part proofs/planner
-part proofs/quickest
+part proofs/plans, proofs/quickest
 part proofs/trips
 
 import masks { bitmask_x16 }
 import sorted/numbers { sort_u64s }
 import ./boat { Boat }
-import ./chain { Step, best_run, possible_starts }
+import ./chain {
+  Aim, Run, Step, best_run, can_start, has_run, have_same_delays, is_as_good, is_as_prompt,
+  is_as_well_aimed, is_best_run, is_run, possible_starts,
+}
 import ./gate {
   Span, any_level, contains, has_its_levels, high_of, is_span, levels_in, low_of, no_entry, no_exit,
   span, span_of,
 }
 import ./graph { Graph, Slot, bound_is_implied, graph_is_mirrored, walk_is_way, walk_takes_canal }
-import ./job { Job, JobError }
+import ./job { Job, JobError, Stop }
 import ./legs { Leg, Trip, joins, never_returns, place_after, seconds_along }
 import ./levels {
   Band, Height, Level, Levels, Scale, all_levels, has_all, has_level, is_unbroken,
@@ -38,7 +41,7 @@ import ./search { Search, unreached }
 import ./stages { are_needed, is_stage, stage_is_bound, stages }
 import ./survey { KnownWay, Seconds, Survey, are_enough, forever, settled_spans_have_ways }
 import ./tides { TideTable, is_in_spell, longer_trip_meets_more }
-import ./times { Link, Times, are_linked }
+import ./times { Link, Times, are_in_order, are_linked }
 
 pub type Planner {
   pub readonly network: Network,

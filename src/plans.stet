@@ -21,10 +21,48 @@ pub type Offer = plan(Plan) | refusal(Refusal)
 pub fn Planner.plan_job(self, job: Job, tides: TideTable) -> Offer fails JobError {
   require @has_stops(job)
 
+  // A plan never strands the boat: every trip is passable throughout, it floats at every berth
+  // whose depth is given, and every stop's times are kept.
+  claim if succeeds and result is :plan(plan) {
+    @can_keep(plan.timetable(), job, tides, job.stops.size)
+      and plan.finish() == plan.timetable().finish(job)
+      and every at, visit in plan.visits { @is_visit(visit, job, tides, at) }
+  }
+
+  // If any plan exists, one is offered, and none finishes sooner or wins a tie.
+  claim every other: Timetable {
+    if succeeds and @can_keep(other, job, tides, job.stops.size) {
+      result is :plan(plan) and plan.timetable().is_as_good_as(other, job)
+    }
+  }
+
+  // A refusal names the first stop for which the job, cut off after that stop, has no plan.
+  claim if succeeds and result is :refusal(refusal) {
+    every count in 1..=job.stops.size { @can_serve(job, tides, count) == (count <= refusal.stop) }
+  }
+
+  claim if succeeds and result is :refusal(refusal) {
+    job.stops.get(refusal.stop) is some(refused)
+      and refusal.is_final
+        == (refused.latest is some(latest)
+          and latest.micros() + refused.stay.micros() <= tides.end().micros())
+  }
+
+  claim if job.fault(tides, @scale) is some(fault) {
+    fails JobError(e) and e == fault
+  } else {
+    succeeds
+  }
+
   job.check(tides, @scale)
-  match best_run(Times.between(job.ready, tides.end()), @steps(job, tides)) {
-    :run(run) => :plan(@plan_along(run, job, tides))
+  (starts, steps) = (Times.between(job.ready, tides.end()), @steps(job, tides))
+  match best_run(starts, steps) {
+    :run(run) => {
+      proof best_run_is_best_plan(self, job, tides, starts, steps, run)
+      :plan(@plan_along(run, job, tides))
+    }
     :stuck(step) => {
+      proof runs_are_plans(self, job, tides, starts, steps)
       stop = step / 2
       :refusal(Refusal { stop, is_final: job.stops[stop].is_over_by(tides.end()) })
     }
@@ -35,8 +73,22 @@ pub fn Planner.plan_job(self, job: Job, tides: TideTable) -> Offer fails JobErro
 pub fn Planner.job_windows(self, job: Job, tides: TideTable) -> List<Window> fails JobError {
   require @has_stops(job)
 
+  claim if succeeds {
+    are_in_order(result) and every departure: Moment {
+      is_in_window(result, departure) == @can_set_out(job, tides, departure)
+    }
+  }
+
+  claim if job.fault(tides, @scale) is some(fault) {
+    fails JobError(e) and e == fault
+  } else {
+    succeeds
+  }
+
   job.check(tides, @scale)
-  possible_starts(Times.between(job.ready, tides.end()), @steps(job, tides)).windows
+  (starts, steps) = (Times.between(job.ready, tides.end()), @steps(job, tides))
+  proof runs_are_plans(self, job, tides, starts, steps)
+  possible_starts(starts, steps).windows
 }
 
 // Whether all of the job's stops are junctions of this network.
@@ -47,11 +99,16 @@ pub fn Planner.has_stops(self, job: Job) -> Bool {
 fn Planner.steps(self, job: Job, tides: TideTable) -> List<Step> {
   proved require @has_stops(job) and job.fault(tides, @scale) is none
 
+  claim @are_steps(result, job, tides, job.stops.size)
+
   // A copy goes round the stops, so that this planner's boat stays where it is.
   var scout = copy self, steps = List<Step>()
-  for stop in job.stops {
+  for at, stop in job.stops {
+    invariant scout.is_scout_of(self, @place_before(job, at)) and @are_steps(steps, job, tides, at)
+
+    proof scout_finds_the_same(scout, self, stop.junction, tides)
     trips = scout.trip_links(stop.junction, tides)
-    steps.push(Step { links: trips, aim: :soon(stop.earliest else job.ready) })
+    steps.push(Step { links: trips, aim: :soon(stop.earliest else tides.start()) })
     steps.push(Step { links: stop.links(@boat, @scale, tides), aim: :late })
     scout.move_to(stop.junction)
   }
@@ -60,8 +117,24 @@ fn Planner.steps(self, job: Job, tides: TideTable) -> List<Step> {
 }
 
 fn Planner.plan_along(self, run: [Moment], job: Job, tides: TideTable) -> Plan {
+  proved require @has_stops(job) and tides.is_on(@scale)
+  proved require @can_keep(timetable_of(run), job, tides, job.stops.size)
+
+  claim result.timetable() == timetable_of(run) and result.finish() == timetable_of(run).finish(job)
+  claim every at, visit in result.visits { @is_visit(visit, job, tides, at) }
+
   var scout = copy self, visits = List<Visit>()
   for at, stop in job.stops {
+    invariant scout.is_scout_of(self, @place_before(job, at)) and visits.size == at
+    invariant every done, visit in visits {
+      @is_visit(visit, job, tides, done)
+        and visit.trip.departure == run[2 * done]
+        and visit.trip.arrival == run[2 * done + 1]
+    }
+
+    proof scout_finds_the_same(scout, self, stop.junction, tides)
+    prove timetable_of(run).trips[at]
+      == TripTimes { departure: run[2 * at], arrival: run[2 * at + 1] }
     trip = scout.trip(stop.junction, tides, run[2 * at], run[2 * at + 1])
     stay_begins = stop.stay_begins(trip.arrival)
     visits.push(Visit { trip, stay_begins, stay_ends: stay_begins + stop.stay })
