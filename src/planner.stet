@@ -153,6 +153,20 @@ pub fn Planner.close(edit self, id: CanalId) {
     }
   }
 
+  // Nor does it make a refused job possible, or a job finish sooner.
+  claim every tides: TideTable {
+    every job: Job {
+      if @has_stops(job)
+          and @plan_job(job, tides) returns now
+          and (old self).plan_job(job, tides) returns earlier
+          and now is :plan(plan) {
+        earlier is :plan(other) and other.finish() <= plan.finish()
+      }
+    }
+  } by {
+    closing_adds_no_plan(self, old self, id, job, tides)
+  }
+
   claim @origin == old @origin and @closed == (old @closed).with_item_at(Int(id), true)
 
   @set_closed(id, true)

@@ -335,3 +335,41 @@ proof fn best_run_is_best_plan(
 
   run_is_plan(planner, job, tides, starts, steps, run, job.stops.size)
 }
+
+proof fn closing_adds_no_plan(
+  planner: Planner,
+  before: Planner,
+  id: CanalId,
+  job: Job,
+  tides: TideTable,
+) {
+  require identical(planner.network, before.network),
+    planner.boat == before.boat,
+    planner.scale == before.scale
+  require planner.origin == before.origin,
+    before.network.has_canal(id),
+    planner.closed == before.closed.with_item_at(Int(id), true)
+
+  claim every timetable: Timetable {
+    if planner.can_keep(timetable, job, tides, job.stops.size) {
+      before.can_keep(timetable, job, tides, job.stops.size)
+    }
+  } by {
+    prove every at, times in timetable.trips {
+      before.can_travel(
+        planner.place_before(job, at),
+        job.stops[at].junction,
+        tides,
+        times.departure,
+        times.arrival,
+      )
+    } by {
+      (from, to) = (planner.place_before(job, at), job.stops[at].junction)
+      prove every trip: Trip {
+        if planner.is_passable(trip.legs, from, to, tides, times.departure, times.arrival) {
+          before.is_passable(trip.legs, from, to, tides, times.departure, times.arrival)
+        }
+      }
+    }
+  }
+}
