@@ -156,7 +156,7 @@ pub fn Planner.close(edit self, id: CanalId) {
   // Nor does it make a refused job possible, or a job finish sooner.
   claim every tides: TideTable {
     every job: Job {
-      if @has_stops(job)
+      if @has_junctions_for(job)
           and @plan_job(job, tides) returns now
           and (old self).plan_job(job, tides) returns earlier
           and now is :plan(plan) {

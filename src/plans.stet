@@ -19,7 +19,7 @@ pub type Offer = plan(Plan) | refusal(Refusal)
 // Offers the plan that finishes soonest. Among those, each stay in turn begins soonest. Among
 // those, each trip in turn leaves latest and then arrives soonest.
 pub fn Planner.plan_job(self, job: Job, tides: TideTable) -> Offer fails JobError {
-  require @has_stops(job)
+  require @has_junctions_for(job)
 
   // A plan never strands the boat: every trip is passable throughout, it floats at every berth
   // whose depth is given, and every stop's times are kept.
@@ -71,7 +71,7 @@ pub fn Planner.plan_job(self, job: Job, tides: TideTable) -> Offer fails JobErro
 
 // Returns the moments at which the first trip leaves in any plan, in order and joined up.
 pub fn Planner.job_windows(self, job: Job, tides: TideTable) -> List<Window> fails JobError {
-  require @has_stops(job)
+  require @has_junctions_for(job)
 
   claim if succeeds {
     are_in_order(result) and every departure: Moment {
@@ -92,12 +92,12 @@ pub fn Planner.job_windows(self, job: Job, tides: TideTable) -> List<Window> fai
 }
 
 // Whether all of the job's stops are junctions of this network.
-pub fn Planner.has_stops(self, job: Job) -> Bool {
+pub fn Planner.has_junctions_for(self, job: Job) -> Bool {
   job.stops.all(stop => @network.has_junction(stop.junction))
 }
 
 fn Planner.steps(self, job: Job, tides: TideTable) -> List<Step> {
-  proved require @has_stops(job) and job.fault(tides, @scale) is none
+  proved require @has_junctions_for(job) and job.fault(tides, @scale) is none
 
   claim @are_steps(result, job, tides, job.stops.size)
 
@@ -117,7 +117,7 @@ fn Planner.steps(self, job: Job, tides: TideTable) -> List<Step> {
 }
 
 fn Planner.plan_along(self, run: [Moment], job: Job, tides: TideTable) -> Plan {
-  proved require @has_stops(job) and tides.is_on(@scale)
+  proved require @has_junctions_for(job) and tides.is_on(@scale)
   proved require @can_keep(timetable_of(run), job, tides, job.stops.size)
 
   claim result.timetable() == timetable_of(run) and result.finish() == timetable_of(run).finish(job)
