@@ -1,7 +1,8 @@
 // Compares the tuned planner's answers and failures with the plain one's.
 
 import canals {
-  Boat, Canal, CanalId, JunctionId, Network, PlanError, Planner, Reading, Scale, TideTable,
+  Boat, Canal, CanalId, Job, JunctionId, Network, PlanError, Planner, Reading, Scale, Stop,
+  TideTable,
 }
 import random
 import ../made_up
@@ -126,6 +127,24 @@ test "odd networks and tides get the plain answers, in trips of seconds or years
   pace = [1, 1, 60, 600, 1700, 100_000_000][rng.below(6)]
   planner = Planner.new(odd_network(edit rng, pace), taxi, scale, JunctionId(0))
   compare_bookings(planner, odd_tide(edit rng, min(pace, 50_000_000)), 4, edit rng)
+}
+
+test "a job in an odd network has the plain windows, and a plan in one of them" (seed: u64) {
+  var rng = random.new(seed)
+  pace = [0, 1, 600, 1700, 100_000_000][rng.below(5)]
+  var planner = Planner.new(odd_network(edit rng, pace), taxi, Scale.new(-30, 669), JunctionId(0))
+  for _ in 0..6 { change_at_random(edit planner, edit rng) }
+  tides = odd_tide(edit rng, pace.clamp(1, 50_000_000))
+  junction = JunctionId(rng.below(planner.network.junction_count))
+  job = Job { ready: tides.start(), stops: [Stop { junction }] }
+
+  windows = planner.job_windows(job, tides)
+  expect windows == PlainPlanner.new(planner).windows(junction, tides)
+  if planner.plan_job(job, tides) is :plan(plan) {
+    expect arrival(planner, junction, tides, plan.visits[0].trip.departure) == plan.finish()
+  } else {
+    expect windows.is_empty()
+  }
 }
 
 test "after each of many changes, the words are those of a fresh spread" (seed: u64) {
