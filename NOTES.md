@@ -33,7 +33,6 @@
 - Landings that are reached at the same moment may be listed in either order.
 - Two landings can't have the same name. Canals can.
 - A tide table is refused if it's empty, or if a reading isn't later than the one before it.
-- A job's stops are served in the order that they're given, and are counted from 0.
-- A stay or a longest wait can't be negative.
+- A job's stops are served in the order that they're given.
 - A boat can't pass the time by going out and back: a trip to the junction where it is has no legs
   and takes no time.

@@ -61,6 +61,8 @@ A `Planner` is for one boat at one junction.
 | `arrivals(tides, departure)` | Returns the landings that it can reach as the tide moves, and when. |
 | `route(junction, tides, departure)` | Returns the quickest route that's passable for the whole trip, or none. |
 | `departure_windows(junction, tides)` | Returns the times for which there's such a route. |
+| `plan_job(job, tides)` | Offers the best plan for a whole job, or names the first stop that can't be served. |
+| `job_windows(job, tides)` | Returns the times at which the first trip leaves in any plan for the job. |
 | `canal_levels(canal)` | Returns one canal's word of passable levels. |
 | `close(canal)`, `reopen(canal)` | Updates the words, searching again only around that canal. |
 | `move_to(junction)` | Moves the boat, and keeps the closures. |
@@ -73,9 +75,60 @@ A `Planner` is for one boat at one junction.
 - **Margins.** Any clearance at all counts, so add your safety margin to the boat's dimensions.
 - **Failures.** A question fails with a `PlanError` if it needs water that's off the scale, or if
   its departure is outside the table. `route` also fails if the table ends before the boat could
-  arrive, and `arrivals` and `departure_windows` leave such trips out.
+  arrive, and `arrivals` and `departure_windows` leave such trips out. Jobs have their own errors.
 - **Made-up data.** `import venice/canals/made_up` has `city(seed, rows, columns)` and
   `tides(start, days)`.
+
+## Planning a job
+
+A trip that's safe may still leave the boat with no way home, so ask about the whole job. This goes
+on from the example above, with `Job` and `Stop` imported too. High water would shut the boat in at
+the Frari, where it may only wait for half an hour, so it's sent there on the ebb.
+
+```stet
+planner.reopen(rio)
+heights: List<i32> = [100, 450, 800, 450, 200, 100, 200]
+day = TideTable.new(List.filled_by(7, hour => Reading {
+  time: six + 1h * hour,
+  height: heights[hour],
+}))
+
+job = Job {
+  ready: six,
+  stops: [Stop { junction: frari, stay: 1h, longest_wait: 30m }, Stop { junction: rialto }],
+}
+
+match planner.plan_job(job, day) {
+  :plan(plan) => for visit in plan.visits {
+    // From 09:00 to 09:09, and from 10:09 to 10:18.
+    Console.print("From {visit.trip.departure} to {visit.trip.arrival}")
+  }
+  :refusal(refusal) => Console.print("Stop {refusal.stop + 1} can't be served")
+}
+```
+
+A `Stop` needs only its junction. Limits on time include their ends.
+
+| Field | What it means |
+|-|-|
+| `stay` | How long the boat stays. It's zero unless it's given. |
+| `earliest` | The boat may arrive sooner, but its stay only begins then. |
+| `latest` | The latest time for the stay to begin. |
+| `longest_wait` | The most that the boat may lie there besides its stay, before and after added together. |
+| `berth_depth` | How far the bed is below the datum. The boat must float for as long as it lies there. |
+
+- **Plans.** A plan has a `Visit` for each stop, with its `trip`, `stay_begins` and `stay_ends`. The
+  boat may wait before its first trip, and at stops as they allow. A trip may go slowly, so it can
+  take longer than its canals' times. It takes a quickest route that's passable throughout. The job
+  finishes when the last stay ends, which has to be within the table.
+- **Which plan.** The one that finishes soonest is offered. Among those, each stay in turn begins
+  soonest. Among those, each trip in turn leaves latest, and then arrives soonest.
+- **Refusals.** `refusal.stop` is the position, from 0, of the first stop that can't be served.
+  `refusal.is_final` is true if that stop has a latest time, and a stay begun then would end within
+  the table. Otherwise the refusal only means "not within this table".
+- **Failures.** Both questions fail with a `JobError` for the first of these that applies:
+  `no_stops`, `latest_before_earliest` with the first such stop, `ready_not_forecast`, and
+  `off_scale` if any of the table is.
 
 ## Speed
 
@@ -98,6 +151,11 @@ These are bench/main.stet's times for made-up cities. Venice is about the size o
 | A route to the farthest landing | 9 µs | 0.11 ms | 230 ms |
 | Its departure windows for a week | 30 µs | 0.5 ms | 5 s |
 
+**A job of six stops in Venice takes about 1 ms,** with a week of ten-minute readings, and so do its
+windows. The slowest of 300 took under 3 ms (bench/jobs.stet). Six stops take 10 ms among 10,000
+junctions, and 14 s among a million. The time grows about in step with the stops, and a question
+holds a copy of the planner while it runs.
+
 - The words are spread over the city's main body of water once, so a move or a closure only touches
   what's near it (src/reach.stet). If nearly every canal is one-way, each costs a whole spread.
 - Times come from a *race* of sixteen searches in the lanes of a vector (src/race.stet). A lane holds
@@ -106,6 +164,8 @@ These are bench/main.stet's times for made-up cities. Venice is about the size o
 - A week's windows usually take one or two races (src/schedule.stet). The times above are for a
   reading every ten minutes. Down to a reading every second, they grow about in step with the table
   at worst (bench/readings.stet).
+- A job finds each trip's quickest way for every span of levels (src/trips.stet), and then works with
+  whole windows of time (src/chain.stet).
 - It's laid out for up to four canals at a junction. More are allowed, but are slower.
 
 ## What's proved
@@ -139,14 +199,28 @@ proved.stet, and the lemmas in src/proofs needn't be read to trust them.
   other is refused for that reason, and `off_scale` always names a height that's off the scale.
 - **No two landings share a name,** and `find_landing` finds each one by its own.
 
+For jobs, src/job_meaning.stet and the spec functions in src/job.stet say what a plan is.
+
+- **A plan never strands the boat.** Each trip's route is open, has time for its canals, and is
+  passable at every level that's forecast during the trip. The boat floats throughout every level
+  that's forecast at each berth whose depth is given, and every stop's times are kept. As with
+  `route`, each trip's legs are tested against the canals themselves on every call, and it would
+  panic if they didn't join up or weren't passable. Nothing is promised after the last stay ends.
+- **If any plan exists, one is offered.** None finishes sooner or wins a tie against it, and no
+  route that's passable for one of its trips is quicker than the one that's taken.
+- **Closing a canal never makes a refused job possible, or a job finish sooner.**
+- **A refusal names the first stop that can't be served,** and is final just when it should be.
+- **A job's windows are exactly the first departures of its plans,** in order and joined up.
+- **Both questions fail just for the faults above,** and with the first that applies.
+
 No other answer is checked as the program runs. The proofs cover the tuned code itself: the packed
 graph, the spreads and their repairs, the races, the fallback search and the schedule.
 
 ## What's only tested
 
 - That a call ends, and doesn't panic. The proofs say nothing of one that hangs or panics.
-- That `arrivals` lists each landing once and soonest first, and that windows are in order and
-  joined up.
+- That `arrivals` lists each landing once and soonest first, and that `departure_windows` are in
+  order and joined up.
 - That `route` fails, and doesn't return none, when the trip would run past the end of the table or
   off the scale, and that it doesn't fail when there's simply no way.
 - When `arrivals` fails on a table that leaves the scale.
@@ -158,7 +232,10 @@ and below the datum, and for readings that are as little as a microsecond apart
 (tests/worlds.tests). They're also compared, failures included, with the untuned planner
 (tests/plain.tests) on cities and on odd networks and tides. Both do their own rounding.
 test/office.sh checks a digest of the answers to the office's whole load.
+Plans, refusals and jobs' windows are compared with a model that tries every route between every two
+ticks of a clock (tests/job_model.tests).
 
 A call panics if it's given an id that's out of range for its network, or a scale's ends in the
 wrong order. So do `tides.extremes_during` and `scale.levels_touching`, for a range that's backward
-or isn't covered. An id from another network isn't noticed if it's in range.
+or isn't covered, and so does giving a `Stop` a negative stay or longest wait. An id from another
+network isn't noticed if it's in range.
