@@ -98,7 +98,6 @@ pub fn best_run(starts: Times, steps: [Step]) -> Choice {
   reached = reach(starts, steps)
   if reached[1..].find_where(ends => ends.is_empty()) is some(step) {
     proof reach_is_exact(reached, starts, steps, step)
-    proof reach_is_exact(reached, starts, steps, step + 1)
     proof runs_can_be_cut_short(starts, steps)
     return :stuck(step)
   }
@@ -135,11 +134,7 @@ fn reach(starts: Times, steps: [Step]) -> List<Times> {
   claim is_reach(result, starts, steps, steps.size)
 
   var reached: List<Times> = [starts]
-  for at, step in steps {
-    invariant is_reach(reached, starts, steps, at)
-
-    reached.push(reached[at].after(step.links))
-  }
+  for at, step in steps { reached.push(reached[at].after(step.links)) }
 
   reached
 }
@@ -157,8 +152,6 @@ fn trim(options: [Times], steps: [Step], finishes: Times) -> List<Times> {
   var kept = copy options
   kept[steps.size] = finishes
   for at, step in reverse steps {
-    invariant is_trimmed(kept, options, steps, at) and kept[steps.size] == finishes
-
     kept[at] = kept[at + 1].before(step.links).among(options[at])
   }
 
@@ -174,14 +167,9 @@ fn hasten(options: [Times], steps: [Step]) -> List<Times> {
 
   var kept: List<Times> = [options[0]]
   for at, step in steps {
-    invariant is_hastened(kept, options, steps, at)
     invariant is_part(kept[at], options[at]) and not kept[at].is_empty()
 
     ends = kept[at].after(step.links).among(options[at + 1])
-    prove every end: Moment {
-      if options[at + 1].has(end) and kept[at].lead_to(step.links, end) { ends.has(end) }
-    }
-
     kept.push(step.promptest(ends))
   }
 
@@ -191,7 +179,7 @@ fn hasten(options: [Times], steps: [Step]) -> List<Times> {
 fn Step.promptest(self, ends: Times) -> Times {
   proved require not ends.is_empty()
 
-  claim not result.is_empty() and is_part(result, ends) by { prove result.has(ends.first()) }
+  claim not result.is_empty() and is_part(result, ends)
   claim every end: Moment {
     every other: Moment {
       if result.has(end) and ends.has(other) {
@@ -215,10 +203,6 @@ fn pick(options: [Times], steps: [Step]) -> List<Moment> {
     invariant is_picked(run, options, steps, at)
 
     ends = Times.only(run[at]).after(step.links).among(options[at + 1])
-    prove every end: Moment {
-      ends.has(end) == (options[at + 1].has(end) and are_linked(step.links, run[at], end))
-    }
-
     run.push(if step.aim is :late { ends.last() } else { ends.first() })
   }
 

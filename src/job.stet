@@ -154,17 +154,6 @@ internal fn Stop.links(self, boat: Boat, scale: Scale, tides: TideTable) -> List
     if @link_in(spell) is some(link) { links.push(link) }
   }
 
-  prove every arrival: Moment {
-    every leaving: Moment {
-      are_linked(links, arrival, leaving) == @allows(boat, scale, tides, arrival, leaving)
-    }
-  } by {
-    prove are_linked(links, arrival, leaving)
-      == (@is_kept(arrival, leaving) and is_in_spell(spells, arrival, leaving))
-    prove @allows(boat, scale, tides, arrival, leaving)
-      == (@is_kept(arrival, leaving) and tides.keeps_to(water, arrival, leaving))
-  }
-
   links
 }
 

@@ -126,15 +126,8 @@ fn Planner.plan_along(self, run: [Moment], job: Job, tides: TideTable) -> Plan {
   var scout = copy self, visits = List<Visit>()
   for at, stop in job.stops {
     invariant scout.is_scout_of(self, @place_before(job, at)) and visits.size == at
-    invariant every done, visit in visits {
-      @is_visit(visit, job, tides, done)
-        and visit.trip.departure == run[2 * done]
-        and visit.trip.arrival == run[2 * done + 1]
-    }
 
     proof scout_finds_the_same(scout, self, stop.junction, tides)
-    prove timetable_of(run).trips[at]
-      == TripTimes { departure: run[2 * at], arrival: run[2 * at + 1] }
     trip = scout.trip(stop.junction, tides, run[2 * at], run[2 * at + 1])
     stay_begins = stop.stay_begins(trip.arrival)
     visits.push(Visit { trip, stay_begins, stay_ends: stay_begins + stop.stay })

@@ -54,7 +54,6 @@ fn Times.of(take pieces: List<Window>) -> Times {
   var windows = List<Window>()
   for done, piece in pieces {
     invariant are_in_order(windows)
-    invariant every window in windows { done > 0 and window.first <= pieces[done - 1].first }
     invariant every time: Moment {
       is_in_window(windows, time) == is_in_window(pieces[..done], time)
     }
@@ -86,7 +85,6 @@ pub fn Times.only(time: Moment) -> Times {
 pub fn Times.is_empty(self) -> Bool {
   claim result == not any time: Moment { @has(time) }
 
-  prove @windows.is_empty() or @has(@windows[0].first)
   @windows.is_empty()
 }
 
@@ -115,14 +113,7 @@ pub fn Times.after(self, links: [Link]) -> Times {
   claim every end: Moment { result.has(end) == @lead_to(links, end) }
 
   var pieces = List<Window>()
-  for done, link in links {
-    invariant every piece in pieces { piece.first <= piece.last }
-    invariant every end: Moment {
-      is_in_window(pieces, end) == any at in 0..done { leads_by(@windows, links[at], end) }
-    }
-
-    @follow(link, edit pieces)
-  }
+  for link in links { @follow(link, edit pieces) }
 
   prove every end: Moment { is_in_window(pieces, end) == @lead_to(links, end) } by {
     windows_lead_as_moments_do(self, links, end)
@@ -135,32 +126,14 @@ pub fn Times.after(self, links: [Link]) -> Times {
 pub fn Times.before(self, links: [Link]) -> Times {
   claim every start: Moment { result.has(start) == @follow_from(links, start) }
 
-  reversed = links.map(link => link.reversed())
-  prove every start: Moment {
-    every end: Moment {
-      are_linked(reversed, end, start) == are_linked(links, start, end)
-    }
-  }
-
-  @after(reversed)
+  @after(links.map(link => link.reversed()))
 }
 
 // Returns the moments that are in both sets.
 pub fn Times.among(self, other: Times) -> Times {
   claim every time: Moment { result.has(time) == (@has(time) and other.has(time)) }
 
-  links = other.windows.map(Link.instant)
-  prove every start: Moment {
-    every end: Moment {
-      are_linked(links, start, end) == (start == end and other.has(end))
-    }
-  }
-
-  prove every time: Moment {
-    if other.has(time) { are_linked(links, time, time) }
-  }
-
-  @after(links)
+  @after(other.windows.map(Link.instant))
 }
 
 // Returns a link that takes no time, at any moment of the window.
@@ -183,12 +156,6 @@ fn Times.follow(self, link: Link, edit pieces: List<Window>) {
 
   var at = @windows.partition_point(window => window.last < link.starts.first)
   while at < @windows.size and @windows[at].first <= link.starts.last {
-    invariant every piece in pieces { piece.first <= piece.last }
-    invariant every end: Moment {
-      is_in_window(pieces, end)
-        == (is_in_window(old pieces, end) or leads_by(@windows[..at], link, end))
-    }
-
     if link.ends_from(@windows[at]) is some(piece) { pieces.push(piece) }
     at += 1
   }

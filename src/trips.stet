@@ -30,7 +30,6 @@ fn Planner.trip(
       way.seconds <= seconds_along(@network.canals, other.legs)
     }
   } by {
-    has_its_levels(span_of(needed))
     passable_way_has_span(self, other.legs, destination, tides, departure, arrival, span_of(needed))
   }
 
@@ -87,16 +86,7 @@ fn add_links(edit links: List<Link>, spells: [Window], seconds: Seconds) {
     }
   }
 
-  for done, spell in spells {
-    invariant every departure: Moment {
-      every arrival: Moment {
-        are_linked(links, departure, arrival)
-          == (are_linked(old links, departure, arrival)
-            or (has_time(seconds, departure, arrival)
-              and is_in_spell(spells[..done], departure, arrival)))
-      }
-    }
-
+  for spell in spells {
     length = spell.last - spell.first
     if length.seconds() < seconds { continue }
     links.push(Link {

@@ -100,10 +100,7 @@ proof fn run_is_reached(run: [Moment], reached: [Times], starts: Times, steps: [
 
   claim reached[at].has(run[at])
 
-  if at > 0 {
-    run_is_reached(run, reached, starts, steps, at - 1)
-    prove are_linked(steps[at - 1].links, run[at - 1], run[at])
-  }
+  if at > 0 { run_is_reached(run, reached, starts, steps, at - 1) }
 }
 
 proof fn option_ends_a_run(end: Moment, reached: [Times], starts: Times, steps: [Step], at: Int) {
@@ -205,15 +202,6 @@ proof fn trimming_leaves_some(kept: [Times], options: [Times], steps: [Step], at
 
   if at == steps.size { return }
   trimming_leaves_some(kept, options, steps, at + 1)
-  prove every start: Moment {
-    every end: Moment {
-      if options[at].has(start)
-          and kept[at + 1].has(end)
-          and are_linked(steps[at].links, start, end) {
-        kept[at].has(start)
-      }
-    }
-  }
 }
 
 proof fn hastening_keeps_run(
@@ -236,7 +224,6 @@ proof fn hastening_keeps_run(
 
   if at > 0 {
     hastening_keeps_run(run, other, kept, options, starts, steps, at - 1)
-    prove kept[at - 1].lead_to(steps[at - 1].links, other[at]) and kept[at].has(run[at])
   }
 }
 
@@ -262,6 +249,7 @@ proof fn no_run_is_better(
 
   claim is_as_good(run, other, steps)
 
+  // The other run survives each pass in turn, unless it has already lost to this one.
   prove every at, time in other { reached[at].has(time) } by {
     run_is_reached(other, reached, starts, steps, at)
   }
@@ -271,14 +259,12 @@ proof fn no_run_is_better(
     trimming_keeps_run(other, soonest, reached, starts, steps, at)
   }
 
-  prove is_among(run, prompt)
   prove every at, step in steps {
     if have_same_delays(run, other, steps, at) {
       step.delay(run[at + 1]) <= step.delay(other[at + 1])
     }
   } by {
     hastening_keeps_run(run, other, prompt, soonest, starts, steps, at)
-    prove prompt[at].lead_to(step.links, other[at + 1]) and prompt[at + 1].has(run[at + 1])
   }
 
   if not have_same_delays(run, other, steps, last) { return }
@@ -289,8 +275,6 @@ proof fn no_run_is_better(
   prove every at, time in other { options[at].has(time) } by {
     trimming_keeps_run(other, options, prompt, starts, steps, at)
   }
-
-  prove is_as_well_aimed(run, other, steps)
 }
 
 proof fn run_goes_on(run: [Moment], options: [Times], starts: Times, steps: [Step], at: Int) {
@@ -299,10 +283,7 @@ proof fn run_goes_on(run: [Moment], options: [Times], starts: Times, steps: [Ste
 
   claim can_start(run[0], starts, steps)
 
-  if at == steps.size {
-    prove is_run(Run { times: run }.times, starts, steps, at)
-    return
-  }
+  if at == steps.size { return }
 
   prove every end: Moment {
     if options[at + 1].has(end) and are_linked(steps[at].links, run[at], end) {

@@ -130,20 +130,6 @@ proof fn run_is_plan(
   claim planner.can_keep(timetable, job, tides, count)
   claim timetable.trips[0].departure == run[0] and timetable.finish(job) <= run[2 * count]
 
-  prove every at, trip in timetable.trips {
-    stop = job.stops[at]
-    planner.can_travel(
-      planner.place_before(job, at),
-      stop.junction,
-      tides,
-      trip.departure,
-      trip.arrival,
-    ) and stop.allows(planner.boat, planner.scale, tides, trip.arrival, run[2 * at + 2])
-  } by {
-    prove are_linked(steps[2 * at].links, run[2 * at], run[2 * at + 1])
-    prove are_linked(steps[2 * at + 1].links, run[2 * at + 1], run[2 * at + 2])
-  }
-
   can_leave_at_once(
     planner,
     job.stops[count - 1],
@@ -177,10 +163,6 @@ proof fn plan_is_run(
       job.stops[at],
       tides,
     )
-    prove timetable.trips[at].arrival == run[2 * at + 1]
-      and timetable.leaving(job, at) == run[2 * at + 2]
-    prove are_linked(steps[2 * at].links, run[2 * at], run[2 * at + 1])
-    prove are_linked(steps[2 * at + 1].links, run[2 * at + 1], run[2 * at + 2])
   }
 }
 
@@ -249,8 +231,6 @@ proof fn delays_are_stays(
   claim steps[2 * at + 1].aim is :late
   claim steps[2 * at].delay(run[2 * at + 1])
     == timetable.stay_begins(job, at) - (job.stops[at].earliest else tides.start())
-
-  prove timetable.trips[at].arrival >= tides.start()
 }
 
 proof fn better_run_is_better_plan(
@@ -278,7 +258,6 @@ proof fn better_run_is_better_plan(
       steps[step].delay(run[step + 1]) == steps[step].delay(rival[step + 1])
     } by {
       delays_are_stays(planner, job, tides, starts, steps, ours, run, step / 2)
-      delays_are_stays(planner, job, tides, starts, steps, other, rival, step / 2)
     }
   }
 
@@ -287,9 +266,7 @@ proof fn better_run_is_better_plan(
       ours.stay_begins(job, at) <= other.stay_begins(job, at)
     }
   } by {
-    prove have_same_delays(run, rival, steps, 2 * at)
     delays_are_stays(planner, job, tides, starts, steps, ours, run, at)
-    delays_are_stays(planner, job, tides, starts, steps, other, rival, at)
   }
 
   if not ours.has_same_stays(other, job, count) { return }
@@ -307,9 +284,6 @@ proof fn better_run_is_better_plan(
     if at > 0 {
       delays_are_stays(planner, job, tides, starts, steps, ours, run, at - 1)
     }
-
-    prove steps[2 * at].aim == Aim.soon(job.stops[at].earliest else tides.start())
-    prove rival[2 * at] <= run[2 * at]
   }
 }
 

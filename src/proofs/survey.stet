@@ -46,8 +46,6 @@ pub proof fn settled_spans_have_ways(survey: Survey, enquiry: Enquiry) {
   } by {
     prove every seconds: Int {
       if survey.has_bound(needed, seconds) { enquiry.is_bound(needed, seconds) }
-    } by {
-      least_is_bound(survey, enquiry, needed, seconds)
     }
   }
 }

@@ -22,6 +22,5 @@ proof fn windows_lead_as_moments_do(times: Times, links: [Link], end: Moment) {
   } by {
     start = max(max(window.first, link.starts.first), end - link.most)
     prove link.joins(start, end) and window.first <= start <= window.last
-    prove times.has(start) and are_linked(links, start, end)
   }
 }

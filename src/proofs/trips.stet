@@ -153,7 +153,6 @@ proof fn trip_has_suitable_way(
   low = planner.scale.level_of(lowest) else return
   high = planner.scale.level_of(highest) else return
   (needed, enquiry) = (span(low, high), planner.enquiry(to, tides))
-  prove is_in_table(low, high, tides, planner.scale)
   passable_way_has_span(planner, trip.legs, to, tides, departure, arrival, needed)
   prove are_enough(ways, enquiry, needed) and not enquiry.is_bound(needed, forever)
   prove every way in ways {
