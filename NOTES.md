@@ -1,12 +1,12 @@
 # Notes
 
 ## Open questions about the spec
-- **Are two stops in a row at one junction the same berth?** They're taken to be separate. A stop's
-  depth and longest wait apply from its trip's arrival to the next trip's departure, even if those
-  trips have no legs. So if it's one berth, give its depth at both stops. Nor does a first stop at
-  the boat's own junction limit the wait before the first trip.
-- **Must the boat be able to leave its last stop?** It's taken that it needn't, as the job finishes
-  when the last stay ends. That berth may dry a moment later, so end a job where the boat can lie.
+- **May a filled-in table have readings between its steps?** The ticket lists only the start, the
+  steps and the end. But a high or low water between two steps would then be lost, against rules 2
+  and 6. With 0 at 06:00, 600 at 12:00, 0 at 18:00 and a step of four hours, the table would peak at
+  450, and a boat that only clears 500 would be sent under its bridge at noon. So where an old
+  reading is higher or lower than both of the steps around it, the high and low waters between those
+  two steps are kept as well. Any other table has just the ticket's readings.
 
 ## Rules that must always hold
 1. Rounding to a level never makes a passage look safer than it is.
@@ -19,6 +19,8 @@
    depth is given, and every stop's times are kept.
 7. If any plan exists, one is offered, and none finishes sooner.
 8. Closing a canal never makes a refused job possible, or a job finish sooner.
+9. A filled-in table covers exactly the same time as the old one, which is left unchanged.
+10. No reading of a filled-in table is higher or lower than both of the old readings around it.
 
 ## Other rules
 - A boat that would exactly touch the bed, a bridge or the banks doesn't pass.
@@ -36,3 +38,5 @@
 - A job's stops are served in the order that they're given.
 - A boat can't pass the time by going out and back: a trip to the junction where it is has no legs
   and takes no time.
+- A step that isn't positive is refused even for a table of one reading.
+- High and low waters that are kept between steps don't count toward the million steps.
