@@ -121,6 +121,12 @@ A `Stop` needs only its junction. Limits on time include their ends.
   boat may wait before its first trip, and at stops as they allow. A trip may go slowly, so it can
   take longer than its canals' times. It takes a quickest route that's passable throughout. The job
   finishes when the last stay ends, which has to be within the table.
+- **Two stops in a row at one junction are separate berths.** A stop's depth and longest wait apply
+  from its trip's arrival to the next trip's departure, even if those trips have no legs. So if it's
+  one berth, give its depth at both stops. Nor does a first stop at the boat's own junction limit
+  the wait before the first trip.
+- **The boat needn't be able to leave its last stop.** That berth may dry a moment after the stay
+  ends, so end a job where the boat can lie.
 - **Which plan.** The one that finishes soonest is offered. Among those, each stay in turn begins
   soonest. Among those, each trip in turn leaves latest, and then arrives soonest.
 - **Refusals.** `refusal.stop` is the position, from 0, of the first stop that can't be served.
@@ -128,7 +134,8 @@ A `Stop` needs only its junction. Limits on time include their ends.
   the table. Otherwise the refusal only means "not within this table".
 - **Failures.** Both questions fail with a `JobError` for the first of these that applies:
   `no_stops`, `latest_before_earliest` with the first such stop, `ready_not_forecast`, and
-  `off_scale` if any of the table is.
+  `off_scale` if any of the table is. A negative stay or longest wait isn't among them: it panics
+  when the `Stop` is made.
 
 ## Speed
 
