@@ -33,6 +33,7 @@ pub type Boat = boat.Boat
 pub type Reading = tides.Reading
 pub type TideTable = tides.TideTable
 pub type TableError = tides.TableError
+pub type FillError = tides.FillError
 
 pub type Planner = planner.Planner
 pub type PlanError = planner.PlanError

@@ -1,10 +1,12 @@
 // A tide table, and the heights of water that it forecasts for a stretch of time.
 
+part filling
 part proofs/tides
 
 import ./gate { Span, high_of, levels_in, low_of }
 import ./levels { Band, Height, Levels, Scale }
 import ./schedule { Window }
+import ./twelfths { height_between }
 
 pub data Reading { time: Moment, height: Height }
 

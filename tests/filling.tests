@@ -1,0 +1,116 @@
+// Filling in published tide tables. All times are on one day.
+
+import canals {
+  Boat, Canal, FillError, Job, JunctionId, Network, Planner, Reading, Scale, Stop, TideTable,
+  Window,
+}
+
+const base = JunctionId(0)
+const hotel = JunctionId(1)
+
+fn at(hour: Int, minute: Int = 0) -> Moment { Moment.epoch() + 1h * hour + 1m * minute }
+
+fn table_of(readings: [(Moment, i32)]) -> TideTable {
+  TideTable.new(readings.map(((time, height)) => Reading { time, height }))
+}
+
+fn filled(tides: TideTable, step: Duration) -> List<(Moment, i32)> {
+  tides.filled_in(step).readings.map(reading => (reading.time, reading.height))
+}
+
+fn from_six(step: Duration, heights: [i32]) -> List<(Moment, i32)> {
+  List.filled_by(heights.size, i => (at(6) + step * i, heights[i]))
+}
+
+const whole_tide = table_of([(at(6), 0), (at(12), 600), (at(18), 0)])
+
+// The taxi clears the bridge until the water reaches 400.
+fn under_a_bridge() -> Planner {
+  var network = Network.new()
+  for name in ["Base", "Hotel"] { _ = network.add_landing(name) }
+  _ = network.add_canal(Canal {
+    from: base,
+    to: hotel,
+    seconds: 600,
+    width: 4000,
+    depth: 3000,
+    bridge: 1800,
+  })
+
+  Planner.new(network, Boat { draft: 800, height: 1400, beam: 2300 }, Scale.new(0, 639), base)
+}
+
+test "a whole tide is filled in" {
+  expect filled(whole_tide, 1h)
+    == from_six(1h, [0, 50, 150, 300, 450, 550, 600, 550, 450, 300, 150, 50, 0])
+}
+
+test "a quick flood and a slow ebb each have their own sixths" {
+  tides = table_of([(at(6), -100), (at(9), 500), (at(15), 260)])
+  expect filled(tides, 90m) == from_six(90m, [-100, 200, 500, 460, 380, 300, 260])
+}
+
+test "the last step may be short" {
+  tides = table_of([(at(6), 100), (at(12), 700)])
+  expect filled(tides, 100m)
+    == [(at(6), 100), (at(7, 40), 217), (at(9, 20), 450), (at(11), 650), (at(12), 700)]
+  expect filled(tides, 7h) == [(at(6), 100), (at(12), 700)]
+}
+
+test "halves go to the higher water" {
+  expect filled(table_of([(at(6), 0), (at(12), 6)]), 1h) == from_six(1h, [0, 1, 2, 3, 5, 6, 6])
+  expect filled(table_of([(at(6), 0), (at(12), -6)]), 1h)
+    == from_six(1h, [0, 0, -1, -3, -4, -5, -6])
+}
+
+test "a stand and two rises are all treated alike" {
+  tides = table_of([(at(6), 250), (at(7), 250), (at(9), 370), (at(11), 610)])
+  expect filled(tides, 30m)
+    == from_six(30m, [250, 250, 250, 270, 310, 350, 370, 410, 490, 570, 610])
+}
+
+test "a shorter step gives wider windows" {
+  planner = under_a_bridge()
+  expect planner.departure_windows(hotel, whole_tide).is_empty()
+  expect planner.departure_windows(hotel, whole_tide.filled_in(1h))
+    == [Window { first: at(6), last: at(8, 50) }, Window { first: at(15), last: at(17, 50) }]
+  expect planner.departure_windows(hotel, whole_tide.filled_in(10m))
+    == [Window { first: at(6), last: at(9, 20) }, Window { first: at(14, 30), last: at(17, 50) }]
+}
+
+test "a job is planned by a filled-in table" {
+  job = Job {
+    ready: at(8, 30),
+    stops: [Stop { junction: hotel, stay: 1h }, Stop { junction: base }],
+  }
+
+  :plan(plan) = under_a_bridge().plan_job(job, whole_tide.filled_in(10m)) else panic("refused")
+  expect plan.visits.map(visit => (visit.trip.departure, visit.trip.arrival))
+    == [(at(8, 30), at(8, 40)), (at(14, 30), at(14, 40))]
+}
+
+test "a table of one reading comes back the same" {
+  expect filled(table_of([(at(6), 250)]), each(1us, 10m, 1us * (1 << 60))) == [(at(6), 250)]
+}
+
+test "a step that isn't positive is refused" {
+  step = each(0s, -10m)
+  expect whole_tide.filled_in(step) fails FillError.step_not_positive
+  expect table_of([(at(6), 250)]).filled_in(step) fails FillError.step_not_positive
+}
+
+test "a table may last a million steps, and no longer" {
+  end = at(6) + 1s * 1_000_000
+  expect table_of([(at(6), 0), (end, 600)]).filled_in(1s).readings.size == 1_000_001
+  expect table_of([(at(6), 0), (end + 1us, 600)]).filled_in(1s) fails FillError.too_many_steps
+}
+
+test "a table may last from the first moment to the last" {
+  (first, last) = (Moment.epoch() - 1us * (1 << 59), Moment.epoch() + 1us * (1 << 59))
+  tides = table_of([(first, -600), (last, 600)])
+  expect filled(tides, last - first) == [(first, -600), (last, 600)]
+  expect filled(tides, last - first - 1us) == [(first, -600), (last - 1us, 600), (last, 600)]
+  expect filled(tides, 1us * (3 << 58))
+    == [(first, -600), (Moment.epoch() + 1us * (1 << 58), 400), (last, 600)]
+  expect tides.filled_in(1us) fails FillError.too_many_steps
+}
