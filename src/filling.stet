@@ -16,7 +16,8 @@ FillError is Shown {
 }
 
 // Returns a table with a reading at this one's start, at every step after that, and at its end. The
-// heights are estimated by the rule of twelfths, so boats need a margin.
+// heights are estimated by the rule of twelfths, so boats need a margin. A high or low water that
+// those readings would hide is kept as well.
 pub fn TideTable.filled_in(self, step: Duration) -> TideTable fails FillError {
   if step <= 0s { fail :step_not_positive }
   step_count = (@end() - @start()).micros().ceil_div(step.micros())
@@ -24,7 +25,10 @@ pub fn TideTable.filled_in(self, step: Duration) -> TideTable fails FillError {
 
   var readings: List<Reading> = [@readings[0]]
   for steps in 1..=step_count {
-    readings.push(@estimate_at(min(@start() + step * steps, @end())))
+    previous = readings[readings.size - 1]
+    next = @estimate_at(min(@start() + step * steps, @end()))
+    readings.append(@hidden_turns(previous, next))
+    readings.push(next)
   }
 
   TideTable.new(readings) catch _ { panic("each reading is later than the one before it") }
@@ -36,4 +40,26 @@ fn TideTable.estimate_at(self, time: Moment) -> Reading {
   index = @index_at(time)
   if time == @readings[index].time { return @readings[index] }
   Reading { time, height: height_between(@readings[index], @readings[index + 1], time) }
+}
+
+// The planner takes the water to stay between two neighboring readings. If this table says that it
+// doesn't stay between these two, returns the high and low waters that have to go between them.
+fn TideTable.hidden_turns(self, previous: Reading, next: Reading) -> List<Reading> {
+  require @start() <= previous.time < next.time
+
+  skipped = @readings[@index_at(previous.time) + 1..@index_at(next.time - 1us) + 1]
+  if skipped.all(reading => is_between(previous, reading, next)) { return [] }
+
+  var turns = List<Reading>()
+  for index, reading in skipped {
+    before = turns.last() else previous
+    after = skipped.get(index + 1) else next
+    if not is_between(before, reading, after) { turns.push(reading) }
+  }
+
+  turns
+}
+
+fn is_between(before: Reading, reading: Reading, after: Reading) -> Bool {
+  min(before.height, after.height) <= reading.height <= max(before.height, after.height)
 }

@@ -24,8 +24,8 @@ fn from_six(step: Duration, heights: [i32]) -> List<(Moment, i32)> {
 
 const whole_tide = table_of([(at(6), 0), (at(12), 600), (at(18), 0)])
 
-// The taxi clears the bridge until the water reaches 400.
-fn under_a_bridge() -> Planner {
+// The taxi needs 1,400 mm between the water and the bridge.
+fn under_a_bridge(bridge: i32 = 1800) -> Planner {
   var network = Network.new()
   for name in ["Base", "Hotel"] { _ = network.add_landing(name) }
   _ = network.add_canal(Canal {
@@ -34,7 +34,7 @@ fn under_a_bridge() -> Planner {
     seconds: 600,
     width: 4000,
     depth: 3000,
-    bridge: 1800,
+    bridge,
   })
 
   Planner.new(network, Boat { draft: 800, height: 1400, beam: 2300 }, Scale.new(0, 639), base)
@@ -113,4 +113,41 @@ test "a table may last from the first moment to the last" {
   expect filled(tides, 1us * (3 << 58))
     == [(first, -600), (Moment.epoch() + 1us * (1 << 58), 400), (last, 600)]
   expect tides.filled_in(1us) fails FillError.too_many_steps
+}
+
+test "a boat isn't sent under a bridge at a high water that falls between two steps" {
+  tides = whole_tide.filled_in(each(4h, 12h))
+  expect under_a_bridge(1900).route(hotel, tides, at(11, 55)) is none
+  expect under_a_bridge(2010).route(hotel, tides, at(11, 55)) is not none
+}
+
+test "a boat isn't left at a berth that dries between two steps" {
+  tides = table_of([(at(6), 600), (at(12), 0), (at(18), 600)]).filled_in(4h)
+  stop = Stop { junction: hotel, stay: 1h, earliest: at(11, 30), latest: at(11, 30) }
+  for (berth_depth, floats) in [(800, false), (801, true)] {
+    job = Job { ready: at(6), stops: [Stop { ..stop, berth_depth: i32(berth_depth) }] }
+    expect (under_a_bridge(3000).plan_job(job, tides) is :plan(_)) == floats
+  }
+}
+
+test "high and low waters that the steps would hide are kept" {
+  expect filled(whole_tide, 4h)
+    == [(at(6), 0), (at(10), 450), (at(12), 600), (at(14), 450), (at(18), 0)]
+
+  // The low water at 09:00 is between the two steps' heights, but not between its new neighbors'.
+  tides = table_of(from_six(1h, [0, 300, 600, 50, 80, 100]))
+  expect filled(tides, 5h) == [(at(6), 0), (at(8), 600), (at(9), 50), (at(11), 100)]
+
+  expect filled(table_of(from_six(1h, [0, 600, 600, 0])), 3h)
+    == [(at(6), 0), (at(8), 600), (at(9), 0)]
+}
+
+test "no other reading is kept between two steps" {
+  for heights in [[0, 10, 590, 600], [0, 400, 200, 600], [0, 600, 0, 600]] {
+    expect filled(table_of(from_six(1h, heights.map(h => i32(h)))), 3h)
+      == [(at(6), 0), (at(9), 600)]
+  }
+
+  expect filled(table_of([(at(6), 0), (at(11, 59), 60), (at(18), 0)]), 6h)
+    == [(at(6), 0), (at(12), 60), (at(18), 0)]
 }
