@@ -15,16 +15,75 @@ FillError is Shown {
   }
 }
 
+// Whether a reading is one of the table's own, or is what the rule of twelfths gives between two of
+// them, and is no higher or lower than both.
+pub spec fn TideTable.estimates(self, reading: Reading) -> Bool {
+  opaque
+
+  @readings.has(reading) or any i in 1..@readings.size {
+    @readings[i - 1].time < reading.time < @readings[i].time
+      and follows_twelfths(@readings[i - 1], reading, @readings[i])
+      and min(@readings[i - 1].height, @readings[i].height) <= reading.height
+      and reading.height <= max(@readings[i - 1].height, @readings[i].height)
+  }
+}
+
+// Whether a moment is the table's start, or a whole number of steps after it.
+pub spec fn TideTable.is_step(self, step: Duration, time: Moment) -> Bool {
+  step > 0s and @start() <= time and (time.micros() - @start().micros()) % step.micros() == 0
+}
+
 // Returns a table with a reading at this one's start, at every step after that, and at its end. The
 // heights are estimated by the rule of twelfths, so boats need a margin. A high or low water that
 // those readings would hide is kept as well.
 pub fn TideTable.filled_in(self, step: Duration) -> TideTable fails FillError {
+  claim if step <= 0s {
+    fails FillError(e) and e == :step_not_positive
+  } else if (@end() - @start()).micros() > 1_000_000 * step.micros() {
+    fails FillError(e) and e == :too_many_steps
+  } else {
+    succeeds
+  }
+
+  claim if succeeds { result.start() == @start() and result.end() == @end() }
+  claim if succeeds {
+    every reading in result.readings { @estimates(reading) }
+  }
+
+  // There's a reading at every step, and any others are old ones.
+  claim if succeeds {
+    every time: Moment {
+      if @is_step(step, time) and time <= @end() {
+        any reading in result.readings { reading.time == time }
+      }
+    }
+  }
+
+  claim if succeeds {
+    every reading in result.readings { @is_step(step, reading.time) or @readings.has(reading) }
+  }
+
+  claim never panics
+  claim terminates
+
   if step <= 0s { fail :step_not_positive }
   step_count = (@end() - @start()).micros().ceil_div(step.micros())
   if step_count > max_steps { fail :too_many_steps }
 
   var readings: List<Reading> = [@readings[0]]
-  for steps in 1..=step_count {
+  for steps in 1..step_count + 1 {
+    invariant readings.size > 0 and readings[0] == @readings[0]
+    invariant readings[readings.size - 1].time.micros()
+      == min(@start().micros() + step.micros() * (steps - 1), @end().micros())
+    invariant are_in_order(readings)
+    invariant every reading in readings { @estimates(reading) }
+    invariant every reading in readings { @is_step(step, reading.time) or @readings.has(reading) }
+    invariant every time: Moment {
+      if @is_step(step, time) and time <= readings[readings.size - 1].time {
+        any reading in readings { reading.time == time }
+      }
+    }
+
     previous = readings[readings.size - 1]
     next = @estimate_at(min(@start() + step * steps, @end()))
     readings.append(@hidden_turns(previous, next))
@@ -34,8 +93,15 @@ pub fn TideTable.filled_in(self, step: Duration) -> TideTable fails FillError {
   TideTable.new(readings) catch _ { panic("each reading is later than the one before it") }
 }
 
+spec fn are_in_order(readings: [Reading]) -> Bool {
+  every i in 1..readings.size { readings[i - 1].time < readings[i].time }
+}
+
 fn TideTable.estimate_at(self, time: Moment) -> Reading {
   require @start() <= time <= @end()
+
+  claim result.time == time and @estimates(result)
+  claim if time == @end() { @readings.has(result) }
 
   index = @index_at(time)
   if time == @readings[index].time { return @readings[index] }
@@ -47,11 +113,19 @@ fn TideTable.estimate_at(self, time: Moment) -> Reading {
 fn TideTable.hidden_turns(self, previous: Reading, next: Reading) -> List<Reading> {
   require @start() <= previous.time < next.time
 
+  claim are_in_order(result)
+  claim every turn in result {
+    @readings.has(turn) and previous.time < turn.time < next.time
+  }
+
   skipped = @readings[@index_at(previous.time) + 1..@index_at(next.time - 1us) + 1]
   if skipped.all(reading => is_between(previous, reading, next)) { return [] }
 
   var turns = List<Reading>()
   for index, reading in skipped {
+    invariant are_in_order(turns)
+    invariant every turn in turns { skipped[..index].has(turn) }
+
     before = turns.last() else previous
     after = skipped.get(index + 1) else next
     if not is_between(before, reading, after) { turns.push(reading) }

@@ -6,7 +6,7 @@ part proofs/tides
 import ./gate { Span, high_of, levels_in, low_of }
 import ./levels { Band, Height, Levels, Scale }
 import ./schedule { Window }
-import ./twelfths { height_between }
+import ./twelfths { follows_twelfths, height_between }
 
 pub data Reading { time: Moment, height: Height }
 
