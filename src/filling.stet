@@ -63,6 +63,12 @@ pub fn TideTable.filled_in(self, step: Duration) -> TideTable fails FillError {
     every reading in result.readings { @is_step(step, reading.time) or @readings.has(reading) }
   }
 
+  // No water that the old table names is forgotten, whatever the step.
+  claim if succeeds {
+    every reading in @readings { result.forecasts(reading.time, reading.time, reading.height) }
+  }
+
+  claim if succeeds { result.extremes() == @extremes() }
   claim never panics
   claim terminates
 
@@ -84,6 +90,10 @@ pub fn TideTable.filled_in(self, step: Duration) -> TideTable fails FillError {
       }
     }
 
+    invariant every reading in @readings {
+      if reading.time <= readings[readings.size - 1].time { allow_for(readings, reading) }
+    }
+
     previous = readings[readings.size - 1]
     next = @estimate_at(min(@start() + step * steps, @end()))
     readings.append(@hidden_turns(previous, next))
@@ -97,11 +107,21 @@ spec fn are_in_order(readings: [Reading]) -> Bool {
   every i in 1..readings.size { readings[i - 1].time < readings[i].time }
 }
 
+// Whether a reading is among these, or is between the two that are around it.
+spec fn allow_for(readings: [Reading], reading: Reading) -> Bool {
+  readings.has(reading) or any i in 1..readings.size {
+    readings[i - 1].time < reading.time < readings[i].time
+      and is_between(readings[i - 1], reading, readings[i])
+  }
+}
+
 fn TideTable.estimate_at(self, time: Moment) -> Reading {
   require @start() <= time <= @end()
 
   claim result.time == time and @estimates(result)
-  claim if time == @end() { @readings.has(result) }
+  claim every reading in @readings {
+    if reading.time == time { result == reading }
+  }
 
   index = @index_at(time)
   if time == @readings[index].time { return @readings[index] }
@@ -118,6 +138,10 @@ fn TideTable.hidden_turns(self, previous: Reading, next: Reading) -> List<Readin
     @readings.has(turn) and previous.time < turn.time < next.time
   }
 
+  claim every reading in @readings {
+    if previous.time < reading.time < next.time { allow_for([previous] + result + [next], reading) }
+  }
+
   skipped = @readings[@index_at(previous.time) + 1..@index_at(next.time - 1us) + 1]
   if skipped.all(reading => is_between(previous, reading, next)) { return [] }
 
@@ -125,6 +149,10 @@ fn TideTable.hidden_turns(self, previous: Reading, next: Reading) -> List<Readin
   for index, reading in skipped {
     invariant are_in_order(turns)
     invariant every turn in turns { skipped[..index].has(turn) }
+
+    invariant every reading in skipped[..index] {
+      allow_for([previous] + turns + [skipped.get(index) else next], reading)
+    }
 
     before = turns.last() else previous
     after = skipped.get(index + 1) else next
