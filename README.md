@@ -72,6 +72,7 @@ A `Planner` is for one boat at one junction.
   one, such as `Scale.new(-1200, 2000)`.
 - **Tide tables.** Between two readings the water may be at any height from one to the other, so
   include each high and low water. A reading every ten minutes gives wider windows than one an hour.
+  `tides.filled_in(step)` estimates the readings that a published table lacks.
 - **Margins.** Any clearance at all counts, so add your safety margin to the boat's dimensions.
 - **Failures.** A question fails with a `PlanError` if it needs water that's off the scale, or if
   its departure is outside the table. `route` also fails if the table ends before the boat could
@@ -79,10 +80,46 @@ A `Planner` is for one boat at one junction.
 - **Made-up data.** `import venice/canals/made_up` has `city(seed, rows, columns)` and
   `tides(start, days)`.
 
+## Filling in a published table
+
+A published table gives only a few readings a day, which leaves narrow windows or none.
+`filled_in(step)` returns a new table, which every question accepts, with a reading at the old one's
+start, at every step after that, and at its end. This goes on from the example above.
+
+```stet
+published = TideTable.new([
+  Reading { time: six, height: 100 },
+  Reading { time: six + 6h, height: 700 },
+  Reading { time: six + 12h, height: 100 },
+])
+
+// As published, it has no window. The taxi's height includes a margin of 100 mm.
+estimate = published.filled_in(10m)
+cautious = Planner.new(network, Boat { ..taxi, height: 1500 }, estimate.scale(), rialto)
+for window in cautious.departure_windows(frari, estimate) {
+  // From 06:00 to 09:21, and from 14:30 to 17:51.
+  Console.print("Leave from {window.first} to {window.last}")
+}
+```
+
+**The heights are an estimate, so boats need a margin.** In a week of a made-up Venice, the estimate
+was up to 45 mm out. That's no limit: it can be much further out where an old reading isn't a high
+or low water, as when a table starts in mid-tide. Add the margin to the boat's draft and height.
+
+- **The rule of twelfths.** The time between two old readings has six equal parts, in which the
+  water moves 1, 2, 3, 3, 2 and 1 twelfths of the way, steadily within each. Heights are rounded to
+  the nearest millimeter, and a half to the higher water.
+- **High and low waters are never lost.** If an old reading is higher or lower than both of the
+  steps around it, the high and low waters between those steps are kept as extra readings. With a
+  step of four hours, the table above has 06:00, 10:00, 12:00, 14:00 and 18:00. So go by a reading's
+  time, and not by its position.
+- **Failures.** It fails with a `FillError`: `step_not_positive`, or `too_many_steps` if the old
+  table lasts more than a million steps.
+
 ## Planning a job
 
 A trip that's safe may still leave the boat with no way home, so ask about the whole job. This goes
-on from the example above, with `Job` and `Stop` imported too. High water would shut the boat in at
+on from the first example, with `Job` and `Stop` imported too. High water would shut the boat in at
 the Frari, where it may only wait for half an hour, so it's sent there on the ebb.
 
 ```stet
@@ -163,6 +200,9 @@ windows. The slowest of 300 took under 3 ms (bench/jobs.stet). Six stops take 10
 junctions, and 14 s among a million. The time grows about in step with the stops, and a question
 holds a copy of the planner while it runs.
 
+Filling in a million steps takes under 0.1 s, or 0.25 s from a table of two million readings
+(bench/filling.stet).
+
 - The words are spread over the city's main body of water once, so a move or a closure only touches
   what's near it (src/reach.stet). If nearly every canal is one-way, each costs a whole spread.
 - Times come from a *race* of sixteen searches in the lanes of a vector (src/race.stet). A lane holds
@@ -220,17 +260,31 @@ For jobs, src/job_meaning.stet and the spec functions in src/job.stet say what a
 - **A job's windows are exactly the first departures of its plans,** in order and joined up.
 - **Both questions fail just for the faults above,** and with the first that applies.
 
+For filled-in tables, `TideTable.estimates` and `follows_twelfths` say what the heights should be.
+Nothing is proved about how near they are to the real water.
+
+- **The new table starts and ends when the old one does.** It has a reading at every step, and any
+  other reading is an old one.
+- **Each reading is an old one, or follows the rule of twelfths** and its rounding. None is higher
+  or lower than both of the old readings around it.
+- **The new table still forecasts every old reading's height at its time,** whatever the step, and
+  has the same lowest and highest water.
+- **`filled_in` always ends and never panics,** given the memory. It fails just for its two faults.
+
 No other answer is checked as the program runs. The proofs cover the tuned code itself: the packed
 graph, the spreads and their repairs, the races, the fallback search and the schedule.
 
 ## What's only tested
 
-- That a call ends, and doesn't panic. The proofs say nothing of one that hangs or panics.
+- That a call ends, and doesn't panic, apart from `filled_in`. The proofs say nothing of one that
+  hangs or panics.
 - That `arrivals` lists each landing once and soonest first, and that `departure_windows` are in
   order and joined up.
 - That `route` fails, and doesn't return none, when the trip would run past the end of the table or
   off the scale, and that it doesn't fail when there's simply no way.
 - When `arrivals` fails on a table that leaves the scale.
+- That `filled_in` keeps only high and low waters between its steps, and only where those steps
+  would hide an old reading.
 - How long anything takes.
 
 The answers are compared with a model (tests/model.tests) that searches one level at a time and
@@ -240,7 +294,9 @@ and below the datum, and for readings that are as little as a microsecond apart
 (tests/plain.tests) on cities and on odd networks and tides. Both do their own rounding.
 test/office.sh checks a digest of the answers to the office's whole load.
 Plans, refusals and jobs' windows are compared with a model that tries every route between every two
-ticks of a clock (tests/job_model.tests).
+ticks of a clock (tests/job_model.tests). Filled-in tables are compared with a model of the rule of
+twelfths, for any heights and for readings from a microsecond to centuries apart
+(tests/any_filling.tests).
 
 A call panics if it's given an id that's out of range for its network, or a scale's ends in the
 wrong order. So do `tides.extremes_during` and `scale.levels_touching`, for a range that's backward
