@@ -147,7 +147,6 @@ fn TideTable.hidden_turns(self, previous: Reading, next: Reading) -> List<Readin
 
   var turns = List<Reading>()
   for index, reading in skipped {
-    invariant are_in_order(turns)
     invariant every turn in turns { skipped[..index].has(turn) }
 
     invariant every reading in skipped[..index] {

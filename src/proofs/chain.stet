@@ -251,6 +251,7 @@ proof fn no_run_is_better(
 
   // The other run survives each pass in turn, unless it has already lost to this one.
   prove every at, time in other { reached[at].has(time) } by {
+    // The forward pass reaches every time of any run.
     run_is_reached(other, reached, starts, steps, at)
   }
 

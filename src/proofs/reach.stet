@@ -346,7 +346,7 @@ proof fn mix_is_sound(words: [Words], own: [Words], rival: [Words], nodes: [Node
   } by {
     // Each level's core comes whole from one or the other.
     use_soundness(own, nodes, level, from, to)
-    use_soundness(rival, nodes, level, from, to)
+    use_soundness(rival, nodes, level, from, to)  // The same goes for the other.
   }
 }
 
