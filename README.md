@@ -109,10 +109,12 @@ or low water, as when a table starts in mid-tide. Add the margin to the boat's d
 - **The rule of twelfths.** The time between two old readings has six equal parts, in which the
   water moves 1, 2, 3, 3, 2 and 1 twelfths of the way, steadily within each. Heights are rounded to
   the nearest millimeter, and a half to the higher water.
-- **High and low waters are never lost.** If an old reading is higher or lower than both of the
+- **High and low waters are still forecast.** If an old reading is higher or lower than both of the
   steps around it, the high and low waters between those steps are kept as extra readings. With a
   step of four hours, the table above has 06:00, 10:00, 12:00, 14:00 and 18:00. So go by a reading's
   time, and not by its position.
+- **Always fill in from the published table.** Other old readings between steps are dropped, so
+  filling in the result again can lose a high or low water.
 - **Failures.** It fails with a `FillError`: `step_not_positive`, or `too_many_steps` if the old
   table lasts more than a million steps.
 
@@ -218,11 +220,13 @@ Filling in a million steps takes under 0.1 s, or 0.25 s from a table of two mill
 ## What's proved
 
 These hold for any network, boat, scale and tide table, after any closures and moves, in calls that
-return. A *way* is a chain of open canals from the boat that obeys the one-way ones. A trip is
-*safe* if the table covers it, and the boat fits all of its way throughout every level that's
-forecast from departure to arrival. src/meaning.stet defines both, by src/legs.stet, `Boat.fits`,
-`Scale.band` and `TideTable.forecasts`. The claims are on the public calls and types and in
-proved.stet, and the lemmas in src/proofs needn't be read to trust them.
+return. A *way* is a chain of open canals from the boat that obeys the one-way ones. Between two
+readings, a table *forecasts* every height from one to the other. A trip is *safe* if the table
+covers it, and the boat fits all of its way throughout every level that's forecast from departure to
+arrival.
+
+**Safe only means safe by the table.** Nothing is proved about the real water, which may be higher
+or lower if the table was filled in, or leaves out a high or low water.
 
 - **Rounding never makes a passage look safer.** An open canal's word has exactly the levels in
   which the boat clears the bed, the bridge and the banks at every height. `levels_at` has a level
@@ -241,27 +245,30 @@ proved.stet, and the lemmas in src/proofs needn't be read to trust them.
 - **`arrivals` has exactly the landings that have a safe trip,** and the time of the quickest.
   It doesn't fail if the table is on the scale and covers the departure.
 - **The departure windows are exactly the moments that have a safe trip,** and so those at which
-  `route` offers one. `departure_windows` only fails if the table leaves the scale.
-- **A departure outside the table is refused,** and never answered with no route or no arrivals. No
-  other is refused for that reason, and `off_scale` always names a height that's off the scale.
+  `route` offers one. This rests on a check, on every call, that no moment was left undecided. It
+  would panic if one were. `departure_windows` only fails if the table leaves the scale.
+- **`route` and `arrivals` fail with `departure_not_forecast` exactly when the departure is outside
+  the table.** An `off_scale` error always names a height that's off the scale.
 - **No two landings share a name,** and `find_landing` finds each one by its own.
 
-For jobs, src/job_meaning.stet and the spec functions in src/job.stet say what a plan is.
+For jobs:
 
 - **A plan never strands the boat.** Each trip's route is open, has time for its canals, and is
   passable at every level that's forecast during the trip. The boat floats throughout every level
   that's forecast at each berth whose depth is given, and every stop's times are kept. As with
   `route`, each trip's legs are tested against the canals themselves on every call, and it would
-  panic if they didn't join up or weren't passable. Nothing is promised after the last stay ends.
+  panic if they didn't join up or weren't passable. Nothing says that the boat floats before its
+  first trip, at a stop with no depth given, or after its last stay ends.
 - **If any plan exists, one is offered.** None finishes sooner or wins a tie against it, and no
   route that's passable for one of its trips is quicker than the one that's taken.
 - **Closing a canal never makes a refused job possible, or a job finish sooner.**
-- **A refusal names the first stop that can't be served,** and is final just when it should be.
+- **A refusal names the first stop that can't be served.** It's final exactly when that stop has a
+  latest time, and a stay begun then would end no later than the table.
 - **A job's windows are exactly the first departures of its plans,** in order and joined up.
-- **Both questions fail just for the faults above,** and with the first that applies.
+- **`plan_job` and `job_windows` fail just for the faults under "Planning a job",** and with the
+  first that applies.
 
-For filled-in tables, `TideTable.estimates` and `follows_twelfths` say what the heights should be.
-Nothing is proved about how near they are to the real water.
+For filled-in tables:
 
 - **The new table starts and ends when the old one does.** It has a reading at every step, and any
   other reading is an old one.
@@ -269,10 +276,18 @@ Nothing is proved about how near they are to the real water.
   or lower than both of the old readings around it.
 - **The new table still forecasts every old reading's height at its time,** whatever the step, and
   has the same lowest and highest water.
-- **`filled_in` always ends and never panics,** given the memory. It fails just for its two faults.
+- **`filled_in` always ends and never panics,** given the memory. It fails exactly when the step
+  isn't positive, or the table lasts more than a million steps.
 
 No other answer is checked as the program runs. The proofs cover the tuned code itself: the packed
 graph, the spreads and their repairs, the races, the fallback search and the schedule.
+
+The claims are on the public calls and types, and in proved.stet. To trust them, you can skip the
+lemmas in src/proofs, but read how their terms are defined:
+
+- For trips, src/meaning.stet, src/legs.stet, `Boat.fits`, `Scale.band` and `TideTable.forecasts`.
+- For jobs, src/job_meaning.stet and the spec functions in src/job.stet.
+- For filled-in tables, `TideTable.estimates`, `TideTable.is_step` and `follows_twelfths`.
 
 ## What's only tested
 
