@@ -46,3 +46,57 @@ one canal of ten minutes joins Base and Hotel.
    deep, bridge at 2,100; and 700 s, 200 deep, no bridge. With a stand of two days, the windows take
    0.16 ms when it's filled in by the minute, and 0.34 s by the second. With eleven days they take
    2.4 ms and 8.7 s. It isn't counted as a bug, since no real tide stands for that long.
+
+## 2027-01-08, at d3ea48f
+
+**One bug, of speed.** No wrong answer or panic was found. This review looked where the one above
+didn't, and its list for the owner still stands.
+
+### Bug: closing or reopening many canals takes minutes
+**Input.** A city is shut for a storm, and then opened again.
+
+```stet
+city = made_up.city(1, 300, 300)
+taxi = Boat { draft: 800, height: 1400, beam: 2300 }
+var planner = Planner.new(city, taxi, Scale.new(-800, 1600), JunctionId(0))
+for id in 0..city.canals.size { planner.close(CanalId(id)) }
+for id in 0..city.canals.size { planner.reopen(CanalId(id)) }
+```
+
+**Right answer.** Seconds at most. A new planner gives the same words in 25 ms, and the closing takes
+0.3 s. README.md says that a closure "only touches what's near it" unless nearly every canal is
+one-way, and that one takes 25 µs among a million junctions. Under a tenth of these are one-way.
+
+**What it did.** The reopening took nearly seven minutes, though the words were right afterward.
+Closing can be as slow. Here are other sizes, and the same with only every tenth or twentieth id:
+
+| City | Canals closed | New planner | Closing | Reopening |
+|-|-|-:|-:|-:|
+| 24 by 24 (Venice) | all 938 | 0.1 ms | 1 ms | 10 to 20 ms |
+| 100 by 100 (the lagoon) | all 17,016 | 2 ms | 18 ms | 4 to 5 s |
+| 200 by 200 | all 68,460 | 16 ms | 81 ms | 85 s |
+| 300 by 300 | all 153,941 | 25 ms | 0.3 s | 407 s |
+| 300 by 300 | every tenth | 26 ms | 22 s | 21 s |
+| 1,000 by 1,000 | every twentieth | 0.4 s | stopped after 15 minutes | |
+
+In the last row, the first 48,000 closures took 1.4 s in all, and those after them about 30 ms each.
+Nobody would notice at Venice's size, but in the lagoon each boat's planner pays the 4 to 5 s.
+
+It can also happen with nothing else closed. Take two copies of the 300 by 300 city, and join their
+first junctions. If one deep two-way canal joins them, closing and reopening a random canal takes
+7 µs, and a random move under 1 µs. If it's a one-way canal each way, they take 12 ms and 6 ms. If
+it's a two-way canal that's 700 deep, they take 1.3 ms and 2.5 ms.
+
+### What else was tried
+All of it ran from another project that imports the package.
+- 3,000 cities of up to 42 by 42 junctions, each against a twin that must give the same answers:
+  renumbered, with canals cut in two, the datum moved, the tide upside down, the dates before 1970,
+  or time stretched up to 100,000 times. Windows, routes at and just beyond their ends, arrivals,
+  plans and refusals all agreed. A sample also passed without AVX-512, and a few as JavaScript.
+- Five million closures and moves on one planner, with reopenings. It kept a new planner's words,
+  and stayed within 13 MB.
+- Noisy tables of up to 864,000 readings, 19 years of ten-minute ones, a job of 2,000 stops, a city
+  of canals that take no time, and 2,080 canals side by side, one for each span of levels. The last
+  was the slowest, at 6 s for a job of six stops with a reading every second for a week.
+- The longest stays and waits, limits at both ends of time, the extreme berth depths, empty and
+  Unicode names, and made-up cities of no rows or one.
