@@ -1,0 +1,87 @@
+// Jobs that start in a berth which is too shallow between 07:00 and 11:00.
+
+import canals {
+  Boat, Canal, Job, JunctionId, Network, Offer, Planner, Reading, Refusal, Scale, Stop, TideTable,
+}
+
+const base = JunctionId(0)
+const hotel = JunctionId(1)
+
+const home = Stop { junction: base, berth_depth: 601 }
+
+fn at(hour: Int, minute: Int = 0) -> Moment { Moment.epoch() + 1h * hour + 1m * minute }
+
+fn morning_ebb() -> TideTable {
+  readings: List<(Int, i32)> = [(6, 400), (7, 400), (9, 0), (11, 400), (14, 400)]
+  TideTable.new(readings.map(((hour, height)) => Reading { time: at(hour), height }))
+}
+
+fn at_base() -> Planner {
+  var network = Network.new()
+  for name in ["Base", "Hotel"] { _ = network.add_landing(name) }
+  canal = Canal { from: base, to: hotel, seconds: 600, width: 4000, depth: 3000, bridge: none }
+  _ = network.add_canal(canal)
+  Planner.new(network, Boat { draft: 800, height: 1400, beam: 2300 }, Scale.new(0, 639), base)
+}
+
+fn then_hotel(first: Stop) -> Job {
+  Job { ready: at(6), stops: [first, Stop { junction: hotel }] }
+}
+
+fn offer(job: Job) -> Offer { at_base().plan_job(job, morning_ebb()) }
+
+fn trips(job: Job) -> List<(Moment, Moment)> {
+  :plan(plan) = offer(job) else panic("the job was refused")
+  plan.visits.map(visit => (visit.trip.departure, visit.trip.arrival))
+}
+
+fn windows(job: Job) -> List<(Moment, Moment)> {
+  at_base().job_windows(job, morning_ebb()).map(window => (window.first, window.last))
+}
+
+test "a stay that would leave the boat aground in its own berth is refused" {
+  var job = then_hotel(Stop { ..home, stay: 2h })
+  expect offer(job) == :refusal(Refusal { stop: 0, is_final: false })
+  expect windows(job).is_empty()
+
+  job.stops[0].latest = at(12)
+  expect offer(job) == :refusal(Refusal { stop: 0, is_final: true })
+}
+
+test "the water before the boat is ready doesn't matter" {
+  job = Job { ..then_hotel(Stop { ..home, stay: 2h }), ready: at(11) }
+  expect trips(job) == [(at(11), at(11)), (at(13), at(13, 10))]
+  expect windows(job) == [(at(11), at(11, 50))]
+}
+
+test "the boat has to be away before the ebb" {
+  job = then_hotel(Stop { ..home, stay: 30m })
+  expect trips(job) == [(at(6), at(6)), (at(6, 30), at(6, 40))]
+  expect windows(job) == [(at(6), at(6, 30))]
+  expect offer(Job { ..job, ready: at(9) }) == :refusal(Refusal { stop: 0, is_final: false })
+}
+
+test "time before the first trip doesn't count toward the longest wait" {
+  job = then_hotel(Stop { ..home, stay: 30m, earliest: at(6, 20), longest_wait: 0s })
+  expect trips(job) == [(at(6, 20), at(6, 20)), (at(6, 50), at(7))]
+  expect windows(job) == [(at(6, 20), at(6, 30))]
+  expect offer(Job { ..job, ready: at(9) }) == :refusal(Refusal { stop: 0, is_final: false })
+}
+
+test "a boat that never leaves has to float until the job finishes" {
+  var job = Job { ready: at(6), stops: [Stop { ..home, earliest: at(7) }] }
+  expect trips(job) == [(at(7), at(7))]
+
+  job.stops[0].stay = 1us
+  expect offer(job) == :refusal(Refusal { stop: 0, is_final: false })
+}
+
+test "a first stop with no depth, or at another junction, doesn't limit when the boat sets out" {
+  no_depth = then_hotel(Stop { junction: base, stay: 2h })
+  expect trips(no_depth) == [(at(6), at(6)), (at(8), at(8, 10))]
+  expect windows(no_depth) == [(at(6), at(11, 50))]
+
+  away = Job { ready: at(6), stops: [Stop { junction: hotel, stay: 2h, berth_depth: 601 }] }
+  expect trips(away) == [(at(10, 50), at(11))]
+  expect windows(away) == [(at(6), at(11, 50))]
+}
