@@ -105,6 +105,12 @@ pub spec fn Timetable.finish(self, job: Job) -> Moment {
   @stay_begins(job, @trips.size - 1) + (job.stops.get(@trips.size - 1)?.stay else 0s)
 }
 
+// Since when the boat has lain at a stop. It's already at a first one that's at its own junction.
+pub spec fn Planner.mooring(self, timetable: Timetable, job: Job, at: Int) -> Moment {
+  if at == 0 and job.stops.first()?.junction == @origin { return job.ready }
+  timetable.trips.get(at)?.arrival else job.ready
+}
+
 // When the boat has done with a stop.
 pub spec fn Timetable.leaving(self, job: Job, at: Int) -> Moment {
   if 0 <= at < @trips.size - 1 { @trips[at + 1].departure } else { @finish(job) }

@@ -29,6 +29,18 @@ pub fn Planner.plan_job(self, job: Job, tides: TideTable) -> Offer fails JobErro
       and every at, visit in plan.visits { @is_visit(visit, job, tides, at) }
   }
 
+  // The boat is never aground in a berth whose depth is given, including the one where it starts.
+  claim if succeeds and result is :plan(plan) {
+    every at, stop in job.stops {
+      (from, to) = (@mooring(plan.timetable(), job, at), plan.timetable().leaving(job, at))
+      every water: Height {
+        if stop.berth_depth is some(depth) and tides.forecasts(from, to, water) {
+          @boat.draft < depth + water
+        }
+      }
+    }
+  }
+
   // If any plan exists, one is offered, and none finishes sooner or wins a tie.
   claim every other: Timetable {
     if succeeds and @can_keep(other, job, tides, job.stops.size) {

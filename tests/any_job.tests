@@ -99,13 +99,12 @@ fn Booking.expect_first_fault(self, refusal: Refusal) {
       and latest.micros() + stop.stay.micros() <= @slow.tides.end().micros())
 }
 
-test "a job gets the model's plan or refusal, and its windows" (seed: u64, changes: [Change]) {
-  booking = Booking.new(seed, changes)
-  Booking { slow, planner, job } = booking
+fn Booking.expect_same_answers(self) {
+  Booking { slow, planner, job } = self
   plans = slow.plans(job)
   match planner.plan_job(job, slow.tides) {
-    :plan(plan) => booking.expect_best(plan, plans)
-    :refusal(refusal) => booking.expect_first_fault(refusal)
+    :plan(plan) => @expect_best(plan, plans)
+    :refusal(refusal) => @expect_first_fault(refusal)
   }
 
   windows = planner.job_windows(job, slow.tides)
@@ -115,6 +114,20 @@ test "a job gets the model's plan or refusal, and its windows" (seed: u64, chang
     expect slow.ticks.has(window.first) and slow.ticks.has(window.last)
     expect window.first <= window.last and (i == 0 or windows[i - 1].last + 1us < window.first)
   }
+}
+
+test "a job gets the model's plan or refusal, and its windows" (seed: u64, changes: [Change]) {
+  Booking.new(seed, changes).expect_same_answers()
+}
+
+test "so does a job that starts in a berth which only has water for some of the tide" (seed: u64) {
+  var booking = Booking.new(seed, [])
+  readings = booking.slow.tides.readings
+  water = readings[Int(seed % u64(readings.size))].height
+  edit first = booking.job.stops[0]
+  first.junction = booking.planner.origin
+  first.berth_depth = i32(taxi.draft) + 10 - water
+  booking.expect_same_answers()
 }
 
 // A network has at most sixteen canals.

@@ -23,7 +23,9 @@ pub fn JobModel.plans(self, job: Job) -> List<Itinerary> {
     from = if at == 0 { @model.origin } else { job.stops[at - 1].junction }
     routes = @routes(from, stop.junction)
     arrivals = @ticks.filter_map(arrival => {
-      (arrival, try @best_after(stop, arrival, plans, at + 1 == job.stops.size))
+      moored = if at == 0 and stop.junction == from { job.ready } else { arrival }
+      if arrival < moored { return none }
+      (arrival, try @best_after(stop, moored, arrival, plans, at + 1 == job.stops.size))
     })
 
     plans = @ticks.filter_map(departure => {
@@ -40,10 +42,12 @@ pub fn JobModel.plans(self, job: Job) -> List<Itinerary> {
   plans.filter(plan => plan.trips[0].0 >= job.ready)
 }
 
-// Returns the best way to go on for a boat that has just arrived.
+// Returns the best way to go on for a boat whose trip has just ended. It has been in the berth
+// since `moored`.
 fn JobModel.best_after(
   self,
   stop: Stop,
+  moored: Moment,
   arrival: Moment,
   onward: [Itinerary],
   is_last: Bool,
@@ -57,7 +61,7 @@ fn JobModel.best_after(
   choices = rests.filter(rest => {
     leaving = if is_last { ends } else { rest.trips[0].0 }
     wait = (begins - arrival) + (leaving - ends)
-    leaving >= ends and wait <= (stop.longest_wait else wait) and @floats(stop, arrival, leaving)
+    leaving >= ends and wait <= (stop.longest_wait else wait) and @floats(stop, moored, leaving)
   })
 
   best = try choices.min_by(plan => plan.rank())
