@@ -16,7 +16,7 @@
    to it, whatever has been closed and reopened before.
 5. I can leave at any moment of a departure window and get a route, and at no other moment.
 6. A plan never strands the boat: every trip is passable throughout, it floats at every berth whose
-   depth is given, and every stop's times are kept.
+   depth is given, including the one where it starts, and every stop's times are kept.
 7. If any plan exists, one is offered, and none finishes sooner.
 8. Closing a canal never makes a refused job possible, or a job finish sooner.
 9. A filled-in table covers exactly the same time as the old one, which is left unchanged.

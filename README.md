@@ -160,10 +160,12 @@ A `Stop` needs only its junction. Limits on time include their ends.
   boat may wait before its first trip, and at stops as they allow. A trip may go slowly, so it can
   take longer than its canals' times. It takes a quickest route that's passable throughout. The job
   finishes when the last stay ends, which has to be within the table.
+- **A first stop at the boat's own junction is the berth that it's in.** If that has a depth, the
+  boat must float there from `ready` until it leaves, or until the job finishes. Time before the
+  first trip doesn't count toward the longest wait.
 - **Two stops in a row at one junction are separate berths.** A stop's depth and longest wait apply
   from its trip's arrival to the next trip's departure, even if those trips have no legs. So if it's
-  one berth, give its depth at both stops. Nor does a first stop at the boat's own junction limit
-  the wait before the first trip.
+  one berth, give its depth at both stops.
 - **The boat needn't be able to leave its last stop.** That berth may dry a moment after the stay
   ends, so end a job where the boat can lie.
 - **Which plan.** The one that finishes soonest is offered. Among those, each stay in turn begins
@@ -255,10 +257,11 @@ For jobs:
 
 - **A plan never strands the boat.** Each trip's route is open, has time for its canals, and is
   passable at every level that's forecast during the trip. The boat floats throughout every level
-  that's forecast at each berth whose depth is given, and every stop's times are kept. As with
-  `route`, each trip's legs are tested against the canals themselves on every call, and it would
-  panic if they didn't join up or weren't passable. Nothing says that the boat floats before its
-  first trip, at a stop with no depth given, or after its last stay ends.
+  that's forecast at each berth whose depth is given, and every stop's times are kept. At a first
+  stop at its own junction, it floats from when it's ready. As with `route`, each trip's legs are
+  tested against the canals themselves on every call, and it would panic if they didn't join up or
+  weren't passable. Nothing says that the boat floats before it leaves for a first stop elsewhere,
+  at a stop with no depth given, or after its last stay ends.
 - **If any plan exists, one is offered.** None finishes sooner or wins a tie against it, and no
   route that's passable for one of its trips is quicker than the one that's taken.
 - **Closing a canal never makes a refused job possible, or a job finish sooner.**

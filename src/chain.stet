@@ -87,12 +87,12 @@ pub spec fn can_start(time: Moment, starts: Times, steps: [Step]) -> Bool {
 // soon enough as it can be, in order. Among those, it starts latest, and then each step in order
 // ends as soon or as late as it can.
 pub fn best_run(starts: Times, steps: [Step]) -> Choice {
-  proved require not starts.is_empty()
+  proved require steps.size > 0
 
   claim if result is :run(best) { is_best_run(best, starts, steps) }
   claim if result is :stuck(at) {
     at < steps.size
-      and every count in 0..=steps.size { has_run(starts, steps, count) == (count <= at) }
+      and every count in 1..=steps.size { has_run(starts, steps, count) == (count <= at) }
   }
 
   reached = reach(starts, steps)

@@ -116,6 +116,18 @@ pub spec fn Timetable.leaving(self, job: Job, at: Int) -> Moment {
   if 0 <= at < @trips.size - 1 { @trips[at + 1].departure } else { @finish(job) }
 }
 
+// Whether the boat can lie where it is from when it's ready until its first trip leaves.
+pub spec fn Planner.can_wait(self, job: Job, tides: TideTable, departure: Moment) -> Bool {
+  opaque
+
+  job.ready <= departure <= tides.end()
+    and if job.stops.first() is some(first) and first.junction == @origin {
+      every water: Height {
+        if tides.forecasts(job.ready, departure, water) { first.floats(@boat, @scale, water) }
+      }
+    }
+}
+
 // Whether the timetable is that of a plan for the job, cut off after so many stops.
 pub spec fn Planner.can_keep(
   self,
@@ -126,7 +138,7 @@ pub spec fn Planner.can_keep(
 ) -> Bool {
   1 <= count <= job.stops.size
     and timetable.trips.size == count
-    and job.ready <= timetable.trips[0].departure
+    and @can_wait(job, tides, timetable.trips[0].departure)
     and every at, trip in timetable.trips {
       stop = job.stops[at]
       @can_travel(@place_before(job, at), stop.junction, tides, trip.departure, trip.arrival)

@@ -67,7 +67,7 @@ pub fn Planner.plan_job(self, job: Job, tides: TideTable) -> Offer fails JobErro
   }
 
   job.check(tides, @scale)
-  (starts, steps) = (Times.between(job.ready, tides.end()), @steps(job, tides))
+  (starts, steps) = (@starts(job, tides), @steps(job, tides))
   match best_run(starts, steps) {
     :run(run) => {
       proof best_run_is_best_plan(self, job, tides, starts, steps, run)
@@ -98,7 +98,7 @@ pub fn Planner.job_windows(self, job: Job, tides: TideTable) -> List<Window> fai
   }
 
   job.check(tides, @scale)
-  (starts, steps) = (Times.between(job.ready, tides.end()), @steps(job, tides))
+  (starts, steps) = (@starts(job, tides), @steps(job, tides))
   proof runs_are_plans(self, job, tides, starts, steps)
   possible_starts(starts, steps).windows
 }
@@ -106,6 +106,19 @@ pub fn Planner.job_windows(self, job: Job, tides: TideTable) -> List<Window> fai
 // Whether all of the job's stops are junctions of this network.
 pub fn Planner.has_junctions_for(self, job: Job) -> Bool {
   job.stops.all(stop => @network.has_junction(stop.junction))
+}
+
+// Returns the moments until which the boat can wait for its first trip. If the first stop is at its
+// own junction then it's already in that berth, whose depth is the only limit that applies yet.
+fn Planner.starts(self, job: Job, tides: TideTable) -> Times {
+  proved require job.fault(tides, @scale) is none
+
+  claim every time: Moment { result.has(time) == @can_wait(job, tides, time) }
+
+  first = job.stops[0]
+  if first.junction != @origin { return Times.between(job.ready, tides.end()) }
+  berth = Stop { junction: @origin, berth_depth: first.berth_depth }
+  Times.only(job.ready).after(berth.links(@boat, @scale, tides))
 }
 
 fn Planner.steps(self, job: Job, tides: TideTable) -> List<Step> {

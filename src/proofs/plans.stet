@@ -62,7 +62,7 @@ spec fn Planner.are_steps(self, steps: [Step], job: Job, tides: TideTable, count
 spec fn Planner.is_chain(self, job: Job, tides: TideTable, starts: Times, steps: [Step]) -> Bool {
   job.stops.size > 0
     and @are_steps(steps, job, tides, job.stops.size)
-    and every time: Moment { starts.has(time) == (job.ready <= time <= tides.end()) }
+    and every time: Moment { starts.has(time) == @can_wait(job, tides, time) }
 }
 
 spec fn timetable_of(run: [Moment]) -> Timetable {
