@@ -151,3 +151,23 @@ test "no other reading is kept between two steps" {
   expect filled(table_of([(at(6), 0), (at(11, 59), 60), (at(18), 0)]), 6h)
     == [(at(6), 0), (at(12), 60), (at(18), 0)]
 }
+
+test "filling in a table twice keeps its high water" {
+  tides = table_of(from_six(2h, [0, 400, 200, 600]))
+  once = tides.filled_in(6h)
+  expect under_a_bridge(1750).route(hotel, once.filled_in(1h), at(8)) is none
+  expect once.readings == tides.readings
+  expect filled(once, 1h) == from_six(1h, [0, 200, 400, 300, 200, 400, 600])
+}
+
+test "a stand at high or low water keeps its first and last readings" {
+  tides = table_of(from_six(1h, [0, 400, 400, 400, 200]) + [(at(12), 600)])
+  expect filled(tides, 6h) == [(at(6), 0), (at(7), 400), (at(9), 400), (at(10), 200), (at(12), 600)]
+  expect filled(table_of([(at(6), 400), (at(7), 400), (at(12), 0)]), 6h)
+    == [(at(6), 400), (at(7), 400), (at(12), 0)]
+}
+
+test "a stand is dropped if the water goes on rising" {
+  expect filled(table_of([(at(6), 0), (at(8), 200), (at(9), 200), (at(12), 600)]), 6h)
+    == [(at(6), 0), (at(12), 600)]
+}
