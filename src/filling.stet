@@ -33,6 +33,19 @@ pub spec fn TideTable.is_step(self, step: Duration, time: Moment) -> Bool {
   step > 0s and @start() <= time and (time.micros() - @start().micros()) % step.micros() == 0
 }
 
+// Whether the readings from `first` to `last` are a high or a low water: a whole run of equal
+// readings, with no higher reading next to it, or else no lower one.
+pub spec fn TideTable.is_turn(self, first: Int, last: Int) -> Bool {
+  if not 0 <= first <= last < @readings.size { return false }
+  height = @readings[first].height
+  (is_start, is_end) = (first == 0, last + 1 == @readings.size)
+  is_high = (is_start or @readings[first - 1].height < height)
+    and (is_end or @readings[last + 1].height < height)
+  is_low = (is_start or @readings[first - 1].height > height)
+    and (is_end or @readings[last + 1].height > height)
+  (is_high or is_low) and every i in first..=last { @readings[i].height == height }
+}
+
 // Returns a table with a reading at this one's start, at every step after that, and at its end. The
 // heights are estimated by the rule of twelfths, so boats need a margin. A high or low water that
 // those readings would hide is kept as well.
@@ -61,6 +74,17 @@ pub fn TideTable.filled_in(self, step: Duration) -> TideTable fails FillError {
 
   claim if succeeds {
     every reading in result.readings { @is_step(step, reading.time) or @readings.has(reading) }
+  }
+
+  // Every high and low water keeps its first and last readings.
+  claim if succeeds {
+    every last in 0..@readings.size {
+      every first in 0..=last {
+        if @is_turn(first, last) {
+          result.readings.has(@readings[first]) and result.readings.has(@readings[last])
+        }
+      }
+    }
   }
 
   // No water that the old table names is forgotten, whatever the step.

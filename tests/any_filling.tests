@@ -30,6 +30,20 @@ fn model_steps(readings: [Reading], step: Duration) -> List<Reading> {
   steps + [last]
 }
 
+// Returns each run of equal readings that has no higher reading next to it, or no lower one.
+fn model_turns(readings: [Reading]) -> List<List<Reading>> {
+  runs = readings.chunks_by(reading => reading.height).map(run => copy run)
+  var turns = List<List<Reading>>()
+  for i, run in runs {
+    beside = [i - 1, i + 1].filter_map(other => runs.get(other).map(near => near[0].height))
+    if beside.all(other => other < run[0].height) or beside.all(other => other > run[0].height) {
+      turns.push(run)
+    }
+  }
+
+  turns
+}
+
 // Readings are from a microsecond to centuries apart, and a step may be longer than the table.
 // Some tides have only three heights, so that they often stand, and some have any at all.
 fn any_table_and_step(seed: u64) -> (TideTable, Duration) {
@@ -84,6 +98,18 @@ test "a filled-in table forecasts every old reading, and nothing beyond them" (s
     for reading in one.readings {
       (low, high) = other.extremes_during(reading.time, reading.time)
       expect low <= reading.height <= high
+    }
+  }
+}
+
+test "however often a table is filled in, its high and low waters stay as they were" (seed: u64) {
+  (tides, step) = any_table_and_step(seed)
+  var filled = copy tides, rng = random.new(~seed)
+  for _ in 0..4 {
+    filled = filled.filled_in(max(step * rng.between(1, 4) / rng.between(1, 4), 1us))
+    for turn in model_turns(tides.readings) {
+      (first, last) = (turn[0], turn[turn.size - 1])
+      expect filled.extremes_during(first.time, last.time) == (first.height, first.height)
     }
   }
 }
