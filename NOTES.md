@@ -1,13 +1,5 @@
 # Notes
 
-## Open questions about the spec
-- **May a filled-in table have readings between its steps?** The ticket lists only the start, the
-  steps and the end. But a high or low water between two steps would then be lost, against rules 2
-  and 6. With 0 at 06:00, 600 at 12:00, 0 at 18:00 and a step of four hours, the table would peak at
-  450, and a boat that only clears 500 would be sent under its bridge at noon. So where an old
-  reading is higher or lower than both of the steps around it, the high and low waters between those
-  two steps are kept as well. Any other table has just the ticket's readings.
-
 ## Rules that must always hold
 1. Rounding to a level never makes a passage look safer than it is.
 2. An offered route is passable at every level forecast during the trip.
@@ -21,6 +13,8 @@
 8. Closing a canal never makes a refused job possible, or a job finish sooner.
 9. A filled-in table covers exactly the same time as the old one, which is left unchanged.
 10. No reading of a filled-in table is higher or lower than both of the old readings around it.
+11. A filled-in table forecasts every old reading's height at its time. However often it's filled in
+    again, it still forecasts the first table's high and low waters.
 
 ## Other rules
 - A boat that would exactly touch the bed, a bridge or the banks doesn't pass.
@@ -39,4 +33,3 @@
 - A boat can't pass the time by going out and back: a trip to the junction where it is has no legs
   and takes no time.
 - A step that isn't positive is refused even for a table of one reading.
-- High and low waters that are kept between steps don't count toward the million steps.

@@ -109,14 +109,14 @@ or low water, as when a table starts in mid-tide. Add the margin to the boat's d
 - **The rule of twelfths.** The time between two old readings has six equal parts, in which the
   water moves 1, 2, 3, 3, 2 and 1 twelfths of the way, steadily within each. Heights are rounded to
   the nearest millimeter, and a half to the higher water.
-- **High and low waters are still forecast.** If an old reading is higher or lower than both of the
-  steps around it, the high and low waters between those steps are kept as extra readings. With a
-  step of four hours, the table above has 06:00, 10:00, 12:00, 14:00 and 18:00. So go by a reading's
-  time, and not by its position.
-- **Always fill in from the published table.** Other old readings between steps are dropped, so
-  filling in the result again can lose a high or low water.
+- **Every high and low water is kept,** at its own time and height, so the result can be filled in
+  again. A high water is a reading, or a whole run of equal readings, with no higher reading next to
+  it, and a low water has no lower one. A run keeps its first and last readings. Other old readings
+  between steps are dropped.
+- **Go by a reading's time, and not by its position.** With a step of four hours, the table above
+  has 06:00, 10:00, 12:00, 14:00 and 18:00.
 - **Failures.** It fails with a `FillError`: `step_not_positive`, or `too_many_steps` if the old
-  table lasts more than a million steps.
+  table lasts more than a million steps. The readings that are kept between steps don't count.
 
 ## Planning a job
 
@@ -274,7 +274,9 @@ For jobs:
 For filled-in tables:
 
 - **The new table starts and ends when the old one does.** It has a reading at every step, and any
-  other reading is an old one.
+  other reading is the first or the last of an old high or low water.
+- **Every high and low water keeps its first and last readings.** It's part of a high or low water
+  of the new table too, so no number of fillings loses it.
 - **Each reading is an old one, or follows the rule of twelfths** and its rounding. None is higher
   or lower than both of the old readings around it.
 - **The new table still forecasts every old reading's height at its time,** whatever the step, and
@@ -301,8 +303,6 @@ lemmas in src/proofs, but read how their terms are defined:
 - That `route` fails, and doesn't return none, when the trip would run past the end of the table or
   off the scale, and that it doesn't fail when there's simply no way.
 - When `arrivals` fails on a table that leaves the scale.
-- That `filled_in` keeps only high and low waters between its steps, and only where those steps
-  would hide an old reading.
 - How long anything takes.
 
 The answers are compared with a model (tests/model.tests) that searches one level at a time and

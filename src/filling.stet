@@ -46,9 +46,31 @@ pub spec fn TideTable.is_turn(self, first: Int, last: Int) -> Bool {
   (is_high or is_low) and every i in first..=last { @readings[i].height == height }
 }
 
+// Whether a reading is the first or the last of a high or low water.
+pub spec fn TideTable.ends_turn(self, reading: Reading) -> Bool {
+  opaque
+
+  any last in 0..@readings.size {
+    any first in 0..=last {
+      @is_turn(first, last) and (reading == @readings[first] or reading == @readings[last])
+    }
+  }
+}
+
+// Whether there's a high or low water of this height that lasts from `from` to `to`, or longer.
+pub spec fn TideTable.has_turn(self, from: Moment, to: Moment, height: Height) -> Bool {
+  any last in 0..@readings.size {
+    any first in 0..=last {
+      @is_turn(first, last)
+        and @readings[first].height == height
+        and @readings[first].time <= from <= to <= @readings[last].time
+    }
+  }
+}
+
 // Returns a table with a reading at this one's start, at every step after that, and at its end. The
-// heights are estimated by the rule of twelfths, so boats need a margin. A high or low water that
-// those readings would hide is kept as well.
+// heights are estimated by the rule of twelfths, so boats need a margin. Every high and low water
+// is kept as well, by its first and last readings if the water stands.
 pub fn TideTable.filled_in(self, step: Duration) -> TideTable fails FillError {
   claim if step <= 0s {
     fails FillError(e) and e == :step_not_positive
@@ -63,7 +85,7 @@ pub fn TideTable.filled_in(self, step: Duration) -> TideTable fails FillError {
     every reading in result.readings { @estimates(reading) }
   }
 
-  // There's a reading at every step, and any others are old ones.
+  // There's a reading at every step, and any others are old high and low waters.
   claim if succeeds {
     every time: Moment {
       if @is_step(step, time) and time <= @end() {
@@ -73,7 +95,7 @@ pub fn TideTable.filled_in(self, step: Duration) -> TideTable fails FillError {
   }
 
   claim if succeeds {
-    every reading in result.readings { @is_step(step, reading.time) or @readings.has(reading) }
+    every reading in result.readings { @is_step(step, reading.time) or @ends_turn(reading) }
   }
 
   // Every high and low water keeps its first and last readings.
@@ -87,9 +109,28 @@ pub fn TideTable.filled_in(self, step: Duration) -> TideTable fails FillError {
     }
   }
 
+  // Each is a high or low water of the new table too, so it lasts through any number of fillings.
+  claim every time: Moment {
+    every height: Height {
+      if succeeds and @has_turn(time, time, height) { result.has_turn(time, time, height) }
+    }
+  } by {
+    prove every last in 0..@readings.size {
+      every first in 0..=last {
+        if @is_turn(first, last) {
+          result.has_turn(@readings[first].time, @readings[last].time, @readings[first].height)
+        }
+      }
+    } by {
+      turn_is_kept(result, self, first, last)
+    }
+  }
+
   // No water that the old table names is forgotten, whatever the step.
   claim if succeeds {
-    every reading in @readings { result.forecasts(reading.time, reading.time, reading.height) }
+    every at, reading in @readings { result.forecasts(reading.time, reading.time, reading.height) }
+  } by {
+    reading_is_forecast(result, self, at)
   }
 
   claim if succeeds { result.extremes() == @extremes() }
@@ -107,7 +148,8 @@ pub fn TideTable.filled_in(self, step: Duration) -> TideTable fails FillError {
       == min(@start().micros() + step.micros() * (steps - 1), @end().micros())
     invariant are_in_order(readings)
     invariant every reading in readings { @estimates(reading) }
-    invariant every reading in readings { @is_step(step, reading.time) or @readings.has(reading) }
+    invariant every reading in readings { @is_step(step, reading.time) or @ends_turn(reading) }
+
     invariant every time: Moment {
       if @is_step(step, time) and time <= readings[readings.size - 1].time {
         any reading in readings { reading.time == time }
@@ -115,12 +157,14 @@ pub fn TideTable.filled_in(self, step: Duration) -> TideTable fails FillError {
     }
 
     invariant every reading in @readings {
-      if reading.time <= readings[readings.size - 1].time { allow_for(readings, reading) }
+      if @ends_turn(reading) and reading.time <= readings[readings.size - 1].time {
+        readings.has(reading)
+      }
     }
 
     previous = readings[readings.size - 1]
     next = @estimate_at(min(@start() + step * steps, @end()))
-    readings.append(@hidden_turns(previous, next))
+    readings.append(@turns_between(previous.time, next.time))
     readings.push(next)
   }
 
@@ -129,14 +173,6 @@ pub fn TideTable.filled_in(self, step: Duration) -> TideTable fails FillError {
 
 spec fn are_in_order(readings: [Reading]) -> Bool {
   every i in 1..readings.size { readings[i - 1].time < readings[i].time }
-}
-
-// Whether a reading is among these, or is between the two that are around it.
-spec fn allow_for(readings: [Reading], reading: Reading) -> Bool {
-  readings.has(reading) or any i in 1..readings.size {
-    readings[i - 1].time < reading.time < readings[i].time
-      and is_between(readings[i - 1], reading, readings[i])
-  }
 }
 
 fn TideTable.estimate_at(self, time: Moment) -> Reading {
@@ -152,39 +188,67 @@ fn TideTable.estimate_at(self, time: Moment) -> Reading {
   Reading { time, height: height_between(@readings[index], @readings[index + 1], time) }
 }
 
-// The planner takes the water to stay between two neighboring readings. If this table says that it
-// doesn't stay between these two, returns the high and low waters that have to go between them.
-fn TideTable.hidden_turns(self, previous: Reading, next: Reading) -> List<Reading> {
-  require @start() <= previous.time < next.time
+// Returns the first and last readings of high and low waters that are between two moments.
+fn TideTable.turns_between(self, from: Moment, to: Moment) -> List<Reading> {
+  require @start() <= from < to
 
   claim are_in_order(result)
-  claim every turn in result {
-    @readings.has(turn) and previous.time < turn.time < next.time
-  }
+  claim every turn in result { from < turn.time < to and @ends_turn(turn) }
 
   claim every reading in @readings {
-    if previous.time < reading.time < next.time { allow_for([previous] + result + [next], reading) }
+    if @ends_turn(reading) and from < reading.time < to { result.has(reading) }
   }
 
-  skipped = @readings[@index_at(previous.time) + 1..@index_at(next.time - 1us) + 1]
-  if skipped.all(reading => is_between(previous, reading, next)) { return [] }
-
   var turns = List<Reading>()
-  for index, reading in skipped {
-    invariant every turn in turns { skipped[..index].has(turn) }
-
-    invariant every reading in skipped[..index] {
-      allow_for([previous] + turns + [skipped.get(index) else next], reading)
+  for index in @index_at(from) + 1..@index_at(to - 1us) + 1 {
+    invariant are_in_order(turns)
+    invariant every turn in turns {
+      from < turn.time < to and @ends_turn(turn) and @readings[..index].has(turn)
     }
 
-    before = turns.last() else previous
-    after = skipped.get(index + 1) else next
-    if not is_between(before, reading, after) { turns.push(reading) }
+    invariant every at in 0..index {
+      if @ends_turn(@readings[at]) and from < @readings[at].time { turns.has(@readings[at]) }
+    }
+
+    if @must_keep(index) { turns.push(@readings[index]) }
   }
 
   turns
 }
 
-fn is_between(before: Reading, reading: Reading, after: Reading) -> Bool {
-  min(before.height, after.height) <= reading.height <= max(before.height, after.height)
+fn TideTable.must_keep(self, index: Size) -> Bool {
+  require index < @readings.size
+
+  claim result == @ends_turn(@readings[index])
+
+  // A stand is only measured from its two ends, or a long one would take the square of its length.
+  height = @readings[index].height
+  if @readings.get(index - 1)?.height == height and @readings.get(index + 1)?.height == height {
+    return false
+  }
+
+  (first, last) = @run_around(index)
+  prove @ends_turn(@readings[index]) == @is_turn(first, last)
+  before = @readings.get(first - 1) else return true
+  after = @readings.get(last + 1) else return true
+  (before.height < height) == (after.height < height)
+}
+
+// Returns the first and last positions of the whole run of equal readings that has this one.
+fn TideTable.run_around(self, index: Size) -> (Size, Size) {
+  require index < @readings.size
+
+  spec height = @readings[index].height
+  claim result.0 <= index <= result.1 < @readings.size
+  claim every at in result.0..=result.1 { @readings[at].height == height }
+  claim result.0 == 0 or @readings[result.0 - 1].height != height
+  claim result.1 + 1 == @readings.size or @readings[result.1 + 1].height != height
+
+  var first = index, last = index
+  while first > 0 and @readings[first - 1].height == @readings[index].height { first -= 1 }
+  while last + 1 < @readings.size and @readings[last + 1].height == @readings[index].height {
+    last += 1
+  }
+
+  (first, last)
 }

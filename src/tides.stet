@@ -1,7 +1,7 @@
 // A tide table, and the heights of water that it forecasts for a stretch of time.
 
 part filling
-part proofs/tides
+part proofs/filling, proofs/tides
 
 import ./gate { Span, high_of, levels_in, low_of }
 import ./levels { Band, Height, Levels, Scale }

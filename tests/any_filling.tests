@@ -59,33 +59,15 @@ fn any_table_and_step(seed: u64) -> (TideTable, Duration) {
   (tides, tick * rng.between(1, [3, 12, 80][rng.below(3)]))
 }
 
-fn is_outside(reading: Reading, a: Reading, b: Reading) -> Bool {
-  reading.height > max(a.height, b.height) or reading.height < min(a.height, b.height)
-}
-
-fn strictly_between(readings: [Reading], a: Reading, b: Reading) -> List<Reading> {
-  readings.filter(reading => a.time < reading.time < b.time)
-}
-
-test "the readings are the model's, with old ones only where a tide would be hidden" (seed: u64) {
+test "the readings are the model's steps, and the ends of each high and low water" (seed: u64) {
   (tides, step) = any_table_and_step(seed)
-  steps = model_steps(tides.readings, step)
-  readings = tides.filled_in(step).readings
-  expect readings.filter(reading => steps.has(reading)) == steps
-  expect readings.all(reading => steps.has(reading) or tides.readings.has(reading))
-
-  for i in 1..steps.size {
-    (a, b) = (steps[i - 1], steps[i])
-    kept = strictly_between(readings, a, b)
-    expect kept.is_empty()
-      != strictly_between(tides.readings, a, b).any(reading => is_outside(reading, a, b))
-
-    // Each one that's kept is a high or a low water.
-    stretch = [a] + kept + [b]
-    for k in 1..=kept.size {
-      expect is_outside(stretch[k], stretch[k - 1], stretch[k + 1])
-    }
+  var expected = model_steps(tides.readings, step)
+  for turn in model_turns(tides.readings) {
+    expected.push_unique(turn[0])
+    expected.push_unique(turn[turn.size - 1])
   }
+
+  expect tides.filled_in(step).readings == expected.sorted_by(reading => reading.time)
 }
 
 test "a filled-in table forecasts every old reading, and nothing beyond them" (seed: u64) {

@@ -130,26 +130,27 @@ test "a boat isn't left at a berth that dries between two steps" {
   }
 }
 
-test "high and low waters that the steps would hide are kept" {
+test "high and low waters between steps are kept" {
   expect filled(whole_tide, 4h)
     == [(at(6), 0), (at(10), 450), (at(12), 600), (at(14), 450), (at(18), 0)]
 
-  // The low water at 09:00 is between the two steps' heights, but not between its new neighbors'.
   tides = table_of(from_six(1h, [0, 300, 600, 50, 80, 100]))
   expect filled(tides, 5h) == [(at(6), 0), (at(8), 600), (at(9), 50), (at(11), 100)]
 
   expect filled(table_of(from_six(1h, [0, 600, 600, 0])), 3h)
-    == [(at(6), 0), (at(8), 600), (at(9), 0)]
-}
+    == [(at(6), 0), (at(7), 600), (at(8), 600), (at(9), 0)]
 
-test "no other reading is kept between two steps" {
-  for heights in [[0, 10, 590, 600], [0, 400, 200, 600], [0, 600, 0, 600]] {
-    expect filled(table_of(from_six(1h, heights.map(h => i32(h)))), 3h)
-      == [(at(6), 0), (at(9), 600)]
+  for heights in [[0, 400, 200, 600], [0, 600, 0, 600]] {
+    readings = from_six(1h, heights.map(h => i32(h)))
+    expect filled(table_of(readings), 3h) == readings
   }
 
   expect filled(table_of([(at(6), 0), (at(11, 59), 60), (at(18), 0)]), 6h)
-    == [(at(6), 0), (at(12), 60), (at(18), 0)]
+    == [(at(6), 0), (at(11, 59), 60), (at(12), 60), (at(18), 0)]
+}
+
+test "no other reading is kept between two steps" {
+  expect filled(table_of(from_six(1h, [0, 10, 590, 600])), 3h) == [(at(6), 0), (at(9), 600)]
 }
 
 test "filling in a table twice keeps its high water" {
