@@ -214,7 +214,8 @@ Filling in a million steps takes under 0.1 s, or 0.25 s from a table of two mill
   arrivals for a table that leaves the scale.
 - A week's windows usually take one or two races (src/schedule.stet). The times above are for a
   reading every ten minutes. Down to a reading every second, they grow about in step with the table
-  at worst (bench/readings.stet).
+  at worst (bench/readings.stet). That includes water that stands still, where eleven days by the
+  second take 0.1 s (bench/stands.stet).
 - A job finds each trip's quickest way for every span of levels (src/trips.stet), and then works with
   whole windows of time (src/chain.stet).
 - It's laid out for up to four canals at a junction. More are allowed, but are slower.

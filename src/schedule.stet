@@ -6,8 +6,10 @@
 part proofs/schedule, proofs/schedule_gaps
 
 import masks { bitmask_x64 }
+import cpu/simd512
 import ./gate { Span, any_level, high_of, is_span, levels_in, low_of, span, span_of }
 import ./levels { Level, Levels, Scale, has_level, level_count, lowest_is_first }
+import ./lookahead { Lookahead, section_size }
 import ./proofs/enquiry { Enquiry, bound_applies }
 import ./race { lane_count }
 import ./survey { KnownWay, Survey, least_is_bound }
@@ -34,6 +36,7 @@ pub type Schedule {
 
   // Each reading's level, and then a block of `level_count`, which is in no span.
   levels: List<u8>,
+  lookahead: Lookahead,
 
   // Those of the table's levels at which the spread reached the destination.
   reachable: Levels,
@@ -69,6 +72,7 @@ pub simd fn Schedule.new(
   (first, last) = (tides.start().micros(), tides.end().micros())
   schedule = Schedule {
     readings: tides.readings,
+    lookahead: Lookahead.new(levels),
     levels,
     reachable: met,
     stretches: if met == 0 { [] } else { [Stretch { first, last, index: 0, is_certain: false }] },
@@ -114,6 +118,7 @@ pub simd fn Schedule.review(edit self, survey: Survey) -> List<Span> {
   claim @is_sound(survey.ways) and @misses_none([]) and identical(@enquiry, old @enquiry)
   claim every needed in result { is_span(needed) }
 
+  simd512.enable()
   var questions = List<Span>()
   quickest = survey.at_least(any_level)
   stretches = @stretches.take()
@@ -203,7 +208,7 @@ inline fn Schedule.next_reachable(self, from: Size) -> (Size, Size) {
 
   prove @levels[@readings.size] == level_count and low_of(open) <= high_of(open)
   first = @find_reading(from, level => is_within(open, level) | (level == level_count))
-  (first, @find_reading(first, level => not is_within(open, level)))
+  (first, @next_outside(first, open))
 }
 
 // Returns the levels that the shortest trip which can't be ruled out would meet, if there is one.
@@ -240,9 +245,7 @@ inline fn Schedule.least_needed(
 
     // Nothing changes until the span widens, which in a close table is many readings later.
     at += 1
-    if is_within(needed, @levels[at]) {
-      at = @find_reading(at, next => not is_within(needed, next))
-    }
+    if is_within(needed, @levels[at]) { at = @next_outside(at, needed) }
 
     if soonest <= @time(at - 1) { return needed }
   }
@@ -252,14 +255,14 @@ inline fn Schedule.least_needed(
 // arrive before the tide shuts it. Returns that departure, and the reading at which it would
 // arrive.
 inline fn Schedule.last_departure(self, survey: Survey, index: Size) -> (Int, Size) {
-  proved require @is_padded()
+  proved require @is_searchable()
 
   claim result.0 == Int.min_value()
     or any way in survey.ways { @suits(way, result.0, index, result.1) }
 
   var best = Int.min_value(), arrival_index = index
   for way in survey.ways {
-    shut_at = @find_reading(index, level => not is_within(way.span, level))
+    shut_at = @next_outside(index, way.span)
     last_open = max(shut_at - 1, index)
     last = @time(last_open) - second * way.seconds
     is_better = (shut_at > index) & (last > best)
@@ -268,6 +271,25 @@ inline fn Schedule.last_departure(self, survey: Survey, index: Size) -> (Int, Si
   }
 
   (best, arrival_index)
+}
+
+// Returns the first reading from this one on that isn't in the span. It scans two sections at most.
+inline fn Schedule.next_outside(self, from: Size, open: Span) -> Size {
+  proved require @is_searchable()
+
+  claim from <= result < @levels.size
+    and not is_within(open, @levels[result])
+    and every index in from..result { is_within(open, @levels[index]) }
+
+  var at = from
+  loop {
+    invariant from <= at
+      and every index in from..min(at, @levels.size) { is_within(open, @levels[index]) }
+
+    if @find_in_block(at, level => not is_within(open, level)) is some(found) { return found }
+    at += block_size
+    if at - from == section_size { at = @lookahead.skip(at, open, proof_only(@levels)) }
+  }
 }
 
 inline fn Schedule.find_reading(self, from: Size, is_wanted: fn(u8) -> Bool) -> Size {
@@ -280,13 +302,24 @@ inline fn Schedule.find_reading(self, from: Size, is_wanted: fn(u8) -> Bool) -> 
     invariant from <= at
       and every index in from..at { index < @levels.size and not is_wanted(@levels[index]) }
 
-    block = @levels[at..at + block_size]
-    wanted = bitmask_x64(k => is_wanted(block[k]))
-    proof lowest_is_first(wanted)
-    prove every k in 0..block_size { has_level(wanted, k) == is_wanted(@levels[at + k]) }
-    if wanted != 0 { return at + wanted.trailing_zeros() }
+    if @find_in_block(at, is_wanted) is some(found) { return found }
     at += block_size
   }
+}
+
+inline fn Schedule.find_in_block(self, from: Size, is_wanted: fn(u8) -> Bool) -> Size? {
+  claim from + block_size <= @levels.size
+  claim if result is some(found) {
+    from <= found < from + block_size and is_wanted(@levels[found])
+  }
+
+  claim every index in from..(result else (from + block_size)) { not is_wanted(@levels[index]) }
+
+  block = @levels[from..from + block_size]
+  wanted = bitmask_x64(k => is_wanted(block[k]))
+  proof lowest_is_first(wanted)
+  prove every k in 0..block_size { has_level(wanted, k) == is_wanted(@levels[from + k]) }
+  if wanted == 0 { none } else { from + wanted.trailing_zeros() }
 }
 
 inline fn is_within(open: Span, level: u8) -> Bool {

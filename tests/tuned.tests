@@ -129,6 +129,24 @@ test "odd networks and tides get the plain answers, in trips of seconds or years
   compare_bookings(planner, odd_tide(edit rng, min(pace, 50_000_000)), 4, edit rng)
 }
 
+// Jobs go through every reading, where `departure_windows` skips through a long stand.
+test "a tide with long stands has the same windows as a job with one stop" (seed: u64) {
+  var rng = random.new(seed), heights = List<i32>()
+  for _ in 0..8 {
+    heights.grow_by(rng.between(1, 1 << rng.below(13)), i32(rng.below(640)))
+  }
+
+  tides = TideTable.new(List.filled_by(heights.size, i => Reading {
+    time: second(i),
+    height: heights[i],
+  }))
+
+  planner = Planner.new(odd_network(edit rng, [1, 60][rng.below(2)]), taxi, scale, JunctionId(0))
+  junction = JunctionId(rng.below(planner.network.junction_count))
+  expect planner.departure_windows(junction, tides)
+    == planner.job_windows(Job { ready: tides.start(), stops: [Stop { junction }] }, tides)
+}
+
 test "a job in an odd network has the plain windows, and a plan in one of them" (seed: u64) {
   var rng = random.new(seed)
   pace = [0, 1, 600, 1700, 100_000_000][rng.below(5)]

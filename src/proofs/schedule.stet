@@ -9,9 +9,10 @@ spec fn Schedule.is_open(self, span: Span, first: Int, last: Int) -> Bool {
     and every index in first..=last { low_of(span) <= @levels[index] <= high_of(span) }
 }
 
-spec fn Schedule.is_padded(self) -> Bool {
+spec fn Schedule.is_searchable(self) -> Bool {
   @levels.size == @readings.size + block_size
     and every index in @readings.size..@levels.size { @levels[index] == level_count }
+    and @lookahead.is_for(@levels)
 }
 
 // Whether the way is open from one reading to another, and a trip by it is over by the second.
@@ -36,7 +37,7 @@ pub spec fn moment_at(micros: Int) -> Moment {
 // Whether the schedule has the enquiry's readings, each with its true level, and has kept every one
 // of those that's usable.
 spec fn Schedule.is_for_enquiry(self) -> Bool {
-  @readings == @enquiry.tides.readings and @is_padded() and every index, reading in @readings {
+  @readings == @enquiry.tides.readings and @is_searchable() and every index, reading in @readings {
     level = @levels[index]
     level < level_count
       and @enquiry.scale.band(level).low <= reading.height <= @enquiry.scale.band(level).high
