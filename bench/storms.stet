@@ -71,6 +71,40 @@ fn twins(city: Network) -> Network {
   network
 }
 
+// A city with more of its canals one-way, or all of them.
+fn with_one_ways(city: Network, share: F64, edit rng: random.Rng) -> Network {
+  var network = Network.new()
+  for _ in 0..city.junction_count { _ = network.add_junction() }
+  for canal in city.canals {
+    (from, to) = if rng.chance(0.5) { (canal.from, canal.to) } else { (canal.to, canal.from) }
+    is_one_way = canal.is_one_way or rng.chance(share)
+    _ = network.add_canal(Canal { ..canal, from, to, is_one_way })
+  }
+
+  network
+}
+
+// It draws the network's shape, the boat's junction, and how many canals close and in what order.
+fn weathers_any_storm(seed: u64) -> Bool {
+  var rng = random.new(seed)
+  network = match seed % 4 {
+    0 => made_up.city(seed, 140, 140)
+    1 => twins(made_up.city(seed, 100, 100))
+    2 => with_one_ways(made_up.city(seed, 140, 140), 0.4, edit rng)
+    else => with_one_ways(made_up.city(seed, 140, 140), 1.0, edit rng)
+  }
+
+  var ids = one_in([1, 2, 5, 10][rng.below(4)], network)
+  match rng.below(3) {
+    0 => ids.reverse()
+    1 => rng.shuffle(edit ids)
+    else => {}
+  }
+
+  Console.print("Storm {seed}")
+  weathers(network, JunctionId(rng.below(network.junction_count)), ids, 6s)
+}
+
 fn main() -> u8 {
   var is_too_slow = false
   for (side, count, limit) in [(100, 1, 500ms), (200, 1, 3s), (300, 10, 5s)] {
@@ -84,6 +118,10 @@ fn main() -> u8 {
   var rng = random.new(1)
   ids = List.filled_by(1000, _ => CanalId(rng.below(network.canals.size)))
   if not weathers(network, corner, ids, 1s) { is_too_slow = true }
+
+  for seed in 0..24 {
+    if not weathers_any_storm(u64(seed)) { is_too_slow = true }
+  }
 
   u8(is_too_slow)
 }
