@@ -497,6 +497,7 @@ inline fn advance_side(
       is_spread_or_due(words, nodes, is_first, undecided, growing, trail, count - done, at)
     }
 
+    if undecided == 0 { return 0 }
     from = trail.pop() else panic("it's waiting")
     here = undecided
       & words[from].core
@@ -546,7 +547,8 @@ inline fn advance_side(
         (there.pocket, there.fringe)
       }
 
-      gained = here & levels_unless(node.gates[slot], shut) & ~own
+      // `undecided` is read again so that the slots aren't run as a vector, which is slower here.
+      gained = here & undecided & levels_unless(node.gates[slot], shut) & ~own
       if is_first { there.fringe |= gained } else { there.pocket |= gained }
       undecided &= ~(gained & other)
       growing |= gained
