@@ -5,6 +5,7 @@
 
 part proofs/schedule, proofs/schedule_gaps
 
+import hint
 import masks { bitmask_x64 }
 import cpu/simd512
 import ./gate { Span, any_level, high_of, is_span, levels_in, low_of, span, span_of }
@@ -288,7 +289,10 @@ inline fn Schedule.next_outside(self, from: Size, open: Span) -> Size {
 
     if @find_in_block(at, level => not is_within(open, level)) is some(found) { return found }
     at += block_size
-    if at - from == section_size { at = @lookahead.skip(at, open, proof_only(@levels)) }
+    if at - from == section_size {
+      hint.cold_path()
+      at = @lookahead.skip(at, open, proof_only(@levels))
+    }
   }
 }
 
