@@ -178,16 +178,16 @@ inline fn Schedule.review_start(
     }
   }
 
-  if @least_needed(survey, rest.index, rest.first, until) is some(needed) {
-    (last, arrival_index) = @last_departure(survey, rest.index)
-    if last >= rest.first {
-      proof way_suits(self, survey.ways, rest.index, arrival_index, rest.first, last)
-      @add(Stretch { ..rest, last: min(last, rest.last), is_certain: true })
-      (rest.first, rest.index) = (last + 1, arrival_index)
-      while @time(rest.index) > rest.first { rest.index -= 1 }
-      return
-    }
+  (last, arrival_index) = @last_departure(survey, rest.index)
+  if last >= rest.first {
+    proof way_suits(self, survey.ways, rest.index, arrival_index, rest.first, last)
+    @add(Stretch { ..rest, last: min(last, rest.last), is_certain: true })
+    (rest.first, rest.index) = (last + 1, arrival_index)
+    while @time(rest.index) > rest.first { rest.index -= 1 }
+    return
+  }
 
+  if @least_needed(survey, rest.index, rest.first, until) is some(needed) {
     questions.push_unique(needed)
     @add(Stretch { ..rest, last: @time(rest.index + 1) - 1 })
   }
