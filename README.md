@@ -64,7 +64,7 @@ A `Planner` is for one boat at one junction.
 | `plan_job(job, tides)` | Offers the best plan for a whole job, or names the first stop that can't be served. |
 | `job_windows(job, tides)` | Returns the times at which the first trip leaves in any plan for the job. |
 | `canal_levels(canal)` | Returns one canal's word of passable levels. |
-| `close(canal)`, `reopen(canal)` | Updates the words, searching again only around that canal. |
+| `close(canal)`, `reopen(canal)` | Updates the words, usually by searching only around that canal. |
 | `move_to(junction)` | Moves the boat, and keeps the closures. |
 
 - **Scales.** A level is a band of heights, and its bit is only set if the boat fits throughout the
@@ -76,7 +76,11 @@ A `Planner` is for one boat at one junction.
 - **Margins.** Any clearance at all counts, so add your safety margin to the boat's dimensions.
 - **Failures.** A question fails with a `PlanError` if it needs water that's off the scale, or if
   its departure is outside the table. `route` also fails if the table ends before the boat could
-  arrive, and `arrivals` and `departure_windows` leave such trips out. Jobs have their own errors.
+  arrive. Jobs have their own errors.
+- **Trips that outlast the table are left out** of `arrivals` and `departure_windows`, with no error.
+  So near a table's end, a landing that's missing may not be cut off.
+- **An id from another network isn't noticed** if it's in range. It's taken for whichever canal or
+  junction has that number here.
 - **Made-up data.** `import venice/canals/made_up` has `city(seed, rows, columns)` and
   `tides(start, days)`.
 
@@ -160,6 +164,8 @@ A `Stop` needs only its junction. Limits on time include their ends.
   boat may wait before its first trip, and at stops as they allow. A trip may go slowly, so it can
   take longer than its canals' times. It takes a quickest route that's passable throughout. The job
   finishes when the last stay ends, which has to be within the table.
+- **Nothing limits how slowly a trip goes.** If the stops allow no waiting, a ten-minute canal may
+  take hours. Compare a trip's times with its canals' if that matters.
 - **A first stop at the boat's own junction is the berth that it's in.** If that has a depth, the
   boat must float there from `ready` until it leaves, or until the job finishes. Time before the
   first trip doesn't count toward the longest wait.
@@ -185,7 +191,7 @@ Build the demo with `stet build demo/main.stet -o tmp/demo`, and the benchmarks 
 bench/office.stet is a dispatch office's work: twelve boats, each with its own planner, take
 bookings while canals close and the forecast changes. On one core, 10,000 bookings in a city of
 Venice's size take 0.33 s, and 500 in a lagoon of 10,000 junctions take 0.21 s. Without AVX-512 they
-take a sixth longer. The peak is 24 MB, and over half of that is the planners' copies of the network.
+take a sixth longer. The peak is 31 MB, and most of that is the planners.
 
 These are bench/main.stet's times for made-up cities. Venice is about the size of the first.
 
@@ -207,8 +213,10 @@ holds a copy of the planner while it runs.
 Filling in a million steps takes under 0.1 s, or 0.25 s from a table of two million readings
 (bench/filling.stet).
 
-- The words are spread over the city's main body of water once, so a move or a closure only touches
-  what's near it (src/reach.stet). If nearly every canal is one-way, each costs a whole spread.
+- The words are spread over the city's main body of water once (src/reach.stet). Outside it, each
+  junction records where its levels came from, so a closure only takes back what came through that
+  canal (src/feeds.stet). A move or a closure usually touches only what's near it, apart from the
+  cases below.
 - Times come from a *race* of sixteen searches in the lanes of a vector (src/race.stet). A lane holds
   up to 18 hours. Longer trips, as in the largest city above, go to Dijkstra's search, and so do the
   arrivals for a table that leaves the scale.
@@ -219,6 +227,32 @@ Filling in a million steps takes under 0.1 s, or 0.25 s from a table of two mill
 - A job finds each trip's quickest way for every span of levels (src/trips.stet), and then works with
   whole windows of time (src/chain.stet).
 - It's laid out for up to four canals at a junction. More are allowed, but are slower.
+
+### Storms, and shapes that are slow
+
+These are the times to close canals in the order of their ids, and then to reopen them, on a machine
+that's about half as fast as the one above. bench/storms.stet runs the first three.
+
+| City | Canals | Closing | Reopening |
+|-|-|-:|-:|
+| 100 by 100 | all 17,016 | 0.02 s | 0.03 s |
+| 200 by 200 | all 68,460 | 0.1 s | 0.3 s |
+| 300 by 300 | every tenth | 0.4 s | 0.4 s |
+| 1,000 by 1,000 | every twentieth | 8 s | 3 s |
+| 1,000 by 1,000 | all 1,717,731 | 1.5 s | 15 s |
+
+At worst, one change goes through the whole network, and takes a few times as long as a new planner.
+That can happen in these cases, whose times are for 90,000 junctions, or two cities of that size.
+
+- **A canal that much of the network depends on.** Closing and reopening the only way into a second
+  city takes 25 ms, where a random canal of the two takes 0.2 ms on average. A storm may meet many
+  such canals: closing every tenth one in those two cities takes 6 s, and closing all of one city's
+  in a random order takes 9 s.
+- **A long chain or ring.** There's no short way round, so closing and reopening a canal takes 2 to
+  8 ms.
+- **A move outside the main body of water** goes through all that the boat can reach without entering
+  it. That takes 10 to 40 ms on average if many of the canals are one-way, or if only one-way or
+  shallow canals join two large cities.
 
 ## What's proved
 
@@ -319,5 +353,4 @@ twelfths, for any heights and for readings from a microsecond to centuries apart
 
 A call panics if it's given an id that's out of range for its network, or a scale's ends in the
 wrong order. So do `tides.extremes_during` and `scale.levels_touching`, for a range that's backward
-or isn't covered, and so does giving a `Stop` a negative stay or longest wait. An id from another
-network isn't noticed if it's in range.
+or isn't covered, and so does giving a `Stop` a negative stay or longest wait.

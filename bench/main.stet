@@ -31,7 +31,7 @@ fn time_city(side: Size, rounds: Int) {
   })
 
   var rng = random.new(1)
-  time("move the boat", rounds, _ => planner.move_to(JunctionId(rng.below(side * side))))
+  time("move the boat", 10_000, _ => planner.move_to(JunctionId(rng.below(side * side))))
 
   planner.move_to(JunctionId(0))
   time("close and reopen a canal", 1000, _ => {

@@ -4,12 +4,13 @@
 // same places wherever it starts. So that part is spread once, and kept up to date. When the boat
 // moves, its levels are only spread through what lies outside.
 
-part proofs/reach, proofs/closures
+part feeds
+part proofs/reach, proofs/closures, proofs/feeds
 
 import masks { bitmask_x64 }
 import ./gate { Gate, levels_unless, no_entry, no_exit, shut }
 import ./graph { Node, slot_count }
-import ./levels { Level, Levels, has_level, level_count, same_levels }
+import ./levels { Level, Levels, all_levels, has_level, level_count, same_levels }
 import ./proofs/walks {
   carries_on, has_steps_of, is_mirrored, is_open, is_step, keeps_walks, lacks_canal, leads,
   leads_back, leads_further, leads_on, leads_to_itself, stays_inside, steps_back, two_way_is_open,
@@ -19,6 +20,9 @@ import ./trail { Trail }
 // How hard a new planner looks for a large core.
 const hub_count = 8
 const sample_size = 61
+
+// Up to this size, it's quicker to spread a pocket again than to mend it.
+const small_pocket = 256
 
 // The levels at which a node is in each part of the city. Between calls, `core` has no level in
 // common with the other two.
@@ -38,11 +42,18 @@ pub type Reach {
   words: List<Words>,
   pub readonly origin: u32,
 
+  // Where the nodes outside the core get their levels from.
+  fringe_feeds: Feeds,
+  pocket_feeds: Feeds,
+
   // Has every node that's in the pocket.
-  pocket: Trail,
+  pocket: List<u32> = [],
 
   // The levels at which the boat gets to the core.
   joined: Levels = 0,
+
+  // A few nodes where the pocket was last seen to run into the core. They only affect speed.
+  mouths: List<u32> = [],
 }
 
 pub fn Reach.new(nodes: [Node], origin: u32) -> Reach {
@@ -50,7 +61,13 @@ pub fn Reach.new(nodes: [Node], origin: u32) -> Reach {
 
   claim result.is_right(nodes, origin)
 
-  var reach = Reach { words: List.filled(nodes.size, Words {}), origin, pocket: Trail.new([]) }
+  var reach = Reach {
+    words: List.filled(nodes.size, Words {}),
+    origin,
+    fringe_feeds: Feeds.new(nodes.size),
+    pocket_feeds: Feeds.new(nodes.size),
+  }
+
   district = nodes.size.ceil_div(hub_count)
   for first in 0..nodes.size by district {
     invariant has_core(reach.words, nodes) and is_only_core(reach.words)
@@ -59,7 +76,12 @@ pub fn Reach.new(nodes: [Node], origin: u32) -> Reach {
     try_hub(edit reach.words, nodes, u32(first + best))
   }
 
-  spread_fringe(edit reach.words, nodes, List.filled_by(nodes.size, node => u32(node)))
+  spread_fringe(
+    edit reach.words,
+    edit reach.fringe_feeds,
+    nodes,
+    List.filled_by(nodes.size, node => u32(node)),
+  )
   reach.find_pocket(nodes, origin)
   reach
 }
@@ -107,48 +129,36 @@ pub fn Reach.move_to(edit self, nodes: [Node], origin: u32) {
 }
 
 fn Reach.find_pocket(edit self, nodes: [Node], origin: u32) {
-  proved require is_mirrored(nodes) and has_city(@words, nodes) and is_on_trail(@words, @pocket)
+  proved require has_city(@words, @fringe_feeds, nodes) and @pocket_feeds.onward.size == nodes.size
+  proved require is_listed(@words, @pocket)
+    and every node in 0..nodes.size { is_among(@pocket, node) or @pocket_feeds.is_idle(node) }
 
   claim @is_right(nodes, origin)
 
-  edit words = @words[..nodes.size]
-  for node in @pocket.all() { words[node].pocket = 0 }
-
-  var trail = Trail.new([origin]), joined = words[origin].core
-  words[origin].pocket = ~joined
-  proof pocket_starts(words, nodes, origin)
-  while trail.pop() is some(from) {
-    invariant only_pocket_differs(words, old @words)
-      and is_pocket(words, nodes, origin, joined, trail)
-    invariant every at in 0..nodes.size {
-      trail.is_waiting(at) or pocket_is_spread(words, nodes, joined, at, slot_count)
-    }
-
-    here = words[from].pocket
-    node = nodes[from]
-    for slot in 0..slot_count {
-      invariant only_pocket_differs(words, old @words)
-        and is_pocket(words, nodes, origin, joined, trail)
-      invariant words[from].pocket == here and pocket_is_spread(words, nodes, joined, from, slot)
-      invariant every at in 0..nodes.size {
-        at == from or trail.is_waiting(at) or pocket_is_spread(words, nodes, joined, at, slot_count)
-      }
-
-      spec (before, was_joined) = (words, joined)
-      edit there = words[node.to[slot]]
-      passed = here & levels_unless(node.gates[slot], no_exit)
-      gained = passed & ~(there.core | there.pocket)
-      joined |= passed & there.core
-      there.pocket |= gained
-      proof pocket_grows(words, before, nodes, origin, joined, was_joined, from, slot)
-      trail.push_if(gained != 0, node.to[slot])
-    }
-  }
-
-  proof city_is_unchanged(words, old @words, nodes)
+  clear_pocket(edit @words, edit @pocket_feeds.onward, @pocket)
+  var trail = Trail.new([origin]), joined = @words[origin].core
+  @words[origin].pocket = ~joined
+  @pocket_feeds.root = proof_only(Int(origin))
+  prove @pocket_feeds.is_tree(@words, nodes, :pocket)
+  @pocket_feeds.spread(edit @words, nodes, :pocket, edit trail, edit joined)
+  prove is_listed(@words, trail.all())
+  @pocket = trail.into_list()
+  proof city_is_unchanged(@words, old @words, @fringe_feeds, nodes)
   @origin = origin
-  @pocket = trail
   @joined = joined
+}
+
+inline fn clear_pocket(edit words: [Words], edit onward: [[Levels; slot_count]], pocket: [u32]) {
+  proved require onward.size == words.size
+
+  claim is_cleared(words, old words, onward, old onward, pocket)
+
+  for done, node in pocket {
+    invariant is_cleared(words, old words, onward, old onward, pocket[..done])
+
+    words[node].pocket = 0
+    onward[node] = no_feeds
+  }
 }
 
 // Catches up with the opening of a canal between two nodes.
@@ -166,11 +176,12 @@ pub fn Reach.gain_canal(
 
   claim @is_right(nodes, old @origin)
 
+  spec was = @words
   proof opening_is_sound(@words, nodes, before, a, b, levels)
   grown = spread_core(edit @words, nodes, [a, b])
-  spread_fringe(edit @words, nodes, grown.all())
-  proof pocket_is_untouched(old self, @words, nodes, before, grown.all())
-  @mend_pocket(nodes, grown.all())
+  proof change_is_local(@fringe_feeds, @words, was, nodes, before, :fringe, all_levels, grown.all())
+  spread_fringe(edit @words, edit @fringe_feeds, nodes, grown.all())
+  @mend_pocket(nodes, grown.all(), proof_only(was), before)
 }
 
 // Catches up with the closing of a canal between two nodes, which was passable at these levels.
@@ -188,26 +199,25 @@ pub fn Reach.lose_canal(
 
   claim @is_right(nodes, old @origin)
 
-  split_core(edit @words, nodes, a, b, levels & @words[a].core & @words[b].core)
-  spec split = @words
-
-  // All that's in doubt has to be gone first, or a cut-off ring could be fed from itself.
-  doubted = withdraw_fringe(edit @words, nodes, a, b, levels)
-  proof cut_is_sound(old @words, split, @words, nodes, before, a, b, levels, doubted)
-  proof pocket_is_untouched(old self, @words, nodes, before, doubted.all())
-  refill_fringe(edit @words, nodes, doubted.all())
-  spread_fringe(edit @words, nodes, doubted.all())
-  @mend_pocket(nodes, doubted.all())
+  spec was = @words
+  changed = split_core(edit @words, nodes, a, b, levels & @words[a].core & @words[b].core)
+  proof cut_is_sound(was, @words, nodes, before, a, b, levels)
+  proof change_is_local(@fringe_feeds, @words, was, nodes, before, :fringe, all_levels, changed)
+  mend_fringe(edit @words, edit @fringe_feeds, nodes, changed)
+  @mend_pocket(nodes, changed, proof_only(was), before)
 }
 
-// Spreads from the boat again, if any of the changed nodes is in its pocket or next to it.
-fn Reach.mend_pocket(edit self, nodes: [Node], changed: [u32]) {
-  proved require is_mirrored(nodes)
-    and has_city(@words, nodes)
-    and is_on_trail(@words, @pocket)
-    and @origin < nodes.size
-  proved require touches_pocket(@words, nodes, @origin, changed)
-    or has_pocket(@words, nodes, @origin, @joined, @pocket)
+// Catches up with changes to some nodes' gates, or to their levels in the core.
+fn Reach.mend_pocket(
+  edit self,
+  nodes: [Node],
+  changed: [u32],
+  was: ProofOnly<[Words]>,
+  before: ProofOnly<[Node]>,
+) {
+  proved require has_city(@words, @fringe_feeds, nodes) and @has_pocket(was, before)
+  proved require has_same_pocket(@words, was)
+    and differs_only_at(@words, was, nodes, before, :pocket, @origin, changed)
 
   claim @is_right(nodes, old @origin)
 
@@ -215,7 +225,94 @@ fn Reach.mend_pocket(edit self, nodes: [Node], changed: [u32]) {
     node == @origin or @words[node].pocket != 0 or nodes[node].to.any(to => @words[to].pocket != 0)
   })
 
-  if is_touched { @find_pocket(nodes, @origin) }
+  if not is_touched {
+    proof pocket_is_untouched(self, was, nodes, before, changed)
+    return
+  }
+
+  if @pocket.size <= small_pocket { return @find_pocket(nodes, @origin) }
+
+  seat_pocket(edit @words, @origin, changed)
+  proof change_is_local(@pocket_feeds, @words, was, nodes, before, :pocket, @joined, changed)
+  var grown = Trail.new(changed), joined = @joined
+  @pocket_feeds.mend(edit @words, nodes, :pocket, changed, edit grown, edit joined)
+  proof city_is_unchanged(@words, old @words, @fringe_feeds, nodes)
+  add_to_list(edit @pocket, @words, grown.all())
+
+  // `joined` still has any level whose way into the core is gone. The known mouths usually show
+  // that there's no such level, which saves going through the whole pocket.
+  at_origin = @words[@origin].core
+  (@joined, @mouths) = find_mouths(@words, nodes, at_origin, @mouths + grown.all())
+  if @joined != joined {
+    (@joined, @mouths) = find_mouths(@words, nodes, at_origin, @pocket)
+  }
+}
+
+// Takes what has joined the core out of the pocket, and puts the boat in if it has left the core.
+inline fn seat_pocket(edit words: [Words], origin: u32, changed: [u32]) {
+  claim is_reseated(words, old words, origin, changed)
+
+  for done, node in changed {
+    invariant is_reseated(words, old words, origin, changed[..done])
+
+    edit own = words[node]
+    own.pocket = (if node == origin { all_levels } else { own.pocket }) & ~own.core
+  }
+}
+
+// The list of the pocket's nodes has repeats, so it's made afresh whenever it gets long.
+fn add_to_list(edit pocket: List<u32>, words: [Words], more: [u32]) {
+  proved require every node in 0..words.size {
+    every level: Level {
+      if in_pocket(words, level, node) { is_among(pocket, node) or is_among(more, node) }
+    }
+  }
+
+  claim is_listed(words, pocket)
+
+  if pocket.size + more.size <= 2 * words.size { return pocket.extend(more) }
+  pocket.clear()
+  for node, own in words {
+    invariant every at in 0..node { words[at].pocket == 0 or is_among(pocket, at) }
+
+    if own.pocket != 0 { pocket.push(u32(node)) }
+  }
+}
+
+// Adds the levels at which any of these nodes of the pocket leads into the core. It also returns
+// the nodes that added one.
+fn find_mouths(words: [Words], nodes: [Node], given: Levels, among: [u32]) -> (Levels, List<u32>) {
+  claim are_mouths(words, nodes, result.0, given, among)
+  claim has_joined(words, nodes, :pocket, result.0, given)
+
+  var joined = given, mouths = List<u32>()
+  for done, at in among {
+    invariant are_mouths(words, nodes, joined, given, among[..done])
+
+    met = levels_into_core(words, nodes, at)
+    if met & ~joined != 0 { mouths.push(at) }
+    joined |= met
+  }
+
+  (joined, mouths)
+}
+
+inline fn levels_into_core(words: [Words], nodes: [Node], at: u32) -> Levels {
+  claim every level: Level {
+    has_level(result, level) == is_mouth(words, nodes, :pocket, level, at, slot_count)
+  }
+
+  node = nodes[at]
+  var met: Levels = 0
+  for slot in 0..slot_count {
+    invariant every level: Level {
+      has_level(met, level) == is_mouth(words, nodes, :pocket, level, at, slot)
+    }
+
+    met |= words[at].pocket & levels_unless(node.gates[slot], no_exit) & words[node.to[slot]].core
+  }
+
+  met
 }
 
 fn spread_core(edit words: [Words], nodes: [Node], starts: [u32]) -> Trail {
@@ -258,126 +355,39 @@ fn spread_core(edit words: [Words], nodes: [Node], starts: [u32]) -> Trail {
   trail
 }
 
-fn spread_fringe(edit words: [Words], nodes: [Node], starts: [u32]) {
-  proved require is_mirrored(nodes) and has_core(words, nodes)
+fn spread_fringe(edit words: [Words], edit feeds: Feeds, nodes: [Node], starts: [u32]) {
+  proved require has_core(words, nodes) and feeds.is_grown(words, nodes, :fringe)
   proved require every at in 0..nodes.size {
-    is_among(starts, at) or city_is_spread(words, nodes, at, slot_count)
+    is_among(starts, at) or zone_is_spread(words, nodes, :fringe, all_levels, at, slot_count)
   }
 
-  claim has_city(words, nodes) and only_fringe_differs(words, old words)
+  claim has_city(words, feeds, nodes) and only_zone_differs(words, old words, :fringe)
 
-  var trail = Trail.new(starts)
-  while trail.pop() is some(from) {
-    invariant is_tidy(words, nodes)
-      and is_sound(words, nodes)
-      and only_fringe_differs(words, old words)
-    invariant every at in 0..nodes.size {
-      trail.is_waiting(at) or city_is_spread(words, nodes, at, slot_count)
-    }
-
-    here = words[from].core | words[from].fringe
-    node = nodes[from]
-    for slot in 0..slot_count {
-      invariant words[from].core | words[from].fringe == here
-        and city_is_spread(words, nodes, from, slot)
-      invariant every at in 0..nodes.size {
-        at == from or trail.is_waiting(at) or city_is_spread(words, nodes, at, slot_count)
-      }
-
-      spec before = words
-      edit there = words[node.to[slot]]
-      gained = here & levels_unless(node.gates[slot], no_exit) & ~(there.core | there.fringe)
-      there.fringe |= gained
-      proof step_is_sound(words, before, nodes, from)
-      trail.push_if(gained != 0, node.to[slot])
-    }
-  }
+  var trail = Trail.new(starts), joined = all_levels
+  feeds.spread(edit words, nodes, :fringe, edit trail, edit joined)
+  proof core_is_unchanged(words, old words, nodes, :fringe)
 }
 
-// Takes back the fringe's levels from the ends of a closed canal, and from all that's beyond them.
-fn withdraw_fringe(edit words: [Words], nodes: [Node], a: u32, b: u32, levels: Levels) -> Trail {
-  proved require is_mirrored(nodes) and words.size == nodes.size
-
-  claim is_withdrawn(words, old words, a, b, doubts(old words, a, b, levels), result)
-  claim every at in 0..nodes.size {
-    if result.has(at) {
-      doubt_is_spread(words, nodes, doubts(old words, a, b, levels), at, slot_count)
-    }
+fn mend_fringe(edit words: [Words], edit feeds: Feeds, nodes: [Node], changed: [u32]) {
+  proved require has_core(words, nodes)
+    and feeds.is_right_apart_from(words, nodes, :fringe, all_levels, changed)
+  proved require every node in 0..nodes.size {
+    is_spread_apart_from(words, nodes, :fringe, all_levels, changed, node)
   }
 
-  doubtful = levels & (words[a].fringe | words[b].fringe)
-  for end in [a, b] { words[end].fringe &= ~doubtful }
+  claim has_city(words, feeds, nodes) and only_zone_differs(words, old words, :fringe)
 
-  var trail = Trail.new([a, b])
-  while trail.pop() is some(from) {
-    invariant every at in 0..nodes.size {
-      if trail.has(at) {
-        trail.is_waiting(at) or doubt_is_spread(words, nodes, doubtful, at, slot_count)
-      }
-    }
-
-    node = nodes[from]
-    for slot in 0..slot_count {
-      invariant is_withdrawn(words, old words, a, b, doubtful, trail)
-      invariant doubt_is_spread(words, nodes, doubtful, from, slot)
-      invariant every at in 0..nodes.size {
-        if trail.has(at) {
-          at == from
-            or trail.is_waiting(at)
-            or doubt_is_spread(words, nodes, doubtful, at, slot_count)
-        }
-      }
-
-      edit there = words[node.to[slot]]
-      lost = doubtful & levels_unless(node.gates[slot], no_exit) & there.fringe
-      there.fringe &= ~lost
-      trail.push_if(lost != 0, node.to[slot])
-    }
-  }
-
-  trail
-}
-
-fn refill_fringe(edit words: [Words], nodes: [Node], doubted: [u32]) {
-  proved require is_mirrored(nodes)
-    and has_core(words, nodes)
-    and is_spread_apart_from(words, nodes, doubted, doubted)
-
-  claim has_core(words, nodes) and only_fringe_differs(words, old words)
-  claim is_spread_apart_from(words, nodes, doubted, [])
-
-  for done, at in doubted {
-    invariant has_core(words, nodes) and only_fringe_differs(words, old words)
-    invariant is_spread_apart_from(words, nodes, doubted, doubted[done..])
-
-    spec before = words
-    refill_node(edit words, nodes, at)
-    proof refill_is_sound(words, before, nodes, at)
-  }
-}
-
-inline fn refill_node(edit words: [Words], nodes: [Node], at: u32) {
-  claim is_refilled(words, old words, nodes, at)
-
-  node = nodes[at]
-  var offered: Levels = 0
-  for slot in 0..slot_count {
-    invariant every level: Level {
-      has_level(offered, level) == is_offered(words, nodes, level, at, slot)
-    }
-
-    there = words[node.to[slot]]
-    offered |= (there.core | there.fringe) & levels_unless(node.gates[slot], no_entry)
-  }
-
-  words[at].fringe |= offered & ~words[at].core
+  var trail = Trail.new([]), joined = all_levels
+  feeds.mend(edit words, nodes, :fringe, changed, edit trail, edit joined)
+  proof core_is_unchanged(words, old words, nodes, :fringe)
 }
 
 // Spreads from the two ends of a closed canal in turn. At each level, either they meet, or one side
-// runs out. That's the smaller side, and it's moved from the core to the fringe.
+// runs out. That's the smaller side, and it leaves the core. Returns the ends, and the nodes that
+// have left.
 //
 // The sides mark where they've been in `fringe` and `pocket`, whose bits are free in the core.
-fn split_core(edit words: [Words], nodes: [Node], a: u32, b: u32, levels: Levels) {
+fn split_core(edit words: [Words], nodes: [Node], a: u32, b: u32, levels: Levels) -> List<u32> {
   proved require is_mirrored(nodes) and is_tidy(words, nodes)
   proved require every at in 0..nodes.size {
     core_is_spread(words, nodes, at, slot_count) and words[at].core & words[at].pocket == 0
@@ -388,6 +398,7 @@ fn split_core(edit words: [Words], nodes: [Node], a: u32, b: u32, levels: Levels
   }
 
   claim is_split(words, old words, nodes, a, b, levels)
+  claim is_among(result, a) and is_among(result, b) and has_core_changes(result, words, old words)
 
   var from_a = Trail.new([a]), from_b = Trail.new([b])
   words[a].fringe |= levels
@@ -421,8 +432,9 @@ fn split_core(edit words: [Words], nodes: [Node], a: u32, b: u32, levels: Levels
     cleared(cleared(own, lost_a, lost_b), lost_a, lost_b) == cleared(own, lost_a, lost_b)
   }
 
-  clear_marks(edit words, from_a.all(), lost_a, lost_b)
-  clear_marks(edit words, from_b.all(), lost_a, lost_b)
+  var changed: List<u32> = [a, b]
+  clear_marks(edit words, edit changed, from_a.all(), lost_a, lost_b)
+  clear_marks(edit words, edit changed, from_b.all(), lost_a, lost_b)
   proof marks_are_split(
     words,
     marked,
@@ -436,9 +448,18 @@ fn split_core(edit words: [Words], nodes: [Node], a: u32, b: u32, levels: Levels
     from_a,
     from_b,
   )
+
+  changed
 }
 
-inline fn clear_marks(edit words: [Words], side: [u32], lost_a: Levels, lost_b: Levels) {
+inline fn clear_marks(
+  edit words: [Words],
+  edit changed: List<u32>,
+  side: [u32],
+  lost_a: Levels,
+  lost_b: Levels,
+) {
+  claim (old changed).is_prefix_of(changed) and has_core_changes(changed, words, old words)
   claim every node, own in words {
     own
       == if is_among(side, node) {
@@ -449,6 +470,7 @@ inline fn clear_marks(edit words: [Words], side: [u32], lost_a: Levels, lost_b: 
   }
 
   for done, node in side {
+    invariant (old changed).is_prefix_of(changed) and has_core_changes(changed, words, old words)
     invariant every at, own in words {
       own
         == if is_among(side[..done], at) {
@@ -458,15 +480,17 @@ inline fn clear_marks(edit words: [Words], side: [u32], lost_a: Levels, lost_b: 
         }
     }
 
-    words[node] = cleared(words[node], lost_a, lost_b)
+    marked = words[node]
+    words[node] = cleared(marked, lost_a, lost_b)
+    if words[node].core != marked.core { changed.push(node) }
   }
 }
 
-// Wipes a node's marks, and moves it to the fringe at the levels where its side ran out.
+// Wipes a node's marks, and takes it out of the core at the levels where its side ran out.
 inline fn cleared(words: Words, lost_a: Levels, lost_b: Levels) -> Words {
   Words { core, fringe, pocket } = words
   lost = core & ((fringe & lost_a) | (pocket & lost_b))
-  Words { core: core & ~lost, fringe: (fringe & ~core) | lost, pocket: pocket & ~core }
+  Words { core: core & ~lost, fringe: fringe & ~core, pocket: pocket & ~core }
 }
 
 // Spreads one side by one canal, and returns the levels at which it has run out.

@@ -15,6 +15,19 @@ pub spec fn Trail.is_waiting(self, node: Int) -> Bool {
   any at in @front..@back { @room[at] == node }
 }
 
+pub spec fn Trail.has_all(self, other: Trail) -> Bool {
+  every node: u32 {
+    if other.has(node) { @has(node) }
+  }
+}
+
+// Whether it has all of the other's nodes, and those that were waiting still are.
+pub spec fn Trail.awaits_all(self, other: Trail) -> Bool {
+  @has_all(other) and every node: u32 {
+    if other.is_waiting(node) { @is_waiting(node) }
+  }
+}
+
 // Whether the node is one of the next so many that will be handed out.
 pub spec fn Trail.is_next(self, node: Int, count: Int) -> Bool {
   any at in @front..min(@front + count, @back) { @room[at] == node }
@@ -77,9 +90,17 @@ pub inline fn Trail.pop(edit self) -> u32? {
   }
 
   if @front == @back { return none }
-  if @back + slot_count > @room.size { @room.grow_by(@room.size, 0) }
+  @make_room()
   @front += 1
   @room[@front - 1]
+}
+
+// Makes room for one node's neighbors to be pushed.
+pub inline fn Trail.make_room(edit self) {
+  claim @front == old @front and @back == old @back and (old @room).is_prefix_of(@room)
+  claim @awaits_all(old self)
+
+  if @back + slot_count > @room.size { @room.grow_by(@room.size, 0) }
 }
 
 pub fn Trail.waiting(self) -> [u32] { @room[@front..@back] }
@@ -89,4 +110,14 @@ pub fn Trail.all(self) -> [u32] {
   claim every node: u32 { result.has(node) == @has(node) }
 
   @room[..@back]
+}
+
+// Returns what `all` does, without a copy.
+pub inline fn Trail.into_list(take self) -> List<u32> {
+  claim result == (old self).all()
+
+  Trail { room, back, front: _ } = take self
+  var all = room
+  all.truncate(back)
+  all
 }

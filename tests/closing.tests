@@ -75,6 +75,28 @@ test "a long run of repairs in a city ends up where a fresh spread does" {
   }
 }
 
+// With so many one-way canals, the boat's pocket is often large enough to be mended.
+test "all through a storm in a city of one-way canals, the words are a fresh spread's" (seed: u64) {
+  city = made_up.city(seed, 12, 12)
+  var network = Network.new(), rng = random.new(seed)
+  for _ in 0..city.junction_count { _ = network.add_junction() }
+  for rio in city.canals {
+    _ = network.add_canal(Canal { ..rio, is_one_way: rng.chance(0.5) })
+  }
+
+  boat = Boat { draft: 800, height: 1400, beam: 1900 }
+  var planner = Planner.new(network, boat, Scale.new(-800, 1600), JunctionId(rng.below(3)))
+  var plain = PlainPlanner.new(planner)
+  ids = List.filled_by(10, _ => CanalId(rng.below(network.canals.size)))
+  for is_closing in [true, false] {
+    for id in ids {
+      if is_closing { planner.close(id) } else { planner.reopen(id) }
+      plain.follow(planner)
+      for index, fresh in plain.spread() { expect planner.levels_at(JunctionId(index)) == fresh }
+    }
+  }
+}
+
 test "on a moving tide, a closure never adds a landing or brings one nearer" (seed: u64) {
   network = tangle(seed, 8)
   tides = rough_tide(seed)

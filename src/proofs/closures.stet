@@ -15,30 +15,25 @@ spec fn touches_pocket(words: [Words], nodes: [Node], origin: Int, changed: [u32
 
 proof fn pocket_is_untouched(
   reach: Reach,
-  words: [Words],
+  was: [Words],
   nodes: [Node],
   before: [Node],
   changed: [u32],
 ) {
-  require reach.is_right(before, reach.origin), words.size == before.size, nodes.size == before.size
-  require every node in 0..nodes.size {
-    words[node].pocket == reach.words[node].pocket and every slot in 0..slot_count {
-      nodes[node].to[slot] == before[node].to[slot]
-        and (is_among(changed, node) or nodes[node].gates[slot] == before[node].gates[slot])
+  spec words = reach.words
+
+  require is_mirrored(nodes), reach.has_pocket(was, before), has_same_pocket(words, was)
+  require differs_only_at(words, was, nodes, before, :pocket, reach.origin, changed)
+  require not touches_pocket(words, nodes, reach.origin, changed)
+
+  claim reach.has_pocket(words, nodes)
+
+  prove every node in 0..nodes.size {
+    every level: Level {
+      if in_pocket(was, level, node) { not is_among(changed, node) }
     }
   }
 
-  require every node in 0..nodes.size {
-    is_among(changed, node) or every level: Level {
-      in_core(words, level, node) == in_core(reach.words, level, node)
-    }
-  }
-
-  claim touches_pocket(words, nodes, reach.origin, changed)
-    or has_pocket(words, nodes, reach.origin, reach.joined, reach.pocket)
-
-  (was, origin, joined) = (reach.words, reach.origin, reach.joined)
-  if touches_pocket(words, nodes, origin, changed) { return }
   prove every node in 0..nodes.size {
     every slot in 0..slot_count {
       every level: Level {
@@ -51,11 +46,16 @@ proof fn pocket_is_untouched(
     steps_back(before, level, node, slot)
   }
 
-  prove every level: Level { is_pocket_sound_at(words, nodes, origin, joined, level) } by {
-    prove is_pocket_sound_at(was, before, origin, joined, level)
-
-    keeps_walks(fenced(nodes, words, level), fenced(before, was, level), no_exit, level, origin)
+  prove every node in 0..nodes.size {
+    every level: Level {
+      if is_mouth(was, before, :pocket, level, node, slot_count) {
+        is_mouth(words, nodes, :pocket, level, node, slot_count)
+      }
+    }
   }
+
+  change_is_local(reach.pocket_feeds, words, was, nodes, before, :pocket, reach.joined, changed)
+  prove reach.pocket_feeds.is_right(words, nodes, :pocket, reach.joined)
 }
 
 proof fn opening_is_sound(
@@ -78,7 +78,6 @@ proof fn opening_is_sound(
     }
   } by {
     keeps_walks(nodes, before, shut, level, from)
-    keeps_walks(nodes, before, no_exit, level, from)
   }
 }
 
@@ -327,7 +326,7 @@ proof fn marks_are_split(
     every level: Level {
       lost = is_lost(marked, lost_a, lost_b, level, node)
       in_core(words, level, node) == (in_core(before, level, node) and not lost)
-        and in_fringe(words, level, node) == (in_fringe(before, level, node) or lost)
+        and in_fringe(words, level, node) == in_fringe(before, level, node)
         and in_pocket(words, level, node) == in_pocket(before, level, node)
     }
   }
@@ -357,12 +356,14 @@ proof fn marks_are_split(
   }
 }
 
-spec fn has_left_core(words: [Words], before: [Words], level: Level, node: Int) -> Bool {
-  in_core(before, level, node) and not in_core(words, level, node)
+spec fn has_core_changes(changed: [u32], words: [Words], before: [Words]) -> Bool {
+  words.size == before.size and every node in 0..words.size {
+    words[node].core == before[node].core or is_among(changed, node)
+  }
 }
 
-// Whether whole groups have moved from the core to the fringe, each with an end of the canal, and
-// the ends are joined if neither has moved.
+// Whether only whole groups have left the core, and the canal's ends are joined if neither has
+// left.
 spec fn is_split(
   words: [Words],
   before: [Words],
@@ -388,87 +389,11 @@ spec fn is_split_at(
   level: Level,
 ) -> Bool {
   (every node in 0..words.size {
-    in_city(words, level, node) == in_city(before, level, node)
-      and (if in_core(words, level, node) { in_core(before, level, node) })
-      and if has_left_core(words, before, level, node) {
-        has_level(levels, level)
-          and ((has_left_core(words, before, level, a) and leads(nodes, shut, level, a, node))
-            or (has_left_core(words, before, level, b) and leads(nodes, shut, level, b, node)))
-      }
+    in_fringe(words, level, node) == in_fringe(before, level, node)
+      and if in_core(words, level, node) { in_core(before, level, node) }
   })
     and if has_level(levels, level) and in_core(words, level, a) and in_core(words, level, b) {
       leads(nodes, shut, level, a, b)
-    }
-}
-
-// Whether the fringe has lost the doubtful levels at the ends, and wherever the trail leads on to.
-spec fn is_withdrawn(
-  words: [Words],
-  before: [Words],
-  a: Int,
-  b: Int,
-  doubtful: Levels,
-  trail: Trail,
-) -> Bool {
-  only_fringe_differs(words, before)
-    and trail.has(a)
-    and trail.has(b)
-    and every node in 0..words.size {
-      every level: Level {
-        if in_fringe(words, level, node) {
-          in_fringe(before, level, node)
-            and not (has_level(doubtful, level) and (node == a or node == b))
-        } else {
-          trail.has(node) or not in_fringe(before, level, node)
-        }
-      }
-    }
-}
-
-spec fn doubt_is_spread(
-  words: [Words],
-  nodes: [Node],
-  doubtful: Levels,
-  node: Int,
-  slots: Int,
-) -> Bool {
-  every slot in 0..slots {
-    every level: Level {
-      if has_level(doubtful, level) and is_open(nodes, no_exit, level, node, slot) {
-        not in_fringe(words, level, nodes[node].to[slot])
-      }
-    }
-  }
-}
-
-spec fn doubts(words: [Words], a: Int, b: Int, levels: Levels) -> Levels {
-  if not (0 <= a < words.size and 0 <= b < words.size) { return 0 }
-  levels & (words[a].fringe | words[b].fringe)
-}
-
-// The words before a closure, after the split, and after the withdrawal.
-spec fn is_cut(
-  was: [Words],
-  split: [Words],
-  words: [Words],
-  nodes: [Node],
-  before: [Node],
-  a: Int,
-  b: Int,
-  levels: Levels,
-  trail: Trail,
-) -> Bool {
-  0 <= a < was.size
-    and 0 <= b < was.size
-    and is_mirrored(nodes)
-    and lacks_canal(nodes, before, a, b, levels)
-    and has_city(was, before)
-    and is_split(split, was, nodes, a, b, levels & was[a].core & was[b].core)
-    and is_withdrawn(words, split, a, b, doubts(split, a, b, levels), trail)
-    and every node in 0..nodes.size {
-      if trail.has(node) {
-        doubt_is_spread(words, nodes, doubts(split, a, b, levels), node, slot_count)
-      }
     }
 }
 
@@ -565,191 +490,32 @@ proof fn split_core_is_joined(
   })
 }
 
-// What has left the core is joined to an end of the canal, so the withdrawal finds it.
-proof fn lost_core_is_withdrawn(
-  was: [Words],
-  split: [Words],
-  words: [Words],
-  nodes: [Node],
-  before: [Node],
-  a: Int,
-  b: Int,
-  levels: Levels,
-  trail: Trail,
-  level: Level,
-  to: Int,
-) {
-  require is_cut(was, split, words, nodes, before, a, b, levels, trail),
-    has_left_core(split, was, level, to)
-
-  claim trail.has(to) and not in_fringe(words, level, to)
-
-  prove is_split_at(split, was, nodes, a, b, levels & was[a].core & was[b].core, level)
-
-  end = if has_left_core(split, was, level, a) and leads(nodes, shut, level, a, to) { a } else { b }
-  prove has_level(doubts(split, a, b, levels), level)
-  steps_remain(nodes, before, a, b, levels, shut, level)
-  core_is_whole(split, nodes, level)
-  two_way_is_open(nodes, level)
-  stays_inside(nodes, shut, level, end, to, node => {
-    has_left_core(split, was, level, node) and trail.has(node) and not in_fringe(words, level, node)
-  })
-}
-
-proof fn fringe_is_still_fed(
-  was: [Words],
-  split: [Words],
-  words: [Words],
-  nodes: [Node],
-  before: [Node],
-  a: Int,
-  b: Int,
-  levels: Levels,
-  trail: Trail,
-  level: Level,
-  from: Int,
-  to: Int,
-) {
-  require is_cut(was, split, words, nodes, before, a, b, levels, trail)
-  require in_core(split, level, from), in_city(words, level, to)
-
-  claim leads(nodes, no_exit, level, from, to)
-
-  prove is_split_at(split, was, nodes, a, b, levels & was[a].core & was[b].core, level)
-
-  use_soundness(was, before, level, from, to)
-  steps_remain(nodes, before, a, b, levels, no_exit, level)
-  leads_further(nodes, no_exit, level, from)
-  prove every node in 0..nodes.size {
-    if in_core(split, level, node) { leads(nodes, no_exit, level, from, node) }
-  } by {
-    split_core_is_joined(was, split, nodes, before, a, b, levels, level, from, node)
-    carries_on(nodes, no_exit, nodes, shut, level, from, from, node)
-  }
-
-  // Each node of the old walk can still be reached, or else has been withdrawn.
-  is_doubtful = has_level(doubts(split, a, b, levels), level)
-  prove is_doubtful
-    == (has_level(levels, level) and (in_fringe(split, level, a) or in_fringe(split, level, b)))
-  stays_inside(before, no_exit, level, from, to, node => {
-    in_city(was, level, node)
-      and (leads(nodes, no_exit, level, from, node)
-        or (is_doubtful and trail.has(node) and not in_city(words, level, node)))
-  })
-}
-
-// Whether the city has been spread through every slot that neither leaves nor enters these nodes.
-spec fn is_spread_apart_from(
-  words: [Words],
-  nodes: [Node],
-  starts: [u32],
-  unfilled: [u32],
-) -> Bool {
-  every node in 0..nodes.size {
-    every slot in 0..slot_count {
-      every level: Level {
-        is_among(starts, node)
-          or is_among(unfilled, nodes[node].to[slot])
-          or city_passes(words, nodes, level, node, slot)
-      }
-    }
-  }
-}
-
 proof fn cut_is_sound(
   was: [Words],
   split: [Words],
-  words: [Words],
   nodes: [Node],
   before: [Node],
   a: Int,
   b: Int,
   levels: Levels,
-  trail: Trail,
 ) {
-  require is_cut(was, split, words, nodes, before, a, b, levels, trail)
+  require 0 <= a < was.size,
+    0 <= b < was.size,
+    is_mirrored(nodes),
+    lacks_canal(nodes, before, a, b, levels)
+  require has_core(was, before),
+    is_split(split, was, nodes, a, b, levels & was[a].core & was[b].core)
 
-  claim is_sound(words, nodes) by {
-    prove every level: Level {
-      every from in 0..words.size {
-        every to in 0..words.size { is_sound_for(words, nodes, level, from, to) }
-      }
-    } by {
-      if in_core(split, level, from) and in_core(split, level, to) {
-        split_core_is_joined(was, split, nodes, before, a, b, levels, level, from, to)
-      }
+  claim has_core(split, nodes)
 
-      if in_core(split, level, from) and in_city(words, level, to) {
-        fringe_is_still_fed(was, split, words, nodes, before, a, b, levels, trail, level, from, to)
-      }
-    }
-  }
-
-  claim every node in 0..nodes.size {
-    every level: Level {
-      trail.has(node)
-        or (in_core(words, level, node) == in_core(was, level, node)
-          and in_city(words, level, node) == in_city(was, level, node))
+  prove every level: Level {
+    every from in 0..split.size {
+      every to in 0..split.size { is_sound_for(split, nodes, level, from, to) }
     }
   } by {
-    if has_left_core(split, was, level, node) {
-      lost_core_is_withdrawn(was, split, words, nodes, before, a, b, levels, trail, level, node)
+    if in_core(split, level, from) and in_core(split, level, to) {
+      split_core_is_joined(was, split, nodes, before, a, b, levels, level, from, to)
     }
-  }
-}
-
-// Whether only one node's fringe has grown, by all that its neighbors offer.
-spec fn is_refilled(words: [Words], before: [Words], nodes: [Node], at: Int) -> Bool {
-  only_fringe_differs(words, before) and every node in 0..words.size {
-    every level: Level {
-      in_fringe(words, level, node)
-        == (in_fringe(before, level, node)
-          or (node == at
-            and not in_core(before, level, at)
-            and is_offered(before, nodes, level, at, slot_count)))
-    }
-  }
-}
-
-spec fn is_offered(words: [Words], nodes: [Node], level: Level, at: Int, slots: Int) -> Bool {
-  any slot in 0..slots {
-    is_open(nodes, no_entry, level, at, slot) and in_city(words, level, nodes[at].to[slot])
-  }
-}
-
-proof fn refill_is_sound(words: [Words], before: [Words], nodes: [Node], at: Int) {
-  require is_mirrored(nodes), has_core(before, nodes), is_refilled(words, before, nodes, at)
-
-  claim has_core(words, nodes) by {
-    prove every level: Level {
-      every from in 0..words.size {
-        every to in 0..words.size { is_sound_for(words, nodes, level, from, to) }
-      }
-    } by {
-      prove every slot in 0..slot_count {
-        if in_core(before, level, from)
-            and is_open(nodes, no_entry, level, at, slot)
-            and in_city(before, level, nodes[at].to[slot]) {
-          leads(nodes, no_exit, level, from, at)
-        }
-      } by {
-        use_soundness(before, nodes, level, from, nodes[at].to[slot])
-        steps_back(nodes, level, at, slot)
-        leads_on(nodes, no_exit, level, from, nodes[at].to[slot], at)
-      }
-    }
-  }
-
-  claim every node in 0..nodes.size {
-    every slot in 0..slot_count {
-      every level: Level {
-        if node != at and nodes[node].to[slot] == at {
-          city_passes(words, nodes, level, node, slot)
-        }
-      }
-    }
-  } by {
-    steps_back(nodes, level, node, slot)
   }
 }
 
