@@ -128,7 +128,6 @@ inline fn Feeds.withdraw(
 
   var trail = Trail.new(changed)
   while trail.pop() is some(from) {
-    invariant @is_rooted(words, nodes, zone) and @root == old @root
     invariant zone_has_shrunk(words, old words, zone, trail)
     invariant every start in changed { trail.has(start) }
     invariant every at in 0..nodes.size {
@@ -139,7 +138,6 @@ inline fn Feeds.withdraw(
     for slot in 0..slot_count {
       invariant @is_rooted(words, nodes, zone) and @root == old @root
       invariant zone_has_shrunk(words, old words, zone, trail)
-      invariant every start in changed { trail.has(start) }
       invariant trail.is_waiting(from) or @is_live(words, nodes, zone, from, slot)
       invariant every at in 0..nodes.size {
         at == from or trail.is_waiting(at) or @is_live(words, nodes, zone, at, slot_count)
@@ -173,16 +171,10 @@ inline fn push_suppliers(
   claim every at in doubted { has_suppliers(words, nodes, zone, trail, at, slot_count) }
 
   for done, at in doubted {
-    invariant trail.awaits_all(old trail)
-    invariant every earlier in doubted[..done] {
-      has_suppliers(words, nodes, zone, trail, earlier, slot_count)
-    }
-
     lacking = ~words[at].supply(zone)
     node = nodes[at]
     trail.make_room()
     for slot in 0..slot_count {
-      invariant trail.awaits_all(old trail)
       invariant every earlier in doubted[..done] {
         has_suppliers(words, nodes, zone, trail, earlier, slot_count)
       }

@@ -201,11 +201,6 @@ fn TideTable.turns_between(self, from: Moment, to: Moment) -> List<Reading> {
 
   var turns = List<Reading>()
   for index in @index_at(from) + 1..@index_at(to - 1us) + 1 {
-    invariant are_in_order(turns)
-    invariant every turn in turns {
-      from < turn.time < to and @ends_turn(turn) and @readings[..index].has(turn)
-    }
-
     invariant every at in 0..index {
       if @ends_turn(@readings[at]) and from < @readings[at].time { turns.has(@readings[at]) }
     }
@@ -228,7 +223,6 @@ fn TideTable.must_keep(self, index: Size) -> Bool {
   }
 
   (first, last) = @run_around(index)
-  prove @ends_turn(@readings[index]) == @is_turn(first, last)
   before = @readings.get(first - 1) else return true
   after = @readings.get(last + 1) else return true
   (before.height < height) == (after.height < height)

@@ -36,8 +36,9 @@ pub simd fn Lookahead.new(levels: [u8]) -> Lookahead {
   never_crossed: [Size; level_count] = [count; level_count]
   var sections = List.filled(count + 1, Crossings { below: never_crossed, above: never_crossed })
   for section in reverse 0..count {
+    // The later sections are done, and this one differs from the next only by its own readings.
     invariant sections.size == count + 1
-    invariant every later in section..=count { sections[later].hold_from(later, levels) }
+      and every later in section..=count { sections[later].hold_from(later, levels) }
 
     (low, high) = extremes(levels[section * section_size..(section + 1) * section_size])
     sections[section] = sections[section + 1].preceded_by(section, low, high)

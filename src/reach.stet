@@ -153,9 +153,7 @@ inline fn clear_pocket(edit words: [Words], edit onward: [[Levels; slot_count]],
 
   claim is_cleared(words, old words, onward, old onward, pocket)
 
-  for done, node in pocket {
-    invariant is_cleared(words, old words, onward, old onward, pocket[..done])
-
+  for node in pocket {
     words[node].pocket = 0
     onward[node] = no_feeds
   }
@@ -237,6 +235,14 @@ fn Reach.mend_pocket(
   var grown = Trail.new(changed), joined = @joined
   @pocket_feeds.mend(edit @words, nodes, :pocket, changed, edit grown, edit joined)
   proof city_is_unchanged(@words, old @words, @fringe_feeds, nodes)
+
+  // The pocket has only gained nodes from the spread, and perhaps the boat's own.
+  prove every node in 0..nodes.size {
+    every level: Level {
+      if in_pocket(@words, level, node) { in_pocket(was, level, node) or grown.has(node) }
+    }
+  }
+
   add_to_list(edit @pocket, @words, grown.all())
 
   // `joined` still has any level whose way into the core is gone. The known mouths usually show
@@ -252,9 +258,7 @@ fn Reach.mend_pocket(
 inline fn seat_pocket(edit words: [Words], origin: u32, changed: [u32]) {
   claim is_reseated(words, old words, origin, changed)
 
-  for done, node in changed {
-    invariant is_reseated(words, old words, origin, changed[..done])
-
+  for node in changed {
     edit own = words[node]
     own.pocket = (if node == origin { all_levels } else { own.pocket }) & ~own.core
   }
@@ -273,8 +277,6 @@ fn add_to_list(edit pocket: List<u32>, words: [Words], more: [u32]) {
   if pocket.size + more.size <= 2 * words.size { return pocket.extend(more) }
   pocket.clear()
   for node, own in words {
-    invariant every at in 0..node { words[at].pocket == 0 or is_among(pocket, at) }
-
     if own.pocket != 0 { pocket.push(u32(node)) }
   }
 }
@@ -470,7 +472,6 @@ inline fn clear_marks(
   }
 
   for done, node in side {
-    invariant (old changed).is_prefix_of(changed) and has_core_changes(changed, words, old words)
     invariant every at, own in words {
       own
         == if is_among(side[..done], at) {

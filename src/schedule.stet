@@ -303,6 +303,7 @@ inline fn Schedule.find_reading(self, from: Size, is_wanted: fn(u8) -> Bool) -> 
 
   var at = from
   loop {
+    // Each block that's been passed was in range, and had nothing that's wanted.
     invariant from <= at
       and every index in from..at { index < @levels.size and not is_wanted(@levels[index]) }
 

@@ -344,7 +344,6 @@ proof fn marks_are_split(
   }
 
   prove every level: Level { is_split_at(words, before, nodes, a, b, levels, level) } by {
-    prove is_accounted_for(marked, a, b, levels, 0, lost_a, lost_b, level)
     prove every node in 0..nodes.size {
       if is_marked(marked, true, level, node) and is_marked(marked, false, level, node) {
         leads(nodes, shut, level, a, b)

@@ -365,16 +365,6 @@ proof fn tree_is_pruned(
   }
 
   claim feeds.is_tree(words, nodes, zone)
-
-  prove every node in 0..nodes.size {
-    every level: Level {
-      if in_zone(words, zone, level, node) and node != feeds.root {
-        feeds.is_fed(words, nodes, zone, level, node)
-      }
-    }
-  } by {
-    prove earlier.is_fed(before, nodes, zone, level, node)
-  }
 }
 
 proof fn joining_is_real(

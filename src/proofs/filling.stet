@@ -47,16 +47,11 @@ proof fn hidden_reading_has_turn(tides: TideTable, previous: Reading, at: Int, n
 
   is_high = readings[at].height > previous.height
   (before, after) = (tides.index_at(previous.time), tides.index_at(next.time - 1us) + 1)
-  prove before < at < after < readings.size
   top = before
     + 1
     + (readings[before + 1..after].find_max_by(reading => toward(is_high, reading)) else 0)
-  prove every i in before + 1..after {
-    toward(is_high, readings[i]) <= toward(is_high, readings[top])
-  }
 
-  prove is_between(readings[before], previous, readings[before + 1])
-  prove is_between(readings[after - 1], next, readings[after])
+  // Each estimate is between two old readings, so one of those also falls short of the top.
   left = if toward(is_high, readings[before]) < toward(is_high, readings[top]) {
     before
   } else {

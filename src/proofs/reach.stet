@@ -280,8 +280,7 @@ pub proof fn words_are_exact(reach: Reach, nodes: [Node], origin: Int, level: Le
       }
     }
   } by {
-    use_soundness(words, nodes, level, hub, node)
-    two_way_is_open(nodes, level)
+    two_way_is_open(nodes, level)  // A boat can use any of the canals that join the core.
     carries_on(nodes, no_exit, nodes, shut, level, origin, hub, node)
   }
 
