@@ -327,7 +327,7 @@ lemmas in src/proofs, but read how their terms are defined:
 
 - For trips, src/meaning.stet, src/legs.stet, `Boat.fits`, `Scale.band` and `TideTable.forecasts`.
 - For jobs, src/job_meaning.stet and the spec functions in src/job.stet.
-- For filled-in tables, `TideTable.estimates`, `TideTable.is_step` and `follows_twelfths`.
+- For filled-in tables, the spec functions in src/filling.stet and `follows_twelfths`.
 
 ## What's only tested
 
