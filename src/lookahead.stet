@@ -1,7 +1,6 @@
 // Says how long the water keeps to a span of levels, without going through the readings. A schedule
 // may ask that from every reading of a stand, and so can't afford to scan to its end each time.
 
-import arrays
 import ./gate { Span, high_of, low_of }
 import ./levels { level_count }
 
@@ -57,10 +56,13 @@ inline fn extremes(levels: [u8]) -> (u8, u8) {
 
 // Returns the crossings from one section earlier, given that section's lowest and highest levels.
 inline fn Crossings.preceded_by(self, section: Size, low: u8, high: u8) -> Crossings {
-  Crossings {
-    below: arrays.filled_by(level => if low < level { section } else { @below[level] }),
-    above: arrays.filled_by(level => if high > level { section } else { @above[level] }),
+  var earlier = copy self
+  for level in 0..level_count {
+    earlier.below[level] = if low < level { section } else { @below[level] }
+    earlier.above[level] = if high > level { section } else { @above[level] }
   }
+
+  earlier
 }
 
 // Moves on from a reading, past any whole sections that keep to the span.

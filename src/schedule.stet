@@ -5,7 +5,6 @@
 
 part proofs/schedule, proofs/schedule_gaps
 
-import hint
 import masks { bitmask_x64 }
 import cpu/simd512
 import ./gate { Span, any_level, high_of, is_span, levels_in, low_of, span, span_of }
@@ -283,17 +282,16 @@ inline fn Schedule.next_outside(self, from: Size, open: Span) -> Size {
     and every index in from..result { is_within(open, @levels[index]) }
 
   var at = from
-  loop {
+  while at < from + section_size {
     invariant from <= at
       and every index in from..min(at, @levels.size) { is_within(open, @levels[index]) }
 
     if @find_in_block(at, level => not is_within(open, level)) is some(found) { return found }
     at += block_size
-    if at - from == section_size {
-      hint.cold_path()
-      at = @lookahead.skip(at, open, proof_only(@levels))
-    }
   }
+
+  far = @lookahead.skip(at, open, proof_only(@levels))
+  @find_reading(far, level => not is_within(open, level))
 }
 
 inline fn Schedule.find_reading(self, from: Size, is_wanted: fn(u8) -> Bool) -> Size {
