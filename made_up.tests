@@ -1,4 +1,5 @@
-import ./canals { Boat, Planner, Scale }
+import ./canals { Planner }
+import ./tests/samples { lagoon_scale, taxi }
 
 test "a seed always gives the same city" {
   expect city(7, 6, 9).canals == city(7, 6, 9).canals
@@ -14,8 +15,7 @@ test "a city can have any shape" {
 }
 
 test "both low and high tides cut landings off" {
-  taxi = Boat { draft: 800, height: 1400, beam: 2300 }
-  planner = Planner.new(city(1, 24, 24), taxi, Scale.new(-800, 1600), JunctionId(0))
+  planner = Planner.new(city(1, 24, 24), taxi, lagoon_scale, JunctionId(0))
   at_half_tide = planner.reachable_landings(300).size
   expect at_half_tide > planner.network.landings.size * 9 / 10
   expect 1 < planner.reachable_landings(-700).size < at_half_tide / 2

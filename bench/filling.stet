@@ -1,10 +1,10 @@
 // Times filling in tables of a million steps, and asks each question of the result. It panics on a
 // wrong answer.
 
-import canals { Boat, Job, JunctionId, Planner, Reading, Stop, TideTable }
+import canals { Job, JunctionId, Planner, Reading, Stop, TideTable }
 import ../made_up
+import ../tests/samples { taxi }
 
-const taxi = Boat { draft: 800, height: 1400, beam: 2300 }
 const step_count = 1_000_000
 
 // A table of a million seconds, with high and low water by turns.

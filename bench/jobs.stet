@@ -1,12 +1,11 @@
 // Times jobs in a made-up city, with a week of ten-minute readings. A canal closes before each one.
 // Its arguments are the city's side, the number of jobs, and the stops in each.
 
-import canals { Boat, CanalId, Job, JunctionId, Network, Planner, Scale, Stop }
+import canals { CanalId, Job, JunctionId, Network, Planner, Stop }
 import random
 import ../made_up
+import ../tests/samples { lagoon_scale, taxi }
 
-const taxi = Boat { draft: 800, height: 1400, beam: 2300 }
-const scale = Scale.new(-800, 1600)
 const instant = 100ms
 
 fn any_job(network: Network, stop_count: Size, edit rng: random.Rng) -> Job {
@@ -34,7 +33,7 @@ fn report(label: Str, times: [Duration]) -> Bool {
 fn time_jobs(side: Size, job_count: Size, stop_count: Size) -> Bool {
   network = made_up.city(1, side, side)
   week = made_up.tides(Moment.epoch(), 7)
-  var planner = Planner.new(network, taxi, scale, JunctionId(0)), rng = random.new(1)
+  var planner = Planner.new(network, taxi, lagoon_scale, JunctionId(0)), rng = random.new(1)
   var plan_times = List<Duration>(), window_times = List<Duration>(), planned = 0
   for _ in 0..job_count {
     job = any_job(network, stop_count, edit rng)

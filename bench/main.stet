@@ -1,11 +1,9 @@
 // Times the package on made-up cities, from one the size of Venice to one with a million junctions.
 
-import canals { Arrival, Boat, CanalId, JunctionId, Planner, Scale }
+import canals { Arrival, CanalId, JunctionId, Planner }
 import random
 import ../made_up
-
-const taxi = Boat { draft: 800, height: 1400, beam: 2300 }
-const scale = Scale.new(-800, 1600)
+import ../tests/samples { lagoon_scale, taxi }
 
 // Prints how long `work` takes on average. It's given the number of the round.
 fn time<E>(label: Str, rounds: Int, work: fn(Int) fails E) fails E {
@@ -24,10 +22,10 @@ fn time_city(side: Size, rounds: Int) {
   network = made_up.city(1, side, side)
   Console.print("{network.junction_count} junctions, {network.canals.size} canals")
 
-  var planner = Planner.new(network, taxi, scale, JunctionId(0))
+  var planner = Planner.new(network, taxi, lagoon_scale, JunctionId(0))
 
   time("make a planner", rounds.ceil_div(10), _ => {
-    planner = Planner.new(network, taxi, scale, JunctionId(0))
+    planner = Planner.new(network, taxi, lagoon_scale, JunctionId(0))
   })
 
   var rng = random.new(1)

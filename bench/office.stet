@@ -1,11 +1,11 @@
 // Times a dispatch office's work: twelve boats taking bookings while canals close and forecasts are
 // revised. It logs the times, and prints a digest of the answers for comparing two builds.
 
-import canals { Boat, CanalId, JunctionId, Landing, Network, Planner, Reading, Scale, TideTable }
+import canals { Boat, CanalId, JunctionId, Landing, Network, Planner, TideTable }
 import random
 import ../made_up
+import ../tests/samples { lagoon_scale }
 
-const scale = Scale.new(-800, 1600)
 const monday = Moment.epoch()
 const boat_count = 12
 const max_closures = 20
@@ -35,8 +35,10 @@ fn boat(size: Int) -> Boat {
 
 fn Office.new(side: Size) -> Office {
   network = made_up.city(1, side, side)
-  planners =
-    List.filled_by(boat_count, size => Planner.new(network, boat(size), scale, JunctionId(0)))
+  planners = List.filled_by(
+    boat_count,
+    size => Planner.new(network, boat(size), lagoon_scale, JunctionId(0)),
+  )
   Office { network, planners, tides: made_up.tides(monday, 7), rng: random.new(2) }
 }
 

@@ -1,12 +1,11 @@
 // Times each question on the same tide, read every minute and then every second. It exits with 1 if
 // any time grows much faster than the table.
 
-import canals { Boat, Canal, Job, JunctionId, Network, Planner, Reading, Scale, Stop, TideTable }
+import canals { Canal, Job, JunctionId, Network, Planner, Reading, Stop, TideTable }
 import random
 import ../made_up
+import ../tests/samples { lagoon_scale, taxi }
 
-const taxi = Boat { draft: 800, height: 1400, beam: 2300 }
-const scale = Scale.new(-800, 1600)
 const noon = Moment.epoch() + 12h
 
 // There are sixty times the readings. The rest is room for a busy machine.
@@ -81,7 +80,7 @@ fn main() -> u8 {
     ("Venice", made_up.city(1, 24, 24)),
     ("a lagoon", made_up.city(1, 100, 100)),
   ] {
-    var planner = Planner.new(network, taxi, scale, JunctionId(0))
+    var planner = Planner.new(network, taxi, lagoon_scale, JunctionId(0))
     for ripple in [0, 20] {
       (by_minute, by_second) = (close_readings(60, ripple), close_readings(1, ripple))
       for question in Question.all {

@@ -1,11 +1,10 @@
 // Times departure windows for water that stands still for days, with a reading every second. It
 // exits with 1 if any is too slow, and panics on a wrong answer.
 
-import canals { Boat, Canal, JunctionId, Network, Planner, Reading, Scale, TideTable, Window }
+import canals { Canal, JunctionId, Network, Planner, Reading, TideTable, Window }
 import random
+import ../tests/samples { lagoon_scale, taxi }
 
-const taxi = Boat { draft: 800, height: 1400, beam: 2300 }
-const scale = Scale.new(-800, 1600)
 const base = JunctionId(0)
 const hotel = JunctionId(1)
 
@@ -17,7 +16,7 @@ fn side_by_side(ways: [Canal]) -> Planner {
   var network = Network.new()
   for name in ["Base", "Hotel"] { _ = network.add_landing(name) }
   for way in ways { _ = network.add_canal(way) }
-  Planner.new(network, taxi, scale, base)
+  Planner.new(network, taxi, lagoon_scale, base)
 }
 
 fn is_long_stand_quick() -> Bool {

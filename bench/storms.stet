@@ -1,12 +1,11 @@
 // Times long runs of closures and reopenings. It exits with 1 if any is too slow, and panics on a
 // wrong answer.
 
-import canals { Boat, Canal, CanalId, JunctionId, Network, Planner, Scale }
+import canals { Canal, CanalId, JunctionId, Network, Planner }
 import random
 import ../made_up
+import ../tests/samples { lagoon_scale, taxi }
 
-const taxi = Boat { draft: 800, height: 1400, beam: 2300 }
-const scale = Scale.new(-800, 1600)
 const corner = JunctionId(0)
 
 // Closes or reopens the canals in order. It gives up and returns false if it passes the limit.
@@ -32,7 +31,7 @@ fn check_levels(planner: Planner) {
     if not planner.is_closed(CanalId(index)) { _ = open.add_canal(canal) }
   }
 
-  fresh = Planner.new(open, taxi, scale, planner.origin)
+  fresh = Planner.new(open, taxi, lagoon_scale, planner.origin)
   for index in 0..planner.network.junction_count {
     if planner.levels_at(JunctionId(index)) != fresh.levels_at(JunctionId(index)) {
       panic("a junction's levels aren't those that a new planner gives")
@@ -41,7 +40,7 @@ fn check_levels(planner: Planner) {
 }
 
 fn weathers(network: Network, origin: JunctionId, ids: [CanalId], limit: Duration) -> Bool {
-  var planner = Planner.new(network, taxi, scale, origin)
+  var planner = Planner.new(network, taxi, lagoon_scale, origin)
   for is_closing in [true, false] {
     if not is_in_time(edit planner, ids, is_closing, limit) { return false }
     check_levels(planner)

@@ -1,9 +1,9 @@
 import ./levels { all_levels }
 import ./network { JunctionId }
+import ../tests/samples { taxi }
 
 // Each level is 50 mm.
 const scale = Scale.new(-1000, 2199)
-const taxi = Boat { draft: 800, height: 1400, beam: 2300 }
 
 fn canal(depth: i32, bridge: i32?, width: u32 = 4000) -> Canal {
   Canal { from: JunctionId(0), to: JunctionId(1), seconds: 60, width, depth, bridge }

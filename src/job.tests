@@ -1,7 +1,7 @@
 import ./tides { Reading }
 import ./times { Times }
+import ../tests/samples { taxi }
 
-const taxi = Boat { draft: 800, height: 1400, beam: 2300 }
 const scale = Scale.new(0, 639)
 const quay = Stop { junction: JunctionId(0) }
 

@@ -1,4 +1,4 @@
-import ../tests/model { canal, scale, second, taxi, tide_table }
+import ../tests/model { canal, scale, second, tide_table, toy_boat }
 import ./network { Canal }
 
 test "a race that takes too many visits is given up, and the search answers instead" {
@@ -20,7 +20,7 @@ test "a race that takes too many visits is given up, and the search answers inst
     }
   }
 
-  planner = Planner.new(network, taxi, scale, near[0])
+  planner = Planner.new(network, toy_boat, scale, near[0])
   still = tide_table([(0, 100), (1000, 100)])
   expect planner.raced_arrivals(still, second(0)) is none
   expect planner.arrivals(still, second(0)).last()?.time == second(301)

@@ -1,12 +1,13 @@
 // Compares plans, refusals and windows with the model's, for random jobs in random worlds.
 
 import canals {
-  Boat, Canal, CanalId, Job, JunctionId, Plan, Planner, Reading, Refusal, Scale, Stop, TideTable,
+  Canal, CanalId, Job, JunctionId, Plan, Planner, Reading, Refusal, Scale, Stop, TideTable,
 }
 import random
 import ../made_up
 import ./job_model { Itinerary, JobModel }
-import ./model { Change, Gauge, Model, rialto, tangle_of, taxi }
+import ./model { Change, Gauge, Model, rialto, tangle_of, toy_boat }
+import ./samples { taxi }
 
 const junction_count = 4
 
@@ -26,7 +27,7 @@ fn Booking.new(seed: u64, changes: [Change]) -> Booking {
   })
 
   var model = Model { ..Model.new(network), gauge: Gauge { lowest, step: 10 } }
-  var planner = Planner.new(network, taxi, Scale.new(lowest, lowest + 639), rialto)
+  var planner = Planner.new(network, toy_boat, Scale.new(lowest, lowest + 639), rialto)
   for change in changes { model.apply(edit planner, change) }
 
   length = rng.below(32)
@@ -126,7 +127,7 @@ test "so does a job that starts in a berth which only has water for some of the 
   water = readings[Int(seed % u64(readings.size))].height
   edit first = booking.job.stops[0]
   first.junction = booking.planner.origin
-  first.berth_depth = i32(taxi.draft) + 10 - water
+  first.berth_depth = i32(toy_boat.draft) + 10 - water
   booking.expect_same_answers()
 }
 
@@ -147,8 +148,7 @@ test "closing a canal never helps a job" (seed: u64, picks: Picks) {
 
 test "a job with one stop and no limits has the trip's own windows, in a city" (seed: u64) {
   tides = made_up.tides(Moment.epoch(), 1)
-  boat = Boat { draft: 800, height: 1400, beam: 2300 }
-  planner = Planner.new(made_up.city(seed, 12, 12), boat, tides.scale(), JunctionId(77))
+  planner = Planner.new(made_up.city(seed, 12, 12), taxi, tides.scale(), JunctionId(77))
   junction = JunctionId(Int(seed % 144))
   expect planner.job_windows(Job { ready: tides.start(), stops: [Stop { junction }] }, tides)
     == planner.departure_windows(junction, tides)

@@ -1,8 +1,10 @@
-import canals { Arrival, Boat, Planner }
+import canals { Arrival, Planner }
 import ../made_up
 import ./model {
-  Change, Model, frari, rialto, rough_tide, scale, second, side_by_side, tangle, taxi, tide_table,
+  Change, Model, frari, rialto, rough_tide, scale, second, side_by_side, tangle, tide_table,
+  toy_boat,
 }
+import ./samples { taxi }
 
 fn names(arrivals: [Arrival]) -> List<Text> { arrivals.map(arrival => arrival.landing.name) }
 
@@ -24,7 +26,7 @@ test "water that the table or the scale doesn't cover is refused" {
 test "the arrivals are those of the best of all routes" (seed: u64, changes: [Change]) {
   network = tangle(seed, 6)
   tides = rough_tide(seed)
-  var model = Model.new(network), planner = Planner.new(network, taxi, scale, rialto)
+  var model = Model.new(network), planner = Planner.new(network, toy_boat, scale, rialto)
   for change in changes { model.apply(edit planner, change) }
 
   for at in 0..=tides.end().seconds() by 17 {
@@ -38,8 +40,7 @@ test "the arrivals are those of the best of all routes" (seed: u64, changes: [Ch
 test "in a city, arrivals, routes and windows all agree" {
   network = made_up.city(each(1, 2), 10, 10)
   tides = made_up.tides(second(0), 1)
-  planner =
-    Planner.new(network, Boat { draft: 800, height: 1400, beam: 2300 }, tides.scale(), rialto)
+  planner = Planner.new(network, taxi, tides.scale(), rialto)
   windows = network.landings.map(landing => planner.departure_windows(landing.junction, tides))
   for at in 0..20 * 3600 by 2500 {
     arrivals = planner.arrivals(tides, second(at))

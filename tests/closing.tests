@@ -1,8 +1,9 @@
-import canals { Band, Boat, Canal, CanalId, JunctionId, Network, Planner, Scale }
+import canals { Band, Boat, Canal, CanalId, JunctionId, Network, Planner }
 import random
 import ../made_up
-import ./model { Change, Model, canal, rough_tide, scale, tangle, taxi, tide_table }
+import ./model { Change, Model, canal, rough_tide, scale, tangle, tide_table, toy_boat }
 import ./plain { PlainPlanner }
+import ./samples { lagoon_scale, taxi }
 
 test "closing a canal leaves the levels that have another way" {
   var network = Network.new()
@@ -11,7 +12,7 @@ test "closing a canal leaves the levels that have another way" {
   wide = network.add_canal(canal(rialto, frari, 0, 639))
   _ = network.add_canal(canal(rialto, frari, 200, 299))
 
-  var planner = Planner.new(network, taxi, scale, rialto)
+  var planner = Planner.new(network, toy_boat, scale, rialto)
   planner.close(wide)
   planner.close(wide)
   expect planner.is_closed(wide) and planner.canal_levels(wide) == 0
@@ -30,7 +31,7 @@ test "a ring of canals that's cut off doesn't keep itself reachable" {
     _ = network.add_canal(canal(ring[i], ring[(i + 1) % 3], 0, 639))
   }
 
-  var planner = Planner.new(network, taxi, scale, rialto)
+  var planner = Planner.new(network, toy_boat, scale, rialto)
   planner.close(way_in)
   expect ring.all(junction => planner.levels_at(junction) == 0)
   expect planner.reachable_landings(300).map(landing => landing.name) == ["Rialto"]
@@ -38,7 +39,7 @@ test "a ring of canals that's cut off doesn't keep itself reachable" {
 
 test "after any changes, it agrees with plain searches" (seed: u64, size: u8, changes: [Change]) {
   network = tangle(seed, 1 + size % 10)
-  var model = Model.new(network), planner = Planner.new(network, taxi, scale, JunctionId(0))
+  var model = Model.new(network), planner = Planner.new(network, toy_boat, scale, JunctionId(0))
   for change in changes {
     model.apply(edit planner, change)
     model.expect_same_reach(planner)
@@ -47,7 +48,7 @@ test "after any changes, it agrees with plain searches" (seed: u64, size: u8, ch
 
 test "closing every canal in turn never makes a landing reachable" (seed: u64) {
   network = tangle(seed, 16)
-  var planner = Planner.new(network, taxi, scale, JunctionId(0)), rng = random.new(seed)
+  var planner = Planner.new(network, toy_boat, scale, JunctionId(0)), rng = random.new(seed)
   var order = List.filled_by(network.canals.size, index => CanalId(index))
   rng.shuffle(edit order)
   for id in order {
@@ -63,8 +64,7 @@ test "closing every canal in turn never makes a landing reachable" (seed: u64) {
 
 test "a long run of repairs in a city ends up where a fresh spread does" {
   network = made_up.city(each(1, 2, 3), 12, 12)
-  boat = Boat { draft: 800, height: 1400, beam: 2300 }
-  var planner = Planner.new(network, boat, Scale.new(-800, 1600), JunctionId(0))
+  var planner = Planner.new(network, taxi, lagoon_scale, JunctionId(0))
   var plain = PlainPlanner.new(planner), rng = random.new(1)
   for _ in 0..300 {
     id = CanalId(rng.below(network.canals.size))
@@ -84,8 +84,8 @@ test "all through a storm in a city of one-way canals, the words are a fresh spr
     _ = network.add_canal(Canal { ..rio, is_one_way: rng.chance(0.5) })
   }
 
-  boat = Boat { draft: 800, height: 1400, beam: 1900 }
-  var planner = Planner.new(network, boat, Scale.new(-800, 1600), JunctionId(rng.below(3)))
+  boat = Boat { ..taxi, beam: 1900 }
+  var planner = Planner.new(network, boat, lagoon_scale, JunctionId(rng.below(3)))
   var plain = PlainPlanner.new(planner)
   ids = List.filled_by(10, _ => CanalId(rng.below(network.canals.size)))
   for is_closing in [true, false] {
@@ -100,7 +100,7 @@ test "all through a storm in a city of one-way canals, the words are a fresh spr
 test "on a moving tide, a closure never adds a landing or brings one nearer" (seed: u64) {
   network = tangle(seed, 8)
   tides = rough_tide(seed)
-  var planner = Planner.new(network, taxi, scale, JunctionId(0))
+  var planner = Planner.new(network, toy_boat, scale, JunctionId(0))
   for index in 0..network.canals.size {
     before = planner.arrivals(tides, tides.start())
     planner.close(CanalId(index))
@@ -120,7 +120,7 @@ test "a very long chain of the slowest canals can be cut, mended and routed alon
     end = next
   }
 
-  var planner = Planner.new(network, taxi, scale, start)
+  var planner = Planner.new(network, toy_boat, scale, start)
   planner.close(CanalId(0))
   expect planner.levels_at(end) == 0
   planner.reopen(CanalId(0))

@@ -1,9 +1,9 @@
 // Filling in published tide tables. All times are on one day.
 
 import canals {
-  Boat, Canal, FillError, Job, JunctionId, Network, Planner, Reading, Scale, Stop, TideTable,
-  Window,
+  Canal, FillError, Job, JunctionId, Network, Planner, Reading, Scale, Stop, TideTable, Window,
 }
+import ./samples { taxi }
 
 const base = JunctionId(0)
 const hotel = JunctionId(1)
@@ -37,7 +37,7 @@ fn under_a_bridge(bridge: i32 = 1800) -> Planner {
     bridge,
   })
 
-  Planner.new(network, Boat { draft: 800, height: 1400, beam: 2300 }, Scale.new(0, 639), base)
+  Planner.new(network, taxi, Scale.new(0, 639), base)
 }
 
 test "a whole tide is filled in" {

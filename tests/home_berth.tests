@@ -1,8 +1,9 @@
 // Jobs that start in a berth which is too shallow between 07:00 and 11:00.
 
 import canals {
-  Boat, Canal, Job, JunctionId, Network, Offer, Planner, Reading, Refusal, Scale, Stop, TideTable,
+  Canal, Job, JunctionId, Network, Offer, Planner, Reading, Refusal, Scale, Stop, TideTable,
 }
+import ./samples { taxi }
 
 const base = JunctionId(0)
 const hotel = JunctionId(1)
@@ -21,7 +22,7 @@ fn at_base() -> Planner {
   for name in ["Base", "Hotel"] { _ = network.add_landing(name) }
   canal = Canal { from: base, to: hotel, seconds: 600, width: 4000, depth: 3000, bridge: none }
   _ = network.add_canal(canal)
-  Planner.new(network, Boat { draft: 800, height: 1400, beam: 2300 }, Scale.new(0, 639), base)
+  Planner.new(network, taxi, Scale.new(0, 639), base)
 }
 
 fn then_hotel(first: Stop) -> Job {

@@ -1,9 +1,10 @@
 // Jobs among three landings. The Rio can't be used between 08:00 and 10:00.
 
 import canals {
-  Boat, Canal, CanalId, Job, JunctionId, Network, Offer, Plan, Planner, Reading, Refusal, Scale,
-  Stop, TideTable, Window,
+  Canal, CanalId, Job, JunctionId, Network, Offer, Plan, Planner, Reading, Refusal, Scale, Stop,
+  TideTable, Window,
 }
+import ./samples { taxi }
 
 const base = JunctionId(0)
 const hotel = JunctionId(1)
@@ -29,7 +30,7 @@ fn with_lagoon() -> Planner {
   _ = network.add_canal(wide)
   _ = network.add_canal(Canal { ..wide, from: hotel, to: museum, bridge: 1800 })
   _ = network.add_canal(Canal { ..wide, from: hotel, to: museum, seconds: 3000 })
-  Planner.new(network, Boat { draft: 800, height: 1400, beam: 2300 }, Scale.new(0, 639), base)
+  Planner.new(network, taxi, Scale.new(0, 639), base)
 }
 
 fn without_lagoon() -> Planner {

@@ -6,7 +6,8 @@ import canals {
 }
 import random
 
-pub const taxi = Boat { draft: 80, height: 140, beam: 230 }
+// It has a tenth of the size of a taxi, to suit the narrow scale below.
+pub const toy_boat = Boat { draft: 80, height: 140, beam: 230 }
 
 // Level k is the heights from 10k to 10k + 9.
 pub const scale = Scale.new(0, 639)
@@ -59,7 +60,7 @@ pub fn tangle_of(seed: u64, junction_count: Int, resize: fn(Canal) -> Canal) -> 
 pub data Model {
   canals: List<Canal>,
   junction_count: Size,
-  boat: Boat = taxi,
+  boat: Boat = toy_boat,
   gauge: Gauge = Gauge { lowest: 0, step: 10 },
   origin: JunctionId = JunctionId(0),
   closed: Set<CanalId> = Set(),
@@ -122,7 +123,7 @@ pub fn Model.expect_same_reach(self, planner: Planner) {
   expect List.filled_by(@junction_count, index => planner.levels_at(JunctionId(index))) == expected
 }
 
-// A canal that the taxi can use with the water from `low` to `high`.
+// A canal that the toy boat can use with the water from `low` to `high`.
 pub fn canal(from: JunctionId, to: JunctionId, low: i32, high: i32) -> Canal {
   Canal { from, to, seconds: 60, width: 400, depth: 81 - low, bridge: high + 141 }
 }
@@ -238,5 +239,5 @@ pub fn side_by_side(ways: [(u32, i32, i32)]) -> Planner {
     _ = network.add_canal(Canal { ..canal(rialto, frari, low, high), seconds })
   }
 
-  Planner.new(network, taxi, scale, rialto)
+  Planner.new(network, toy_boat, scale, rialto)
 }

@@ -1,7 +1,7 @@
 import canals { Canal, CanalId, Leg, Network, Planner, Reading, TideTable }
 import ./model {
-  Change, Model, canal, frari, rialto, rough_tide, scale, second, side_by_side, tangle, taxi,
-  tide_table,
+  Change, Model, canal, frari, rialto, rough_tide, scale, second, side_by_side, tangle, tide_table,
+  toy_boat,
 }
 
 test "a rising tide sends the boat the long way, and a closed canal the longer way" {
@@ -58,7 +58,7 @@ test "a trip can't be squeezed in at the end of time" {
 test "a route is safe, and as quick as the best of all routes" (seed: u64, changes: [Change]) {
   network = tangle(seed, 6)
   tides = rough_tide(seed)
-  var model = Model.new(network), planner = Planner.new(network, taxi, scale, rialto)
+  var model = Model.new(network), planner = Planner.new(network, toy_boat, scale, rialto)
   for change in changes { model.apply(edit planner, change) }
 
   for at in 0..=tides.end().seconds() by 17 {
@@ -76,7 +76,7 @@ test "a route is safe, and as quick as the best of all routes" (seed: u64, chang
 
 test "a route, or the lack of one, stands when the forecast is filled in" (seed: u64) {
   network = tangle(seed, 6)
-  (planner, whole) = (Planner.new(network, taxi, scale, rialto), rough_tide(seed))
+  (planner, whole) = (Planner.new(network, toy_boat, scale, rialto), rough_tide(seed))
   for known in 1..=whole.readings.size {
     // The table is cut short at a reading, or leaves the scale from there on.
     surge = whole.readings[known..].map(reading => Reading { ..reading, height: 640 })
@@ -99,7 +99,7 @@ test "a route gets out of a ring of canals that take no time" {
     _ = network.add_canal(Canal { ..canal(ring[from], ring[to], 0, 639), seconds: 0 })
   }
 
-  (planner, tides) = (Planner.new(network, taxi, scale, rialto), tide_table([(0, 100)]))
+  (planner, tides) = (Planner.new(network, toy_boat, scale, rialto), tide_table([(0, 100)]))
   destination = ring[each(1..6)]
   route = planner.route(destination, tides, second(0)) else panic("they're all joined")
   Model.new(network).expect_safe(route, destination, tides)
@@ -124,7 +124,7 @@ test "a route doesn't go round a ring of canals that take no time" {
   }
 
   still = tide_table([(0, 100), (1000, 100)])
-  route = Planner.new(network, taxi, scale, quay).route(steps, still, second(0))
+  route = Planner.new(network, toy_boat, scale, quay).route(steps, still, second(0))
     else panic("they're all joined")
   expect route.legs.map(leg => leg.to) == [basin, steps]
 }

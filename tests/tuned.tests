@@ -6,8 +6,9 @@ import canals {
 }
 import random
 import ../made_up
-import ./model { canal, scale, second, tangle, taxi }
+import ./model { canal, scale, second, tangle, toy_boat }
 import ./plain { PlainPlanner }
+import ./samples { lagoon_scale }
 
 type Outcome<T: Owned> = answered(T) | failed(PlanError)
 
@@ -79,7 +80,7 @@ fn city_planner(seed: u64, side: Size, size: Int) -> Planner {
     beam: u32(1900 + 80 * size),
   }
 
-  Planner.new(made_up.city(seed, side, side), boat, Scale.new(-800, 1600), JunctionId(0))
+  Planner.new(made_up.city(seed, side, side), boat, lagoon_scale, JunctionId(0))
 }
 
 // A tangle with its times multiplied by `pace`, some of its canals left out, and fewer landings.
@@ -125,7 +126,7 @@ test "bookings in any city get the plain answers" (seed: u64) {
 test "odd networks and tides get the plain answers, in trips of seconds or years" (seed: u64) {
   var rng = random.new(seed)
   pace = [1, 1, 60, 600, 1700, 100_000_000][rng.below(6)]
-  planner = Planner.new(odd_network(edit rng, pace), taxi, scale, JunctionId(0))
+  planner = Planner.new(odd_network(edit rng, pace), toy_boat, scale, JunctionId(0))
   compare_bookings(planner, odd_tide(edit rng, min(pace, 50_000_000)), 4, edit rng)
 }
 
@@ -141,7 +142,8 @@ test "a tide with long stands has the same windows as a job with one stop" (seed
     height: heights[i],
   }))
 
-  planner = Planner.new(odd_network(edit rng, [1, 60][rng.below(2)]), taxi, scale, JunctionId(0))
+  planner =
+    Planner.new(odd_network(edit rng, [1, 60][rng.below(2)]), toy_boat, scale, JunctionId(0))
   junction = JunctionId(rng.below(planner.network.junction_count))
   expect planner.departure_windows(junction, tides)
     == planner.job_windows(Job { ready: tides.start(), stops: [Stop { junction }] }, tides)
@@ -150,7 +152,8 @@ test "a tide with long stands has the same windows as a job with one stop" (seed
 test "a job in an odd network has the plain windows, and a plan in one of them" (seed: u64) {
   var rng = random.new(seed)
   pace = [0, 1, 600, 1700, 100_000_000][rng.below(5)]
-  var planner = Planner.new(odd_network(edit rng, pace), taxi, Scale.new(-30, 669), JunctionId(0))
+  var planner =
+    Planner.new(odd_network(edit rng, pace), toy_boat, Scale.new(-30, 669), JunctionId(0))
   for _ in 0..6 { change_at_random(edit planner, edit rng) }
   tides = odd_tide(edit rng, pace.clamp(1, 50_000_000))
   junction = JunctionId(rng.below(planner.network.junction_count))
@@ -170,7 +173,7 @@ test "after each of many changes, the words are those of a fresh spread" (seed: 
   var planner = if rng.chance(0.5) {
     city_planner(seed, rng.between(2, 9), rng.below(12))
   } else {
-    Planner.new(odd_network(edit rng, 1), taxi, scale, JunctionId(0))
+    Planner.new(odd_network(edit rng, 1), toy_boat, scale, JunctionId(0))
   }
 
   var plain = PlainPlanner.new(planner)
@@ -189,5 +192,10 @@ test "a junction can have any number of canals" {
     _ = network.add_canal(canal(basin, quay, i32(rng.below(300)), i32(rng.between(300, 639))))
   }
 
-  compare_bookings(Planner.new(network, taxi, scale, basin), odd_tide(edit rng, 5), 12, edit rng)
+  compare_bookings(
+    Planner.new(network, toy_boat, scale, basin),
+    odd_tide(edit rng, 5),
+    12,
+    edit rng,
+  )
 }

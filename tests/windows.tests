@@ -1,6 +1,7 @@
 import canals { CanalId, Planner, Window }
 import ./model {
-  Change, Model, frari, rialto, rough_tide, scale, second, side_by_side, tangle, taxi, tide_table,
+  Change, Model, frari, rialto, rough_tide, scale, second, side_by_side, tangle, tide_table,
+  toy_boat,
 }
 
 fn window(first: Int, last: Int) -> Window { Window { first: second(first), last: second(last) } }
@@ -47,7 +48,7 @@ test "a table that leaves the scale is refused" {
 test "the windows are exactly the times that have a safe route" (seed: u64, changes: [Change]) {
   network = tangle(seed, 5)
   tides = rough_tide(seed)
-  var model = Model.new(network), planner = Planner.new(network, taxi, scale, rialto)
+  var model = Model.new(network), planner = Planner.new(network, toy_boat, scale, rialto)
   for change in changes { model.apply(edit planner, change) }
 
   destination = network.landings[Int(seed % 5)].junction

@@ -1,6 +1,6 @@
 // Compares the package with the model for any boat and scale, and for readings at any microsecond.
 
-import canals { Band, Boat, Canal, JunctionId, Planner, Reading, Scale, TideTable }
+import canals { Boat, Canal, JunctionId, Planner, Reading, Scale, TideTable }
 import random
 import ./model { Change, Gauge, Model, rialto, second, tangle_of }
 
