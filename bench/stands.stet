@@ -1,29 +1,21 @@
 // Times departure windows for water that stands still for days, with a reading every second. It
 // exits with 1 if any is too slow, and panics on a wrong answer.
 
-import canals { Canal, JunctionId, Network, Planner, Reading, TideTable, Window }
+import canals { Canal, Planner, Reading, TideTable, Window }
 import random
-import ../tests/samples { lagoon_scale, taxi }
-
-const base = JunctionId(0)
-const hotel = JunctionId(1)
+import ../tests/samples { at, at_base, hotel, lagoon_scale, table_of, taxi, to_hotel }
 
 fn canal(seconds: Int, depth: Int, bridge: i32?) -> Canal {
-  Canal { from: base, to: hotel, seconds: u32(seconds), width: 4000, depth: i32(depth), bridge }
+  Canal { ..to_hotel, seconds: u32(seconds), depth: i32(depth), bridge }
 }
 
-fn side_by_side(ways: [Canal]) -> Planner {
-  var network = Network.new()
-  for name in ["Base", "Hotel"] { _ = network.add_landing(name) }
-  for way in ways { _ = network.add_canal(way) }
-  Planner.new(network, taxi, lagoon_scale, base)
-}
+fn side_by_side(ways: [Canal]) -> Planner { at_base(ways, lagoon_scale) }
 
 fn is_long_stand_quick() -> Bool {
   planner = side_by_side([canal(600, 3000, 1500), canal(900, 800, 2100), canal(700, 200, none)])
-  published: List<(Int, i32)> = [(0, -700), (6, 300), (6 + 11 * 24, 300), (12 + 11 * 24, 1500)]
-  readings = published.map(((hour, height)) => Reading { time: Moment.epoch() + 1h * hour, height })
-  tides = TideTable.new(readings).filled_in(1s)
+  published =
+    table_of([(at(0), -700), (at(6), 300), (at(6 + 11 * 24), 300), (at(12 + 11 * 24), 1500)])
+  tides = published.filled_in(1s)
 
   (windows, took) = time_windows(planner, tides)
   if windows != [Window { first: tides.start(), last: tides.end() - 700s }] {

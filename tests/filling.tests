@@ -1,44 +1,16 @@
 // Filling in published tide tables. All times are on one day.
 
-import canals {
-  Canal, FillError, Job, JunctionId, Network, Planner, Reading, Scale, Stop, TideTable, Window,
-}
-import ./samples { taxi }
-
-const base = JunctionId(0)
-const hotel = JunctionId(1)
-
-fn at(hour: Int, minute: Int = 0) -> Moment { Moment.epoch() + 1h * hour + 1m * minute }
-
-fn table_of(readings: [(Moment, i32)]) -> TideTable {
-  TideTable.new(readings.map(((time, height)) => Reading { time, height }))
-}
+import canals { Canal, FillError, Job, Planner, Stop, TideTable, Window }
+import ./samples { at, at_base, base, from_six, hotel, table_of, to_hotel }
 
 fn filled(tides: TideTable, step: Duration) -> List<(Moment, i32)> {
   tides.filled_in(step).readings.map(reading => (reading.time, reading.height))
 }
 
-fn from_six(step: Duration, heights: [i32]) -> List<(Moment, i32)> {
-  List.filled_by(heights.size, i => (at(6) + step * i, heights[i]))
-}
-
 const whole_tide = table_of([(at(6), 0), (at(12), 600), (at(18), 0)])
 
 // The taxi needs 1,400 mm between the water and the bridge.
-fn under_a_bridge(bridge: i32 = 1800) -> Planner {
-  var network = Network.new()
-  for name in ["Base", "Hotel"] { _ = network.add_landing(name) }
-  _ = network.add_canal(Canal {
-    from: base,
-    to: hotel,
-    seconds: 600,
-    width: 4000,
-    depth: 3000,
-    bridge,
-  })
-
-  Planner.new(network, taxi, Scale.new(0, 639), base)
-}
+fn under_a_bridge(bridge: i32 = 1800) -> Planner { at_base([Canal { ..to_hotel, bridge }]) }
 
 test "a whole tide is filled in" {
   expect filled(whole_tide, 1h)

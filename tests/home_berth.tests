@@ -1,35 +1,17 @@
 // Jobs that start in a berth which is too shallow between 07:00 and 11:00.
 
-import canals {
-  Canal, Job, JunctionId, Network, Offer, Planner, Reading, Refusal, Scale, Stop, TideTable,
-}
-import ./samples { taxi }
-
-const base = JunctionId(0)
-const hotel = JunctionId(1)
+import canals { Job, Offer, Refusal, Stop }
+import ./samples { at, at_base, base, hotel, table_of, to_hotel }
 
 const home = Stop { junction: base, berth_depth: 601 }
 
-fn at(hour: Int, minute: Int = 0) -> Moment { Moment.epoch() + 1h * hour + 1m * minute }
-
-fn morning_ebb() -> TideTable {
-  readings: List<(Int, i32)> = [(6, 400), (7, 400), (9, 0), (11, 400), (14, 400)]
-  TideTable.new(readings.map(((hour, height)) => Reading { time: at(hour), height }))
-}
-
-fn at_base() -> Planner {
-  var network = Network.new()
-  for name in ["Base", "Hotel"] { _ = network.add_landing(name) }
-  canal = Canal { from: base, to: hotel, seconds: 600, width: 4000, depth: 3000, bridge: none }
-  _ = network.add_canal(canal)
-  Planner.new(network, taxi, Scale.new(0, 639), base)
-}
+const morning_ebb = table_of([(at(6), 400), (at(7), 400), (at(9), 0), (at(11), 400), (at(14), 400)])
 
 fn then_hotel(first: Stop) -> Job {
   Job { ready: at(6), stops: [first, Stop { junction: hotel }] }
 }
 
-fn offer(job: Job) -> Offer { at_base().plan_job(job, morning_ebb()) }
+fn offer(job: Job) -> Offer { at_base([to_hotel]).plan_job(job, morning_ebb) }
 
 fn trips(job: Job) -> List<(Moment, Moment)> {
   :plan(plan) = offer(job) else panic("the job was refused")
@@ -37,7 +19,7 @@ fn trips(job: Job) -> List<(Moment, Moment)> {
 }
 
 fn windows(job: Job) -> List<(Moment, Moment)> {
-  at_base().job_windows(job, morning_ebb()).map(window => (window.first, window.last))
+  at_base([to_hotel]).job_windows(job, morning_ebb).map(window => (window.first, window.last))
 }
 
 test "a stay that would leave the boat aground in its own berth is refused" {

@@ -1,36 +1,21 @@
 // Jobs among three landings. The Rio can't be used between 08:00 and 10:00.
 
-import canals {
-  Canal, CanalId, Job, JunctionId, Network, Offer, Plan, Planner, Reading, Refusal, Scale, Stop,
-  TideTable, Window,
-}
-import ./samples { taxi }
-
-const base = JunctionId(0)
-const hotel = JunctionId(1)
-const museum = JunctionId(2)
+import canals { Canal, CanalId, Job, Offer, Plan, Planner, Refusal, Stop, TideTable, Window }
+import ./samples { at, at_base, base, from_six, hotel, museum, table_of, to_hotel }
 
 const grand = CanalId(0)
 const rio = CanalId(1)
 const lagoon = CanalId(2)
 
-fn at(hour: Int, minute: Int) -> Moment { Moment.epoch() + 1h * hour + 1m * minute }
-
 fn tide_up_to(high_water: i32) -> TideTable {
-  heights: List<i32> = [100, 205, 390, high_water, 390, 205, 100, 205, 300]
-  TideTable.new(List.filled_by(9, i => Reading { time: at(6 + i, 0), height: heights[i] }))
+  table_of(from_six(1h, [100, 205, 390, high_water, 390, 205, 100, 205, 300]))
 }
 
 const tides = tide_up_to(500)
 
 fn with_lagoon() -> Planner {
-  var network = Network.new()
-  for name in ["Base", "Hotel", "Museum"] { _ = network.add_landing(name) }
-  wide = Canal { from: base, to: hotel, seconds: 600, width: 4000, depth: 3000, bridge: none }
-  _ = network.add_canal(wide)
-  _ = network.add_canal(Canal { ..wide, from: hotel, to: museum, bridge: 1800 })
-  _ = network.add_canal(Canal { ..wide, from: hotel, to: museum, seconds: 3000 })
-  Planner.new(network, taxi, Scale.new(0, 639), base)
+  to_museum = Canal { ..to_hotel, from: hotel, to: museum }
+  at_base([to_hotel, Canal { ..to_museum, bridge: 1800 }, Canal { ..to_museum, seconds: 3000 }])
 }
 
 fn without_lagoon() -> Planner {

@@ -1,10 +1,9 @@
 // A slow, plain version of the package, and small networks to compare the two on. It works in
 // millimeters, one level at a time, and uses no masks and none of the package's rules.
 
-import canals {
-  Boat, Canal, CanalId, JunctionId, Network, Planner, Reading, Route, Scale, TideTable,
-}
+import canals { Boat, Canal, CanalId, JunctionId, Network, Planner, Route, Scale, TideTable }
 import random
+import ./samples { table_of }
 
 // It has a tenth of the size of a taxi, to suit the narrow scale below.
 pub const toy_boat = Boat { draft: 80, height: 140, beam: 230 }
@@ -132,7 +131,7 @@ pub fn second(count: Int) -> Moment { Moment.epoch() + 1s * count }
 
 // Each pair is a second and a height.
 pub fn tide_table(readings: [(Int, i32)]) -> TideTable {
-  TideTable.new(readings.map(((at, height)) => Reading { time: second(at), height }))
+  table_of(readings.map(((count, height)) => (second(count), height)))
 }
 
 // A tide that wanders over the whole scale, so fast that most trips meet several levels.
