@@ -1,4 +1,5 @@
-// Compares plans, refusals and windows with the model's, for random jobs in random worlds.
+// Compares the plans, refusals and windows of random jobs with the model's. In networks that are
+// too large for it, a job of one stop is compared with a single trip.
 
 import canals {
   Canal, CanalId, Job, JunctionId, Plan, Planner, Reading, Refusal, Scale, Stop, TideTable,
@@ -6,7 +7,9 @@ import canals {
 import random
 import ../made_up
 import ./job_model { Itinerary, JobModel }
-import ./model { Change, Gauge, Model, rialto, tangle_of, toy_boat }
+import ./model { Change, Gauge, Model, checked_arrival, rialto, scale, second, tangle_of, toy_boat }
+import ./odd { change_at_random, odd_network, odd_tide }
+import ./plain { PlainPlanner }
 import ./samples { taxi }
 
 const junction_count = 4
@@ -152,4 +155,42 @@ test "a job with one stop and no limits has the trip's own windows, in a city" (
   junction = JunctionId(Int(seed % 144))
   expect planner.job_windows(Job { ready: tides.start(), stops: [Stop { junction }] }, tides)
     == planner.departure_windows(junction, tides)
+}
+
+// Jobs go through every reading, where `departure_windows` skips through a long stand.
+test "a tide with long stands has the same windows as a job with one stop" (seed: u64) {
+  var rng = random.new(seed), heights = List<i32>()
+  for _ in 0..8 {
+    heights.grow_by(rng.between(1, 1 << rng.below(13)), i32(rng.below(640)))
+  }
+
+  tides = TideTable.new(List.filled_by(heights.size, i => Reading {
+    time: second(i),
+    height: heights[i],
+  }))
+
+  planner =
+    Planner.new(odd_network(edit rng, [1, 60][rng.below(2)]), toy_boat, scale, JunctionId(0))
+  junction = JunctionId(rng.below(planner.network.junction_count))
+  expect planner.departure_windows(junction, tides)
+    == planner.job_windows(Job { ready: tides.start(), stops: [Stop { junction }] }, tides)
+}
+
+test "a job in an odd network has the plain windows, and a plan in one of them" (seed: u64) {
+  var rng = random.new(seed)
+  pace = [0, 1, 600, 1700, 100_000_000][rng.below(5)]
+  var planner =
+    Planner.new(odd_network(edit rng, pace), toy_boat, Scale.new(-30, 669), JunctionId(0))
+  for _ in 0..6 { change_at_random(edit planner, edit rng) }
+  tides = odd_tide(edit rng, pace.clamp(1, 50_000_000))
+  junction = JunctionId(rng.below(planner.network.junction_count))
+  job = Job { ready: tides.start(), stops: [Stop { junction }] }
+
+  windows = planner.job_windows(job, tides)
+  expect windows == PlainPlanner.new(planner).windows(junction, tides)
+  if planner.plan_job(job, tides) is :plan(plan) {
+    expect checked_arrival(planner, junction, tides, plan.visits[0].trip.departure) == plan.finish()
+  } else {
+    expect windows.is_empty()
+  }
 }

@@ -240,3 +240,23 @@ pub fn side_by_side(ways: [(u32, i32, i32)]) -> Planner {
 
   Planner.new(network, toy_boat, scale, rialto)
 }
+
+// Returns when the planner's route arrives, and checks that its legs join up.
+pub fn checked_arrival(
+  planner: Planner,
+  to: JunctionId,
+  tides: TideTable,
+  departure: Moment,
+) -> Moment? {
+  route = try planner.route(to, tides, departure)
+  var here = planner.origin
+  for leg in route.legs {
+    used = planner.network.canal(leg.canal)
+    expect (used.from, used.to) == (here, leg.to)
+      or ((used.to, used.from) == (here, leg.to) and not used.is_one_way)
+    here = leg.to
+  }
+
+  expect here == to
+  route.arrival
+}

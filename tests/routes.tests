@@ -74,7 +74,7 @@ test "a route is safe, and as quick as the best of all routes" (seed: u64, chang
   }
 }
 
-test "a route, or the lack of one, stands when the forecast is filled in" (seed: u64) {
+test "a route, or the lack of one, is the same once the rest of the forecast is known" (seed: u64) {
   network = tangle(seed, 6)
   (planner, whole) = (Planner.new(network, toy_boat, scale, rialto), rough_tide(seed))
   for known in 1..=whole.readings.size {

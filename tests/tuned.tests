@@ -1,12 +1,10 @@
 // Compares the tuned planner's answers and failures with the plain one's.
 
-import canals {
-  Boat, Canal, CanalId, Job, JunctionId, Network, PlanError, Planner, Reading, Scale, Stop,
-  TideTable,
-}
+import canals { Boat, JunctionId, Network, PlanError, Planner, TideTable }
 import random
 import ../made_up
-import ./model { canal, scale, second, tangle, toy_boat }
+import ./model { canal, checked_arrival, scale, second, toy_boat }
+import ./odd { change_at_random, odd_network, odd_tide }
 import ./plain { PlainPlanner }
 import ./samples { lagoon_scale }
 
@@ -28,39 +26,15 @@ fn arrival_times(planner: Planner, tides: TideTable, departure: Moment) -> Map<I
   times
 }
 
-// Also checks that the route's legs join up.
-fn arrival(planner: Planner, to: JunctionId, tides: TideTable, departure: Moment) -> Moment? {
-  route = try planner.route(to, tides, departure)
-  var here = planner.origin
-  for leg in route.legs {
-    used = planner.network.canal(leg.canal)
-    expect (used.from, used.to) == (here, leg.to)
-      or ((used.to, used.from) == (here, leg.to) and not used.is_one_way)
-    here = leg.to
-  }
-
-  expect here == to
-  route.arrival
-}
-
 fn expect_same_answers(planner: Planner, to: JunctionId, tides: TideTable, departure: Moment) {
   plain = PlainPlanner.new(planner)
   expect_same_reach(planner, plain)
   expect outcome(() => arrival_times(planner, tides, departure))
     == outcome(() => plain.arrivals(tides, departure))
-  expect outcome(() => arrival(planner, to, tides, departure))
+  expect outcome(() => checked_arrival(planner, to, tides, departure))
     == outcome(() => plain.arrival(to, tides, departure))
   expect outcome(() => planner.departure_windows(to, tides))
     == outcome(() => plain.windows(to, tides))
-}
-
-fn change_at_random(edit planner: Planner, edit rng: random.Rng) {
-  id = CanalId(rng.below(planner.network.canals.size))
-  match rng.below(4) {
-    0 => planner.close(id)
-    1 => planner.move_to(JunctionId(rng.below(planner.network.junction_count)))
-    else => planner.reopen(id)
-  }
 }
 
 fn compare_bookings(take planner: Planner, tides: TideTable, count: Int, edit rng: random.Rng) {
@@ -83,34 +57,6 @@ fn city_planner(seed: u64, side: Size, size: Int) -> Planner {
   Planner.new(made_up.city(seed, side, side), boat, lagoon_scale, JunctionId(0))
 }
 
-// A tangle with its times multiplied by `pace`, some of its canals left out, and fewer landings.
-fn odd_network(edit rng: random.Rng, pace: Int) -> Network {
-  whole = tangle(u64(rng.below(1 << 60)), rng.between(1, 30))
-  var network = Network.new()
-  for index in 0..whole.junction_count {
-    _ = if rng.chance(0.6) { network.add_landing("{index}") } else { network.add_junction() }
-  }
-
-  for index, rio in whole.canals {
-    if index > 0 and rng.chance(0.1) { continue }
-    _ = network.add_canal(Canal { ..rio, seconds: u32(rio.seconds * pace) })
-  }
-
-  network
-}
-
-// Its readings are unevenly spaced and not always on a whole second, and a few leave the scale.
-fn odd_tide(edit rng: random.Rng, pace: Int) -> TideTable {
-  (swing, surge) = (1 << rng.between(2, 8), if rng.chance(0.2) { 30 } else { 0 })
-  (longest_gap, jitter) = (rng.between(1, 30), rng.below(2))
-  var time = second(0), height = rng.below(640)
-  TideTable.new(List.filled_by(rng.between(1, 200), _ => {
-    time += 1s * pace * rng.between(1, longest_gap) + 1us * jitter * (rng.below(3) - 1)
-    height = (height + rng.between(-swing, swing)).clamp(-surge, 639 + surge)
-    Reading { time, height: i32(height) }
-  }))
-}
-
 test "bookings in Venice get the plain answers" {
   set_time_limit(120s)
   var rng = random.new(1)
@@ -128,44 +74,6 @@ test "odd networks and tides get the plain answers, in trips of seconds or years
   pace = [1, 1, 60, 600, 1700, 100_000_000][rng.below(6)]
   planner = Planner.new(odd_network(edit rng, pace), toy_boat, scale, JunctionId(0))
   compare_bookings(planner, odd_tide(edit rng, min(pace, 50_000_000)), 4, edit rng)
-}
-
-// Jobs go through every reading, where `departure_windows` skips through a long stand.
-test "a tide with long stands has the same windows as a job with one stop" (seed: u64) {
-  var rng = random.new(seed), heights = List<i32>()
-  for _ in 0..8 {
-    heights.grow_by(rng.between(1, 1 << rng.below(13)), i32(rng.below(640)))
-  }
-
-  tides = TideTable.new(List.filled_by(heights.size, i => Reading {
-    time: second(i),
-    height: heights[i],
-  }))
-
-  planner =
-    Planner.new(odd_network(edit rng, [1, 60][rng.below(2)]), toy_boat, scale, JunctionId(0))
-  junction = JunctionId(rng.below(planner.network.junction_count))
-  expect planner.departure_windows(junction, tides)
-    == planner.job_windows(Job { ready: tides.start(), stops: [Stop { junction }] }, tides)
-}
-
-test "a job in an odd network has the plain windows, and a plan in one of them" (seed: u64) {
-  var rng = random.new(seed)
-  pace = [0, 1, 600, 1700, 100_000_000][rng.below(5)]
-  var planner =
-    Planner.new(odd_network(edit rng, pace), toy_boat, Scale.new(-30, 669), JunctionId(0))
-  for _ in 0..6 { change_at_random(edit planner, edit rng) }
-  tides = odd_tide(edit rng, pace.clamp(1, 50_000_000))
-  junction = JunctionId(rng.below(planner.network.junction_count))
-  job = Job { ready: tides.start(), stops: [Stop { junction }] }
-
-  windows = planner.job_windows(job, tides)
-  expect windows == PlainPlanner.new(planner).windows(junction, tides)
-  if planner.plan_job(job, tides) is :plan(plan) {
-    expect arrival(planner, junction, tides, plan.visits[0].trip.departure) == plan.finish()
-  } else {
-    expect windows.is_empty()
-  }
 }
 
 test "after each of many changes, the words are those of a fresh spread" (seed: u64) {
