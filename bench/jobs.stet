@@ -1,5 +1,6 @@
 // Times jobs in a made-up city, with a week of ten-minute readings. A canal closes before each one.
-// Its arguments are the city's side, the number of jobs, and the stops in each.
+// Its arguments are the city's side, the number of jobs, and the stops in each. With none, it exits
+// with 1 if six stops in a city of Venice's size don't feel instant.
 
 import canals { CanalId, Job, JunctionId, Network, Planner, Stop }
 import random
@@ -56,8 +57,6 @@ fn time_jobs(side: Size, job_count: Size, stop_count: Size) -> Bool {
   report("plan_job", plan_times) & report("job_windows", window_times)
 }
 
-// With no arguments, it times jobs of six stops in a city of Venice's size, and exits with 1 if
-// they don't feel instant.
 fn main() -> u8 {
   if Env.args().filter_map(arg => arg.to_int()) is [side, job_count, stop_count] {
     _ = time_jobs(side, job_count, stop_count)
