@@ -1,9 +1,9 @@
-import canals { Band, Boat, Canal, CanalId, JunctionId, Network, Planner }
+import canals { Band, Boat, Canal, CanalId, JunctionId, Network, Planner, Scale }
 import random
 import ../made_up
 import ./model { Change, Model, canal, rough_tide, scale, tangle, tide_table, toy_boat }
 import ./plain { PlainPlanner }
-import ./samples { lagoon_scale, taxi }
+import ./samples { at, at_base, base, hotel, lagoon_scale, morning_ebb, taxi, to_hotel }
 
 test "closing a canal leaves the levels that have another way" {
   var network = Network.new()
@@ -35,6 +35,51 @@ test "a ring of canals that's cut off doesn't keep itself reachable" {
   planner.close(way_in)
   expect ring.all(junction => planner.levels_at(junction) == 0)
   expect planner.reachable_landings(300).map(landing => landing.name) == ["Rialto"]
+}
+
+test "a canal that comes back to its own junction changes nothing, open or closed" {
+  var planner = at_base([to_hotel, Canal { ..to_hotel, to: base, seconds: 0 }])
+  circle = CanalId(1)
+  expect planner.canal_levels(circle) == u64.max_value()
+  expect_direct_route(planner)
+
+  planner.close(circle)
+  expect planner.canal_levels(circle) == 0
+  expect_direct_route(planner)
+
+  planner.reopen(circle)
+  expect planner.canal_levels(circle) == u64.max_value()
+  expect_direct_route(planner)
+}
+
+fn expect_direct_route(planner: Planner) {
+  expect planner.levels_at(hotel) == u64.max_value()
+  route = planner.route(hotel, morning_ebb, at(6))
+  expect route?.legs.size == 1 and route?.arrival == at(6, 10)
+}
+
+test "a closure in a one-way ring cuts off the landings between it and the boat" {
+  var network = Network.new()
+  ring = List.filled_by(1000, index => network.add_landing("{index}"))
+  for index, from in ring {
+    to = ring[(index + 1) % ring.size]
+    _ = network.add_canal(Canal { ..to_hotel, from, to, seconds: 10, is_one_way: true })
+  }
+
+  var planner = Planner.new(network, taxi, Scale.new(0, 639), ring[0])
+  expect planner.reachable_landings(400) == network.landings
+
+  planner.close(CanalId(599))
+  expect planner.reachable_landings(400) == network.landings[..600]
+
+  planner.move_to(ring[700])
+  expect planner.reachable_landings(400) == network.landings[..600] + network.landings[700..]
+  expect planner.route(ring[600], morning_ebb, at(6)) is none
+
+  planner.reopen(CanalId(599))
+  expect planner.reachable_landings(400) == network.landings
+  route = planner.route(ring[600], morning_ebb, at(6))
+  expect route?.legs.size == 900 and route?.arrival == at(8, 30)
 }
 
 test "after any changes, it agrees with plain searches" (seed: u64, size: u8, changes: [Change]) {

@@ -41,6 +41,12 @@ test "a stand and two rises are all treated alike" {
     == from_six(30m, [250, 250, 250, 270, 310, 350, 370, 410, 490, 570, 610])
 }
 
+test "a table that starts in mid-tide is filled in as if the tide turned there" {
+  mid_tide = table_of([(at(9), 300), (at(12), 600), (at(18), 0)])
+  expect filled(mid_tide, 10m).has((at(10, 40), 475))
+  expect filled(whole_tide, 10m).has((at(10, 40), 517))
+}
+
 test "a shorter step gives wider windows" {
   planner = under_a_bridge()
   expect planner.departure_windows(hotel, whole_tide).is_empty()

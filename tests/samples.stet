@@ -42,3 +42,7 @@ pub fn table_of(readings: [(Moment, i32)]) -> TideTable {
 pub fn from_six(step: Duration, heights: [i32]) -> List<(Moment, i32)> {
   List.filled_by(heights.size, i => (at(6) + step * i, heights[i]))
 }
+
+// A berth that's 601 mm deep is too shallow for the taxi between 07:00 and 11:00.
+pub const morning_ebb =
+  table_of([(at(6), 400), (at(7), 400), (at(9), 0), (at(11), 400), (at(14), 400)])
