@@ -81,321 +81,6 @@ proof fn opening_is_sound(
   }
 }
 
-// Whether one side of a split has marked the node.
-spec fn is_marked(words: [Words], is_first: Bool, level: Level, node: Int) -> Bool {
-  in_core(words, level, node)
-    and if is_first { in_fringe(words, level, node) } else { in_pocket(words, level, node) }
-}
-
-spec fn side_passes(
-  words: [Words],
-  nodes: [Node],
-  is_first: Bool,
-  level: Level,
-  node: Int,
-  slots: Int,
-) -> Bool {
-  every slot in 0..slots {
-    if is_marked(words, is_first, level, node) and is_open(nodes, shut, level, node, slot) {
-      is_marked(words, is_first, level, nodes[node].to[slot])
-    }
-  }
-}
-
-// Whether the side has only marked what its end leads to, and has all of that on its trail.
-spec fn is_side(words: [Words], nodes: [Node], is_first: Bool, end: Int, trail: Trail) -> Bool {
-  every node in 0..words.size {
-    every level: Level {
-      if is_marked(words, is_first, level, node) {
-        trail.has(node) and leads(nodes, shut, level, end, node)
-      }
-    }
-  }
-}
-
-// Whether the side has been spread from every node that isn't waiting.
-spec fn is_advancing(
-  words: [Words],
-  nodes: [Node],
-  is_first: Bool,
-  levels: Levels,
-  trail: Trail,
-) -> Bool {
-  every node in 0..nodes.size {
-    every level: Level {
-      if has_level(levels, level) {
-        trail.is_waiting(node) or side_is_spread(words, nodes, is_first, level, node)
-      }
-    }
-  }
-}
-
-spec fn has_run_out(words: [Words], nodes: [Node], is_first: Bool, levels: Levels) -> Bool {
-  every node in 0..nodes.size {
-    every level: Level {
-      if has_level(levels, level) { side_is_spread(words, nodes, is_first, level, node) }
-    }
-  }
-}
-
-// Whether all that has changed is that one side has marked more of the core, at these levels.
-spec fn has_advanced(words: [Words], before: [Words], is_first: Bool, levels: Levels) -> Bool {
-  words.size == before.size and every node in 0..words.size {
-    words[node].core == before[node].core
-      and (if is_first {
-        words[node].pocket == before[node].pocket
-      } else {
-        words[node].fringe == before[node].fringe
-      })
-      and every level: Level {
-        (now, was) = if is_first {
-          (in_fringe(words, level, node), in_fringe(before, level, node))
-        } else {
-          (in_pocket(words, level, node), in_pocket(before, level, node))
-        }
-
-        now == was or (now and in_core(before, level, node) and has_level(levels, level))
-      }
-  }
-}
-
-// Whether no mark has gone, and the other side and the other levels are as they were.
-spec fn keeps_progress(
-  words: [Words],
-  before: [Words],
-  nodes: [Node],
-  is_first: Bool,
-  levels: Levels,
-) -> Bool {
-  (every level: Level {
-    if sides_have_met(before, level) { sides_have_met(words, level) }
-  })
-    and every node in 0..nodes.size {
-      every level: Level {
-        is_marked(words, not is_first, level, node) == is_marked(before, not is_first, level, node)
-          and (if is_marked(before, is_first, level, node) {
-            is_marked(words, is_first, level, node)
-          })
-          and (if side_is_spread(before, nodes, not is_first, level, node) {
-            side_is_spread(words, nodes, not is_first, level, node)
-          })
-          and if side_is_spread(before, nodes, is_first, level, node)
-              and not has_level(levels, level) {
-                side_is_spread(words, nodes, is_first, level, node)
-              }
-      }
-    }
-}
-
-spec fn side_is_spread(
-  words: [Words],
-  nodes: [Node],
-  is_first: Bool,
-  level: Level,
-  node: Int,
-) -> Bool {
-  side_passes(words, nodes, is_first, level, node, slot_count)
-}
-
-spec fn sides_have_met(words: [Words], level: Level) -> Bool {
-  any node in 0..words.size {
-    is_marked(words, true, level, node) and is_marked(words, false, level, node)
-  }
-}
-
-// Whether the words differ from `before` only by marks in the core, at these levels.
-spec fn is_marking(words: [Words], before: [Words], levels: Levels, node: Int) -> Bool {
-  0 <= node < words.size
-    and node < before.size
-    and words[node].core == before[node].core
-    and every level: Level {
-      if not (in_core(before, level, node) and has_level(levels, level)) {
-        in_fringe(words, level, node) == in_fringe(before, level, node)
-          and in_pocket(words, level, node) == in_pocket(before, level, node)
-      }
-    }
-}
-
-spec fn is_lost(marked: [Words], lost_a: Levels, lost_b: Levels, level: Level, node: Int) -> Bool {
-  (has_level(lost_a, level) and is_marked(marked, true, level, node))
-    or (has_level(lost_b, level) and is_marked(marked, false, level, node))
-}
-
-// Whether each level that's been given up is one at which the sides have met.
-spec fn has_narrowed(words: [Words], undecided: Levels, before: Levels) -> Bool {
-  every level: Level {
-    if has_level(undecided, level) {
-      has_level(before, level)
-    } else {
-      not has_level(before, level) or sides_have_met(words, level)
-    }
-  }
-}
-
-// Partway through a round, a node that's still to be spread from is one of those that are left in
-// the round, or else its level is growing.
-spec fn is_spread_or_due(
-  words: [Words],
-  nodes: [Node],
-  is_first: Bool,
-  undecided: Levels,
-  growing: Levels,
-  trail: Trail,
-  left: Int,
-  node: Int,
-) -> Bool {
-  every level: Level {
-    if has_level(undecided, level) {
-      side_is_spread(words, nodes, is_first, level, node)
-        or trail.is_next(node, left)
-        or (has_level(growing, level) and trail.is_waiting(node))
-    }
-  }
-}
-
-// At each of the canal's levels, the sides are still spreading, or one has run out, or they've met.
-spec fn is_accounted_for(
-  words: [Words],
-  a: Int,
-  b: Int,
-  levels: Levels,
-  undecided: Levels,
-  lost_a: Levels,
-  lost_b: Levels,
-  level: Level,
-) -> Bool {
-  is_lost = has_level(lost_a, level) or has_level(lost_b, level)
-  if not has_level(levels, level) { return not is_lost and not has_level(undecided, level) }
-  is_marked(words, true, level, a)
-    and is_marked(words, false, level, b)
-    and if has_level(undecided, level) {
-      not is_lost
-    } else {
-      is_lost or sides_have_met(words, level)
-    }
-}
-
-proof fn ends_lead_to_themselves(nodes: [Node], a: Int, b: Int) {
-  claim every level: Level {
-    leads(nodes, shut, level, a, a) and leads(nodes, shut, level, b, b)
-  } by {
-    // A walk may have no steps.
-    leads_to_itself(nodes, shut, level, a)
-    leads_to_itself(nodes, shut, level, b)
-  }
-}
-
-proof fn marks_are_split(
-  words: [Words],
-  marked: [Words],
-  before: [Words],
-  nodes: [Node],
-  a: Int,
-  b: Int,
-  levels: Levels,
-  lost_a: Levels,
-  lost_b: Levels,
-  from_a: Trail,
-  from_b: Trail,
-) {
-  require is_mirrored(nodes),
-    is_tidy(before, nodes),
-    words.size == nodes.size,
-    marked.size == nodes.size
-  require every at in 0..nodes.size {
-    core_is_spread(before, nodes, at, slot_count)
-      and before[at].core & before[at].pocket == 0
-      and is_marking(marked, before, levels, at)
-      and words[at]
-        == if from_a.has(at) or from_b.has(at) {
-          cleared(marked[at], lost_a, lost_b)
-        } else {
-          marked[at]
-        }
-  }
-
-  require is_side(marked, nodes, true, a, from_a), has_run_out(marked, nodes, true, lost_a)
-  require is_side(marked, nodes, false, b, from_b), has_run_out(marked, nodes, false, lost_b)
-  require every level: Level {
-    is_accounted_for(marked, a, b, levels, 0, lost_a, lost_b, level)
-  }
-
-  claim is_split(words, before, nodes, a, b, levels)
-
-  prove every node in 0..nodes.size {
-    every level: Level {
-      lost = is_lost(marked, lost_a, lost_b, level, node)
-      in_core(words, level, node) == (in_core(before, level, node) and not lost)
-        and in_fringe(words, level, node) == in_fringe(before, level, node)
-        and in_pocket(words, level, node) == in_pocket(before, level, node)
-    }
-  }
-
-  prove every node in 0..nodes.size { words[node].pocket == before[node].pocket } by {
-    same_levels(words[node].pocket, before[node].pocket)
-  }
-
-  prove every node in 0..nodes.size {
-    every slot in 0..slot_count {
-      every level: Level { core_passes(words, nodes, level, node, slot) }
-    }
-  } by {
-    steps_back(nodes, level, node, slot)
-  }
-
-  prove every level: Level { is_split_at(words, before, nodes, a, b, levels, level) } by {
-    prove every node in 0..nodes.size {
-      if is_marked(marked, true, level, node) and is_marked(marked, false, level, node) {
-        leads(nodes, shut, level, a, b)
-      }
-    } by {
-      leads_back(nodes, level, b, node)
-      carries_on(nodes, shut, nodes, shut, level, a, node, b)
-    }
-  }
-}
-
-spec fn has_core_changes(changed: [u32], words: [Words], before: [Words]) -> Bool {
-  words.size == before.size and every node in 0..words.size {
-    words[node].core == before[node].core or is_among(changed, node)
-  }
-}
-
-// Whether only whole groups have left the core, and the canal's ends are joined if neither has
-// left.
-spec fn is_split(
-  words: [Words],
-  before: [Words],
-  nodes: [Node],
-  a: Int,
-  b: Int,
-  levels: Levels,
-) -> Bool {
-  words.size == before.size
-    and is_tidy(words, nodes)
-    and (every node in 0..nodes.size { core_is_spread(words, nodes, node, slot_count) })
-    and (every node in 0..words.size { words[node].pocket == before[node].pocket })
-    and every level: Level { is_split_at(words, before, nodes, a, b, levels, level) }
-}
-
-spec fn is_split_at(
-  words: [Words],
-  before: [Words],
-  nodes: [Node],
-  a: Int,
-  b: Int,
-  levels: Levels,
-  level: Level,
-) -> Bool {
-  (every node in 0..words.size {
-    in_fringe(words, level, node) == in_fringe(before, level, node)
-      and if in_core(words, level, node) { in_core(before, level, node) }
-  })
-    and if has_level(levels, level) and in_core(words, level, a) and in_core(words, level, b) {
-      leads(nodes, shut, level, a, b)
-    }
-}
-
 // A step of the old graph is still there, unless it was along the closed canal.
 proof fn steps_remain(
   nodes: [Node],
