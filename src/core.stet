@@ -76,12 +76,12 @@ fn spread_core(edit words: [Words], nodes: [Node], starts: [u32]) -> Trail {
         at == from or trail.is_waiting(at) or core_is_spread(words, nodes, at, slot_count)
       }
 
-      spec before = words
+      spec last_words = words
       edit there = words[node.to[slot]]
       gained = here & levels_unless(node.gates[slot], shut) & ~there.core
       there.core |= gained
       there.fringe &= ~gained
-      proof step_is_sound(words, before, nodes, from)
+      proof step_is_sound(words, last_words, nodes, from)
       trail.push_if(gained != 0, node.to[slot])
     }
   }

@@ -66,7 +66,7 @@ inline fn Feeds.spread(
           or zone_is_spread(words, nodes, zone, joined, at, slot_count)
       }
 
-      spec (before, earlier, was_joined) = (words, self, joined)
+      spec (last_words, last_feeds, last_joined) = (words, self, joined)
       edit there = words[node.to[slot]]
       passed = here & levels_unless(node.gates[slot], no_exit)
       gained = passed & ~(there.core | there.supply(zone))
@@ -74,8 +74,18 @@ inline fn Feeds.spread(
       if zone is :fringe { there.fringe |= gained } else { there.pocket |= gained }
       @onward[from][slot] |= gained
       @depths = proof_only(@depths.after_feeding(nodes.size, from, node.to[slot], gained))
-      proof tree_grows(self, earlier, words, before, nodes, zone, from, slot, gained)
-      proof joining_is_real(words, before, nodes, zone, joined, was_joined, old joined, from, slot)
+      proof tree_grows(self, last_feeds, words, last_words, nodes, zone, from, slot, gained)
+      proof joining_is_real(
+        words,
+        last_words,
+        nodes,
+        zone,
+        joined,
+        last_joined,
+        old joined,
+        from,
+        slot,
+      )
       trail.push_if(gained != 0, node.to[slot])
     }
   }
@@ -143,13 +153,13 @@ inline fn Feeds.withdraw(
         at == from or trail.is_waiting(at) or @is_live(words, nodes, zone, at, slot_count)
       }
 
-      spec (before, earlier) = (words, self)
+      spec (last_words, last_feeds) = (words, self)
       passed = words[from].supply(zone) & levels_unless(node.gates[slot], no_exit)
       cut = @onward[from][slot] & ~passed
       @onward[from][slot] &= ~cut
       edit there = words[node.to[slot]]
       if zone is :fringe { there.fringe &= ~cut } else { there.pocket &= ~cut }
-      proof tree_is_pruned(self, earlier, words, before, nodes, zone, from, slot, cut)
+      proof tree_is_pruned(self, last_feeds, words, last_words, nodes, zone, from, slot, cut)
       trail.push_if(cut != 0, node.to[slot])
     }
   }

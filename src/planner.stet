@@ -192,14 +192,14 @@ fn Planner.set_closed(edit self, id: CanalId, is_closed: Bool) {
   if was_closed == is_closed or canal.from == canal.to { return }
 
   levels = @boat.passable_levels(canal, @scale)
-  spec before = @graph.nodes
+  spec old_nodes = @graph.nodes
   (a, b) = @graph.set_levels(id, canal, if is_closed { 0 } else { levels })
   proof graph_is_mirrored(@graph)
   if is_closed {
-    @reach.lose_canal(@graph.nodes, a, b, levels, proof_only(before))
-    proof closing_only_loses(@reach, old @reach, @graph.nodes, before, a, b, levels)
+    @reach.lose_canal(@graph.nodes, a, b, levels, proof_only(old_nodes))
+    proof closing_only_loses(@reach, old @reach, @graph.nodes, old_nodes, a, b, levels)
   } else {
-    @reach.gain_canal(@graph.nodes, a, b, proof_only(levels), proof_only(before))
+    @reach.gain_canal(@graph.nodes, a, b, proof_only(levels), proof_only(old_nodes))
   }
 }
 

@@ -36,17 +36,18 @@ inline fn clear_pocket(edit words: [Words], edit onward: [[Levels; slot_count]],
   }
 }
 
-// Catches up with changes to some nodes' gates, or to their levels in the core.
+// Catches up with changes to some nodes' gates, or to their levels in the core. The old words and
+// nodes are those from before the canal opened or closed.
 fn Reach.mend_pocket(
   edit self,
   nodes: [Node],
   changed: [u32],
-  was: ProofOnly<[Words]>,
-  before: ProofOnly<[Node]>,
+  old_words: ProofOnly<[Words]>,
+  old_nodes: ProofOnly<[Node]>,
 ) {
-  proved require has_city(@words, @fringe_feeds, nodes) and @has_pocket(was, before)
-  proved require has_same_pocket(@words, was)
-    and differs_only_at(@words, was, nodes, before, :pocket, @origin, changed)
+  proved require has_city(@words, @fringe_feeds, nodes) and @has_pocket(old_words, old_nodes)
+  proved require has_same_pocket(@words, old_words)
+    and differs_only_at(@words, old_words, nodes, old_nodes, :pocket, @origin, changed)
 
   claim @is_right(nodes, old @origin)
 
@@ -55,14 +56,16 @@ fn Reach.mend_pocket(
   })
 
   if not is_touched {
-    proof pocket_is_untouched(self, was, nodes, before, changed)
+    proof pocket_is_untouched(self, old_words, nodes, old_nodes, changed)
     return
   }
 
   if @pocket.size <= small_pocket { return @find_pocket(nodes, @origin) }
 
   seat_pocket(edit @words, @origin, changed)
-  proof change_is_local(@pocket_feeds, @words, was, nodes, before, :pocket, @joined, changed)
+  proof change_is_local(
+    @pocket_feeds, @words, old_words, nodes, old_nodes, :pocket, @joined, changed,
+  )
   var grown = Trail.new(changed), joined = @joined
   @pocket_feeds.mend(edit @words, nodes, :pocket, changed, edit grown, edit joined)
   proof city_is_unchanged(@words, old @words, @fringe_feeds, nodes)
@@ -70,7 +73,7 @@ fn Reach.mend_pocket(
   // The pocket has only gained nodes from the spread, and perhaps the boat's own.
   prove every node in 0..nodes.size {
     every level: Level {
-      if in_pocket(@words, level, node) { in_pocket(was, level, node) or grown.has(node) }
+      if in_pocket(@words, level, node) { in_pocket(old_words, level, node) or grown.has(node) }
     }
   }
 

@@ -97,20 +97,29 @@ pub fn Reach.gain_canal(
   a: u32,
   b: u32,
   levels: ProofOnly<Levels>,
-  before: ProofOnly<[Node]>,
+  old_nodes: ProofOnly<[Node]>,
 ) {
-  proved require @is_right(before, @origin)
+  proved require @is_right(old_nodes, @origin)
     and is_mirrored(nodes)
-    and lacks_canal(before, nodes, a, b, levels)
+    and lacks_canal(old_nodes, nodes, a, b, levels)
 
   claim @is_right(nodes, old @origin)
 
-  spec was = @words
-  proof opening_is_sound(@words, nodes, before, a, b, levels)
+  spec old_words = @words
+  proof opening_is_sound(@words, nodes, old_nodes, a, b, levels)
   grown = spread_core(edit @words, nodes, [a, b])
-  proof change_is_local(@fringe_feeds, @words, was, nodes, before, :fringe, all_levels, grown.all())
+  proof change_is_local(
+    @fringe_feeds,
+    @words,
+    old_words,
+    nodes,
+    old_nodes,
+    :fringe,
+    all_levels,
+    grown.all(),
+  )
   spread_fringe(edit @words, edit @fringe_feeds, nodes, grown.all())
-  @mend_pocket(nodes, grown.all(), proof_only(was), before)
+  @mend_pocket(nodes, grown.all(), proof_only(old_words), old_nodes)
 }
 
 // Catches up with the closing of a canal between two nodes, which was passable at these levels.
@@ -120,20 +129,22 @@ pub fn Reach.lose_canal(
   a: u32,
   b: u32,
   levels: Levels,
-  before: ProofOnly<[Node]>,
+  old_nodes: ProofOnly<[Node]>,
 ) {
-  proved require @is_right(before, @origin)
+  proved require @is_right(old_nodes, @origin)
     and is_mirrored(nodes)
-    and lacks_canal(nodes, before, a, b, levels)
+    and lacks_canal(nodes, old_nodes, a, b, levels)
 
   claim @is_right(nodes, old @origin)
 
-  spec was = @words
+  spec old_words = @words
   changed = split_core(edit @words, nodes, a, b, levels & @words[a].core & @words[b].core)
-  proof cut_is_sound(was, @words, nodes, before, a, b, levels)
-  proof change_is_local(@fringe_feeds, @words, was, nodes, before, :fringe, all_levels, changed)
+  proof cut_is_sound(old_words, @words, nodes, old_nodes, a, b, levels)
+  proof change_is_local(
+    @fringe_feeds, @words, old_words, nodes, old_nodes, :fringe, all_levels, changed,
+  )
   mend_fringe(edit @words, edit @fringe_feeds, nodes, changed)
-  @mend_pocket(nodes, changed, proof_only(was), before)
+  @mend_pocket(nodes, changed, proof_only(old_words), old_nodes)
 }
 
 fn spread_fringe(edit words: [Words], edit feeds: Feeds, nodes: [Node], starts: [u32]) {

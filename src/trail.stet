@@ -2,6 +2,11 @@
 
 import ./graph { slot_count }
 
+// Most spreads are small, so this much room saves them from growing. With a canal's two ends, it
+// makes 128 places. It can't be less than `slot_count`, since `make_room` only doubles the room
+// once.
+const spare_room = 126
+
 // The nodes from `front` up to `back` are waiting, and the room after them is free.
 pub type Trail { room: List<u32>, front: Size = 0, back: Size }
   claim @front <= @back <= @room.size
@@ -40,7 +45,7 @@ pub fn Trail.new(starts: [u32]) -> Trail {
     if result.has(node) { starts.has(node) }
   }
 
-  var room = List.filled(starts.size + 126, u32(0))
+  var room = List.filled(starts.size + spare_room, u32(0))
   room[..starts.size].copy_from(starts)
   Trail { room, back: starts.size }
 }

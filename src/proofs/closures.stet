@@ -15,60 +15,64 @@ spec fn touches_pocket(words: [Words], nodes: [Node], origin: Int, changed: [u32
 
 proof fn pocket_is_untouched(
   reach: Reach,
-  was: [Words],
+  old_words: [Words],
   nodes: [Node],
-  before: [Node],
+  old_nodes: [Node],
   changed: [u32],
 ) {
   spec words = reach.words
 
-  require is_mirrored(nodes), reach.has_pocket(was, before), has_same_pocket(words, was)
-  require differs_only_at(words, was, nodes, before, :pocket, reach.origin, changed)
+  require is_mirrored(nodes),
+    reach.has_pocket(old_words, old_nodes),
+    has_same_pocket(words, old_words)
+  require differs_only_at(words, old_words, nodes, old_nodes, :pocket, reach.origin, changed)
   require not touches_pocket(words, nodes, reach.origin, changed)
 
   claim reach.has_pocket(words, nodes)
 
   prove every node in 0..nodes.size {
     every level: Level {
-      if in_pocket(was, level, node) { not is_among(changed, node) }
+      if in_pocket(old_words, level, node) { not is_among(changed, node) }
     }
   }
 
   prove every node in 0..nodes.size {
     every slot in 0..slot_count {
       every level: Level {
-        if in_pocket(was, level, node) and is_open(before, no_exit, level, node, slot) {
-          not is_among(changed, before[node].to[slot])
+        if in_pocket(old_words, level, node) and is_open(old_nodes, no_exit, level, node, slot) {
+          not is_among(changed, old_nodes[node].to[slot])
         }
       }
     }
   } by {
-    steps_back(before, level, node, slot)
+    steps_back(old_nodes, level, node, slot)
   }
 
   prove every node in 0..nodes.size {
     every level: Level {
-      if is_mouth(was, before, :pocket, level, node, slot_count) {
+      if is_mouth(old_words, old_nodes, :pocket, level, node, slot_count) {
         is_mouth(words, nodes, :pocket, level, node, slot_count)
       }
     }
   }
 
-  change_is_local(reach.pocket_feeds, words, was, nodes, before, :pocket, reach.joined, changed)
+  change_is_local(
+    reach.pocket_feeds, words, old_words, nodes, old_nodes, :pocket, reach.joined, changed,
+  )
   prove reach.pocket_feeds.is_right(words, nodes, :pocket, reach.joined)
 }
 
 proof fn opening_is_sound(
   words: [Words],
   nodes: [Node],
-  before: [Node],
+  old_nodes: [Node],
   a: Int,
   b: Int,
   levels: Levels,
 ) {
-  require is_sound(words, before),
-    words.size == before.size,
-    lacks_canal(before, nodes, a, b, levels)
+  require is_sound(words, old_nodes),
+    words.size == old_nodes.size,
+    lacks_canal(old_nodes, nodes, a, b, levels)
 
   claim is_sound(words, nodes)
 
@@ -77,27 +81,27 @@ proof fn opening_is_sound(
       every to in 0..words.size { is_sound_for(words, nodes, level, from, to) }
     }
   } by {
-    keeps_walks(nodes, before, shut, level, from)
+    keeps_walks(nodes, old_nodes, shut, level, from)
   }
 }
 
 // A step of the old graph is still there, unless it was along the closed canal.
 proof fn steps_remain(
   nodes: [Node],
-  before: [Node],
+  old_nodes: [Node],
   a: Int,
   b: Int,
   levels: Levels,
   flags: Gate,
   level: Level,
 ) {
-  require lacks_canal(nodes, before, a, b, levels), flags == shut or flags == no_exit
+  require lacks_canal(nodes, old_nodes, a, b, levels), flags == shut or flags == no_exit
 
-  claim has_steps_of(before, flags, nodes, flags, level)
-  claim every node in 0..before.size {
+  claim has_steps_of(old_nodes, flags, nodes, flags, level)
+  claim every node in 0..old_nodes.size {
     every slot in 0..slot_count {
-      to = before[node].to[slot]
-      if is_open(before, flags, level, node, slot) {
+      to = old_nodes[node].to[slot]
+      if is_open(old_nodes, flags, level, node, slot) {
         nodes[node].to[slot] == to
           and (is_open(nodes, flags, level, node, slot)
             or (has_level(levels, level) and ((node == a and to == b) or (node == b and to == a))))
@@ -123,10 +127,10 @@ proof fn core_is_whole(words: [Words], nodes: [Node], level: Level) {
 }
 
 proof fn split_core_is_joined(
-  was: [Words],
+  old_words: [Words],
   split: [Words],
   nodes: [Node],
-  before: [Node],
+  old_nodes: [Node],
   a: Int,
   b: Int,
   levels: Levels,
@@ -134,20 +138,28 @@ proof fn split_core_is_joined(
   from: Int,
   to: Int,
 ) {
-  require 0 <= a < was.size,
-    0 <= b < was.size,
+  require 0 <= a < old_words.size,
+    0 <= b < old_words.size,
     is_mirrored(nodes),
-    lacks_canal(nodes, before, a, b, levels)
-  require has_core(was, before),
-    is_split(split, was, nodes, a, b, levels & was[a].core & was[b].core)
+    lacks_canal(nodes, old_nodes, a, b, levels)
+  require has_core(old_words, old_nodes),
+    is_split(split, old_words, nodes, a, b, levels & old_words[a].core & old_words[b].core)
   require in_core(split, level, from), in_core(split, level, to)
 
   claim leads(nodes, shut, level, from, to)
 
-  prove is_split_at(split, was, nodes, a, b, levels & was[a].core & was[b].core, level)
+  prove is_split_at(
+    split,
+    old_words,
+    nodes,
+    a,
+    b,
+    levels & old_words[a].core & old_words[b].core,
+    level,
+  )
 
-  use_soundness(was, before, level, from, to)
-  steps_remain(nodes, before, a, b, levels, shut, level)
+  use_soundness(old_words, old_nodes, level, from, to)
+  steps_remain(nodes, old_nodes, a, b, levels, shut, level)
   core_is_whole(split, nodes, level)
   leads_further(nodes, shut, level, from)
   if leads(nodes, shut, level, a, b) {
@@ -164,8 +176,8 @@ proof fn split_core_is_joined(
   // The old walk can only have left the new core by way of the canal, and come back the same way.
   meets_end = (in_core(split, level, a) and leads(nodes, shut, level, from, a))
     or (in_core(split, level, b) and leads(nodes, shut, level, from, b))
-  stays_inside(before, shut, level, from, to, node => {
-    in_core(was, level, node)
+  stays_inside(old_nodes, shut, level, from, to, node => {
+    in_core(old_words, level, node)
       and if in_core(split, level, node) {
         leads(nodes, shut, level, from, node)
       } else {
@@ -175,20 +187,20 @@ proof fn split_core_is_joined(
 }
 
 proof fn cut_is_sound(
-  was: [Words],
+  old_words: [Words],
   split: [Words],
   nodes: [Node],
-  before: [Node],
+  old_nodes: [Node],
   a: Int,
   b: Int,
   levels: Levels,
 ) {
-  require 0 <= a < was.size,
-    0 <= b < was.size,
+  require 0 <= a < old_words.size,
+    0 <= b < old_words.size,
     is_mirrored(nodes),
-    lacks_canal(nodes, before, a, b, levels)
-  require has_core(was, before),
-    is_split(split, was, nodes, a, b, levels & was[a].core & was[b].core)
+    lacks_canal(nodes, old_nodes, a, b, levels)
+  require has_core(old_words, old_nodes),
+    is_split(split, old_words, nodes, a, b, levels & old_words[a].core & old_words[b].core)
 
   claim has_core(split, nodes)
 
@@ -198,7 +210,7 @@ proof fn cut_is_sound(
     }
   } by {
     if in_core(split, level, from) and in_core(split, level, to) {
-      split_core_is_joined(was, split, nodes, before, a, b, levels, level, from, to)
+      split_core_is_joined(old_words, split, nodes, old_nodes, a, b, levels, level, from, to)
     }
   }
 }
@@ -214,25 +226,25 @@ pub spec fn Reach.is_within(self, other: Reach, count: Int) -> Bool {
 
 pub proof fn closing_only_loses(
   reach: Reach,
-  was: Reach,
+  old_reach: Reach,
   nodes: [Node],
-  before: [Node],
+  old_nodes: [Node],
   a: Int,
   b: Int,
   levels: Levels,
 ) {
-  require reach.is_right(nodes, was.origin),
-    was.is_right(before, was.origin),
-    lacks_canal(nodes, before, a, b, levels)
+  require reach.is_right(nodes, old_reach.origin),
+    old_reach.is_right(old_nodes, old_reach.origin),
+    lacks_canal(nodes, old_nodes, a, b, levels)
 
   claim every node in 0..nodes.size {
     every level: Level {
-      if reach.has(level, node) { was.has(level, node) }
+      if reach.has(level, node) { old_reach.has(level, node) }
     }
   } by {
     // Both sets of words are exact, and every walk that's left was there before.
-    words_are_exact(reach, nodes, was.origin, level, node)
-    words_are_exact(was, before, was.origin, level, node)
-    keeps_walks(before, nodes, no_exit, level, was.origin)
+    words_are_exact(reach, nodes, old_reach.origin, level, node)
+    words_are_exact(old_reach, old_nodes, old_reach.origin, level, node)
+    keeps_walks(old_nodes, nodes, no_exit, level, old_reach.origin)
   }
 }

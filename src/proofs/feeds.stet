@@ -204,31 +204,33 @@ spec fn Feeds.is_right_apart_from(
   }
 }
 
-spec fn only_zone_differs(words: [Words], before: [Words], zone: Zone) -> Bool {
-  words.size == before.size and every node in 0..words.size {
-    words[node].core == before[node].core
+spec fn only_zone_differs(words: [Words], old_words: [Words], zone: Zone) -> Bool {
+  words.size == old_words.size and every node in 0..words.size {
+    words[node].core == old_words[node].core
       and if zone is :fringe {
-        words[node].pocket == before[node].pocket
+        words[node].pocket == old_words[node].pocket
       } else {
-        words[node].fringe == before[node].fringe
+        words[node].fringe == old_words[node].fringe
       }
   }
 }
 
 // Whether the trail has every node that has gained a level.
-spec fn zone_has_changed(words: [Words], before: [Words], zone: Zone, trail: Trail) -> Bool {
-  only_zone_differs(words, before, zone) and every node in 0..words.size {
+spec fn zone_has_changed(words: [Words], old_words: [Words], zone: Zone, trail: Trail) -> Bool {
+  only_zone_differs(words, old_words, zone) and every node in 0..words.size {
     every level: Level {
-      if in_zone(words, zone, level, node) { in_zone(before, zone, level, node) or trail.has(node) }
+      if in_zone(words, zone, level, node) {
+        in_zone(old_words, zone, level, node) or trail.has(node)
+      }
     }
   }
 }
 
 // Whether no node has gained a level, and the trail has every one that has lost any.
-spec fn zone_has_shrunk(words: [Words], before: [Words], zone: Zone, trail: Trail) -> Bool {
-  only_zone_differs(words, before, zone) and every node in 0..words.size {
+spec fn zone_has_shrunk(words: [Words], old_words: [Words], zone: Zone, trail: Trail) -> Bool {
+  only_zone_differs(words, old_words, zone) and every node in 0..words.size {
     every level: Level {
-      if in_zone(before, zone, level, node) {
+      if in_zone(old_words, zone, level, node) {
         in_zone(words, zone, level, node) or trail.has(node)
       } else {
         not in_zone(words, zone, level, node)
@@ -293,14 +295,14 @@ proof fn tree_grows(
   feeds: Feeds,
   earlier: Feeds,
   words: [Words],
-  before: [Words],
+  old_words: [Words],
   nodes: [Node],
   zone: Zone,
   from: Int,
   slot: Int,
   gained: Levels,
 ) {
-  require earlier.is_grown(before, nodes, zone), 0 <= from < nodes.size, 0 <= slot < slot_count
+  require earlier.is_grown(old_words, nodes, zone), 0 <= from < nodes.size, 0 <= slot < slot_count
 
   spec to = nodes[from].to[slot]
 
@@ -309,15 +311,15 @@ proof fn tree_grows(
   require every level: Level {
     if has_level(gained, level) {
       feeds.has(level, from, slot)
-        and supplies(before, zone, level, from)
-        and not supplies(before, zone, level, to)
+        and supplies(old_words, zone, level, from)
+        and not supplies(old_words, zone, level, to)
     }
   }
 
   require every node in 0..nodes.size {
     every level: Level {
       in_zone(words, zone, level, node)
-          == (in_zone(before, zone, level, node) or (node == to and has_level(gained, level)))
+          == (in_zone(old_words, zone, level, node) or (node == to and has_level(gained, level)))
         and every other in 0..slot_count {
           if earlier.has(level, node, other) { feeds.has(level, node, other) }
         }
@@ -333,7 +335,9 @@ proof fn tree_grows(
       }
     }
   } by {
-    if in_zone(before, zone, level, node) { prove earlier.is_fed(before, nodes, zone, level, node) }
+    if in_zone(old_words, zone, level, node) {
+      prove earlier.is_fed(old_words, nodes, zone, level, node)
+    }
   }
 }
 
@@ -341,19 +345,19 @@ proof fn tree_is_pruned(
   feeds: Feeds,
   earlier: Feeds,
   words: [Words],
-  before: [Words],
+  old_words: [Words],
   nodes: [Node],
   zone: Zone,
   from: Int,
   slot: Int,
   cut: Levels,
 ) {
-  require earlier.is_tree(before, nodes, zone), 0 <= from < nodes.size, 0 <= slot < slot_count
+  require earlier.is_tree(old_words, nodes, zone), 0 <= from < nodes.size, 0 <= slot < slot_count
   require feeds.root == earlier.root, feeds.depths == earlier.depths
   require every node in 0..nodes.size {
     every level: Level {
       in_zone(words, zone, level, node)
-          == (in_zone(before, zone, level, node)
+          == (in_zone(old_words, zone, level, node)
             and not (node == nodes[from].to[slot] and has_level(cut, level)))
         and every other in 0..slot_count {
           if earlier.has(level, node, other) {
@@ -369,7 +373,7 @@ proof fn tree_is_pruned(
 
 proof fn joining_is_real(
   words: [Words],
-  before: [Words],
+  old_words: [Words],
   nodes: [Node],
   zone: Zone,
   joined: Levels,
@@ -378,18 +382,19 @@ proof fn joining_is_real(
   from: Int,
   slot: Int,
 ) {
-  require has_joined(before, nodes, zone, was_joined, given), only_zone_differs(words, before, zone)
+  require has_joined(old_words, nodes, zone, was_joined, given),
+    only_zone_differs(words, old_words, zone)
   require every node in 0..nodes.size {
     every level: Level {
-      if supplies(before, zone, level, node) { supplies(words, zone, level, node) }
+      if supplies(old_words, zone, level, node) { supplies(words, zone, level, node) }
     }
   }
 
   require every level: Level {
     has_level(joined, level)
       == (has_level(was_joined, level)
-        or (offers(before, nodes, zone, level, from, slot)
-          and in_core(before, level, nodes[from].to[slot])))
+        or (offers(old_words, nodes, zone, level, from, slot)
+          and in_core(old_words, level, nodes[from].to[slot])))
   }
 
   claim has_joined(words, nodes, zone, joined, given)
@@ -415,7 +420,7 @@ spec fn is_spread_apart_from(
 // After a withdrawal, any slot that isn't spread leaves a waiting node, or enters a doubted one.
 proof fn suppliers_are_enough(
   words: [Words],
-  before: [Words],
+  old_words: [Words],
   nodes: [Node],
   zone: Zone,
   joined: Levels,
@@ -425,10 +430,10 @@ proof fn suppliers_are_enough(
 ) {
   require is_mirrored(nodes), words.size == nodes.size
   require every node in 0..nodes.size {
-    starts.is_waiting(node) or is_spread_apart_from(before, nodes, zone, joined, changed, node)
+    starts.is_waiting(node) or is_spread_apart_from(old_words, nodes, zone, joined, changed, node)
   }
 
-  require zone is :pocket or joined == all_levels, zone_has_shrunk(words, before, zone, doubted)
+  require zone is :pocket or joined == all_levels, zone_has_shrunk(words, old_words, zone, doubted)
   require every node in changed { doubted.has(node) }
   require every node in 0..nodes.size {
     if doubted.has(node) { has_suppliers(words, nodes, zone, starts, node, slot_count) }
@@ -449,27 +454,29 @@ proof fn suppliers_are_enough(
 // None but the root has joined the zone.
 spec fn differs_only_at(
   words: [Words],
-  was: [Words],
+  old_words: [Words],
   nodes: [Node],
-  before: [Node],
+  old_nodes: [Node],
   zone: Zone,
   root: Int,
   changed: [u32],
 ) -> Bool {
   words.size == nodes.size
-    and was.size == nodes.size
-    and before.size == nodes.size
+    and old_words.size == nodes.size
+    and old_nodes.size == nodes.size
     and every node in 0..nodes.size {
       (every slot in 0..slot_count {
-        nodes[node].to[slot] == before[node].to[slot]
-          and (is_among(changed, node) or nodes[node].gates[slot] == before[node].gates[slot])
+        nodes[node].to[slot] == old_nodes[node].to[slot]
+          and (is_among(changed, node) or nodes[node].gates[slot] == old_nodes[node].gates[slot])
       })
         and every level: Level {
           if is_among(changed, node) {
-            node == root or in_zone(was, zone, level, node) or not in_zone(words, zone, level, node)
+            node == root
+              or in_zone(old_words, zone, level, node)
+              or not in_zone(words, zone, level, node)
           } else {
-            in_core(words, level, node) == in_core(was, level, node)
-              and in_zone(words, zone, level, node) == in_zone(was, zone, level, node)
+            in_core(words, level, node) == in_core(old_words, level, node)
+              and in_zone(words, zone, level, node) == in_zone(old_words, zone, level, node)
           }
         }
     }
@@ -478,17 +485,17 @@ spec fn differs_only_at(
 proof fn change_is_local(
   feeds: Feeds,
   words: [Words],
-  was: [Words],
+  old_words: [Words],
   nodes: [Node],
-  before: [Node],
+  old_nodes: [Node],
   zone: Zone,
   joined: Levels,
   changed: [u32],
 ) {
-  require feeds.is_right(was, before, zone, joined),
+  require feeds.is_right(old_words, old_nodes, zone, joined),
     is_mirrored(nodes),
     is_seated(words, zone, feeds.root)
-  require differs_only_at(words, was, nodes, before, zone, feeds.root, changed)
+  require differs_only_at(words, old_words, nodes, old_nodes, zone, feeds.root, changed)
 
   claim feeds.is_right_apart_from(words, nodes, zone, joined, changed)
 
@@ -499,7 +506,7 @@ proof fn change_is_local(
       }
     }
   } by {
-    prove feeds.is_fed(was, before, zone, level, node)
+    prove feeds.is_fed(old_words, old_nodes, zone, level, node)
   }
 
   prove feeds.is_tree(words, nodes, zone)

@@ -69,24 +69,24 @@ spec fn has_city(words: [Words], feeds: Feeds, nodes: [Node]) -> Bool {
 
 // Whether the core has only grown, at the fringe's expense, and only nodes on the trail have
 // changed.
-spec fn core_has_grown(words: [Words], before: [Words], trail: Trail) -> Bool {
-  words.size == before.size and every node in 0..words.size {
-    words[node].pocket == before[node].pocket
-      and (trail.has(node) or words[node] == before[node])
+spec fn core_has_grown(words: [Words], old_words: [Words], trail: Trail) -> Bool {
+  words.size == old_words.size and every node in 0..words.size {
+    words[node].pocket == old_words[node].pocket
+      and (trail.has(node) or words[node] == old_words[node])
       and every level: Level {
-        (if in_core(before, level, node) { in_core(words, level, node) })
+        (if in_core(old_words, level, node) { in_core(words, level, node) })
           and in_fringe(words, level, node)
-            == (in_fringe(before, level, node) and not in_core(words, level, node))
+            == (in_fringe(old_words, level, node) and not in_core(words, level, node))
       }
   }
 }
 
 // Whether all that's new in the core is one step from what was there before.
-spec fn is_one_step_on(words: [Words], before: [Words], nodes: [Node], from: Int) -> Bool {
+spec fn is_one_step_on(words: [Words], old_words: [Words], nodes: [Node], from: Int) -> Bool {
   every node in 0..words.size {
     every level: Level {
-      if in_core(words, level, node) and not in_core(before, level, node) {
-        in_core(before, level, from) and is_step(nodes, shut, level, from, node)
+      if in_core(words, level, node) and not in_core(old_words, level, node) {
+        in_core(old_words, level, from) and is_step(nodes, shut, level, from, node)
       }
     }
   }
@@ -98,8 +98,10 @@ proof fn use_soundness(words: [Words], nodes: [Node], level: Level, from: Int, t
   claim is_sound_for(words, nodes, level, from, to)
 }
 
-proof fn step_is_sound(words: [Words], before: [Words], nodes: [Node], via: Int) {
-  require is_mirrored(nodes), is_sound(before, nodes), is_one_step_on(words, before, nodes, via)
+proof fn step_is_sound(words: [Words], old_words: [Words], nodes: [Node], via: Int) {
+  require is_mirrored(nodes),
+    is_sound(old_words, nodes),
+    is_one_step_on(words, old_words, nodes, via)
 
   claim is_sound(words, nodes)
 
@@ -109,7 +111,7 @@ proof fn step_is_sound(words: [Words], before: [Words], nodes: [Node], via: Int)
     }
   } by {
     // The old core leads to `to`, and `from` is in the old core or next to it.
-    hub = if in_core(before, level, from) { from } else { via }
+    hub = if in_core(old_words, level, from) { from } else { via }
     leads_on(nodes, shut, level, hub, via, to)
     if hub != from {
       leads_on(nodes, shut, level, via, via, from)
@@ -136,38 +138,38 @@ spec fn Reach.has_pocket(self, words: [Words], nodes: [Node]) -> Bool {
     and is_listed(words, @pocket)
 }
 
-spec fn has_same_pocket(words: [Words], before: [Words]) -> Bool {
-  words.size == before.size
-    and every node in 0..words.size { words[node].pocket == before[node].pocket }
+spec fn has_same_pocket(words: [Words], old_words: [Words]) -> Bool {
+  words.size == old_words.size
+    and every node in 0..words.size { words[node].pocket == old_words[node].pocket }
 }
 
 spec fn is_cleared(
   words: [Words],
-  before: [Words],
+  old_words: [Words],
   onward: [[Levels; slot_count]],
   fed: [[Levels; slot_count]],
   done: [u32],
 ) -> Bool {
-  only_zone_differs(words, before, :pocket)
+  only_zone_differs(words, old_words, :pocket)
     and onward.size == words.size
     and fed.size == words.size
     and every node in 0..words.size {
       if is_among(done, node) {
         words[node].pocket == 0 and onward[node] == no_feeds
       } else {
-        words[node].pocket == before[node].pocket and onward[node] == fed[node]
+        words[node].pocket == old_words[node].pocket and onward[node] == fed[node]
       }
     }
 }
 
-spec fn is_reseated(words: [Words], before: [Words], origin: Int, done: [u32]) -> Bool {
-  only_zone_differs(words, before, :pocket) and every node in 0..words.size {
+spec fn is_reseated(words: [Words], old_words: [Words], origin: Int, done: [u32]) -> Bool {
+  only_zone_differs(words, old_words, :pocket) and every node in 0..words.size {
     every level: Level {
       in_pocket(words, level, node)
         == if is_among(done, node) {
-          (node == origin or in_pocket(before, level, node)) and not in_core(words, level, node)
+          (node == origin or in_pocket(old_words, level, node)) and not in_core(words, level, node)
         } else {
-          in_pocket(before, level, node)
+          in_pocket(old_words, level, node)
         }
     }
   }
@@ -187,24 +189,24 @@ spec fn are_mouths(
   }
 }
 
-proof fn core_is_unchanged(words: [Words], before: [Words], nodes: [Node], zone: Zone) {
+proof fn core_is_unchanged(words: [Words], old_words: [Words], nodes: [Node], zone: Zone) {
   require is_mirrored(nodes),
-    has_core(before, nodes),
-    only_zone_differs(words, before, zone),
+    has_core(old_words, nodes),
+    only_zone_differs(words, old_words, zone),
     is_tidy(words, nodes)
 
   claim has_core(words, nodes)
 
-  step_is_sound(words, before, nodes, 0)
+  step_is_sound(words, old_words, nodes, 0)
 }
 
-proof fn city_is_unchanged(words: [Words], before: [Words], feeds: Feeds, nodes: [Node]) {
-  require has_city(before, feeds, nodes), only_zone_differs(words, before, :pocket)
+proof fn city_is_unchanged(words: [Words], old_words: [Words], feeds: Feeds, nodes: [Node]) {
+  require has_city(old_words, feeds, nodes), only_zone_differs(words, old_words, :pocket)
 
   claim has_city(words, feeds, nodes)
 
-  core_is_unchanged(words, before, nodes, :pocket)
-  change_is_local(feeds, words, before, nodes, nodes, :fringe, all_levels, [])
+  core_is_unchanged(words, old_words, nodes, :pocket)
+  change_is_local(feeds, words, old_words, nodes, nodes, :fringe, all_levels, [])
 }
 
 // Makes the core from one set of words at some levels, and from another at the rest.

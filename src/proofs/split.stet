@@ -60,22 +60,22 @@ spec fn has_run_out(words: [Words], nodes: [Node], is_first: Bool, levels: Level
 }
 
 // Whether all that has changed is that one side has marked more of the core, at these levels.
-spec fn has_advanced(words: [Words], before: [Words], is_first: Bool, levels: Levels) -> Bool {
-  words.size == before.size and every node in 0..words.size {
-    words[node].core == before[node].core
+spec fn has_advanced(words: [Words], old_words: [Words], is_first: Bool, levels: Levels) -> Bool {
+  words.size == old_words.size and every node in 0..words.size {
+    words[node].core == old_words[node].core
       and (if is_first {
-        words[node].pocket == before[node].pocket
+        words[node].pocket == old_words[node].pocket
       } else {
-        words[node].fringe == before[node].fringe
+        words[node].fringe == old_words[node].fringe
       })
       and every level: Level {
-        (now, was) = if is_first {
-          (in_fringe(words, level, node), in_fringe(before, level, node))
+        (is_in, was_in) = if is_first {
+          (in_fringe(words, level, node), in_fringe(old_words, level, node))
         } else {
-          (in_pocket(words, level, node), in_pocket(before, level, node))
+          (in_pocket(words, level, node), in_pocket(old_words, level, node))
         }
 
-        now == was or (now and in_core(before, level, node) and has_level(levels, level))
+        is_in == was_in or (is_in and in_core(old_words, level, node) and has_level(levels, level))
       }
   }
 }
@@ -83,24 +83,25 @@ spec fn has_advanced(words: [Words], before: [Words], is_first: Bool, levels: Le
 // Whether no mark has gone, and the other side and the other levels are as they were.
 spec fn keeps_progress(
   words: [Words],
-  before: [Words],
+  old_words: [Words],
   nodes: [Node],
   is_first: Bool,
   levels: Levels,
 ) -> Bool {
   (every level: Level {
-    if sides_have_met(before, level) { sides_have_met(words, level) }
+    if sides_have_met(old_words, level) { sides_have_met(words, level) }
   })
     and every node in 0..nodes.size {
       every level: Level {
-        is_marked(words, not is_first, level, node) == is_marked(before, not is_first, level, node)
-          and (if is_marked(before, is_first, level, node) {
+        is_marked(words, not is_first, level, node)
+            == is_marked(old_words, not is_first, level, node)
+          and (if is_marked(old_words, is_first, level, node) {
             is_marked(words, is_first, level, node)
           })
-          and (if side_is_spread(before, nodes, not is_first, level, node) {
+          and (if side_is_spread(old_words, nodes, not is_first, level, node) {
             side_is_spread(words, nodes, not is_first, level, node)
           })
-          and if side_is_spread(before, nodes, is_first, level, node)
+          and if side_is_spread(old_words, nodes, is_first, level, node)
               and not has_level(levels, level) {
                 side_is_spread(words, nodes, is_first, level, node)
               }
@@ -124,15 +125,15 @@ spec fn sides_have_met(words: [Words], level: Level) -> Bool {
   }
 }
 
-// Whether the words differ from `before` only by marks in the core, at these levels.
-spec fn is_marking(words: [Words], before: [Words], levels: Levels, node: Int) -> Bool {
+// Whether the words differ from `old_words` only by marks in the core, at these levels.
+spec fn is_marking(words: [Words], old_words: [Words], levels: Levels, node: Int) -> Bool {
   0 <= node < words.size
-    and node < before.size
-    and words[node].core == before[node].core
+    and node < old_words.size
+    and words[node].core == old_words[node].core
     and every level: Level {
-      if not (in_core(before, level, node) and has_level(levels, level)) {
-        in_fringe(words, level, node) == in_fringe(before, level, node)
-          and in_pocket(words, level, node) == in_pocket(before, level, node)
+      if not (in_core(old_words, level, node) and has_level(levels, level)) {
+        in_fringe(words, level, node) == in_fringe(old_words, level, node)
+          and in_pocket(words, level, node) == in_pocket(old_words, level, node)
       }
     }
 }
@@ -143,12 +144,12 @@ spec fn is_lost(marked: [Words], lost_a: Levels, lost_b: Levels, level: Level, n
 }
 
 // Whether each level that's been given up is one at which the sides have met.
-spec fn has_narrowed(words: [Words], undecided: Levels, before: Levels) -> Bool {
+spec fn has_narrowed(words: [Words], undecided: Levels, old_undecided: Levels) -> Bool {
   every level: Level {
     if has_level(undecided, level) {
-      has_level(before, level)
+      has_level(old_undecided, level)
     } else {
-      not has_level(before, level) or sides_have_met(words, level)
+      not has_level(old_undecided, level) or sides_have_met(words, level)
     }
   }
 }
@@ -209,7 +210,7 @@ proof fn ends_lead_to_themselves(nodes: [Node], a: Int, b: Int) {
 proof fn marks_are_split(
   words: [Words],
   marked: [Words],
-  before: [Words],
+  old_words: [Words],
   nodes: [Node],
   a: Int,
   b: Int,
@@ -220,13 +221,13 @@ proof fn marks_are_split(
   from_b: Trail,
 ) {
   require is_mirrored(nodes),
-    is_tidy(before, nodes),
+    is_tidy(old_words, nodes),
     words.size == nodes.size,
     marked.size == nodes.size
   require every at in 0..nodes.size {
-    core_is_spread(before, nodes, at, slot_count)
-      and before[at].core & before[at].pocket == 0
-      and is_marking(marked, before, levels, at)
+    core_is_spread(old_words, nodes, at, slot_count)
+      and old_words[at].core & old_words[at].pocket == 0
+      and is_marking(marked, old_words, levels, at)
       and words[at]
         == if from_a.has(at) or from_b.has(at) {
           cleared(marked[at], lost_a, lost_b)
@@ -241,19 +242,19 @@ proof fn marks_are_split(
     is_accounted_for(marked, a, b, levels, 0, lost_a, lost_b, level)
   }
 
-  claim is_split(words, before, nodes, a, b, levels)
+  claim is_split(words, old_words, nodes, a, b, levels)
 
   prove every node in 0..nodes.size {
     every level: Level {
       lost = is_lost(marked, lost_a, lost_b, level, node)
-      in_core(words, level, node) == (in_core(before, level, node) and not lost)
-        and in_fringe(words, level, node) == in_fringe(before, level, node)
-        and in_pocket(words, level, node) == in_pocket(before, level, node)
+      in_core(words, level, node) == (in_core(old_words, level, node) and not lost)
+        and in_fringe(words, level, node) == in_fringe(old_words, level, node)
+        and in_pocket(words, level, node) == in_pocket(old_words, level, node)
     }
   }
 
-  prove every node in 0..nodes.size { words[node].pocket == before[node].pocket } by {
-    same_levels(words[node].pocket, before[node].pocket)
+  prove every node in 0..nodes.size { words[node].pocket == old_words[node].pocket } by {
+    same_levels(words[node].pocket, old_words[node].pocket)
   }
 
   prove every node in 0..nodes.size {
@@ -264,7 +265,7 @@ proof fn marks_are_split(
     steps_back(nodes, level, node, slot)
   }
 
-  prove every level: Level { is_split_at(words, before, nodes, a, b, levels, level) } by {
+  prove every level: Level { is_split_at(words, old_words, nodes, a, b, levels, level) } by {
     prove every node in 0..nodes.size {
       if is_marked(marked, true, level, node) and is_marked(marked, false, level, node) {
         leads(nodes, shut, level, a, b)
@@ -276,9 +277,9 @@ proof fn marks_are_split(
   }
 }
 
-spec fn has_core_changes(changed: [u32], words: [Words], before: [Words]) -> Bool {
-  words.size == before.size and every node in 0..words.size {
-    words[node].core == before[node].core or is_among(changed, node)
+spec fn has_core_changes(changed: [u32], words: [Words], old_words: [Words]) -> Bool {
+  words.size == old_words.size and every node in 0..words.size {
+    words[node].core == old_words[node].core or is_among(changed, node)
   }
 }
 
@@ -286,22 +287,22 @@ spec fn has_core_changes(changed: [u32], words: [Words], before: [Words]) -> Boo
 // left.
 spec fn is_split(
   words: [Words],
-  before: [Words],
+  old_words: [Words],
   nodes: [Node],
   a: Int,
   b: Int,
   levels: Levels,
 ) -> Bool {
-  words.size == before.size
+  words.size == old_words.size
     and is_tidy(words, nodes)
     and (every node in 0..nodes.size { core_is_spread(words, nodes, node, slot_count) })
-    and (every node in 0..words.size { words[node].pocket == before[node].pocket })
-    and every level: Level { is_split_at(words, before, nodes, a, b, levels, level) }
+    and (every node in 0..words.size { words[node].pocket == old_words[node].pocket })
+    and every level: Level { is_split_at(words, old_words, nodes, a, b, levels, level) }
 }
 
 spec fn is_split_at(
   words: [Words],
-  before: [Words],
+  old_words: [Words],
   nodes: [Node],
   a: Int,
   b: Int,
@@ -309,8 +310,8 @@ spec fn is_split_at(
   level: Level,
 ) -> Bool {
   (every node in 0..words.size {
-    in_fringe(words, level, node) == in_fringe(before, level, node)
-      and if in_core(words, level, node) { in_core(before, level, node) }
+    in_fringe(words, level, node) == in_fringe(old_words, level, node)
+      and if in_core(words, level, node) { in_core(old_words, level, node) }
   })
     and if has_level(levels, level) and in_core(words, level, a) and in_core(words, level, b) {
       leads(nodes, shut, level, a, b)
