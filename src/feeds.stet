@@ -5,8 +5,6 @@
 
 part of reach
 
-type Zone = fringe | pocket
-
 type Feeds {
   // For each slot of each node, the levels at which it has fed its neighbor.
   onward: List<[Levels; slot_count]>,
@@ -71,7 +69,7 @@ inline fn Feeds.spread(
       passed = here & levels_unless(node.gates[slot], no_exit)
       gained = passed & ~(there.core | there.supply(zone))
       joined |= passed & there.core
-      if zone is :fringe { there.fringe |= gained } else { there.pocket |= gained }
+      there.add(zone, gained)
       @onward[from][slot] |= gained
       @depths = proof_only(@depths.after_feeding(nodes.size, from, node.to[slot], gained))
       proof tree_grows(self, last_feeds, words, last_words, nodes, zone, from, slot, gained)

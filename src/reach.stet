@@ -33,6 +33,21 @@ data Words {
   pocket: Levels = 0,
 }
 
+// The two parts that are outside the core.
+type Zone = fringe | pocket
+
+inline fn Zone.other(self) -> Zone {
+  if self is :fringe { :pocket } else { :fringe }
+}
+
+inline fn Words.levels_in(self, zone: Zone) -> Levels {
+  if zone is :fringe { @fringe } else { @pocket }
+}
+
+inline fn Words.add(edit self, zone: Zone, levels: Levels) {
+  if zone is :fringe { @fringe |= levels } else { @pocket |= levels }
+}
+
 pub type Reach {
   words: List<Words>,
   pub readonly origin: u32,

@@ -1,12 +1,15 @@
 // Splits a reach's core when a canal closes, so that what's left is still one group at each level.
+//
+// It searches from both ends of the canal. Each search is a *side*, and has to mark the nodes that
+// it has been to. A node's fringe and pocket have no levels where it's in the core, so each side
+// borrows one of those words for its marks, and goes by that `Zone`. Marks of their own would make
+// every node larger, or have to be cleared for the whole network at each closure.
 
 part of reach
 
 // Spreads from the two ends of a closed canal in turn. At each level, either they meet, or one side
 // runs out. That's the smaller side, and it leaves the core. Returns the ends, and the nodes that
 // have left.
-//
-// The sides mark where they've been in `fringe` and `pocket`, whose bits are free in the core.
 fn split_core(edit words: [Words], nodes: [Node], a: u32, b: u32, levels: Levels) -> List<u32> {
   proved require is_mirrored(nodes) and is_tidy(words, nodes)
   proved require every at in 0..nodes.size {
@@ -28,22 +31,23 @@ fn split_core(edit words: [Words], nodes: [Node], a: u32, b: u32, levels: Levels
   proof ends_lead_to_themselves(nodes, a, b)
   while undecided != 0 {
     invariant every at in 0..words.size { is_marking(words, old words, levels, at) }
-    invariant is_side(words, nodes, true, a, from_a) and is_side(words, nodes, false, b, from_b)
-    invariant is_advancing(words, nodes, true, undecided, from_a)
-      and has_run_out(words, nodes, true, lost_a)
-    invariant is_advancing(words, nodes, false, undecided, from_b)
-      and has_run_out(words, nodes, false, lost_b)
+    invariant is_side(words, nodes, :fringe, a, from_a)
+      and is_side(words, nodes, :pocket, b, from_b)
+    invariant is_advancing(words, nodes, :fringe, undecided, from_a)
+      and has_run_out(words, nodes, :fringe, lost_a)
+    invariant is_advancing(words, nodes, :pocket, undecided, from_b)
+      and has_run_out(words, nodes, :pocket, lost_b)
     invariant every level: Level {
       is_accounted_for(words, a, b, levels, undecided, lost_a, lost_b, level)
     }
 
-    lost_a |= advance_side(edit words, nodes, edit from_a, true, edit undecided, proof_only(a))
-    prove has_run_out(words, nodes, true, lost_a) and has_run_out(words, nodes, false, lost_b)
+    lost_a |= advance_side(edit words, nodes, edit from_a, :fringe, edit undecided, proof_only(a))
+    prove has_run_out(words, nodes, :fringe, lost_a) and has_run_out(words, nodes, :pocket, lost_b)
     prove every level: Level {
       is_accounted_for(words, a, b, levels, undecided, lost_a, lost_b, level)
     }
 
-    lost_b |= advance_side(edit words, nodes, edit from_b, false, edit undecided, proof_only(b))
+    lost_b |= advance_side(edit words, nodes, edit from_b, :pocket, edit undecided, proof_only(b))
   }
 
   spec marked = words
@@ -75,24 +79,24 @@ fn split_core(edit words: [Words], nodes: [Node], a: u32, b: u32, levels: Levels
 inline fn clear_marks(
   edit words: [Words],
   edit changed: List<u32>,
-  side: [u32],
+  visited: [u32],
   lost_a: Levels,
   lost_b: Levels,
 ) {
   claim (old changed).is_prefix_of(changed) and has_core_changes(changed, words, old words)
   claim every node, own in words {
     own
-      == if is_among(side, node) {
+      == if is_among(visited, node) {
         cleared((old words)[node], lost_a, lost_b)
       } else {
         (old words)[node]
       }
   }
 
-  for done, node in side {
+  for done, node in visited {
     invariant every at, own in words {
       own
-        == if is_among(side[..done], at) {
+        == if is_among(visited[..done], at) {
           cleared((old words)[at], lost_a, lost_b)
         } else {
           (old words)[at]
@@ -117,62 +121,51 @@ inline fn advance_side(
   edit words: [Words],
   nodes: [Node],
   edit trail: Trail,
-  is_first: Bool,
+  side: Zone,
   edit undecided: Levels,
   end: ProofOnly<u32>,
 ) -> Levels {
   proved require is_mirrored(nodes) and words.size == nodes.size
   proved require every at in 0..nodes.size { core_is_spread(words, nodes, at, slot_count) }
-  proved require is_side(words, nodes, is_first, end, trail)
-    and is_advancing(words, nodes, is_first, undecided, trail)
+  proved require is_side(words, nodes, side, end, trail)
+    and is_advancing(words, nodes, side, undecided, trail)
 
-  claim has_advanced(words, old words, is_first, old undecided)
-    and is_side(words, nodes, is_first, end, trail)
-  claim is_advancing(words, nodes, is_first, undecided, trail)
-    and has_run_out(words, nodes, is_first, result)
-  claim keeps_progress(words, old words, nodes, is_first, old undecided)
+  claim has_advanced(words, old words, side, old undecided)
+    and is_side(words, nodes, side, end, trail)
+  claim is_advancing(words, nodes, side, undecided, trail)
+    and has_run_out(words, nodes, side, result)
+  claim keeps_progress(words, old words, nodes, side, old undecided)
   claim result & undecided == 0 and has_narrowed(words, undecided | result, old undecided)
 
   var growing: Levels = 0
   count = trail.waiting().size
   for done in 0..count {
     invariant every at in 0..nodes.size {
-      is_spread_or_due(words, nodes, is_first, undecided, growing, trail, count - done, at)
+      is_spread_or_due(words, nodes, side, undecided, growing, trail, count - done, at)
     }
 
     if undecided == 0 { return 0 }
     from = trail.pop() else panic("it's waiting")
-    here = undecided
-      & words[from].core
-      & (if is_first { words[from].fringe } else { words[from].pocket })
+    here = undecided & words[from].core & words[from].levels_in(side)
     node = nodes[from]
     for slot in 0..slot_count {
-      invariant has_advanced(words, old words, is_first, old undecided)
-        and is_side(words, nodes, is_first, end, trail)
+      invariant has_advanced(words, old words, side, old undecided)
+        and is_side(words, nodes, side, end, trail)
       invariant has_narrowed(words, undecided, old undecided)
         and count - done - 1 <= trail.waiting().size
       invariant every level: Level {
         (if has_level(here, level) {
-          has_level(old undecided, level) and is_marked(words, is_first, level, from)
+          has_level(old undecided, level) and is_marked(words, side, level, from)
         })
           and if has_level(undecided, level) {
-            has_level(here, level) == is_marked(words, is_first, level, from)
-              and side_passes(words, nodes, is_first, level, from, slot)
+            has_level(here, level) == is_marked(words, side, level, from)
+              and side_passes(words, nodes, side, level, from, slot)
           }
       }
 
       invariant every at in 0..nodes.size {
         at == from
-          or is_spread_or_due(
-            words,
-            nodes,
-            is_first,
-            undecided,
-            growing,
-            trail,
-            count - done - 1,
-            at,
-          )
+          or is_spread_or_due(words, nodes, side, undecided, growing, trail, count - done - 1, at)
       }
 
       prove every level: Level {
@@ -184,15 +177,11 @@ inline fn advance_side(
       }
 
       edit there = words[node.to[slot]]
-      (own, other) = if is_first {
-        (there.fringe, there.pocket)
-      } else {
-        (there.pocket, there.fringe)
-      }
+      (own, other) = (there.levels_in(side), there.levels_in(side.other()))
 
       // `undecided` is read again so that the slots aren't run as a vector, which is slower here.
       gained = here & undecided & levels_unless(node.gates[slot], shut) & ~own
-      if is_first { there.fringe |= gained } else { there.pocket |= gained }
+      there.add(side, gained)
       undecided &= ~(gained & other)
       growing |= gained
       trail.push_if(gained != 0, node.to[slot])

@@ -3,31 +3,30 @@
 part of reach
 
 // Whether one side of a split has marked the node.
-spec fn is_marked(words: [Words], is_first: Bool, level: Level, node: Int) -> Bool {
-  in_core(words, level, node)
-    and if is_first { in_fringe(words, level, node) } else { in_pocket(words, level, node) }
+spec fn is_marked(words: [Words], side: Zone, level: Level, node: Int) -> Bool {
+  in_core(words, level, node) and in_zone(words, side, level, node)
 }
 
 spec fn side_passes(
   words: [Words],
   nodes: [Node],
-  is_first: Bool,
+  side: Zone,
   level: Level,
   node: Int,
   slots: Int,
 ) -> Bool {
   every slot in 0..slots {
-    if is_marked(words, is_first, level, node) and is_open(nodes, shut, level, node, slot) {
-      is_marked(words, is_first, level, nodes[node].to[slot])
+    if is_marked(words, side, level, node) and is_open(nodes, shut, level, node, slot) {
+      is_marked(words, side, level, nodes[node].to[slot])
     }
   }
 }
 
 // Whether the side has only marked what its end leads to, and has all of that on its trail.
-spec fn is_side(words: [Words], nodes: [Node], is_first: Bool, end: Int, trail: Trail) -> Bool {
+spec fn is_side(words: [Words], nodes: [Node], side: Zone, end: Int, trail: Trail) -> Bool {
   every node in 0..words.size {
     every level: Level {
-      if is_marked(words, is_first, level, node) {
+      if is_marked(words, side, level, node) {
         trail.has(node) and leads(nodes, shut, level, end, node)
       }
     }
@@ -38,45 +37,34 @@ spec fn is_side(words: [Words], nodes: [Node], is_first: Bool, end: Int, trail: 
 spec fn is_advancing(
   words: [Words],
   nodes: [Node],
-  is_first: Bool,
+  side: Zone,
   levels: Levels,
   trail: Trail,
 ) -> Bool {
   every node in 0..nodes.size {
     every level: Level {
       if has_level(levels, level) {
-        trail.is_waiting(node) or side_is_spread(words, nodes, is_first, level, node)
+        trail.is_waiting(node) or side_is_spread(words, nodes, side, level, node)
       }
     }
   }
 }
 
-spec fn has_run_out(words: [Words], nodes: [Node], is_first: Bool, levels: Levels) -> Bool {
+spec fn has_run_out(words: [Words], nodes: [Node], side: Zone, levels: Levels) -> Bool {
   every node in 0..nodes.size {
     every level: Level {
-      if has_level(levels, level) { side_is_spread(words, nodes, is_first, level, node) }
+      if has_level(levels, level) { side_is_spread(words, nodes, side, level, node) }
     }
   }
 }
 
 // Whether all that has changed is that one side has marked more of the core, at these levels.
-spec fn has_advanced(words: [Words], old_words: [Words], is_first: Bool, levels: Levels) -> Bool {
-  words.size == old_words.size and every node in 0..words.size {
-    words[node].core == old_words[node].core
-      and (if is_first {
-        words[node].pocket == old_words[node].pocket
-      } else {
-        words[node].fringe == old_words[node].fringe
-      })
-      and every level: Level {
-        (is_in, was_in) = if is_first {
-          (in_fringe(words, level, node), in_fringe(old_words, level, node))
-        } else {
-          (in_pocket(words, level, node), in_pocket(old_words, level, node))
-        }
-
-        is_in == was_in or (is_in and in_core(old_words, level, node) and has_level(levels, level))
-      }
+spec fn has_advanced(words: [Words], old_words: [Words], side: Zone, levels: Levels) -> Bool {
+  only_zone_differs(words, old_words, side) and every node in 0..words.size {
+    every level: Level {
+      in_zone(words, side, level, node) == in_zone(old_words, side, level, node)
+        or (is_marked(words, side, level, node) and has_level(levels, level))
+    }
   }
 }
 
@@ -85,7 +73,7 @@ spec fn keeps_progress(
   words: [Words],
   old_words: [Words],
   nodes: [Node],
-  is_first: Bool,
+  side: Zone,
   levels: Levels,
 ) -> Bool {
   (every level: Level {
@@ -93,35 +81,27 @@ spec fn keeps_progress(
   })
     and every node in 0..nodes.size {
       every level: Level {
-        is_marked(words, not is_first, level, node)
-            == is_marked(old_words, not is_first, level, node)
-          and (if is_marked(old_words, is_first, level, node) {
-            is_marked(words, is_first, level, node)
+        is_marked(words, side.other(), level, node)
+            == is_marked(old_words, side.other(), level, node)
+          and (if is_marked(old_words, side, level, node) { is_marked(words, side, level, node) })
+          and (if side_is_spread(old_words, nodes, side.other(), level, node) {
+            side_is_spread(words, nodes, side.other(), level, node)
           })
-          and (if side_is_spread(old_words, nodes, not is_first, level, node) {
-            side_is_spread(words, nodes, not is_first, level, node)
-          })
-          and if side_is_spread(old_words, nodes, is_first, level, node)
+          and if side_is_spread(old_words, nodes, side, level, node)
               and not has_level(levels, level) {
-                side_is_spread(words, nodes, is_first, level, node)
+                side_is_spread(words, nodes, side, level, node)
               }
       }
     }
 }
 
-spec fn side_is_spread(
-  words: [Words],
-  nodes: [Node],
-  is_first: Bool,
-  level: Level,
-  node: Int,
-) -> Bool {
-  side_passes(words, nodes, is_first, level, node, slot_count)
+spec fn side_is_spread(words: [Words], nodes: [Node], side: Zone, level: Level, node: Int) -> Bool {
+  side_passes(words, nodes, side, level, node, slot_count)
 }
 
 spec fn sides_have_met(words: [Words], level: Level) -> Bool {
   any node in 0..words.size {
-    is_marked(words, true, level, node) and is_marked(words, false, level, node)
+    is_marked(words, :fringe, level, node) and is_marked(words, :pocket, level, node)
   }
 }
 
@@ -139,8 +119,8 @@ spec fn is_marking(words: [Words], old_words: [Words], levels: Levels, node: Int
 }
 
 spec fn is_lost(marked: [Words], lost_a: Levels, lost_b: Levels, level: Level, node: Int) -> Bool {
-  (has_level(lost_a, level) and is_marked(marked, true, level, node))
-    or (has_level(lost_b, level) and is_marked(marked, false, level, node))
+  (has_level(lost_a, level) and is_marked(marked, :fringe, level, node))
+    or (has_level(lost_b, level) and is_marked(marked, :pocket, level, node))
 }
 
 // Whether each level that's been given up is one at which the sides have met.
@@ -159,7 +139,7 @@ spec fn has_narrowed(words: [Words], undecided: Levels, old_undecided: Levels) -
 spec fn is_spread_or_due(
   words: [Words],
   nodes: [Node],
-  is_first: Bool,
+  side: Zone,
   undecided: Levels,
   growing: Levels,
   trail: Trail,
@@ -168,7 +148,7 @@ spec fn is_spread_or_due(
 ) -> Bool {
   every level: Level {
     if has_level(undecided, level) {
-      side_is_spread(words, nodes, is_first, level, node)
+      side_is_spread(words, nodes, side, level, node)
         or trail.is_next(node, left)
         or (has_level(growing, level) and trail.is_waiting(node))
     }
@@ -188,8 +168,8 @@ spec fn is_accounted_for(
 ) -> Bool {
   is_lost = has_level(lost_a, level) or has_level(lost_b, level)
   if not has_level(levels, level) { return not is_lost and not has_level(undecided, level) }
-  is_marked(words, true, level, a)
-    and is_marked(words, false, level, b)
+  is_marked(words, :fringe, level, a)
+    and is_marked(words, :pocket, level, b)
     and if has_level(undecided, level) {
       not is_lost
     } else {
@@ -236,8 +216,8 @@ proof fn marks_are_split(
         }
   }
 
-  require is_side(marked, nodes, true, a, from_a), has_run_out(marked, nodes, true, lost_a)
-  require is_side(marked, nodes, false, b, from_b), has_run_out(marked, nodes, false, lost_b)
+  require is_side(marked, nodes, :fringe, a, from_a), has_run_out(marked, nodes, :fringe, lost_a)
+  require is_side(marked, nodes, :pocket, b, from_b), has_run_out(marked, nodes, :pocket, lost_b)
   require every level: Level {
     is_accounted_for(marked, a, b, levels, 0, lost_a, lost_b, level)
   }
@@ -267,7 +247,7 @@ proof fn marks_are_split(
 
   prove every level: Level { is_split_at(words, old_words, nodes, a, b, levels, level) } by {
     prove every node in 0..nodes.size {
-      if is_marked(marked, true, level, node) and is_marked(marked, false, level, node) {
+      if is_marked(marked, :fringe, level, node) and is_marked(marked, :pocket, level, node) {
         leads(nodes, shut, level, a, b)
       }
     } by {
