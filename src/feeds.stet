@@ -89,16 +89,17 @@ inline fn Feeds.spread(
   }
 }
 
-// Catches up with changes to some nodes' words and gates, and then goes on as `spread` does. Any
-// that have more to offer to the other nodes have to be waiting.
-inline fn Feeds.mend(
+// Takes back all that's in doubt after changes to some nodes' words and gates, and pushes the nodes
+// that could feed it again, ready for `spread`. If the spread came first, a cut-off ring could be
+// fed from itself. Any changed nodes that have more to offer have to be waiting already.
+inline fn Feeds.cut_back(
   edit self,
   edit words: [Words],
   nodes: [Node],
   zone: Zone,
   changed: [u32],
   edit trail: Trail,
-  edit joined: Levels,
+  joined: ProofOnly<Levels>,
 ) {
   proved require @is_right_apart_from(words, nodes, zone, joined, changed)
   proved require every at in 0..nodes.size {
@@ -107,14 +108,15 @@ inline fn Feeds.mend(
 
   proved require zone is :pocket or joined == all_levels
 
-  claim @is_right(words, nodes, zone, joined) and @root == old @root
+  claim @is_grown(words, nodes, zone) and @root == old @root
   claim zone_has_changed(words, old words, zone, trail) and trail.has_all(old trail)
+  claim every at in 0..nodes.size {
+    trail.is_waiting(at) or zone_is_spread(words, nodes, zone, joined, at, slot_count)
+  }
 
-  // All that's in doubt has to be gone first, or a cut-off ring could be fed from itself.
   doubted = @withdraw(edit words, nodes, zone, changed)
   push_suppliers(edit trail, words, nodes, zone, doubted.all())
   proof suppliers_are_enough(words, old words, nodes, zone, joined, changed, doubted, trail)
-  @spread(edit words, nodes, zone, edit trail, edit joined)
 }
 
 // Takes back the levels that these nodes can no longer feed, and all that those fed in turn.

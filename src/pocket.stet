@@ -67,7 +67,8 @@ fn Reach.mend_pocket(
     @pocket_feeds, @words, old_words, nodes, old_nodes, :pocket, @joined, changed,
   )
   var grown = Trail.new(changed), joined = @joined
-  @pocket_feeds.mend(edit @words, nodes, :pocket, changed, edit grown, edit joined)
+  @pocket_feeds.cut_back(edit @words, nodes, :pocket, changed, edit grown, proof_only(joined))
+  @pocket_feeds.spread(edit @words, nodes, :pocket, edit grown, edit joined)
   proof city_is_unchanged(@words, old @words, @fringe_feeds, nodes)
 
   // The pocket has only gained nodes from the spread, and perhaps the boat's own.
@@ -85,6 +86,7 @@ fn Reach.mend_pocket(
   (@joined, @mouths) = find_mouths(@words, nodes, at_origin, @mouths + grown.all())
   if @joined != joined {
     (@joined, @mouths) = find_mouths(@words, nodes, at_origin, @pocket)
+    proof mouths_are_enough(self, nodes, joined)
   }
 }
 

@@ -79,12 +79,8 @@ pub fn Reach.new(nodes: [Node], origin: u32) -> Reach {
   }
 
   choose_core(edit reach.words, nodes)
-  spread_fringe(
-    edit reach.words,
-    edit reach.fringe_feeds,
-    nodes,
-    List.filled_by(nodes.size, node => u32(node)),
-  )
+  every_node = List.filled_by(nodes.size, node => u32(node))
+  spread_fringe(edit reach.words, edit reach.fringe_feeds, nodes, Trail.new(every_node))
   reach.find_pocket(nodes, origin)
   reach
 }
@@ -133,7 +129,7 @@ pub fn Reach.gain_canal(
     all_levels,
     grown.all(),
   )
-  spread_fringe(edit @words, edit @fringe_feeds, nodes, grown.all())
+  spread_fringe(edit @words, edit @fringe_feeds, nodes, Trail.new(grown.all()))
   @mend_pocket(nodes, grown.all(), proof_only(old_words), old_nodes)
 }
 
@@ -158,33 +154,34 @@ pub fn Reach.lose_canal(
   proof change_is_local(
     @fringe_feeds, @words, old_words, nodes, old_nodes, :fringe, all_levels, changed,
   )
-  mend_fringe(edit @words, edit @fringe_feeds, nodes, changed)
+
+  spec split = @words
+  var suppliers = Trail.new([])
+  @fringe_feeds.cut_back(
+    edit @words,
+    nodes,
+    :fringe,
+    changed,
+    edit suppliers,
+    proof_only(all_levels),
+  )
+  proof core_is_unchanged(@words, split, nodes, :fringe)
+  spread_fringe(edit @words, edit @fringe_feeds, nodes, suppliers)
   @mend_pocket(nodes, changed, proof_only(old_words), old_nodes)
 }
 
-fn spread_fringe(edit words: [Words], edit feeds: Feeds, nodes: [Node], starts: [u32]) {
+// Spreads the fringe from the nodes that are waiting.
+fn spread_fringe(edit words: [Words], edit feeds: Feeds, nodes: [Node], take trail: Trail) {
   proved require has_core(words, nodes) and feeds.is_grown(words, nodes, :fringe)
   proved require every at in 0..nodes.size {
-    is_among(starts, at) or zone_is_spread(words, nodes, :fringe, all_levels, at, slot_count)
+    trail.is_waiting(at) or zone_is_spread(words, nodes, :fringe, all_levels, at, slot_count)
   }
 
   claim has_city(words, feeds, nodes) and only_zone_differs(words, old words, :fringe)
 
-  var trail = Trail.new(starts), joined = all_levels
+  // The fringe starts from the core, so it's joined to that at every level, and unlike the pocket
+  // it learns nothing by running into it.
+  var joined = all_levels
   feeds.spread(edit words, nodes, :fringe, edit trail, edit joined)
-  proof core_is_unchanged(words, old words, nodes, :fringe)
-}
-
-fn mend_fringe(edit words: [Words], edit feeds: Feeds, nodes: [Node], changed: [u32]) {
-  proved require has_core(words, nodes)
-    and feeds.is_right_apart_from(words, nodes, :fringe, all_levels, changed)
-  proved require every node in 0..nodes.size {
-    is_spread_apart_from(words, nodes, :fringe, all_levels, changed, node)
-  }
-
-  claim has_city(words, feeds, nodes) and only_zone_differs(words, old words, :fringe)
-
-  var trail = Trail.new([]), joined = all_levels
-  feeds.mend(edit words, nodes, :fringe, changed, edit trail, edit joined)
   proof core_is_unchanged(words, old words, nodes, :fringe)
 }

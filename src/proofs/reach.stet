@@ -189,6 +189,23 @@ spec fn are_mouths(
   }
 }
 
+// A pocket only runs into the core at its mouths, so it needs no other level to be joined.
+proof fn mouths_are_enough(reach: Reach, nodes: [Node], old_joined: Levels) {
+  spec words = reach.words
+
+  require reach.pocket_feeds.is_right(words, nodes, :pocket, old_joined), reach.origin < words.size
+  require is_listed(words, reach.pocket),
+    are_mouths(words, nodes, reach.joined, words[reach.origin].core, reach.pocket)
+
+  claim reach.pocket_feeds.is_right(words, nodes, :pocket, reach.joined)
+
+  prove every node in 0..nodes.size {
+    every level: Level {
+      if is_mouth(words, nodes, :pocket, level, node, slot_count) { has_level(reach.joined, level) }
+    }
+  }
+}
+
 proof fn core_is_unchanged(words: [Words], old_words: [Words], nodes: [Node], zone: Zone) {
   require is_mirrored(nodes),
     has_core(old_words, nodes),
