@@ -8,8 +8,8 @@ import ./src/legs
 import ./src/levels
 import ./src/network
 import ./src/planner
-import ./src/schedule
 import ./src/tides
+import ./src/times
 
 pub type TripTimes = planner.TripTimes
 
@@ -39,7 +39,7 @@ pub type Planner = planner.Planner
 pub type PlanError = planner.PlanError
 pub type Route = planner.Route
 pub type Leg = legs.Leg
-pub type Window = schedule.Window
+pub type Window = times.Window
 pub type Arrival = planner.Arrival
 
 pub type Stop = job.Stop

@@ -1,7 +1,7 @@
 // Rules that compare the answers to two questions.
 
 import ./canals { JunctionId, Landing, Planner, TideTable }
-import ./src/schedule { is_in_window }
+import ./src/times { is_in_window }
 
 // A boat can leave at any moment of a departure window and get a route, and at no other moment.
 pub proof fn windows_are_when_there_is_a_route(

@@ -1,4 +1,4 @@
-import ./schedule { Window }
+import ./times { Window }
 
 fn minute(count: Int) -> Moment { Moment.epoch() + 1m * count }
 

@@ -3,9 +3,8 @@
 import ./boat { Boat }
 import ./levels { Band, Height, Scale }
 import ./network { JunctionId }
-import ./schedule { Window }
 import ./tides { TideTable, is_in_spell }
-import ./times { Link, are_linked }
+import ./times { Link, Window, are_linked }
 
 // Limits on time include their ends.
 pub data Stop {

@@ -36,12 +36,12 @@ import ./race {
   Lane, Lanes, Race, are_real, lane_count, lane_is_bound, no_limit, trace_takes_its_time,
 }
 import ./reach { Reach, closing_only_loses, words_are_exact }
-import ./schedule { Schedule, Window, can_leave, is_in_window, more_ways_do_no_harm }
+import ./schedule { Schedule, can_leave, more_ways_do_no_harm }
 import ./search { Search, unreached }
 import ./stages { are_needed, is_stage, stage_is_bound, stages }
 import ./survey { KnownWay, Seconds, Survey, are_enough, forever, settled_spans_have_ways }
 import ./tides { TideTable, is_in_spell, longer_trip_meets_more }
-import ./times { Link, Times, are_in_order, are_linked }
+import ./times { Link, Times, Window, are_in_order, are_linked, is_in_window }
 
 pub type Planner {
   pub readonly network: Network,

@@ -14,14 +14,7 @@ import ./proofs/enquiry { Enquiry, bound_applies }
 import ./race { lane_count }
 import ./survey { KnownWay, Survey, least_is_bound }
 import ./tides { Reading, TideTable, meets_readings, stays_between_readings }
-
-// The boat can leave at any moment from `first` to `last`, including both. The route may change
-// during a window, so ask for the one at the time that's chosen.
-pub data Window { first: Moment, last: Moment }
-
-pub spec fn is_in_window(windows: [Window], departure: Moment) -> Bool {
-  any window in windows { window.first <= departure <= window.last }
-}
+import ./times { Window, is_in_window }
 
 // Times here are microseconds since 1970, as a Moment would clamp one that's out of its range.
 const second = 1_000_000

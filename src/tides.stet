@@ -5,7 +5,7 @@ part proofs/filling, proofs/tides
 
 import ./gate { Span, high_of, levels_in, low_of }
 import ./levels { Band, Height, Levels, Scale }
-import ./schedule { Window }
+import ./times { Window }
 import ./twelfths { follows_twelfths, height_between }
 
 pub data Reading { time: Moment, height: Height }

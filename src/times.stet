@@ -1,8 +1,13 @@
-// Sets of moments, and the moments that a trip or a stay can lead to from them.
+// Windows of time, sets of moments, and the moments that a trip or a stay can lead to from them.
 
 part proofs/times
 
-import ./schedule { Window, is_in_window }
+// The moments from `first` to `last`, including both.
+pub data Window { first: Moment, last: Moment }
+
+pub spec fn is_in_window(windows: [Window], time: Moment) -> Bool {
+  any window in windows { window.first <= time <= window.last }
+}
 
 // One way to get from a moment to another: start in one window and end in the other, from `least`
 // to `most` later.

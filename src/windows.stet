@@ -5,7 +5,8 @@ part of planner
 // How the next questions will be answered. Once a race is given up, no more are tried.
 type Method = first_race | guided_by(Race) | search
 
-// Returns all the times in the table for which `route` offers one, in order and joined up.
+// Returns all the times in the table for which `route` offers one, in order and joined up. The
+// route may change during a window, so ask for the one at the time that's chosen.
 pub fn Planner.departure_windows(self, destination: JunctionId, tides: TideTable) -> List<Window>
     fails PlanError {
   require @network.has_junction(destination)
