@@ -1,11 +1,13 @@
 // Answers a dispatcher's questions about one boat that's lying at one junction.
 
 part arrivals
+part investigation
 part job_meaning
 part meaning
 part plans
 part routes
 part trips
+part ways
 part windows
 part proofs/planner
 part proofs/plans, proofs/quickest
@@ -15,8 +17,8 @@ import masks { bitmask_x16 }
 import sorted/numbers { sort_u64s }
 import ./boat { Boat }
 import ./chain {
-  Aim, Run, Step, best_run, can_start, has_run, have_same_delays, is_as_good, is_as_prompt,
-  is_as_well_aimed, is_best_run, is_run, possible_starts,
+  Aim, Run, Step, best_run, can_start, has_run, have_same_delays, is_as_good, is_as_well_aimed,
+  is_best_run, is_run, possible_starts,
 }
 import ./gate {
   Span, any_level, contains, has_its_levels, high_of, is_span, levels_in, low_of, no_entry, no_exit,
