@@ -5,11 +5,10 @@
 
 part proofs/schedule, proofs/schedule_gaps
 
-import masks { bitmask_x64 }
 import cpu/simd512
 import ./gate { Span, any_level, high_of, is_span, levels_in, low_of, span, span_of }
-import ./levels { Level, Levels, Scale, has_level, level_count, lowest_is_first }
-import ./lookahead { Lookahead, section_size }
+import ./levels { Level, Levels, Scale, has_level, level_count }
+import ./lookahead { Lookahead }
 import ./proofs/enquiry { Enquiry, bound_applies }
 import ./race { lane_count }
 import ./survey { KnownWay, Survey, least_is_bound }
@@ -19,16 +18,14 @@ import ./times { Window, is_in_window }
 // Times here are microseconds since 1970, as a Moment would clamp one that's out of its range.
 const second = 1_000_000
 
-const block_size = 64
+// A review divides stretches, so it starts with room for this many more.
+const spare_stretches = 64
 
 // Departures from `first` to `last`. `index` is that of the last reading that isn't after `first`.
 data Stretch { first: Int, last: Int, index: Size, is_certain: Bool }
 
 pub type Schedule {
   readings: [Reading],
-
-  // Each reading's level, and then a block of `level_count`, which is in no span.
-  levels: List<u8>,
   lookahead: Lookahead,
 
   // Those of the table's levels at which the spread reached the destination.
@@ -54,19 +51,12 @@ pub simd fn Schedule.new(
 
   claim result.is_sound([]) and result.misses_none([]) and identical(result.enquiry, enquiry)
 
-  var levels = List.filled(tides.readings.size + block_size, u8(level_count))
-  reciprocal = scale.reciprocal()
-  for index, edit level in levels[..tides.readings.size] {
-    level = scale.quick_level_of(tides.readings[index].height, reciprocal)
-  }
-
   (low, high) = tides.extremes()
   met = reachable & scale.levels_touching(low, high)
   (first, last) = (tides.start().micros(), tides.end().micros())
   schedule = Schedule {
     readings: tides.readings,
-    lookahead: Lookahead.new(levels),
-    levels,
+    lookahead: Lookahead.new(tides, scale),
     reachable: met,
     stretches: if met == 0 { [] } else { [Stretch { first, last, index: 0, is_certain: false }] },
     enquiry,
@@ -115,7 +105,7 @@ pub simd fn Schedule.review(edit self, survey: Survey) -> List<Span> {
   var questions = List<Span>()
   quickest = survey.at_least(any_level)
   stretches = @stretches.take()
-  @stretches.reserve(block_size + stretches.size)
+  @stretches.reserve(spare_stretches + stretches.size)
   for done, stretch in stretches {
     // What's certain has a way, and what's been dropped has none.
     invariant @is_sound(survey.ways) and @misses_none(stretches[done..])
@@ -198,10 +188,8 @@ inline fn Schedule.next_reachable(self, from: Size) -> (Size, Size) {
   claim every index in from..result.0 { @is_cut_off(index) }
 
   open = span_of(@reachable)
-
-  prove @levels[@readings.size] == level_count and low_of(open) <= high_of(open)
-  first = @find_reading(from, level => is_within(open, level) | (level == level_count))
-  (first, @next_outside(first, open))
+  first = @lookahead.next_inside(from, open)
+  (first, @lookahead.next_outside(first, open))
 }
 
 // Returns the levels that the shortest trip which can't be ruled out would meet, if there is one.
@@ -227,7 +215,7 @@ inline fn Schedule.least_needed(
     // Every trip that's over before this reading has been ruled out.
     invariant index <= at < until and @all_get_to(departure, index, at)
 
-    level: Level = @levels[at]
+    level: Level = @lookahead.levels[at]
     (low, high) = (min(low, level), max(high, level))
     needed = span(low, high)
     seconds = survey.at_least(needed)
@@ -238,7 +226,7 @@ inline fn Schedule.least_needed(
 
     // Nothing changes until the span widens, which in a close table is many readings later.
     at += 1
-    if is_within(needed, @levels[at]) { at = @next_outside(at, needed) }
+    if @lookahead.is_inside(at, needed) { at = @lookahead.next_outside(at, needed) }
 
     if soonest <= @time(at - 1) { return needed }
   }
@@ -248,14 +236,14 @@ inline fn Schedule.least_needed(
 // arrive before the tide shuts it. Returns that departure, and the reading at which it would
 // arrive.
 inline fn Schedule.last_departure(self, survey: Survey, index: Size) -> (Int, Size) {
-  proved require @is_searchable()
+  proved require @lookahead.count == @readings.size and index <= @readings.size
 
   claim result.0 == Int.min_value()
     or any way in survey.ways { @suits(way, result.0, index, result.1) }
 
   var best = Int.min_value(), arrival_index = index
   for way in survey.ways {
-    shut_at = @next_outside(index, way.span)
+    shut_at = @lookahead.next_outside(index, way.span)
     last_open = max(shut_at - 1, index)
     last = @time(last_open) - second * way.seconds
     is_better = (shut_at > index) & (last > best)
@@ -264,64 +252,6 @@ inline fn Schedule.last_departure(self, survey: Survey, index: Size) -> (Int, Si
   }
 
   (best, arrival_index)
-}
-
-// Returns the first reading from this one on that isn't in the span. It scans two sections at most.
-inline fn Schedule.next_outside(self, from: Size, open: Span) -> Size {
-  proved require @is_searchable()
-
-  claim from <= result < @levels.size
-    and not is_within(open, @levels[result])
-    and every index in from..result { is_within(open, @levels[index]) }
-
-  var at = from
-  while at < from + section_size {
-    invariant from <= at
-      and every index in from..min(at, @levels.size) { is_within(open, @levels[index]) }
-
-    if @find_in_block(at, level => not is_within(open, level)) is some(found) { return found }
-    at += block_size
-  }
-
-  far = @lookahead.skip(at, open, proof_only(@levels))
-  @find_reading(far, level => not is_within(open, level))
-}
-
-inline fn Schedule.find_reading(self, from: Size, is_wanted: fn(u8) -> Bool) -> Size {
-  claim from <= result < @levels.size
-    and is_wanted(@levels[result])
-    and every index in from..result { not is_wanted(@levels[index]) }
-
-  var at = from
-  loop {
-    // Each block that's been passed was in range, and had nothing that's wanted.
-    invariant from <= at
-      and every index in from..at { index < @levels.size and not is_wanted(@levels[index]) }
-
-    if @find_in_block(at, is_wanted) is some(found) { return found }
-    at += block_size
-  }
-}
-
-inline fn Schedule.find_in_block(self, from: Size, is_wanted: fn(u8) -> Bool) -> Size? {
-  claim from + block_size <= @levels.size
-  claim if result is some(found) {
-    from <= found < from + block_size and is_wanted(@levels[found])
-  }
-
-  claim every index in from..(result else (from + block_size)) { not is_wanted(@levels[index]) }
-
-  block = @levels[from..from + block_size]
-  wanted = bitmask_x64(k => is_wanted(block[k]))
-  proof lowest_is_first(wanted)
-  prove every k in 0..block_size { has_level(wanted, k) == is_wanted(@levels[from + k]) }
-  if wanted == 0 { none } else { from + wanted.trailing_zeros() }
-}
-
-inline fn is_within(open: Span, level: u8) -> Bool {
-  claim result == (low_of(open) <= level <= high_of(open))
-
-  level -% u8(low_of(open)) <= u8(high_of(open) - low_of(open))
 }
 
 // Returns a reading's time, or for the index after the last, the first time that isn't forecast.

@@ -5,14 +5,8 @@ part of schedule
 // Whether the readings from `first` to `last` are all in a span's levels.
 spec fn Schedule.is_open(self, span: Span, first: Int, last: Int) -> Bool {
   0 <= first <= last < @readings.size
-    and last < @levels.size
-    and every index in first..=last { low_of(span) <= @levels[index] <= high_of(span) }
-}
-
-spec fn Schedule.is_searchable(self) -> Bool {
-  @levels.size == @readings.size + block_size
-    and every index in @readings.size..@levels.size { @levels[index] == level_count }
-    and @lookahead.is_for(@levels)
+    and last < @lookahead.count
+    and every index in first..=last { low_of(span) <= @lookahead.levels[index] <= high_of(span) }
 }
 
 // Whether the way is open from one reading to another, and a trip by it is over by the second.
@@ -37,12 +31,14 @@ pub spec fn moment_at(micros: Int) -> Moment {
 // Whether the schedule has the enquiry's readings, each with its true level, and has kept every one
 // of those that's usable.
 spec fn Schedule.is_for_enquiry(self) -> Bool {
-  @readings == @enquiry.tides.readings and @is_searchable() and every index, reading in @readings {
-    level = @levels[index]
-    level < level_count
-      and @enquiry.scale.band(level).low <= reading.height <= @enquiry.scale.band(level).high
-      and if has_level(@enquiry.usable, level) { has_level(@reachable, level) }
-  }
+  @readings == @enquiry.tides.readings
+    and @lookahead.count == @readings.size
+    and every index, reading in @readings {
+      level = @lookahead.levels[index]
+      level < level_count
+        and @enquiry.scale.band(level).low <= reading.height <= @enquiry.scale.band(level).high
+        and if has_level(@enquiry.usable, level) { has_level(@reachable, level) }
+    }
 }
 
 spec fn Stretch.is_sound(self, enquiry: Enquiry, ways: [KnownWay]) -> Bool {

@@ -44,9 +44,9 @@ spec fn Schedule.misses_none_but(self, rest: Stretch, others: [Stretch]) -> Bool
 spec fn Schedule.is_cut_off(self, index: Int) -> Bool {
   index == @readings.size
     or (0 <= index < @readings.size
-      and index < @levels.size
-      and @levels[index] < level_count
-      and not has_level(@reachable, @levels[index]))
+      and index < @lookahead.count
+      and @lookahead.levels[index] < level_count
+      and not has_level(@reachable, @lookahead.levels[index]))
 }
 
 spec fn Schedule.micros_at(self, index: Int) -> Int {
@@ -69,7 +69,8 @@ proof fn cut_off_is_not_met(schedule: Schedule, index: Int, departure: Moment, s
   if index < schedule.readings.size
       and departure.micros() < schedule.micros_at(index + 1)
       and schedule.gets_to(index, departure, seconds) {
-    (enquiry, only) = (schedule.enquiry, span(schedule.levels[index], schedule.levels[index]))
+    level = schedule.lookahead.levels[index]
+    (enquiry, only) = (schedule.enquiry, span(level, level))
     meets_readings(enquiry.tides, enquiry.scale, only, index, index, departure, seconds)
     bound_applies(enquiry, departure, seconds, only, 0)
   }
