@@ -95,9 +95,9 @@ pub fn best_run(starts: Times, steps: [Step]) -> Choice {
       and every count in 1..=steps.size { has_run(starts, steps, count) == (count <= at) }
   }
 
-  reached = reach(starts, steps)
+  reached = explore(starts, steps)
   if reached[1..].find_where(ends => ends.is_empty()) is some(step) {
-    proof reach_is_exact(reached, starts, steps, step)
+    proof exploring_is_exact(reached, starts, steps, step)
     proof runs_can_be_cut_short(starts, steps)
     return :stuck(step)
   }
@@ -120,7 +120,7 @@ pub fn best_run(starts: Times, steps: [Step]) -> Choice {
 pub fn possible_starts(starts: Times, steps: [Step]) -> Times {
   claim every time: Moment { result.has(time) == can_start(time, starts, steps) }
 
-  reached = reach(starts, steps)
+  reached = explore(starts, steps)
   options = trim(reached, steps, reached[steps.size])
   prove every time: Moment { options[0].has(time) == can_start(time, starts, steps) } by {
     starts_are_exact(time, starts, steps, reached, options)
@@ -130,8 +130,8 @@ pub fn possible_starts(starts: Times, steps: [Step]) -> Times {
 }
 
 // Returns all the options that the starts lead to.
-fn reach(starts: Times, steps: [Step]) -> List<Times> {
-  claim is_reach(result, starts, steps, steps.size)
+fn explore(starts: Times, steps: [Step]) -> List<Times> {
+  claim is_explored(result, starts, steps, steps.size)
 
   var reached: List<Times> = [starts]
   for at, step in steps { reached.push(reached[at].after(step.links)) }

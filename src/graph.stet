@@ -11,7 +11,7 @@ import ./gate {
   Gate, Span, admits, contains, is_span, levels_in, levels_unless, no_entry, no_exit, shut, span,
   span_of,
 }
-import ./legs { Chart, Leg, Trip, joins, place_after, runs, seconds_along }
+import ./legs { Chart, Course, Leg, joins, place_after, runs, seconds_along }
 import ./levels { Level, Levels, Scale, has_all, has_level, is_unbroken }
 import ./network { Canal, CanalId, JunctionId, Network }
 import ./proofs/walks {

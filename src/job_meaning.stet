@@ -41,9 +41,9 @@ pub spec fn Planner.can_travel(
     and if from == to {
       departure == arrival
     } else {
-      any trip: Trip {
-        @is_passable(trip.legs, from, to, tides, departure, arrival)
-          and 1_000_000 * seconds_along(@network.canals, trip.legs)
+      any course: Course {
+        @is_passable(course.legs, from, to, tides, departure, arrival)
+          and 1_000_000 * seconds_along(@network.canals, course.legs)
             <= (arrival - departure).micros()
       }
     }
@@ -66,7 +66,7 @@ pub spec fn Planner.is_best_route(
     and (every level: Level {
       has_level(route.levels, level) == @fits_along(route.legs, @scale.band(level))
     })
-    and every other: Trip {
+    and every other: Course {
       if @is_passable(other.legs, from, to, tides, route.departure, route.arrival) {
         seconds <= seconds_along(@network.canals, other.legs)
       }

@@ -44,8 +44,8 @@ pub spec fn seconds_along(canals: [Canal], legs: [Leg]) -> Int {
 // A network as one boat finds it, with each canal's word of levels.
 pub spec data Chart { junction_count: Int, canals: List<Canal>, words: List<Levels> }
 
-// Any number of legs, for a claim that there's a way.
-pub spec data Trip { legs: List<Leg> }
+// Any number of legs, for a claim that there's a way. Unlike a trip, it has no times.
+pub spec data Course { legs: List<Leg> }
 
 // Whether the legs join up, and each is a canal that has all the levels and isn't a loop.
 pub spec fn Chart.is_way(
@@ -65,7 +65,7 @@ pub spec fn Chart.is_way(
 pub spec fn Chart.reaches(self, from: JunctionId, to: JunctionId, level: Level) -> Bool {
   opaque
 
-  any trip: Trip { @is_way(trip.legs, from, to, u64(1) << level) }
+  any course: Course { @is_way(course.legs, from, to, u64(1) << level) }
 }
 
 // Whether there's such a way that takes just so many seconds.
@@ -78,7 +78,7 @@ pub spec fn Chart.has_way(
 ) -> Bool {
   opaque
 
-  any trip: Trip {
-    @is_way(trip.legs, from, to, levels) and seconds_along(@canals, trip.legs) == seconds
+  any course: Course {
+    @is_way(course.legs, from, to, levels) and seconds_along(@canals, course.legs) == seconds
   }
 }

@@ -19,8 +19,8 @@ pub spec fn Planner.fits_along(self, legs: [Leg], band: Band) -> Bool {
 
 // Whether there's a way to the destination that the boat fits at every height in the band.
 pub spec fn Planner.can_reach(self, destination: JunctionId, band: Band) -> Bool {
-  any trip: Trip {
-    @is_way(trip.legs, destination) and @fits_along(trip.legs, band)
+  any course: Course {
+    @is_way(course.legs, destination) and @fits_along(course.legs, band)
   }
 }
 
@@ -56,8 +56,8 @@ pub spec fn Planner.can_arrive(
 ) -> Bool {
   opaque
 
-  any trip: Trip {
-    @is_safe_trip(trip.legs, destination, tides, departure, arrival)
+  any course: Course {
+    @is_safe_trip(course.legs, destination, tides, departure, arrival)
   }
 }
 

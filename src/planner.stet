@@ -26,7 +26,7 @@ import ./gate {
 }
 import ./graph { Graph, Slot, bound_is_implied, graph_is_mirrored, walk_is_way, walk_takes_canal }
 import ./job { Job, JobError, Stop }
-import ./legs { Leg, Trip, joins, never_returns, place_after, seconds_along }
+import ./legs { Course, Leg, joins, never_returns, place_after, seconds_along }
 import ./levels {
   Band, Height, Level, Levels, Scale, all_levels, has_all, has_level, is_unbroken,
   overlap_is_unbroken,

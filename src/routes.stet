@@ -72,7 +72,7 @@ pub fn Planner.route(self, destination: JunctionId, tides: TideTable, departure:
 
   way = try @way_for_tide(destination, tides, departure)
   arrival = departure + Duration.from_seconds(way.seconds)
-  prove @is_safe_trip(Trip { legs: way.legs }.legs, destination, tides, departure, arrival)
+  prove @is_safe_trip(Course { legs: way.legs }.legs, destination, tides, departure, arrival)
   Route { legs: way.legs, departure, arrival, levels: way.levels }
 }
 

@@ -15,13 +15,14 @@ pub const unreached = Int.max_value()
 // The quickest way to a node that's been found so far, and its last step.
 data Label { seconds: Int, step: Slot }
 
-data Visit { seconds: Int, node: u32 }
+// A node that's waiting its turn, and the time of the way by which it was found.
+data Candidate { seconds: Int, node: u32 }
 
 pub type Search {
   pub readonly origin: u32,
   pub readonly needed: Span,
   labels: List<Label>,
-  visits: Heap<Visit>,
+  candidates: Heap<Candidate>,
 }
 
 pub fn Search.new(graph: Graph, origin: u32, needed: Span) -> Search {
@@ -32,9 +33,9 @@ pub fn Search.new(graph: Graph, origin: u32, needed: Span) -> Search {
 
   labels =
     List.filled(graph.nodes.size, Label { seconds: unreached, step: Slot { node: 0, index: 0 } })
-  var search = Search { origin, needed, labels, visits: Heap() }
+  var search = Search { origin, needed, labels, candidates: Heap() }
   search.labels[origin].seconds = 0
-  search.visits.push(Visit { seconds: 0, node: origin }, is_sooner)
+  search.candidates.push(Candidate { seconds: 0, node: origin }, is_sooner)
   search
 }
 
@@ -67,8 +68,8 @@ pub fn Search.next(edit self, graph: Graph, network: Network) -> (u32, Int)? {
     }
 
     spec before = self
-    proof if @visits.size == 0 { nothing_is_sooner(self, graph, unreached) }
-    Visit { seconds, node } = try @visits.pop(is_sooner)
+    proof if @candidates.size == 0 { nothing_is_sooner(self, graph, unreached) }
+    Candidate { seconds, node } = try @candidates.pop(is_sooner)
     prove every at in 0..graph.nodes.size {
       if before.is_ahead(at) {
         @is_ahead(at) or (at == node and seconds == @labels[node].seconds)
@@ -122,7 +123,7 @@ inline fn Search.leave(edit self, graph: Graph, network: Network, node: u32, sec
       proof way_leaves_by(graph, @origin, node, slot, @needed, seconds)
       spec before = self
       @labels[to] = Label { seconds: total, step }
-      @visits.push(Visit { seconds: total, node: to }, is_sooner)
+      @candidates.push(Candidate { seconds: total, node: to }, is_sooner)
       prove every at in 0..@labels.size {
         if at == to or before.is_ahead(at) { @is_ahead(at) }
       }
@@ -174,4 +175,4 @@ pub fn Search.steps_to(edit self, graph: Graph, network: Network, destination: u
   steps
 }
 
-fn is_sooner(a: Visit, b: Visit) -> Bool { a.seconds < b.seconds }
+fn is_sooner(a: Candidate, b: Candidate) -> Bool { a.seconds < b.seconds }

@@ -25,7 +25,7 @@ fn Planner.trip(
   legs = @quickest_legs(destination, needed) else panic("a way was found for these times")
   way = @measure(@without_circles(legs), destination)
   if not has_all(way.levels, needed) { panic("a search keeps to the levels that it's given") }
-  prove every other: Trip {
+  prove every other: Course {
     if @is_passable(other.legs, @origin, destination, tides, departure, arrival) {
       way.seconds <= seconds_along(@network.canals, other.legs)
     }

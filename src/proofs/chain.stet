@@ -27,7 +27,7 @@ spec fn all_lead_on(options: [Times], steps: [Step]) -> Bool {
 }
 
 // These say what each pass has done, as far as it has got.
-spec fn is_reach(reached: [Times], starts: Times, steps: [Step], count: Int) -> Bool {
+spec fn is_explored(reached: [Times], starts: Times, steps: [Step], count: Int) -> Bool {
   0 <= count <= steps.size
     and reached.size == count + 1
     and reached[0] == starts
@@ -76,7 +76,7 @@ spec fn Step.keeps_promptest(self, starts: Times, ends: Times, kept: Times) -> B
 spec fn is_picked(run: [Moment], options: [Times], steps: [Step], count: Int) -> Bool {
   options.size == steps.size + 1
     and is_run(run, options[0], steps, count)
-    and is_among(run, options)
+    and keeps_to_options(run, options)
     and (every start: Moment {
       if options[0].has(start) { start <= run[0] }
     })
@@ -89,12 +89,12 @@ spec fn is_picked(run: [Moment], options: [Times], steps: [Step], count: Int) ->
     }
 }
 
-spec fn is_among(run: [Moment], options: [Times]) -> Bool {
+spec fn keeps_to_options(run: [Moment], options: [Times]) -> Bool {
   run.size <= options.size and every at, time in run { options[at].has(time) }
 }
 
 proof fn run_is_reached(run: [Moment], reached: [Times], starts: Times, steps: [Step], at: Int) {
-  require is_reach(reached, starts, steps, steps.size), is_run(run, starts, steps, run.size - 1)
+  require is_explored(reached, starts, steps, steps.size), is_run(run, starts, steps, run.size - 1)
   require 0 <= at < run.size
   decreases at
 
@@ -104,7 +104,9 @@ proof fn run_is_reached(run: [Moment], reached: [Times], starts: Times, steps: [
 }
 
 proof fn option_ends_a_run(end: Moment, reached: [Times], starts: Times, steps: [Step], at: Int) {
-  require is_reach(reached, starts, steps, steps.size), 0 <= at <= steps.size, reached[at].has(end)
+  require is_explored(reached, starts, steps, steps.size),
+    0 <= at <= steps.size,
+    reached[at].has(end)
   decreases at
 
   claim any run: Run {
@@ -140,8 +142,8 @@ proof fn option_ends_a_run(end: Moment, reached: [Times], starts: Times, steps: 
   }
 }
 
-proof fn reach_is_exact(reached: [Times], starts: Times, steps: [Step], at: Int) {
-  require is_reach(reached, starts, steps, steps.size), 0 <= at <= steps.size
+proof fn exploring_is_exact(reached: [Times], starts: Times, steps: [Step], at: Int) {
+  require is_explored(reached, starts, steps, steps.size), 0 <= at <= steps.size
 
   claim has_run(starts, steps, at) == any end: Moment { reached[at].has(end) }
 
@@ -181,7 +183,9 @@ proof fn trimming_keeps_run(
   at: Int,
 ) {
   require is_trimmed(kept, options, steps, 0), is_run(run, starts, steps, steps.size)
-  require is_among(run, options), kept[steps.size].has(run[steps.size]), 0 <= at <= steps.size
+  require keeps_to_options(run, options),
+    kept[steps.size].has(run[steps.size]),
+    0 <= at <= steps.size
   decreases steps.size - at
 
   claim kept[at].has(run[at])
@@ -214,8 +218,8 @@ proof fn hastening_keeps_run(
   at: Int,
 ) {
   require is_hastened(kept, options, steps, steps.size), is_run(other, starts, steps, steps.size)
-  require is_among(run, kept),
-    is_among(other, options),
+  require keeps_to_options(run, kept),
+    keeps_to_options(other, options),
     at >= 0,
     have_same_delays(run, other, steps, at)
   decreases at
@@ -239,7 +243,7 @@ proof fn no_run_is_better(
 ) {
   spec last = steps.size
 
-  require is_run(other, starts, steps, last), is_reach(reached, starts, steps, last)
+  require is_run(other, starts, steps, last), is_explored(reached, starts, steps, last)
   require is_trimmed(soonest, reached, steps, 0), is_hastened(prompt, soonest, steps, last)
   require is_trimmed(options, prompt, steps, 0), is_picked(run, options, steps, last)
   require soonest[last].has(run[last])
@@ -302,7 +306,7 @@ proof fn starts_are_exact(
   reached: [Times],
   options: [Times],
 ) {
-  require is_reach(reached, starts, steps, steps.size), is_trimmed(options, reached, steps, 0)
+  require is_explored(reached, starts, steps, steps.size), is_trimmed(options, reached, steps, 0)
   require options[steps.size] == reached[steps.size]
 
   claim options[0].has(start) == can_start(start, starts, steps)

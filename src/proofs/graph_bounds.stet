@@ -17,8 +17,10 @@ pub spec fn Graph.admits_way(self, legs: [Leg], from: Int, to: Int, needed: Span
 pub spec fn Graph.takes_at_least(self, from: Int, to: Int, needed: Span, bound: Int) -> Bool {
   opaque
 
-  every trip: Trip {
-    if @admits_way(trip.legs, from, to, needed) { seconds_along(@chart.canals, trip.legs) >= bound }
+  every course: Course {
+    if @admits_way(course.legs, from, to, needed) {
+      seconds_along(@chart.canals, course.legs) >= bound
+    }
   }
 }
 
@@ -131,12 +133,12 @@ pub proof fn times_are_bounds(
   claim graph.takes_at_least(from, to, needed, bound)
 
   spare_has_same_time(graph, needed, time_at, from)
-  prove every trip: Trip {
-    if graph.admits_way(trip.legs, from, to, needed) {
-      seconds_along(graph.chart.canals, trip.legs) >= bound
+  prove every course: Course {
+    if graph.admits_way(course.legs, from, to, needed) {
+      seconds_along(graph.chart.canals, course.legs) >= bound
     }
   } by {
-    way_is_no_shortcut(graph, needed, time_at, trip.legs, from, to, trip.legs.size)
+    way_is_no_shortcut(graph, needed, time_at, course.legs, from, to, course.legs.size)
   }
 }
 

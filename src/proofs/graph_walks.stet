@@ -19,9 +19,9 @@ pub spec fn Graph.lets_out(self, node: Int, index: Int, levels: Levels) -> Bool 
 }
 
 // The legs, and then the slot's canal if it has one.
-spec fn Graph.extended(self, legs: [Leg], node: Int, index: Int) -> Trip {
-  if not @has_slot(node, index) or @canals[node][index] == no_canal { return Trip { legs } }
-  Trip { legs: legs + [Leg { canal: @canals[node][index], to: @owner(@nodes[node].to[index]) }] }
+spec fn Graph.extended(self, legs: [Leg], node: Int, index: Int) -> Course {
+  if not @has_slot(node, index) or @canals[node][index] == no_canal { return Course { legs } }
+  Course { legs: legs + [Leg { canal: @canals[node][index], to: @owner(@nodes[node].to[index]) }] }
 }
 
 proof fn way_goes_on(
@@ -86,12 +86,12 @@ pub proof fn walk_is_way(graph: Graph, level: Level, from: Int, to: Int) {
     }
   } by {
     next = graph.owner(graph.nodes[node].to[index])
-    prove every trip: Trip {
-      if graph.chart.is_way(trip.legs, start, graph.owner(node), levels) {
-        graph.chart.is_way(graph.extended(trip.legs, node, index).legs, start, next, levels)
+    prove every course: Course {
+      if graph.chart.is_way(course.legs, start, graph.owner(node), levels) {
+        graph.chart.is_way(graph.extended(course.legs, node, index).legs, start, next, levels)
       }
     } by {
-      way_goes_on(graph, trip.legs, start, node, index, levels)
+      way_goes_on(graph, course.legs, start, node, index, levels)
     }
   }
 
@@ -163,7 +163,7 @@ pub proof fn way_starts(graph: Graph, node: Int, needed: Span) {
   claim graph.has_way(node, node, needed, 0)
 
   here = graph.owner(node)
-  prove graph.chart.is_way(Trip { legs: [] }.legs, here, here, levels_in(needed))
+  prove graph.chart.is_way(Course { legs: [] }.legs, here, here, levels_in(needed))
 }
 
 // A slot has a proper gate, and its canal's time unless that's too long.
@@ -197,15 +197,15 @@ pub proof fn way_leaves_by(
 
   (start, levels) = (graph.owner(from), levels_in(needed))
   slot_is_true(graph, node, index)
-  prove every trip: Trip {
-    if graph.chart.is_way(trip.legs, start, graph.owner(node), levels) {
-      longer = graph.extended(trip.legs, node, index)
+  prove every course: Course {
+    if graph.chart.is_way(course.legs, start, graph.owner(node), levels) {
+      longer = graph.extended(course.legs, node, index)
       graph.chart.is_way(longer.legs, start, graph.owner(to), levels)
         and seconds_along(graph.chart.canals, longer.legs)
-          == seconds_along(graph.chart.canals, trip.legs) + graph.seconds_in(node, index)
+          == seconds_along(graph.chart.canals, course.legs) + graph.seconds_in(node, index)
     }
   } by {
-    way_goes_on(graph, trip.legs, start, node, index, levels)
+    way_goes_on(graph, course.legs, start, node, index, levels)
   }
 
   unfold graph.chart.has_way(start, graph.owner(node), levels, seconds)

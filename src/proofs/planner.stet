@@ -42,20 +42,22 @@ proof fn reach_is_exact(planner: Planner, to: JunctionId, level: Level) {
 
   (graph, origin) = (planner.graph, planner.origin)
   words_are_exact(planner.reach, graph.nodes, Int(origin), level, Int(to))
-  prove every trip: Trip {
-    if planner.is_way(trip.legs, to) and planner.fits_along(trip.legs, band) {
+  prove every course: Course {
+    if planner.is_way(course.legs, to) and planner.fits_along(course.legs, band) {
       planner.reach.has(level, Int(to))
     }
   } by {
-    real_way_is_walk(planner, trip.legs, to, level, trip.legs.size)
+    real_way_is_walk(planner, course.legs, to, level, course.legs.size)
   }
 
   if planner.reach.has(level, Int(to)) {
     walk_is_way(graph, level, Int(origin), Int(to))
-    prove every trip: Trip {
-      if graph.chart.is_way(trip.legs, origin, to, u64(1) << level) { planner.can_reach(to, band) }
+    prove every course: Course {
+      if graph.chart.is_way(course.legs, origin, to, u64(1) << level) {
+        planner.can_reach(to, band)
+      }
     } by {
-      charted_way_is_real(planner, trip.legs, to, u64(1) << level, level)
+      charted_way_is_real(planner, course.legs, to, u64(1) << level, level)
     }
   }
 }
@@ -70,7 +72,7 @@ spec fn Planner.passes_at(self, legs: [Leg], to: JunctionId, levels: Levels, sec
 spec fn Planner.has_way(self, to: JunctionId, levels: Levels, seconds: Int) -> Bool {
   opaque
 
-  any trip: Trip { @passes_at(trip.legs, to, levels, seconds) }
+  any course: Course { @passes_at(course.legs, to, levels, seconds) }
 }
 
 proof fn graph_way_is_real(planner: Planner, to: JunctionId, needed: Span, seconds: Int) {
@@ -80,14 +82,15 @@ proof fn graph_way_is_real(planner: Planner, to: JunctionId, needed: Span, secon
   claim planner.has_way(to, levels_in(needed), seconds)
 
   (chart, levels) = (planner.graph.chart, levels_in(needed))
-  prove every trip: Trip {
+  prove every course: Course {
     every level: Level {
-      if chart.is_way(trip.legs, planner.origin, to, levels) and has_level(levels, level) {
-        planner.is_way(trip.legs, to) and planner.fits_along(trip.legs, planner.scale.band(level))
+      if chart.is_way(course.legs, planner.origin, to, levels) and has_level(levels, level) {
+        planner.is_way(course.legs, to)
+          and planner.fits_along(course.legs, planner.scale.band(level))
       }
     }
   } by {
-    charted_way_is_real(planner, trip.legs, to, levels, level)
+    charted_way_is_real(planner, course.legs, to, levels, level)
   }
 }
 
@@ -96,7 +99,7 @@ proof fn measured_way_is_real(planner: Planner, way: Way, to: JunctionId) {
 
   claim planner.has_way(to, way.levels, way.seconds)
 
-  prove planner.passes_at(Trip { legs: way.legs }.legs, to, way.levels, way.seconds)
+  prove planner.passes_at(Course { legs: way.legs }.legs, to, way.levels, way.seconds)
 }
 
 // A way is a safe trip, if the tide stays in its levels for as long as it takes.
@@ -115,9 +118,9 @@ proof fn way_is_safe(
   claim planner.can_arrive(to, tides, departure, arrival)
 
   prove tides.forecasts(departure, arrival, tides.readings[tides.index_at(departure)].height)
-  prove every trip: Trip {
-    if planner.passes_at(trip.legs, to, levels, seconds) {
-      planner.is_safe_trip(trip.legs, to, tides, departure, arrival)
+  prove every course: Course {
+    if planner.passes_at(course.legs, to, levels, seconds) {
+      planner.is_safe_trip(course.legs, to, tides, departure, arrival)
     }
   }
 }
@@ -213,9 +216,9 @@ proof fn closing_adds_no_trip(planner: Planner, before: Planner, id: CanalId) {
       }
     }
   } by {
-    prove every trip: Trip {
-      if planner.is_safe_trip(trip.legs, to, tides, departure, arrival) {
-        before.is_safe_trip(trip.legs, to, tides, departure, arrival)
+    prove every course: Course {
+      if planner.is_safe_trip(course.legs, to, tides, departure, arrival) {
+        before.is_safe_trip(course.legs, to, tides, departure, arrival)
       }
     }
   }

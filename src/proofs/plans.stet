@@ -20,9 +20,9 @@ proof fn scout_finds_the_same(scout: Planner, planner: Planner, to: JunctionId, 
         == planner.can_travel(from, to, tides, departure, arrival)
     }
   } by {
-    prove every trip: Trip {
-      scout.is_passable(trip.legs, from, to, tides, departure, arrival)
-        == planner.is_passable(trip.legs, from, to, tides, departure, arrival)
+    prove every course: Course {
+      scout.is_passable(course.legs, from, to, tides, departure, arrival)
+        == planner.is_passable(course.legs, from, to, tides, departure, arrival)
     }
   }
 
@@ -339,9 +339,9 @@ proof fn closing_adds_no_plan(
       )
     } by {
       (from, to) = (planner.place_before(job, at), job.stops[at].junction)
-      prove every trip: Trip {
-        if planner.is_passable(trip.legs, from, to, tides, times.departure, times.arrival) {
-          before.is_passable(trip.legs, from, to, tides, times.departure, times.arrival)
+      prove every course: Course {
+        if planner.is_passable(course.legs, from, to, tides, times.departure, times.arrival) {
+          before.is_passable(course.legs, from, to, tides, times.departure, times.arrival)
         }
       }
     }

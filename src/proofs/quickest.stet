@@ -82,9 +82,9 @@ proof fn safe_trip_is_allowed(
   claim arrival == departure + Duration.from_seconds(seconds)
     and planner.enquiry(to, tides).allows(departure, seconds)
 
-  prove every trip: Trip {
+  prove every course: Course {
     every needed: Span {
-      if planner.is_safe_trip(trip.legs, to, tides, departure, arrival)
+      if planner.is_safe_trip(course.legs, to, tides, departure, arrival)
           and is_span(needed)
           and tides.meets(planner.scale, needed, departure, seconds) {
         has_all(planner.reach.word_at(Int(to)), levels_in(needed))
@@ -92,7 +92,7 @@ proof fn safe_trip_is_allowed(
       }
     }
   } by {
-    safe_trip_passes(planner, trip.legs, to, tides, departure, seconds, needed)
+    safe_trip_passes(planner, course.legs, to, tides, departure, seconds, needed)
   }
 }
 

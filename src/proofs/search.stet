@@ -5,8 +5,8 @@ part of search
 // Whether the node is still to be handed out, if it can be reached at all.
 pub spec fn Search.is_ahead(self, node: Int) -> Bool {
   0 <= node < @labels.size
-    and (@labels[node].seconds == unreached or any visit in @visits.items() {
-      visit.node == node and visit.seconds == @labels[node].seconds
+    and (@labels[node].seconds == unreached or any candidate in @candidates.items() {
+      candidate.node == node and candidate.seconds == @labels[node].seconds
     })
 }
 
@@ -25,15 +25,16 @@ spec fn Search.is_behind(self, graph: Graph, node: Int) -> Bool {
   every slot in 0..slot_count { @has_left(graph, node, slot) }
 }
 
-// Whether each label is no sooner than its last step allows, and no later than any visit that's
+// Whether each label is no sooner than its last step allows, and no later than any candidate that's
 // waiting.
 spec fn Search.has_labels(self, graph: Graph) -> Bool {
   @labels.size == graph.nodes.size
     and @origin < @labels.size
     and @labels[@origin].seconds == 0
-    and is_heap(@visits.items(), is_sooner)
-    and (every visit in @visits.items() {
-      visit.node < @labels.size and @labels[visit.node].seconds <= visit.seconds < unreached
+    and is_heap(@candidates.items(), is_sooner)
+    and (every candidate in @candidates.items() {
+      candidate.node < @labels.size
+        and @labels[candidate.node].seconds <= candidate.seconds < unreached
     })
     and every node, label in @labels {
       label.seconds >= 0
@@ -54,13 +55,15 @@ pub spec fn Search.is_right(self, graph: Graph, origin: u32, needed: Span) -> Bo
     and every node in 0..@labels.size { @is_ahead(node) or @is_behind(graph, node) }
 }
 
-// Whether there's a real way behind each visit.
+// Whether there's a real way behind each candidate.
 spec fn Search.is_sound(self, graph: Graph, origin: u32, needed: Span) -> Bool {
   graph.is_faithful()
     and @origin == origin
     and @needed == needed
     and is_span(needed)
-    and every visit in @visits.items() { graph.has_way(origin, visit.node, needed, visit.seconds) }
+    and every candidate in @candidates.items() {
+      graph.has_way(origin, candidate.node, needed, candidate.seconds)
+    }
 }
 
 // Whether every node that's ahead takes at least so long.
@@ -72,7 +75,7 @@ pub spec fn Search.has_covered(self, graph: Graph, seconds: Int) -> Bool {
 
 proof fn nothing_is_sooner(search: Search, graph: Graph, seconds: Int) {
   require search.is_right(graph, search.origin, search.needed), 0 <= seconds <= unreached
-  require every visit in search.visits.items() { visit.seconds >= seconds }
+  require every candidate in search.candidates.items() { candidate.seconds >= seconds }
 
   claim search.has_covered(graph, seconds)
 

@@ -124,9 +124,9 @@ proof fn suitable_way_is_trip(
     prove low_of(way.span) <= (water - scale.lowest) / scale.step <= high_of(way.span)
   }
 
-  prove every trip: Trip {
-    if planner.passes_at(trip.legs, to, levels_in(way.span), way.seconds) {
-      planner.is_passable(trip.legs, planner.origin, to, tides, departure, arrival)
+  prove every course: Course {
+    if planner.passes_at(course.legs, to, levels_in(way.span), way.seconds) {
+      planner.is_passable(course.legs, planner.origin, to, tides, departure, arrival)
     }
   }
 }
@@ -134,7 +134,7 @@ proof fn suitable_way_is_trip(
 proof fn trip_has_suitable_way(
   planner: Planner,
   ways: [KnownWay],
-  trip: Trip,
+  course: Course,
   to: JunctionId,
   tides: TideTable,
   departure: Moment,
@@ -144,8 +144,8 @@ proof fn trip_has_suitable_way(
     tides.is_on(planner.scale),
     planner.are_quickest_ways(ways, to, tides)
   require tides.start() <= departure <= arrival <= tides.end()
-  require planner.is_passable(trip.legs, planner.origin, to, tides, departure, arrival)
-  require has_time(seconds_along(planner.network.canals, trip.legs), departure, arrival)
+  require planner.is_passable(course.legs, planner.origin, to, tides, departure, arrival)
+  require has_time(seconds_along(planner.network.canals, course.legs), departure, arrival)
 
   claim any way in ways { suits(way, planner.scale, tides, departure, arrival) }
 
@@ -153,7 +153,7 @@ proof fn trip_has_suitable_way(
   low = planner.scale.level_of(lowest) else return
   high = planner.scale.level_of(highest) else return
   (needed, enquiry) = (span(low, high), planner.enquiry(to, tides))
-  passable_way_has_span(planner, trip.legs, to, tides, departure, arrival, needed)
+  passable_way_has_span(planner, course.legs, to, tides, departure, arrival, needed)
   prove are_enough(ways, enquiry, needed) and not enquiry.is_bound(needed, forever)
   prove every way in ways {
     if contains(way.span, needed) and enquiry.is_bound(needed, way.seconds) {
@@ -189,12 +189,12 @@ proof fn ways_are_exact(
   }
 
   if not tides.start() <= departure <= arrival <= tides.end() { return }
-  prove every trip: Trip {
-    if planner.is_passable(trip.legs, planner.origin, to, tides, departure, arrival)
-        and has_time(seconds_along(planner.network.canals, trip.legs), departure, arrival) {
+  prove every course: Course {
+    if planner.is_passable(course.legs, planner.origin, to, tides, departure, arrival)
+        and has_time(seconds_along(planner.network.canals, course.legs), departure, arrival) {
       has_way
     }
   } by {
-    trip_has_suitable_way(planner, ways, trip, to, tides, departure, arrival)
+    trip_has_suitable_way(planner, ways, course, to, tides, departure, arrival)
   }
 }
