@@ -11,10 +11,6 @@ import ./src/planner
 import ./src/tides
 import ./src/times
 
-pub type TripTimes = planner.TripTimes
-
-pub type Timetable = planner.Timetable
-
 pub type Height = levels.Height
 pub type Level = levels.Level
 pub type Levels = levels.Levels
@@ -49,3 +45,8 @@ pub type Offer = planner.Offer
 pub type Plan = planner.Plan
 pub type Visit = planner.Visit
 pub type Refusal = planner.Refusal
+
+// No call takes or returns these two. The claims on `plan_job` describe every possible plan by its
+// timetable, so you only need them to write claims of your own that build on those.
+pub type Timetable = planner.Timetable
+pub type TripTimes = planner.TripTimes

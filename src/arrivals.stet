@@ -41,7 +41,7 @@ simd fn Planner.raced_arrivals(self, tides: TideTable, departure: Moment) -> Lis
     invariant every key in found { @is_arrival_key(key, tides, departure) }
     invariant @are_beyond(left, tides, departure, shortest)
     invariant every position in 0..@network.landings.size {
-      @is_keyed(found, position, tides, departure) or is_listed(left, position)
+      @is_keyed(found, position, tides, departure) or is_among(left, position)
     }
 
     var lanes = stages(tides, @scale, departure, shortest, longest, all_levels)
@@ -67,8 +67,8 @@ simd fn Planner.raced_arrivals(self, tides: TideTable, departure: Moment) -> Lis
       invariant @are_beyond(left, tides, departure, shortest)
       invariant every other in 0..@network.landings.size {
         @is_keyed(found, other, tides, departure)
-          or is_listed(left, other)
-          or is_listed(waiting[done..], other)
+          or is_among(left, other)
+          or is_among(waiting[done..], other)
       }
 
       junction = @network.landings[position].junction

@@ -146,7 +146,7 @@ pub fn TideTable.filled_in(self, step: Duration) -> TideTable fails FillError {
     invariant readings.size > 0 and readings[0] == @readings[0]
     invariant readings[readings.size - 1].time.micros()
       == min(@start().micros() + step.micros() * (steps - 1), @end().micros())
-    invariant are_in_order(readings)
+    invariant are_in_time_order(readings)
     invariant every reading in readings { @estimates(reading) }
     invariant every reading in readings { @is_step(step, reading.time) or @ends_turn(reading) }
 
@@ -171,7 +171,7 @@ pub fn TideTable.filled_in(self, step: Duration) -> TideTable fails FillError {
   TideTable.new(readings) catch _ { panic("each reading is later than the one before it") }
 }
 
-spec fn are_in_order(readings: [Reading]) -> Bool {
+spec fn are_in_time_order(readings: [Reading]) -> Bool {
   every i in 1..readings.size { readings[i - 1].time < readings[i].time }
 }
 
@@ -192,7 +192,7 @@ fn TideTable.estimate_at(self, time: Moment) -> Reading {
 fn TideTable.turns_between(self, from: Moment, to: Moment) -> List<Reading> {
   require @start() <= from < to
 
-  claim are_in_order(result)
+  claim are_in_time_order(result)
   claim every turn in result { from < turn.time < to and @ends_turn(turn) }
 
   claim every reading in @readings {

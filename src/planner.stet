@@ -33,6 +33,7 @@ import ./levels {
 }
 import ./network { CanalId, JunctionId, Landing, Network }
 import ./proofs/enquiry { Enquiry }
+import ./proofs/lists { is_among }
 import ./proofs/walks { leads, leads_to_itself }
 import ./race {
   Lane, Lanes, Race, are_real, lane_count, lane_is_bound, no_limit, trace_takes_its_time,

@@ -7,7 +7,7 @@ const small_pocket = 256
 
 fn Reach.find_pocket(edit self, nodes: [Node], origin: u32) {
   proved require has_city(@words, @fringe_feeds, nodes) and @pocket_feeds.onward.size == nodes.size
-  proved require is_listed(@words, @pocket)
+  proved require lists_pocket(@words, @pocket)
     and every node in 0..nodes.size { is_among(@pocket, node) or @pocket_feeds.is_idle(node) }
 
   claim @is_right(nodes, origin)
@@ -18,7 +18,7 @@ fn Reach.find_pocket(edit self, nodes: [Node], origin: u32) {
   @pocket_feeds.root = proof_only(Int(origin))
   prove @pocket_feeds.is_tree(@words, nodes, :pocket)
   @pocket_feeds.spread(edit @words, nodes, :pocket, edit trail, edit joined)
-  prove is_listed(@words, trail.all())
+  prove lists_pocket(@words, trail.all())
   @pocket = trail.into_list()
   proof city_is_unchanged(@words, old @words, @fringe_feeds, nodes)
   @origin = origin
@@ -108,7 +108,7 @@ fn add_to_list(edit pocket: List<u32>, words: [Words], more: [u32]) {
     }
   }
 
-  claim is_listed(words, pocket)
+  claim lists_pocket(words, pocket)
 
   if pocket.size + more.size <= 2 * words.size { return pocket.extend(more) }
   pocket.clear()

@@ -13,6 +13,7 @@ import masks { bitmask_x64 }
 import ./gate { Gate, levels_unless, no_entry, no_exit, shut }
 import ./graph { Node, slot_count }
 import ./levels { Level, Levels, all_levels, has_level, level_count, same_levels }
+import ./proofs/lists { is_among }
 import ./proofs/walks {
   carries_on, has_steps_of, is_mirrored, is_open, is_step, keeps_walks, lacks_canal, leads,
   leads_back, leads_further, leads_on, leads_to_itself, stays_inside, steps_back, two_way_is_open,

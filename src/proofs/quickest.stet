@@ -191,10 +191,6 @@ spec fn Planner.is_keyed(
     })
 }
 
-spec fn is_listed(positions: [u32], position: Int) -> Bool {
-  any other in positions { other == position }
-}
-
 // Whether every landing that's left has no trip that's quicker than `least`.
 spec fn Planner.are_beyond(
   self,

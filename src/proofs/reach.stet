@@ -121,7 +121,8 @@ proof fn step_is_sound(words: [Words], old_words: [Words], nodes: [Node], via: I
   }
 }
 
-spec fn is_listed(words: [Words], pocket: [u32]) -> Bool {
+// Whether the list has every node that's in the pocket.
+spec fn lists_pocket(words: [Words], pocket: [u32]) -> Bool {
   every node in 0..words.size {
     every level: Level {
       if in_pocket(words, level, node) { is_among(pocket, node) }
@@ -135,7 +136,7 @@ spec fn Reach.has_pocket(self, words: [Words], nodes: [Node]) -> Bool {
     and @pocket_feeds.root == @origin
     and @pocket_feeds.is_right(words, nodes, :pocket, @joined)
     and has_joined(words, nodes, :pocket, @joined, words[@origin].core)
-    and is_listed(words, @pocket)
+    and lists_pocket(words, @pocket)
 }
 
 spec fn has_same_pocket(words: [Words], old_words: [Words]) -> Bool {
@@ -194,7 +195,7 @@ proof fn mouths_are_enough(reach: Reach, nodes: [Node], old_joined: Levels) {
   spec words = reach.words
 
   require reach.pocket_feeds.is_right(words, nodes, :pocket, old_joined), reach.origin < words.size
-  require is_listed(words, reach.pocket),
+  require lists_pocket(words, reach.pocket),
     are_mouths(words, nodes, reach.joined, words[reach.origin].core, reach.pocket)
 
   claim reach.pocket_feeds.is_right(words, nodes, :pocket, reach.joined)
@@ -306,10 +307,6 @@ pub proof fn words_are_exact(reach: Reach, nodes: [Node], origin: Int, level: Le
   if in_fringe(words, level, to) {
     feeds_lead_here(reach.fringe_feeds, words, nodes, :fringe, level, origin, to)
   }
-}
-
-spec fn is_among(some_nodes: [u32], node: Int) -> Bool {
-  any other in some_nodes { other == node }
 }
 
 pub spec fn Reach.word_at(self, node: Int) -> Levels {
