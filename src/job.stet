@@ -111,9 +111,7 @@ internal fn Job.check(self, tides: TideTable, scale: Scale) fails JobError {
   if @stops.is_empty() { fail :no_stops }
   if @stops.find_where(stop => stop.is_backward()) is some(at) { fail :latest_before_earliest(at) }
   if not tides.start() <= @ready <= tides.end() { fail :ready_not_forecast }
-  (lowest, highest) = tides.extremes()
-  if lowest < scale.lowest { fail :off_scale(lowest) }
-  if highest > scale.highest() { fail :off_scale(highest) }
+  if tides.height_off(scale) is some(height) { fail :off_scale(height) }
 }
 
 fn Stop.is_backward(self) -> Bool {

@@ -59,6 +59,11 @@ pub fn Scale.level_of(self, height: Height) -> Level? {
   (Int(height) - @lowest) / @step
 }
 
+// Returns an end of the range that's off the scale, if either is. The low end comes first.
+internal fn Scale.height_off(self, low: Height, high: Height) -> Height? {
+  if low < @lowest { low } else if high > @highest() { high } else { none }
+}
+
 // 2^58 / step, rounded up. That's precise enough for the longest step, and a product still fits.
 internal fn Scale.reciprocal(self) -> u64 { u64((1 << 58).ceil_div(@step)) }
 

@@ -276,8 +276,5 @@ pub fn Planner.reachable_landings(self, water: Height) -> List<Landing> fails Pl
 
 // Whether every reading has a level and the departure is forecast, as `stages` needs.
 fn Planner.can_race(self, tides: TideTable, departure: Moment) -> Bool {
-  (lowest, highest) = tides.extremes()
-  @scale.lowest <= lowest
-    and highest <= @scale.highest()
-    and tides.start() <= departure <= tides.end()
+  tides.height_off(@scale) is none and tides.start() <= departure <= tides.end()
 }

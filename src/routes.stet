@@ -178,20 +178,7 @@ fn Planner.levels_during(self, tides: TideTable, departure: Moment, seconds: Int
   if not tides.start() <= departure <= tides.end() { fail :departure_not_forecast }
   if seconds > (tides.end() - departure).seconds() { fail :arrival_not_forecast }
   (low, high) = tides.extremes_during(departure, departure + Duration.from_seconds(seconds))
-  @levels_between(low, high)
-}
-
-fn Planner.levels_between(self, low: Height, high: Height) -> Levels fails PlanError {
-  require low <= high
-
-  claim if succeeds {
-    result != 0
-      and low <= @scale.band(low_of(span_of(result))).high
-      and high >= @scale.band(high_of(span_of(result))).low
-  }
-
-  if low < @scale.lowest { fail :off_scale(low) }
-  if high > @scale.highest() { fail :off_scale(high) }
+  if @scale.height_off(low, high) is some(height) { fail :off_scale(height) }
   @scale.levels_touching(low, high)
 }
 

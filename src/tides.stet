@@ -70,6 +70,13 @@ pub spec fn TideTable.is_on(self, scale: Scale) -> Bool {
   scale.lowest <= @lowest and @highest <= scale.highest()
 }
 
+// Returns the table's lowest water if that's below the scale, or else its highest if that's above.
+internal fn TideTable.height_off(self, scale: Scale) -> Height? {
+  claim (result is none) == @is_on(scale)
+
+  scale.height_off(@lowest, @highest)
+}
+
 // Whether the table allows for the water being at this height at some moment from `from` to `to`:
 // either a reading in that time says so, or it's between two readings whose gap overlaps that time.
 pub spec fn TideTable.forecasts(self, from: Moment, to: Moment, water: Int) -> Bool {

@@ -19,8 +19,7 @@ pub fn Planner.departure_windows(self, destination: JunctionId, tides: TideTable
   claim succeeds or (fails :off_scale(water) and @is_off_scale(tides, water))
 
   // Any height in the table may matter, so they all need a level.
-  (lowest, highest) = tides.extremes()
-  _ = @levels_between(lowest, highest)
+  if tides.height_off(@scale) is some(height) { fail :off_scale(height) }
 
   enquiry: ProofOnly<Enquiry> = proof_only(@enquiry(destination, tides))
   var schedule = Schedule.new(tides, @scale, @levels_at(destination), enquiry)
