@@ -4,7 +4,7 @@ import ./boat { Boat }
 import ./levels { Band, Height, Scale }
 import ./network { JunctionId }
 import ./tides { TideTable, is_in_spell }
-import ./times { Link, Window, are_linked }
+import ./times { Link, Times, Window, are_linked }
 
 // Limits on time include their ends.
 pub data Stop {
@@ -137,8 +137,7 @@ internal fn Stop.links(self, boat: Boat, scale: Scale, tides: TideTable) -> List
     }
   }
 
-  water = @safe_water(boat, scale)
-  spells = tides.spells_in(water)
+  spells = tides.spells_in(@safe_water(boat, scale))
   var links = List<Link>()
   for done, spell in spells {
     invariant every arrival: Moment {
@@ -152,6 +151,27 @@ internal fn Stop.links(self, boat: Boat, scale: Scale, tides: TideTable) -> List
   }
 
   links
+}
+
+// Returns the moments until which a boat that lies here from `mooring` stays afloat.
+internal fn Stop.afloat_from(
+  self,
+  mooring: Moment,
+  boat: Boat,
+  scale: Scale,
+  tides: TideTable,
+) -> Times {
+  proved require tides.is_on(scale) and tides.start() <= mooring
+
+  claim every time: Moment {
+    result.has(time)
+      == (mooring <= time <= tides.end() and every water: Height {
+        if tides.forecasts(mooring, time, water) { @floats(boat, scale, water) }
+      })
+  }
+
+  spells = tides.spells_in(@safe_water(boat, scale))
+  Times.only(mooring).after(spells.map(spell => Link.within(spell, 0s)))
 }
 
 // Returns the heights in the levels throughout which the boat floats here.

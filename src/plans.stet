@@ -117,8 +117,7 @@ fn Planner.starts(self, job: Job, tides: TideTable) -> Times {
 
   first = job.stops[0]
   if first.junction != @origin { return Times.between(job.ready, tides.end()) }
-  berth = Stop { junction: @origin, berth_depth: first.berth_depth }
-  Times.only(job.ready).after(berth.links(@boat, @scale, tides))
+  first.afloat_from(job.ready, @boat, @scale, tides)
 }
 
 fn Planner.steps(self, job: Job, tides: TideTable) -> List<Step> {

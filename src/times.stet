@@ -146,6 +146,11 @@ pub fn Link.instant(window: Window) -> Link {
   Link { starts: window, ends: window, least: 0s, most: 0s }
 }
 
+// Returns a link that starts and ends in the window, and takes at least so long.
+pub fn Link.within(window: Window, least: Duration) -> Link {
+  Link { starts: window, ends: window, least, most: window.last - window.first }
+}
+
 fn Link.reversed(self) -> Link {
   Link { starts: @ends, ends: @starts, least: -@most, most: -@least }
 }

@@ -87,14 +87,8 @@ fn add_links(edit links: List<Link>, spells: [Window], seconds: Seconds) {
   }
 
   for spell in spells {
-    length = spell.last - spell.first
-    if length.seconds() < seconds { continue }
-    links.push(Link {
-      starts: spell,
-      ends: spell,
-      least: Duration.from_seconds(seconds),
-      most: length,
-    })
+    if (spell.last - spell.first).seconds() < seconds { continue }
+    links.push(Link.within(spell, Duration.from_seconds(seconds)))
   }
 }
 
