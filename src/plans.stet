@@ -66,8 +66,7 @@ pub fn Planner.plan_job(self, job: Job, tides: TideTable) -> Offer fails JobErro
     succeeds
   }
 
-  job.check(tides, @scale)
-  (starts, steps) = (@starts(job, tides), @steps(job, tides))
+  (starts, steps) = @chain_for(job, tides)
   match best_run(starts, steps) {
     :run(run) => {
       proof best_run_is_best_plan(self, job, tides, starts, steps, run)
@@ -97,8 +96,7 @@ pub fn Planner.job_windows(self, job: Job, tides: TideTable) -> List<Window> fai
     succeeds
   }
 
-  job.check(tides, @scale)
-  (starts, steps) = (@starts(job, tides), @steps(job, tides))
+  (starts, steps) = @chain_for(job, tides)
   proof runs_are_plans(self, job, tides, starts, steps)
   possible_starts(starts, steps).windows
 }
@@ -106,6 +104,20 @@ pub fn Planner.job_windows(self, job: Job, tides: TideTable) -> List<Window> fai
 // Whether all of the job's stops are junctions of this network.
 pub fn Planner.has_junctions_for(self, job: Job) -> Bool {
   job.stops.all(stop => @network.has_junction(stop.junction))
+}
+
+// Checks the job, and returns when its chain can start and what its steps are.
+fn Planner.chain_for(self, job: Job, tides: TideTable) -> (Times, List<Step>) fails JobError {
+  proved require @has_junctions_for(job)
+
+  claim if job.fault(tides, @scale) is some(fault) {
+    fails JobError(e) and e == fault
+  } else {
+    succeeds and @is_chain(job, tides, result.0, result.1)
+  }
+
+  job.check(tides, @scale)
+  (@starts(job, tides), @steps(job, tides))
 }
 
 // Returns the moments until which the boat can wait for its first trip. If the first stop is at its
