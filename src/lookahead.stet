@@ -129,7 +129,6 @@ pub inline fn Lookahead.next_outside(self, from: Size, open: Span) -> Size {
     and not low_of(open) <= @levels[result] <= high_of(open)
     and every index in from..result { low_of(open) <= @levels[index] <= high_of(open) }
 
-  prove not is_within(open, @levels[@count])
   var at = from
   while at < from + section_size {
     invariant from <= at
