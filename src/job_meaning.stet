@@ -3,28 +3,6 @@
 
 part of planner
 
-// Whether the legs lead from one junction to the other by open canals, and the boat fits them all
-// throughout every level that's forecast from departure to arrival.
-pub spec fn Planner.is_passable(
-  self,
-  legs: [Leg],
-  from: JunctionId,
-  to: JunctionId,
-  tides: TideTable,
-  departure: Moment,
-  arrival: Moment,
-) -> Bool {
-  joins(@network.canals, legs, from, to)
-    and (every leg in legs { not @closed[Int(leg.canal)] })
-    and every water: Height {
-      if tides.forecasts(departure, arrival, water) {
-        @fits_along(legs, Band { low: water, high: water })
-          and @scale.level_of(water) is some(level)
-          and @fits_along(legs, @scale.band(level))
-      }
-    }
-}
-
 // Whether a job's trip can leave and arrive at these moments. It may go slowly, unless it has
 // nowhere to go.
 pub spec fn Planner.can_travel(

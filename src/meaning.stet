@@ -24,8 +24,30 @@ pub spec fn Planner.can_reach(self, destination: JunctionId, band: Band) -> Bool
   }
 }
 
-// Whether the table covers the trip, and the boat fits all its canals throughout every level that's
-// forecast during it.
+// Whether the legs lead from one junction to the other by open canals, and the boat fits them all
+// throughout every level that's forecast from departure to arrival.
+pub spec fn Planner.is_passable(
+  self,
+  legs: [Leg],
+  from: JunctionId,
+  to: JunctionId,
+  tides: TideTable,
+  departure: Moment,
+  arrival: Moment,
+) -> Bool {
+  joins(@network.canals, legs, from, to)
+    and (every leg in legs { not @closed[Int(leg.canal)] })
+    and every water: Height {
+      if tides.forecasts(departure, arrival, water) {
+        @fits_along(legs, Band { low: water, high: water })
+          and @scale.level_of(water) is some(level)
+          and @fits_along(legs, @scale.band(level))
+      }
+    }
+}
+
+// Whether the legs are passable from the boat to the destination, in a trip that the table covers
+// and that takes just their canals' times.
 pub spec fn Planner.is_safe_trip(
   self,
   legs: [Leg],
@@ -34,16 +56,9 @@ pub spec fn Planner.is_safe_trip(
   departure: Moment,
   arrival: Moment,
 ) -> Bool {
-  @is_way(legs, destination)
+  @is_passable(legs, @origin, destination, tides, departure, arrival)
     and tides.start() <= departure <= arrival <= tides.end()
     and arrival.micros() - departure.micros() == 1_000_000 * seconds_along(@network.canals, legs)
-    and every water: Height {
-      if tides.forecasts(departure, arrival, water) {
-        @fits_along(legs, Band { low: water, high: water })
-          and @scale.level_of(water) is some(level)
-          and @fits_along(legs, @scale.band(level))
-      }
-    }
 }
 
 // Whether there's a safe trip that leaves and arrives at these moments.

@@ -11,58 +11,26 @@ pub fn Planner.route(self, destination: JunctionId, tides: TideTable, departure:
     fails PlanError {
   require @network.has_junction(destination)
 
-  // The boat fits every canal on the route, at every height that's forecast during the trip.
-  claim if succeeds and result is some(route) {
-    every leg in route.legs {
-      every water: Height {
-        if tides.forecasts(departure, route.arrival, water) {
-          @boat.fits(@network.canal(leg.canal), water)
-        }
-      }
-    }
-  }
-
-  // It isn't sent down a closed canal, or past the end of the forecast.
-  claim if succeeds and result is some(route) {
-    (every leg in route.legs { not @is_closed(leg.canal) })
-      and tides.start() <= departure <= route.arrival <= tides.end()
-  }
-
-  // And the trip that was checked is as long as the real one.
+  // An offered route is a safe trip, which leaves when it was asked to.
   claim if succeeds and result is some(route) {
     route.departure == departure
-      and route.arrival.micros() - departure.micros()
-        == 1_000_000 * seconds_along(@network.canals, route.legs)
+      and @is_safe_trip(route.legs, destination, tides, departure, route.arrival)
   }
 
-  // Its legs join up from the boat to the destination, and none goes against a one-way canal.
-  claim if succeeds and result is some(route) { @is_way(route.legs, destination) }
+  // If there's any safe trip, then it offers one, and none is quicker.
+  claim every time: Moment {
+    if @can_arrive(destination, tides, departure, time) {
+      succeeds and result is some(route) and route.arrival <= time
+    }
+  }
 
   // It doesn't go round in a circle, even one that takes no time.
   claim if succeeds and result is some(route) { never_returns(route.legs, @origin) }
 
-  // Its word has just the levels in which the boat fits all the way, and the trip stays in those.
+  // Its word has just the levels in which the boat fits all the way.
   claim if succeeds and result is some(route) {
     every level: Level {
       has_level(route.levels, level) == @fits_along(route.legs, @scale.band(level))
-    }
-  }
-
-  claim if succeeds and result is some(route) {
-    every water: Height {
-      if tides.forecasts(departure, route.arrival, water) { @scale.includes(route.levels, water) }
-    }
-  }
-
-  // If there's any safe trip, then it offers one, and none is quicker.
-  claim if succeeds and result is some(route) {
-    @is_safe_trip(route.legs, destination, tides, departure, route.arrival)
-      and @can_arrive(destination, tides, departure, route.arrival)
-  }
-
-  claim every time: Moment {
-    if @can_arrive(destination, tides, departure, time) {
-      succeeds and result is some(route) and route.arrival <= time
     }
   }
 
@@ -72,7 +40,7 @@ pub fn Planner.route(self, destination: JunctionId, tides: TideTable, departure:
 
   way = try @way_for_tide(destination, tides, departure)
   arrival = departure + Duration.from_seconds(way.seconds)
-  prove @is_safe_trip(Course { legs: way.legs }.legs, destination, tides, departure, arrival)
+  proof measured_way_is_safe(self, way, destination, tides, departure)
   Route { legs: way.legs, departure, arrival, levels: way.levels }
 }
 

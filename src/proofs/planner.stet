@@ -125,6 +125,25 @@ proof fn way_is_safe(
   }
 }
 
+// The same, of one way's own legs.
+proof fn measured_way_is_safe(
+  planner: Planner,
+  way: Way,
+  to: JunctionId,
+  tides: TideTable,
+  departure: Moment,
+) {
+  require planner.is_measured(way, to), way.levels != 0
+  require tides.stays_in(planner.scale, way.levels, departure, way.seconds)
+
+  spec arrival = departure + Duration.from_seconds(way.seconds)
+  claim planner.is_safe_trip(way.legs, to, tides, departure, arrival)
+  claim planner.can_arrive(to, tides, departure, arrival)
+
+  prove planner.passes_at(way.legs, to, way.levels, way.seconds)
+  prove planner.is_safe_trip(Course { legs: way.legs }.legs, to, tides, departure, arrival)
+}
+
 spec fn Planner.are_real_ways(self, ways: [KnownWay], to: JunctionId) -> Bool {
   every way in ways {
     is_span(way.span) and @has_way(to, levels_in(way.span), way.seconds)
