@@ -46,32 +46,13 @@ pub spec fn TideTable.is_turn(self, first: Int, last: Int) -> Bool {
   (is_high or is_low) and every i in first..=last { @readings[i].height == height }
 }
 
-// Whether a reading is the first or the last of a high or low water.
-pub spec fn TideTable.ends_turn(self, reading: Reading) -> Bool {
-  opaque
-
-  any last in 0..@readings.size {
-    any first in 0..=last {
-      @is_turn(first, last) and (reading == @readings[first] or reading == @readings[last])
-    }
-  }
-}
-
-// Whether there's a high or low water of this height that lasts from `from` to `to`, or longer.
-pub spec fn TideTable.has_turn(self, from: Moment, to: Moment, height: Height) -> Bool {
-  any last in 0..@readings.size {
-    any first in 0..=last {
-      @is_turn(first, last)
-        and @readings[first].height == height
-        and @readings[first].time <= from <= to <= @readings[last].time
-    }
-  }
-}
-
 // Returns a table with a reading at this one's start, at every step after that, and at its end. The
 // heights are estimated by the rule of twelfths, so boats need a margin. Every high and low water
 // is kept as well, by its first and last readings if the water stands.
 pub fn TideTable.filled_in(self, step: Duration) -> TideTable fails FillError {
+  // It always ends, and only fails if the step isn't positive or there would be too many.
+  claim terminates
+  claim never panics
   claim if step <= 0s {
     fails FillError(e) and e == :step_not_positive
   } else if (@end() - @start()).micros() > 1_000_000 * step.micros() {
@@ -80,12 +61,12 @@ pub fn TideTable.filled_in(self, step: Duration) -> TideTable fails FillError {
     succeeds
   }
 
-  claim if succeeds { result.start() == @start() and result.end() == @end() }
+  // It covers the same time, and has the same lowest and highest water.
   claim if succeeds {
-    every reading in result.readings { @estimates(reading) }
+    result.start() == @start() and result.end() == @end() and result.extremes() == @extremes()
   }
 
-  // There's a reading at every step, and any others are old high and low waters.
+  // There's a reading at every step.
   claim if succeeds {
     every time: Moment {
       if @is_step(step, time) and time <= @end() {
@@ -94,48 +75,41 @@ pub fn TideTable.filled_in(self, step: Duration) -> TideTable fails FillError {
     }
   }
 
+  // Each reading is an estimate, and is at a step or else at one end of a high or low water.
   claim if succeeds {
-    every reading in result.readings { @is_step(step, reading.time) or @ends_turn(reading) }
+    every reading in result.readings {
+      @estimates(reading)
+        and (@is_step(step, reading.time) or any last in 0..@readings.size {
+          any first in 0..=last {
+            @is_turn(first, last) and (reading == @readings[first] or reading == @readings[last])
+          }
+        })
+    }
   }
 
-  // Every high and low water keeps its first and last readings.
+  // Both ends of every high or low water are in one of the new table, so it lasts through any
+  // number of fillings.
   claim if succeeds {
     every last in 0..@readings.size {
       every first in 0..=last {
         if @is_turn(first, last) {
-          result.readings.has(@readings[first]) and result.readings.has(@readings[last])
+          any end in 0..result.readings.size {
+            any start in 0..=end {
+              kept = result.readings[start..=end]
+              result.is_turn(start, end)
+                and kept.has(@readings[first])
+                and kept.has(@readings[last])
+            }
+          }
         }
       }
-    }
-  }
-
-  // Each is a high or low water of the new table too, so it lasts through any number of fillings.
-  claim every time: Moment {
-    every height: Height {
-      if succeeds and @has_turn(time, time, height) { result.has_turn(time, time, height) }
-    }
-  } by {
-    prove every last in 0..@readings.size {
-      every first in 0..=last {
-        if @is_turn(first, last) {
-          result.has_turn(@readings[first].time, @readings[last].time, @readings[first].height)
-        }
-      }
-    } by {
-      turn_is_kept(result, self, first, last)
     }
   }
 
   // No water that the old table names is forgotten, whatever the step.
   claim if succeeds {
-    every at, reading in @readings { result.forecasts(reading.time, reading.time, reading.height) }
-  } by {
-    reading_is_forecast(result, self, at)
+    every reading in @readings { result.forecasts(reading.time, reading.time, reading.height) }
   }
-
-  claim if succeeds { result.extremes() == @extremes() }
-  claim never panics
-  claim terminates
 
   if step <= 0s { fail :step_not_positive }
   step_count = (@end() - @start()).micros().ceil_div(step.micros())
@@ -168,11 +142,9 @@ pub fn TideTable.filled_in(self, step: Duration) -> TideTable fails FillError {
     readings.push(next)
   }
 
-  TideTable.new(readings) catch _ { panic("each reading is later than the one before it") }
-}
-
-spec fn are_in_time_order(readings: [Reading]) -> Bool {
-  every i in 1..readings.size { readings[i - 1].time < readings[i].time }
+  filled = TideTable.new(readings) catch _ { panic("each reading is later than the one before it") }
+  proof filling_loses_nothing(filled, self)
+  filled
 }
 
 fn TideTable.estimate_at(self, time: Moment) -> Reading {

@@ -3,6 +3,35 @@
 
 part of tides
 
+// The next two are shorthand for the proofs, and the claims on `filled_in` only need `is_turn`.
+// They're public so that a user's own claims can name them.
+
+// Whether a reading is the first or the last of a high or low water.
+pub spec fn TideTable.ends_turn(self, reading: Reading) -> Bool {
+  opaque
+
+  any last in 0..@readings.size {
+    any first in 0..=last {
+      @is_turn(first, last) and (reading == @readings[first] or reading == @readings[last])
+    }
+  }
+}
+
+// Whether there's a high or low water of this height that lasts from `from` to `to`, or longer.
+pub spec fn TideTable.has_turn(self, from: Moment, to: Moment, height: Height) -> Bool {
+  any last in 0..@readings.size {
+    any first in 0..=last {
+      @is_turn(first, last)
+        and @readings[first].height == height
+        and @readings[first].time <= from <= to <= @readings[last].time
+    }
+  }
+}
+
+spec fn are_in_time_order(readings: [Reading]) -> Bool {
+  every i in 1..readings.size { readings[i - 1].time < readings[i].time }
+}
+
 // A height, counted upward for a high water and downward for a low one.
 spec fn toward(is_high: Bool, reading: Reading) -> Int {
   if is_high { Int(reading.height) } else { -Int(reading.height) }
@@ -126,4 +155,34 @@ proof fn turn_is_kept(filled: TideTable, tides: TideTable, first: Int, last: Int
   }
 
   turns_somewhere(filled, is_high, before, start, after)
+}
+
+proof fn filling_loses_nothing(filled: TideTable, tides: TideTable) {
+  require filled.is_filled_from(tides)
+
+  claim every at, reading in tides.readings {
+    filled.forecasts(reading.time, reading.time, reading.height)
+  } by {
+    reading_is_forecast(filled, tides, at)
+  }
+
+  claim filled.extremes() == tides.extremes()
+
+  claim every last in 0..tides.readings.size {
+    every first in 0..=last {
+      if tides.is_turn(first, last) {
+        any end in 0..filled.readings.size {
+          any start in 0..=end {
+            kept = filled.readings[start..=end]
+            filled.is_turn(start, end)
+              and kept.has(tides.readings[first])
+              and kept.has(tides.readings[last])
+          }
+        }
+      }
+    }
+  } by {
+    turn_is_kept(filled, tides, first, last)
+    prove tides.ends_turn(tides.readings[first]) and tides.ends_turn(tides.readings[last])
+  }
 }
