@@ -27,5 +27,4 @@
 - If two routes are equally quick, either may be offered. Landings that are reached at the same
   moment may be listed in either order.
 - A tide table is refused if it's empty, or if a reading isn't later than the one before it.
-- A job's stops are served in the order that they're given.
 - Filling in refuses a step that isn't positive, even for a table of one reading.
