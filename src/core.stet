@@ -15,6 +15,7 @@ fn choose_core(edit words: [Words], nodes: [Node]) {
 
   district = nodes.size.ceil_div(hub_count)
   for first in 0..nodes.size by district {
+    // Each hub leaves a whole core, which the next may replace at some levels.
     invariant has_core(words, nodes) and is_only_core(words)
 
     best = nodes[first..].first_items(district).find_max_by(openness) else panic("it has a node")

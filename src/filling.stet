@@ -173,6 +173,7 @@ fn TideTable.turns_between(self, from: Moment, to: Moment) -> List<Reading> {
 
   var turns = List<Reading>()
   for index in @index_at(from) + 1..@index_at(to - 1us) + 1 {
+    // No turn that has been passed is missing.
     invariant every at in 0..index {
       if @ends_turn(@readings[at]) and from < @readings[at].time { turns.has(@readings[at]) }
     }

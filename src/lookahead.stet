@@ -116,7 +116,6 @@ pub inline fn Lookahead.next_inside(self, from: Size, open: Span) -> Size {
   claim from <= result <= @count
     and every index in from..result { not low_of(open) <= @levels[index] <= high_of(open) }
 
-  prove @levels[@count] == level_count
   @find_reading(from, level => is_within(open, level) | (level == level_count))
 }
 

@@ -156,7 +156,6 @@ pub fn Reach.lose_canal(
     @fringe_feeds, @words, old_words, nodes, old_nodes, :fringe, all_levels, changed,
   )
 
-  spec split = @words
   var suppliers = Trail.new([])
   @fringe_feeds.cut_back(
     edit @words,
@@ -166,7 +165,6 @@ pub fn Reach.lose_canal(
     edit suppliers,
     proof_only(all_levels),
   )
-  proof core_is_unchanged(@words, split, nodes, :fringe)
   spread_fringe(edit @words, edit @fringe_feeds, nodes, suppliers)
   @mend_pocket(nodes, changed, proof_only(old_words), old_nodes)
 }

@@ -104,6 +104,7 @@ fn Planner.quickest_ways(self, destination: JunctionId, tides: TideTable) -> Lis
   var next: Size = 0
   spec enquiry = @enquiry(destination, tides)
   loop {
+    // The survey stays true, and each span that has been passed is settled or still being asked.
     invariant @is_true(survey, destination, tides) and @can_go_by(method, destination)
     invariant forgets_none(spans, next, questions, survey.ways, enquiry)
 

@@ -183,6 +183,5 @@ proof fn filling_loses_nothing(filled: TideTable, tides: TideTable) {
     }
   } by {
     turn_is_kept(filled, tides, first, last)
-    prove tides.ends_turn(tides.readings[first]) and tides.ends_turn(tides.readings[last])
   }
 }

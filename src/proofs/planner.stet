@@ -141,7 +141,6 @@ proof fn measured_way_is_safe(
   claim planner.can_arrive(to, tides, departure, arrival)
 
   prove planner.passes_at(way.legs, to, way.levels, way.seconds)
-  prove planner.is_safe_trip(Course { legs: way.legs }.legs, to, tides, departure, arrival)
 }
 
 spec fn Planner.are_real_ways(self, ways: [KnownWay], to: JunctionId) -> Bool {
