@@ -167,12 +167,7 @@ pub fn Planner.close(edit self, id: CanalId) {
       }
     }
   } by {
-    closing_adds_no_plan(self, old self, id, job, tides)
-
-    // The plan that's offered now could have been kept before.
-    prove if @has_junctions_for(job) and @plan_job(job, tides) returns :plan(kept) {
-      (old self).can_keep(kept.timetable(), job, tides, job.stops.size)
-    }
+    closing_helps_no_job(self, old self, id, job, tides)
   }
 
   claim @origin == old @origin and @closed == (old @closed).with_item_at(Int(id), true)

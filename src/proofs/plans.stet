@@ -347,3 +347,32 @@ proof fn closing_adds_no_plan(
     }
   }
 }
+
+proof fn closing_helps_no_job(
+  planner: Planner,
+  before: Planner,
+  id: CanalId,
+  job: Job,
+  tides: TideTable,
+) {
+  require identical(planner.network, before.network),
+    planner.boat == before.boat,
+    planner.scale == before.scale
+  require planner.origin == before.origin,
+    before.network.has_canal(id),
+    planner.closed == before.closed.with_item_at(Int(id), true)
+
+  claim if planner.has_junctions_for(job)
+      and planner.plan_job(job, tides) returns now
+      and before.plan_job(job, tides) returns earlier
+      and now is :plan(plan) {
+    earlier is :plan(other) and other.finish() <= plan.finish()
+  }
+
+  closing_adds_no_plan(planner, before, id, job, tides)
+
+  // The plan that's offered now could have been kept before.
+  prove if planner.has_junctions_for(job) and planner.plan_job(job, tides) returns :plan(kept) {
+    before.can_keep(kept.timetable(), job, tides, job.stops.size)
+  }
+}
